@@ -1,0 +1,21 @@
+// Small seasons for the tests to start from.
+import ./season { Contract, Count, Name, Season, Seconds, Stoppage }
+
+// A contract that has its sponsor's name.
+pub fn contract(name: Name, showings: Count = 1, seconds: Seconds = 30) -> Contract {
+  Contract { name, sponsor: name, showings, seconds }
+}
+
+// Three games, each with two 60-second timeouts and a 120-second halftime.
+pub fn season_with(contracts: List<Contract>) -> Season {
+  Season {
+    games: 3,
+    stoppages: [
+      Stoppage { kind: "timeout", seconds: 60, per_game: 2 },
+      Stoppage { kind: "halftime", seconds: 120, per_game: 1 },
+    ],
+    sponsors: ["cola", "pop", "bank", "cars"],
+    rivals: [["cola", "pop"]],
+    contracts,
+  }
+}

@@ -1,0 +1,122 @@
+// What the crew supplies before the first game: the schedule, the contracts and the rules about
+// them.
+import json { Json }
+
+pub type Name = Text where not it.is_blank(), "can't be blank"
+pub type Seconds = Int where it >= 1
+
+// Counts have 32 bits, so that the product of two fits in an Int.
+pub type Count = Int where 0 <= it < 1 << 31
+
+// Games are numbered from 1.
+pub type Game = Int where 1 <= it < 1 << 31
+
+// A kind of stoppage, with its usual length and how many of them a game usually has.
+pub data Stoppage { kind: Name, seconds: Seconds, per_game: Count }
+
+// A promise to show one sponsor's spot a number of times, over a run of games.
+pub data Contract {
+  name: Name,
+  sponsor: Name,
+  showings: Count,
+  seconds: Seconds,
+  shorter: List<Seconds> = [],  // the versions that may stand in for the full spot
+  only_in: List<Name>? = none,  // kinds of stoppage, or none for any kind
+  first_game: Game = 1,
+  last_game: Game? = none,  // none for the season's last
+}
+
+// Something that has to be shown once in each of its games, or in every game if `games` is none.
+pub data Announcement { name: Name, seconds: Seconds, games: List<Game>? = none }
+
+pub data Season {
+  games: Game,
+  stoppages: List<Stoppage>,
+  sponsors: List<Name>,
+  rivals: List<List<Name>> = [],  // Each sponsor in a group is a rival of the others in it.
+  contracts: List<Contract>,
+  announcements: List<Announcement> = [],
+}
+
+pub Season is Json
+
+pub type Mistake =
+  | repeated_name(Text)
+  | unknown_sponsor(Text)
+  | unknown_stoppage(Text)
+  | lone_rival
+  | not_shorter(contract: Text)
+  | no_stoppage_allowed(contract: Text)
+  | games_out_of_range(Text)
+
+pub Mistake is Shown {
+  fn text(self) -> LogLine {
+    match self {
+      :repeated_name(name) => "{name} is listed twice"
+      :unknown_sponsor(name) => "{name} isn't one of the season's sponsors"
+      :unknown_stoppage(kind) => "{kind} isn't one of the season's stoppages"
+      :lone_rival => "a group of rivals needs at least two sponsors"
+      :not_shorter(name) => "a shorter version of {name} isn't shorter than its full spot"
+      :no_stoppage_allowed(name) => "{name} has an empty only_in, so it could never play"
+      :games_out_of_range(name) => "the games of {name} are out of order or outside the season"
+    }
+  }
+}
+
+pub fn Season.last_game_of(self, contract: Contract) -> Game { contract.last_game else @games }
+
+pub fn Season.stoppage(self, kind: Str) -> read Stoppage? {
+  @stoppages.first_where(stoppage => stoppage.kind == kind)
+}
+
+// Fails with the first Mistake. Names have to match exactly, since a misspelled rival that was let
+// through would keep nobody apart.
+pub fn Season.check(self) {
+  check_distinct(@stoppages.map(stoppage => stoppage.kind))
+  check_distinct(@sponsors)
+  check_distinct(@contracts.map(contract => contract.name))
+  check_distinct(@announcements.map(announcement => announcement.name))
+
+  for group in @rivals {
+    check_distinct(group)
+    if group.size < 2 { fail Mistake.lone_rival }
+    for sponsor in group { @check_sponsor(sponsor) }
+  }
+
+  for contract in @contracts { @check_contract(contract) }
+
+  for announcement in @announcements {
+    if announcement.games is some(games) and games.any(game => game > @games) {
+      fail Mistake.games_out_of_range(announcement.name)
+    }
+  }
+}
+
+fn Season.check_contract(self, contract: Contract) {
+  @check_sponsor(contract.sponsor)
+
+  if contract.shorter.any(seconds => seconds >= contract.seconds) {
+    fail Mistake.not_shorter(contract.name)
+  }
+
+  if not contract.first_game <= @last_game_of(contract) <= @games {
+    fail Mistake.games_out_of_range(contract.name)
+  }
+
+  kinds = contract.only_in else return
+  if kinds.is_empty() { fail Mistake.no_stoppage_allowed(contract.name) }
+  for kind in kinds {
+    if @stoppage(kind) is none { fail Mistake.unknown_stoppage(kind) }
+  }
+}
+
+fn Season.check_sponsor(self, sponsor: Str) {
+  if not @sponsors.any(known => known == sponsor) { fail Mistake.unknown_sponsor(sponsor) }
+}
+
+fn check_distinct(names: [Name]) {
+  var seen = Set<Text>()
+  for name in names {
+    if not seen.add(name) { fail Mistake.repeated_name(name) }
+  }
+}
