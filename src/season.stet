@@ -63,6 +63,14 @@ pub Mistake is Shown {
   }
 }
 
+pub fn Contract.may_play_in(self, kind: Str) -> Bool {
+  kinds = @only_in else return true
+  kinds.any(allowed => allowed == kind)
+}
+
+// The length of its shortest version.
+pub fn Contract.shortest(self) -> Seconds { min(@shorter.min() else @seconds, @seconds) }
+
 pub fn Season.last_game_of(self, contract: Contract) -> Game { contract.last_game else @games }
 
 pub fn Season.stoppage(self, kind: Str) -> read Stoppage? {

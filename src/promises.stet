@@ -1,0 +1,57 @@
+// How a contract stands against its promise: how much is due, and how many chances it has left.
+import ./season { Contract, Count, Game, Season }
+
+// How many of a contract's showings are due by the end of `game`, which is 0 before the season.
+// They're spread evenly over its games and rounded up, which leaves time to make up a late one.
+pub fn due_by(season: Season, contract: Contract, game: Count) -> Count {
+  claim result <= contract.showings
+  claim if game < contract.first_game { result == 0 }
+  claim if game >= max(contract.first_game, contract.last_game else season.games) {
+    result == contract.showings
+  }
+
+  claim if contract.first_game <= game <= season.last_game_of(contract) {
+    played = game - contract.first_game + 1
+    in_all = season.last_game_of(contract) - contract.first_game + 1
+    (result - 1) * in_all < contract.showings * played <= result * in_all
+  }
+
+  last_game = season.last_game_of(contract)
+  if game < contract.first_game { return 0 }
+  if game >= last_game { return contract.showings }
+
+  games_played = game - contract.first_game + 1
+  games_in_all = last_game - contract.first_game + 1
+  (contract.showings * games_played).ceil_div(games_in_all)
+}
+
+// Nothing that has come due is ever let off.
+pub proof fn due_never_falls(season: Season, contract: Contract, earlier: Count, later: Count) {
+  require earlier <= later
+
+  claim due_by(season, contract, earlier) <= due_by(season, contract, later)
+}
+
+// How many more breaks the contract can expect to fit in, up to the end of its last game. After
+// that game it has only makeups to play, and the rest of the season to play them in.
+// `breaks_so_far` counts this game's breaks of each kind.
+pub fn chances_left(
+  season: Season,
+  contract: Contract,
+  game: Game,
+  breaks_so_far: Map<Text, Int>,
+) -> i128 {
+  last_game = season.last_game_of(contract)
+  deadline = if game <= last_game { last_game } else { season.games }
+
+  var chances: i128 = 0
+  for stoppage in season.stoppages {
+    if contract.may_play_in(stoppage.kind) and contract.shortest() <= stoppage.seconds {
+      // A game can have more breaks than usual, and that takes none from later games.
+      in_this_game = max(stoppage.per_game - (breaks_so_far.get(stoppage.kind) else 0), 0)
+      chances += in_this_game + stoppage.per_game * (deadline - game)
+    }
+  }
+
+  chances
+}
