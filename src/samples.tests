@@ -1,4 +1,5 @@
 // Small seasons for the tests to start from.
+import ./cues { Cue }
 import ./season { Contract, Count, Name, Season, Seconds, Stoppage }
 
 // A contract that has its sponsor's name.
@@ -18,4 +19,14 @@ pub fn season_with(contracts: List<Contract>) -> Season {
     rivals: [["cola", "pop"]],
     contracts,
   }
+}
+
+// Writes a cue list as "exits 20, cola 30".
+pub fn describe(season: Season, cues: [Cue]) -> Text {
+  cues
+    .map(cue => match cue.item {
+      :announcement(name) => "{name} {cue.seconds}"
+      :spot(position) => "{season.contracts[position].name} {cue.seconds}"
+    })
+    .join(", ")
 }

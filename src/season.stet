@@ -73,6 +73,13 @@ pub fn Contract.shortest(self) -> Seconds { min(@shorter.min() else @seconds, @s
 
 pub fn Season.last_game_of(self, contract: Contract) -> Game { contract.last_game else @games }
 
+// Whether two contracts, given by their positions, belong to rival sponsors.
+pub fn Season.are_rivals(self, one: Size, other: Size) -> Bool {
+  a = @contracts[one].sponsor
+  b = @contracts[other].sponsor
+  a != b and @rivals.any(group => group.has(a) and group.has(b))
+}
+
 pub fn Season.stoppage(self, kind: Str) -> read Stoppage? {
   @stoppages.first_where(stoppage => stoppage.kind == kind)
 }

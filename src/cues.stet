@@ -1,0 +1,36 @@
+// The entries of a cue list, which play in order from the start of a break with no gaps.
+import json { Json }
+import ./season { Name, Seconds }
+
+// A spot names its contract by its position in the season's list.
+pub type Item = announcement(Name) | spot(contract: Size)
+
+pub data Cue { item: Item, seconds: Seconds }
+
+pub Cue is Json
+
+pub spec fn length_of(cues: [Cue]) -> Int { cues.sum(cue => cue.seconds) }
+
+// How many cues have played to their end after `elapsed` seconds. One that ends just as play
+// restarts is complete.
+pub fn count_completed(cues: [Cue], elapsed: Int) -> Size {
+  require elapsed >= 0
+  claim result <= cues.size and length_of(cues[..result]) <= elapsed
+  claim if result < cues.size { length_of(cues[..result + 1]) > elapsed }
+
+  var left = elapsed
+  for at, cue in cues {
+    invariant left == elapsed - length_of(cues[..at]) and left >= 0
+
+    if cue.seconds > left { return at }
+    left -= cue.seconds
+  }
+
+  cues.size
+}
+
+test "a cue is complete only once its last second has played" {
+  cues = [Cue { item: :announcement("exits"), seconds: 20 }, Cue { item: :spot(0), seconds: 30 }]
+  expect [0, 19, 20, 49, 50, 900].map(elapsed => count_completed(cues, elapsed))
+    == [0, 0, 1, 1, 2, 2]
+}

@@ -1,0 +1,64 @@
+import ./samples { contract, describe, season_with }
+import ./season { Contract }
+
+fn owed(count: Count, chances: Int) -> Bid { Bid { limit: count, due: count, chances } }
+
+fn cue_list(seconds: Seconds, bids: [(Contract, Bid)], waiting: [Announcement] = []) -> Text {
+  season = season_with(bids.map(((sold, _)) => sold))
+  describe(season, fill(season, seconds, waiting, bids.map(((_, bid)) => bid)))
+}
+
+const cola = contract("cola")
+const pop = contract("pop")
+const bank = contract("bank")
+const cars = contract("cars")
+
+test "the fewest chances go first, then the most owed, then the first listed" {
+  expect cue_list(89, [(cola, owed(5, 9)), (bank, owed(1, 2)), (cars, owed(1, 3))])
+    == "bank 30, cars 30"
+  expect cue_list(30, [(bank, owed(1, 2)), (cars, owed(2, 2))]) == "cars 30"
+  expect cue_list(30, [(bank, owed(1, 2)), (cars, owed(1, 2))]) == "bank 30"
+}
+
+test "a spot that's too long doesn't hold up one that fits" {
+  expect cue_list(45, [(contract("bank", seconds: 60), owed(1, 0)), (cars, owed(1, 9))])
+    == "cars 30"
+  expect cue_list(29, [(cars, owed(1, 9))]) == ""
+}
+
+test "a contract repeats only after the others have had a turn, and only up to its limit" {
+  expect cue_list(900, [(bank, owed(2, 1)), (cars, owed(1, 9))]) == "bank 30, cars 30, bank 30"
+}
+
+test "a contract that's ahead gets only the time that's left over" {
+  ahead = Bid { limit: 4, due: 0, chances: 1 }
+  expect cue_list(90, [(bank, ahead), (cars, owed(2, 9))]) == "cars 30, cars 30, bank 30"
+}
+
+test "announcements come first, and one that doesn't fit waits" {
+  waiting = [
+    Announcement { name: "exits", seconds: 20 },
+    Announcement { name: "anthem", seconds: 50 },
+    Announcement { name: "parking", seconds: 10 },
+  ]
+  expect cue_list(60, [(bank, owed(2, 0))], waiting) == "exits 20, parking 10, bank 30"
+  expect cue_list(80, [(bank, owed(2, 0))], waiting) == "exits 20, anthem 50, parking 10"
+}
+
+test "rivals share a break only with someone between them" {
+  rivals: List<(Contract, Bid)> = [(cola, owed(1, 1)), (pop, owed(1, 2))]
+  expect cue_list(90, rivals) == "cola 30"
+  expect cue_list(90, rivals + [(bank, owed(1, 8)), (cars, owed(1, 9))])
+    == "cola 30, bank 30, pop 30"
+}
+
+test "a spot that can't go last takes an earlier place" {
+  bids = [(bank, owed(1, 1)), (cola, owed(1, 2)), (pop, owed(1, 3))]
+  expect cue_list(90, bids) == "pop 30, bank 30, cola 30"
+}
+
+test "rivalry is between sponsors, whatever their contracts are called" {
+  diet = Contract { ..cola, name: "diet" }
+  expect cue_list(90, [(diet, owed(1, 1)), (pop, owed(1, 2)), (cola, owed(1, 3))])
+    == "diet 30, cola 30"
+}
