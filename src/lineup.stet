@@ -31,28 +31,48 @@ pub fn fill(season: Season, seconds: Seconds, waiting: [Announcement], bids: [Bi
   }
 
   var lineup = Lineup { spots: [], turns: List.filled(bids.size, 0), free }
-  lineup.add_spots(season, bids)
+
+  // What's due gets its full length back before anything plays early.
+  lineup.add_spots(season, bids, only_due: true)
+  lineup.lengthen(season)
+  lineup.add_spots(season, bids, only_due: false)
+  lineup.lengthen(season)
+
   cues + lineup.spots.map(spot => Cue { item: :spot(spot.contract), seconds: spot.seconds })
 }
 
-// Adds the most urgent spot that can play until there's none. Every contract is considered afresh
-// each time, since the last spot may have made a place for one that a rival had blocked.
-fn Lineup.add_spots(edit self, season: Season, bids: [Bid]) {
-  while @most_urgent(season, bids) is some((contract, place)) {
-    seconds = season.contracts[contract].seconds
+// Adds the most urgent spot that can play, in its shortest version, until there's none. Every
+// contract is considered afresh each time, since the last spot may have made a place for one that a
+// rival had blocked.
+fn Lineup.add_spots(edit self, season: Season, bids: [Bid], only_due: Bool) {
+  while @most_urgent(season, bids, only_due) is some((contract, place)) {
+    seconds = season.contracts[contract].shortest()
     @spots.insert(place, Spot { contract, seconds })
     @turns[contract] += 1
     @free -= seconds
   }
 }
 
+// Spends the free time on longer versions, in playing order.
+fn Lineup.lengthen(edit self, season: Season) {
+  for at in 0..@spots.size {
+    spot = @spots[at]
+    room = @free + spot.seconds
+    seconds = season.contracts[spot.contract].longest_within(room)
+      else panic("the version that's cued fits")
+    @spots[at] = Spot { contract: spot.contract, seconds }
+    @free = room - seconds
+  }
+}
+
 // Returns the contract that should get the next spot, and its place. A tie goes to the one that's
 // listed first.
-fn Lineup.most_urgent(self, season: Season, bids: [Bid]) -> (Size, Size)? {
+fn Lineup.most_urgent(self, season: Season, bids: [Bid], only_due: Bool) -> (Size, Size)? {
   var best: (Size, Size)? = none
   for contract, bid in bids {
     turns = @turns[contract]
-    if turns >= bid.limit or season.contracts[contract].seconds > @free { continue }
+    if turns >= bid.limit or (only_due and turns >= bid.due) { continue }
+    if season.contracts[contract].shortest() > @free { continue }
     if best is some((leader, _)) and not is_more_urgent(bid, turns, bids[leader], @turns[leader]) {
       continue
     }

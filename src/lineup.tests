@@ -62,3 +62,22 @@ test "rivalry is between sponsors, whatever their contracts are called" {
   expect cue_list(90, [(diet, owed(1, 1)), (pop, owed(1, 2)), (cola, owed(1, 3))])
     == "diet 30, cola 30"
 }
+
+const flexible = Contract { ..bank, shorter: [10, 20] }
+
+test "a spot plays its longest version that fits" {
+  lists = [9, 10, 19, 29, 30].map(seconds => cue_list(seconds, [(flexible, owed(1, 1))]))
+  expect lists == ["", "bank 10", "bank 10", "bank 20", "bank 30"]
+}
+
+test "a spot is shortened to make room for another that's due, but not for one that's early" {
+  expect cue_list(50, [(flexible, owed(1, 1)), (cars, owed(1, 9))]) == "bank 20, cars 30"
+  ahead = Bid { limit: 1, due: 0, chances: 0 }
+  expect cue_list(50, [(flexible, owed(1, 1)), (cars, ahead)]) == "bank 30"
+  expect cue_list(50, [(flexible, ahead), (cars, owed(1, 9))]) == "cars 30, bank 20"
+}
+
+test "spare time lengthens the earlier spot first" {
+  bids = [(Contract { ..cars, shorter: [10] }, owed(1, 9)), (flexible, owed(1, 1))]
+  expect cue_list(45, bids) == "bank 30, cars 10"
+}

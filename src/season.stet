@@ -71,6 +71,11 @@ pub fn Contract.may_play_in(self, kind: Str) -> Bool {
 // The length of its shortest version.
 pub fn Contract.shortest(self) -> Seconds { min(@shorter.min() else @seconds, @seconds) }
 
+// The length of its longest version that fits in `seconds`.
+pub fn Contract.longest_within(self, seconds: Int) -> Seconds? {
+  if @seconds <= seconds { @seconds } else { @shorter.filter(version => version <= seconds).max() }
+}
+
 pub fn Season.last_game_of(self, contract: Contract) -> Game { contract.last_game else @games }
 
 // Whether two contracts, given by their positions, belong to rival sponsors.
