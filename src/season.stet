@@ -76,6 +76,11 @@ pub fn Contract.longest_within(self, seconds: Int) -> Seconds? {
   if @seconds <= seconds { @seconds } else { @shorter.filter(version => version <= seconds).max() }
 }
 
+pub fn Announcement.is_required_in(self, game: Game) -> Bool {
+  games = @games else return true
+  games.has(game)
+}
+
 pub fn Season.last_game_of(self, contract: Contract) -> Game { contract.last_game else @games }
 
 // Whether two contracts, given by their positions, belong to rival sponsors.

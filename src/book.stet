@@ -1,0 +1,141 @@
+// A season's book: what has played, and where the current game stands. This is the library's entry
+// point. A game goes start_game, then start_break and resume for each stoppage, then end_game.
+//
+// A call that's refused fails with a Refusal, and changes nothing.
+import ./cues { Cue, count_completed }
+import ./lineup { Bid }
+import ./promises
+import ./season { Announcement, Contract, Count, Game, Name, Season, Seconds }
+
+pub type Phase = between_games | in_play | in_break(cues: List<Cue>)
+
+// A cue that played to its end. A game's breaks are numbered from 1.
+pub data Showing { game: Count, break_number: Size, cue: Cue }
+
+// A required announcement that its game ended without.
+pub data Missed { game: Count, name: Name }
+
+pub type Book {
+  pub readonly season: Season,
+  pub readonly game: Count = 0,  // the latest to have started, or 0 before the season
+  pub readonly phase: Phase = :between_games,
+  pub readonly breaks: List<Name> = [],           // the kind of each of that game's breaks so far
+  pub readonly waiting: List<Announcement> = [],  // still to be shown in this game
+  pub readonly showings: List<Showing> = [],
+  pub readonly missed: List<Missed> = [],
+}
+
+pub table Refusal  | message: LogLine {
+  no_game          | "no game is under way"
+  game_under_way   | "a game is already under way"
+  season_over      | "the season has no more games"
+  no_break         | "no break is under way"
+  break_under_way  | "a break is under way, and play has to resume first"
+  unknown_stoppage | "that isn't one of the season's kinds of stoppage"
+  already_waiting  | "an announcement with that name is already waiting"
+}
+
+pub Refusal is Shown {
+  fn text(self) -> LogLine { @message }
+}
+
+pub type Elapsed = Int where it >= 0
+
+// Fails with a season.Mistake if the season contradicts itself.
+pub fn Book.new(take season: Season) -> Book {
+  season.check()
+  Book { season }
+}
+
+pub fn Book.start_game(edit self) {
+  if @phase is not :between_games { fail Refusal.game_under_way }
+  if @game >= @season.games { fail Refusal.season_over }
+
+  game = @game + 1
+  @game = game
+  @phase = :in_play
+  @breaks = []
+  @waiting = @season.announcements.filter(announcement => announcement.is_required_in(game))
+}
+
+// Requires one more announcement in this game, after those that are waiting. A break that's under
+// way keeps its cue list.
+pub fn Book.announce(edit self, take name: Name, seconds: Seconds) {
+  if @phase is :between_games { fail Refusal.no_game }
+  if @waiting.any(announcement => announcement.name == name) { fail Refusal.already_waiting }
+
+  @waiting.push(Announcement { name, seconds })
+}
+
+// Returns the cue list for a stoppage. Without `expected`, it's taken to last as long as its kind
+// usually does. Nothing counts as shown until `resume`.
+pub fn Book.start_break(edit self, kind: Str, expected: Seconds? = none) -> List<Cue> {
+  @check_in_play()
+  stoppage = @season.stoppage(kind) else fail Refusal.unknown_stoppage
+
+  cues = lineup.fill(@season, expected else stoppage.seconds, @waiting, @bids(kind))
+  @breaks.push(stoppage.kind)
+  @phase = :in_break(cues)
+  cues
+}
+
+// Records that play restarted `elapsed` whole seconds into the break, and returns how many of its
+// cues were completed. The others are still owed.
+pub fn Book.resume(edit self, elapsed: Elapsed) -> Size {
+  :in_break(cues) = @phase else fail Refusal.no_break
+
+  completed = count_completed(cues, elapsed)
+  shown = cues[..completed]
+  @showings.append(shown.map(cue => Showing { game: @game, break_number: @breaks.size, cue }))
+  @waiting.retain(
+    announcement => not shown.any(cue => cue.item == :announcement(announcement.name))
+  )
+  @phase = :in_play
+  completed
+}
+
+pub fn Book.end_game(edit self) {
+  @check_in_play()
+
+  @missed.append(@waiting.map(announcement => Missed { game: @game, name: announcement.name }))
+  @waiting = []
+  @phase = :between_games
+}
+
+// How many completed showings each of the season's contracts has had.
+pub fn Book.delivered(self) -> List<Size> {
+  var counts: List<Size> = List.filled(@season.contracts.size, 0)
+  for showing in @showings {
+    if showing.cue.item is :spot(contract) { counts[contract] += 1 }
+  }
+
+  counts
+}
+
+fn Book.check_in_play(self) {
+  match @phase {
+    :between_games => fail Refusal.no_game
+    :in_break(_) => fail Refusal.break_under_way
+    :in_play => {}
+  }
+}
+
+// What each contract asks of a break of this kind that's about to start.
+fn Book.bids(self, kind: Str) -> List<Bid> {
+  var breaks_so_far = Map<Text, Int>()
+  for earlier in @breaks { breaks_so_far.increment(earlier) }
+  breaks_so_far.increment(kind)
+
+  delivered = @delivered()
+  var bids = List<Bid>()
+  for at, contract in @season.contracts {
+    may_play = contract.first_game <= @game and contract.may_play_in(kind)
+    bids.push(Bid {
+      limit: if may_play { contract.showings - delivered[at] } else { 0 },
+      due: promises.due_by(@season, contract, @game) - delivered[at],
+      chances: promises.chances_left(@season, contract, @game, breaks_so_far),
+    })
+  }
+
+  bids
+}

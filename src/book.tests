@@ -1,0 +1,99 @@
+import ./samples { contract, describe, season_with }
+
+fn first_game(contracts: List<Contract>, announcements: List<Announcement> = []) -> Book {
+  var book = Book(Season { ..season_with(contracts), announcements })
+  book.start_game()
+  book
+}
+
+// Plays a break that lasts `elapsed` seconds, and returns its cue list.
+fn Book.play(edit self, kind: Str, expected: Seconds? = none, elapsed: Elapsed = 999) -> Text {
+  cues = @start_break(kind, expected)
+  _ = @resume(elapsed)
+  describe(@season, cues)
+}
+
+fn Book.next_game(edit self) {
+  @end_game()
+  @start_game()
+}
+
+test "a spot that's cut off isn't delivered, and is cued again" {
+  var book = first_game([contract("bank"), contract("cars")])
+  expect book.play("timeout", elapsed: 59) == "bank 30, cars 30"
+  expect book.delivered() == [1, 0]
+  expect book.play("timeout", elapsed: 30) == "cars 30"
+  expect book.showings == [
+    Showing { game: 1, break_number: 1, cue: Cue { item: :spot(0), seconds: 30 } },
+    Showing { game: 1, break_number: 2, cue: Cue { item: :spot(1), seconds: 30 } },
+  ]
+  expect book.play("timeout") == ""
+}
+
+test "the contract that ends first goes first" {
+  var book = first_game([contract("bank", 9), Contract { ..contract("cars"), last_game: 1 }])
+  expect book.play("timeout", expected: 30) == "cars 30"
+}
+
+test "chances are counted afresh at each break" {
+  in_timeouts = Contract { ..contract("bank", 3), only_in: ["timeout"], last_game: 1 }
+  in_any = Contract { ..contract("cars", 9), last_game: 1 }
+  var book = first_game([in_any, in_timeouts])
+  expect book.play("halftime", expected: 30) == "cars 30"
+
+  // With halftime gone, each has one timeout after this one, and cars is owed more.
+  expect book.play("timeout", expected: 30) == "cars 30"
+
+  var before_halftime = first_game([in_any, in_timeouts])
+  expect before_halftime.play("timeout", expected: 30) == "bank 30"
+}
+
+test "a contract plays only in its kinds of break, and not before its first game" {
+  var book = first_game([Contract { ..contract("bank"), only_in: ["halftime"], first_game: 2 }])
+  expect book.play("halftime") == ""
+  book.next_game()
+  expect book.play("timeout") == ""
+  expect book.play("halftime") == "bank 30"
+}
+
+test "an announcement is cued until it's completed, in each of its games" {
+  exits = Announcement { name: "exits", seconds: 20 }
+  tribute = Announcement { name: "tribute", seconds: 40, games: [2] }
+  var book = first_game([], [exits, tribute])
+  expect book.play("timeout", elapsed: 19) == "exits 20"
+  expect book.play("timeout", elapsed: 20) == "exits 20"
+  expect book.play("timeout") == ""
+  book.next_game()
+  expect book.play("timeout", elapsed: 59) == "exits 20, tribute 40"
+  book.next_game()
+  expect book.missed == [Missed { game: 2, name: "tribute" }]
+  expect book.play("timeout") == "exits 20"
+}
+
+test "an announcement that comes up during a break leads the next one" {
+  var book = first_game([contract("bank", 9)])
+  _ = book.start_break("timeout")
+  book.announce("lost child", 15)
+  expect book.announce("lost child", 10) fails :already_waiting
+  expect book.resume(60) == 2
+  expect book.play("timeout") == "lost child 15, bank 30"
+}
+
+test "calls out of turn are refused" {
+  expect Book(season_with([contract("nobody")])) fails :unknown_sponsor("nobody")
+
+  var book = Book(Season { ..season_with([]), games: 1 })
+  expect book.start_break("timeout") fails :no_game
+  expect book.announce("exits", 5) fails :no_game
+  expect book.end_game() fails :no_game
+  book.start_game()
+  expect book.start_game() fails :game_under_way
+  expect book.resume(5) fails :no_break
+  expect book.start_break("rain") fails :unknown_stoppage
+  _ = book.start_break("timeout")
+  expect book.start_break("timeout") fails :break_under_way
+  expect book.end_game() fails :break_under_way
+  _ = book.resume(0)
+  book.end_game()
+  expect book.start_game() fails :season_over
+}
