@@ -15,6 +15,9 @@ pub data Showing { game: Count, break_number: Size, cue: Cue }
 // A required announcement that its game ended without.
 pub data Missed { game: Count, name: Name }
 
+// Showings that came due in games that are over, and still haven't played.
+pub data Makeup { contract: Size, spots: Int }
+
 pub type Book {
   pub readonly season: Season,
   pub readonly game: Count = 0,  // the latest to have started, or 0 before the season
@@ -110,6 +113,28 @@ pub fn Book.delivered(self) -> List<Size> {
   }
 
   counts
+}
+
+pub fn Book.games_finished(self) -> Count {
+  if @phase is :between_games { @game } else { @game - 1 }
+}
+
+// The game at which makeups can next play, which may be under way. It's none once the season is
+// over, when the crew has to settle them some other way.
+pub fn Book.makeup_game(self) -> Game? {
+  if @games_finished() < @season.games { @games_finished() + 1 } else { none }
+}
+
+// The contracts that are behind, in the season's order. A showing pays off the oldest debt first.
+pub fn Book.makeups(self) -> List<Makeup> {
+  delivered = @delivered()
+  var makeups = List<Makeup>()
+  for at, contract in @season.contracts {
+    spots = promises.due_by(@season, contract, @games_finished()) - delivered[at]
+    if spots > 0 { makeups.push(Makeup { contract: at, spots }) }
+  }
+
+  makeups
 }
 
 fn Book.check_in_play(self) {

@@ -97,3 +97,33 @@ test "calls out of turn are refused" {
   book.end_game()
   expect book.start_game() fails :season_over
 }
+
+test "what a game fell short by is owed at the next, until it's shown" {
+  var book = first_game([contract("bank", 6), contract("cars", 3)])
+  expect book.play("timeout", elapsed: 0) == "bank 30, cars 30"
+  expect book.makeups() == []
+  book.end_game()
+  expect book.makeups() == [Makeup { contract: 0, spots: 2 }, Makeup { contract: 1, spots: 1 }]
+  expect book.makeup_game() == 2
+
+  book.start_game()
+  expect book.play("timeout") == "bank 30, cars 30"
+  expect book.makeups() == [Makeup { contract: 0, spots: 1 }] and book.makeup_game() == 2
+}
+
+test "a makeup plays after its contract's last game" {
+  var book = first_game([Contract { ..contract("bank"), last_game: 1 }])
+  book.next_game()
+  expect book.play("timeout") == "bank 30"
+  expect book.makeups() == []
+}
+
+test "showings that played early cover a later game, and the season's end leaves the rest owed" {
+  var book = first_game([contract("bank", 3)])
+  expect book.play("timeout") == "bank 30, bank 30"
+  book.next_game()
+  book.next_game()
+  expect book.makeups() == []
+  book.end_game()
+  expect book.makeups() == [Makeup { contract: 0, spots: 1 }] and book.makeup_game() is none
+}
