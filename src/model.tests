@@ -1,0 +1,208 @@
+// Plays generated seasons through the library, beside a slow model that's written from README.md.
+// The model calls none of the library's functions.
+import random
+import ./book { Book, Makeup }
+import ./cues { Cue }
+import ./season { Announcement, Contract, Name, Season, Stoppage }
+
+const kinds: List<Name> = ["timeout", "halftime", "injury"]
+const sponsors: List<Name> = ["a", "b", "c", "d"]
+
+// Drawn from a seed, since Stet's own lists are mostly too short to crowd a break.
+fn random_season(edit rng: random.Rng) -> Season {
+  games = 1 + rng.below(4)
+  var season = Season { games, stoppages: [], sponsors, contracts: [] }
+  for kind in kinds {
+    season.stoppages.push(Stoppage { kind, seconds: 1 + rng.below(12), per_game: rng.below(4) })
+  }
+
+  for group in ["a b", "b c", "a c d"] {
+    if rng.below(2) == 0 { season.rivals.push(group.words().map(name => "{name}")) }
+  }
+
+  for number in 0..rng.below(7) {
+    seconds = 1 + rng.below(8)
+    first_game = 1 + rng.below(games)
+    var contract = Contract {
+      name: "contract {number}",
+      sponsor: sponsors[rng.below(4)],
+      showings: rng.below(12),
+      seconds,
+      first_game,
+    }
+
+    for _ in 0..rng.below(min(seconds, 3)) { contract.shorter.push(1 + rng.below(seconds - 1)) }
+    if rng.below(3) == 0 {
+      contract.only_in = [kinds[rng.below(3)], kinds[rng.below(3)]]
+    }
+
+    if rng.below(2) == 0 {
+      contract.last_game = first_game + rng.below(games - first_game + 1)
+    }
+
+    season.contracts.push(contract)
+  }
+
+  for number in 0..rng.below(4) {
+    var announcement = Announcement { name: "notice {number}", seconds: 1 + rng.below(14) }
+    if rng.below(2) == 0 { announcement.games = [1 + rng.below(games)] }
+    season.announcements.push(announcement)
+  }
+
+  season
+}
+
+type Model {
+  season: Season,
+  game: Int = 0,
+  breaks: List<Text> = [],
+  waiting: List<Announcement> = [],
+  shown: List<(Int, Int, Cue)> = [],
+  missed: List<(Int, Text)> = [],
+}
+
+fn versions(contract: Contract) -> List<Int> {
+  (contract.shorter + [contract.seconds]).map(seconds => Int(seconds)).sorted()
+}
+
+fn allows(contract: Contract, kind: Text) -> Bool { (contract.only_in else kinds).has(kind) }
+
+fn total(cues: [Cue]) -> Int { cues.sum(cue => Int(cue.seconds)) }
+
+fn Model.delivered(self, at: Int) -> Int { @shown.count(((_, _, cue)) => cue.item == :spot(at)) }
+
+// Deals each showing to a game, and counts those up to `game`.
+fn Model.owed_by(self, at: Int, game: Int) -> Int {
+  contract = @season.contracts[at]
+  span = (contract.last_game else @season.games) - contract.first_game + 1
+  dealt = List.filled_by(contract.showings, n => contract.first_game + n * span / contract.showings)
+  dealt.count(due_in => due_in <= game) - @delivered(at)
+}
+
+// Lists every break that's expected, and crosses off those that have come.
+fn Model.chances(self, contract: Contract) -> Int {
+  var expected = List<(Int, Stoppage)>()
+  for game in @game..=@season.games {
+    for stoppage in @season.stoppages { expected.grow_by(stoppage.per_game, (game, stoppage)) }
+  }
+
+  for kind in @breaks {
+    found = expected.find_where(((game, stoppage)) => game == @game and stoppage.kind == kind)
+    if found is some(at) { _ = expected.remove(at) }
+  }
+
+  last = contract.last_game else @season.games
+  expected.count(
+    ((game, stoppage)) => (game <= last or last < @game)
+      and allows(contract, stoppage.kind)
+      and versions(contract)[0] <= stoppage.seconds
+  )
+}
+
+fn Model.has_rivals_together(self, cues: [Cue]) -> Bool {
+  for at in 1..cues.size {
+    (:spot(one), :spot(other)) = (cues[at - 1].item, cues[at].item) else continue
+    pair = Set.of([@season.contracts[one].sponsor, @season.contracts[other].sponsor])
+    if @season.rivals.any(group => group.count(name => pair.has(name)) == 2) { return true }
+  }
+
+  false
+}
+
+// Tries every contract in every place, and returns the best list that's one spot longer.
+fn Model.with_one_more(self, cues: [Cue], kind: Text, seconds: Int, early: Bool) -> List<Cue>? {
+  var options = List<(List<Int>, List<Cue>)>()
+  for at, contract in @season.contracts {
+    turns = cues.count(cue => cue.item == :spot(at))
+    owed = @owed_by(at, @game) - turns
+    if @game < contract.first_game or not allows(contract, kind) { continue }
+    if @delivered(at) + turns == contract.showings or (owed <= 0 and not early) { continue }
+
+    for place in cues.count(cue => cue.item is :announcement(_))..=cues.size {
+      var longer = copy cues
+      longer.insert(place, Cue { item: :spot(at), seconds: versions(contract)[0] })
+      if total(longer) <= seconds and not @has_rivals_together(longer) {
+        tier = if owed > 0 { 0 } else { 1 }
+        options.push(([tier, turns, @chances(contract), -owed, at, -place], longer))
+      }
+    }
+  }
+
+  (try options.min_by(((rank, _)) => copy rank)).1
+}
+
+fn Model.cue_list(self, kind: Text, seconds: Int) -> List<Cue> {
+  var cues = List<Cue>()
+  for waiting in @waiting {
+    cues.push(Cue { item: :announcement(waiting.name), seconds: waiting.seconds })
+    if total(cues) > seconds { _ = cues.pop() }
+  }
+
+  for early in [false, true] {
+    while @with_one_more(cues, kind, seconds, early) is some(longer) { cues = longer }
+    for at in 0..cues.size {
+      :spot(contract) = cues[at].item else continue
+      for version in versions(@season.contracts[contract]) {
+        if total(cues) - cues[at].seconds + version <= seconds { cues[at].seconds = version }
+      }
+    }
+  }
+
+  cues
+}
+
+fn Model.makeups(self, games_finished: Int) -> List<Makeup> {
+  List
+    .filled_by(@season.contracts.size, at => Makeup {
+      contract: at,
+      spots: @owed_by(at, games_finished),
+    })
+    .filter(makeup => makeup.spots > 0)
+}
+
+fn play_break(edit book: Book, edit model: Model, edit rng: random.Rng) {
+  stoppage = model.season.stoppages[rng.below(3)]
+  seconds = if rng.below(2) == 0 { 1 + rng.below(30) } else { stoppage.seconds }
+  model.breaks.push(stoppage.kind)
+  cues = book.start_break(stoppage.kind, seconds)
+  expect cues == model.cue_list(stoppage.kind, seconds)
+
+  elapsed = rng.below(seconds * 2)
+  _ = book.resume(elapsed)
+  for at, cue in cues {
+    if total(cues[..at + 1]) <= elapsed {
+      model.shown.push((model.game, model.breaks.size, cue))
+      model.waiting.retain(waiting => cue.item != :announcement(waiting.name))
+    }
+  }
+}
+
+test "a whole season matches the model" (seed: u64) {
+  var rng = random.new(seed)
+  var model = Model { season: random_season(edit rng) }
+  var book = Book(model.season)
+  for game in 1..=model.season.games {
+    book.start_game()
+    model.game = game
+    model.breaks = []
+    model.waiting = model.season.announcements.filter(it => (it.games else [game]).has(game))
+
+    for number in 0..rng.below(7) {
+      if rng.below(6) == 0 {
+        extra = Announcement { name: "extra {number}", seconds: 1 + rng.below(9) }
+        book.announce(extra.name, extra.seconds)
+        model.waiting.push(extra)
+      }
+
+      play_break(edit book, edit model, edit rng)
+      expect book.makeups() == model.makeups(game - 1)
+    }
+
+    book.end_game()
+    for waiting in model.waiting { model.missed.push((game, waiting.name)) }
+    expect book.makeups() == model.makeups(game)
+  }
+
+  expect book.showings.map(it => (Int(it.game), Int(it.break_number), it.cue)) == model.shown
+  expect book.missed.map(it => (Int(it.game), "{it.name}")) == model.missed
+}
