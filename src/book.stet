@@ -2,6 +2,7 @@
 // point. A game goes start_game, then start_break and resume for each stoppage, then end_game.
 //
 // A call that's refused fails with a Refusal, and changes nothing.
+import json { Json }
 import ./cues { Cue, count_completed }
 import ./lineup { Bid }
 import ./promises
@@ -11,6 +12,9 @@ pub type Phase = between_games | in_play | in_break(cues: List<Cue>)
 
 // A cue that played to its end. A game's breaks are numbered from 1.
 pub data Showing { game: Count, break_number: Size, cue: Cue }
+
+// What became of a break's cues. Those that were cut off or never began are still owed.
+pub data Playback { completed: List<Cue>, unfinished: List<Cue> }
 
 // A required announcement that its game ended without.
 pub data Missed { game: Count, name: Name }
@@ -27,6 +31,8 @@ pub type Book {
   pub readonly showings: List<Showing> = [],
   pub readonly missed: List<Missed> = [],
 }
+
+pub Book is Json { is_saved = true }
 
 pub table Refusal  | message: LogLine {
   no_game          | "no game is under way"
@@ -82,9 +88,8 @@ pub fn Book.start_break(edit self, kind: Str, expected: Seconds? = none) -> List
   cues
 }
 
-// Records that play restarted `elapsed` whole seconds into the break, and returns how many of its
-// cues were completed. The others are still owed.
-pub fn Book.resume(edit self, elapsed: Elapsed) -> Size {
+// Records that play restarted `elapsed` whole seconds into the break.
+pub fn Book.resume(edit self, elapsed: Elapsed) -> Playback {
   :in_break(cues) = @phase else fail Refusal.no_break
 
   completed = count_completed(cues, elapsed)
@@ -93,8 +98,9 @@ pub fn Book.resume(edit self, elapsed: Elapsed) -> Size {
   @waiting.retain(
     announcement => not shown.any(cue => cue.item == :announcement(announcement.name))
   )
+  playback = Playback { completed: shown, unfinished: cues[completed..] }
   @phase = :in_play
-  completed
+  playback
 }
 
 pub fn Book.end_game(edit self) {

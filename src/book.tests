@@ -75,7 +75,7 @@ test "an announcement that comes up during a break leads the next one" {
   _ = book.start_break("timeout")
   book.announce("lost child", 15)
   expect book.announce("lost child", 10) fails :already_waiting
-  expect book.resume(60) == 2
+  expect book.resume(60).completed.size == 2
   expect book.play("timeout") == "lost child 15, bank 30"
 }
 

@@ -1,0 +1,51 @@
+// The plain-text tables that the command prints.
+import unicode
+import ./book { Book, Playback }
+import ./cues { Cue }
+import ./season { Season }
+
+// The cue list of the break that's under way, or else where the season stands.
+pub fn status(book: Book) -> Text {
+  match book.phase {
+    :between_games => "Games played: {book.game} of {book.season.games}.\n"
+    :in_play => "Game {book.game} is in play.\n" + waiting(book)
+    :in_break(cues) => "Game {book.game}, break {book.breaks.size}.\n" + cue_list(book.season, cues)
+  }
+}
+
+pub fn outcomes(season: Season, playback: Playback) -> Text {
+  rows = playback.completed.map(cue => describe(season, cue, "delivered"))
+    + playback.unfinished.map(cue => describe(season, cue, "not delivered"))
+  table_or("Nothing was cued.", ["RESULT", "LENGTH", "CUE", "SPONSOR"], rows)
+}
+
+fn cue_list(season: Season, cues: [Cue]) -> Text {
+  var rows = List<List<Text>>(), start = 0
+  for cue in cues {
+    rows.push(describe(season, cue, "{start}s"))
+    start += cue.seconds
+  }
+
+  table_or("Nothing to play.", ["START", "LENGTH", "CUE", "SPONSOR"], rows)
+}
+
+fn waiting(book: Book) -> Text {
+  if book.waiting.is_empty() { return "" }
+  format(["WAITING", "LENGTH"], book.waiting.map(item => ["{item.name}", "{item.seconds}s"]))
+}
+
+// A cue's row in a table, after a first cell of the caller's.
+fn describe(season: Season, cue: Cue, first: Text) -> List<Text> {
+  match cue.item {
+    :announcement(name) => [first, "{cue.seconds}s", name, "(required)"]
+    :spot(at) => [first, "{cue.seconds}s", season.contracts[at].name, season.contracts[at].sponsor]
+  }
+}
+
+fn table_or(if_empty: Str, headings: List<Text>, rows: List<List<Text>>) -> Text {
+  if rows.is_empty() { "{if_empty}\n" } else { format(headings, rows) }
+}
+
+fn format(headings: List<Text>, rows: List<List<Text>>) -> Text {
+  unicode.format_table([headings] + rows, [])
+}
