@@ -18,6 +18,8 @@ type Command =
   | resume(seconds: Elapsed)                 // say how long the break lasted
   | end                                      // end the game
   | status                                   // print the cue list again, or where the season stands
+  | record                                   // print the completed showings
+  | makeups                                  // print the spots that are owed from earlier games
 
 Options is cli.Cli { book as "BOOK", command as "COMMAND" }
 
@@ -46,9 +48,11 @@ fn run(options: Options) -> Text {
     })
     :end => change(path, book => {
       book.end_game()
-      reports.status(book)
+      reports.status(book) + reports.missed_in_last_game(book) + reports.makeups(book)
     })
     :status => reports.status(decode(io.read(path)))
+    :record => reports.record(decode(io.read(path)))
+    :makeups => reports.makeups(decode(io.read(path)))
   }
 }
 

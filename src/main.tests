@@ -61,6 +61,56 @@ test "a stoppage can have its own length, and an announcement can be added" with
   })
 }
 
+test "the record has what was completed, and the rest is owed at the next game" with scenarios {
+  with_book(["start"], () => {
+    expect output("record") == "Nothing has been shown."
+    expect output("makeups") == "No makeups are owed."
+    for command in ["stoppage timeout", "resume 47"] { _ = output(command) }
+    owed = """
+      Makeups owed at game 2:
+      SPOTS  CONTRACT       SPONSOR
+      3      fizz           Fizz Cola
+      1      peak           Peak Pop
+      1      harbor-opener  Harbor Bank
+      1      ace-film       Ace Motors
+      """
+    expect output("end") == "Games played: 1 of 3.\n{owed}"
+    expect output("makeups") == owed
+    expect output("record") == """
+      GAME  BREAK  LENGTH  CUE            SPONSOR
+      1     1      10s     exits          (required)
+      1     1      20s     peak           Peak Pop
+      1     1      15s     harbor-opener  Harbor Bank
+      """
+  })
+}
+
+test "a season with no breaks misses its announcements and owes everything" with scenarios {
+  with_book(["start", "end", "start", "end", "start"], () => {
+    expect output("end") == """
+      Games played: 3 of 3.
+      MISSED ANNOUNCEMENT
+      exits
+      fan-night
+      Still owed, with no games left:
+      SPOTS  CONTRACT       SPONSOR
+      9      fizz           Fizz Cola
+      6      peak           Peak Pop
+      2      harbor-opener  Harbor Bank
+      3      ace-film       Ace Motors
+      """
+    expect output("record") == """
+      Nothing has been shown.
+
+      GAME  MISSED ANNOUNCEMENT
+      1     exits
+      2     exits
+      3     exits
+      3     fan-night
+      """
+  })
+}
+
 test "a command that's refused leaves the book alone" with scenarios {
   with_book(["start"], () => {
     before = read_file("book")

@@ -19,6 +19,42 @@ pub fn outcomes(season: Season, playback: Playback) -> Text {
   table_or("Nothing was cued.", ["RESULT", "LENGTH", "CUE", "SPONSOR"], rows)
 }
 
+// Every completed showing in order, and then any announcements that were missed.
+pub fn record(book: Book) -> Text {
+  rows = book.showings.map(showing => {
+    ["{showing.game}"] + describe(book.season, showing.cue, "{showing.break_number}")
+  })
+
+  shown = table_or("Nothing has been shown.", ["GAME", "BREAK", "LENGTH", "CUE", "SPONSOR"], rows)
+  if book.missed.is_empty() { return shown }
+
+  missed: List<List<Text>> = book.missed.map(item => ["{item.game}", "{item.name}"])
+  shown + "\n" + format(["GAME", "MISSED ANNOUNCEMENT"], missed)
+}
+
+pub fn missed_in_last_game(book: Book) -> Text {
+  missed = book.missed.filter(item => item.game == book.game)
+  if missed.is_empty() { return "" }
+  format(["MISSED ANNOUNCEMENT"], missed.map(item => ["{item.name}"]))
+}
+
+pub fn makeups(book: Book) -> Text {
+  owed = book.makeups()
+  if owed.is_empty() { return "No makeups are owed.\n" }
+
+  title = match book.makeup_game() {
+    some(game) => "Makeups owed at game {game}:\n"
+    none => "Still owed, with no games left:\n"
+  }
+
+  rows: List<List<Text>> = owed.map(makeup => {
+    contract = book.season.contracts[makeup.contract]
+    ["{makeup.spots}", "{contract.name}", "{contract.sponsor}"]
+  })
+
+  title + format(["SPOTS", "CONTRACT", "SPONSOR"], rows)
+}
+
 fn cue_list(season: Season, cues: [Cue]) -> Text {
   var rows = List<List<Text>>(), start = 0
   for cue in cues {
