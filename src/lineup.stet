@@ -1,5 +1,6 @@
 // Decides what plays in one break, and in what order.
-import ./cues { Cue }
+import ./cues { Cue, length_of }
+import ./rules
 import ./season { Announcement, Count, Season, Seconds }
 
 // What one contract asks of a break. A list of bids has one for each of the season's contracts.
@@ -18,34 +19,103 @@ type Lineup {
   free: Int,          // seconds
 }
 
+spec fn turns_of(spots: [Spot], contract: Int) -> Int {
+  spots.count(spot => spot.contract == contract)
+}
+
+spec fn time_of(spots: [Spot]) -> Int { spots.sum(spot => spot.seconds) }
+
+spec fn are_apart(season: Season, spots: [Spot]) -> Bool {
+  every at in 1..spots.size {
+    not rules.rivals(season, spots[at - 1].contract, spots[at].contract)
+  }
+}
+
+spec fn is_clear(season: Season, spots: [Spot], place: Int, contract: Int) -> Bool {
+  0 <= place <= spots.size
+    and (place == 0 or not rules.rivals(season, spots[place - 1].contract, contract))
+    and (place == spots.size or not rules.rivals(season, contract, spots[place].contract))
+}
+
+// What every step keeps true of a lineup.
+spec fn Lineup.is_sound(self, season: Season, bids: [Bid]) -> Bool {
+  @free >= 0
+    and @turns.size == bids.size == season.contracts.size
+    and are_apart(season, @spots)
+    and (every spot in @spots {
+      spot.contract < bids.size and rules.is_version(season.contracts[spot.contract], spot.seconds)
+    })
+    and every contract in 0..bids.size {
+      @turns[contract] == turns_of(@spots, contract) <= bids[contract].limit
+    }
+}
+
 // Returns a break's cue list: each waiting announcement that fits, and then the sponsors' spots.
 pub fn fill(season: Season, seconds: Seconds, waiting: [Announcement], bids: [Bid]) -> List<Cue> {
   require bids.size == season.contracts.size
+  claim length_of(result) <= seconds
+  claim rules.announcements_lead(result)
+  claim rules.announces_all_that_fit(result, seconds, waiting)
+  claim rules.keeps_rivals_apart(season, result)
+  claim rules.has_only_sold_versions(season, result)
+  claim every contract, bid in bids { rules.spots_of(result, contract) <= bid.limit }
+
+  announcements = announcements_for(seconds, waiting)
+  spots = spots_for(season, seconds - announcements.sum(cue => cue.seconds), bids)
+  announcements + spots.map(spot => Cue { item: :spot(spot.contract), seconds: spot.seconds })
+}
+
+fn announcements_for(seconds: Seconds, waiting: [Announcement]) -> List<Cue> {
+  claim every cue in result { cue.item is :announcement(_) }
+  claim length_of(result) == rules.announcement_time(result) <= seconds
+  claim rules.announces_all_that_fit(result, seconds, waiting)
 
   var cues = List<Cue>(), free: Int = seconds
-  for announcement in waiting {
+  for at, announcement in waiting {
+    invariant 0 <= free == seconds - length_of(cues)
+    invariant length_of(cues) == rules.announcement_time(cues)
+    invariant every cue in cues { cue.item is :announcement(_) }
+    invariant rules.announces_all_that_fit(cues, seconds, waiting[..at])
+
     if announcement.seconds <= free {
       cues.push(Cue { item: :announcement(announcement.name), seconds: announcement.seconds })
       free -= announcement.seconds
     }
   }
 
+  cues
+}
+
+fn spots_for(season: Season, free: Int, bids: [Bid]) -> List<Spot> {
+  proved require free >= 0 and bids.size == season.contracts.size
+  claim time_of(result) <= free and are_apart(season, result)
+  claim every spot in result {
+    spot.contract < bids.size and rules.is_version(season.contracts[spot.contract], spot.seconds)
+  }
+
+  claim every contract, bid in bids { turns_of(result, contract) <= bid.limit }
+
   var lineup = Lineup { spots: [], turns: List.filled(bids.size, 0), free }
 
   // What's due gets its full length back before anything plays early.
   lineup.add_spots(season, bids, only_due: true)
-  lineup.lengthen(season)
+  lineup.lengthen(season, bids)
   lineup.add_spots(season, bids, only_due: false)
-  lineup.lengthen(season)
+  lineup.lengthen(season, bids)
 
-  cues + lineup.spots.map(spot => Cue { item: :spot(spot.contract), seconds: spot.seconds })
+  lineup.spots
 }
 
 // Adds the most urgent spot that can play, in its shortest version, until there's none. Every
 // contract is considered afresh each time, since the last spot may have made a place for one that a
 // rival had blocked.
 fn Lineup.add_spots(edit self, season: Season, bids: [Bid], only_due: Bool) {
+  proved require @is_sound(season, bids)
+  claim @is_sound(season, bids) and @free + time_of(@spots) == old (@free + time_of(@spots))
+
   while @most_urgent(season, bids, only_due) is some((contract, place)) {
+    invariant @is_sound(season, bids) and @free + time_of(@spots) == old (@free + time_of(@spots))
+
     seconds = season.contracts[contract].shortest()
     @spots.insert(place, Spot { contract, seconds })
     @turns[contract] += 1
@@ -54,8 +124,13 @@ fn Lineup.add_spots(edit self, season: Season, bids: [Bid], only_due: Bool) {
 }
 
 // Spends the free time on longer versions, in playing order.
-fn Lineup.lengthen(edit self, season: Season) {
+fn Lineup.lengthen(edit self, season: Season, bids: [Bid]) {
+  proved require @is_sound(season, bids)
+  claim @is_sound(season, bids) and @free + time_of(@spots) == old (@free + time_of(@spots))
+
   for at in 0..@spots.size {
+    invariant @is_sound(season, bids) and @free + time_of(@spots) == old (@free + time_of(@spots))
+
     spot = @spots[at]
     room = @free + spot.seconds
     seconds = season.contracts[spot.contract].longest_within(room)
@@ -68,6 +143,13 @@ fn Lineup.lengthen(edit self, season: Season) {
 // Returns the contract that should get the next spot, and its place. A tie goes to the one that's
 // listed first.
 fn Lineup.most_urgent(self, season: Season, bids: [Bid], only_due: Bool) -> (Size, Size)? {
+  claim if result is some((contract, place)) {
+    contract < bids.size
+      and @turns[contract] < bids[contract].limit
+      and season.contracts[contract].shortest() <= @free
+      and is_clear(season, @spots, place, contract)
+  }
+
   var best: (Size, Size)? = none
   for contract, bid in bids {
     turns = @turns[contract]
@@ -93,6 +175,11 @@ fn is_more_urgent(bid: Bid, turns: Size, other: Bid, other_turns: Size) -> Bool 
 // Returns the last place where the contract wouldn't be next to a rival. The restart of play cuts
 // from the end, so the more urgent spots that are already there should stay ahead if they can.
 fn place_for(season: Season, spots: [Spot], contract: Size) -> Size? {
+  claim if result is some(place) { is_clear(season, spots, place, contract) }
+  claim if result is none {
+    every place in 0..=spots.size { not is_clear(season, spots, place, contract) }
+  }
+
   for place in reverse 0..spots.size + 1 {
     follows_rival = place > 0 and season.are_rivals(spots[place - 1].contract, contract)
     precedes_rival = place < spots.size and season.are_rivals(contract, spots[place].contract)

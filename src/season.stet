@@ -1,6 +1,7 @@
 // What the crew supplies before the first game: the schedule, the contracts and the rules about
 // them.
 import json { Json }
+import ./rules
 
 pub type Name = Text where not it.is_blank(), "can't be blank"
 pub type Seconds = Int where it >= 1
@@ -69,10 +70,22 @@ pub fn Contract.may_play_in(self, kind: Str) -> Bool {
 }
 
 // The length of its shortest version.
-pub fn Contract.shortest(self) -> Seconds { min(@shorter.min() else @seconds, @seconds) }
+pub fn Contract.shortest(self) -> Seconds {
+  claim rules.is_version(self, result)
+  claim result <= @seconds and every version in @shorter { result <= version }
+
+  min(@shorter.min() else @seconds, @seconds)
+}
 
 // The length of its longest version that fits in `seconds`.
 pub fn Contract.longest_within(self, seconds: Int) -> Seconds? {
+  claim if result is some(longest) { longest <= seconds and rules.is_version(self, longest) }
+  claim every version: Int {
+    if rules.is_version(self, version) and version <= seconds {
+      result is some(longest) and (longest >= version or longest == @seconds)
+    }
+  }
+
   if @seconds <= seconds { @seconds } else { @shorter.filter(version => version <= seconds).max() }
 }
 
@@ -85,6 +98,8 @@ pub fn Season.last_game_of(self, contract: Contract) -> Game { contract.last_gam
 
 // Whether two contracts, given by their positions, belong to rival sponsors.
 pub fn Season.are_rivals(self, one: Size, other: Size) -> Bool {
+  claim result == rules.rivals(self, one, other)
+
   a = @contracts[one].sponsor
   b = @contracts[other].sponsor
   a != b and @rivals.any(group => group.has(a) and group.has(b))

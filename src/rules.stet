@@ -1,0 +1,55 @@
+// The terms in which claims about a cue list are written. None of this runs, and it calls nothing
+// that the code uses to fill a break, so that one slip can't change both.
+import ./cues { Cue }
+import ./season { Announcement, Contract, Season }
+
+pub spec fn rivals(season: Season, one: Int, other: Int) -> Bool {
+  0 <= one < season.contracts.size
+    and 0 <= other < season.contracts.size
+    and season.contracts[one].sponsor != season.contracts[other].sponsor
+    and any group in season.rivals {
+      group.has(season.contracts[one].sponsor) and group.has(season.contracts[other].sponsor)
+    }
+}
+
+pub spec fn keeps_rivals_apart(season: Season, cues: [Cue]) -> Bool {
+  every at in 1..cues.size {
+    if cues[at - 1].item is :spot(one) and cues[at].item is :spot(other) {
+      not rivals(season, one, other)
+    }
+  }
+}
+
+pub spec fn announcements_lead(cues: [Cue]) -> Bool {
+  every at in 1..cues.size {
+    if cues[at].item is :announcement(_) { cues[at - 1].item is :announcement(_) }
+  }
+}
+
+pub spec fn announcement_time(cues: [Cue]) -> Int {
+  cues.sum(cue => if cue.item is :announcement(_) { cue.seconds } else { 0 })
+}
+
+// An announcement is left out only if it wouldn't fit even with every spot removed.
+pub spec fn announces_all_that_fit(cues: [Cue], seconds: Int, waiting: [Announcement]) -> Bool {
+  every announcement in waiting {
+    cues.has(Cue { item: :announcement(announcement.name), seconds: announcement.seconds })
+      or announcement_time(cues) + announcement.seconds > seconds
+  }
+}
+
+pub spec fn is_version(contract: Contract, seconds: Int) -> Bool {
+  seconds == contract.seconds or any version in contract.shorter { version == seconds }
+}
+
+pub spec fn has_only_sold_versions(season: Season, cues: [Cue]) -> Bool {
+  every cue in cues {
+    if cue.item is :spot(at) {
+      at < season.contracts.size and is_version(season.contracts[at], cue.seconds)
+    }
+  }
+}
+
+pub spec fn spots_of(cues: [Cue], contract: Int) -> Int {
+  cues.count(cue => cue.item is :spot(at) and at == contract)
+}
