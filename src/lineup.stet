@@ -37,6 +37,20 @@ spec fn is_clear(season: Season, spots: [Spot], place: Int, contract: Int) -> Bo
     and (place == spots.size or not rules.rivals(season, contract, spots[place].contract))
 }
 
+spec fn can_add(season: Season, spots: [Spot], free: Int, contract: Int) -> Bool {
+  0 <= contract < season.contracts.size
+    and rules.fits(season.contracts[contract], free)
+    and any place in 0..=spots.size { is_clear(season, spots, place, contract) }
+}
+
+spec fn Lineup.is_full(self, season: Season, bids: [Bid]) -> Bool {
+  every contract in 0..bids.size {
+    if turns_of(@spots, contract) < bids[contract].limit {
+      not can_add(season, @spots, @free, contract)
+    }
+  }
+}
+
 // What every step keeps true of a lineup.
 spec fn Lineup.is_sound(self, season: Season, bids: [Bid]) -> Bool {
   @free >= 0
@@ -59,6 +73,11 @@ pub fn fill(season: Season, seconds: Seconds, waiting: [Announcement], bids: [Bi
   claim rules.keeps_rivals_apart(season, result)
   claim rules.has_only_sold_versions(season, result)
   claim every contract, bid in bids { rules.spots_of(result, contract) <= bid.limit }
+  claim every contract, bid in bids {
+    if rules.spots_of(result, contract) < bid.limit {
+      not rules.has_room_for(season, result, seconds, contract)
+    }
+  }
 
   announcements = announcements_for(seconds, waiting)
   spots = spots_for(season, seconds - announcements.sum(cue => cue.seconds), bids)
@@ -94,6 +113,11 @@ fn spots_for(season: Season, free: Int, bids: [Bid]) -> List<Spot> {
   }
 
   claim every contract, bid in bids { turns_of(result, contract) <= bid.limit }
+  claim every contract, bid in bids {
+    if turns_of(result, contract) < bid.limit {
+      not can_add(season, result, free - time_of(result), contract)
+    }
+  }
 
   var lineup = Lineup { spots: [], turns: List.filled(bids.size, 0), free }
 
@@ -112,6 +136,7 @@ fn spots_for(season: Season, free: Int, bids: [Bid]) -> List<Spot> {
 fn Lineup.add_spots(edit self, season: Season, bids: [Bid], only_due: Bool) {
   proved require @is_sound(season, bids)
   claim @is_sound(season, bids) and @free + time_of(@spots) == old (@free + time_of(@spots))
+  claim only_due or @is_full(season, bids)
 
   while @most_urgent(season, bids, only_due) is some((contract, place)) {
     invariant @is_sound(season, bids) and @free + time_of(@spots) == old (@free + time_of(@spots))
@@ -127,8 +152,11 @@ fn Lineup.add_spots(edit self, season: Season, bids: [Bid], only_due: Bool) {
 fn Lineup.lengthen(edit self, season: Season, bids: [Bid]) {
   proved require @is_sound(season, bids)
   claim @is_sound(season, bids) and @free + time_of(@spots) == old (@free + time_of(@spots))
+  claim if (old self).is_full(season, bids) { @is_full(season, bids) }
 
   for at in 0..@spots.size {
+    invariant @free <= old @free and @spots.size == (old @spots).size
+    invariant every i in 0..@spots.size { @spots[i].contract == (old @spots)[i].contract }
     invariant @is_sound(season, bids) and @free + time_of(@spots) == old (@free + time_of(@spots))
 
     spot = @spots[at]
@@ -143,6 +171,20 @@ fn Lineup.lengthen(edit self, season: Season, bids: [Bid]) {
 // Returns the contract that should get the next spot, and its place. A tie goes to the one that's
 // listed first.
 fn Lineup.most_urgent(self, season: Season, bids: [Bid], only_due: Bool) -> (Size, Size)? {
+  proved require @is_sound(season, bids)
+  claim only_due or result is not none or @is_full(season, bids)
+
+  // No contract that's due and could play is passed over for one that's ahead, has had more turns,
+  // or has had as many and has more chances left.
+  claim every other, bid in bids {
+    if @turns[other] < min(bid.due, bid.limit) and can_add(season, @spots, @free, other) {
+      result is some((chosen, _))
+        and @turns[chosen] < bids[chosen].due
+        and (@turns[chosen] < @turns[other]
+          or (@turns[chosen] == @turns[other] and bids[chosen].chances <= bid.chances))
+    }
+  }
+
   claim if result is some((contract, place)) {
     contract < bids.size
       and @turns[contract] < bids[contract].limit

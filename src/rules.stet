@@ -1,6 +1,6 @@
 // The terms in which claims about a cue list are written. None of this runs, and it calls nothing
 // that the code uses to fill a break, so that one slip can't change both.
-import ./cues { Cue }
+import ./cues { Cue, length_of }
 import ./season { Announcement, Contract, Season }
 
 pub spec fn rivals(season: Season, one: Int, other: Int) -> Bool {
@@ -52,4 +52,24 @@ pub spec fn has_only_sold_versions(season: Season, cues: [Cue]) -> Bool {
 
 pub spec fn spots_of(cues: [Cue], contract: Int) -> Int {
   cues.count(cue => cue.item is :spot(at) and at == contract)
+}
+
+// Whether a spot of this contract could go in before cues[place], after all the announcements.
+pub spec fn is_open(season: Season, cues: [Cue], place: Int, contract: Int) -> Bool {
+  0 <= place <= cues.size
+    and (place == 0
+      or not (cues[place - 1].item is :spot(before) and rivals(season, before, contract)))
+    and (place == cues.size
+      or (cues[place].item is :spot(after) and not rivals(season, contract, after)))
+}
+
+// Whether some version of the contract's spot could be added, with the other cues as they are.
+pub spec fn has_room_for(season: Season, cues: [Cue], seconds: Int, contract: Int) -> Bool {
+  0 <= contract < season.contracts.size
+    and fits(season.contracts[contract], seconds - length_of(cues))
+    and any place in 0..=cues.size { is_open(season, cues, place, contract) }
+}
+
+pub spec fn fits(contract: Contract, seconds: Int) -> Bool {
+  contract.seconds <= seconds or any version in contract.shorter { version <= seconds }
 }

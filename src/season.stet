@@ -82,11 +82,11 @@ pub fn Contract.longest_within(self, seconds: Int) -> Seconds? {
   claim if result is some(longest) { longest <= seconds and rules.is_version(self, longest) }
   claim every version: Int {
     if rules.is_version(self, version) and version <= seconds {
-      result is some(longest) and (longest >= version or longest == @seconds)
+      result is some(longest) and longest >= version
     }
   }
 
-  if @seconds <= seconds { @seconds } else { @shorter.filter(version => version <= seconds).max() }
+  (@shorter + [@seconds]).filter(version => version <= seconds).max()
 }
 
 pub fn Announcement.is_required_in(self, game: Game) -> Bool {
