@@ -3,9 +3,10 @@
 //
 // A call that's refused fails with a Refusal, and changes nothing.
 import json { Json }
-import ./cues { Cue, count_completed }
+import ./cues { Cue, count_completed, length_of }
 import ./lineup { Bid }
 import ./promises
+import ./rules
 import ./season { Announcement, Contract, Count, Game, Name, Season, Seconds }
 
 pub type Phase = between_games | in_play | in_break(cues: List<Cue>)
@@ -30,6 +31,39 @@ pub type Book {
   pub readonly waiting: List<Announcement> = [],  // still to be shown in this game
   pub readonly showings: List<Showing> = [],
   pub readonly missed: List<Missed> = [],
+}
+  // These are also tested when a saved book is read.
+  claim @game <= @season.games and (@game >= 1 or @phase is :between_games)
+  claim every showing in @showings {
+    if showing.cue.item is :spot(at) { at < @season.contracts.size }
+  }
+  claim if @phase is :in_break(cues) {
+    every cue in cues {
+      if cue.item is :spot(at) { at < @season.contracts.size }
+    }
+  }
+
+  // Nobody gets more showings than they bought, even if all of the current break plays.
+  // allow(slow-guard): the book is the crew's own, and a long season's takes milliseconds to test.
+  claim every at, contract in @season.contracts {
+    shown(@showings, at) + cued(@phase, at) <= contract.showings
+  }
+
+spec fn shown(showings: [Showing], contract: Int) -> Int {
+  showings.count(showing => showing.cue.item is :spot(at) and at == contract)
+}
+
+spec fn cued(phase: Phase, contract: Int) -> Int {
+  if phase is :in_break(cues) { rules.spots_of(cues, contract) } else { 0 }
+}
+
+spec fn may_play(contract: Contract, game: Int, kind: Str) -> Bool {
+  contract.first_game <= game
+    and if contract.only_in is some(kinds) {
+      any allowed in kinds { allowed == kind }
+    } else {
+      true
+    }
 }
 
 pub Book is Json { is_saved = true }
@@ -57,6 +91,16 @@ pub fn Book.new(take season: Season) -> Book {
 }
 
 pub fn Book.start_game(edit self) {
+  claim @showings == old @showings
+  claim if fails { self == old self }
+  claim if succeeds {
+    every announcement in @season.announcements {
+      if not (announcement.games is some(games) and not games.has(@game)) {
+        @waiting.has(announcement)
+      }
+    }
+  }
+
   if @phase is not :between_games { fail Refusal.game_under_way }
   if @game >= @season.games { fail Refusal.season_over }
 
@@ -70,6 +114,9 @@ pub fn Book.start_game(edit self) {
 // Requires one more announcement in this game, after those that are waiting. A break that's under
 // way keeps its cue list.
 pub fn Book.announce(edit self, take name: Name, seconds: Seconds) {
+  claim @showings == old @showings
+  claim if fails { self == old self }
+
   if @phase is :between_games { fail Refusal.no_game }
   if @waiting.any(announcement => announcement.name == name) { fail Refusal.already_waiting }
 
@@ -79,6 +126,27 @@ pub fn Book.announce(edit self, take name: Name, seconds: Seconds) {
 // Returns the cue list for a stoppage. Without `expected`, it's taken to last as long as its kind
 // usually does. Nothing counts as shown until `resume`.
 pub fn Book.start_break(edit self, kind: Str, expected: Seconds? = none) -> List<Cue> {
+  claim succeeds == (old @phase is :in_play and @season.stoppage(kind) is not none)
+  claim @showings == old @showings and @waiting == old @waiting
+  claim if fails { self == old self }
+  claim if succeeds and @season.stoppage(kind) is some(usual) {
+    seconds = expected else usual.seconds
+    @phase == :in_break(result)
+      and length_of(result) <= seconds
+      and rules.announcements_lead(result)
+      and rules.announces_all_that_fit(result, seconds, @waiting)
+      and rules.keeps_rivals_apart(@season, result)
+      and rules.has_only_sold_versions(@season, result)
+      and every at, contract in @season.contracts {
+        if not may_play(contract, @game, kind) {
+          rules.spots_of(result, at) == 0
+        } else {
+          shown(@showings, at) + rules.spots_of(result, at) == contract.showings
+            or not rules.has_room_for(@season, result, seconds, at)
+        }
+      }
+  }
+
   @check_in_play()
   stoppage = @season.stoppage(kind) else fail Refusal.unknown_stoppage
 
@@ -90,20 +158,51 @@ pub fn Book.start_break(edit self, kind: Str, expected: Seconds? = none) -> List
 
 // Records that play restarted `elapsed` whole seconds into the break.
 pub fn Book.resume(edit self, elapsed: Elapsed) -> Playback {
+  claim succeeds == (old @phase is :in_break(_))
+  claim if fails { self == old self }
+  claim if succeeds and old @phase is :in_break(cues) {
+    result.completed + result.unfinished == cues
+      and length_of(result.completed) <= elapsed
+      and if result.unfinished.first() is some(cut_off) {
+        length_of(result.completed) + cut_off.seconds > elapsed
+      }
+  }
+
+  claim if succeeds {
+    @showings
+      == old @showings
+        + result.completed.map(cue => Showing { game: @game, break_number: @breaks.size, cue })
+  }
+
+  claim if succeeds {
+    every announcement in old @waiting {
+      @waiting.has(announcement)
+        or any cue in result.completed { cue.item == :announcement(announcement.name) }
+    }
+  }
+
   :in_break(cues) = @phase else fail Refusal.no_break
 
   completed = count_completed(cues, elapsed)
-  shown = cues[..completed]
-  @showings.append(shown.map(cue => Showing { game: @game, break_number: @breaks.size, cue }))
+  played = cues[..completed]
+  @showings.append(played.map(cue => Showing { game: @game, break_number: @breaks.size, cue }))
   @waiting.retain(
-    announcement => not shown.any(cue => cue.item == :announcement(announcement.name))
+    announcement => not played.any(cue => cue.item == :announcement(announcement.name))
   )
-  playback = Playback { completed: shown, unfinished: cues[completed..] }
+  playback = Playback { completed: played, unfinished: cues[completed..] }
   @phase = :in_play
   playback
 }
 
 pub fn Book.end_game(edit self) {
+  claim @showings == old @showings
+  claim if fails { self == old self }
+  claim if succeeds {
+    every announcement in old @waiting {
+      @missed.has(Missed { game: @game, name: announcement.name })
+    }
+  }
+
   @check_in_play()
 
   @missed.append(@waiting.map(announcement => Missed { game: @game, name: announcement.name }))
@@ -113,6 +212,9 @@ pub fn Book.end_game(edit self) {
 
 // How many completed showings each of the season's contracts has had.
 pub fn Book.delivered(self) -> List<Size> {
+  claim result.size == @season.contracts.size
+  claim every at, count in result { count == shown(@showings, at) }
+
   var counts: List<Size> = List.filled(@season.contracts.size, 0)
   for showing in @showings {
     if showing.cue.item is :spot(contract) { counts[contract] += 1 }
@@ -133,6 +235,16 @@ pub fn Book.makeup_game(self) -> Game? {
 
 // The contracts that are behind, in the season's order. A showing pays off the oldest debt first.
 pub fn Book.makeups(self) -> List<Makeup> {
+  claim every makeup in result {
+    makeup.spots > 0 and makeup.contract < @season.contracts.size
+  }
+
+  claim every at, contract in @season.contracts {
+    owed = result.sum(makeup => if makeup.contract == at { makeup.spots } else { 0 })
+    last_finished = if @phase is :between_games { @game } else { @game - 1 }
+    owed == max(promises.due_by(@season, contract, last_finished) - shown(@showings, at), 0)
+  }
+
   delivered = @delivered()
   var makeups = List<Makeup>()
   for at, contract in @season.contracts {
@@ -153,6 +265,12 @@ fn Book.check_in_play(self) {
 
 // What each contract asks of a break of this kind that's about to start.
 fn Book.bids(self, kind: Str) -> List<Bid> {
+  claim result.size == @season.contracts.size
+  claim every at, contract in @season.contracts {
+    result[at].limit
+      == if may_play(contract, @game, kind) { contract.showings - shown(@showings, at) } else { 0 }
+  }
+
   var breaks_so_far = Map<Text, Int>()
   for earlier in @breaks { breaks_so_far.increment(earlier) }
   breaks_so_far.increment(kind)
@@ -160,9 +278,9 @@ fn Book.bids(self, kind: Str) -> List<Bid> {
   delivered = @delivered()
   var bids = List<Bid>()
   for at, contract in @season.contracts {
-    may_play = contract.first_game <= @game and contract.may_play_in(kind)
+    is_allowed = contract.first_game <= @game and contract.may_play_in(kind)
     bids.push(Bid {
-      limit: if may_play { contract.showings - delivered[at] } else { 0 },
+      limit: if is_allowed { contract.showings - delivered[at] } else { 0 },
       due: promises.due_by(@season, contract, @game) - delivered[at],
       chances: promises.chances_left(@season, contract, @game, breaks_so_far),
     })

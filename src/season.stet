@@ -106,6 +106,9 @@ pub fn Season.are_rivals(self, one: Size, other: Size) -> Bool {
 }
 
 pub fn Season.stoppage(self, kind: Str) -> read Stoppage? {
+  claim (result is not none) == any stoppage in @stoppages { stoppage.kind == kind }
+  claim if result is some(found) { found.kind == kind and @stoppages.has(found) }
+
   @stoppages.first_where(stoppage => stoppage.kind == kind)
 }
 
