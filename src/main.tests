@@ -137,6 +137,26 @@ test "a season with a mistake makes no book" with scenarios {
   })
 }
 
+test "a book that contradicts itself is refused, and left as it is" with scenarios {
+  with_book(["start", "stoppage timeout", "resume 47", "stoppage halftime"], () => {
+    saved = read_file("book") else panic("the book was made")
+    (from, to) = each(
+      (`"missed":[]}`, ""),
+      (`"spot":1`, `"spot":4`),
+      (`"spot":3`, `"spot":4`),
+      (`"showings":2`, `"showings":1`),
+      (`"game":1,"phase"`, `"game":0,"phase"`),
+      (`"game":1,"phase"`, `"game":4,"phase"`),
+      (`"Peak Pop"]]`, `"Peak"]]`),
+    )
+    damaged = saved.replace(from, to)
+    write_file("book", damaged)
+    result = run_command("book resume 120")
+    expect result.exit_code == 2 and result.stderr.starts_with("sponsors: the book can't be read")
+    expect read_file("book") == damaged
+  })
+}
+
 test "a cue list that was lost can be printed again" with scenarios {
   with_book(["start"], () => {
     process = start_command("book stoppage timeout")
