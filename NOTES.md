@@ -9,6 +9,8 @@
   What's owed settles ties.
 - **Is a shorter version a whole showing?** We count it as one, since its contract allowed it. The
   record has the length that played.
+- **May spare time run ahead of a promise?** We let it, so that breaks are filled. So in a season
+  that isn't oversold, a contract may finish long before its last game.
 
 ## Rules that must always hold
 1. A break's cues never add up to more than its expected whole seconds.
@@ -17,5 +19,18 @@
 4. Only what played to its end counts as delivered. A spot that's cut off is still owed.
 5. Nobody gets a length or a kind of break that their contract doesn't allow, or more showings than
    they bought.
-6. No time is left empty that an owed spot could fill, and the fewest chances left go first.
+6. No time is left empty that an owed spot could be slotted into, and the contracts with the fewest
+   chances left get their turns first.
 7. No promise is forgotten: what a game fell short by is owed as makeups until it's shown.
+
+## Other rules
+- A contract may repeat in a break, and a sponsor may follow itself. Rivalry doesn't chain from one
+  group to another.
+- A cue that ends just as play restarts is delivered. A break that runs long gets no more cues.
+- Makeups may play at any later game, even after the contract's last. Showings that played early
+  count toward later games. What's owed when the season ends stays listed.
+- Announcements go in the season's order, and then in the order they were added. A name can't be
+  added while one with that name is waiting.
+- A break counts against the usual number of its kind, whatever its length.
+- Names must match exactly, and an unknown name or field is refused. Counts are below 2^31.
+- A book's season is fixed when it's made, and `new` never replaces a file.

@@ -3,6 +3,62 @@
 A library that shares a game's stoppages among scoreboard sponsors. It gives a cue list for each
 break, keeps a record of completed showings, and says which makeup spots are owed at later games.
 
+## The command
+
+`stet build` writes it to tmp/main. Each run makes one change to a *book*, the file that keeps the
+season, and runs that share a book take turns.
+
+    tmp/main tmp/book new examples/season.json
+    tmp/main tmp/book start                     # the next game
+    tmp/main tmp/book stoppage timeout          # prints the cue list
+    tmp/main tmp/book resume 47                 # play restarted after 47 whole seconds
+    tmp/main tmp/book announce "lost child" 15  # required from the next break on
+    tmp/main tmp/book stoppage injury 40        # expected to last 40 seconds
+    tmp/main tmp/book status                    # prints the cue list again
+    tmp/main tmp/book resume 55
+    tmp/main tmp/book end
+    tmp/main tmp/book record                    # completed showings and missed announcements
+    tmp/main tmp/book makeups                   # what's owed at the next game
+
+The first stoppage prints this, and the restart at 47 seconds leaves fizz's spot owed.
+
+    Game 1, break 1.
+    START  LENGTH  CUE            SPONSOR
+    0s     10s     exits          (required)
+    10s    20s     peak           Peak Pop
+    30s    15s     harbor-opener  Harbor Bank
+    45s    15s     fizz           Fizz Cola
+
+It exits with 1 if the book refuses a command, 2 for a bad argument or file, and 3 if the command
+was done but its output was lost.
+
+## A season
+
+[examples/season.json](examples/season.json) shows the form. Lengths are whole seconds.
+
+| Field | What it holds |
+|-|-|
+| `games` | How many games there are. They're numbered from 1. |
+| `stoppages` | Each `kind`, with its usual `seconds` and how many to expect `per_game`, which may be 0. |
+| `sponsors` | Their names. |
+| `rivals` | Optional groups of sponsors. Those in a group are rivals of each other. |
+| `contracts` | A `name`, a `sponsor`, the `showings` promised in all and the spot's `seconds`. Optional: the lengths of `shorter` versions, the kinds of stoppage that it plays `only_in`, and its `first_game` and `last_game`. |
+| `announcements` | Optional. Each has a `name` and `seconds`, and is required once in every game, or in the `games` that it lists. |
+
+## The library
+
+Start from `Book` in [src/book.stet](src/book.stet). It does no input or output, and can be saved as
+JSON. A cue or a makeup names its contract by its position in the season's list.
+
+```stet
+var book = Book(season)  // fails if the season contradicts itself
+book.start_game()
+cues = book.start_break("timeout", expected: 45)
+playback = book.resume(40)  // has the completed cues and the unfinished ones
+book.end_game()
+owed = book.makeups()  // and book.showings is the record
+```
+
 ## How a break is filled
 
 A contract's showings are spread evenly over its games, rounding up. It's *due* whatever should
@@ -15,3 +71,27 @@ it can still expect to fit in, up to its last game, or after that up to the seas
    place that isn't beside a rival. If it has none, it's tried again after the next spot.
 3. Spare time lengthens those spots, in playing order.
 4. What's left is filled in the same way, now also with showings that aren't due until later games.
+
+## What's proved
+
+For every season and every cue list that the library returns:
+
+- The cues never add up to more than the break's expected seconds.
+- Announcements come before all spots, and a waiting one is left out only if it wouldn't fit beside
+  the other announcements.
+- Rival sponsors are never next to each other in a break.
+- A spot has a length and a kind of break that its contract allows, and never plays before the
+  contract's first game. Nobody gets more showings than they bought.
+- No further spot that's still unshown and allowed could be inserted, with the other cues as they are.
+- When play resumes, the record gains exactly the cues that had played to their end. An announcement
+  that hadn't keeps waiting, and is listed as missed if its game ends first.
+- A contract's makeups are exactly what was due in finished games, less its completed showings. What's
+  due never falls, and reaches the whole promise at its last game.
+- Each time a spot is chosen, a contract that's due and could play is never passed over for one
+  that's ahead, has had more turns in the break, or has had as many and has more chances. The counts
+  of chances and of what's due that are fed to that choice are only tested.
+
+Also only tested: ties, where a spot is placed, and which version plays (all against a slow model,
+over generated seasons); the refusal of mistakes in a season; and the command, with its tables and
+its saving under crashes and concurrent runs. A saved book is checked each time it's read. The order
+is greedy, so a different one might sometimes fit more.

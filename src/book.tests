@@ -127,3 +127,17 @@ test "showings that played early cover a later game, and the season's end leaves
   book.end_game()
   expect book.makeups() == [Makeup { contract: 0, spots: 1 }] and book.makeup_game() is none
 }
+
+test "the example in README.md" {
+  season = season_with([contract("bank", 6, seconds: 15), contract("cars", 3)])
+  var book = Book(season)
+  book.start_game()
+  cues = book.start_break("timeout", expected: 45)
+  playback = book.resume(40)
+  book.end_game()
+  owed = book.makeups()
+
+  expect describe(season, cues) == "bank 15, cars 30"
+  expect playback == Playback { completed: cues[..1], unfinished: cues[1..] }
+  expect owed == [Makeup { contract: 0, spots: 1 }, Makeup { contract: 1, spots: 1 }]
+}
