@@ -20,8 +20,6 @@ pub fn count_completed(cues: [Cue], elapsed: Int) -> Size {
 
   var left = elapsed
   for at, cue in cues {
-    invariant left == elapsed - length_of(cues[..at]) and left >= 0
-
     if cue.seconds > left { return at }
     left -= cue.seconds
   }

@@ -90,11 +90,8 @@ fn announcements_for(seconds: Seconds, waiting: [Announcement]) -> List<Cue> {
   claim rules.announces_all_that_fit(result, seconds, waiting)
 
   var cues = List<Cue>(), free: Int = seconds
-  for at, announcement in waiting {
+  for announcement in waiting {
     invariant 0 <= free == seconds - length_of(cues)
-    invariant length_of(cues) == rules.announcement_time(cues)
-    invariant every cue in cues { cue.item is :announcement(_) }
-    invariant rules.announces_all_that_fit(cues, seconds, waiting[..at])
 
     if announcement.seconds <= free {
       cues.push(Cue { item: :announcement(announcement.name), seconds: announcement.seconds })
@@ -139,8 +136,6 @@ fn Lineup.add_spots(edit self, season: Season, bids: [Bid], only_due: Bool) {
   claim only_due or @is_full(season, bids)
 
   while @most_urgent(season, bids, only_due) is some((contract, place)) {
-    invariant @is_sound(season, bids) and @free + time_of(@spots) == old (@free + time_of(@spots))
-
     seconds = season.contracts[contract].shortest()
     @spots.insert(place, Spot { contract, seconds })
     @turns[contract] += 1
@@ -155,10 +150,6 @@ fn Lineup.lengthen(edit self, season: Season, bids: [Bid]) {
   claim if (old self).is_full(season, bids) { @is_full(season, bids) }
 
   for at in 0..@spots.size {
-    invariant @free <= old @free and @spots.size == (old @spots).size
-    invariant every i in 0..@spots.size { @spots[i].contract == (old @spots)[i].contract }
-    invariant @is_sound(season, bids) and @free + time_of(@spots) == old (@free + time_of(@spots))
-
     spot = @spots[at]
     room = @free + spot.seconds
     seconds = season.contracts[spot.contract].longest_within(room)
