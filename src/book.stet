@@ -49,6 +49,11 @@ pub type Book {
     shown(@showings, at) + cued(@phase, at) <= contract.showings
   }
 
+  // What was sold never changes, and nothing is taken off the list of missed announcements.
+  claim every method {
+    @season == old @season and every item in old @missed { @missed.has(item) }
+  }
+
 spec fn shown(showings: [Showing], contract: Int) -> Int {
   showings.count(showing => showing.cue.item is :spot(at) and at == contract)
 }
@@ -114,7 +119,11 @@ pub fn Book.start_game(edit self) {
 // Requires one more announcement in this game, after those that are waiting. A break that's under
 // way keeps its cue list.
 pub fn Book.announce(edit self, take name: Name, seconds: Seconds) {
-  claim @showings == old @showings
+  claim @showings == old @showings and @phase == old @phase
+  claim if succeeds {
+    @waiting == old @waiting + [Announcement { name: old name, seconds }]
+  }
+
   claim if fails { self == old self }
 
   if @phase is :between_games { fail Refusal.no_game }
