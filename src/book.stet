@@ -91,19 +91,23 @@ pub type Elapsed = Int where it >= 0
 
 // Fails with a season.Mistake if the season contradicts itself.
 pub fn Book.new(take season: Season) -> Book {
+  claim if succeeds { result.season == old season and result.game == 0 }
+
   season.check()
   Book { season }
 }
 
 pub fn Book.start_game(edit self) {
-  claim @showings == old @showings
+  claim succeeds == (old @phase is :between_games and old @game < @season.games)
+  claim @showings == old @showings and @missed == old @missed
   claim if fails { self == old self }
   claim if succeeds {
-    every announcement in @season.announcements {
-      if not (announcement.games is some(games) and not games.has(@game)) {
-        @waiting.has(announcement)
-      }
-    }
+    @game == old @game + 1 and @phase is :in_play and @breaks.is_empty()
+  }
+
+  // This game's announcements wait, in the season's order, and no others do.
+  claim if succeeds {
+    @waiting == @season.announcements.filter(announcement => rules.is_required(announcement, @game))
   }
 
   if @phase is not :between_games { fail Refusal.game_under_way }
@@ -119,7 +123,8 @@ pub fn Book.start_game(edit self) {
 // Requires one more announcement in this game, after those that are waiting. A break that's under
 // way keeps its cue list.
 pub fn Book.announce(edit self, take name: Name, seconds: Seconds) {
-  claim @showings == old @showings and @phase == old @phase
+  claim fails == (@phase is :between_games or any other in old @waiting { other.name == old name })
+  claim self == Book { ..old self, waiting: @waiting }
   claim if succeeds {
     @waiting == old @waiting + [Announcement { name: old name, seconds }]
   }
@@ -137,10 +142,12 @@ pub fn Book.announce(edit self, take name: Name, seconds: Seconds) {
 pub fn Book.start_break(edit self, kind: Str, expected: Seconds? = none) -> List<Cue> {
   claim succeeds == (old @phase is :in_play and @season.stoppage(kind) is not none)
   claim @showings == old @showings and @waiting == old @waiting
+  claim @game == old @game and @missed == old @missed
   claim if fails { self == old self }
   claim if succeeds and @season.stoppage(kind) is some(usual) {
     seconds = expected else usual.seconds
     @phase == :in_break(result)
+      and @breaks == old @breaks + [usual.kind]
       and length_of(result) <= seconds
       and rules.announcements_lead(result)
       and rules.announces_all_that_fit(result, seconds, @waiting)
@@ -168,7 +175,8 @@ pub fn Book.start_break(edit self, kind: Str, expected: Seconds? = none) -> List
 // Records that play restarted `elapsed` whole seconds into the break.
 pub fn Book.resume(edit self, elapsed: Elapsed) -> Playback {
   claim succeeds == (old @phase is :in_break(_))
-  claim if fails { self == old self }
+  claim @game == old @game and @breaks == old @breaks and @missed == old @missed
+  claim if fails { self == old self } else { @phase is :in_play }
   claim if succeeds and old @phase is :in_break(cues) {
     result.completed + result.unfinished == cues
       and length_of(result.completed) <= elapsed
@@ -204,12 +212,15 @@ pub fn Book.resume(edit self, elapsed: Elapsed) -> Playback {
 }
 
 pub fn Book.end_game(edit self) {
-  claim @showings == old @showings
-  claim if fails { self == old self }
+  claim succeeds == (old @phase is :in_play)
+  claim @showings == old @showings and @game == old @game
+  claim if fails { self == old self } else { @phase is :between_games and @waiting.is_empty() }
+
+  // The announcements that were still waiting are listed as missed, and no others are.
   claim if succeeds {
-    every announcement in old @waiting {
-      @missed.has(Missed { game: @game, name: announcement.name })
-    }
+    @missed
+      == old @missed
+        + (old @waiting).map(announcement => Missed { game: @game, name: announcement.name })
   }
 
   @check_in_play()
@@ -239,6 +250,14 @@ pub fn Book.games_finished(self) -> Count {
 // The game at which makeups can next play, which may be under way. It's none once the season is
 // over, when the crew has to settle them some other way.
 pub fn Book.makeup_game(self) -> Game? {
+  claim if @phase is not :between_games {
+    result == @game
+  } else if @game < @season.games {
+    result is some(next) and next == @game + 1
+  } else {
+    result is none
+  }
+
   if @games_finished() < @season.games { @games_finished() + 1 } else { none }
 }
 

@@ -20,6 +20,11 @@ pub spec fn keeps_rivals_apart(season: Season, cues: [Cue]) -> Bool {
   }
 }
 
+pub spec fn is_required(announcement: Announcement, game: Int) -> Bool {
+  games = announcement.games else return true
+  any listed in games { listed == game }
+}
+
 pub spec fn announcements_lead(cues: [Cue]) -> Bool {
   every at in 1..cues.size {
     if cues[at].item is :announcement(_) { cues[at - 1].item is :announcement(_) }
