@@ -49,6 +49,10 @@ pub type Book {
     shown(@showings, at) + cued(@phase, at) <= contract.showings
   }
 
+  // A name means one announcement, so completing one never lets another off.
+  // allow(slow-guard): a game has only a few announcements.
+  claim rules.have_distinct_names(@season.announcements) and rules.have_distinct_names(@waiting)
+
   // What was sold never changes, and nothing is taken off the list of missed announcements.
   claim every method {
     @season == old @season and every item in old @missed { @missed.has(item) }
@@ -151,6 +155,8 @@ pub fn Book.start_break(edit self, kind: Str, expected: Seconds? = none) -> List
       and length_of(result) <= seconds
       and rules.announcements_lead(result)
       and rules.announces_all_that_fit(result, seconds, @waiting)
+      and rules.announces_only(result, @waiting)
+      and rules.announces_in_order(result, @waiting)
       and rules.keeps_rivals_apart(@season, result)
       and rules.has_only_sold_versions(@season, result)
       and every at, contract in @season.contracts {
@@ -191,11 +197,11 @@ pub fn Book.resume(edit self, elapsed: Elapsed) -> Playback {
         + result.completed.map(cue => Showing { game: @game, break_number: @breaks.size, cue })
   }
 
+  // An announcement stops waiting if it was completed, and only then.
   claim if succeeds {
-    every announcement in old @waiting {
-      @waiting.has(announcement)
-        or any cue in result.completed { cue.item == :announcement(announcement.name) }
-    }
+    @waiting == (old @waiting).filter(
+      announcement => not rules.announces(result.completed, announcement.name)
+    )
   }
 
   :in_break(cues) = @phase else fail Refusal.no_break

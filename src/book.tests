@@ -70,6 +70,24 @@ test "an announcement is cued until it's completed, in each of its games" {
   expect book.play("timeout") == "exits 20"
 }
 
+test "a completed announcement is never cued again or listed as missed, however long it is" {
+  seconds = each(1, 60, 61, 3600)
+  var book = first_game([], [Announcement { name: "anthem", seconds }])
+  expect book.play("halftime", expected: seconds, elapsed: seconds) == "anthem {seconds}"
+  expect book.play("halftime", expected: seconds) == ""
+  book.end_game()
+  expect book.missed == []
+}
+
+test "an announcement that has played can be required again" {
+  var book = first_game([], [Announcement { name: "exits", seconds: 20 }])
+  expect book.play("timeout") == "exits 20"
+  book.announce("exits", 5)
+  expect book.play("timeout", elapsed: 4) == "exits 5"
+  book.end_game()
+  expect book.missed == [Missed { game: 1, name: "exits" }]
+}
+
 test "an announcement that comes up during a break leads the next one" {
   var book = first_game([contract("bank", 9)])
   _ = book.start_break("timeout")

@@ -70,6 +70,8 @@ pub fn fill(season: Season, seconds: Seconds, waiting: [Announcement], bids: [Bi
   claim length_of(result) <= seconds
   claim rules.announcements_lead(result)
   claim rules.announces_all_that_fit(result, seconds, waiting)
+  claim rules.announces_only(result, waiting)
+  claim if rules.have_distinct_names(waiting) { rules.announces_in_order(result, waiting) }
   claim rules.keeps_rivals_apart(season, result)
   claim rules.has_only_sold_versions(season, result)
   claim every contract, bid in bids { rules.spots_of(result, contract) <= bid.limit }
@@ -88,6 +90,8 @@ fn announcements_for(seconds: Seconds, waiting: [Announcement]) -> List<Cue> {
   claim every cue in result { cue.item is :announcement(_) }
   claim length_of(result) == rules.announcement_time(result) <= seconds
   claim rules.announces_all_that_fit(result, seconds, waiting)
+  claim rules.announces_only(result, waiting)
+  claim if rules.have_distinct_names(waiting) { rules.announces_in_order(result, waiting) }
 
   var cues = List<Cue>(), free: Int = seconds
   for announcement in waiting {

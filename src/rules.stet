@@ -43,6 +43,38 @@ pub spec fn announces_all_that_fit(cues: [Cue], seconds: Int, waiting: [Announce
   }
 }
 
+pub spec fn announces(cues: [Cue], name: Str) -> Bool {
+  any cue in cues { cue.item is :announcement(cued) and cued == name }
+}
+
+// Each announcement that's cued is one that's waiting, at its whole length.
+pub spec fn announces_only(cues: [Cue], waiting: [Announcement]) -> Bool {
+  every cue in cues {
+    if cue.item is :announcement(name) {
+      any announcement in waiting {
+        announcement.name == name and announcement.seconds == cue.seconds
+      }
+    }
+  }
+}
+
+// The announcements that are cued are in the order that they wait in, and so none is cued twice.
+pub spec fn announces_in_order(cues: [Cue], waiting: [Announcement]) -> Bool {
+  every at, cue in cues {
+    if cue.item is :announcement(name) {
+      every place, announcement in waiting {
+        if announcement.name == name { announces_only(cues[..at], waiting[..place]) }
+      }
+    }
+  }
+}
+
+pub spec fn have_distinct_names(announcements: [Announcement]) -> Bool {
+  every later in 0..announcements.size {
+    every earlier in 0..later { announcements[earlier].name != announcements[later].name }
+  }
+}
+
 pub spec fn is_version(contract: Contract, seconds: Int) -> Bool {
   seconds == contract.seconds or any version in contract.shorter { version == seconds }
 }

@@ -115,6 +115,8 @@ pub fn Season.stoppage(self, kind: Str) -> read Stoppage? {
 // Fails with the first Mistake. Names have to match exactly, since a misspelled rival that was let
 // through would keep nobody apart.
 pub fn Season.check(self) {
+  claim if succeeds { rules.have_distinct_names(@announcements) }
+
   check_distinct(@stoppages.map(stoppage => stoppage.kind))
   check_distinct(@sponsors)
   check_distinct(@contracts.map(contract => contract.name))
@@ -158,6 +160,10 @@ fn Season.check_sponsor(self, sponsor: Str) {
 }
 
 fn check_distinct(names: [Name]) {
+  claim succeeds == every later in 0..names.size {
+    every earlier in 0..later { names[earlier] != names[later] }
+  }
+
   var seen = Set<Text>()
   for name in names {
     if not seen.add(name) { fail Mistake.repeated_name(name) }
