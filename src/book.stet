@@ -66,15 +66,6 @@ spec fn cued(phase: Phase, contract: Int) -> Int {
   if phase is :in_break(cues) { rules.spots_of(cues, contract) } else { 0 }
 }
 
-spec fn may_play(contract: Contract, game: Int, kind: Str) -> Bool {
-  contract.first_game <= game
-    and if contract.only_in is some(kinds) {
-      any allowed in kinds { allowed == kind }
-    } else {
-      true
-    }
-}
-
 pub Book is Json { is_saved = true }
 
 pub table Refusal  | message: LogLine {
@@ -160,7 +151,7 @@ pub fn Book.start_break(edit self, kind: Str, expected: Seconds? = none) -> List
       and rules.keeps_rivals_apart(@season, result)
       and rules.has_only_sold_versions(@season, result)
       and every at, contract in @season.contracts {
-        if not may_play(contract, @game, kind) {
+        if not rules.may_play(contract, @game, kind) {
           rules.spots_of(result, at) == 0
         } else {
           shown(@showings, at) + rules.spots_of(result, at) == contract.showings
@@ -172,8 +163,8 @@ pub fn Book.start_break(edit self, kind: Str, expected: Seconds? = none) -> List
   @check_in_play()
   stoppage = @season.stoppage(kind) else fail Refusal.unknown_stoppage
 
-  cues = lineup.fill(@season, expected else stoppage.seconds, @waiting, @bids(kind))
   @breaks.push(stoppage.kind)
+  cues = lineup.fill(@season, expected else stoppage.seconds, @waiting, @bids(kind))
   @phase = :in_break(cues)
   cues
 }
@@ -297,17 +288,29 @@ fn Book.check_in_play(self) {
   }
 }
 
-// What each contract asks of a break of this kind that's about to start.
+// What each contract asks of the break that's starting, which is the last of `breaks`.
 fn Book.bids(self, kind: Str) -> List<Bid> {
   claim result.size == @season.contracts.size
   claim every at, contract in @season.contracts {
     result[at].limit
-      == if may_play(contract, @game, kind) { contract.showings - shown(@showings, at) } else { 0 }
+      == if rules.may_play(contract, @game, kind) {
+        contract.showings - shown(@showings, at)
+      } else {
+        0
+      }
+  }
+
+  claim every at, contract in @season.contracts {
+    result[at].due == rules.due_by(@season, contract, @game) - shown(@showings, at)
+      and result[at].chances == rules.chances(@season, contract, @game, @breaks)
   }
 
   var breaks_so_far = Map<Text, Int>()
-  for earlier in @breaks { breaks_so_far.increment(earlier) }
-  breaks_so_far.increment(kind)
+  for at, begun in @breaks {
+    invariant promises.is_tally_of(breaks_so_far, @breaks[..at])
+
+    breaks_so_far.increment(begun)
+  }
 
   delivered = @delivered()
   var bids = List<Bid>()

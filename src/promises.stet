@@ -1,9 +1,11 @@
 // How a contract stands against its promise: how much is due, and how many chances it has left.
-import ./season { Contract, Count, Game, Season }
+import ./rules
+import ./season { Contract, Count, Game, Name, Season }
 
 // How many of a contract's showings are due by the end of `game`, which is 0 before the season.
 // They're spread evenly over its games and rounded up, which leaves time to make up a late one.
 pub fn due_by(season: Season, contract: Contract, game: Count) -> Count {
+  claim result == rules.due_by(season, contract, game)
   claim result <= contract.showings
   claim if game < contract.first_game { result == 0 }
   claim if game >= max(contract.first_game, contract.last_game else season.games) {
@@ -32,6 +34,12 @@ pub proof fn due_never_falls(season: Season, contract: Contract, earlier: Count,
   claim due_by(season, contract, earlier) <= due_by(season, contract, later)
 }
 
+pub spec fn is_tally_of(tally: Map<Text, Int>, breaks: [Name]) -> Bool {
+  every kind: Text {
+    (tally.get(kind) else 0) == breaks.count(each => each == kind)
+  }
+}
+
 // How many more breaks the contract can expect to fit in, up to the end of its last game. After
 // that game it has only makeups to play, and the rest of the season to play them in.
 // `breaks_so_far` counts this game's breaks of each kind.
@@ -41,6 +49,12 @@ pub fn chances_left(
   game: Game,
   breaks_so_far: Map<Text, Int>,
 ) -> i128 {
+  claim every breaks: List<Name> {
+    if is_tally_of(breaks_so_far, breaks) {
+      result == rules.chances(season, contract, game, breaks)
+    }
+  }
+
   last_game = season.last_game_of(contract)
   deadline = if game <= last_game { last_game } else { season.games }
 

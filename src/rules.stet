@@ -1,7 +1,7 @@
 // The terms in which claims about a cue list are written. None of this runs, and it calls nothing
 // that the code uses to fill a break, so that one slip can't change both.
 import ./cues { Cue, length_of }
-import ./season { Announcement, Contract, Season }
+import ./season { Announcement, Contract, Name, Season }
 
 pub spec fn rivals(season: Season, one: Int, other: Int) -> Bool {
   0 <= one < season.contracts.size
@@ -109,4 +109,31 @@ pub spec fn has_room_for(season: Season, cues: [Cue], seconds: Int, contract: In
 
 pub spec fn fits(contract: Contract, seconds: Int) -> Bool {
   contract.seconds <= seconds or any version in contract.shorter { version <= seconds }
+}
+
+pub spec fn allows(contract: Contract, kind: Str) -> Bool {
+  kinds = contract.only_in else return true
+  any allowed in kinds { allowed == kind }
+}
+
+pub spec fn may_play(contract: Contract, game: Int, kind: Str) -> Bool {
+  contract.first_game <= game and allows(contract, kind)
+}
+
+// The promise's share for the contract's games up to this one, rounded up.
+pub spec fn due_by(season: Season, contract: Contract, game: Int) -> Int {
+  in_all = max((contract.last_game else season.games) - contract.first_game + 1, 1)
+  played = min(max(game - contract.first_game + 1, 0), in_all)
+  (contract.showings * played + in_all - 1) / in_all
+}
+
+// The usual breaks that are still to come and that the contract could play in, when `game` has had
+// breaks of these kinds.
+pub spec fn chances(season: Season, contract: Contract, game: Int, breaks: [Name]) -> Int {
+  deadline = if contract.last_game is some(last) and last >= game { last } else { season.games }
+  season.stoppages.sum(stoppage => {
+    if not (allows(contract, stoppage.kind) and fits(contract, stoppage.seconds)) { return 0 }
+    gone = min(breaks.count(kind => kind == stoppage.kind), stoppage.per_game)
+    stoppage.per_game * (deadline - game + 1) - gone
+  })
 }
