@@ -70,7 +70,9 @@ it can still expect to fit in, up to its last game, or after that up to the seas
    the fewest chances first, then the most owed, then the first listed. A spot takes the last
    place that isn't beside a rival. If it has none, it's tried again after the next spot.
 3. Spare time lengthens those spots, in playing order.
-4. What's left is filled in the same way, now also with showings that aren't due until later games.
+4. Showings that aren't due until later games go in *early*, in the same way as in step 2. If one
+   makes a place for a due spot that a rival had blocked, steps 2 and 3 run again before the next.
+5. Any time that's still spare lengthens the early spots, in playing order.
 
 ## What's proved
 

@@ -10,7 +10,8 @@ pub data Bid {
   chances: i128,  // the later breaks that it can expect to fit in
 }
 
-data Spot { contract: Size, seconds: Seconds }
+// A contract's turns in a break are numbered from 0.
+data Spot { contract: Size, turn: Size, seconds: Seconds }
 
 // The sponsors' part of a break, as it's being filled.
 type Lineup {
@@ -41,6 +42,13 @@ spec fn can_add(season: Season, spots: [Spot], free: Int, contract: Int) -> Bool
   0 <= contract < season.contracts.size
     and rules.fits(season.contracts[contract], free)
     and any place in 0..=spots.size { is_clear(season, spots, place, contract) }
+}
+
+spec fn Lineup.may_add(self, season: Season, bids: [Bid], contract: Size, place: Size) -> Bool {
+  contract < bids.size == season.contracts.size
+    and turns_of(@spots, contract) < bids[contract].limit
+    and rules.fits(season.contracts[contract], @free)
+    and is_clear(season, @spots, place, contract)
 }
 
 spec fn Lineup.is_full(self, season: Season, bids: [Bid]) -> Bool {
@@ -123,42 +131,59 @@ fn spots_for(season: Season, free: Int, bids: [Bid]) -> List<Spot> {
   var lineup = Lineup { spots: [], turns: List.filled(bids.size, 0), free }
 
   // What's due gets its full length back before anything plays early.
-  lineup.add_spots(season, bids, only_due: true)
-  lineup.lengthen(season, bids)
-  lineup.add_spots(season, bids, only_due: false)
-  lineup.lengthen(season, bids)
+  lineup.serve_due(season, bids)
+  while lineup.most_urgent(season, bids, only_due: false) is some((contract, place)) {
+    if lineup.turns[contract] < bids[contract].due {
+      // An early spot made a place for one that a rival had blocked.
+      lineup.serve_due(season, bids)
+    } else {
+      lineup.add(season, bids, contract, place)
+    }
+  }
 
+  lineup.lengthen(season, bids, only_due: false)
   lineup.spots
 }
 
-// Adds the most urgent spot that can play, in its shortest version, until there's none. Every
-// contract is considered afresh each time, since the last spot may have made a place for one that a
-// rival had blocked.
-fn Lineup.add_spots(edit self, season: Season, bids: [Bid], only_due: Bool) {
+// Adds the most urgent spot that's due and can play, until there's none, and then lengthens them.
+// Every contract is considered afresh each time, since the last spot may have made a place for one
+// that a rival had blocked.
+fn Lineup.serve_due(edit self, season: Season, bids: [Bid]) {
   proved require @is_sound(season, bids)
   claim @is_sound(season, bids) and @free + time_of(@spots) == old (@free + time_of(@spots))
-  claim only_due or @is_full(season, bids)
 
-  while @most_urgent(season, bids, only_due) is some((contract, place)) {
-    seconds = season.contracts[contract].shortest()
-    @spots.insert(place, Spot { contract, seconds })
-    @turns[contract] += 1
-    @free -= seconds
+  while @most_urgent(season, bids, only_due: true) is some((contract, place)) {
+    @add(season, bids, contract, place)
   }
+
+  @lengthen(season, bids, only_due: true)
+}
+
+// Adds a spot in its shortest version.
+fn Lineup.add(edit self, season: Season, bids: [Bid], contract: Size, place: Size) {
+  proved require @is_sound(season, bids) and @may_add(season, bids, contract, place)
+  claim @is_sound(season, bids) and @free + time_of(@spots) == old (@free + time_of(@spots))
+
+  seconds = season.contracts[contract].shortest()
+  @spots.insert(place, Spot { contract, turn: @turns[contract], seconds })
+  @turns[contract] += 1
+  @free -= seconds
 }
 
 // Spends the free time on longer versions, in playing order.
-fn Lineup.lengthen(edit self, season: Season, bids: [Bid]) {
+fn Lineup.lengthen(edit self, season: Season, bids: [Bid], only_due: Bool) {
   proved require @is_sound(season, bids)
   claim @is_sound(season, bids) and @free + time_of(@spots) == old (@free + time_of(@spots))
   claim if (old self).is_full(season, bids) { @is_full(season, bids) }
 
   for at in 0..@spots.size {
     spot = @spots[at]
+    if only_due and spot.turn >= bids[spot.contract].due { continue }
+
     room = @free + spot.seconds
     seconds = season.contracts[spot.contract].longest_within(room)
       else panic("the version that's cued fits")
-    @spots[at] = Spot { contract: spot.contract, seconds }
+    @spots[at] = Spot { ..spot, seconds }
     @free = room - seconds
   }
 }
@@ -180,12 +205,7 @@ fn Lineup.most_urgent(self, season: Season, bids: [Bid], only_due: Bool) -> (Siz
     }
   }
 
-  claim if result is some((contract, place)) {
-    contract < bids.size
-      and @turns[contract] < bids[contract].limit
-      and season.contracts[contract].shortest() <= @free
-      and is_clear(season, @spots, place, contract)
-  }
+  claim if result is some((contract, place)) { @may_add(season, bids, contract, place) }
 
   var best: (Size, Size)? = none
   for contract, bid in bids {

@@ -77,6 +77,18 @@ test "a spot is shortened to make room for another that's due, but not for one t
   expect cue_list(50, [(flexible, ahead), (cars, owed(1, 9))]) == "cars 30, bank 20"
 }
 
+test "a due spot that a rival had blocked gets its full length before more plays early" {
+  rivals: List<(Contract, Bid)> = [
+    (cola, owed(1, 1)),
+    (Contract { ..pop, shorter: [10] }, owed(1, 2)),
+  ]
+  ahead = Bid { limit: 3, due: 0, chances: 0 }
+  expect cue_list(70, rivals + [(contract("bank", seconds: 10), ahead)])
+    == "cola 30, bank 10, pop 30"
+  expect cue_list(70, rivals + [(flexible, Bid { ..ahead, limit: 1 })])
+    == "cola 30, bank 10, pop 30"
+}
+
 test "spare time lengthens the earlier spot first" {
   bids = [(Contract { ..cars, shorter: [10] }, owed(1, 9)), (flexible, owed(1, 1))]
   expect cue_list(45, bids) == "bank 30, cars 10"

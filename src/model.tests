@@ -138,17 +138,26 @@ fn Model.cue_list(self, kind: Text, seconds: Int) -> List<Cue> {
     if total(cues) > seconds { _ = cues.pop() }
   }
 
-  for early in [false, true] {
-    while @with_one_more(cues, kind, seconds, early) is some(longer) { cues = longer }
-    for at in 0..cues.size {
-      :spot(contract) = cues[at].item else continue
-      for version in versions(@season.contracts[contract]) {
-        if total(cues) - cues[at].seconds + version <= seconds { cues[at].seconds = version }
-      }
-    }
+  loop {
+    while @with_one_more(cues, kind, seconds, early: false) is some(longer) { cues = longer }
+    @lengthen(edit cues, seconds, early: false)
+    cues = @with_one_more(cues, kind, seconds, early: true) else break
   }
 
+  @lengthen(edit cues, seconds, early: true)
   cues
+}
+
+fn Model.lengthen(self, edit cues: List<Cue>, seconds: Int, early: Bool) {
+  for at in 0..cues.size {
+    :spot(contract) = cues[at].item else continue
+    turns = cues[..at].count(cue => cue.item == :spot(contract))
+    if turns >= @owed_by(contract, @game) and not early { continue }
+
+    for version in versions(@season.contracts[contract]) {
+      if total(cues) - cues[at].seconds + version <= seconds { cues[at].seconds = version }
+    }
+  }
 }
 
 fn Model.makeups(self, games_finished: Int) -> List<Makeup> {
