@@ -8,6 +8,7 @@ import ./lineup { Bid }
 import ./promises
 import ./rules
 import ./season { Announcement, Contract, Count, Game, Name, Season, Seconds }
+import ./urgency { Standing }
 
 pub type Phase = between_games | in_play | in_break(cues: List<Cue>)
 
@@ -64,6 +65,19 @@ spec fn shown(showings: [Showing], contract: Int) -> Int {
 
 spec fn cued(phase: Phase, contract: Int) -> Int {
   if phase is :in_break(cues) { rules.spots_of(cues, contract) } else { 0 }
+}
+
+// How each contract stands in a break of this kind, which is the last of `breaks`.
+spec fn Book.standings(self, kind: Str) -> [Standing] {
+  range_list(0, @season.contracts.size).map(at => {
+    contract = @season.contracts[at]
+    delivered = shown(@showings, at)
+    Standing {
+      limit: if rules.may_play(contract, @game, kind) { contract.showings - delivered } else { 0 },
+      due: rules.due_by(@season, contract, @game) - delivered,
+      chances: rules.chances(@season, contract, @game, @breaks),
+    }
+  })
 }
 
 pub Book is Json { is_saved = true }
@@ -158,6 +172,12 @@ pub fn Book.start_break(edit self, kind: Str, expected: Seconds? = none) -> List
             or not rules.has_room_for(@season, result, seconds, at)
         }
       }
+  }
+
+  // The sponsors' time goes to the most urgent spots, by the book's own record and schedule.
+  claim if succeeds and @season.stoppage(kind) is some(usual) {
+    left = (expected else usual.seconds) - rules.announcement_time(result)
+    urgency.favors_the_urgent(@season, @standings(kind), urgency.spots_in(result), left)
   }
 
   @check_in_play()
@@ -304,6 +324,8 @@ fn Book.bids(self, kind: Str) -> List<Bid> {
     result[at].due == rules.due_by(@season, contract, @game) - shown(@showings, at)
       and result[at].chances == rules.chances(@season, contract, @game, @breaks)
   }
+
+  claim lineup.standings_of(result) == @standings(kind)
 
   var breaks_so_far = Map<Text, Int>()
   for at, begun in @breaks {

@@ -9,6 +9,9 @@ pub data Cue { item: Item, seconds: Seconds }
 
 pub Cue is Json
 
+// A sponsor's cue. A contract's turns in a break are numbered from 0, in playing order.
+pub data Spot { contract: Size, turn: Size, seconds: Seconds }
+
 pub spec fn length_of(cues: [Cue]) -> Int { cues.sum(cue => cue.seconds) }
 
 // How many cues have played to their end after `elapsed` seconds. One that ends just as play

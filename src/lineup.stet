@@ -1,7 +1,12 @@
 // Decides what plays in one break, and in what order.
-import ./cues { Cue, length_of }
+import ./cues { Cue, Spot, length_of }
 import ./rules
 import ./season { Announcement, Count, Season, Seconds }
+import ./urgency {
+  Standing, is_crowded_out, is_due, is_in_line, outranks, time_ahead, time_of, turns_of,
+}
+
+part proofs/lineup
 
 // What one contract asks of a break. A list of bids has one for each of the season's contracts.
 pub data Bid {
@@ -10,9 +15,6 @@ pub data Bid {
   chances: i128,  // the later breaks that it can expect to fit in
 }
 
-// A contract's turns in a break are numbered from 0.
-data Spot { contract: Size, turn: Size, seconds: Seconds }
-
 // The sponsors' part of a break, as it's being filled.
 type Lineup {
   spots: List<Spot>,
@@ -20,11 +22,13 @@ type Lineup {
   free: Int,          // seconds
 }
 
-spec fn turns_of(spots: [Spot], contract: Int) -> Int {
-  spots.count(spot => spot.contract == contract)
+pub spec fn standings_of(bids: [Bid]) -> [Standing] {
+  bids.map(bid => Standing { limit: bid.limit, due: bid.due, chances: bid.chances })
 }
 
-spec fn time_of(spots: [Spot]) -> Int { spots.sum(spot => spot.seconds) }
+spec fn are_numbered(spots: [Spot]) -> Bool {
+  every at in 0..spots.size { spots[at].turn == turns_of(spots[..at], spots[at].contract) }
+}
 
 spec fn are_apart(season: Season, spots: [Spot]) -> Bool {
   every at in 1..spots.size {
@@ -44,19 +48,61 @@ spec fn can_add(season: Season, spots: [Spot], free: Int, contract: Int) -> Bool
     and any place in 0..=spots.size { is_clear(season, spots, place, contract) }
 }
 
-spec fn Lineup.may_add(self, season: Season, bids: [Bid], contract: Size, place: Size) -> Bool {
-  contract < bids.size == season.contracts.size
-    and turns_of(@spots, contract) < bids[contract].limit
-    and rules.fits(season.contracts[contract], @free)
-    and is_clear(season, @spots, place, contract)
+spec fn is_last_clear(season: Season, spots: [Spot], place: Int, contract: Int) -> Bool {
+  is_clear(season, spots, place, contract)
+    and every later in place + 1..=spots.size { not is_clear(season, spots, later, contract) }
 }
 
-spec fn Lineup.is_full(self, season: Season, bids: [Bid]) -> Bool {
-  every contract in 0..bids.size {
-    if turns_of(@spots, contract) < bids[contract].limit {
-      not can_add(season, @spots, @free, contract)
+spec fn are_sold(season: Season, spots: [Spot]) -> Bool {
+  every spot in spots {
+    spot.contract < season.contracts.size
+      and rules.is_version(season.contracts[spot.contract], spot.seconds)
+  }
+}
+
+// Whether a spot is the most urgent that could be added.
+spec fn is_next(
+  season: Season,
+  standings: [Standing],
+  spots: [Spot],
+  free: Int,
+  spot: Spot,
+) -> Bool {
+  spot.contract < standings.size
+    and spot.turn == turns_of(spots, spot.contract) < standings[spot.contract].limit
+    and spot.seconds == urgency.shortest(season, spot.contract) <= free
+    and every other in 0..standings.size {
+      if turns_of(spots, other) < standings[other].limit and can_add(season, spots, free, other) {
+        other == spot.contract or outranks(standings, spot, other, turns_of(spots, other))
+      }
+    }
+}
+
+spec fn is_full(
+  season: Season,
+  standings: [Standing],
+  spots: [Spot],
+  free: Int,
+  only_due: Bool,
+) -> Bool {
+  every contract in 0..standings.size {
+    turn = turns_of(spots, contract)
+    if turn < standings[contract].limit and (not only_due or is_due(standings, contract, turn)) {
+      not can_add(season, spots, free, contract)
     }
   }
+}
+
+spec fn Lineup.next_spot(self, season: Season, contract: Size) -> Spot {
+  require contract < @turns.size == season.contracts.size
+
+  Spot { contract, turn: @turns[contract], seconds: urgency.shortest(season, contract) }
+}
+
+spec fn Lineup.may_add(self, season: Season, bids: [Bid], contract: Size, place: Size) -> Bool {
+  contract < @turns.size == season.contracts.size
+    and is_next(season, standings_of(bids), @spots, @free, @next_spot(season, contract))
+    and is_last_clear(season, @spots, place, contract)
 }
 
 // What every step keeps true of a lineup.
@@ -64,9 +110,9 @@ spec fn Lineup.is_sound(self, season: Season, bids: [Bid]) -> Bool {
   @free >= 0
     and @turns.size == bids.size == season.contracts.size
     and are_apart(season, @spots)
-    and (every spot in @spots {
-      spot.contract < bids.size and rules.is_version(season.contracts[spot.contract], spot.seconds)
-    })
+    and are_numbered(@spots)
+    and are_sold(season, @spots)
+    and is_fair(season, standings_of(bids), @spots, @free + time_of(@spots))
     and every contract in 0..bids.size {
       @turns[contract] == turns_of(@spots, contract) <= bids[contract].limit
     }
@@ -89,8 +135,12 @@ pub fn fill(season: Season, seconds: Seconds, waiting: [Announcement], bids: [Bi
     }
   }
 
+  spec left = seconds - rules.announcement_time(result)
+  claim urgency.favors_the_urgent(season, standings_of(bids), urgency.spots_in(result), left)
+
   announcements = announcements_for(seconds, waiting)
   spots = spots_for(season, seconds - announcements.sum(cue => cue.seconds), bids)
+  proof cues_read_back(season, announcements, spots)
   announcements + spots.map(spot => Cue { item: :spot(spot.contract), seconds: spot.seconds })
 }
 
@@ -116,11 +166,9 @@ fn announcements_for(seconds: Seconds, waiting: [Announcement]) -> List<Cue> {
 
 fn spots_for(season: Season, free: Int, bids: [Bid]) -> List<Spot> {
   proved require free >= 0 and bids.size == season.contracts.size
-  claim time_of(result) <= free and are_apart(season, result)
-  claim every spot in result {
-    spot.contract < bids.size and rules.is_version(season.contracts[spot.contract], spot.seconds)
-  }
-
+  claim time_of(result) <= free and are_apart(season, result) and are_numbered(result)
+  claim are_sold(season, result)
+  claim urgency.favors_the_urgent(season, standings_of(bids), result, free)
   claim every contract, bid in bids { turns_of(result, contract) <= bid.limit }
   claim every contract, bid in bids {
     if turns_of(result, contract) < bid.limit {
@@ -164,25 +212,40 @@ fn Lineup.add(edit self, season: Season, bids: [Bid], contract: Size, place: Siz
   proved require @is_sound(season, bids) and @may_add(season, bids, contract, place)
   claim @is_sound(season, bids) and @free + time_of(@spots) == old (@free + time_of(@spots))
 
+  spec spot = @next_spot(season, contract)
+  proof adding_keeps_numbers(season, @spots, place, spot)
+  proof adding_is_fair(season, standings_of(bids), @spots, @free + time_of(@spots), place, spot)
+
   seconds = season.contracts[contract].shortest()
   @spots.insert(place, Spot { contract, turn: @turns[contract], seconds })
   @turns[contract] += 1
   @free -= seconds
+  prove @spots == inserted(old @spots, place, spot)
 }
 
 // Spends the free time on longer versions, in playing order.
 fn Lineup.lengthen(edit self, season: Season, bids: [Bid], only_due: Bool) {
   proved require @is_sound(season, bids)
+    and is_full(season, standings_of(bids), @spots, @free, only_due)
   claim @is_sound(season, bids) and @free + time_of(@spots) == old (@free + time_of(@spots))
-  claim if (old self).is_full(season, bids) { @is_full(season, bids) }
+  claim is_full(season, standings_of(bids), @spots, @free, only_due)
+  claim is_served(season, standings_of(bids), @spots, @free + time_of(@spots), only_due)
 
+  spec standings = standings_of(bids)
+  spec total = @free + time_of(@spots)
+  proof full_is_served(season, standings, @spots, total, only_due)
   for at in 0..@spots.size {
+    invariant @is_sound(season, bids) and @free + time_of(@spots) == total
+    invariant is_full(season, standings, @spots, @free, only_due)
+    invariant is_served(season, standings, @spots, total, only_due)
+
     spot = @spots[at]
     if only_due and spot.turn >= bids[spot.contract].due { continue }
 
     room = @free + spot.seconds
     seconds = season.contracts[spot.contract].longest_within(room)
       else panic("the version that's cued fits")
+    proof lengthening_is_fair(season, standings, @spots, total, only_due, at, seconds)
     @spots[at] = Spot { ..spot, seconds }
     @free = room - seconds
   }
@@ -192,7 +255,7 @@ fn Lineup.lengthen(edit self, season: Season, bids: [Bid], only_due: Bool) {
 // listed first.
 fn Lineup.most_urgent(self, season: Season, bids: [Bid], only_due: Bool) -> (Size, Size)? {
   proved require @is_sound(season, bids)
-  claim only_due or result is not none or @is_full(season, bids)
+  claim if result is none { is_full(season, standings_of(bids), @spots, @free, only_due) }
 
   // No contract that's due and could play is passed over for one that's ahead, has had more turns,
   // or has had as many and has more chances left.
@@ -209,6 +272,24 @@ fn Lineup.most_urgent(self, season: Season, bids: [Bid], only_due: Bool) -> (Siz
 
   var best: (Size, Size)? = none
   for contract, bid in bids {
+    invariant if best is some((leader, place)) {
+      leader < contract
+        and @turns[leader] < bids[leader].limit
+        and (not only_due or @turns[leader] < bids[leader].due)
+        and urgency.shortest(season, leader) <= @free
+        and is_last_clear(season, @spots, place, leader)
+    }
+
+    invariant every other in 0..contract {
+      if @turns[other] < bids[other].limit
+          and (not only_due or @turns[other] < bids[other].due)
+          and can_add(season, @spots, @free, other) {
+        best is some((leader, _))
+          and (leader == other
+            or outranks(standings_of(bids), @next_spot(season, leader), other, @turns[other]))
+      }
+    }
+
     turns = @turns[contract]
     if turns >= bid.limit or (only_due and turns >= bid.due) { continue }
     if season.contracts[contract].shortest() > @free { continue }
@@ -232,7 +313,11 @@ fn is_more_urgent(bid: Bid, turns: Size, other: Bid, other_turns: Size) -> Bool 
 // Returns the last place where the contract wouldn't be next to a rival. The restart of play cuts
 // from the end, so the more urgent spots that are already there should stay ahead if they can.
 fn place_for(season: Season, spots: [Spot], contract: Size) -> Size? {
-  claim if result is some(place) { is_clear(season, spots, place, contract) }
+  claim if result is some(place) {
+    is_clear(season, spots, place, contract)
+      and every later in place + 1..=spots.size { not is_clear(season, spots, later, contract) }
+  }
+
   claim if result is none {
     every place in 0..=spots.size { not is_clear(season, spots, place, contract) }
   }

@@ -1,0 +1,282 @@
+// Why each step of filling a break keeps the rules in urgency.stet.
+part of lineup
+
+spec fn inserted(spots: [Spot], place: Int, spot: Spot) -> [Spot] {
+  require 0 <= place <= spots.size
+
+  spots[..place] + [spot] + spots[place..]
+}
+
+// The place after a contract's own spot is always clear, so its next one goes later than that.
+proof fn adding_keeps_numbers(season: Season, spots: [Spot], place: Int, spot: Spot) {
+  require are_apart(season, spots) and are_numbered(spots)
+  require is_last_clear(season, spots, place, spot.contract)
+  require spot.turn == turns_of(spots, spot.contract)
+  claim are_numbered(inserted(spots, place, spot))
+
+  prove every at in place..spots.size { spots[at].contract != spot.contract } by {
+    prove not is_clear(season, spots, at + 1, spot.contract)
+  }
+
+  prove turns_of(spots[place..], spot.contract) == 0
+
+  after = inserted(spots, place, spot)
+  prove every at in 0..after.size {
+    after[at].turn == turns_of(after[..at], after[at].contract)
+  } by {
+    if at <= place {
+      prove after[..at] == spots[..at]
+      prove turns_of(spots[..place], spot.contract) == spot.turn
+    } else {
+      moved = spots[at - 1]
+      prove after[..at] == inserted(spots[..at - 1], place, spot)
+      prove after[at] == moved and moved.contract != spot.contract
+      others_keep_their_turns(spots[..at - 1], place, spot, moved.contract)
+      prove moved.turn == turns_of(spots[..at - 1], moved.contract)
+    }
+  }
+}
+
+proof fn others_keep_their_turns(spots: [Spot], place: Int, spot: Spot, other: Int) {
+  require 0 <= place <= spots.size and other != spot.contract
+  claim turns_of(inserted(spots, place, spot), other) == turns_of(spots, other)
+}
+
+// Until a contract has been passed over, only a rival that it yields to can leave it no place.
+proof fn has_a_place(season: Season, standings: [Standing], spots: [Spot], contract: Int) {
+  require are_apart(season, spots) and is_in_line(season, standings, spots, contract)
+  require all_outrank(standings, spots, contract)
+  claim any place in 0..=spots.size { is_clear(season, spots, place, contract) }
+
+  if spots.find_where(spot => spot.contract == contract) is some(own) {
+    prove is_clear(season, spots, own + 1, contract)
+  } else {
+    prove turns_of(spots, contract) == 0
+    prove is_clear(season, spots, spots.size, contract)
+  }
+}
+
+proof fn time_ahead_is_taken(
+  season: Season,
+  standings: [Standing],
+  spots: [Spot],
+  contract: Int,
+  turn: Int,
+) {
+  require are_sold(season, spots)
+  claim time_ahead(season, standings, spots, contract, turn) <= time_of(spots)
+  claim time_ahead(season, standings, spots, contract, turn)
+    <= time_ahead(season, standings, spots, contract, turn + 1)
+}
+
+proof fn adding_is_fair(
+  season: Season,
+  standings: [Standing],
+  spots: [Spot],
+  seconds: Int,
+  place: Int,
+  spot: Spot,
+) {
+  require are_apart(season, spots) and are_sold(season, spots) and 0 <= place <= spots.size
+  require is_fair(season, standings, spots, seconds)
+  require is_next(season, standings, spots, seconds - time_of(spots), spot)
+  claim is_fair(season, standings, inserted(spots, place, spot), seconds)
+
+  after = inserted(spots, place, spot)
+  prove time_of(after) == time_of(spots) + spot.seconds
+  prove every contract in 0..season.contracts.size {
+    if is_in_line(season, standings, after, contract) {
+      is_crowded_out(season, standings, after, seconds, contract)
+        or has_lost_nothing(season, standings, after, contract)
+    }
+  } by {
+    turn = turns_of(spots, contract)
+    prove is_in_line(season, standings, spots, contract)
+    time_ahead_is_taken(season, standings, spots, contract, turn)
+    if contract == spot.contract {
+      time_ahead_is_taken(season, standings, spots, contract, turn + 1)
+      prove has_lost_nothing(season, standings, spots, contract)
+      prove turns_of(after, contract) == turn + 1
+      prove time_ahead(season, standings, after, contract, turn + 1)
+        == time_ahead(season, standings, spots, contract, turn + 1) + spot.seconds
+      prove all_outrank(standings, after, contract)
+    } else {
+      prove turns_of(after, contract) == turn
+      if is_crowded_out(season, standings, spots, seconds, contract) {
+        prove time_ahead(season, standings, after, contract, turn)
+          >= time_ahead(season, standings, spots, contract, turn)
+      } else {
+        has_a_place(season, standings, spots, contract)
+        prove can_add(season, spots, seconds - time_of(spots), contract)
+        prove outranks(standings, spot, contract, turn)
+        prove time_ahead(season, standings, after, contract, turn)
+          == time_ahead(season, standings, spots, contract, turn) + spot.seconds
+        prove all_outrank(standings, after, contract)
+      }
+    }
+  }
+}
+
+proof fn lengthening_is_fair(
+  season: Season,
+  standings: [Standing],
+  spots: [Spot],
+  seconds: Int,
+  only_due: Bool,
+  at: Int,
+  longer: Seconds,
+) {
+  require 0 <= at < spots.size and longer >= spots[at].seconds
+  require not only_due or is_due(standings, spots[at].contract, spots[at].turn)
+  require is_fair(season, standings, spots, seconds)
+    and is_served(season, standings, spots, seconds, only_due)
+
+  spec after = spots.with_item_at(at, Spot { ..spots[at], seconds: longer })
+  claim is_fair(season, standings, after, seconds)
+    and is_served(season, standings, after, seconds, only_due)
+
+  prove time_of(after) == time_of(spots) + longer - spots[at].seconds
+  prove every contract in 0..season.contracts.size {
+    if is_in_line(season, standings, after, contract) {
+      is_crowded_out(season, standings, after, seconds, contract)
+        or (only_due
+          and not is_due(standings, contract, turns_of(after, contract))
+          and has_lost_nothing(season, standings, after, contract))
+    }
+  } by {
+    turn = turns_of(spots, contract)
+    prove turns_of(after, contract) == turn
+    prove is_in_line(season, standings, spots, contract)
+    if is_crowded_out(season, standings, spots, seconds, contract) {
+      prove time_ahead(season, standings, after, contract, turn)
+        >= time_ahead(season, standings, spots, contract, turn)
+    } else {
+      prove outranks(standings, spots[at], contract, turn)
+      prove time_ahead(season, standings, after, contract, turn)
+        == time_ahead(season, standings, spots, contract, turn) + longer - spots[at].seconds
+      prove all_outrank(standings, after, contract)
+    }
+  }
+}
+
+proof fn full_is_served(
+  season: Season,
+  standings: [Standing],
+  spots: [Spot],
+  seconds: Int,
+  only_due: Bool,
+) {
+  require are_apart(season, spots) and is_fair(season, standings, spots, seconds)
+  require is_full(season, standings, spots, seconds - time_of(spots), only_due)
+  claim is_served(season, standings, spots, seconds, only_due)
+
+  prove every contract in 0..season.contracts.size {
+    if is_in_line(season, standings, spots, contract)
+        and not is_crowded_out(season, standings, spots, seconds, contract) {
+      can_add(season, spots, seconds - time_of(spots), contract)
+    }
+  } by {
+    has_a_place(season, standings, spots, contract)
+  }
+}
+
+// What's known of the spots is known of the cue list that's made from them.
+proof fn cues_read_back(season: Season, announcements: [Cue], spots: [Spot]) {
+  require announcements.size + spots.size <= 1 << 56 and are_numbered(spots)
+  require every cue in announcements { cue.item is :announcement(_) }
+
+  spec cues = announcements + cues_of(spots)
+  claim urgency.spots_in(cues) == spots
+  claim rules.announcement_time(cues) == rules.announcement_time(announcements)
+  claim length_of(cues) == length_of(announcements) + time_of(spots)
+  claim every contract in 0..season.contracts.size {
+    rules.spots_of(cues, contract) == turns_of(spots, contract)
+  } by {
+    turns_read_back(announcements, spots, contract)
+  }
+
+  claim every contract in 0..season.contracts.size {
+    every place in 0..=cues.size {
+      if rules.is_open(season, cues, place, contract) {
+        is_clear(season, spots, place - announcements.size, contract)
+      }
+    }
+  }
+
+  spots_read_back(announcements, spots)
+  prove rules.announcement_time(cues_of(spots)) == 0
+}
+
+proof fn spots_read_back(announcements: [Cue], spots: [Spot]) {
+  require announcements.size + spots.size <= 1 << 56 and are_numbered(spots)
+  require every cue in announcements { cue.item is :announcement(_) }
+  claim urgency.spots_in(announcements + cues_of(spots)) == spots
+  decreases announcements.size + spots.size
+
+  if spots.last() is some(last) {
+    before = spots[..spots.size - 1]
+    prove every at in 0..before.size { before[..at] == spots[..at] }
+    spots_read_back(announcements, before)
+    turns_read_back(announcements, before, last.contract)
+    cues = announcements + cues_of(spots)
+    prove cues[..cues.size - 1] == announcements + cues_of(before)
+  } else if announcements.size > 0 {
+    spots_read_back(announcements[..announcements.size - 1], spots)
+  }
+}
+
+spec fn cues_of(spots: [Spot]) -> [Cue] {
+  spots.map(spot => Cue { item: :spot(spot.contract), seconds: spot.seconds })
+}
+
+proof fn turns_read_back(announcements: [Cue], spots: [Spot], contract: Int) {
+  require every cue in announcements { cue.item is :announcement(_) }
+  claim rules.spots_of(announcements + cues_of(spots), contract) == turns_of(spots, contract)
+
+  prove rules.spots_of(announcements, contract) == 0
+  prove rules.spots_of(cues_of(spots), contract) == turns_of(spots, contract)
+}
+
+spec fn all_outrank(standings: [Standing], spots: [Spot], contract: Int) -> Bool {
+  every spot in spots {
+    outranks(standings, spot, contract, turns_of(spots, contract))
+  }
+}
+
+// All the time that's been used was rightly used before the contract's next turn.
+spec fn has_lost_nothing(
+  season: Season,
+  standings: [Standing],
+  spots: [Spot],
+  contract: Int,
+) -> Bool {
+  all_outrank(standings, spots, contract)
+    and time_ahead(season, standings, spots, contract, turns_of(spots, contract)) == time_of(spots)
+}
+
+// This is favors_the_urgent, for a break that's only partly filled.
+spec fn is_fair(season: Season, standings: [Standing], spots: [Spot], seconds: Int) -> Bool {
+  opaque
+  every contract in 0..season.contracts.size {
+    if is_in_line(season, standings, spots, contract) {
+      is_crowded_out(season, standings, spots, seconds, contract)
+        or has_lost_nothing(season, standings, spots, contract)
+    }
+  }
+}
+
+spec fn is_served(
+  season: Season,
+  standings: [Standing],
+  spots: [Spot],
+  seconds: Int,
+  only_due: Bool,
+) -> Bool {
+  opaque
+  every contract in 0..season.contracts.size {
+    if is_in_line(season, standings, spots, contract)
+        and (not only_due or is_due(standings, contract, turns_of(spots, contract))) {
+      is_crowded_out(season, standings, spots, seconds, contract)
+    }
+  }
+}

@@ -1,0 +1,120 @@
+// The terms in which claims say who a break favors. As in rules.stet, none of this runs, and it
+// calls nothing that fills a break. A list of standings has one for each of the season's contracts.
+import ./cues { Cue, Spot }
+import ./rules
+import ./season { Contract, Season }
+
+// How a contract stands as a break begins. The fields mean what a lineup.Bid's do.
+pub spec data Standing { limit: Int, due: Int, chances: Int }
+
+// The sponsors' part of a cue list.
+pub spec fn spots_in(cues: [Cue]) -> [Spot] {
+  require cues.size <= 1 << 56
+
+  last = cues.last() else return []
+  before = cues[..cues.size - 1]
+  :spot(contract) = last.item else return spots_in(before)
+  spots_in(before)
+    + [Spot { contract, turn: rules.spots_of(before, contract), seconds: last.seconds }]
+}
+
+pub spec fn turns_of(spots: [Spot], contract: Int) -> Int {
+  spots.count(spot => spot.contract == contract)
+}
+
+pub spec fn time_of(spots: [Spot]) -> Int { spots.sum(spot => spot.seconds) }
+
+pub spec fn is_due(standings: [Standing], contract: Int, turn: Int) -> Bool {
+  0 <= contract < standings.size and turn < standings[contract].due
+}
+
+// Whether a spot is more urgent than a given turn of a contract.
+pub spec fn outranks(standings: [Standing], spot: Spot, contract: Int, turn: Int) -> Bool {
+  if not (spot.contract < standings.size and 0 <= contract < standings.size) { return false }
+
+  (own, other) = (standings[spot.contract], standings[contract])
+  if (spot.turn < own.due) != (turn < other.due) { return spot.turn < own.due }
+  if spot.turn != turn { return spot.turn < turn }
+  if own.chances != other.chances { return own.chances < other.chances }
+  if own.due != other.due { return own.due > other.due }
+  spot.contract < contract
+}
+
+// Whether the break has a rival's spot that's more urgent than the contract's first. Nothing else
+// can cost a contract its turn, if there's time for it.
+pub spec fn yields_to_rival(
+  season: Season,
+  standings: [Standing],
+  spots: [Spot],
+  contract: Int,
+) -> Bool {
+  any spot in spots {
+    rules.rivals(season, spot.contract, contract) and outranks(standings, spot, contract, 0)
+  }
+}
+
+// Whether the contract may have another spot, and only time can keep it out.
+pub spec fn is_in_line(
+  season: Season,
+  standings: [Standing],
+  spots: [Spot],
+  contract: Int,
+) -> Bool {
+  0 <= contract < standings.size == season.contracts.size
+    and turns_of(spots, contract) < standings[contract].limit
+    and not yields_to_rival(season, standings, spots, contract)
+}
+
+pub spec fn shortest(season: Season, contract: Int) -> Int {
+  claim if season.contracts.get(contract) is some(sold) {
+    rules.is_version(sold, result) and not rules.fits(sold, result - 1)
+  }
+
+  claim result >= 0
+
+  sold = season.contracts.get(contract) else return 0
+  min(sold.seconds, sold.shorter.min() else sold.seconds)
+}
+
+// The time that goes to spots that are more urgent than a given turn. Those have to make room for
+// it by playing their shortest versions, except that what's due isn't shortened for what's early.
+pub spec fn time_ahead(
+  season: Season,
+  standings: [Standing],
+  spots: [Spot],
+  contract: Int,
+  turn: Int,
+) -> Int {
+  spots.sum(spot => {
+    if not outranks(standings, spot, contract, turn) { return 0 }
+    keeps_length =
+      is_due(standings, spot.contract, spot.turn) and not is_due(standings, contract, turn)
+    if keeps_length { spot.seconds } else { shortest(season, spot.contract) }
+  })
+}
+
+// Whether the more urgent spots alone leave no time for the contract's next turn.
+pub spec fn is_crowded_out(
+  season: Season,
+  standings: [Standing],
+  spots: [Spot],
+  seconds: Int,
+  contract: Int,
+) -> Bool {
+  ahead = time_ahead(season, standings, spots, contract, turns_of(spots, contract))
+  ahead + shortest(season, contract) > seconds
+}
+
+// No time goes to less urgent spots that could have given a contract its next turn.
+pub spec fn favors_the_urgent(
+  season: Season,
+  standings: [Standing],
+  spots: [Spot],
+  seconds: Int,
+) -> Bool {
+  every contract in 0..season.contracts.size {
+    if is_in_line(season, standings, spots, contract) {
+      is_crowded_out(season, standings, spots, seconds, contract)
+    }
+  }
+}
