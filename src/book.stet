@@ -177,7 +177,7 @@ pub fn Book.start_break(edit self, kind: Str, expected: Seconds? = none) -> List
   // The sponsors' time goes to the most urgent spots, by the book's own record and schedule.
   claim if succeeds and @season.stoppage(kind) is some(usual) {
     left = (expected else usual.seconds) - rules.announcement_time(result)
-    urgency.favors_the_urgent(@season, @standings(kind), urgency.spots_in(result), left)
+    urgency.is_fairly_shared(@season, @standings(kind), urgency.spots_in(result), left)
   }
 
   @check_in_play()

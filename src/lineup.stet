@@ -3,7 +3,8 @@ import ./cues { Cue, Spot, length_of }
 import ./rules
 import ./season { Announcement, Count, Season, Seconds }
 import ./urgency {
-  Standing, is_crowded_out, is_due, is_in_line, outranks, time_ahead, time_of, turns_of,
+  Standing, due_time, is_crowded_out, is_due, is_in_line, least_time, outranks, time_ahead, time_of,
+  turns_of, yields_to_rival,
 }
 
 part proofs/lineup
@@ -105,6 +106,8 @@ spec fn Lineup.may_add(self, season: Season, bids: [Bid], contract: Size, place:
     and is_last_clear(season, @spots, place, contract)
 }
 
+spec fn Lineup.seconds(self) -> Int { @free + time_of(@spots) }
+
 // What every step keeps true of a lineup.
 spec fn Lineup.is_sound(self, season: Season, bids: [Bid]) -> Bool {
   @free >= 0
@@ -112,7 +115,7 @@ spec fn Lineup.is_sound(self, season: Season, bids: [Bid]) -> Bool {
     and are_apart(season, @spots)
     and are_numbered(@spots)
     and are_sold(season, @spots)
-    and is_fair(season, standings_of(bids), @spots, @free + time_of(@spots))
+    and is_fair(season, standings_of(bids), @spots, @seconds())
     and every contract in 0..bids.size {
       @turns[contract] == turns_of(@spots, contract) <= bids[contract].limit
     }
@@ -136,7 +139,7 @@ pub fn fill(season: Season, seconds: Seconds, waiting: [Announcement], bids: [Bi
   }
 
   spec left = seconds - rules.announcement_time(result)
-  claim urgency.favors_the_urgent(season, standings_of(bids), urgency.spots_in(result), left)
+  claim urgency.is_fairly_shared(season, standings_of(bids), urgency.spots_in(result), left)
 
   announcements = announcements_for(seconds, waiting)
   spots = spots_for(season, seconds - announcements.sum(cue => cue.seconds), bids)
@@ -168,7 +171,7 @@ fn spots_for(season: Season, free: Int, bids: [Bid]) -> List<Spot> {
   proved require free >= 0 and bids.size == season.contracts.size
   claim time_of(result) <= free and are_apart(season, result) and are_numbered(result)
   claim are_sold(season, result)
-  claim urgency.favors_the_urgent(season, standings_of(bids), result, free)
+  claim urgency.is_fairly_shared(season, standings_of(bids), result, free)
   claim every contract, bid in bids { turns_of(result, contract) <= bid.limit }
   claim every contract, bid in bids {
     if turns_of(result, contract) < bid.limit {
@@ -181,6 +184,11 @@ fn spots_for(season: Season, free: Int, bids: [Bid]) -> List<Spot> {
   // What's due gets its full length back before anything plays early.
   lineup.serve_due(season, bids)
   while lineup.most_urgent(season, bids, only_due: false) is some((contract, place)) {
+    invariant lineup.is_sound(season, bids) and lineup.seconds() == free
+    invariant lineup.is_settled(season, bids)
+    invariant urgency.are_due_longest(season, standings_of(bids), lineup.spots, lineup.free)
+    invariant lineup.are_early_shortest(season, bids)
+
     if lineup.turns[contract] < bids[contract].due {
       // An early spot made a place for one that a rival had blocked.
       lineup.serve_due(season, bids)
@@ -189,6 +197,13 @@ fn spots_for(season: Season, free: Int, bids: [Bid]) -> List<Spot> {
     }
   }
 
+  prove least_time(season, standings_of(bids), lineup.spots) == time_of(lineup.spots)
+  prove urgency.lengthens_due_before_lengthening_early(
+    season,
+    standings_of(bids),
+    lineup.spots,
+    free,
+  )
   lineup.lengthen(season, bids, only_due: false)
   lineup.spots
 }
@@ -198,46 +213,77 @@ fn spots_for(season: Season, free: Int, bids: [Bid]) -> List<Spot> {
 // that a rival had blocked.
 fn Lineup.serve_due(edit self, season: Season, bids: [Bid]) {
   proved require @is_sound(season, bids)
-  claim @is_sound(season, bids) and @free + time_of(@spots) == old (@free + time_of(@spots))
+  claim @is_sound(season, bids) and @seconds() == (old self).seconds()
+  claim if (old @spots).is_empty() or (old self).is_settled(season, bids) {
+    @is_settled(season, bids)
+  }
+
+  claim if (old self).are_early_shortest(season, bids) { @are_early_shortest(season, bids) }
+  claim urgency.are_due_longest(season, standings_of(bids), @spots, @free)
 
   while @most_urgent(season, bids, only_due: true) is some((contract, place)) {
+    invariant @is_sound(season, bids) and @seconds() == (old self).seconds()
+    invariant if (old @spots).is_empty() { @are_all_due(bids) }
+    invariant if (old self).is_settled(season, bids) { @is_settled(season, bids) }
+    invariant if (old self).are_early_shortest(season, bids) { @are_early_shortest(season, bids) }
+
     @add(season, bids, contract, place)
   }
 
   @lengthen(season, bids, only_due: true)
+  prove if @are_all_due(bids) { due_time(standings_of(bids), @spots) == time_of(@spots) }
 }
 
 // Adds a spot in its shortest version.
 fn Lineup.add(edit self, season: Season, bids: [Bid], contract: Size, place: Size) {
   proved require @is_sound(season, bids) and @may_add(season, bids, contract, place)
-  claim @is_sound(season, bids) and @free + time_of(@spots) == old (@free + time_of(@spots))
 
-  spec spot = @next_spot(season, contract)
+  // Nothing plays early while the free time could make a due spot longer.
+  proved require is_due(standings_of(bids), contract, turns_of(@spots, contract))
+    or urgency.are_due_longest(season, standings_of(bids), @spots, @free)
+
+  claim @is_sound(season, bids) and @seconds() == (old self).seconds()
+  claim if (old self).is_settled(season, bids) { @is_settled(season, bids) }
+  spec spot = (old self).next_spot(season, contract)
+  claim @spots == inserted(old @spots, place, spot) and @free == old @free - spot.seconds
+
+  proof adding_stays_settled(season, standings_of(bids), @spots, @seconds(), place, spot)
   proof adding_keeps_numbers(season, @spots, place, spot)
-  proof adding_is_fair(season, standings_of(bids), @spots, @free + time_of(@spots), place, spot)
+  proof adding_is_fair(season, standings_of(bids), @spots, @seconds(), place, spot)
 
   seconds = season.contracts[contract].shortest()
   @spots.insert(place, Spot { contract, turn: @turns[contract], seconds })
   @turns[contract] += 1
   @free -= seconds
-  prove @spots == inserted(old @spots, place, spot)
 }
 
 // Spends the free time on longer versions, in playing order.
 fn Lineup.lengthen(edit self, season: Season, bids: [Bid], only_due: Bool) {
   proved require @is_sound(season, bids)
     and is_full(season, standings_of(bids), @spots, @free, only_due)
-  claim @is_sound(season, bids) and @free + time_of(@spots) == old (@free + time_of(@spots))
-  claim is_full(season, standings_of(bids), @spots, @free, only_due)
-  claim is_served(season, standings_of(bids), @spots, @free + time_of(@spots), only_due)
-
+  claim @is_sound(season, bids) and @seconds() == (old self).seconds()
   spec standings = standings_of(bids)
-  spec total = @free + time_of(@spots)
+  spec total = (old self).seconds()
+  claim is_full(season, standings, @spots, @free, only_due)
+  claim is_served(season, standings, @spots, total, only_due)
+  claim @keeps_lengths_of(old self, season, bids, only_due)
+  claim every spot in @spots {
+    if not only_due or is_due(standings, spot.contract, spot.turn) {
+      urgency.is_longest(season, spot, @free)
+    }
+  }
+
   proof full_is_served(season, standings, @spots, total, only_due)
   for at in 0..@spots.size {
-    invariant @is_sound(season, bids) and @free + time_of(@spots) == total
+    invariant @is_sound(season, bids) and @seconds() == total
     invariant is_full(season, standings, @spots, @free, only_due)
     invariant is_served(season, standings, @spots, total, only_due)
+    invariant @keeps_lengths_of(old self, season, bids, only_due)
+    invariant every done in @spots[..at] {
+      if not only_due or is_due(standings, done.contract, done.turn) {
+        urgency.is_longest(season, done, @free)
+      }
+    }
 
     spot = @spots[at]
     if only_due and spot.turn >= bids[spot.contract].due { continue }
@@ -246,6 +292,7 @@ fn Lineup.lengthen(edit self, season: Season, bids: [Bid], only_due: Bool) {
     seconds = season.contracts[spot.contract].longest_within(room)
       else panic("the version that's cued fits")
     proof lengthening_is_fair(season, standings, @spots, total, only_due, at, seconds)
+    proof lengthening_keeps_lengths(season, standings, @spots, total, at, seconds)
     @spots[at] = Spot { ..spot, seconds }
     @free = room - seconds
   }

@@ -7,6 +7,19 @@ import ./season { Contract, Season }
 // How a contract stands as a break begins. The fields mean what a lineup.Bid's do.
 pub spec data Standing { limit: Int, due: Int, chances: Int }
 
+// All the rules about how the sponsors share `seconds`, the time that the announcements leave.
+pub spec fn is_fairly_shared(
+  season: Season,
+  standings: [Standing],
+  spots: [Spot],
+  seconds: Int,
+) -> Bool {
+  favors_the_urgent(season, standings, spots, seconds)
+    and lengthens_due_before_playing_early(season, standings, spots, seconds)
+    and lengthens_due_before_lengthening_early(season, standings, spots, seconds)
+    and every spot in spots { is_longest(season, spot, seconds - time_of(spots)) }
+}
+
 // The sponsors' part of a cue list.
 pub spec fn spots_in(cues: [Cue]) -> [Spot] {
   require cues.size <= 1 << 56
@@ -116,5 +129,61 @@ pub spec fn favors_the_urgent(
     if is_in_line(season, standings, spots, contract) {
       is_crowded_out(season, standings, spots, seconds, contract)
     }
+  }
+}
+
+// Whether no longer version would fit, given this many more seconds.
+pub spec fn is_longest(season: Season, spot: Spot, spare: Int) -> Bool {
+  sold = season.contracts.get(spot.contract) else return false
+  not (spot.seconds < sold.seconds <= spot.seconds + spare)
+    and every version in sold.shorter { not (spot.seconds < version <= spot.seconds + spare) }
+}
+
+pub spec fn due_time(standings: [Standing], spots: [Spot]) -> Int {
+  spots.sum(spot => if is_due(standings, spot.contract, spot.turn) { spot.seconds } else { 0 })
+}
+
+// A due spot couldn't be longer even if nothing played early. That leaves out one that yields to a
+// rival, since it may owe its place to an early spot.
+pub spec fn lengthens_due_before_playing_early(
+  season: Season,
+  standings: [Standing],
+  spots: [Spot],
+  seconds: Int,
+) -> Bool {
+  every spot in spots {
+    if is_due(standings, spot.contract, spot.turn)
+        and not yields_to_rival(season, standings, spots, spot.contract) {
+      is_longest(season, spot, seconds - due_time(standings, spots))
+    }
+  }
+}
+
+// The time that the spots would take with the early ones in their shortest versions.
+pub spec fn least_time(season: Season, standings: [Standing], spots: [Spot]) -> Int {
+  spots.sum(spot => {
+    if is_due(standings, spot.contract, spot.turn) { return spot.seconds }
+    shortest(season, spot.contract)
+  })
+}
+
+// No due spot, even one that yields to a rival, could be longer if the early ones were shorter.
+pub spec fn lengthens_due_before_lengthening_early(
+  season: Season,
+  standings: [Standing],
+  spots: [Spot],
+  seconds: Int,
+) -> Bool {
+  are_due_longest(season, standings, spots, seconds - least_time(season, standings, spots))
+}
+
+pub spec fn are_due_longest(
+  season: Season,
+  standings: [Standing],
+  spots: [Spot],
+  spare: Int,
+) -> Bool {
+  every spot in spots {
+    if is_due(standings, spot.contract, spot.turn) { is_longest(season, spot, spare) }
   }
 }

@@ -280,3 +280,133 @@ spec fn is_served(
     }
   }
 }
+
+// Each due contract that doesn't yield to a rival has had all the turns and length that it can get.
+spec fn is_settled(season: Season, standings: [Standing], spots: [Spot], seconds: Int) -> Bool {
+  opaque
+  is_served(season, standings, spots, seconds, only_due: true)
+    and urgency.lengthens_due_before_playing_early(season, standings, spots, seconds)
+}
+
+proof fn adding_stays_settled(
+  season: Season,
+  standings: [Standing],
+  spots: [Spot],
+  seconds: Int,
+  place: Int,
+  spot: Spot,
+) {
+  require are_sold(season, spots)
+    and 0 <= place <= spots.size
+    and standings.size == season.contracts.size
+  require is_next(season, standings, spots, seconds - time_of(spots), spot)
+
+  spec after = inserted(spots, place, spot)
+  claim if is_settled(season, standings, spots, seconds) {
+    is_settled(season, standings, after, seconds)
+  }
+
+  if not is_settled(season, standings, spots, seconds) { return }
+  time_ahead_is_taken(season, standings, spots, spot.contract, spot.turn)
+  prove not is_crowded_out(season, standings, spots, seconds, spot.contract)
+  prove if is_due(standings, spot.contract, spot.turn) {
+    yields_to_rival(season, standings, spots, spot.contract)
+  }
+
+  prove every contract in 0..season.contracts.size {
+    if yields_to_rival(season, standings, spots, contract) {
+      yields_to_rival(season, standings, after, contract)
+    }
+  }
+
+  prove every contract in 0..season.contracts.size {
+    if is_in_line(season, standings, after, contract)
+        and is_due(standings, contract, turns_of(after, contract)) {
+      is_crowded_out(season, standings, after, seconds, contract)
+    }
+  } by {
+    turn = turns_of(spots, contract)
+    prove turns_of(after, contract) >= turn
+    prove is_in_line(season, standings, spots, contract) and contract != spot.contract
+    others_keep_their_turns(spots, place, spot, contract)
+    prove time_ahead(season, standings, after, contract, turn)
+      >= time_ahead(season, standings, spots, contract, turn)
+  }
+
+  prove is_served(season, standings, after, seconds, only_due: true)
+  prove due_time(standings, after) >= due_time(standings, spots)
+  prove urgency.lengthens_due_before_playing_early(season, standings, after, seconds)
+}
+
+proof fn lengthening_keeps_lengths(
+  season: Season,
+  standings: [Standing],
+  spots: [Spot],
+  seconds: Int,
+  at: Int,
+  longer: Seconds,
+) {
+  require 0 <= at < spots.size and longer >= spots[at].seconds and are_sold(season, spots)
+
+  spec after = spots.with_item_at(at, Spot { ..spots[at], seconds: longer })
+  claim if urgency.lengthens_due_before_playing_early(season, standings, spots, seconds) {
+    urgency.lengthens_due_before_playing_early(season, standings, after, seconds)
+  }
+
+  claim if urgency.lengthens_due_before_lengthening_early(season, standings, spots, seconds) {
+    urgency.lengthens_due_before_lengthening_early(season, standings, after, seconds)
+  }
+
+  gained = if is_due(standings, spots[at].contract, spots[at].turn) {
+    longer - spots[at].seconds
+  } else {
+    0
+  }
+
+  prove due_time(standings, after) == due_time(standings, spots) + gained
+  prove least_time(season, standings, after) == least_time(season, standings, spots) + gained
+  prove every contract in 0..season.contracts.size {
+    if yields_to_rival(season, standings, spots, contract) {
+      yields_to_rival(season, standings, after, contract)
+    }
+  }
+}
+
+spec fn Lineup.is_settled(self, season: Season, bids: [Bid]) -> Bool {
+  is_settled(season, standings_of(bids), @spots, @seconds())
+}
+
+spec fn Lineup.are_all_due(self, bids: [Bid]) -> Bool {
+  every spot in @spots { is_due(standings_of(bids), spot.contract, spot.turn) }
+}
+
+spec fn Lineup.are_early_shortest(self, season: Season, bids: [Bid]) -> Bool {
+  every spot in @spots {
+    is_due(standings_of(bids), spot.contract, spot.turn)
+      or spot.seconds == urgency.shortest(season, spot.contract)
+  }
+}
+
+// What lengthening keeps true, if it was true before.
+spec fn Lineup.keeps_lengths_of(
+  self,
+  before: Lineup,
+  season: Season,
+  bids: [Bid],
+  only_due: Bool,
+) -> Bool {
+  standings = standings_of(bids)
+  (if before.is_settled(season, bids) { @is_settled(season, bids) })
+    and (if before.are_all_due(bids) { @are_all_due(bids) })
+    and (if only_due and before.are_early_shortest(season, bids) {
+      @are_early_shortest(season, bids)
+    })
+    and if urgency.lengthens_due_before_lengthening_early(
+      season,
+      standings,
+      before.spots,
+      before.seconds(),
+    ) {
+      urgency.lengthens_due_before_lengthening_early(season, standings, @spots, @seconds())
+    }
+}
