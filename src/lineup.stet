@@ -3,8 +3,8 @@ import ./cues { Cue, Spot, length_of }
 import ./rules
 import ./season { Announcement, Count, Season, Seconds }
 import ./urgency {
-  Standing, due_time, is_crowded_out, is_due, is_in_line, least_time, outranks, time_ahead, time_of,
-  turns_of, yields_to_rival,
+  Standing, due_time, has_rival, is_crowded_out, is_due, is_in_line, least_time, outranks,
+  time_ahead, time_of, turns_of, yields_to_rival,
 }
 
 part proofs/lineup
@@ -115,6 +115,7 @@ spec fn Lineup.is_sound(self, season: Season, bids: [Bid]) -> Bool {
     and are_apart(season, @spots)
     and are_numbered(@spots)
     and are_sold(season, @spots)
+    and is_ordered(season, standings_of(bids), @spots)
     and is_fair(season, standings_of(bids), @spots, @seconds())
     and every contract in 0..bids.size {
       @turns[contract] == turns_of(@spots, contract) <= bids[contract].limit
@@ -248,6 +249,7 @@ fn Lineup.add(edit self, season: Season, bids: [Bid], contract: Size, place: Siz
   claim @spots == inserted(old @spots, place, spot) and @free == old @free - spot.seconds
 
   proof adding_stays_settled(season, standings_of(bids), @spots, @seconds(), place, spot)
+  proof adding_keeps_order(season, standings_of(bids), @spots, @seconds(), place, spot)
   proof adding_keeps_numbers(season, @spots, place, spot)
   proof adding_is_fair(season, standings_of(bids), @spots, @seconds(), place, spot)
 
@@ -293,6 +295,7 @@ fn Lineup.lengthen(edit self, season: Season, bids: [Bid], only_due: Bool) {
       else panic("the version that's cued fits")
     proof lengthening_is_fair(season, standings, @spots, total, only_due, at, seconds)
     proof lengthening_keeps_lengths(season, standings, @spots, total, at, seconds)
+    proof lengthening_keeps_order(season, standings, @spots, at, seconds)
     @spots[at] = Spot { ..spot, seconds }
     @free = room - seconds
   }

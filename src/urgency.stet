@@ -15,6 +15,7 @@ pub spec fn is_fairly_shared(
   seconds: Int,
 ) -> Bool {
   favors_the_urgent(season, standings, spots, seconds)
+    and plays_the_urgent_first(season, standings, spots)
     and lengthens_due_before_playing_early(season, standings, spots, seconds)
     and lengthens_due_before_lengthening_early(season, standings, spots, seconds)
     and every spot in spots { is_longest(season, spot, seconds - time_of(spots)) }
@@ -128,6 +129,21 @@ pub spec fn favors_the_urgent(
   every contract in 0..season.contracts.size {
     if is_in_line(season, standings, spots, contract) {
       is_crowded_out(season, standings, spots, seconds, contract)
+    }
+  }
+}
+
+pub spec fn has_rival(season: Season, spots: [Spot], contract: Int) -> Bool {
+  any spot in spots { rules.rivals(season, spot.contract, contract) }
+}
+
+// The restart of play cuts from the end, so only a rival may put a spot before a more urgent one.
+pub spec fn plays_the_urgent_first(season: Season, standings: [Standing], spots: [Spot]) -> Bool {
+  every later in 0..spots.size {
+    every earlier in 0..later {
+      outranks(standings, spots[earlier], spots[later].contract, spots[later].turn)
+        or has_rival(season, spots, spots[earlier].contract)
+        or yields_to_rival(season, standings, spots, spots[later].contract)
     }
   }
 }

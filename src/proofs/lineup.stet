@@ -410,3 +410,66 @@ spec fn Lineup.keeps_lengths_of(
       urgency.lengthens_due_before_lengthening_early(season, standings, @spots, @seconds())
     }
 }
+
+spec fn is_ordered(season: Season, standings: [Standing], spots: [Spot]) -> Bool {
+  opaque
+  urgency.plays_the_urgent_first(season, standings, spots)
+}
+
+// A new spot goes last unless it has a rival, and is the least urgent unless one had blocked it.
+proof fn adding_keeps_order(
+  season: Season,
+  standings: [Standing],
+  spots: [Spot],
+  seconds: Int,
+  place: Int,
+  spot: Spot,
+) {
+  require are_sold(season, spots) and is_last_clear(season, spots, place, spot.contract)
+  require is_fair(season, standings, spots, seconds) and is_ordered(season, standings, spots)
+  require is_next(season, standings, spots, seconds - time_of(spots), spot)
+  require standings.size == season.contracts.size
+
+  spec after = inserted(spots, place, spot)
+  claim is_ordered(season, standings, after)
+
+  prove place == spots.size or has_rival(season, spots, spot.contract) by {
+    prove place == spots.size or not is_clear(season, spots, spots.size, spot.contract)
+  }
+
+  time_ahead_is_taken(season, standings, spots, spot.contract, spot.turn)
+  prove yields_to_rival(season, standings, spots, spot.contract)
+    or all_outrank(standings, spots, spot.contract)
+  prove keeps_rivals(season, standings, spots, after)
+  prove every later in 0..after.size {
+    every earlier in 0..later {
+      outranks(standings, after[earlier], after[later].contract, after[later].turn)
+        or has_rival(season, spots, after[earlier].contract)
+        or yields_to_rival(season, standings, spots, after[later].contract)
+    }
+  }
+}
+
+proof fn lengthening_keeps_order(
+  season: Season,
+  standings: [Standing],
+  spots: [Spot],
+  at: Int,
+  longer: Seconds,
+) {
+  require 0 <= at < spots.size and is_ordered(season, standings, spots)
+
+  spec after = spots.with_item_at(at, Spot { ..spots[at], seconds: longer })
+  claim is_ordered(season, standings, after)
+
+  prove keeps_rivals(season, standings, spots, after)
+}
+
+spec fn keeps_rivals(season: Season, standings: [Standing], spots: [Spot], after: [Spot]) -> Bool {
+  every contract in 0..season.contracts.size {
+    (if has_rival(season, spots, contract) { has_rival(season, after, contract) })
+      and if yields_to_rival(season, standings, spots, contract) {
+        yields_to_rival(season, standings, after, contract)
+      }
+  }
+}
