@@ -3,7 +3,7 @@
 //
 // A call that's refused fails with a Refusal, and changes nothing.
 import json { Json }
-import ./cues { Cue, count_completed, length_of }
+import ./cues { Cue, are_rivals, count_completed, length_of }
 import ./lineup { Bid }
 import ./promises
 import ./rules
@@ -38,10 +38,29 @@ pub type Book {
   claim every showing in @showings {
     if showing.cue.item is :spot(at) { at < @season.contracts.size }
   }
+  claim @game >= 1 or @breaks.is_empty()
+  claim @phase is not :between_games or @waiting.is_empty()
+
+  // allow(slow-guard): there are only a few kinds of stoppage.
+  claim every kind in @breaks {
+    any stoppage in @season.stoppages { stoppage.kind == kind }
+  }
+
+  // The break that's under way keeps the rules of a cue list.
+  claim @phase is not :in_break(_) or not @breaks.is_empty()
+  claim if @phase is :in_break(cues) { length_of(cues) <= Int.max_value() }
+  claim if @phase is :in_break(cues) { rules.announcements_lead(cues) }
   claim if @phase is :in_break(cues) {
-    every cue in cues {
-      if cue.item is :spot(at) { at < @season.contracts.size }
-    }
+    every at in 1..cues.size { not are_rivals(@season, cues[at - 1], cues[at]) }
+  }
+  claim if @phase is :in_break(cues) { rules.has_only_sold_versions(@season, cues) }
+  claim if @phase is :in_break(cues) and @breaks.last() is some(kind) {
+    every cue in cues { rules.is_allowed(@season, cue, @game, kind) }
+  }
+
+  // allow(slow-guard): a game has only a few announcements.
+  claim if @phase is :in_break(cues) {
+    rules.announces_only(cues, @waiting) and rules.announces_in_order(cues, @waiting)
   }
 
   // Nobody gets more showings than they bought, even if all of the current break plays.

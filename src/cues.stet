@@ -1,6 +1,7 @@
 // The entries of a cue list, which play in order from the start of a break with no gaps.
 import json { Json }
-import ./season { Name, Seconds }
+import ./rules
+import ./season { Name, Season, Seconds }
 
 // A spot names its contract by its position in the season's list.
 pub type Item = announcement(Name) | spot(contract: Size)
@@ -13,6 +14,14 @@ pub Cue is Json
 pub data Spot { contract: Size, turn: Size, seconds: Seconds }
 
 pub spec fn length_of(cues: [Cue]) -> Int { cues.sum(cue => cue.seconds) }
+
+// This is code, and not a spec function, so that it can be run on a saved book.
+pub fn are_rivals(season: Season, one: Cue, other: Cue) -> Bool {
+  claim result == (one.item is :spot(a) and other.item is :spot(b) and rules.rivals(season, a, b))
+
+  (:spot(first), :spot(second)) = (one.item, other.item) else return false
+  max(first, second) < season.contracts.size and season.are_rivals(first, second)
+}
 
 // How many cues have played to their end after `elapsed` seconds. One that ends just as play
 // restarts is complete.

@@ -129,7 +129,7 @@ pub fn fill(season: Season, seconds: Seconds, waiting: [Announcement], bids: [Bi
   claim rules.announcements_lead(result)
   claim rules.announces_all_that_fit(result, seconds, waiting)
   claim rules.announces_only(result, waiting)
-  claim if rules.have_distinct_names(waiting) { rules.announces_in_order(result, waiting) }
+  claim rules.announces_in_order(result, waiting)
   claim rules.keeps_rivals_apart(season, result)
   claim rules.has_only_sold_versions(season, result)
   claim every contract, bid in bids { rules.spots_of(result, contract) <= bid.limit }
@@ -153,10 +153,11 @@ fn announcements_for(seconds: Seconds, waiting: [Announcement]) -> List<Cue> {
   claim length_of(result) == rules.announcement_time(result) <= seconds
   claim rules.announces_all_that_fit(result, seconds, waiting)
   claim rules.announces_only(result, waiting)
-  claim if rules.have_distinct_names(waiting) { rules.announces_in_order(result, waiting) }
+  claim rules.announces_in_order(result, waiting)
 
   var cues = List<Cue>(), free: Int = seconds
-  for announcement in waiting {
+  for at, announcement in waiting {
+    invariant rules.announces_only(cues, waiting[..at]) and rules.announces_in_order(cues, waiting)
     invariant 0 <= free == seconds - length_of(cues)
 
     if announcement.seconds <= free {

@@ -157,6 +157,53 @@ test "a book that contradicts itself is refused, and left as it is" with scenari
   })
 }
 
+// Makes one edit to the book that these commands leave. Then it has to be refused, and left as it
+// is.
+fn check_edit_is_refused(commands: [Str], replacement: (Str, Str)) {
+  with_book(commands, () => {
+    (from, to) = replacement
+    saved = read_file("book") else panic("the book was made")
+    damaged = saved.replace(from, to)
+    write_file("book", damaged)
+    for command in ["status", "record", "makeups", "resume 120"] {
+      result = run_command("book {command}")
+      expect result.exit_code == 2 and result.stdout == ""
+      expect result.stderr.starts_with("sponsors: the book can't be read: breaks a rule")
+    }
+
+    expect read_file("book") == damaged
+  })
+}
+
+test "a book whose cue list breaks a rule is refused" with scenarios {
+  // The cues are exits 10, keys 5, peak 20 (spot 1), harbor-opener 15 (2) and fizz 15 (0).
+  check_edit_is_refused(
+    ["start", "announce keys 5", "stoppage timeout 65"],
+    each(
+      (`"spot":2`, `"spot":0`),  // rivals back to back
+      (`"spot":0},"seconds":15`, `"spot":0},"seconds":14`),  // a length that wasn't sold
+      (`"spot":0},"seconds":15`, `"spot":3},"seconds":60`),  // a halftime spot in a timeout
+      (`[15],"first_game":1`, `[15],"first_game":2`),  // a spot before its first game
+      (`"announcement":"exits"},"seconds":10`, `"spot":2},"seconds":15`),  // a spot leads
+      (`"announcement":"keys"},"seconds":5`, `"announcement":"exits"},"seconds":10`),  // twice
+      (`"announcement":"keys"},"seconds":5`, `"announcement":"keys"},"seconds":4`),  // cut short
+      (`"announcement":"keys"`, `"announcement":"cars"`),  // not waiting
+      (`"seconds":5}`, `"seconds":9223372036854775807}`),  // longer than any break
+    ),
+  )
+}
+
+test "a book whose game couldn't have been played is refused" with scenarios {
+  (commands, from, to) = each(
+    ("status", `"breaks":[]`, `"breaks":["timeout"]`),
+    ("start,stoppage timeout", `"breaks":["timeout"]`, `"breaks":[]`),
+    ("start,stoppage timeout", `"breaks":["timeout"]`, `"breaks":["rain"]`),
+    ("start,announce keys 5", `"keys"`, `"exits"`),
+    ("start,end", `"waiting":[]`, `"waiting":[{"name":"keys","seconds":5}]`),
+  )
+  check_edit_is_refused(commands.split(',').list(), (from, to))
+}
+
 test "a cue list that was lost can be printed again" with scenarios {
   with_book(["start"], () => {
     process = start_command("book stoppage timeout")

@@ -58,14 +58,21 @@ pub spec fn announces_only(cues: [Cue], waiting: [Announcement]) -> Bool {
   }
 }
 
-// The announcements that are cued are in the order that they wait in, and so none is cued twice.
+// The announcements that are cued are in the order that they wait in. So if those have distinct
+// names, none is cued twice.
 pub spec fn announces_in_order(cues: [Cue], waiting: [Announcement]) -> Bool {
-  every at, cue in cues {
-    if cue.item is :announcement(name) {
-      every place, announcement in waiting {
-        if announcement.name == name { announces_only(cues[..at], waiting[..place]) }
+  every later in 0..cues.size {
+    if cues[later].item is :announcement(second) {
+      every earlier in 0..later {
+        cues[earlier].item is :announcement(first) and waits_before(waiting, first, second)
       }
     }
+  }
+}
+
+spec fn waits_before(waiting: [Announcement], first: Str, second: Str) -> Bool {
+  any later in 0..waiting.size {
+    waiting[later].name == second and any earlier in 0..later { waiting[earlier].name == first }
   }
 }
 
@@ -118,6 +125,12 @@ pub spec fn allows(contract: Contract, kind: Str) -> Bool {
 
 pub spec fn may_play(contract: Contract, game: Int, kind: Str) -> Bool {
   contract.first_game <= game and allows(contract, kind)
+}
+
+pub spec fn is_allowed(season: Season, cue: Cue, game: Int, kind: Str) -> Bool {
+  if cue.item is :spot(at) {
+    at < season.contracts.size and may_play(season.contracts[at], game, kind)
+  }
 }
 
 // The promise's share for the contract's games up to this one, rounded up.
