@@ -63,6 +63,25 @@ pub type Book {
     rules.announces_only(cues, @waiting) and rules.announces_in_order(cues, @waiting)
   }
 
+  // The record has only breaks that are over, in order, and they kept those rules too. The kinds of
+  // an earlier game's breaks aren't kept.
+  claim every showing in @showings {
+    showing.game >= 1
+      and showing.break_number >= 1
+      and showing.is_before(@game, @breaks.size + if @phase is :in_break(_) { 0 } else { 1 })
+  }
+  claim every showing in @showings { showing.was_sold(@season) }
+  claim every showing in @showings {
+    if showing.game == @game and @breaks.get(showing.break_number - 1) is some(kind) {
+      rules.is_allowed(@season, showing.cue, @game, kind)
+    }
+  }
+  claim every at in 1..@showings.size { @showings[at].may_follow(@showings[at - 1]) }
+  claim kept_rivals_apart(@season, @showings)
+  claim every item in @missed {
+    1 <= item.game <= @game and (item.game < @game or @phase is :between_games)
+  }
+
   // Nobody gets more showings than they bought, even if all of the current break plays.
   // allow(slow-guard): the book is the crew's own, and a long season's takes milliseconds to test.
   claim every at, contract in @season.contracts {
@@ -73,10 +92,72 @@ pub type Book {
   // allow(slow-guard): a game has only a few announcements.
   claim rules.have_distinct_names(@season.announcements) and rules.have_distinct_names(@waiting)
 
-  // What was sold never changes, and nothing is taken off the list of missed announcements.
+  // What was sold never changes, and nothing is taken off the record or the list of missed
+  // announcements.
   claim every method {
-    @season == old @season and every item in old @missed { @missed.has(item) }
+    @season == old @season
+      and (old @showings).is_prefix_of(@showings)
+      and (old @missed).is_prefix_of(@missed)
   }
+
+spec fn Showing.is_before(self, game: Int, break_number: Int) -> Bool {
+  @game < game or (@game == game and @break_number < break_number)
+}
+
+spec fn Showing.was_sold(self, season: Season) -> Bool {
+  if @cue.item is :spot(at) {
+    at < season.contracts.size
+      and season.contracts[at].first_game <= @game
+      and rules.is_version(season.contracts[at], @cue.seconds)
+  }
+}
+
+spec fn Showing.may_follow(self, last: Showing) -> Bool {
+  if last.game == @game and last.break_number == @break_number {
+    last.cue.item is :announcement(_) or @cue.item is :spot(_)
+  } else {
+    last.is_before(@game, @break_number)
+  }
+}
+
+// This is run on the whole record at each reading, so it looks each sponsor up only once.
+fn kept_rivals_apart(season: Season, showings: [Showing]) -> Bool {
+  claim never panics
+  claim result == every at in 1..showings.size {
+    not played_after_rival(season, showings[at], showings[at - 1])
+  }
+
+  groups = season.contracts.map(contract => season.groups_of(contract.sponsor))
+  for at in 1..showings.size {
+    invariant every done in 1..at {
+      not played_after_rival(season, showings[done], showings[done - 1])
+    }
+
+    last = showings[at - 1]
+    next = showings[at]
+    if last.game != next.game or last.break_number != next.break_number { continue }
+    :spot(one) = last.cue.item else continue
+    :spot(other) = next.cue.item else continue
+    if max(one, other) >= season.contracts.size { continue }  // Another claim refuses this.
+    if season.contracts[one].sponsor == season.contracts[other].sponsor { continue }
+    if groups[one].any(group => groups[other].has(group)) {
+      prove rules.rivals(season, one, other)
+      return false
+    }
+
+    prove not rules.rivals(season, one, other)
+  }
+
+  true
+}
+
+spec fn played_after_rival(season: Season, next: Showing, last: Showing) -> Bool {
+  last.game == next.game
+    and last.break_number == next.break_number
+    and last.cue.item is :spot(one)
+    and next.cue.item is :spot(other)
+    and rules.rivals(season, one, other)
+}
 
 spec fn shown(showings: [Showing], contract: Int) -> Int {
   showings.count(showing => showing.cue.item is :spot(at) and at == contract)

@@ -193,11 +193,35 @@ test "a book whose cue list breaks a rule is refused" with scenarios {
   )
 }
 
+test "a book whose record breaks a rule is refused" with scenarios {
+  // Game 1 missed exits. Game 2 has shown exits 10, fizz 15 (spot 0), harbor-opener 15 (2) and
+  // peak 20 (1) in its first break, and is in its second.
+  commands = ["start", "end", "start", "stoppage timeout", "resume 60", "stoppage injury 1"]
+  check_edit_is_refused(
+    commands,
+    each(
+      (`"game":2,"break_number"`, `"game":9,"break_number"`),  // outside the season
+      (`"game":2,"break_number"`, `"game":0,"break_number"`),
+      (`"game":2,"break_number"`, `"game":3,"break_number"`),  // a game that's yet to start
+      (`"break_number":1`, `"break_number":0`),
+      (`"break_number":1`, `"break_number":2`),  // a break that isn't over
+      (`10}},{"game":2`, `10}},{"game":1`),  // out of order
+      (`"spot":2`, `"spot":0`),  // rivals back to back
+      (`"spot":0},"seconds":15`, `"spot":0},"seconds":14`),  // a length that wasn't sold
+      (`"spot":0},"seconds":15`, `"spot":3},"seconds":60`),  // a halftime spot in a timeout
+      (`"spot":1`, `"announcement":"keys"`),  // an announcement after a spot
+      (`"missed":[{"game":1`, `"missed":[{"game":2,"name":"keys"},{"game":1`),  // missed too soon
+      (`"missed":[{"game":1`, `"missed":[{"game":0,"name":"keys"},{"game":1`),
+    ),
+  )
+}
+
 test "a book whose game couldn't have been played is refused" with scenarios {
   (commands, from, to) = each(
     ("status", `"breaks":[]`, `"breaks":["timeout"]`),
     ("start,stoppage timeout", `"breaks":["timeout"]`, `"breaks":[]`),
     ("start,stoppage timeout", `"breaks":["timeout"]`, `"breaks":["rain"]`),
+    ("start,stoppage timeout,resume 60,end,start", `[15],"first_game":1`, `[15],"first_game":2`),
     ("start,announce keys 5", `"keys"`, `"exits"`),
     ("start,end", `"waiting":[]`, `"waiting":[{"name":"keys","seconds":5}]`),
   )

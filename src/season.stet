@@ -105,6 +105,22 @@ pub fn Season.are_rivals(self, one: Size, other: Size) -> Bool {
   a != b and @rivals.any(group => group.has(a) and group.has(b))
 }
 
+// The positions of the groups of rivals that a sponsor is in.
+pub fn Season.groups_of(self, sponsor: Name) -> List<Size> {
+  claim never panics
+  claim every at in result { at < @rivals.size and @rivals[at].has(sponsor) }
+  claim every at, group in @rivals {
+    if group.has(sponsor) { result.has(at) }
+  }
+
+  var found = List<Size>()
+  for at, group in @rivals {
+    if group.has(sponsor) { found.push(at) }
+  }
+
+  found
+}
+
 pub fn Season.stoppage(self, kind: Str) -> read Stoppage? {
   claim (result is not none) == any stoppage in @stoppages { stoppage.kind == kind }
   claim if result is some(found) { found.kind == kind and @stoppages.has(found) }
