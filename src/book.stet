@@ -92,6 +92,22 @@ pub type Book {
   // allow(slow-guard): a game has only a few announcements.
   claim rules.have_distinct_names(@season.announcements) and rules.have_distinct_names(@waiting)
 
+  // No announcement that the season requires is forgotten, in this game or any before it.
+  // allow(slow-guard): a game has only a few announcements.
+  claim every announcement in @season.announcements {
+    every game in 1..@game + 1 {
+      if rules.is_required(announcement, game) {
+        (game == @game and any other in @waiting { other.name == announcement.name })
+          or (any item in @missed { item.game == game and item.name == announcement.name })
+          or any showing in @showings {
+            showing.game == game
+              and showing.cue.item is :announcement(name)
+              and name == announcement.name
+          }
+      }
+    }
+  }
+
   // What was sold never changes, and nothing is taken off the record or the list of missed
   // announcements.
   claim every method {

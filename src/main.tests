@@ -228,6 +228,15 @@ test "a book whose game couldn't have been played is refused" with scenarios {
   check_edit_is_refused(commands.split(',').list(), (from, to))
 }
 
+test "a book that has lost a required announcement is refused" with scenarios {
+  (commands, from, to) = each(
+    ("start", `"waiting":[{"name":"exits","seconds":10}]`, `"waiting":[]`),
+    ("start,end,start", `"missed":[{"game":1,"name":"exits"}]`, `"missed":[]`),
+    ("start,stoppage timeout,resume 60", `"announcement":"exits"`, `"announcement":"keys"`),
+  )
+  check_edit_is_refused(commands.split(',').list(), (from, to))
+}
+
 test "a cue list that was lost can be printed again" with scenarios {
   with_book(["start"], () => {
     process = start_command("book stoppage timeout")
