@@ -216,6 +216,7 @@ pub type Elapsed = Int where it >= 0
 
 // Fails with a season.Mistake if the season contradicts itself.
 pub fn Book.new(take season: Season) -> Book {
+  claim succeeds == rules.is_consistent(old season)
   claim if succeeds { result.season == old season and result.game == 0 }
 
   season.check()

@@ -1,7 +1,44 @@
-// The terms in which claims about a cue list are written. None of this runs, and it calls nothing
-// that the code uses to fill a break, so that one slip can't change both.
+// The terms in which claims about a season and a cue list are written. They only run to test a
+// saved book, and call nothing that the code uses to fill a break, so that one slip can't change
+// both.
 import ./cues { Cue, length_of }
 import ./season { Announcement, Contract, Name, Season }
+
+// Whether a season can be used. Every name that it uses means just one thing that it lists.
+pub spec fn is_consistent(season: Season) -> Bool {
+  are_distinct(season.stoppages.map(stoppage => stoppage.kind))
+    and are_distinct(season.sponsors)
+    and are_distinct(season.contracts.map(contract => contract.name))
+    and have_distinct_names(season.announcements)
+    and (every group in season.rivals {
+      group.size >= 2 and are_distinct(group) and every name in group { season.sponsors.has(name) }
+    })
+    and (every contract in season.contracts { has_sound_terms(season, contract) })
+    and every announcement in season.announcements {
+      if announcement.games is some(games) {
+        every game in games { game <= season.games }
+      }
+    }
+}
+
+pub spec fn has_sound_terms(season: Season, contract: Contract) -> Bool {
+  season.sponsors.has(contract.sponsor)
+    and (every version in contract.shorter { version < contract.seconds })
+    and contract.first_game <= (contract.last_game else season.games) <= season.games
+    and if contract.only_in is some(kinds) {
+      kinds.size >= 1 and every kind in kinds { is_stoppage(season, kind) }
+    }
+}
+
+pub spec fn is_stoppage(season: Season, kind: Str) -> Bool {
+  any stoppage in season.stoppages { stoppage.kind == kind }
+}
+
+pub spec fn are_distinct(names: [Name]) -> Bool {
+  every later in 0..names.size {
+    every earlier in 0..later { names[earlier] != names[later] }
+  }
+}
 
 pub spec fn rivals(season: Season, one: Int, other: Int) -> Bool {
   0 <= one < season.contracts.size

@@ -131,7 +131,7 @@ pub fn Season.stoppage(self, kind: Str) -> read Stoppage? {
 // Fails with the first Mistake. Names have to match exactly, since a misspelled rival that was let
 // through would keep nobody apart.
 pub fn Season.check(self) {
-  claim if succeeds { rules.have_distinct_names(@announcements) }
+  claim succeeds == rules.is_consistent(self)
 
   check_distinct(@stoppages.map(stoppage => stoppage.kind))
   check_distinct(@sponsors)
@@ -154,6 +154,8 @@ pub fn Season.check(self) {
 }
 
 fn Season.check_contract(self, contract: Contract) {
+  claim succeeds == rules.has_sound_terms(self, contract)
+
   @check_sponsor(contract.sponsor)
 
   if contract.shorter.any(seconds => seconds >= contract.seconds) {
@@ -176,9 +178,7 @@ fn Season.check_sponsor(self, sponsor: Str) {
 }
 
 fn check_distinct(names: [Name]) {
-  claim succeeds == every later in 0..names.size {
-    every earlier in 0..later { names[earlier] != names[later] }
-  }
+  claim succeeds == rules.are_distinct(names)
 
   var seen = Set<Text>()
   for name in names {
