@@ -1,9 +1,10 @@
 // Plays generated seasons through the library, beside a slow model that's written from README.md.
 // The model calls none of the library's functions.
+import json
 import random
 import ./book { Book, Makeup }
 import ./cues { Cue }
-import ./season { Announcement, Contract, Name, Season, Stoppage }
+import ./season { Announcement, Contract, Name, Season, Seconds, Stoppage }
 
 const kinds: List<Name> = ["timeout", "halftime", "injury"]
 const sponsors: List<Name> = ["a", "b", "c", "d"]
@@ -169,12 +170,31 @@ fn Model.makeups(self, games_finished: Int) -> List<Makeup> {
     .filter(makeup => makeup.spots > 0)
 }
 
+// The checks on a saved book must never refuse one that the library made.
+fn check_reads_back(book: Book) { expect json.decode_saved<Book>(json.encode(book)) == book }
+
+// The name may be one that's waiting, or that has played.
+fn sometimes_announce(edit book: Book, edit model: Model, edit rng: random.Rng) {
+  if rng.below(5) != 0 { return }
+
+  extra = Announcement { name: "notice {rng.below(8)}", seconds: 1 + rng.below(9) }
+  if model.waiting.any(waiting => waiting.name == extra.name) {
+    expect book.announce(extra.name, extra.seconds) fails :already_waiting
+  } else {
+    book.announce(extra.name, extra.seconds)
+    model.waiting.push(extra)
+  }
+}
+
 fn play_break(edit book: Book, edit model: Model, edit rng: random.Rng) {
   stoppage = model.season.stoppages[rng.below(3)]
-  seconds = if rng.below(2) == 0 { 1 + rng.below(30) } else { stoppage.seconds }
+  expected: Seconds? = if rng.below(2) == 0 { 1 + rng.below(30) } else { none }
+  seconds = expected else stoppage.seconds
   model.breaks.push(stoppage.kind)
-  cues = book.start_break(stoppage.kind, seconds)
+  cues = book.start_break(stoppage.kind, expected)
   expect cues == model.cue_list(stoppage.kind, seconds)
+  sometimes_announce(edit book, edit model, edit rng)
+  check_reads_back(book)
 
   elapsed = rng.below(seconds * 2)
   _ = book.resume(elapsed)
@@ -196,20 +216,18 @@ test "a whole season matches the model" (seed: u64) {
     model.breaks = []
     model.waiting = model.season.announcements.filter(it => (it.games else [game]).has(game))
 
-    for number in 0..rng.below(7) {
-      if rng.below(6) == 0 {
-        extra = Announcement { name: "extra {number}", seconds: 1 + rng.below(9) }
-        book.announce(extra.name, extra.seconds)
-        model.waiting.push(extra)
-      }
-
+    for _ in 0..rng.below(7) {
+      sometimes_announce(edit book, edit model, edit rng)
       play_break(edit book, edit model, edit rng)
       expect book.makeups() == model.makeups(game - 1)
+      expect book.waiting == model.waiting
+      check_reads_back(book)
     }
 
     book.end_game()
     for waiting in model.waiting { model.missed.push((game, waiting.name)) }
     expect book.makeups() == model.makeups(game)
+    check_reads_back(book)
   }
 
   expect book.showings.map(it => (Int(it.game), Int(it.break_number), it.cue)) == model.shown
