@@ -125,6 +125,7 @@ spec fn Lineup.is_sound(self, season: Season, bids: [Bid]) -> Bool {
 // Returns a break's cue list: each waiting announcement that fits, and then the sponsors' spots.
 pub fn fill(season: Season, seconds: Seconds, waiting: [Announcement], bids: [Bid]) -> List<Cue> {
   require bids.size == season.contracts.size
+  claim terminates
   claim length_of(result) <= seconds
   claim rules.announcements_lead(result)
   claim rules.announces_all_that_fit(result, seconds, waiting)
@@ -186,6 +187,7 @@ fn spots_for(season: Season, free: Int, bids: [Bid]) -> List<Spot> {
   // What's due gets its full length back before anything plays early.
   lineup.serve_due(season, bids)
   while lineup.most_urgent(season, bids, only_due: false) is some((contract, place)) {
+    decreases lineup.free
     invariant lineup.is_sound(season, bids) and lineup.seconds() == free
     invariant lineup.is_settled(season, bids)
     invariant urgency.are_due_longest(season, standings_of(bids), lineup.spots, lineup.free)
@@ -222,8 +224,12 @@ fn Lineup.serve_due(edit self, season: Season, bids: [Bid]) {
 
   claim if (old self).are_early_shortest(season, bids) { @are_early_shortest(season, bids) }
   claim urgency.are_due_longest(season, standings_of(bids), @spots, @free)
+  claim @free < old @free
+    or is_full(season, standings_of(bids), old @spots, old @free, only_due: true)
 
   while @most_urgent(season, bids, only_due: true) is some((contract, place)) {
+    decreases @free
+    invariant @free < old @free or self == old self
     invariant @is_sound(season, bids) and @seconds() == (old self).seconds()
     invariant if (old @spots).is_empty() { @are_all_due(bids) }
     invariant if (old self).is_settled(season, bids) { @is_settled(season, bids) }
@@ -269,7 +275,7 @@ fn Lineup.lengthen(edit self, season: Season, bids: [Bid], only_due: Bool) {
   spec total = (old self).seconds()
   claim is_full(season, standings, @spots, @free, only_due)
   claim is_served(season, standings, @spots, total, only_due)
-  claim @keeps_lengths_of(old self, season, bids, only_due)
+  claim @keeps_lengths_of(old self, season, bids, only_due) and @free <= old @free
   claim every spot in @spots {
     if not only_due or is_due(standings, spot.contract, spot.turn) {
       urgency.is_longest(season, spot, @free)
@@ -281,7 +287,7 @@ fn Lineup.lengthen(edit self, season: Season, bids: [Bid], only_due: Bool) {
     invariant @is_sound(season, bids) and @seconds() == total
     invariant is_full(season, standings, @spots, @free, only_due)
     invariant is_served(season, standings, @spots, total, only_due)
-    invariant @keeps_lengths_of(old self, season, bids, only_due)
+    invariant @keeps_lengths_of(old self, season, bids, only_due) and @free <= old @free
     invariant every done in @spots[..at] {
       if not only_due or is_due(standings, done.contract, done.turn) {
         urgency.is_longest(season, done, @free)
