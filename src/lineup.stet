@@ -157,10 +157,7 @@ fn announcements_for(seconds: Seconds, waiting: [Announcement]) -> List<Cue> {
   claim rules.announces_in_order(result, waiting)
 
   var cues = List<Cue>(), free: Int = seconds
-  for at, announcement in waiting {
-    invariant rules.announces_only(cues, waiting[..at]) and rules.announces_in_order(cues, waiting)
-    invariant 0 <= free == seconds - length_of(cues)
-
+  for announcement in waiting {
     if announcement.seconds <= free {
       cues.push(Cue { item: :announcement(announcement.name), seconds: announcement.seconds })
       free -= announcement.seconds
@@ -189,7 +186,6 @@ fn spots_for(season: Season, free: Int, bids: [Bid]) -> List<Spot> {
   while lineup.most_urgent(season, bids, only_due: false) is some((contract, place)) {
     decreases lineup.free
     invariant lineup.is_sound(season, bids) and lineup.seconds() == free
-    invariant lineup.is_settled(season, bids)
     invariant urgency.are_due_longest(season, standings_of(bids), lineup.spots, lineup.free)
     invariant lineup.are_early_shortest(season, bids)
 
@@ -202,12 +198,6 @@ fn spots_for(season: Season, free: Int, bids: [Bid]) -> List<Spot> {
   }
 
   prove least_time(season, standings_of(bids), lineup.spots) == time_of(lineup.spots)
-  prove urgency.lengthens_due_before_lengthening_early(
-    season,
-    standings_of(bids),
-    lineup.spots,
-    free,
-  )
   lineup.lengthen(season, bids, only_due: false)
   lineup.spots
 }
@@ -282,10 +272,8 @@ fn Lineup.lengthen(edit self, season: Season, bids: [Bid], only_due: Bool) {
     }
   }
 
-  proof full_is_served(season, standings, @spots, total, only_due)
   for at in 0..@spots.size {
     invariant @is_sound(season, bids) and @seconds() == total
-    invariant is_full(season, standings, @spots, @free, only_due)
     invariant is_served(season, standings, @spots, total, only_due)
     invariant @keeps_lengths_of(old self, season, bids, only_due) and @free <= old @free
     invariant every done in @spots[..at] {

@@ -14,25 +14,15 @@ proof fn adding_keeps_numbers(season: Season, spots: [Spot], place: Int, spot: S
   require spot.turn == turns_of(spots, spot.contract)
   claim are_numbered(inserted(spots, place, spot))
 
-  prove every at in place..spots.size { spots[at].contract != spot.contract } by {
-    prove not is_clear(season, spots, at + 1, spot.contract)
-  }
-
   prove turns_of(spots[place..], spot.contract) == 0
 
   after = inserted(spots, place, spot)
   prove every at in 0..after.size {
     after[at].turn == turns_of(after[..at], after[at].contract)
   } by {
-    if at <= place {
-      prove after[..at] == spots[..at]
-      prove turns_of(spots[..place], spot.contract) == spot.turn
-    } else {
+    if at > place {
       moved = spots[at - 1]
-      prove after[..at] == inserted(spots[..at - 1], place, spot)
-      prove after[at] == moved and moved.contract != spot.contract
       others_keep_their_turns(spots[..at - 1], place, spot, moved.contract)
-      prove moved.turn == turns_of(spots[..at - 1], moved.contract)
     }
   }
 }
@@ -48,12 +38,14 @@ proof fn has_a_place(season: Season, standings: [Standing], spots: [Spot], contr
   require all_outrank(standings, spots, contract)
   claim any place in 0..=spots.size { is_clear(season, spots, place, contract) }
 
-  if spots.find_where(spot => spot.contract == contract) is some(own) {
-    prove is_clear(season, spots, own + 1, contract)
-  } else {
-    prove turns_of(spots, contract) == 0
-    prove is_clear(season, spots, spots.size, contract)
-  }
+  // It can follow a spot of its own. If it has none, it would yield to any rival, so it can go
+  // last.
+  prove is_clear(
+    season,
+    spots,
+    (spots.find_where(spot => spot.contract == contract) else (spots.size - 1)) + 1,
+    contract,
+  )
 }
 
 proof fn time_ahead_is_taken(
@@ -83,7 +75,6 @@ proof fn adding_is_fair(
   claim is_fair(season, standings, inserted(spots, place, spot), seconds)
 
   after = inserted(spots, place, spot)
-  prove time_of(after) == time_of(spots) + spot.seconds
   prove every contract in 0..season.contracts.size {
     if is_in_line(season, standings, after, contract) {
       is_crowded_out(season, standings, after, seconds, contract)
@@ -95,22 +86,11 @@ proof fn adding_is_fair(
     time_ahead_is_taken(season, standings, spots, contract, turn)
     if contract == spot.contract {
       time_ahead_is_taken(season, standings, spots, contract, turn + 1)
-      prove has_lost_nothing(season, standings, spots, contract)
-      prove turns_of(after, contract) == turn + 1
-      prove time_ahead(season, standings, after, contract, turn + 1)
-        == time_ahead(season, standings, spots, contract, turn + 1) + spot.seconds
-      prove all_outrank(standings, after, contract)
     } else {
       prove turns_of(after, contract) == turn
-      if is_crowded_out(season, standings, spots, seconds, contract) {
-        prove time_ahead(season, standings, after, contract, turn)
-          >= time_ahead(season, standings, spots, contract, turn)
-      } else {
+      if not is_crowded_out(season, standings, spots, seconds, contract) {
+        // It could have been chosen, so the new spot is the more urgent.
         has_a_place(season, standings, spots, contract)
-        prove can_add(season, spots, seconds - time_of(spots), contract)
-        prove outranks(standings, spot, contract, turn)
-        prove time_ahead(season, standings, after, contract, turn)
-          == time_ahead(season, standings, spots, contract, turn) + spot.seconds
         prove all_outrank(standings, after, contract)
       }
     }
@@ -135,7 +115,6 @@ proof fn lengthening_is_fair(
   claim is_fair(season, standings, after, seconds)
     and is_served(season, standings, after, seconds, only_due)
 
-  prove time_of(after) == time_of(spots) + longer - spots[at].seconds
   prove every contract in 0..season.contracts.size {
     if is_in_line(season, standings, after, contract) {
       is_crowded_out(season, standings, after, seconds, contract)
@@ -144,39 +123,7 @@ proof fn lengthening_is_fair(
           and has_lost_nothing(season, standings, after, contract))
     }
   } by {
-    turn = turns_of(spots, contract)
-    prove turns_of(after, contract) == turn
     prove is_in_line(season, standings, spots, contract)
-    if is_crowded_out(season, standings, spots, seconds, contract) {
-      prove time_ahead(season, standings, after, contract, turn)
-        >= time_ahead(season, standings, spots, contract, turn)
-    } else {
-      prove outranks(standings, spots[at], contract, turn)
-      prove time_ahead(season, standings, after, contract, turn)
-        == time_ahead(season, standings, spots, contract, turn) + longer - spots[at].seconds
-      prove all_outrank(standings, after, contract)
-    }
-  }
-}
-
-proof fn full_is_served(
-  season: Season,
-  standings: [Standing],
-  spots: [Spot],
-  seconds: Int,
-  only_due: Bool,
-) {
-  require are_apart(season, spots) and is_fair(season, standings, spots, seconds)
-  require is_full(season, standings, spots, seconds - time_of(spots), only_due)
-  claim is_served(season, standings, spots, seconds, only_due)
-
-  prove every contract in 0..season.contracts.size {
-    if is_in_line(season, standings, spots, contract)
-        and not is_crowded_out(season, standings, spots, seconds, contract) {
-      can_add(season, spots, seconds - time_of(spots), contract)
-    }
-  } by {
-    has_a_place(season, standings, spots, contract)
   }
 }
 
@@ -204,7 +151,6 @@ proof fn cues_read_back(season: Season, announcements: [Cue], spots: [Spot]) {
   }
 
   spots_read_back(announcements, spots)
-  prove rules.announcement_time(cues_of(spots)) == 0
 }
 
 proof fn spots_read_back(announcements: [Cue], spots: [Spot]) {
@@ -213,13 +159,8 @@ proof fn spots_read_back(announcements: [Cue], spots: [Spot]) {
   claim urgency.spots_in(announcements + cues_of(spots)) == spots
   decreases announcements.size + spots.size
 
-  if spots.last() is some(last) {
-    before = spots[..spots.size - 1]
-    prove every at in 0..before.size { before[..at] == spots[..at] }
-    spots_read_back(announcements, before)
-    turns_read_back(announcements, before, last.contract)
-    cues = announcements + cues_of(spots)
-    prove cues[..cues.size - 1] == announcements + cues_of(before)
+  if spots.size > 0 {
+    spots_read_back(announcements, spots[..spots.size - 1])
   } else if announcements.size > 0 {
     spots_read_back(announcements[..announcements.size - 1], spots)
   }
@@ -232,9 +173,6 @@ spec fn cues_of(spots: [Spot]) -> [Cue] {
 proof fn turns_read_back(announcements: [Cue], spots: [Spot], contract: Int) {
   require every cue in announcements { cue.item is :announcement(_) }
   claim rules.spots_of(announcements + cues_of(spots), contract) == turns_of(spots, contract)
-
-  prove rules.spots_of(announcements, contract) == 0
-  prove rules.spots_of(cues_of(spots), contract) == turns_of(spots, contract)
 }
 
 spec fn all_outrank(standings: [Standing], spots: [Spot], contract: Int) -> Bool {
@@ -265,6 +203,7 @@ spec fn is_fair(season: Season, standings: [Standing], spots: [Spot], seconds: I
   }
 }
 
+// This is favors_the_urgent for every contract, or for just those whose next turn is due.
 spec fn is_served(
   season: Season,
   standings: [Standing],
@@ -308,7 +247,6 @@ proof fn adding_stays_settled(
 
   if not is_settled(season, standings, spots, seconds) { return }
   time_ahead_is_taken(season, standings, spots, spot.contract, spot.turn)
-  prove not is_crowded_out(season, standings, spots, seconds, spot.contract)
   prove if is_due(standings, spot.contract, spot.turn) {
     yields_to_rival(season, standings, spots, spot.contract)
   }
@@ -328,13 +266,10 @@ proof fn adding_stays_settled(
     turn = turns_of(spots, contract)
     prove turns_of(after, contract) >= turn
     prove is_in_line(season, standings, spots, contract) and contract != spot.contract
-    others_keep_their_turns(spots, place, spot, contract)
     prove time_ahead(season, standings, after, contract, turn)
       >= time_ahead(season, standings, spots, contract, turn)
   }
 
-  prove is_served(season, standings, after, seconds, only_due: true)
-  prove due_time(standings, after) >= due_time(standings, spots)
   prove urgency.lengthens_due_before_playing_early(season, standings, after, seconds)
 }
 
@@ -355,20 +290,6 @@ proof fn lengthening_keeps_lengths(
 
   claim if urgency.lengthens_due_before_lengthening_early(season, standings, spots, seconds) {
     urgency.lengthens_due_before_lengthening_early(season, standings, after, seconds)
-  }
-
-  gained = if is_due(standings, spots[at].contract, spots[at].turn) {
-    longer - spots[at].seconds
-  } else {
-    0
-  }
-
-  prove due_time(standings, after) == due_time(standings, spots) + gained
-  prove least_time(season, standings, after) == least_time(season, standings, spots) + gained
-  prove every contract in 0..season.contracts.size {
-    if yields_to_rival(season, standings, spots, contract) {
-      yields_to_rival(season, standings, after, contract)
-    }
   }
 }
 
@@ -433,9 +354,7 @@ proof fn adding_keeps_order(
   spec after = inserted(spots, place, spot)
   claim is_ordered(season, standings, after)
 
-  prove place == spots.size or has_rival(season, spots, spot.contract) by {
-    prove place == spots.size or not is_clear(season, spots, spots.size, spot.contract)
-  }
+  prove place == spots.size or has_rival(season, spots, spot.contract)
 
   time_ahead_is_taken(season, standings, spots, spot.contract, spot.turn)
   prove yields_to_rival(season, standings, spots, spot.contract)
@@ -461,8 +380,6 @@ proof fn lengthening_keeps_order(
 
   spec after = spots.with_item_at(at, Spot { ..spots[at], seconds: longer })
   claim is_ordered(season, standings, after)
-
-  prove keeps_rivals(season, standings, spots, after)
 }
 
 spec fn keeps_rivals(season: Season, standings: [Standing], spots: [Spot], after: [Spot]) -> Bool {
