@@ -12,9 +12,9 @@ pub fn due_by(season: Season, contract: Contract, game: Count) -> Count {
     result == contract.showings
   }
 
-  claim if contract.first_game <= game <= season.last_game_of(contract) {
+  claim if contract.first_game <= game <= (contract.last_game else season.games) {
     played = game - contract.first_game + 1
-    in_all = season.last_game_of(contract) - contract.first_game + 1
+    in_all = (contract.last_game else season.games) - contract.first_game + 1
     (result - 1) * in_all < contract.showings * played <= result * in_all
   }
 
