@@ -69,10 +69,10 @@ it can still expect to fit in, up to its last game, or after that up to the seas
 2. Spots that are due go in one at a time, in their shortest versions. Contracts take turns, with
    the fewest chances first, then the most owed, then the first listed. A spot takes the last
    place that isn't beside a rival. If it has none, it's tried again after the next spot.
-3. Spare time lengthens those spots, in playing order.
-4. Showings that aren't due until later games go in *early*, in the same way as in step 2. If one
-   makes a place for a due spot that a rival had blocked, steps 2 and 3 run again before the next.
-5. Any time that's still spare lengthens the early spots, in playing order.
+3. Spare time lengthens the due spots, in playing order.
+4. While there's time for a due spot that a rival has blocked, step 2 goes on, now also with *early*
+   showings, which aren't due until later games and may make a place for it. Then step 3 runs again.
+5. Early showings fill what's left, and are lengthened last.
 
 ## What's proved
 

@@ -108,6 +108,20 @@ spec fn Lineup.may_add(self, season: Season, bids: [Bid], contract: Size, place:
 
 spec fn Lineup.seconds(self) -> Int { @free + time_of(@spots) }
 
+spec fn Lineup.fits_more_due(self, season: Season, bids: [Bid]) -> Bool {
+  @turns.size == bids.size == season.contracts.size and any contract, bid in bids {
+    @turns[contract] < min(bid.due, bid.limit) and rules.fits(season.contracts[contract], @free)
+  }
+}
+
+// No due spot can be lengthened, and none can be added, whatever goes in first.
+spec fn Lineup.is_done_with_due(self, season: Season, bids: [Bid]) -> Bool {
+  standings = standings_of(bids)
+  urgency.are_due_longest(season, standings, @spots, @free)
+    and (not @fits_more_due(season, bids)
+      or is_full(season, standings, @spots, @free, only_due: false))
+}
+
 // What every step keeps true of a lineup.
 spec fn Lineup.is_sound(self, season: Season, bids: [Bid]) -> Bool {
   @free >= 0
@@ -183,18 +197,13 @@ fn spots_for(season: Season, free: Int, bids: [Bid]) -> List<Spot> {
 
   // What's due gets its full length back before anything plays early.
   lineup.serve_due(season, bids)
+  lineup.serve_blocked(season, bids)
   while lineup.most_urgent(season, bids, only_due: false) is some((contract, place)) {
     decreases lineup.free
     invariant lineup.is_sound(season, bids) and lineup.seconds() == free
-    invariant urgency.are_due_longest(season, standings_of(bids), lineup.spots, lineup.free)
-    invariant lineup.are_early_shortest(season, bids)
+    invariant lineup.is_done_with_due(season, bids) and lineup.are_early_shortest(season, bids)
 
-    if lineup.turns[contract] < bids[contract].due {
-      // An early spot made a place for one that a rival had blocked.
-      lineup.serve_due(season, bids)
-    } else {
-      lineup.add(season, bids, contract, place)
-    }
+    lineup.add(season, bids, contract, place)
   }
 
   prove least_time(season, standings_of(bids), lineup.spots) == time_of(lineup.spots)
@@ -206,39 +215,63 @@ fn spots_for(season: Season, free: Int, bids: [Bid]) -> List<Spot> {
 // Every contract is considered afresh each time, since the last spot may have made a place for one
 // that a rival had blocked.
 fn Lineup.serve_due(edit self, season: Season, bids: [Bid]) {
-  proved require @is_sound(season, bids)
+  proved require @is_sound(season, bids) and @spots.is_empty()
   claim @is_sound(season, bids) and @seconds() == (old self).seconds()
-  claim if (old @spots).is_empty() or (old self).is_settled(season, bids) {
-    @is_settled(season, bids)
-  }
-
-  claim if (old self).are_early_shortest(season, bids) { @are_early_shortest(season, bids) }
-  claim urgency.are_due_longest(season, standings_of(bids), @spots, @free)
-  claim @free < old @free
-    or is_full(season, standings_of(bids), old @spots, old @free, only_due: true)
+  claim @is_settled(season, bids) and @are_all_due(bids)
 
   while @most_urgent(season, bids, only_due: true) is some((contract, place)) {
     decreases @free
-    invariant @free < old @free or self == old self
-    invariant @is_sound(season, bids) and @seconds() == (old self).seconds()
-    invariant if (old @spots).is_empty() { @are_all_due(bids) }
-    invariant if (old self).is_settled(season, bids) { @is_settled(season, bids) }
-    invariant if (old self).are_early_shortest(season, bids) { @are_early_shortest(season, bids) }
+    invariant @is_sound(season, bids) and @seconds() == (old self).seconds() and @are_all_due(bids)
 
     @add(season, bids, contract, place)
   }
 
   @lengthen(season, bids, only_due: true)
-  prove if @are_all_due(bids) { due_time(standings_of(bids), @spots) == time_of(@spots) }
+  prove due_time(standings_of(bids), @spots) == time_of(@spots)
+}
+
+// A due spot that still fits is blocked by a rival, and an early one may make a place for it. A
+// showing matters more than its length, so they're lengthened only when no more can go in.
+fn Lineup.serve_blocked(edit self, season: Season, bids: [Bid]) {
+  proved require @is_sound(season, bids) and @is_settled(season, bids) and @are_all_due(bids)
+  claim @is_sound(season, bids) and @seconds() == (old self).seconds() and @is_settled(season, bids)
+  claim @is_done_with_due(season, bids) and @are_early_shortest(season, bids)
+
+  while @has_time_for_due(season, bids) {
+    decreases @free
+    invariant @is_sound(season, bids) and @seconds() == (old self).seconds()
+    invariant @is_settled(season, bids) and @are_early_shortest(season, bids)
+
+    (contract, place) = @most_urgent(season, bids, only_due: false) else break
+    @add(season, bids, contract, place)
+  }
+
+  @lengthen(season, bids, only_due: true)
+}
+
+fn Lineup.has_time_for_due(self, season: Season, bids: [Bid]) -> Bool {
+  proved require @is_sound(season, bids)
+  claim result == @fits_more_due(season, bids)
+
+  for contract, bid in bids {
+    if @turns[contract] < min(bid.due, bid.limit)
+        and season.contracts[contract].shortest() <= @free {
+      return true
+    }
+  }
+
+  false
 }
 
 // Adds a spot in its shortest version.
 fn Lineup.add(edit self, season: Season, bids: [Bid], contract: Size, place: Size) {
   proved require @is_sound(season, bids) and @may_add(season, bids, contract, place)
 
-  // Nothing plays early while the free time could make a due spot longer.
+  // Nothing plays early while the free time could make a due spot longer, unless it may let another
+  // due spot in.
   proved require is_due(standings_of(bids), contract, turns_of(@spots, contract))
     or urgency.are_due_longest(season, standings_of(bids), @spots, @free)
+    or @fits_more_due(season, bids)
 
   claim @is_sound(season, bids) and @seconds() == (old self).seconds()
   claim if (old self).is_settled(season, bids) { @is_settled(season, bids) }
@@ -263,7 +296,11 @@ fn Lineup.lengthen(edit self, season: Season, bids: [Bid], only_due: Bool) {
   claim @is_sound(season, bids) and @seconds() == (old self).seconds()
   spec standings = standings_of(bids)
   spec total = (old self).seconds()
-  claim is_full(season, standings, @spots, @free, only_due)
+  claim @turns == old @turns
+  claim if is_full(season, standings, old @spots, old @free, only_due: false) {
+    is_full(season, standings, @spots, @free, only_due: false)
+  }
+
   claim is_served(season, standings, @spots, total, only_due)
   claim @keeps_lengths_of(old self, season, bids, only_due) and @free <= old @free
   claim every spot in @spots {

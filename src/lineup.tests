@@ -89,6 +89,20 @@ test "a due spot that a rival had blocked gets its full length before more plays
     == "cola 30, bank 10, pop 30"
 }
 
+test "a due spot that a rival had blocked stays short if that lets another one in" {
+  pops = Contract { ..pop, shorter: [10] }
+  contracts: List<Contract> = [
+    cola,
+    pops,
+    contract("cars", seconds: 10),
+    contract("bank", seconds: 10),
+  ]
+  season = Season { ..season_with(contracts), rivals: [["cola", "pop", "cars"]] }
+  bids = [owed(1, 1), owed(1, 2), owed(1, 3), Bid { limit: 3, due: 0, chances: 0 }]
+  expect describe(season, fill(season, 70, [], bids))
+    == "cola 30, bank 10, pop 10, bank 10, cars 10"
+}
+
 test "spare time lengthens the earlier spot first" {
   bids = [(Contract { ..cars, shorter: [10] }, owed(1, 9)), (flexible, owed(1, 1))]
   expect cue_list(45, bids) == "bank 30, cars 10"

@@ -111,7 +111,14 @@ fn Model.has_rivals_together(self, cues: [Cue]) -> Bool {
 }
 
 // Tries every contract in every place, and returns the best list that's one spot longer.
-fn Model.with_one_more(self, cues: [Cue], kind: Text, seconds: Int, early: Bool) -> List<Cue>? {
+fn Model.with_one_more(
+  self,
+  cues: [Cue],
+  kind: Text,
+  seconds: Int,
+  early: Bool,
+  ignoring_rivals: Bool = false,
+) -> List<Cue>? {
   var options = List<(List<Int>, List<Cue>)>()
   for at, contract in @season.contracts {
     turns = cues.count(cue => cue.item == :spot(at))
@@ -122,7 +129,7 @@ fn Model.with_one_more(self, cues: [Cue], kind: Text, seconds: Int, early: Bool)
     for place in cues.count(cue => cue.item is :announcement(_))..=cues.size {
       var longer = copy cues
       longer.insert(place, Cue { item: :spot(at), seconds: versions(contract)[0] })
-      if total(longer) <= seconds and not @has_rivals_together(longer) {
+      if total(longer) <= seconds and (ignoring_rivals or not @has_rivals_together(longer)) {
         tier = if owed > 0 { 0 } else { 1 }
         options.push(([tier, turns, @chances(contract), -owed, at, -place], longer))
       }
@@ -139,12 +146,15 @@ fn Model.cue_list(self, kind: Text, seconds: Int) -> List<Cue> {
     if total(cues) > seconds { _ = cues.pop() }
   }
 
-  loop {
-    while @with_one_more(cues, kind, seconds, early: false) is some(longer) { cues = longer }
-    @lengthen(edit cues, seconds, early: false)
+  while @with_one_more(cues, kind, seconds, early: false) is some(longer) { cues = longer }
+  @lengthen(edit cues, seconds, early: false)
+
+  while @with_one_more(cues, kind, seconds, early: false, ignoring_rivals: true) is not none {
     cues = @with_one_more(cues, kind, seconds, early: true) else break
   }
 
+  @lengthen(edit cues, seconds, early: false)
+  while @with_one_more(cues, kind, seconds, early: true) is some(longer) { cues = longer }
   @lengthen(edit cues, seconds, early: true)
   cues
 }
