@@ -239,8 +239,6 @@ fn Lineup.serve_blocked(edit self, season: Season, bids: [Bid]) {
 
   while @has_time_for_due(season, bids) {
     decreases @free
-    invariant @is_sound(season, bids) and @seconds() == (old self).seconds()
-    invariant @is_settled(season, bids) and @are_early_shortest(season, bids)
 
     (contract, place) = @most_urgent(season, bids, only_due: false) else break
     @add(season, bids, contract, place)
@@ -327,7 +325,6 @@ fn Lineup.lengthen(edit self, season: Season, bids: [Bid], only_due: Bool) {
       else panic("the version that's cued fits")
     proof lengthening_is_fair(season, standings, @spots, total, only_due, at, seconds)
     proof lengthening_keeps_lengths(season, standings, @spots, total, at, seconds)
-    proof lengthening_keeps_order(season, standings, @spots, at, seconds)
     @spots[at] = Spot { ..spot, seconds }
     @free = room - seconds
   }

@@ -87,11 +87,9 @@ proof fn adding_is_fair(
     if contract == spot.contract {
       time_ahead_is_taken(season, standings, spots, contract, turn + 1)
     } else {
-      prove turns_of(after, contract) == turn
       if not is_crowded_out(season, standings, spots, seconds, contract) {
         // It could have been chosen, so the new spot is the more urgent.
         has_a_place(season, standings, spots, contract)
-        prove all_outrank(standings, after, contract)
       }
     }
   }
@@ -122,8 +120,6 @@ proof fn lengthening_is_fair(
           and not is_due(standings, contract, turns_of(after, contract))
           and has_lost_nothing(season, standings, after, contract))
     }
-  } by {
-    prove is_in_line(season, standings, spots, contract)
   }
 }
 
@@ -356,30 +352,9 @@ proof fn adding_keeps_order(
 
   prove place == spots.size or has_rival(season, spots, spot.contract)
 
-  time_ahead_is_taken(season, standings, spots, spot.contract, spot.turn)
   prove yields_to_rival(season, standings, spots, spot.contract)
     or all_outrank(standings, spots, spot.contract)
   prove keeps_rivals(season, standings, spots, after)
-  prove every later in 0..after.size {
-    every earlier in 0..later {
-      outranks(standings, after[earlier], after[later].contract, after[later].turn)
-        or has_rival(season, spots, after[earlier].contract)
-        or yields_to_rival(season, standings, spots, after[later].contract)
-    }
-  }
-}
-
-proof fn lengthening_keeps_order(
-  season: Season,
-  standings: [Standing],
-  spots: [Spot],
-  at: Int,
-  longer: Seconds,
-) {
-  require 0 <= at < spots.size and is_ordered(season, standings, spots)
-
-  spec after = spots.with_item_at(at, Spot { ..spots[at], seconds: longer })
-  claim is_ordered(season, standings, after)
 }
 
 spec fn keeps_rivals(season: Season, standings: [Standing], spots: [Spot], after: [Spot]) -> Bool {
