@@ -11,6 +11,9 @@
   record has the length that played.
 - **May spare time run ahead of a promise?** We let it, so that breaks are filled. So in a season
   that isn't oversold, a contract may finish long before its last game.
+- **May an early spot cost a due one its full length, if it might separate rivals?** We let it, since
+  a showing matters more than its length. While a due spot fits but is blocked by a rival, early
+  spots go in, even ones that turn out not to help, before those that were blocked are lengthened.
 
 ## Rules that must always hold
 1. A break's cues never add up to more than its expected whole seconds.
@@ -22,6 +25,9 @@
 6. No time is left empty that an owed spot could be slotted into, and the contracts with the fewest
    chances left get their turns first.
 7. No promise is forgotten: what a game fell short by is owed as makeups until it's shown.
+8. A due spot gets its full length back before anything plays early, unless a rival had blocked it.
+9. An announcement waits until it's completed, and is then not cued again. If its game ends first,
+   it's listed as missed.
 
 ## Other rules
 - A contract may repeat in a break, and a sponsor may follow itself. Rivalry doesn't chain from one

@@ -76,24 +76,66 @@ it can still expect to fit in, up to its last game, or after that up to the seas
 
 ## What's proved
 
-For every season and every cue list that the library returns:
+The claims are on `Book` and its methods, in the terms of [src/rules.stet](src/rules.stet) and
+[src/urgency.stet](src/urgency.stet). They're about calls that return, and don't rule out a panic.
+
+**Every cue list** that `start_break` returns:
 
 - The cues never add up to more than the break's expected seconds.
-- Announcements come before all spots, and a waiting one is left out only if it wouldn't fit beside
-  the other announcements.
-- Rival sponsors are never next to each other in a break.
+- Announcements come before all spots. Only waiting ones are cued, once each, in order and at their
+  whole length. One is left out only if it wouldn't fit beside the other announcements.
+- Rival sponsors are never next to each other.
 - A spot has a length and a kind of break that its contract allows, and never plays before the
   contract's first game. Nobody gets more showings than they bought.
-- No further spot that's still unshown and allowed could be inserted, with the other cues as they are.
-- When play resumes, the record gains exactly the cues that had played to their end. An announcement
-  that hadn't keeps waiting, and is listed as missed if its game ends first.
+- No further spot that's still unshown and allowed could be inserted, and no spot could be
+  lengthened, with the other cues as they are.
+
+**Who it favors.** A spot is more *urgent* if it's due and the other is early. After that come the
+earlier turn in the break, the fewest chances, the most owed and the first listed. The counts of
+chances and of what's due are proved too. A contract *yields* if a rival has a spot in the break
+that's more urgent than its own first one would be.
+
+- Unless it yields, a contract is denied another spot only if the more urgent spots alone leave no
+  time for its shortest version. If it's due, that's so even with those in their shortest versions.
+- A spot plays before a more urgent one only if it has a rival in the break, or the other yields.
+- Unless it yields, a due spot is shortened only if it couldn't be longer even with every early spot
+  removed. No due spot at all could be longer if the early ones were in their shortest versions.
+- Of the turns of a contract that yields, only each step is proved: the spot that's added is the
+  most urgent that has time and a place, and takes the last such place. Filling always ends.
+
+**The book:**
+
+- A season is accepted exactly when it's consistent. Each call succeeds exactly when it's in turn,
+  except for a game beyond the season, an unknown kind of stoppage, or a name that's already waiting.
+  One that's refused changes nothing.
+- Each game's number is one more than the last, and it starts with just its own announcements waiting.
+- When play resumes, the record gains exactly the cues that had played to their end. It loses none.
+- An announcement stops waiting when it's completed, and otherwise waits until its game ends. Those
+  that are still waiting then are listed as missed, and no others are.
 - A contract's makeups are exactly what was due in finished games, less its completed showings. What's
   due never falls, and reaches the whole promise at its last game.
-- Each time a spot is chosen, a contract that's due and could play is never passed over for one
-  that's ahead, has had more turns in the break, or has had as many and has more chances. The counts
-  of chances and of what's due that are fed to that choice are only tested.
 
-Also only tested: ties, where a spot is placed, and which version plays (all against a slow model,
-over generated seasons); the refusal of mistakes in a season; and the command, with its tables and
-its saving under crashes and concurrent runs. A saved book is checked each time it's read. The order
-is greedy, so a different one might sometimes fit more.
+## What's checked when a book is read
+
+Every book that the library makes is proved to keep these rules, and JSON that breaks one is refused:
+
+- In the cue list under way and in each break of the record, announcements lead, rivals are apart, and
+  spots have lengths that were sold and aren't before their first game. In the latest game, they're
+  also in kinds of break that they allow. Nobody has more showings than they bought.
+- The game is in the season, and its breaks are of known kinds. The record is in order, and has only
+  breaks that are over. Only finished games have missed announcements.
+- Cued announcements are waiting, none waits twice or between games, and each that the season has
+  required so far is waiting, shown or missed.
+
+The command also checks the book's season again. To do that yourself, call `book.season.check()`.
+A book doesn't keep a break's expected length, or the kinds of an earlier game's breaks, so those
+aren't checked. Nor is whom a saved cue list favors, and an edit that keeps all of these rules,
+such as deleting a break's last spot, isn't noticed.
+
+## What's only tested
+
+- Against a slow model, over generated seasons: which announcements go in when only some fit, which
+  spots get the spare time when only some can be lengthened, and the rest of what a contract that
+  yields ends up with. The order is greedy, so a different one might sometimes fit more.
+- Which reason a refusal gives, and that a saved book reads back the same.
+- The command, with its tables and its saving under crashes and concurrent runs.
