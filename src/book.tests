@@ -35,6 +35,16 @@ test "the contract that ends first goes first" {
   expect book.play("timeout", expected: 30) == "cars 30"
 }
 
+test "a contract's last chance isn't shared with one that can play later" {
+  at_halftime = Contract { ..contract("bank", 2), only_in: ["halftime"] }
+  var book = Book(Season { ..season_with([at_halftime, contract("cars")]), games: 1 })
+  book.start_game()
+  expect book.play("halftime", expected: 60) == "bank 30, bank 30"
+  expect book.play("timeout") == "cars 30"
+  book.end_game()
+  expect book.makeups() == []
+}
+
 test "chances are counted afresh at each break" {
   in_timeouts = Contract { ..contract("bank", 3), only_in: ["timeout"], last_game: 1 }
   in_any = Contract { ..contract("cars", 9), last_game: 1 }
