@@ -14,11 +14,33 @@ pub spec fn is_fairly_shared(
   spots: [Spot],
   seconds: Int,
 ) -> Bool {
-  favors_the_urgent(season, standings, spots, seconds)
+  favors_the_fewest_chances(season, standings, spots, seconds)
+    and favors_the_urgent(season, standings, spots, seconds)
     and plays_the_urgent_first(season, standings, spots)
     and lengthens_due_before_playing_early(season, standings, spots, seconds)
     and lengthens_due_before_lengthening_early(season, standings, spots, seconds)
     and every spot in spots { is_longest(season, spot, seconds - time_of(spots)) }
+}
+
+// A contract never goes short of what's due for the sake of one that has more chances left. This is
+// the spec's own rule, so it's stated without `outranks`.
+pub spec fn favors_the_fewest_chances(
+  season: Season,
+  standings: [Standing],
+  spots: [Spot],
+  seconds: Int,
+) -> Bool {
+  every contract, standing in standings {
+    as_pressed = spots.filter(spot => has_at_most(standings, spot.contract, standing.chances))
+    if turns_of(spots, contract) < min(standing.due, standing.limit)
+        and not has_rival(season, as_pressed, contract) {
+      time_of(as_pressed) + shortest(season, contract) > seconds
+    }
+  }
+}
+
+pub spec fn has_at_most(standings: [Standing], contract: Int, chances: Int) -> Bool {
+  standings.get(contract) is some(standing) and standing.chances <= chances
 }
 
 // The sponsors' part of a cue list.
