@@ -5,6 +5,9 @@
   end with a sponsor and the next begin with its rival.
 - **What if a required announcement is longer than the break?** It waits for one that it fits, and
   sponsors get this one. If none comes, the record lists it as missed, and it isn't carried over.
+- **Does the contract with the fewest chances get all that it's due before others get a turn?** We
+  take it so, though it may then repeat for a whole break. One turn each would give more variety,
+  but spends a contract's last chance on those that could play later.
 - **Do "fewest chances left" depend on how much is owed?** We count only the breaks that are left.
   What's owed settles ties.
 - **Is a shorter version a whole showing?** We count it as one, since its contract allowed it. The
@@ -22,8 +25,8 @@
 4. Only what played to its end counts as delivered. A spot that's cut off is still owed.
 5. Nobody gets a length or a kind of break that their contract doesn't allow, or more showings than
    they bought.
-6. No time is left empty that an owed spot could be slotted into, and the contracts with the fewest
-   chances left get their turns first.
+6. No time is left empty that an owed spot could be slotted into. A contract never goes short of
+   what's due for the sake of one with more chances left, unless a rival keeps it out.
 7. No promise is forgotten: what a game fell short by is owed as makeups until it's shown.
 8. A due spot gets its full length back before anything plays early, unless a rival had blocked it.
 9. An announcement waits until it's completed, and is then not cued again. If its game ends first,

@@ -25,9 +25,9 @@ The first stoppage prints this, and the restart at 47 seconds leaves fizz's spot
     Game 1, break 1.
     START  LENGTH  CUE            SPONSOR
     0s     10s     exits          (required)
-    10s    20s     peak           Peak Pop
-    30s    15s     harbor-opener  Harbor Bank
-    45s    15s     fizz           Fizz Cola
+    10s    15s     harbor-opener  Harbor Bank
+    25s    15s     harbor-opener  Harbor Bank
+    40s    15s     fizz           Fizz Cola
 
 It exits with 1 if the book refuses a command, 2 for a bad argument or file, and 3 if the command
 was done but its output was lost.
@@ -66,13 +66,16 @@ have played by the end of this game and hasn't, makeups included. Its *chances* 
 it can still expect to fit in, up to its last game, or after that up to the season's end.
 
 1. Each waiting announcement that fits goes in, in order.
-2. Spots that are due go in one at a time, in their shortest versions. Contracts take turns, with
-   the fewest chances first, then the most owed, then the first listed. A spot takes the last
-   place that isn't beside a rival. If it has none, it's tried again after the next spot.
+2. Spots that are due go in one at a time, in their shortest versions. The contract with the fewest
+   chances gets all that it's due first. Those with as many chances take turns, with the most owed
+   first, then the first listed. A spot takes the last place that isn't beside a rival. If it has
+   none, it's tried again after the next spot.
 3. Spare time lengthens the due spots, in playing order.
 4. While there's time for a due spot that a rival has blocked, step 2 goes on, now also with *early*
    showings, which aren't due until later games and may make a place for it. Then step 3 runs again.
 5. Early showings fill what's left, and are lengthened last.
+
+Early showings always go by turns, with the fewest chances first in each round.
 
 ## What's proved
 
@@ -90,10 +93,13 @@ The claims are on `Book` and its methods, in the terms of [src/rules.stet](src/r
 - No further spot that's still unshown and allowed could be inserted, and no spot could be
   lengthened, with the other cues as they are.
 
-**Who it favors.** A spot is more *urgent* if it's due and the other is early. After that come the
-earlier turn in the break, the fewest chances, the most owed and the first listed. The counts of
-chances and of what's due are proved too. A contract *yields* if a rival has a spot in the break
-that's more urgent than its own first one would be.
+**Who it favors.** A contract goes short of what it's due in a break only if those with no more
+chances left take the time, or one of them is its rival. The counts of chances and of what's due are
+proved too.
+
+In more detail, a due spot is more *urgent* than an early one, and otherwise they rank as above. A
+contract *yields* if a rival has a spot in the break that's more urgent than its own first one would
+be.
 
 - Unless it yields, a contract is denied another spot only if the more urgent spots alone leave no
   time for its shortest version. If it's due, that's so even with those in their shortest versions.

@@ -208,6 +208,7 @@ fn spots_for(season: Season, free: Int, bids: [Bid]) -> List<Spot> {
 
   prove least_time(season, standings_of(bids), lineup.spots) == time_of(lineup.spots)
   lineup.lengthen(season, bids, only_due: false)
+  proof urgency_favors_the_fewest_chances(season, standings_of(bids), lineup.spots, free)
   lineup.spots
 }
 
@@ -336,14 +337,14 @@ fn Lineup.most_urgent(self, season: Season, bids: [Bid], only_due: Bool) -> (Siz
   proved require @is_sound(season, bids)
   claim if result is none { is_full(season, standings_of(bids), @spots, @free, only_due) }
 
-  // No contract that's due and could play is passed over for one that's ahead, has had more turns,
-  // or has had as many and has more chances left.
+  // No contract that's due and could play is passed over for one that's ahead, has more chances
+  // left, or has as many and has had more turns.
   claim every other, bid in bids {
     if @turns[other] < min(bid.due, bid.limit) and can_add(season, @spots, @free, other) {
       result is some((chosen, _))
         and @turns[chosen] < bids[chosen].due
-        and (@turns[chosen] < @turns[other]
-          or (@turns[chosen] == @turns[other] and bids[chosen].chances <= bid.chances))
+        and (bids[chosen].chances < bid.chances
+          or (bids[chosen].chances == bid.chances and @turns[chosen] <= @turns[other]))
     }
   }
 
@@ -382,11 +383,18 @@ fn Lineup.most_urgent(self, season: Season, bids: [Bid], only_due: Bool) -> (Siz
   best
 }
 
-// What's due comes before what's early, and first turns before repeats. Then the fewest chances
-// left win, and then the most owed.
+// What's due comes before what's early, and the fewest chances left come first. Contracts with as
+// many take turns, starting with the most owed.
 fn is_more_urgent(bid: Bid, turns: Size, other: Bid, other_turns: Size) -> Bool {
-  (turns >= bid.due, turns, bid.chances, other.due)
-    < (other_turns >= other.due, other_turns, other.chances, bid.due)
+  is_owed = turns < bid.due
+  if is_owed != (other_turns < other.due) { return is_owed }
+  if is_owed {
+    return (bid.chances, turns, other.due) < (other.chances, other_turns, bid.due)
+  }
+
+  // Early showings always go by turns, or spare time would play one contract's whole season in a
+  // row, with nobody to stand between it and a rival.
+  (turns, bid.chances, other.due) < (other_turns, other.chances, bid.due)
 }
 
 // Returns the last place where the contract wouldn't be next to a rival. The restart of play cuts

@@ -26,8 +26,15 @@ test "a spot that's too long doesn't hold up one that fits" {
   expect cue_list(29, [(cars, owed(1, 9))]) == ""
 }
 
-test "a contract repeats only after the others have had a turn, and only up to its limit" {
-  expect cue_list(900, [(bank, owed(2, 1)), (cars, owed(1, 9))]) == "bank 30, cars 30, bank 30"
+test "the fewest chances get all that's due first, and only up to their limit" {
+  expect cue_list(900, [(bank, owed(2, 1)), (cars, owed(1, 9))]) == "bank 30, bank 30, cars 30"
+}
+
+test "contracts with as many chances take turns, and so do early showings" {
+  expect cue_list(900, [(bank, owed(2, 9)), (cars, owed(1, 9))]) == "bank 30, cars 30, bank 30"
+  ahead = Bid { limit: 2, due: 0, chances: 9 }
+  expect cue_list(90, [(bank, ahead), (cars, Bid { ..ahead, chances: 1 })])
+    == "cars 30, bank 30, cars 30"
 }
 
 test "a contract that's ahead gets only the time that's left over" {

@@ -35,16 +35,16 @@ test "a break is cued, can be printed again, and is cut short" with scenarios {
       Game 1, break 1.
       START  LENGTH  CUE            SPONSOR
       0s     10s     exits          (required)
-      10s    20s     peak           Peak Pop
-      30s    15s     harbor-opener  Harbor Bank
-      45s    15s     fizz           Fizz Cola
+      10s    15s     harbor-opener  Harbor Bank
+      25s    15s     harbor-opener  Harbor Bank
+      40s    15s     fizz           Fizz Cola
       """
     expect output("stoppage timeout") == cue_list
     expect output("status") == cue_list
     expect output("resume 47") == """
       RESULT         LENGTH  CUE            SPONSOR
       delivered      10s     exits          (required)
-      delivered      20s     peak           Peak Pop
+      delivered      15s     harbor-opener  Harbor Bank
       delivered      15s     harbor-opener  Harbor Bank
       not delivered  15s     fizz           Fizz Cola
       """
@@ -68,18 +68,17 @@ test "the record has what was completed, and the rest is owed at the next game" 
     for command in ["stoppage timeout", "resume 47"] { _ = output(command) }
     owed = """
       Makeups owed at game 2:
-      SPOTS  CONTRACT       SPONSOR
-      3      fizz           Fizz Cola
-      1      peak           Peak Pop
-      1      harbor-opener  Harbor Bank
-      1      ace-film       Ace Motors
+      SPOTS  CONTRACT  SPONSOR
+      3      fizz      Fizz Cola
+      2      peak      Peak Pop
+      1      ace-film  Ace Motors
       """
     expect output("end") == "Games played: 1 of 3.\n{owed}"
     expect output("makeups") == owed
     expect output("record") == """
       GAME  BREAK  LENGTH  CUE            SPONSOR
       1     1      10s     exits          (required)
-      1     1      20s     peak           Peak Pop
+      1     1      15s     harbor-opener  Harbor Bank
       1     1      15s     harbor-opener  Harbor Bank
       """
   })
@@ -138,11 +137,12 @@ test "a season with a mistake makes no book" with scenarios {
 }
 
 test "a book that contradicts itself is refused, and left as it is" with scenarios {
-  with_book(["start", "stoppage timeout", "resume 47", "stoppage halftime"], () => {
+  // One of harbor-opener's two spots (spot 2) is in the record, and the other is cued.
+  with_book(["start", "stoppage timeout", "resume 30", "stoppage halftime"], () => {
     saved = read_file("book") else panic("the book was made")
     (from, to) = each(
       (`"missed":[]}`, ""),
-      (`"spot":1`, `"spot":4`),
+      (`"cue":{"item":{"spot":2`, `"cue":{"item":{"spot":4`),
       (`"spot":3`, `"spot":4`),
       (`"showings":2`, `"showings":1`),
       (`"game":1,"phase"`, `"game":0,"phase"`),
@@ -176,15 +176,16 @@ fn check_edit_is_refused(commands: [Str], replacement: (Str, Str)) {
 }
 
 test "a book whose cue list breaks a rule is refused" with scenarios {
-  // The cues are exits 10, keys 5, peak 20 (spot 1), harbor-opener 15 (2) and fizz 15 (0).
+  // The cues are exits 10, keys 5, harbor-opener 15 (spot 2), peak 20 (1), harbor-opener 15 and
+  // fizz 15 (0).
   check_edit_is_refused(
-    ["start", "announce keys 5", "stoppage timeout 65"],
+    ["start", "announce keys 5", "stoppage timeout 80"],
     each(
       (`"spot":2`, `"spot":0`),  // rivals back to back
       (`"spot":0},"seconds":15`, `"spot":0},"seconds":14`),  // a length that wasn't sold
       (`"spot":0},"seconds":15`, `"spot":3},"seconds":60`),  // a halftime spot in a timeout
       (`[15],"first_game":1`, `[15],"first_game":2`),  // a spot before its first game
-      (`"announcement":"exits"},"seconds":10`, `"spot":2},"seconds":15`),  // a spot leads
+      (`"announcement":"exits"},"seconds":10`, `"spot":0},"seconds":15`),  // a spot leads
       (`"announcement":"keys"},"seconds":5`, `"announcement":"exits"},"seconds":10`),  // twice
       (`"announcement":"keys"},"seconds":5`, `"announcement":"keys"},"seconds":4`),  // cut short
       (`"announcement":"keys"`, `"announcement":"cars"`),  // not waiting

@@ -130,8 +130,9 @@ fn Model.with_one_more(
       var longer = copy cues
       longer.insert(place, Cue { item: :spot(at), seconds: versions(contract)[0] })
       if total(longer) <= seconds and (ignoring_rivals or not @has_rivals_together(longer)) {
-        tier = if owed > 0 { 0 } else { 1 }
-        options.push(([tier, turns, @chances(contract), -owed, at, -place], longer))
+        chances = @chances(contract)
+        need: List<Int> = if owed > 0 { [0, chances, turns] } else { [1, turns, chances] }
+        options.push((need + [-owed, at, -place], longer))
       }
     }
   }

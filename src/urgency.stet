@@ -70,6 +70,7 @@ pub spec fn outranks(standings: [Standing], spot: Spot, contract: Int, turn: Int
 
   (own, other) = (standings[spot.contract], standings[contract])
   if (spot.turn < own.due) != (turn < other.due) { return spot.turn < own.due }
+  if turn < other.due and own.chances != other.chances { return own.chances < other.chances }
   if spot.turn != turn { return spot.turn < turn }
   if own.chances != other.chances { return own.chances < other.chances }
   if own.due != other.due { return own.due > other.due }

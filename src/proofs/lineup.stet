@@ -123,6 +123,27 @@ proof fn lengthening_is_fair(
   }
 }
 
+// Only a contract with no more chances left can outrank a turn that's due.
+proof fn urgency_favors_the_fewest_chances(
+  season: Season,
+  standings: [Standing],
+  spots: [Spot],
+  seconds: Int,
+) {
+  require standings.size == season.contracts.size and are_sold(season, spots)
+  require urgency.favors_the_urgent(season, standings, spots, seconds)
+  claim urgency.favors_the_fewest_chances(season, standings, spots, seconds)
+
+  prove every contract, standing in standings {
+    as_pressed =
+      spots.filter(spot => urgency.has_at_most(standings, spot.contract, standing.chances))
+    turn = turns_of(spots, contract)
+    if turn < standing.due {
+      time_ahead(season, standings, spots, contract, turn) <= time_of(as_pressed)
+    }
+  }
+}
+
 // What's known of the spots is known of the cue list that's made from them.
 proof fn cues_read_back(season: Season, announcements: [Cue], spots: [Spot]) {
   require announcements.size + spots.size <= 1 << 56 and are_numbered(spots)
