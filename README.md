@@ -47,10 +47,14 @@ was done but its output was lost.
 
 ## The library
 
-Start from `Book` in [src/book.stet](src/book.stet). It does no input or output, and can be saved as
-JSON. A cue or a makeup names its contract by its position in the season's list.
+Add it to your project with `stet add DIR crew/sponsors`, where DIR is this folder.
+[sponsors.stet](sponsors.stet) lists what you can import. Start from `Book`, whose methods are in
+[src/book.stet](src/book.stet). It does no input or output, and can be saved as JSON. A cue or a
+makeup names its contract by its position in the season's list.
 
 ```stet
+import crew/sponsors { Book }
+
 var book = Book(season)  // fails if the season contradicts itself
 book.start_game()
 cues = book.start_break("timeout", expected: 45)

@@ -7,7 +7,7 @@ import ./cues { Cue, are_rivals, count_completed, length_of }
 import ./lineup { Bid }
 import ./promises
 import ./rules
-import ./season { Announcement, Contract, Count, Game, Name, Season, Seconds }
+import ./season { Announcement, Contract, Count, Game, Mistake, Name, Season, Seconds }
 import ./urgency { Standing }
 
 pub type Phase = between_games | in_play | in_break(cues: List<Cue>)
@@ -205,8 +205,8 @@ pub Refusal is Shown {
 
 pub type Elapsed = Int where it >= 0
 
-// Fails with a season.Mistake if the season contradicts itself.
-pub fn Book.new(take season: Season) -> Book {
+// Fails if the season contradicts itself.
+pub fn Book.new(take season: Season) -> Book fails Mistake {
   claim succeeds == rules.is_consistent(old season)
   claim if succeeds { result.season == old season and result.game == 0 }
 
@@ -214,7 +214,7 @@ pub fn Book.new(take season: Season) -> Book {
   Book { season }
 }
 
-pub fn Book.start_game(edit self) {
+pub fn Book.start_game(edit self) fails Refusal {
   claim succeeds == (old @phase is :between_games and old @game < @season.games)
   claim @showings == old @showings and @missed == old @missed
   claim if fails { self == old self }
@@ -239,7 +239,7 @@ pub fn Book.start_game(edit self) {
 
 // Requires one more announcement in this game, after those that are waiting. A break that's under
 // way keeps its cue list.
-pub fn Book.announce(edit self, take name: Name, seconds: Seconds) {
+pub fn Book.announce(edit self, take name: Name, seconds: Seconds) fails Refusal {
   claim fails == (@phase is :between_games or any other in old @waiting { other.name == old name })
   claim self == Book { ..old self, waiting: @waiting }
   claim if succeeds {
@@ -256,7 +256,8 @@ pub fn Book.announce(edit self, take name: Name, seconds: Seconds) {
 
 // Returns the cue list for a stoppage. Without `expected`, it's taken to last as long as its kind
 // usually does. Nothing counts as shown until `resume`.
-pub fn Book.start_break(edit self, kind: Str, expected: Seconds? = none) -> List<Cue> {
+pub fn Book.start_break(edit self, kind: Str, expected: Seconds? = none) -> List<Cue>
+    fails Refusal {
   claim succeeds == (old @phase is :in_play and @season.stoppage(kind) is not none)
   claim @showings == old @showings and @waiting == old @waiting
   claim @game == old @game and @missed == old @missed
@@ -298,7 +299,7 @@ pub fn Book.start_break(edit self, kind: Str, expected: Seconds? = none) -> List
 }
 
 // Records that play restarted `elapsed` whole seconds into the break.
-pub fn Book.resume(edit self, elapsed: Elapsed) -> Playback {
+pub fn Book.resume(edit self, elapsed: Elapsed) -> Playback fails Refusal {
   claim succeeds == (old @phase is :in_break(_))
   claim @game == old @game and @breaks == old @breaks and @missed == old @missed
   claim if fails { self == old self } else { @phase is :in_play }
@@ -336,7 +337,7 @@ pub fn Book.resume(edit self, elapsed: Elapsed) -> Playback {
   playback
 }
 
-pub fn Book.end_game(edit self) {
+pub fn Book.end_game(edit self) fails Refusal {
   claim succeeds == (old @phase is :in_play)
   claim @showings == old @showings and @game == old @game
   claim if fails { self == old self } else { @phase is :between_games and @waiting.is_empty() }

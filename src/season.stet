@@ -130,7 +130,7 @@ pub fn Season.stoppage(self, kind: Str) -> read Stoppage? {
 
 // Fails with the first Mistake. Names have to match exactly, since a misspelled rival that was let
 // through would keep nobody apart.
-pub fn Season.check(self) {
+pub fn Season.check(self) fails Mistake {
   claim succeeds == rules.is_consistent(self)
 
   check_distinct(@stoppages.map(stoppage => stoppage.kind))
