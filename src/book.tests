@@ -169,3 +169,9 @@ test "the example in README.md" {
   expect playback == Playback { completed: cues[..1], unfinished: cues[1..] }
   expect owed == [Makeup { contract: 0, spots: 1 }, Makeup { contract: 1, spots: 1 }]
 }
+
+test "a saved book with a misspelled rival is refused" {
+  saved = json.encode(first_game([contract("cola"), contract("pop")]))
+  edited = saved.replace(`[["cola","pop"]]`, `[["cola","Pop"]]`)
+  expect json.decode_saved<Book>(edited) fails json.Error { .. }
+}
