@@ -129,6 +129,7 @@ be.
 
 Every book that the library makes is proved to keep these rules, and JSON that breaks one is refused:
 
+- Its season is one that a new book could be made of.
 - In the cue list under way and in each break of the record, announcements lead, rivals are apart, and
   spots have lengths that were sold and aren't before their first game. In the latest game, they're
   also in kinds of break that they allow. Nobody has more showings than they bought.
@@ -137,7 +138,6 @@ Every book that the library makes is proved to keep these rules, and JSON that b
 - Cued announcements are waiting, none waits twice or between games, and each that the season has
   required so far is waiting, shown or missed.
 
-The command also checks the book's season again. To do that yourself, call `book.season.check()`.
 A book doesn't keep a break's expected length, or the kinds of an earlier game's breaks, so those
 aren't checked. Nor is whom a saved cue list favors, and an edit that keeps all of these rules,
 such as deleting a break's last spot, isn't noticed.

@@ -34,6 +34,8 @@ pub type Book {
   pub readonly missed: List<Missed> = [],
 }
   // These are also tested when a saved book is read.
+  // allow(slow-guard): a season's lists are short beside its record.
+  claim rules.is_consistent(@season)
   claim @game <= @season.games and (@game >= 1 or @phase is :between_games)
   claim every showing in @showings {
     if showing.cue.item is :spot(at) { at < @season.contracts.size }
@@ -90,7 +92,7 @@ pub type Book {
 
   // A name means one announcement, so completing one never lets another off.
   // allow(slow-guard): a game has only a few announcements.
-  claim rules.have_distinct_names(@season.announcements) and rules.have_distinct_names(@waiting)
+  claim rules.have_distinct_names(@waiting)
 
   // No announcement that the season requires is forgotten, in this game or any before it.
   // allow(slow-guard): a game has only a few announcements.

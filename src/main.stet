@@ -79,15 +79,8 @@ fn change<E>(path: Path, action: pure fn(edit Book) -> Text fails E) -> Text {
   report
 }
 
-// The season is checked again, in case someone has edited it in the book.
 fn decode(saved: [u8]) -> Book {
-  {
-    book = json.decode_saved<Book>(saved)
-    book.season.check()
-    book
-  } catch e {
-    fail BadFile { message: "the book can't be read: {e}" }
-  }
+  json.decode_saved<Book>(saved) catch e { fail BadFile { message: "the book can't be read: {e}" } }
 }
 
 fn main() -> u8 {
