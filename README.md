@@ -97,9 +97,9 @@ The claims are on `Book` and its methods, in the terms of [src/rules.stet](src/r
 - No further spot that's still unshown and allowed could be inserted, and no spot could be
   lengthened, with the other cues as they are.
 
-**Who it favors.** A contract goes short of what it's due in a break only if those with no more
-chances left take the time, or one of them is its rival. The counts of chances and of what's due are
-proved too.
+**Who it favors.** In a break that a contract may play in, it's cued for less than it's due only if
+others with as few chances or fewer take the time, or one of those is its rival and is cued. The
+counts of chances and of what's due are proved too.
 
 In more detail, a due spot is more *urgent* than an early one, and otherwise they rank as above. A
 contract *yields* if a rival has a spot in the break that's more urgent than its own first one would
@@ -108,6 +108,7 @@ be.
 - Unless it yields, a contract is denied another spot only if the more urgent spots alone leave no
   time for its shortest version. If it's due, that's so even with those in their shortest versions.
 - A spot plays before a more urgent one only if it has a rival in the break, or the other yields.
+  So where there are rivals, a restart can cut off a due spot after an early one has played.
 - Unless it yields, a due spot is shortened only if it couldn't be longer even with every early spot
   removed. No due spot at all could be longer if the early ones were in their shortest versions.
 - Of the turns of a contract that yields, only each step is proved: the spot that's added is the
@@ -148,4 +149,5 @@ such as deleting a break's last spot, isn't noticed.
   spots get the spare time when only some can be lengthened, and the rest of what a contract that
   yields ends up with. The order is greedy, so a different one might sometimes fit more.
 - Which reason a refusal gives, and that a saved book reads back the same.
+- That another project can add the library and call it.
 - The command, with its tables and its saving under crashes and concurrent runs.
