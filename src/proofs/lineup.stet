@@ -112,15 +112,6 @@ proof fn lengthening_is_fair(
   spec after = spots.with_item_at(at, Spot { ..spots[at], seconds: longer })
   claim is_fair(season, standings, after, seconds)
     and is_served(season, standings, after, seconds, only_due)
-
-  prove every contract in 0..season.contracts.size {
-    if is_in_line(season, standings, after, contract) {
-      is_crowded_out(season, standings, after, seconds, contract)
-        or (only_due
-          and not is_due(standings, contract, turns_of(after, contract))
-          and has_lost_nothing(season, standings, after, contract))
-    }
-  }
 }
 
 // Only a contract with no more chances left can outrank a turn that's due.
