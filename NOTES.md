@@ -38,8 +38,8 @@
 4. Only what played to its end counts as delivered. A spot that's cut off is still owed.
 5. Nobody gets a length or a kind of break that their contract doesn't allow, or more showings than
    they bought.
-6. No time is left empty that an owed spot could be slotted into. A contract never goes short of
-   what's due for the sake of one with more chances left, unless a rival keeps it out.
+6. No time is left empty that an owed spot could be slotted into. A contract is never cued for less
+   than it's due so as to favor one with more chances left, unless a rival keeps it out.
 7. No promise is forgotten: what a game fell short by is owed as makeups until it's shown.
 8. A due spot gets its full length back before anything plays early, unless a rival had blocked it.
 9. An announcement waits until it's completed, and is then not cued again. If its game ends first,

@@ -98,8 +98,8 @@ The claims are on `Book` and its methods, in the terms of [src/rules.stet](src/r
   lengthened, with the other cues as they are.
 
 **Who it favors.** In a break that a contract may play in, it's cued for less than it's due only if
-others with as few chances or fewer take the time, or one of those is its rival and is cued. The
-counts of chances and of what's due are proved too.
+the time has gone to it and to others with as few chances or fewer, or one of those that's cued is
+its rival. The counts of chances and of what's due are proved too.
 
 In more detail, a due spot is more *urgent* than an early one, and otherwise they rank as above. A
 contract *yields* if a rival has a spot in the break that's more urgent than its own first one would
