@@ -1,35 +1,13 @@
 # Notes
 
 ## Open questions
-- **Does "back to back" reach across breaks?** We take it that play separates two breaks, so one may
-  end with a sponsor and the next begin with its rival.
-- **What if a required announcement is longer than the break?** It waits for one that it fits, and
-  sponsors get this one. If none comes, the record lists it as missed, and it isn't carried over.
 - **Which announcement goes first when they don't all fit?** The one that has waited longest. So a
   lost child can wait behind a routine notice, and a short notice can take the only break that a
   long one fits. The alternative is to put added ones first, or those with the fewest chances.
-- **Does the contract with the fewest chances get all that it's due before others get a turn?** We
-  take it so, though it may then repeat for a whole break. One turn each would give more variety,
-  but spends a contract's last chance on those that could play later.
-- **Do "fewest chances left" depend on how much is owed?** We count only the breaks that are left.
-  What's owed settles ties. After a contract's last game they're the rest of the season's, so its
-  makeups have no special place, and can wait for games behind contracts that are owed more.
-- **Is a shorter version a whole showing?** We count it as one, since its contract allowed it. The
-  record has the length that played.
-- **May spare time run ahead of a promise?** We let it, so that breaks are filled. So in a season
-  that isn't oversold, a contract may finish long before its last game.
 - **May an early spot play ahead of due ones, if a rival keeps it from going last?** We let it, so
   that the break is filled. With bank and cola due, and cola's rival pop ahead of its promise, the
   list is pop, pop, bank, cola, and an early restart cuts off the two that were due. The alternative
   is to leave that time empty, or give it only to early spots that can go last.
-- **How hard should we look for a way to fit in a blocked rival?** We never take a choice back, so a
-  due spot can be left out though some other list would have held it. With cola and pop due at 30
-  seconds each in a break of 70, an early 30 may go in next, where an early 10 would have let pop in.
-  Nor is cola kept short, or kept from repeating, to make room. The alternative is to keep time back
-  for a blocked spot and something to separate it.
-- **May an early spot cost a due one its full length, if it might separate rivals?** We let it, since
-  a showing matters more than its length. While a due spot fits but is blocked by a rival, early
-  spots go in, even ones that turn out not to help, before those that were blocked are lengthened.
 
 ## Rules that must always hold
 1. A break's cues never add up to more than its expected whole seconds.
@@ -46,6 +24,20 @@
    it's listed as missed.
 
 ## Other rules
+- Rivals are kept apart only within a break, so one may end with a sponsor and the next begin with
+  its rival.
+- An announcement that's longer than a break waits for one that it fits, and sponsors get this one.
+  If none comes, it's listed as missed, and isn't carried over.
+- The contract with the fewest chances gets all that it's due first, even if it repeats for a whole
+  break.
+- Chances count only breaks, and what's owed just settles ties. Makeups have no special place, so
+  they can wait for games behind contracts that are owed more.
+- A shorter version is a whole showing. The record has the length that played.
+- Spare time may run ahead of a promise, so a contract may finish long before its last game.
+- No choice is taken back, and no time is kept back, for a blocked rival. So a due spot can be left
+  out though some other list would have held it.
+- An early spot that might separate rivals may cost the blocked one its length, even if it turns out
+  not to help.
 - A contract may repeat in a break, and a sponsor may follow itself. Rivalry doesn't chain from one
   group to another.
 - A cue that ends just as play restarts is delivered. A break that runs long gets no more cues.
