@@ -1,7 +1,11 @@
 import ./samples { contract, describe, season_with }
 
-fn first_game(contracts: List<Contract>, announcements: List<Announcement> = []) -> Book {
-  var book = Book(Season { ..season_with(contracts), announcements })
+fn first_game(
+  contracts: List<Contract>,
+  announcements: List<Announcement> = [],
+  games: Game = 3,
+) -> Book {
+  var book = Book(Season { ..season_with(contracts), announcements, games })
   book.start_game()
   book
 }
@@ -105,6 +109,16 @@ test "an announcement that comes up during a break leads the next one" {
   expect book.announce("lost child", 10) fails :already_waiting
   expect book.resume(60).completed.size == 2
   expect book.play("timeout") == "lost child 15, bank 30"
+}
+
+test "added announcements go ahead of the season's, and one that's cut off keeps its place" {
+  exits = Announcement { name: "exits", seconds: 20 }
+  var book = first_game([contract("bank", seconds: 10)], [exits], games: 1)
+  book.announce("lost child", 15)
+  expect book.play("timeout", expected: 30, elapsed: 14) == "lost child 15, bank 10"
+  expect book.showings == []
+  book.announce("parked car", 10)
+  expect book.play("timeout", expected: 60) == "lost child 15, parked car 10, exits 20, bank 10"
 }
 
 test "calls out of turn are refused" {
