@@ -176,6 +176,25 @@ spec fn cued(phase: Phase, contract: Int) -> Int {
   if phase is :in_break(cues) { rules.spots_of(cues, contract) } else { 0 }
 }
 
+// Whether the season requires this announcement in this game, and it has yet to be completed. Such
+// a name is always waiting, so it can't be added, and any other that waits must have been.
+spec fn Book.season_awaits(self, name: Str) -> Bool {
+  (any listed in @season.announcements { listed.name == name and rules.is_required(listed, @game) })
+    and not any showing in @showings {
+      showing.game == @game and showing.cue.item is :announcement(played) and played == name
+    }
+}
+
+// The waiting announcements that were added during this game.
+spec fn Book.added(self) -> [Announcement] {
+  @waiting.filter(announcement => not @season_awaits(announcement.name))
+}
+
+// The waiting announcements that are the season's.
+spec fn Book.scheduled(self) -> [Announcement] {
+  @waiting.filter(announcement => @season_awaits(announcement.name))
+}
+
 // How each contract stands in a break of this kind, which is the last of `breaks`.
 spec fn Book.standings(self, kind: Str) -> [Standing] {
   range_list(0, @season.contracts.size).map(at => {
@@ -248,6 +267,12 @@ pub fn Book.announce(edit self, take name: Name, seconds: Seconds) fails Refusal
     @waiting == old @waiting + [Announcement { name: old name, seconds }]
   }
 
+  // It counts as the latest to be added, even if it has the name of one of the season's.
+  claim if succeeds {
+    @added() == (old self).added() + [Announcement { name: old name, seconds }]
+      and @scheduled() == (old self).scheduled()
+  }
+
   claim if fails { self == old self }
 
   if @phase is :between_games { fail Refusal.no_game }
@@ -283,6 +308,10 @@ pub fn Book.start_break(edit self, kind: Str, expected: Seconds? = none) -> List
             or not rules.has_room_for(@season, result, seconds, at)
         }
       }
+  }
+
+  claim if succeeds and @season.stoppage(kind) is some(usual) {
+    rules.puts_added_first(result, expected else usual.seconds, (old self).added())
   }
 
   // The sponsors' time goes to the most urgent spots, by the book's own record and schedule.

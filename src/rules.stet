@@ -113,6 +113,28 @@ spec fn waits_before(waiting: [Announcement], first: Str, second: Str) -> Bool {
   }
 }
 
+// Each added announcement is left out only for those that were added before it, and nothing else
+// plays ahead of one.
+pub spec fn puts_added_first(cues: [Cue], seconds: Int, added: [Announcement]) -> Bool {
+  (every at, announcement in added {
+    announces(cues, announcement.name)
+      or time_given(cues, added[..at]) + announcement.seconds > seconds
+  })
+    and every later in 0..cues.size {
+      if is_one_of(cues[later], added) {
+        every earlier in 0..later { is_one_of(cues[earlier], added) }
+      }
+    }
+}
+
+pub spec fn time_given(cues: [Cue], announcements: [Announcement]) -> Int {
+  announcements.sum(one => if announces(cues, one.name) { one.seconds } else { 0 })
+}
+
+spec fn is_one_of(cue: Cue, announcements: [Announcement]) -> Bool {
+  cue.item is :announcement(name) and any one in announcements { one.name == name }
+}
+
 pub spec fn have_distinct_names(announcements: [Announcement]) -> Bool {
   every later in 0..announcements.size {
     every earlier in 0..later { announcements[earlier].name != announcements[later].name }
