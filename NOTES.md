@@ -1,9 +1,8 @@
 # Notes
 
 ## Open questions
-- **Which announcement goes first when they don't all fit?** The one that has waited longest. So a
-  lost child can wait behind a routine notice, and a short notice can take the only break that a
-  long one fits. The alternative is to put added ones first, or those with the fewest chances.
+- **Which of the season's announcements goes first when they don't all fit?** The first listed. So a
+  short notice can take the only break that a long one fits.
 - **May an early spot play ahead of due ones, if a rival keeps it from going last?** We let it, so
   that the break is filled. With bank and cola due, and cola's rival pop ahead of its promise, the
   list is pop, pop, bank, cola, and an early restart cuts off the two that were due. The alternative
@@ -22,6 +21,7 @@
 8. A due spot gets its full length back before anything plays early, unless a rival had blocked it.
 9. An announcement waits until it's completed, and is then not cued again. If its game ends first,
    it's listed as missed.
+10. An added announcement is never left out for one of the season's, and never plays after one.
 
 ## Other rules
 - Rivals are kept apart only within a break, so one may end with a sponsor and the next begin with
@@ -43,8 +43,11 @@
 - A cue that ends just as play restarts is delivered. A break that runs long gets no more cues.
 - Makeups may play at any later game, even after the contract's last. Showings that played early
   count toward later games. What's owed when the season ends stays listed.
-- Announcements go in the season's order, and then in the order they were added. A name can't be
-  added while one with that name is waiting.
+- Announcements added during a game wait ahead of the season's, in the order they were added. One
+  that's cut off keeps its place. A name can't be added while one with that name is waiting, and one
+  that reuses the name of a completed season announcement counts as added.
+- A book that an earlier version saved keeps its cue list under way. It may list added announcements
+  behind the season's until its next break starts.
 - A break counts against the usual number of its kind, whatever its length.
 - Names must match exactly, and an unknown name or field is refused. Counts are below 2^31.
 - A book's season is fixed when it's made, and `new` never replaces a file.

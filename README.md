@@ -69,7 +69,8 @@ A contract's showings are spread evenly over its games, rounding up. It's *due* 
 have played by the end of this game and hasn't, makeups included. Its *chances* are the breaks that
 it can still expect to fit in, up to its last game, or after that up to the season's end.
 
-1. Each waiting announcement that fits goes in, in order.
+1. Each announcement that was added during the game goes in if it fits, in the order they were added.
+   Then the season's do, in the season's order.
 2. Spots that are due go in one at a time, in their shortest versions. The contract with the fewest
    chances gets all that it's due first. Those with as many chances take turns, with the most owed
    first, then the first listed. A spot takes the last place that isn't beside a rival. If it has
@@ -91,6 +92,8 @@ The claims are on `Book` and its methods, in the terms of [src/rules.stet](src/r
 - The cues never add up to more than the break's expected seconds.
 - Announcements come before all spots. Only waiting ones are cued, once each, in order and at their
   whole length. One is left out only if it wouldn't fit beside the other announcements.
+- An added announcement is left out only if those added before it leave no time, and it never plays
+  after one of the season's.
 - Rival sponsors are never next to each other.
 - A spot has a length and a kind of break that its contract allows, and never plays before the
   contract's first game. Nobody gets more showings than they bought.
@@ -120,6 +123,8 @@ be.
   except for a game beyond the season, an unknown kind of stoppage, or a name that's already waiting.
   One that's refused changes nothing.
 - Each game's number is one more than the last, and it starts with just its own announcements waiting.
+- An added announcement waits behind those added before it, and ahead of the season's, unless an
+  earlier version left the book in another order. The next break puts that right.
 - When play resumes, the record gains exactly the cues that had played to their end. It loses none.
 - An announcement stops waiting when it's completed, and otherwise waits until its game ends. Those
   that are still waiting then are listed as missed, and no others are.

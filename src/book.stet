@@ -118,6 +118,12 @@ pub type Book {
       and (old @missed).is_prefix_of(@missed)
   }
 
+  // Added announcements stay ahead of the season's. It isn't asked of a saved book, since an
+  // earlier version put them behind.
+  claim every method {
+    if (old self).has_added_first() { @has_added_first() }
+  }
+
 spec fn Showing.is_before(self, game: Int, break_number: Int) -> Bool {
   @game < game or (@game == game and @break_number < break_number)
 }
@@ -195,6 +201,14 @@ spec fn Book.scheduled(self) -> [Announcement] {
   @waiting.filter(announcement => @season_awaits(announcement.name))
 }
 
+spec fn Book.has_added_first(self) -> Bool {
+  every later in 0..@waiting.size {
+    every earlier in 0..later {
+      if @season_awaits(@waiting[earlier].name) { @season_awaits(@waiting[later].name) }
+    }
+  }
+}
+
 // How each contract stands in a break of this kind, which is the last of `breaks`.
 spec fn Book.standings(self, kind: Str) -> [Standing] {
   range_list(0, @season.contracts.size).map(at => {
@@ -246,6 +260,7 @@ pub fn Book.start_game(edit self) fails Refusal {
   // This game's announcements wait, in the season's order, and no others do.
   claim if succeeds {
     @waiting == @season.announcements.filter(announcement => rules.is_required(announcement, @game))
+      and @added().is_empty()
   }
 
   if @phase is not :between_games { fail Refusal.game_under_way }
@@ -258,19 +273,21 @@ pub fn Book.start_game(edit self) fails Refusal {
   @waiting = @season.announcements.filter(announcement => announcement.is_required_in(game))
 }
 
-// Requires one more announcement in this game, after those that are waiting. A break that's under
-// way keeps its cue list.
+// Requires one more announcement in this game. It waits behind those that were added before it, and
+// ahead of the season's. A break that's under way keeps its cue list.
 pub fn Book.announce(edit self, take name: Name, seconds: Seconds) fails Refusal {
   claim fails == (@phase is :between_games or any other in old @waiting { other.name == old name })
   claim self == Book { ..old self, waiting: @waiting }
+  spec latest = Announcement { name: old name, seconds }
   claim if succeeds {
-    @waiting == old @waiting + [Announcement { name: old name, seconds }]
+    any at in 0..@waiting.size {
+      @waiting == (old @waiting)[..at] + [latest] + (old @waiting)[at..]
+    }
   }
 
   // It counts as the latest to be added, even if it has the name of one of the season's.
   claim if succeeds {
-    @added() == (old self).added() + [Announcement { name: old name, seconds }]
-      and @scheduled() == (old self).scheduled()
+    @added() == (old self).added() + [latest] and @scheduled() == (old self).scheduled()
   }
 
   claim if fails { self == old self }
@@ -278,7 +295,15 @@ pub fn Book.announce(edit self, take name: Name, seconds: Seconds) fails Refusal
   if @phase is :between_games { fail Refusal.no_game }
   if @waiting.any(announcement => announcement.name == name) { fail Refusal.already_waiting }
 
-  @waiting.push(Announcement { name, seconds })
+  last_added = @waiting.find_last_where(announcement => @is_added(announcement))
+  place = if last_added is some(at) { at + 1 } else { 0 }
+  prove not @season_awaits(name)
+  prove @waiting[place..].filter(one => not @season_awaits(one.name)).is_empty()
+  prove @added() == @waiting[..place].filter(one => not @season_awaits(one.name))
+  proof filter_join(@waiting[..place], @waiting[place..], one => @season_awaits(one.name))
+  @waiting.insert(place, Announcement { name, seconds })
+  prove @added() == @waiting.filter(one => not (old self).season_awaits(one.name))
+  prove @scheduled() == @waiting.filter(one => (old self).season_awaits(one.name))
 }
 
 // Returns the cue list for a stoppage. Without `expected`, it's taken to last as long as its kind
@@ -286,9 +311,9 @@ pub fn Book.announce(edit self, take name: Name, seconds: Seconds) fails Refusal
 pub fn Book.start_break(edit self, kind: Str, expected: Seconds? = none) -> List<Cue>
     fails Refusal {
   claim succeeds == (old @phase is :in_play and @season.stoppage(kind) is not none)
-  claim @showings == old @showings and @waiting == old @waiting
-  claim @game == old @game and @missed == old @missed
+  claim @showings == old @showings and @game == old @game and @missed == old @missed
   claim if fails { self == old self }
+  claim if succeeds { @waiting == (old self).added() + (old self).scheduled() }
   claim if succeeds and @season.stoppage(kind) is some(usual) {
     seconds = expected else usual.seconds
     @phase == :in_break(result)
@@ -323,6 +348,9 @@ pub fn Book.start_break(edit self, kind: Str, expected: Seconds? = none) -> List
   @check_in_play()
   stoppage = @season.stoppage(kind) else fail Refusal.unknown_stoppage
 
+  // An earlier version may have saved the book with added announcements behind the season's.
+  @waiting = @waiting.filter(one => @is_added(one)) + @waiting.filter(one => not @is_added(one))
+
   @breaks.push(stoppage.kind)
   cues = lineup.fill(@season, expected else stoppage.seconds, @waiting, @bids(kind))
   @phase = :in_break(cues)
@@ -353,6 +381,11 @@ pub fn Book.resume(edit self, elapsed: Elapsed) -> Playback fails Refusal {
     @waiting == (old @waiting).filter(
       announcement => not rules.announces(result.completed, announcement.name)
     )
+  }
+
+  // One that's still waiting counts as added just if it did before.
+  claim every one in @waiting {
+    @season_awaits(one.name) == (old self).season_awaits(one.name)
   }
 
   :in_break(cues) = @phase else fail Refusal.no_break
@@ -446,6 +479,16 @@ fn Book.check_in_play(self) {
     :in_break(_) => fail Refusal.break_under_way
     :in_play => {}
   }
+}
+
+// Whether a waiting announcement was added during this game. The season's stops waiting once it's
+// completed, so one that has its name after that was added too.
+fn Book.is_added(self, announcement: Announcement) -> Bool {
+  claim result == not @season_awaits(announcement.name)
+
+  name = announcement.name
+  not @season.announcements.any(listed => listed.name == name and listed.is_required_in(@game))
+    or @showings.any(showing => showing.game == @game and showing.cue.item == :announcement(name))
 }
 
 // What each contract asks of the break that's starting, which is the last of `breaks`.

@@ -121,6 +121,45 @@ test "added announcements go ahead of the season's, and one that's cut off keeps
   expect book.play("timeout", expected: 60) == "lost child 15, parked car 10, exits 20, bank 10"
 }
 
+test "an announcement with the name of a completed one, or of another game's, counts as added" {
+  var book = first_game(
+    [],
+    [
+      Announcement { name: "exits", seconds: 20 },
+      Announcement { name: "anthem", seconds: 20 },
+      Announcement { name: "raffle", seconds: 20, games: [2] },
+    ],
+  )
+  expect book.play("timeout", elapsed: 20) == "exits 20, anthem 20"
+  name: Name = each("exits", "raffle")
+  book.announce(name, 20)
+  book.announce("keys", 5)
+  expect book.play("timeout") == "{name} 20, keys 5, anthem 20"
+}
+
+test "a break under way keeps its cue list, though an added announcement now waits ahead of it" {
+  var book = first_game([], [Announcement { name: "exits", seconds: 20 }])
+  cues = book.start_break("timeout")
+  book.announce("lost child", 15)
+  expect book.phase == :in_break(cues)
+  expect book.waiting.map(announcement => announcement.name) == ["lost child", "exits"]
+}
+
+test "a book that was saved with an added announcement behind the season's still opens" {
+  saved = `
+    {"season":{"games":1,"stoppages":[{"kind":"timeout","seconds":60,"per_game":2}],"sponsors":[],
+    "rivals":[],"contracts":[],"announcements":[{"name":"exits","seconds":20}]},"game":1,
+    "phase":{"in_break":[{"item":{"announcement":"exits"},"seconds":20},
+    {"item":{"announcement":"keys"},"seconds":15}]},"breaks":["timeout"],
+    "waiting":[{"name":"exits","seconds":20},{"name":"keys","seconds":15}],"showings":[],"missed":[]}
+    `
+  var book = json.decode_saved<Book>(saved)
+  book.announce("lost child", 10)
+  playback = book.resume(0)
+  expect describe(book.season, playback.unfinished) == "exits 20, keys 15"
+  expect book.play("timeout") == "keys 15, lost child 10, exits 20"
+}
+
 test "calls out of turn are refused" {
   expect Book(season_with([contract("nobody")])) fails :unknown_sponsor("nobody")
 

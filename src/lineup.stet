@@ -143,6 +143,7 @@ pub fn fill(season: Season, seconds: Seconds, waiting: [Announcement], bids: [Bi
   claim length_of(result) <= seconds
   claim rules.announcements_lead(result)
   claim rules.announces_all_that_fit(result, seconds, waiting)
+  claim rules.chooses_in_order(result, seconds, waiting)
   claim rules.announces_only(result, waiting)
   claim rules.announces_in_order(result, waiting)
   claim rules.keeps_rivals_apart(season, result)
@@ -167,11 +168,18 @@ fn announcements_for(seconds: Seconds, waiting: [Announcement]) -> List<Cue> {
   claim every cue in result { cue.item is :announcement(_) }
   claim length_of(result) == rules.announcement_time(result) <= seconds
   claim rules.announces_all_that_fit(result, seconds, waiting)
+  claim rules.chooses_in_order(result, seconds, waiting)
   claim rules.announces_only(result, waiting)
   claim rules.announces_in_order(result, waiting)
 
   var cues = List<Cue>(), free: Int = seconds
-  for announcement in waiting {
+  for at, announcement in waiting {
+    invariant free >= 0 and length_of(cues) == rules.announcement_time(cues) == seconds - free
+    invariant rules.time_given(cues, waiting[..at]) >= seconds - free
+    invariant rules.chooses_in_order(cues, seconds, waiting[..at])
+    invariant rules.announces_all_that_fit(cues, seconds, waiting[..at])
+    invariant rules.announces_only(cues, waiting[..at]) and rules.announces_in_order(cues, waiting)
+
     if announcement.seconds <= free {
       cues.push(Cue { item: :announcement(announcement.name), seconds: announcement.seconds })
       free -= announcement.seconds

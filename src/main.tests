@@ -176,7 +176,7 @@ fn check_edit_is_refused(commands: [Str], replacement: (Str, Str)) {
 }
 
 test "a book whose cue list breaks a rule is refused" with scenarios {
-  // The cues are exits 10, keys 5, harbor-opener 15 (spot 2), peak 20 (1), harbor-opener 15 and
+  // The cues are keys 5, exits 10, harbor-opener 15 (spot 2), peak 20 (1), harbor-opener 15 and
   // fizz 15 (0).
   check_edit_is_refused(
     ["start", "announce keys 5", "stoppage timeout 80"],
@@ -185,7 +185,7 @@ test "a book whose cue list breaks a rule is refused" with scenarios {
       (`"spot":0},"seconds":15`, `"spot":0},"seconds":14`),  // a length that wasn't sold
       (`"spot":0},"seconds":15`, `"spot":3},"seconds":60`),  // a halftime spot in a timeout
       (`[15],"first_game":1`, `[15],"first_game":2`),  // a spot before its first game
-      (`"announcement":"exits"},"seconds":10`, `"spot":0},"seconds":15`),  // a spot leads
+      (`"announcement":"keys"},"seconds":5`, `"spot":0},"seconds":15`),  // a spot leads
       (`"announcement":"keys"},"seconds":5`, `"announcement":"exits"},"seconds":10`),  // twice
       (`"announcement":"keys"},"seconds":5`, `"announcement":"keys"},"seconds":4`),  // cut short
       (`"announcement":"keys"`, `"announcement":"cars"`),  // not waiting

@@ -57,7 +57,8 @@ type Model {
   season: Season,
   game: Int = 0,
   breaks: List<Text> = [],
-  waiting: List<Announcement> = [],
+  added: List<Announcement> = [],
+  scheduled: List<Announcement> = [],
   shown: List<(Int, Int, Cue)> = [],
   missed: List<(Int, Text)> = [],
 }
@@ -69,6 +70,8 @@ fn versions(contract: Contract) -> List<Int> {
 fn allows(contract: Contract, kind: Text) -> Bool { (contract.only_in else kinds).has(kind) }
 
 fn total(cues: [Cue]) -> Int { cues.sum(cue => Int(cue.seconds)) }
+
+fn Model.waiting(self) -> List<Announcement> { @added + @scheduled }
 
 fn Model.delivered(self, at: Int) -> Int { @shown.count(((_, _, cue)) => cue.item == :spot(at)) }
 
@@ -142,7 +145,7 @@ fn Model.with_one_more(
 
 fn Model.cue_list(self, kind: Text, seconds: Int) -> List<Cue> {
   var cues = List<Cue>()
-  for waiting in @waiting {
+  for waiting in @waiting() {
     cues.push(Cue { item: :announcement(waiting.name), seconds: waiting.seconds })
     if total(cues) > seconds { _ = cues.pop() }
   }
@@ -189,11 +192,11 @@ fn sometimes_announce(edit book: Book, edit model: Model, edit rng: random.Rng) 
   if rng.below(5) != 0 { return }
 
   extra = Announcement { name: "notice {rng.below(8)}", seconds: 1 + rng.below(9) }
-  if model.waiting.any(waiting => waiting.name == extra.name) {
+  if model.waiting().any(waiting => waiting.name == extra.name) {
     expect book.announce(extra.name, extra.seconds) fails :already_waiting
   } else {
     book.announce(extra.name, extra.seconds)
-    model.waiting.push(extra)
+    model.added.push(extra)
   }
 }
 
@@ -212,7 +215,8 @@ fn play_break(edit book: Book, edit model: Model, edit rng: random.Rng) {
   for at, cue in cues {
     if total(cues[..at + 1]) <= elapsed {
       model.shown.push((model.game, model.breaks.size, cue))
-      model.waiting.retain(waiting => cue.item != :announcement(waiting.name))
+      model.added.retain(waiting => cue.item != :announcement(waiting.name))
+      model.scheduled.retain(waiting => cue.item != :announcement(waiting.name))
     }
   }
 }
@@ -225,18 +229,19 @@ test "a whole season matches the model" (seed: u64) {
     book.start_game()
     model.game = game
     model.breaks = []
-    model.waiting = model.season.announcements.filter(it => (it.games else [game]).has(game))
+    model.added = []
+    model.scheduled = model.season.announcements.filter(it => (it.games else [game]).has(game))
 
     for _ in 0..rng.below(7) {
       sometimes_announce(edit book, edit model, edit rng)
       play_break(edit book, edit model, edit rng)
       expect book.makeups() == model.makeups(game - 1)
-      expect book.waiting == model.waiting
+      expect book.waiting == model.waiting()
       check_reads_back(book)
     }
 
     book.end_game()
-    for waiting in model.waiting { model.missed.push((game, waiting.name)) }
+    for waiting in model.waiting() { model.missed.push((game, waiting.name)) }
     expect book.makeups() == model.makeups(game)
     check_reads_back(book)
   }

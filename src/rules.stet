@@ -116,15 +116,19 @@ spec fn waits_before(waiting: [Announcement], first: Str, second: Str) -> Bool {
 // Each added announcement is left out only for those that were added before it, and nothing else
 // plays ahead of one.
 pub spec fn puts_added_first(cues: [Cue], seconds: Int, added: [Announcement]) -> Bool {
-  (every at, announcement in added {
-    announces(cues, announcement.name)
-      or time_given(cues, added[..at]) + announcement.seconds > seconds
-  })
-    and every later in 0..cues.size {
-      if is_one_of(cues[later], added) {
-        every earlier in 0..later { is_one_of(cues[earlier], added) }
-      }
+  chooses_in_order(cues, seconds, added) and every later in 0..cues.size {
+    if is_one_of(cues[later], added) {
+      every earlier in 0..later { is_one_of(cues[earlier], added) }
     }
+  }
+}
+
+// An announcement is left out only if those before it that are cued leave it no time.
+pub spec fn chooses_in_order(cues: [Cue], seconds: Int, announcements: [Announcement]) -> Bool {
+  every at, announcement in announcements {
+    announces(cues, announcement.name)
+      or time_given(cues, announcements[..at]) + announcement.seconds > seconds
+  }
 }
 
 pub spec fn time_given(cues: [Cue], announcements: [Announcement]) -> Int {
