@@ -160,6 +160,27 @@ test "a book that was saved with an added announcement behind the season's still
   expect book.play("timeout") == "keys 15, lost child 10, exits 20"
 }
 
+// A one-game season whose announcements are a 10-second "exits" and then this one.
+fn exits_and(name: Name, seconds: Seconds) -> Book {
+  exits = Announcement { name: "exits", seconds: 10 }
+  first_game([], [exits, Announcement { name, seconds }], games: 1)
+}
+
+test "a short announcement doesn't take the only break that a long one fits" {
+  var book = exits_and("tribute", 115)
+  expect book.play("halftime", expected: 120, elapsed: 120) == "tribute 115"
+  expect book.play("timeout", expected: 60, elapsed: 60) == "exits 10"
+  book.end_game()
+  expect book.missed == []
+}
+
+test "the season's order settles ties between its announcements, and they play in it" {
+  var with_tribute = exits_and("tribute", 115)
+  expect with_tribute.play("halftime", expected: 125) == "exits 10, tribute 115"
+  var with_raffle = exits_and("raffle", 55)
+  expect with_raffle.play("timeout", expected: 60) == "exits 10"
+}
+
 test "calls out of turn are refused" {
   expect Book(season_with([contract("nobody")])) fails :unknown_sponsor("nobody")
 
