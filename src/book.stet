@@ -209,6 +209,22 @@ spec fn Book.has_added_first(self) -> Bool {
   }
 }
 
+// The order in which waiting announcements are chosen for the last of `breaks`. The season's rank
+// by their chances, and added ones come before them all.
+spec fn Book.ranking(self) -> [Int] {
+  @waiting.map(announcement => {
+    if not @season_awaits(announcement.name) { return -1 }
+    rules.announcement_chances(@season, announcement.seconds, @breaks)
+  })
+}
+
+// The waiting announcements that were added, or that no later break is expected to hold.
+spec fn Book.pressing(self) -> [Announcement] {
+  @waiting.filter(
+    one => not (@season_awaits(one.name) and rules.can_wait(@season, one.seconds, @breaks))
+  )
+}
+
 // How each contract stands in a break of this kind, which is the last of `breaks`.
 spec fn Book.standings(self, kind: Str) -> [Standing] {
   range_list(0, @season.contracts.size).map(at => {
@@ -336,7 +352,15 @@ pub fn Book.start_break(edit self, kind: Str, expected: Seconds? = none) -> List
   }
 
   claim if succeeds and @season.stoppage(kind) is some(usual) {
-    rules.puts_added_first(result, expected else usual.seconds, (old self).added())
+    seconds = expected else usual.seconds
+    rules.puts_added_first(result, seconds, (old self).added())
+      and rules.chooses_by_rank(result, seconds, @waiting, @ranking())
+  }
+
+  // No announcement loses its last chance to one of the season's that could wait.
+  claim if succeeds and @season.stoppage(kind) is some(usual) {
+    left = (expected else usual.seconds) - rules.time_given(result, @pressing())
+    every one in @pressing() { rules.announces(result, one.name) or one.seconds > left }
   }
 
   // The sponsors' time goes to the most urgent spots, by the book's own record and schedule.

@@ -131,6 +131,33 @@ pub spec fn chooses_in_order(cues: [Cue], seconds: Int, announcements: [Announce
   }
 }
 
+// The same, when they're taken from the lowest rank up, and those that tie are taken in order.
+pub spec fn chooses_by_rank(
+  cues: [Cue],
+  seconds: Int,
+  waiting: [Announcement],
+  ranks: [Int],
+) -> Bool {
+  is_cued = waiting.map(announcement => announces(cues, announcement.name))
+  ranks.size == waiting.size and every at, announcement in waiting {
+    is_cued[at] or time_ranked_before(waiting, ranks, is_cued, at) + announcement.seconds > seconds
+  }
+}
+
+pub spec fn time_ranked_before(
+  waiting: [Announcement],
+  ranks: [Int],
+  is_cued: [Bool],
+  at: Int,
+) -> Int {
+  require 0 <= at < waiting.size and waiting.size == ranks.size == is_cued.size
+
+  range_list(0, waiting.size).sum(other => {
+    is_ahead = ranks[other] < ranks[at] or (ranks[other] == ranks[at] and other < at)
+    if is_ahead and is_cued[other] { waiting[other].seconds } else { 0 }
+  })
+}
+
 pub spec fn time_given(cues: [Cue], announcements: [Announcement]) -> Int {
   announcements.sum(one => if announces(cues, one.name) { one.seconds } else { 0 })
 }
@@ -212,4 +239,19 @@ pub spec fn chances(season: Season, contract: Contract, game: Int, breaks: [Name
     gone = min(breaks.count(kind => kind == stoppage.kind), stoppage.per_game)
     stoppage.per_game * (deadline - game + 1) - gone
   })
+}
+
+// The usual breaks that are still to come in a game that has had these, and that are long enough.
+pub spec fn announcement_chances(season: Season, seconds: Int, breaks: [Name]) -> Int {
+  season.stoppages.sum(stoppage => {
+    if stoppage.seconds < seconds { return 0 }
+    stoppage.per_game - min(breaks.count(kind => kind == stoppage.kind), stoppage.per_game)
+  })
+}
+
+// Whether the game can still expect a break that's this long.
+pub spec fn can_wait(season: Season, seconds: Int, breaks: [Name]) -> Bool {
+  any stoppage in season.stoppages {
+    seconds <= stoppage.seconds and breaks.count(kind => kind == stoppage.kind) < stoppage.per_game
+  }
 }
