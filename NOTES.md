@@ -1,8 +1,6 @@
 # Notes
 
 ## Open questions
-- **Which of the season's announcements goes first when they don't all fit?** The first listed. So a
-  short notice can take the only break that a long one fits.
 - **May an early spot play ahead of due ones, if a rival keeps it from going last?** We let it, so
   that the break is filled. With bank and cola due, and cola's rival pop ahead of its promise, the
   list is pop, pop, bank, cola, and an early restart cuts off the two that were due. The alternative

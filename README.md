@@ -67,10 +67,12 @@ owed = book.makeups()  // and book.showings is the record
 
 A contract's showings are spread evenly over its games, rounding up. It's *due* whatever should
 have played by the end of this game and hasn't, makeups included. Its *chances* are the breaks that
-it can still expect to fit in, up to its last game, or after that up to the season's end.
+it can still expect to fit in, up to its last game, or after that up to the season's end. An
+announcement's chances are the breaks still expected in this game whose usual length holds it.
 
 1. Each announcement that was added during the game goes in if it fits, in the order they were added.
-   Then the season's do, in the season's order.
+   Then each of the season's does if it fits, with the fewest chances first and ties in the season's
+   order. Those play after the added ones, in the season's order.
 2. Spots that are due go in one at a time, in their shortest versions. The contract with the fewest
    chances gets all that it's due first. Those with as many chances take turns, with the most owed
    first, then the first listed. A spot takes the last place that isn't beside a rival. If it has
@@ -81,6 +83,10 @@ it can still expect to fit in, up to its last game, or after that up to the seas
 5. Early showings fill what's left, and are lengthened last.
 
 Early showings always go by turns, with the fewest chances first in each round.
+
+Announcements are chosen a break at a time, so one can still be missed though the game had room for
+all of them. With two 60-second breaks, and announcements of 20, 20, 40 and 40 seconds in that
+order, both short ones take the first break, and the last is missed.
 
 ## What's proved
 
@@ -94,6 +100,8 @@ The claims are on `Book` and its methods, in the terms of [src/rules.stet](src/r
   whole length. One is left out only if it wouldn't fit beside the other announcements.
 - An added announcement is left out only if those added before it leave no time, and it never plays
   after one of the season's.
+- One of the season's is left out only if those that are chosen before it, as above, leave no time.
+  So it never loses its last chance to another of the season's that has chances left.
 - Rival sponsors are never next to each other.
 - A spot has a length and a kind of break that its contract allows, and never plays before the
   contract's first game. Nobody gets more showings than they bought.
@@ -150,9 +158,9 @@ such as deleting a break's last spot, isn't noticed.
 
 ## What's only tested
 
-- Against a slow model, over generated seasons: which announcements go in when only some fit, which
-  spots get the spare time when only some can be lengthened, and the rest of what a contract that
-  yields ends up with. The order is greedy, so a different one might sometimes fit more.
+- Against a slow model, over generated seasons: which spots get the spare time when only some can be
+  lengthened, and the rest of what a contract that yields ends up with. The order is greedy, so a
+  different one might sometimes fit more.
 - Which reason a refusal gives, and that a saved book reads back the same.
 - That another project can add the library and call it.
 - The command, with its tables and its saving under crashes and concurrent runs.

@@ -10,6 +10,8 @@ import ./rules
 import ./season { Announcement, Contract, Count, Game, Mistake, Name, Season, Seconds }
 import ./urgency { Standing }
 
+part proofs/book
+
 pub type Phase = between_games | in_play | in_break(cues: List<Cue>)
 
 // A cue that played to its end. A game's breaks are numbered from 1.
@@ -218,12 +220,12 @@ spec fn Book.ranking(self) -> [Int] {
   })
 }
 
-// The waiting announcements that were added, or that no later break is expected to hold.
-spec fn Book.pressing(self) -> [Announcement] {
-  @waiting.filter(
-    one => not (@season_awaits(one.name) and rules.can_wait(@season, one.seconds, @breaks))
-  )
+// Whether a waiting announcement was added, or no later break is expected to hold it.
+spec fn Book.is_pressing(self, one: Announcement) -> Bool {
+  not (@season_awaits(one.name) and rules.can_wait(@season, one.seconds, @breaks))
 }
+
+spec fn Book.pressing(self) -> [Announcement] { @waiting.filter(one => @is_pressing(one)) }
 
 // How each contract stands in a break of this kind, which is the last of `breaks`.
 spec fn Book.standings(self, kind: Str) -> [Standing] {
@@ -376,8 +378,11 @@ pub fn Book.start_break(edit self, kind: Str, expected: Seconds? = none) -> List
   @waiting = @waiting.filter(one => @is_added(one)) + @waiting.filter(one => not @is_added(one))
 
   @breaks.push(stoppage.kind)
-  cues = lineup.fill(@season, expected else stoppage.seconds, @waiting, @bids(kind))
+  seconds = expected else stoppage.seconds
+  cues = lineup.fill(@season, seconds, @waiting, @ranks(), @bids(kind))
   @phase = :in_break(cues)
+  proof lowest_go_in_order(cues, seconds, @waiting, @ranking(), (old self).added())
+  proof pressing_go_first(self, cues, seconds)
   cues
 }
 
@@ -515,6 +520,18 @@ fn Book.is_added(self, announcement: Announcement) -> Bool {
     or @showings.any(showing => showing.game == @game and showing.cue.item == :announcement(name))
 }
 
+// The order in which the waiting announcements are chosen for the break that's starting. Added ones
+// come even before those that have no chances left.
+fn Book.ranks(self) -> List<i128> {
+  claim result == @ranking()
+
+  breaks_so_far = @breaks_so_far()
+  @waiting.map(announcement => {
+    if @is_added(announcement) { return -1 }
+    promises.announcement_chances(@season, announcement.seconds, breaks_so_far)
+  })
+}
+
 // What each contract asks of the break that's starting, which is the last of `breaks`.
 fn Book.bids(self, kind: Str) -> List<Bid> {
   claim result.size == @season.contracts.size
@@ -534,13 +551,7 @@ fn Book.bids(self, kind: Str) -> List<Bid> {
 
   claim lineup.standings_of(result) == @standings(kind)
 
-  var breaks_so_far = Map<Text, Int>()
-  for at, begun in @breaks {
-    invariant promises.is_tally_of(breaks_so_far, @breaks[..at])
-
-    breaks_so_far.increment(begun)
-  }
-
+  breaks_so_far = @breaks_so_far()
   delivered = @delivered()
   var bids = List<Bid>()
   for at, contract in @season.contracts {
@@ -553,4 +564,18 @@ fn Book.bids(self, kind: Str) -> List<Bid> {
   }
 
   bids
+}
+
+// How many breaks of each kind this game has had.
+fn Book.breaks_so_far(self) -> Map<Text, Int> {
+  claim promises.is_tally_of(result, @breaks)
+
+  var tally = Map<Text, Int>()
+  for at, begun in @breaks {
+    invariant promises.is_tally_of(tally, @breaks[..at])
+
+    tally.increment(begun)
+  }
+
+  tally
 }

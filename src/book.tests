@@ -181,6 +181,30 @@ test "the season's order settles ties between its announcements, and they play i
   expect with_raffle.play("timeout", expected: 60) == "exits 10"
 }
 
+test "an added announcement is chosen even before one that has no chances left" {
+  var book = exits_and("tribute", 115)
+  book.announce("lost child", 15)
+  book.announce("weather", 110)
+  expect book.play("halftime") == "lost child 15, exits 10"
+}
+
+test "the limit in README.md: fewest chances can miss one that another choice would have shown" {
+  var season = season_with([])
+  season.stoppages.retain(stoppage => stoppage.kind == "timeout")
+  season.announcements = [
+    Announcement { name: "exits", seconds: 20 },
+    Announcement { name: "parking", seconds: 20 },
+    Announcement { name: "raffle", seconds: 40 },
+    Announcement { name: "anthem", seconds: 40 },
+  ]
+  var book = Book(season)
+  book.start_game()
+  expect book.play("timeout") == "exits 20, parking 20"
+  expect book.play("timeout") == "raffle 40"
+  book.end_game()
+  expect book.missed == [Missed { game: 1, name: "anthem" }]
+}
+
 test "calls out of turn are refused" {
   expect Book(season_with([contract("nobody")])) fails :unknown_sponsor("nobody")
 

@@ -136,14 +136,21 @@ spec fn Lineup.is_sound(self, season: Season, bids: [Bid]) -> Bool {
     }
 }
 
-// Returns a break's cue list: each waiting announcement that fits, and then the sponsors' spots.
-pub fn fill(season: Season, seconds: Seconds, waiting: [Announcement], bids: [Bid]) -> List<Cue> {
-  require bids.size == season.contracts.size
+// Returns a break's cue list: the waiting announcements that fit, and then the sponsors' spots.
+// Each announcement has one of `ranks`, and the lowest are chosen first.
+pub fn fill(
+  season: Season,
+  seconds: Seconds,
+  waiting: [Announcement],
+  ranks: [i128],
+  bids: [Bid],
+) -> List<Cue> {
+  require ranks.size == waiting.size and bids.size == season.contracts.size
   claim terminates
   claim length_of(result) <= seconds
   claim rules.announcements_lead(result)
   claim rules.announces_all_that_fit(result, seconds, waiting)
-  claim rules.chooses_in_order(result, seconds, waiting)
+  claim rules.chooses_by_rank(result, seconds, waiting, ranks)
   claim rules.announces_only(result, waiting)
   claim rules.announces_in_order(result, waiting)
   claim rules.keeps_rivals_apart(season, result)
@@ -158,35 +165,94 @@ pub fn fill(season: Season, seconds: Seconds, waiting: [Announcement], bids: [Bi
   spec left = seconds - rules.announcement_time(result)
   claim urgency.is_fairly_shared(season, standings_of(bids), urgency.spots_in(result), left)
 
-  announcements = announcements_for(seconds, waiting)
+  announcements = announcements_for(seconds, waiting, ranks)
   spots = spots_for(season, seconds - announcements.sum(cue => cue.seconds), bids)
   proof cues_read_back(season, announcements, spots)
   announcements + spots.map(spot => Cue { item: :spot(spot.contract), seconds: spot.seconds })
 }
 
-fn announcements_for(seconds: Seconds, waiting: [Announcement]) -> List<Cue> {
+// Those that are chosen play in the order that they wait in.
+fn announcements_for(seconds: Seconds, waiting: [Announcement], ranks: [i128]) -> List<Cue> {
+  proved require ranks.size == waiting.size
   claim every cue in result { cue.item is :announcement(_) }
   claim length_of(result) == rules.announcement_time(result) <= seconds
   claim rules.announces_all_that_fit(result, seconds, waiting)
-  claim rules.chooses_in_order(result, seconds, waiting)
+  claim rules.chooses_by_rank(result, seconds, waiting, ranks)
   claim rules.announces_only(result, waiting)
   claim rules.announces_in_order(result, waiting)
 
-  var cues = List<Cue>(), free: Int = seconds
+  is_chosen = choose_announcements(seconds, waiting, ranks)
+  var cues = List<Cue>()
   for at, announcement in waiting {
-    invariant free >= 0 and length_of(cues) == rules.announcement_time(cues) == seconds - free
-    invariant rules.time_given(cues, waiting[..at]) >= seconds - free
-    invariant rules.chooses_in_order(cues, seconds, waiting[..at])
-    invariant rules.announces_all_that_fit(cues, seconds, waiting[..at])
+    invariant length_of(cues)
+      == rules.announcement_time(cues)
+      == time_chosen(waiting, is_chosen, at)
+    invariant every cue in cues { cue.item is :announcement(_) }
+    invariant every done in 0..at {
+      if is_chosen[done] {
+        cues.has(Cue { item: :announcement(waiting[done].name), seconds: waiting[done].seconds })
+      }
+    }
+
     invariant rules.announces_only(cues, waiting[..at]) and rules.announces_in_order(cues, waiting)
 
-    if announcement.seconds <= free {
+    if is_chosen[at] {
       cues.push(Cue { item: :announcement(announcement.name), seconds: announcement.seconds })
-      free -= announcement.seconds
     }
   }
 
+  proof choice_reads_back(cues, seconds, waiting, ranks, is_chosen)
   cues
+}
+
+// Says which announcements go in. Each does if it fits, from the lowest rank up.
+fn choose_announcements(seconds: Seconds, waiting: [Announcement], ranks: [i128]) -> List<Bool> {
+  proved require ranks.size == waiting.size
+  claim result.size == waiting.size and time_chosen(waiting, result, waiting.size) <= seconds
+  claim every at in 0..waiting.size { has_had_its_turn(seconds, waiting, ranks, result, at) }
+
+  order = List.filled_by(waiting.size, at => at).sorted_by(at => (ranks[at], at))
+  prove every at in order { 0 <= at < waiting.size }
+  prove every at in 0..waiting.size { order.has(at) }
+  prove every later in 0..order.size {
+    every earlier in 0..later { order[earlier] != order[later] }
+  }
+
+  prove every later in 0..order.size {
+    every earlier in 0..later { rules.ranks_before(ranks, order[earlier], order[later]) }
+  }
+
+  var is_chosen = List.filled(waiting.size, false), free: Int = seconds
+  for step, at in order {
+    invariant is_chosen.size == waiting.size
+    invariant 0 <= free == seconds - time_chosen(waiting, is_chosen, waiting.size)
+    invariant every other in 0..waiting.size {
+      if is_chosen[other] {
+        every later in step..order.size { rules.ranks_before(ranks, other, order[later]) }
+      }
+    }
+
+    invariant every done in order[..step] {
+      has_had_its_turn(seconds, waiting, ranks, is_chosen, done)
+    }
+
+    prove rules.time_ranked_before(waiting, ranks, is_chosen, at)
+      == time_chosen(waiting, is_chosen, waiting.size)
+    if waiting[at].seconds <= free {
+      proof choosing_more_keeps_turns(
+        seconds,
+        waiting,
+        ranks,
+        is_chosen,
+        is_chosen.with_item_at(at, true),
+      )
+      proof choosing_takes_time(waiting, is_chosen, at)
+      is_chosen[at] = true
+      free -= waiting[at].seconds
+    }
+  }
+
+  is_chosen
 }
 
 fn spots_for(season: Season, free: Int, bids: [Bid]) -> List<Spot> {

@@ -5,7 +5,8 @@ fn owed(count: Count, chances: Int) -> Bid { Bid { limit: count, due: count, cha
 
 fn cue_list(seconds: Seconds, bids: [(Contract, Bid)], waiting: [Announcement] = []) -> Text {
   season = season_with(bids.map(((sold, _)) => sold))
-  describe(season, fill(season, seconds, waiting, bids.map(((_, bid)) => bid)))
+  ranks = List.filled(waiting.size, i128(0))
+  describe(season, fill(season, seconds, waiting, ranks, bids.map(((_, bid)) => bid)))
 }
 
 const cola = contract("cola")
@@ -106,7 +107,7 @@ test "a due spot that a rival had blocked stays short if that lets another one i
   ]
   season = Season { ..season_with(contracts), rivals: [["cola", "pop", "cars"]] }
   bids = [owed(1, 1), owed(1, 2), owed(1, 3), Bid { limit: 3, due: 0, chances: 0 }]
-  expect describe(season, fill(season, 70, [], bids))
+  expect describe(season, fill(season, 70, [], [], bids))
     == "cola 30, bank 10, pop 10, bank 10, cars 10"
 }
 

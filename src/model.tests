@@ -84,7 +84,7 @@ fn Model.owed_by(self, at: Int, game: Int) -> Int {
 }
 
 // Lists every break that's expected, and crosses off those that have come.
-fn Model.chances(self, contract: Contract) -> Int {
+fn Model.breaks_to_come(self) -> List<(Int, Stoppage)> {
   var expected = List<(Int, Stoppage)>()
   for game in @game..=@season.games {
     for stoppage in @season.stoppages { expected.grow_by(stoppage.per_game, (game, stoppage)) }
@@ -95,8 +95,12 @@ fn Model.chances(self, contract: Contract) -> Int {
     if found is some(at) { _ = expected.remove(at) }
   }
 
+  expected
+}
+
+fn Model.chances(self, contract: Contract) -> Int {
   last = contract.last_game else @season.games
-  expected.count(
+  @breaks_to_come().count(
     ((game, stoppage)) => (game <= last or last < @game)
       and allows(contract, stoppage.kind)
       and versions(contract)[0] <= stoppage.seconds
@@ -143,13 +147,24 @@ fn Model.with_one_more(
   (try options.min_by(((rank, _)) => copy rank)).1
 }
 
-fn Model.cue_list(self, kind: Text, seconds: Int) -> List<Cue> {
-  var cues = List<Cue>()
-  for waiting in @waiting() {
-    cues.push(Cue { item: :announcement(waiting.name), seconds: waiting.seconds })
-    if total(cues) > seconds { _ = cues.pop() }
+fn Model.announcements(self, seconds: Int) -> List<Cue> {
+  by_chances = @scheduled.sorted_by(waiting => {
+    @breaks_to_come().count(((game, usual)) => game == @game and waiting.seconds <= usual.seconds)
+  })
+
+  var chosen = List<Announcement>()
+  for waiting in @added + by_chances {
+    chosen.push(waiting)
+    if chosen.sum(one => Int(one.seconds)) > seconds { _ = chosen.pop() }
   }
 
+  @waiting()
+    .filter(waiting => chosen.has(waiting))
+    .map(waiting => Cue { item: :announcement(waiting.name), seconds: waiting.seconds })
+}
+
+fn Model.cue_list(self, kind: Text, seconds: Int) -> List<Cue> {
+  var cues = @announcements(seconds)
   while @with_one_more(cues, kind, seconds, early: false) is some(longer) { cues = longer }
   @lengthen(edit cues, seconds, early: false)
 

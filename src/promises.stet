@@ -1,6 +1,7 @@
 // How a contract stands against its promise: how much is due, and how many chances it has left.
+// An announcement has chances too.
 import ./rules
-import ./season { Contract, Count, Game, Name, Season }
+import ./season { Contract, Count, Game, Name, Season, Seconds, Stoppage }
 
 // How many of a contract's showings are due by the end of `game`, which is 0 before the season.
 // They're spread evenly over its games and rounded up, which leaves time to make up a late one.
@@ -61,11 +62,34 @@ pub fn chances_left(
   var chances: i128 = 0
   for stoppage in season.stoppages {
     if contract.may_play_in(stoppage.kind) and contract.shortest() <= stoppage.seconds {
-      // A game can have more breaks than usual, and that takes none from later games.
-      in_this_game = max(stoppage.per_game - (breaks_so_far.get(stoppage.kind) else 0), 0)
-      chances += in_this_game + stoppage.per_game * (deadline - game)
+      chances += left_in_game(stoppage, breaks_so_far) + stoppage.per_game * (deadline - game)
     }
   }
 
   chances
+}
+
+// How many more breaks this game can expect that are usually at least this long.
+pub fn announcement_chances(
+  season: Season,
+  seconds: Seconds,
+  breaks_so_far: Map<Text, Int>,
+) -> i128 {
+  claim every breaks: List<Name> {
+    if is_tally_of(breaks_so_far, breaks) {
+      result == rules.announcement_chances(season, seconds, breaks)
+    }
+  }
+
+  var chances: i128 = 0
+  for stoppage in season.stoppages {
+    if seconds <= stoppage.seconds { chances += left_in_game(stoppage, breaks_so_far) }
+  }
+
+  chances
+}
+
+// A game can have more breaks than usual, and that takes none from other kinds or later games.
+fn left_in_game(stoppage: Stoppage, breaks_so_far: Map<Text, Int>) -> Int {
+  max(stoppage.per_game - (breaks_so_far.get(stoppage.kind) else 0), 0)
 }

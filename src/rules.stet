@@ -153,9 +153,14 @@ pub spec fn time_ranked_before(
   require 0 <= at < waiting.size and waiting.size == ranks.size == is_cued.size
 
   range_list(0, waiting.size).sum(other => {
-    is_ahead = ranks[other] < ranks[at] or (ranks[other] == ranks[at] and other < at)
-    if is_ahead and is_cued[other] { waiting[other].seconds } else { 0 }
+    if is_cued[other] and ranks_before(ranks, other, at) { waiting[other].seconds } else { 0 }
   })
+}
+
+pub spec fn ranks_before(ranks: [Int], one: Int, other: Int) -> Bool {
+  ranks.get(one) is some(own)
+    and ranks.get(other) is some(others)
+    and (own < others or (own == others and one < other))
 }
 
 pub spec fn time_given(cues: [Cue], announcements: [Announcement]) -> Int {
@@ -243,6 +248,8 @@ pub spec fn chances(season: Season, contract: Contract, game: Int, breaks: [Name
 
 // The usual breaks that are still to come in a game that has had these, and that are long enough.
 pub spec fn announcement_chances(season: Season, seconds: Int, breaks: [Name]) -> Int {
+  claim result >= 0 and (result > 0) == can_wait(season, seconds, breaks)
+
   season.stoppages.sum(stoppage => {
     if stoppage.seconds < seconds { return 0 }
     stoppage.per_game - min(breaks.count(kind => kind == stoppage.kind), stoppage.per_game)

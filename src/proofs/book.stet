@@ -1,0 +1,56 @@
+// Why choosing announcements by rank keeps a book's promises about them.
+part of book
+
+// Announcements that lead the list and share the lowest rank are chosen in order.
+proof fn lowest_go_in_order(
+  cues: [Cue],
+  seconds: Int,
+  waiting: [Announcement],
+  ranks: [Int],
+  lowest: [Announcement],
+) {
+  require rules.chooses_by_rank(cues, seconds, waiting, ranks) and lowest.is_prefix_of(waiting)
+  require every at, rank in ranks {
+    if at < lowest.size { rank == -1 } else { rank >= 0 }
+  }
+
+  claim rules.chooses_in_order(cues, seconds, lowest)
+
+  is_cued = waiting.map(announcement => rules.announces(cues, announcement.name))
+  prove every at in 0..lowest.size {
+    rules.time_ranked_before(waiting, ranks, is_cued, at) <= rules.time_given(cues, lowest[..at])
+  } by {
+    prove rules.time_ranked_before(waiting, ranks, is_cued, at)
+      == range_list(0, at).sum(other => if is_cued[other] { waiting[other].seconds } else { 0 })
+    prove lowest[..at] == waiting[..at]
+  }
+}
+
+// Only another that's pressing can rank before an announcement that is.
+proof fn pressing_go_first(book: Book, cues: [Cue], seconds: Int) {
+  require rules.chooses_by_rank(cues, seconds, book.waiting, book.ranking())
+  claim every one in book.pressing() {
+    rules.announces(cues, one.name)
+      or rules.time_given(cues, book.pressing()) + one.seconds > seconds
+  }
+
+  (waiting, ranks) = (book.waiting, book.ranking())
+  is_cued = waiting.map(announcement => rules.announces(cues, announcement.name))
+  prove every at, one in waiting { book.is_pressing(one) == (ranks[at] <= 0) }
+  prove rules.time_given(cues, book.pressing())
+    == waiting.sum(one => if book.is_pressing(one) and rules.announces(cues, one.name) {
+      one.seconds
+    } else {
+      0
+    })
+
+  prove rules.time_given(cues, book.pressing())
+    == range_list(0, waiting.size)
+      .sum(at => if ranks[at] <= 0 and is_cued[at] { waiting[at].seconds } else { 0 })
+  prove every at, one in waiting {
+    if book.is_pressing(one) {
+      rules.time_ranked_before(waiting, ranks, is_cued, at)
+        <= rules.time_given(cues, book.pressing())
+    }
+  }
+}
