@@ -254,6 +254,34 @@ test "showings that played early cover a later game, and the season's end leaves
   expect book.makeups() == [Makeup { contract: 0, spots: 1 }] and book.makeup_game() is none
 }
 
+// In the first of two games, bank and cola have their last chances, and one of pop's two is due.
+fn with_pop_half_due() -> Book {
+  bank = Contract { ..contract("bank", seconds: 15), last_game: 1 }
+  cola = Contract { ..contract("cola", seconds: 15), last_game: 1 }
+  first_game([bank, cola, contract("pop", 2, seconds: 10)], games: 2)
+}
+
+test "an early spot stays out if it can't follow the due ones, even if that leaves time empty" {
+  var book = with_pop_half_due()
+  expect book.play("timeout", expected: 10, elapsed: 10) == "pop 10"
+  expect book.play("timeout", expected: 40, elapsed: 30) == "bank 15, cola 15"
+  expect book.delivered() == [1, 1, 1]
+}
+
+test "a due spot takes an earlier place, but its contract's early one can't join it there" {
+  var book = with_pop_half_due()
+  expect book.play("timeout", expected: 50) == "pop 10, bank 15, cola 15"
+}
+
+test "an early spot still separates two due rivals" {
+  auto = Contract { ..contract("cars", 2), name: "auto" }
+  cola = Contract { ..contract("cola"), only_in: ["halftime"], last_game: 1 }
+  pop = Contract { ..cola, name: "pop", sponsor: "pop" }
+  var book = first_game([auto, contract("bank", 2, seconds: 10), cola, pop], games: 2)
+  expect book.play("timeout", expected: 40, elapsed: 40) == "auto 30, bank 10"
+  expect book.play("halftime", expected: 100) == "cola 30, auto 30, pop 30, bank 10"
+}
+
 test "the example in README.md" {
   season = season_with([contract("bank", 6, seconds: 15), contract("cars", 3)])
   var book = Book(season)
