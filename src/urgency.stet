@@ -17,6 +17,7 @@ pub spec fn is_fairly_shared(
   favors_the_fewest_chances(season, standings, spots, seconds)
     and favors_the_urgent(season, standings, spots, seconds)
     and plays_the_urgent_first(season, standings, spots)
+    and plays_due_before_early(season, standings, spots)
     and lengthens_due_before_playing_early(season, standings, spots, seconds)
     and lengthens_due_before_lengthening_early(season, standings, spots, seconds)
     and every spot in spots { is_longest(season, spot, seconds - time_of(spots)) }
@@ -168,6 +169,31 @@ pub spec fn plays_the_urgent_first(season: Season, standings: [Standing], spots:
         or has_rival(season, spots, spots[earlier].contract)
         or yields_to_rival(season, standings, spots, spots[later].contract)
     }
+  }
+}
+
+// An early spot plays ahead of a due one only where it stands between that one and a rival that's
+// due too. This holds even for a contract that yields.
+pub spec fn plays_due_before_early(season: Season, standings: [Standing], spots: [Spot]) -> Bool {
+  every later, due in spots {
+    every earlier in 0..later {
+      early = spots[earlier]
+      if is_due(standings, due.contract, due.turn)
+          and not is_due(standings, early.contract, early.turn) {
+        has_due_rival(season, standings, spots[..earlier], due.contract)
+      }
+    }
+  }
+}
+
+pub spec fn has_due_rival(
+  season: Season,
+  standings: [Standing],
+  spots: [Spot],
+  contract: Int,
+) -> Bool {
+  any spot in spots {
+    is_due(standings, spot.contract, spot.turn) and rules.rivals(season, spot.contract, contract)
   }
 }
 
