@@ -1,10 +1,7 @@
 # Notes
 
 ## Open questions
-- **May an early spot play ahead of due ones, if a rival keeps it from going last?** We let it, so
-  that the break is filled. With bank and cola due, and cola's rival pop ahead of its promise, the
-  list is pop, pop, bank, cola, and an early restart cuts off the two that were due. The alternative
-  is to leave that time empty, or give it only to early spots that can go last.
+None.
 
 ## Rules that must always hold
 1. A break's cues never add up to more than its expected whole seconds.
@@ -13,13 +10,16 @@
 4. Only what played to its end counts as delivered. A spot that's cut off is still owed.
 5. Nobody gets a length or a kind of break that their contract doesn't allow, or more showings than
    they bought.
-6. No time is left empty that an owed spot could be slotted into. A contract is never cued for less
-   than it's due so as to favor one with more chances left, unless a rival keeps it out.
+6. No time is left empty that a due spot could be slotted into, or that an early one could fill after
+   all the due ones. A contract is never cued for less than it's due so as to favor one with more
+   chances left, unless a rival keeps it out.
 7. No promise is forgotten: what a game fell short by is owed as makeups until it's shown.
 8. A due spot gets its full length back before anything plays early, unless a rival had blocked it.
 9. An announcement waits until it's completed, and is then not cued again. If its game ends first,
    it's listed as missed.
 10. An added announcement is never left out for one of the season's, and never plays after one.
+11. Early spots play ahead of a due one only where they stand between two due spots that are rivals.
+    Other spots, due or early, may stand between those two as well.
 
 ## Other rules
 - Rivals are kept apart only within a break, so one may end with a sponsor and the next begin with
@@ -34,6 +34,8 @@
 - Spare time may run ahead of a promise, so a contract may finish long before its last game.
 - No choice is taken back, and no time is kept back, for a blocked rival. So a due spot can be left
   out though some other list would have held it.
+- An early spot with no place after the due ones stays out, even if that leaves time empty, or an
+  earlier place would have let a blocked due spot in.
 - An early spot that might separate rivals may cost the blocked one its length, even if it turns out
   not to help.
 - A contract may repeat in a break, and a sponsor may follow itself. Rivalry doesn't chain from one

@@ -82,7 +82,9 @@ announcement's chances are the breaks still expected in this game whose usual le
    showings, which aren't due until later games and may make a place for it. Then step 3 runs again.
 5. Early showings fill what's left, and are lengthened last.
 
-Early showings always go by turns, with the fewest chances first in each round.
+Early showings always go by turns, with the fewest chances first in each round. One goes in only
+after every due spot that's already in the list. If it has no such place it stays out, even if that
+leaves time empty.
 
 Announcements are chosen a break at a time, so one can still be missed though the game had room for
 all of them. With two 60-second breaks, and announcements of 20, 20, 40 and 40 seconds in that
@@ -105,8 +107,9 @@ The claims are on `Book` and its methods, in the terms of [src/rules.stet](src/r
 - Rival sponsors are never next to each other.
 - A spot has a length and a kind of break that its contract allows, and never plays before the
   contract's first game. Nobody gets more showings than they bought.
-- No further spot that's still unshown and allowed could be inserted, and no spot could be
-  lengthened, with the other cues as they are.
+- An early spot plays ahead of a due one only if a due rival of that one plays before them both.
+- With the other cues as they are, no further spot that's due and allowed could be inserted anywhere,
+  no early one could be inserted after the due ones, and no spot could be lengthened.
 
 **Who it favors.** In a break that a contract may play in, it's cued for less than it's due only if
 the time has gone to it and to others with as few chances or fewer, or one of those that's cued is
@@ -114,16 +117,19 @@ its rival. The counts of chances and of what's due are proved too.
 
 In more detail, a due spot is more *urgent* than an early one, and otherwise they rank as above. A
 contract *yields* if a rival has a spot in the break that's more urgent than its own first one would
-be.
+be. Its early spots are *held back* if it has a spot whose next would be early, a due spot plays after
+that one, and a rival's that's more urgent than the next plays there or later.
 
-- Unless it yields, a contract is denied another spot only if the more urgent spots alone leave no
-  time for its shortest version. If it's due, that's so even with those in their shortest versions.
-- A spot plays before a more urgent one only if it has a rival in the break, or the other yields.
-  So where there are rivals, a restart can cut off a due spot after an early one has played.
+- Unless it yields, or the spot is early and held back, a contract is denied another spot only if the
+  more urgent spots alone leave no time for its shortest version. If it's due, that's so even with
+  those in their shortest versions.
+- A spot plays before a more urgent one only if it has a rival in the break, or the other yields, or
+  the other is early and held back.
 - Unless it yields, a due spot is shortened only if it couldn't be longer even with every early spot
   removed. No due spot at all could be longer if the early ones were in their shortest versions.
-- Of the turns of a contract that yields, only each step is proved: the spot that's added is the
-  most urgent that has time and a place, and takes the last such place. Filling always ends.
+- Of the turns of a contract that yields or is held back, only each step is proved: the spot that's
+  added is the most urgent that has time and a place, and takes the last such place. Filling always
+  ends.
 
 **The book:**
 
@@ -159,8 +165,8 @@ such as deleting a break's last spot, isn't noticed.
 ## What's only tested
 
 - Against a slow model, over generated seasons: which spots get the spare time when only some can be
-  lengthened, and the rest of what a contract that yields ends up with. The order is greedy, so a
-  different one might sometimes fit more.
+  lengthened, and the rest of what a contract that yields or is held back ends up with. The order is
+  greedy, so a different one might sometimes fit more.
 - Which reason a refusal gives, and that a saved book reads back the same.
 - That another project can add the library and call it.
 - The command, with its tables and its saving under crashes and concurrent runs.

@@ -347,7 +347,8 @@ pub fn Book.start_break(edit self, kind: Str, expected: Seconds? = none) -> List
         if not rules.may_play(contract, @game, kind) {
           rules.spots_of(result, at) == 0
         } else {
-          shown(@showings, at) + rules.spots_of(result, at) == contract.showings
+          shown(@showings, at) + rules.spots_of(result, at)
+              >= rules.due_by(@season, contract, @game)
             or not rules.has_room_for(@season, result, seconds, at)
         }
       }

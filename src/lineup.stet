@@ -3,8 +3,9 @@ import ./cues { Cue, Spot, length_of }
 import ./rules
 import ./season { Announcement, Count, Season, Seconds }
 import ./urgency {
-  Standing, due_time, has_rival, is_crowded_out, is_due, is_in_line, least_time, outranks,
-  time_ahead, time_of, turns_of, yields_to_rival,
+  Standing, can_add, due_time, gives_way, has_due_rival, has_rival, is_clear, is_crowded_out,
+  is_due, is_full, is_held_back, is_in_line, least_time, may_go, outranks, time_ahead, time_of,
+  turns_of, yields_to_rival,
 }
 
 part proofs/lineup
@@ -37,18 +38,6 @@ spec fn are_apart(season: Season, spots: [Spot]) -> Bool {
   }
 }
 
-spec fn is_clear(season: Season, spots: [Spot], place: Int, contract: Int) -> Bool {
-  0 <= place <= spots.size
-    and (place == 0 or not rules.rivals(season, spots[place - 1].contract, contract))
-    and (place == spots.size or not rules.rivals(season, contract, spots[place].contract))
-}
-
-spec fn can_add(season: Season, spots: [Spot], free: Int, contract: Int) -> Bool {
-  0 <= contract < season.contracts.size
-    and rules.fits(season.contracts[contract], free)
-    and any place in 0..=spots.size { is_clear(season, spots, place, contract) }
-}
-
 spec fn is_last_clear(season: Season, spots: [Spot], place: Int, contract: Int) -> Bool {
   is_clear(season, spots, place, contract)
     and every later in place + 1..=spots.size { not is_clear(season, spots, later, contract) }
@@ -73,25 +62,11 @@ spec fn is_next(
     and spot.turn == turns_of(spots, spot.contract) < standings[spot.contract].limit
     and spot.seconds == urgency.shortest(season, spot.contract) <= free
     and every other in 0..standings.size {
-      if turns_of(spots, other) < standings[other].limit and can_add(season, spots, free, other) {
+      if turns_of(spots, other) < standings[other].limit
+          and can_add(season, standings, spots, free, other) {
         other == spot.contract or outranks(standings, spot, other, turns_of(spots, other))
       }
     }
-}
-
-spec fn is_full(
-  season: Season,
-  standings: [Standing],
-  spots: [Spot],
-  free: Int,
-  only_due: Bool,
-) -> Bool {
-  every contract in 0..standings.size {
-    turn = turns_of(spots, contract)
-    if turn < standings[contract].limit and (not only_due or is_due(standings, contract, turn)) {
-      not can_add(season, spots, free, contract)
-    }
-  }
 }
 
 spec fn Lineup.next_spot(self, season: Season, contract: Size) -> Spot {
@@ -104,6 +79,7 @@ spec fn Lineup.may_add(self, season: Season, bids: [Bid], contract: Size, place:
   contract < @turns.size == season.contracts.size
     and is_next(season, standings_of(bids), @spots, @free, @next_spot(season, contract))
     and is_last_clear(season, @spots, place, contract)
+    and may_go(season, standings_of(bids), @spots, place, contract)
 }
 
 spec fn Lineup.seconds(self) -> Int { @free + time_of(@spots) }
@@ -130,6 +106,7 @@ spec fn Lineup.is_sound(self, season: Season, bids: [Bid]) -> Bool {
     and are_numbered(@spots)
     and are_sold(season, @spots)
     and is_ordered(season, standings_of(bids), @spots)
+    and keeps_early_behind(season, standings_of(bids), @spots, @free)
     and is_fair(season, standings_of(bids), @spots, @seconds())
     and every contract in 0..bids.size {
       @turns[contract] == turns_of(@spots, contract) <= bids[contract].limit
@@ -157,7 +134,7 @@ pub fn fill(
   claim rules.has_only_sold_versions(season, result)
   claim every contract, bid in bids { rules.spots_of(result, contract) <= bid.limit }
   claim every contract, bid in bids {
-    if rules.spots_of(result, contract) < bid.limit {
+    if rules.spots_of(result, contract) < min(bid.due, bid.limit) {
       not rules.has_room_for(season, result, seconds, contract)
     }
   }
@@ -261,11 +238,6 @@ fn spots_for(season: Season, free: Int, bids: [Bid]) -> List<Spot> {
   claim are_sold(season, result)
   claim urgency.is_fairly_shared(season, standings_of(bids), result, free)
   claim every contract, bid in bids { turns_of(result, contract) <= bid.limit }
-  claim every contract, bid in bids {
-    if turns_of(result, contract) < bid.limit {
-      not can_add(season, result, free - time_of(result), contract)
-    }
-  }
 
   var lineup = Lineup { spots: [], turns: List.filled(bids.size, 0), free }
 
@@ -354,6 +326,7 @@ fn Lineup.add(edit self, season: Season, bids: [Bid], contract: Size, place: Siz
   proof adding_stays_settled(season, standings_of(bids), @spots, @seconds(), place, spot)
   proof adding_keeps_order(season, standings_of(bids), @spots, @seconds(), place, spot)
   proof adding_keeps_numbers(season, @spots, place, spot)
+  proof adding_keeps_early_behind(season, standings_of(bids), @spots, @free, place, spot)
   proof adding_is_fair(season, standings_of(bids), @spots, @seconds(), place, spot)
 
   seconds = season.contracts[contract].shortest()
@@ -382,6 +355,7 @@ fn Lineup.lengthen(edit self, season: Season, bids: [Bid], only_due: Bool) {
     }
   }
 
+  proof full_is_served(season, standings, @spots, total, only_due)
   for at in 0..@spots.size {
     invariant @is_sound(season, bids) and @seconds() == total
     invariant is_served(season, standings, @spots, total, only_due)
@@ -400,6 +374,7 @@ fn Lineup.lengthen(edit self, season: Season, bids: [Bid], only_due: Bool) {
       else panic("the version that's cued fits")
     proof lengthening_is_fair(season, standings, @spots, total, only_due, at, seconds)
     proof lengthening_keeps_lengths(season, standings, @spots, total, at, seconds)
+    proof lengthening_keeps_order(season, standings, @spots, @free, at, seconds)
     @spots[at] = Spot { ..spot, seconds }
     @free = room - seconds
   }
@@ -414,7 +389,8 @@ fn Lineup.most_urgent(self, season: Season, bids: [Bid], only_due: Bool) -> (Siz
   // No contract that's due and could play is passed over for one that's ahead, has more chances
   // left, or has as many and has had more turns.
   claim every other, bid in bids {
-    if @turns[other] < min(bid.due, bid.limit) and can_add(season, @spots, @free, other) {
+    if @turns[other] < min(bid.due, bid.limit)
+        and can_add(season, standings_of(bids), @spots, @free, other) {
       result is some((chosen, _))
         and @turns[chosen] < bids[chosen].due
         and (bids[chosen].chances < bid.chances
@@ -432,12 +408,13 @@ fn Lineup.most_urgent(self, season: Season, bids: [Bid], only_due: Bool) -> (Siz
         and (not only_due or @turns[leader] < bids[leader].due)
         and urgency.shortest(season, leader) <= @free
         and is_last_clear(season, @spots, place, leader)
+        and may_go(season, standings_of(bids), @spots, place, leader)
     }
 
     invariant every other in 0..contract {
       if @turns[other] < bids[other].limit
           and (not only_due or @turns[other] < bids[other].due)
-          and can_add(season, @spots, @free, other) {
+          and can_add(season, standings_of(bids), @spots, @free, other) {
         best is some((leader, _))
           and (leader == other
             or outranks(standings_of(bids), @next_spot(season, leader), other, @turns[other]))
@@ -451,7 +428,7 @@ fn Lineup.most_urgent(self, season: Season, bids: [Bid], only_due: Bool) -> (Siz
       continue
     }
 
-    if place_for(season, @spots, contract) is some(place) { best = (contract, place) }
+    if @place_for(season, bids, contract) is some(place) { best = (contract, place) }
   }
 
   best
@@ -471,19 +448,26 @@ fn is_more_urgent(bid: Bid, turns: Size, other: Bid, other_turns: Size) -> Bool 
   (turns, bid.chances, other.due) < (other_turns, other.chances, bid.due)
 }
 
-// Returns the last place where the contract wouldn't be next to a rival. The restart of play cuts
-// from the end, so the more urgent spots that are already there should stay ahead if they can.
-fn place_for(season: Season, spots: [Spot], contract: Size) -> Size? {
+// Returns the last place where the contract's next spot wouldn't be beside a rival. The restart of
+// play cuts from the end, so the more urgent spots that are already there should stay ahead if they
+// can, and an early spot never goes ahead of one that's due.
+fn Lineup.place_for(self, season: Season, bids: [Bid], contract: Size) -> Size? {
+  proved require @is_sound(season, bids) and contract < bids.size
+  spec standings = standings_of(bids)
   claim if result is some(place) {
-    is_clear(season, spots, place, contract)
-      and every later in place + 1..=spots.size { not is_clear(season, spots, later, contract) }
+    may_go(season, standings, @spots, place, contract)
+      and is_last_clear(season, @spots, place, contract)
   }
 
   claim if result is none {
-    every place in 0..=spots.size { not is_clear(season, spots, place, contract) }
+    every place in 0..=@spots.size { not may_go(season, standings, @spots, place, contract) }
   }
 
+  spots = @spots
+  is_early = @turns[contract] >= bids[contract].due
   for place in reverse 0..spots.size + 1 {
+    if is_early and spots.get(place) is some(next) and next.turn < bids[next.contract].due { break }
+
     follows_rival = place > 0 and season.are_rivals(spots[place - 1].contract, contract)
     precedes_rival = place < spots.size and season.are_rivals(contract, spots[place].contract)
     if not follows_rival and not precedes_rival { return place }

@@ -1,5 +1,5 @@
 import ./samples { contract, describe, season_with }
-import ./season { Contract }
+import ./season { Contract, Name }
 
 fn owed(count: Count, chances: Int) -> Bid { Bid { limit: count, due: count, chances } }
 
@@ -63,6 +63,34 @@ test "rivals share a break only with someone between them" {
 test "a spot that can't go last takes an earlier place" {
   bids = [(bank, owed(1, 1)), (cola, owed(1, 2)), (pop, owed(1, 3))]
   expect cue_list(90, bids) == "pop 30, bank 30, cola 30"
+}
+
+const early = Bid { limit: 1, due: 0, chances: 9 }
+
+test "an early spot that can't go last takes an earlier place, if that's after all that are due" {
+  expect cue_list(120, [(cars, owed(1, 1)), (bank, early), (cola, early), (pop, early)])
+    == "cars 30, pop 30, bank 30, cola 30"
+  expect cue_list(120, [(cars, owed(1, 1)), (cola, early), (pop, early)]) == "cars 30, cola 30"
+}
+
+test "an early spot that had no place goes in once another makes one" {
+  expect cue_list(120, [(cars, owed(1, 1)), (cola, owed(1, 2)), (pop, early), (bank, early)])
+    == "cars 30, cola 30, bank 30, pop 30"
+}
+
+test "the due rivals that early spots stand between needn't be the nearest due spots" {
+  sponsors: List<Name> = ["cola", "pop", "soda", "a", "b", "c", "d", "e"]
+  groups = "cola pop,cola soda,pop a,pop b,soda a,soda b c,soda b d"
+  season = Season {
+    ..season_with(sponsors.map(name => contract(name, seconds: 1))),
+    sponsors,
+    rivals: groups.split(',').map(group => group.words().map(name => "{name}")),
+  }
+
+  // The first three are due, and every early one but e is a rival of soda.
+  bids = List.filled(3, owed(1, 1)) + List.filled(5, early)
+  expect describe(season, fill(season, 8, [], [], bids))
+    == "cola 1, c 1, pop 1, d 1, a 1, b 1, e 1, soda 1"
 }
 
 test "rivalry is between sponsors, whatever their contracts are called" {

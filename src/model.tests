@@ -117,6 +117,11 @@ fn Model.has_rivals_together(self, cues: [Cue]) -> Bool {
   false
 }
 
+fn Model.is_due(self, cues: [Cue], at: Int) -> Bool {
+  :spot(contract) = cues[at].item else return false
+  cues[..at].count(cue => cue.item == :spot(contract)) < @owed_by(contract, @game)
+}
+
 // Tries every contract in every place, and returns the best list that's one spot longer.
 fn Model.with_one_more(
   self,
@@ -126,6 +131,7 @@ fn Model.with_one_more(
   early: Bool,
   ignoring_rivals: Bool = false,
 ) -> List<Cue>? {
+  due_places = List.filled_by(cues.size, at => at).filter(at => @is_due(cues, at))
   var options = List<(List<Int>, List<Cue>)>()
   for at, contract in @season.contracts {
     turns = cues.count(cue => cue.item == :spot(at))
@@ -134,6 +140,8 @@ fn Model.with_one_more(
     if @delivered(at) + turns == contract.showings or (owed <= 0 and not early) { continue }
 
     for place in cues.count(cue => cue.item is :announcement(_))..=cues.size {
+      if owed <= 0 and due_places.any(due => due >= place) { continue }
+
       var longer = copy cues
       longer.insert(place, Cue { item: :spot(at), seconds: versions(contract)[0] })
       if total(longer) <= seconds and (ignoring_rivals or not @has_rivals_together(longer)) {
@@ -181,8 +189,7 @@ fn Model.cue_list(self, kind: Text, seconds: Int) -> List<Cue> {
 fn Model.lengthen(self, edit cues: List<Cue>, seconds: Int, early: Bool) {
   for at in 0..cues.size {
     :spot(contract) = cues[at].item else continue
-    turns = cues[..at].count(cue => cue.item == :spot(contract))
-    if turns >= @owed_by(contract, @game) and not early { continue }
+    if not @is_due(cues, at) and not early { continue }
 
     for version in versions(@season.contracts[contract]) {
       if total(cues) - cues[at].seconds + version <= seconds { cues[at].seconds = version }

@@ -230,6 +230,8 @@ pub spec fn is_allowed(season: Season, cue: Cue, game: Int, kind: Str) -> Bool {
 
 // The promise's share for the contract's games up to this one, rounded up.
 pub spec fn due_by(season: Season, contract: Contract, game: Int) -> Int {
+  claim result <= contract.showings
+
   in_all = max((contract.last_game else season.games) - contract.first_game + 1, 1)
   played = min(max(game - contract.first_game + 1, 0), in_all)
   (contract.showings * played + in_all - 1) / in_all

@@ -20,6 +20,7 @@ pub spec fn is_fairly_shared(
     and plays_due_before_early(season, standings, spots)
     and lengthens_due_before_playing_early(season, standings, spots, seconds)
     and lengthens_due_before_lengthening_early(season, standings, spots, seconds)
+    and is_full(season, standings, spots, seconds - time_of(spots), only_due: false)
     and every spot in spots { is_longest(season, spot, seconds - time_of(spots)) }
 }
 
@@ -65,6 +66,54 @@ pub spec fn is_due(standings: [Standing], contract: Int, turn: Int) -> Bool {
   0 <= contract < standings.size and turn < standings[contract].due
 }
 
+pub spec fn is_clear(season: Season, spots: [Spot], place: Int, contract: Int) -> Bool {
+  0 <= place <= spots.size
+    and (place == 0 or not rules.rivals(season, spots[place - 1].contract, contract))
+    and (place == spots.size or not rules.rivals(season, contract, spots[place].contract))
+}
+
+// Whether the contract's next spot could go in before spots[place]. An early one has to follow all
+// that are due.
+pub spec fn may_go(
+  season: Season,
+  standings: [Standing],
+  spots: [Spot],
+  place: Int,
+  contract: Int,
+) -> Bool {
+  is_clear(season, spots, place, contract)
+    and (is_due(standings, contract, turns_of(spots, contract)) or every at in place..spots.size {
+      not is_due(standings, spots[at].contract, spots[at].turn)
+    })
+}
+
+pub spec fn can_add(
+  season: Season,
+  standings: [Standing],
+  spots: [Spot],
+  free: Int,
+  contract: Int,
+) -> Bool {
+  0 <= contract < season.contracts.size
+    and rules.fits(season.contracts[contract], free)
+    and any place in 0..=spots.size { may_go(season, standings, spots, place, contract) }
+}
+
+pub spec fn is_full(
+  season: Season,
+  standings: [Standing],
+  spots: [Spot],
+  free: Int,
+  only_due: Bool,
+) -> Bool {
+  every contract in 0..standings.size {
+    turn = turns_of(spots, contract)
+    if turn < standings[contract].limit and (not only_due or is_due(standings, contract, turn)) {
+      not can_add(season, standings, spots, free, contract)
+    }
+  }
+}
+
 // Whether a spot is more urgent than a given turn of a contract.
 pub spec fn outranks(standings: [Standing], spot: Spot, contract: Int, turn: Int) -> Bool {
   if not (spot.contract < standings.size and 0 <= contract < standings.size) { return false }
@@ -79,7 +128,7 @@ pub spec fn outranks(standings: [Standing], spot: Spot, contract: Int, turn: Int
 }
 
 // Whether the break has a rival's spot that's more urgent than the contract's first. Nothing else
-// can cost a contract its turn, if there's time for it.
+// can cost a contract a turn that's due, if there's time for it.
 pub spec fn yields_to_rival(
   season: Season,
   standings: [Standing],
@@ -91,6 +140,51 @@ pub spec fn yields_to_rival(
   }
 }
 
+// Whether one of the contract's early turns may have had no place. A due spot stops it from
+// following the turn before, and a more urgent rival plays there or later.
+pub spec fn is_held_back(
+  season: Season,
+  standings: [Standing],
+  spots: [Spot],
+  contract: Int,
+) -> Bool {
+  opaque
+  any rival in 0..spots.size {
+    any due in 0..=rival {
+      any own in 0..due {
+        holds_back(season, standings, spots[own], spots[due], spots[rival], contract)
+      }
+    }
+  }
+}
+
+pub spec fn holds_back(
+  season: Season,
+  standings: [Standing],
+  own: Spot,
+  due: Spot,
+  rival: Spot,
+  contract: Int,
+) -> Bool {
+  own.contract == contract
+    and not is_due(standings, contract, own.turn + 1)
+    and is_due(standings, due.contract, due.turn)
+    and rules.rivals(season, rival.contract, contract)
+    and outranks(standings, rival, contract, own.turn + 1)
+}
+
+// Whether a rival may have cost a contract this turn, or delayed it.
+pub spec fn gives_way(
+  season: Season,
+  standings: [Standing],
+  spots: [Spot],
+  contract: Int,
+  turn: Int,
+) -> Bool {
+  yields_to_rival(season, standings, spots, contract)
+    or (not is_due(standings, contract, turn) and is_held_back(season, standings, spots, contract))
+}
+
 // Whether the contract may have another spot, and only time can keep it out.
 pub spec fn is_in_line(
   season: Season,
@@ -100,7 +194,7 @@ pub spec fn is_in_line(
 ) -> Bool {
   0 <= contract < standings.size == season.contracts.size
     and turns_of(spots, contract) < standings[contract].limit
-    and not yields_to_rival(season, standings, spots, contract)
+    and not gives_way(season, standings, spots, contract, turns_of(spots, contract))
 }
 
 pub spec fn shortest(season: Season, contract: Int) -> Int {
@@ -167,7 +261,7 @@ pub spec fn plays_the_urgent_first(season: Season, standings: [Standing], spots:
     every earlier in 0..later {
       outranks(standings, spots[earlier], spots[later].contract, spots[later].turn)
         or has_rival(season, spots, spots[earlier].contract)
-        or yields_to_rival(season, standings, spots, spots[later].contract)
+        or gives_way(season, standings, spots, spots[later].contract, spots[later].turn)
     }
   }
 }

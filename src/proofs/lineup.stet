@@ -105,20 +105,51 @@ proof fn others_keep_their_turns(spots: [Spot], place: Int, spot: Spot, other: I
   claim turns_of(inserted(spots, place, spot), other) == turns_of(spots, other)
 }
 
-// Until a contract has been passed over, only a rival that it yields to can leave it no place.
+// Until a contract has been passed over, only a rival that it gives way to can leave it no place.
 proof fn has_a_place(season: Season, standings: [Standing], spots: [Spot], contract: Int) {
   require are_apart(season, spots) and is_in_line(season, standings, spots, contract)
-  require all_outrank(standings, spots, contract)
-  claim any place in 0..=spots.size { is_clear(season, spots, place, contract) }
+  require are_numbered(spots) and all_outrank(standings, spots, contract)
+  claim any place in 0..=spots.size { may_go(season, standings, spots, place, contract) }
 
-  // It can follow a spot of its own. If it has none, it would yield to any rival, so it can go
-  // last.
-  prove is_clear(
-    season,
-    spots,
-    (spots.find_where(spot => spot.contract == contract) else (spots.size - 1)) + 1,
-    contract,
-  )
+  // If it can't go last, it has a spot of its own, or it would yield. It can follow its latest, or
+  // it would be held back.
+  if may_go(season, standings, spots, spots.size, contract) { return }
+  own = spots.find_last_where(spot => spot.contract == contract) else return
+  prove turns_of(spots[own + 1..], contract) == 0
+  prove turns_of(spots, contract) == spots[own].turn + 1
+  prove every due in own + 1..spots.size {
+    not urgency.holds_back(
+      season,
+      standings,
+      spots[own],
+      spots[due],
+      spots[spots.size - 1],
+      contract,
+    )
+  }
+
+  prove may_go(season, standings, spots, own + 1, contract)
+}
+
+proof fn stays_held_back(
+  season: Season,
+  standings: [Standing],
+  spots: [Spot],
+  place: Int,
+  spot: Spot,
+) {
+  require 0 <= place <= spots.size
+
+  spec after = inserted(spots, place, spot)
+  claim every contract in 0..season.contracts.size {
+    if is_held_back(season, standings, spots, contract) {
+      is_held_back(season, standings, after, contract)
+    }
+  }
+
+  prove every at in 0..spots.size {
+    spots[at] == after[if at < place { at } else { at + 1 }]
+  }
 }
 
 proof fn time_ahead_is_taken(
@@ -143,10 +174,11 @@ proof fn adding_is_fair(
   spot: Spot,
 ) {
   require are_apart(season, spots) and are_sold(season, spots) and 0 <= place <= spots.size
-  require is_fair(season, standings, spots, seconds)
+  require are_numbered(spots) and is_fair(season, standings, spots, seconds)
   require is_next(season, standings, spots, seconds - time_of(spots), spot)
   claim is_fair(season, standings, inserted(spots, place, spot), seconds)
 
+  stays_held_back(season, standings, spots, place, spot)
   after = inserted(spots, place, spot)
   prove every contract in 0..season.contracts.size {
     if is_in_line(season, standings, after, contract) {
@@ -168,6 +200,28 @@ proof fn adding_is_fair(
   }
 }
 
+// A contract that has lost nothing has a place, so only time keeps it out of a full break.
+proof fn full_is_served(
+  season: Season,
+  standings: [Standing],
+  spots: [Spot],
+  seconds: Int,
+  only_due: Bool,
+) {
+  require are_apart(season, spots) and are_numbered(spots)
+  require is_fair(season, standings, spots, seconds)
+  require is_full(season, standings, spots, seconds - time_of(spots), only_due)
+  claim is_served(season, standings, spots, seconds, only_due)
+
+  prove every contract in 0..season.contracts.size {
+    if is_in_line(season, standings, spots, contract) and all_outrank(standings, spots, contract) {
+      any place in 0..=spots.size { may_go(season, standings, spots, place, contract) }
+    }
+  } by {
+    has_a_place(season, standings, spots, contract)
+  }
+}
+
 proof fn lengthening_is_fair(
   season: Season,
   standings: [Standing],
@@ -185,6 +239,8 @@ proof fn lengthening_is_fair(
   spec after = spots.with_item_at(at, Spot { ..spots[at], seconds: longer })
   claim is_fair(season, standings, after, seconds)
     and is_served(season, standings, after, seconds, only_due)
+
+  length_holds_nobody_back(season, standings, spots, at, longer)
 }
 
 // Only a contract with no more chances left can outrank a turn that's due.
@@ -327,6 +383,7 @@ proof fn adding_stays_settled(
   }
 
   if not is_settled(season, standings, spots, seconds) { return }
+  stays_held_back(season, standings, spots, place, spot)
   time_ahead_is_taken(season, standings, spots, spot.contract, spot.turn)
   prove if is_due(standings, spot.contract, spot.turn) {
     yields_to_rival(season, standings, spots, spot.contract)
@@ -435,9 +492,10 @@ proof fn adding_keeps_order(
   spec after = inserted(spots, place, spot)
   claim is_ordered(season, standings, after)
 
+  stays_held_back(season, standings, spots, place, spot)
   prove place == spots.size or has_rival(season, spots, spot.contract)
 
-  prove yields_to_rival(season, standings, spots, spot.contract)
+  prove gives_way(season, standings, spots, spot.contract, spot.turn)
     or all_outrank(standings, spots, spot.contract)
   prove keeps_rivals(season, standings, spots, after)
 }
@@ -448,5 +506,132 @@ spec fn keeps_rivals(season: Season, standings: [Standing], spots: [Spot], after
       and if yields_to_rival(season, standings, spots, contract) {
         yields_to_rival(season, standings, after, contract)
       }
+  }
+}
+
+// This is plays_due_before_early, for the due spots that could still go in too.
+spec fn keeps_early_behind(
+  season: Season,
+  standings: [Standing],
+  spots: [Spot],
+  free: Int,
+) -> Bool {
+  opaque
+  urgency.plays_due_before_early(season, standings, spots) and every contract in 0..standings.size {
+    if has_time_for_more(season, standings, spots, free, contract) {
+      has_rival_before_early(season, standings, spots, contract)
+    }
+  }
+}
+
+spec fn has_time_for_more(
+  season: Season,
+  standings: [Standing],
+  spots: [Spot],
+  free: Int,
+  contract: Int,
+) -> Bool {
+  standings.get(contract) is some(standing)
+    and turns_of(spots, contract) < min(standing.due, standing.limit)
+    and urgency.shortest(season, contract) <= free
+}
+
+spec fn has_rival_before_early(
+  season: Season,
+  standings: [Standing],
+  spots: [Spot],
+  contract: Int,
+) -> Bool {
+  every at, spot in spots {
+    is_due(standings, spot.contract, spot.turn)
+      or has_due_rival(season, standings, spots[..at], contract)
+  }
+}
+
+// The first early spot goes in only when the last due one is a rival of all that's due and fits.
+proof fn adding_keeps_early_behind(
+  season: Season,
+  standings: [Standing],
+  spots: [Spot],
+  free: Int,
+  place: Int,
+  spot: Spot,
+) {
+  require standings.size == season.contracts.size and is_next(season, standings, spots, free, spot)
+  require may_go(season, standings, spots, place, spot.contract)
+  require keeps_early_behind(season, standings, spots, free)
+
+  spec after = inserted(spots, place, spot)
+  claim keeps_early_behind(season, standings, after, free - spot.seconds)
+
+  prove every contract in 0..standings.size {
+    every at in 0..=spots.size {
+      if has_due_rival(season, standings, spots[..at], contract) {
+        has_due_rival(season, standings, after[..if at < place { at } else { at + 1 }], contract)
+      }
+    }
+  }
+
+  prove urgency.plays_due_before_early(season, standings, after)
+  prove every contract in 0..standings.size {
+    if has_time_for_more(season, standings, after, free - spot.seconds, contract) {
+      has_rival_before_early(season, standings, after, contract)
+    }
+  } by {
+    prove has_time_for_more(season, standings, spots, free, contract)
+    prove has_rival_before_early(season, standings, spots, contract)
+    if not is_due(standings, spot.contract, spot.turn) {
+      prove not can_add(season, standings, spots, free, contract)
+      prove not may_go(season, standings, spots, spots.size, contract)
+      prove has_due_rival(season, standings, spots, contract)
+      prove has_due_rival(season, standings, after[..place], contract)
+    }
+  }
+}
+
+proof fn length_holds_nobody_back(
+  season: Season,
+  standings: [Standing],
+  spots: [Spot],
+  at: Int,
+  longer: Seconds,
+) {
+  require 0 <= at < spots.size
+
+  spec after = spots.with_item_at(at, Spot { ..spots[at], seconds: longer })
+  claim every contract in 0..season.contracts.size {
+    if is_held_back(season, standings, spots, contract) {
+      is_held_back(season, standings, after, contract)
+    }
+  }
+
+  prove every other, spot in spots {
+    after[other].contract == spot.contract and after[other].turn == spot.turn
+  }
+}
+
+proof fn lengthening_keeps_order(
+  season: Season,
+  standings: [Standing],
+  spots: [Spot],
+  free: Int,
+  at: Int,
+  longer: Seconds,
+) {
+  require 0 <= at < spots.size and longer >= spots[at].seconds
+  require is_ordered(season, standings, spots)
+    and keeps_early_behind(season, standings, spots, free)
+
+  spec after = spots.with_item_at(at, Spot { ..spots[at], seconds: longer })
+  claim is_ordered(season, standings, after)
+  claim keeps_early_behind(season, standings, after, free + spots[at].seconds - longer)
+
+  length_holds_nobody_back(season, standings, spots, at, longer)
+  prove every other, spot in spots {
+    after[other].contract == spot.contract and after[other].turn == spot.turn
+  }
+
+  prove every contract in 0..standings.size {
+    turns_of(after, contract) == turns_of(spots, contract)
   }
 }
