@@ -136,6 +136,20 @@ test "a season with a mistake makes no book" with scenarios {
   })
 }
 
+test "a book with a mistyped rival is refused, and the command names the mistake" with scenarios {
+  with_book([], () => {
+    saved = read_file("book") else panic("the book was made")
+    damaged = saved.replace(`"Peak Pop"]]`, `"Peak Pup"]]`)
+    write_file("book", damaged)
+    for command in ["status", "start"] {
+      expect run_command("book {command}")
+        == refusal(2, "the book can't be read: \"Peak Pup\" isn't one of the season's sponsors")
+    }
+
+    expect read_file("book") == damaged
+  })
+}
+
 test "a book that contradicts itself is refused, and left as it is" with scenarios {
   // One of harbor-opener's two spots (spot 2) is in the record, and the other is cued.
   with_book(["start", "stoppage timeout", "resume 30", "stoppage halftime"], () => {
