@@ -1,4 +1,4 @@
-import ./samples { contract, describe, season_with }
+import ./samples { contract, describe, season_with, with_part_of }
 
 fn first_game(
   contracts: List<Contract>,
@@ -302,20 +302,9 @@ test "a saved book with a misspelled rival is refused" {
   expect json.decode_saved<Book>(edited) fails json.Error { .. }
 }
 
-// One part of a sound season is replaced, so that a single mistake is often the only one.
 test "a saved book is read exactly when a new one could have its season" (other: Season) {
   base = season_with([contract("cola")])
-  terms = other.contracts.map(drawn => Contract { ..drawn, sponsor: "cola" })
-  season = each(
-    base,
-    Season { ..base, stoppages: other.stoppages },
-    Season { ..base, sponsors: base.sponsors + other.sponsors },
-    Season { ..base, rivals: other.rivals },
-    Season { ..base, contracts: other.contracts },
-    Season { ..base, contracts: terms },
-    Season { ..base, announcements: other.announcements },
-  )
-
+  season = with_part_of(base, other)
   saved = json.encode(Book(base)).replace(json.encode(base), json.encode(season))
   made = Book(season) catch _ {
     expect json.decode_saved<Book>(saved) fails json.Error { .. }

@@ -3,6 +3,7 @@ import server/scenarios {
   CommandResult, check_all_or_nothing, check_concurrent, read_file, run_command, start_command,
   write_file,
 }
+import ./samples { contract, season_with, with_part_of }
 
 const example: [u8] = embed "../examples/season.json"
 
@@ -147,6 +148,18 @@ test "a book with a mistyped rival is refused, and the command names the mistake
     }
 
     expect read_file("book") == damaged
+  })
+}
+
+test "any mistake in a book's season is named in the words that new uses" (other: Season)
+    with scenarios {
+  base = season_with([contract("cola")])
+  season = json.encode(with_part_of(base, other))
+  saved = json.encode(Book(base)).replace(json.encode(base), season)
+  scenarios.run(main, autostart: false, files: [("season", season), ("book", saved)], () => {
+    made = run_command("other new season")
+    stderr = made.stderr.replace("the season can't be used", "the book can't be read")
+    expect run_command("book status") == CommandResult { ..made, stderr }
   })
 }
 

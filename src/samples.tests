@@ -21,6 +21,20 @@ pub fn season_with(contracts: List<Contract>) -> Season {
   }
 }
 
+// Replaces each part of a sound season in turn, so that a single mistake is often the only one.
+pub fn with_part_of(base: Season, other: Season) -> Season {
+  terms = other.contracts.map(drawn => Contract { ..drawn, sponsor: "cola" })
+  each(
+    base,
+    Season { ..base, stoppages: other.stoppages },
+    Season { ..base, sponsors: base.sponsors + other.sponsors },
+    Season { ..base, rivals: other.rivals },
+    Season { ..base, contracts: other.contracts },
+    Season { ..base, contracts: terms },
+    Season { ..base, announcements: other.announcements },
+  )
+}
+
 // Writes a cue list as "exits 20, cola 30".
 pub fn describe(season: Season, cues: [Cue]) -> Text {
   cues
