@@ -149,7 +149,8 @@ that one, and a rival's that's more urgent than the next plays there or later.
 
 Every book that the library makes is proved to keep these rules, and JSON that breaks one is refused:
 
-- Its season is one that a new book could be made of.
+- Its season is one that a new book could be made of. If not, the command names the mistake as `new`
+  would.
 - In the cue list under way and in each break of the record, announcements lead, rivals are apart, and
   spots have lengths that were sold and aren't before their first game. In the latest game, they're
   also in kinds of break that they allow. Nobody has more showings than they bought.

@@ -1,11 +1,11 @@
 // The command that drives the library. Each run makes one call on a Book that's saved in a file.
 import cli
 import io
-import json
+import json { Json }
 import system
 import ./book { Book, Elapsed }
 import ./reports
-import ./season { Name, Season, Seconds }
+import ./season { Mistake, Name, Season, Seconds }
 
 // Shares a game's stoppages among scoreboard sponsors. BOOK is the file that keeps the season.
 data Options { book: cli.File, command: Command }
@@ -24,6 +24,9 @@ type Command =
 Options is cli.Cli { book as "BOOK", command as "COMMAND" }
 
 data BadFile { message: Text }
+
+// Just the season of a saved book, which is read without a Book's rules.
+data UncheckedBook is Json { season: Season }
 
 // Does the command, and returns what to print.
 fn run(options: Options) -> Text {
@@ -80,7 +83,17 @@ fn change<E>(path: Path, action: pure fn(edit Book) -> Text fails E) -> Text {
 }
 
 fn decode(saved: [u8]) -> Book {
-  json.decode_saved<Book>(saved) catch e { fail BadFile { message: "the book can't be read: {e}" } }
+  json.decode_saved<Book>(saved) catch e {
+    reason = if mistake_in_season(saved) is some(mistake) { "{mistake}" } else { "{e}" }
+    fail BadFile { message: "the book can't be read: {reason}" }
+  }
+}
+
+// A book's reader refuses a season that has a mistake, but can't say what it is.
+fn mistake_in_season(saved: [u8]) -> Mistake? {
+  book = json.decode<UncheckedBook>(saved) catch _ { return none }
+  book.season.check() catch mistake { return mistake }
+  none
 }
 
 fn main() -> u8 {
