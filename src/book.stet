@@ -572,11 +572,7 @@ fn Book.breaks_so_far(self) -> Map<Text, Int> {
   claim promises.is_tally_of(result, @breaks)
 
   var tally = Map<Text, Int>()
-  for at, begun in @breaks {
-    invariant promises.is_tally_of(tally, @breaks[..at])
-
-    tally.increment(begun)
-  }
+  for begun in @breaks { tally.increment(begun) }
 
   tally
 }

@@ -189,19 +189,9 @@ fn choose_announcements(seconds: Seconds, waiting: [Announcement], ranks: [i128]
   claim every at in 0..waiting.size { has_had_its_turn(seconds, waiting, ranks, result, at) }
 
   order = List.filled_by(waiting.size, at => at).sorted_by(at => (ranks[at], at))
-  prove every at in order { 0 <= at < waiting.size }
-  prove every at in 0..waiting.size { order.has(at) }
-  prove every later in 0..order.size {
-    every earlier in 0..later { order[earlier] != order[later] }
-  }
-
-  prove every later in 0..order.size {
-    every earlier in 0..later { rules.ranks_before(ranks, order[earlier], order[later]) }
-  }
 
   var is_chosen = List.filled(waiting.size, false), free: Int = seconds
   for step, at in order {
-    invariant is_chosen.size == waiting.size
     invariant 0 <= free == seconds - time_chosen(waiting, is_chosen, waiting.size)
     invariant every other in 0..waiting.size {
       if is_chosen[other] {
@@ -213,16 +203,7 @@ fn choose_announcements(seconds: Seconds, waiting: [Announcement], ranks: [i128]
       has_had_its_turn(seconds, waiting, ranks, is_chosen, done)
     }
 
-    prove rules.time_ranked_before(waiting, ranks, is_chosen, at)
-      == time_chosen(waiting, is_chosen, waiting.size)
     if waiting[at].seconds <= free {
-      proof choosing_more_keeps_turns(
-        seconds,
-        waiting,
-        ranks,
-        is_chosen,
-        is_chosen.with_item_at(at, true),
-      )
       proof choosing_takes_time(waiting, is_chosen, at)
       is_chosen[at] = true
       free -= waiting[at].seconds

@@ -36,17 +36,7 @@ proof fn pressing_go_first(book: Book, cues: [Cue], seconds: Int) {
 
   (waiting, ranks) = (book.waiting, book.ranking())
   is_cued = waiting.map(announcement => rules.announces(cues, announcement.name))
-  prove every at, one in waiting { book.is_pressing(one) == (ranks[at] <= 0) }
-  prove rules.time_given(cues, book.pressing())
-    == waiting.sum(one => if book.is_pressing(one) and rules.announces(cues, one.name) {
-      one.seconds
-    } else {
-      0
-    })
 
-  prove rules.time_given(cues, book.pressing())
-    == range_list(0, waiting.size)
-      .sum(at => if ranks[at] <= 0 and is_cued[at] { waiting[at].seconds } else { 0 })
   prove every at, one in waiting {
     if book.is_pressing(one) {
       rules.time_ranked_before(waiting, ranks, is_cued, at)

@@ -27,25 +27,6 @@ spec fn has_had_its_turn(
       or rules.time_ranked_before(waiting, ranks, is_chosen, at) + waiting[at].seconds > seconds)
 }
 
-proof fn choosing_more_keeps_turns(
-  seconds: Int,
-  waiting: [Announcement],
-  ranks: [Int],
-  fewer: [Bool],
-  more: [Bool],
-) {
-  require waiting.size == ranks.size == fewer.size == more.size
-  require every at in 0..fewer.size {
-    if fewer[at] { more[at] }
-  }
-
-  claim every at in 0..waiting.size {
-    if has_had_its_turn(seconds, waiting, ranks, fewer, at) {
-      has_had_its_turn(seconds, waiting, ranks, more, at)
-    }
-  }
-}
-
 // What's known of the choice is known of any cue list that has those announcements.
 proof fn choice_reads_back(
   cues: [Cue],
@@ -64,14 +45,6 @@ proof fn choice_reads_back(
   claim every at in 0..waiting.size {
     is_chosen[at] or time_chosen(waiting, is_chosen, waiting.size) + waiting[at].seconds > seconds
   }
-
-  choosing_more_keeps_turns(
-    seconds,
-    waiting,
-    ranks,
-    is_chosen,
-    waiting.map(announcement => rules.announces(cues, announcement.name)),
-  )
 }
 
 spec fn inserted(spots: [Spot], place: Int, spot: Spot) -> [Spot] {
@@ -116,7 +89,6 @@ proof fn has_a_place(season: Season, standings: [Standing], spots: [Spot], contr
   if may_go(season, standings, spots, spots.size, contract) { return }
   own = spots.find_last_where(spot => spot.contract == contract) else return
   prove turns_of(spots[own + 1..], contract) == 0
-  prove turns_of(spots, contract) == spots[own].turn + 1
   prove every due in own + 1..spots.size {
     not urgency.holds_back(
       season,
@@ -145,10 +117,6 @@ proof fn stays_held_back(
     if is_held_back(season, standings, spots, contract) {
       is_held_back(season, standings, after, contract)
     }
-  }
-
-  prove every at in 0..spots.size {
-    spots[at] == after[if at < place { at } else { at + 1 }]
   }
 }
 
@@ -383,7 +351,6 @@ proof fn adding_stays_settled(
   }
 
   if not is_settled(season, standings, spots, seconds) { return }
-  stays_held_back(season, standings, spots, place, spot)
   time_ahead_is_taken(season, standings, spots, spot.contract, spot.turn)
   prove if is_due(standings, spot.contract, spot.turn) {
     yields_to_rival(season, standings, spots, spot.contract)
@@ -577,15 +544,6 @@ proof fn adding_keeps_early_behind(
     if has_time_for_more(season, standings, after, free - spot.seconds, contract) {
       has_rival_before_early(season, standings, after, contract)
     }
-  } by {
-    prove has_time_for_more(season, standings, spots, free, contract)
-    prove has_rival_before_early(season, standings, spots, contract)
-    if not is_due(standings, spot.contract, spot.turn) {
-      prove not can_add(season, standings, spots, free, contract)
-      prove not may_go(season, standings, spots, spots.size, contract)
-      prove has_due_rival(season, standings, spots, contract)
-      prove has_due_rival(season, standings, after[..place], contract)
-    }
   }
 }
 
@@ -603,10 +561,6 @@ proof fn length_holds_nobody_back(
     if is_held_back(season, standings, spots, contract) {
       is_held_back(season, standings, after, contract)
     }
-  }
-
-  prove every other, spot in spots {
-    after[other].contract == spot.contract and after[other].turn == spot.turn
   }
 }
 
@@ -627,11 +581,4 @@ proof fn lengthening_keeps_order(
   claim keeps_early_behind(season, standings, after, free + spots[at].seconds - longer)
 
   length_holds_nobody_back(season, standings, spots, at, longer)
-  prove every other, spot in spots {
-    after[other].contract == spot.contract and after[other].turn == spot.turn
-  }
-
-  prove every contract in 0..standings.size {
-    turns_of(after, contract) == turns_of(spots, contract)
-  }
 }
