@@ -315,13 +315,8 @@ pub fn Book.announce(edit self, take name: Name, seconds: Seconds) fails Refusal
 
   last_added = @waiting.find_last_where(announcement => @is_added(announcement))
   place = if last_added is some(at) { at + 1 } else { 0 }
-  prove not @season_awaits(name)
-  prove @waiting[place..].filter(one => not @season_awaits(one.name)).is_empty()
-  prove @added() == @waiting[..place].filter(one => not @season_awaits(one.name))
-  proof filter_join(@waiting[..place], @waiting[place..], one => @season_awaits(one.name))
   @waiting.insert(place, Announcement { name, seconds })
-  prove @added() == @waiting.filter(one => not (old self).season_awaits(one.name))
-  prove @scheduled() == @waiting.filter(one => (old self).season_awaits(one.name))
+  proof joins_the_added(old self, self, place, latest)
 }
 
 // Returns the cue list for a stoppage. Without `expected`, it's taken to last as long as its kind
@@ -354,6 +349,7 @@ pub fn Book.start_break(edit self, kind: Str, expected: Seconds? = none) -> List
       }
   }
 
+  // Added announcements are chosen first, and then the season's, by fewest chances.
   claim if succeeds and @season.stoppage(kind) is some(usual) {
     seconds = expected else usual.seconds
     rules.puts_added_first(result, seconds, (old self).added())
@@ -413,7 +409,7 @@ pub fn Book.resume(edit self, elapsed: Elapsed) -> Playback fails Refusal {
     )
   }
 
-  // One that's still waiting counts as added just if it did before.
+  // One that's still waiting counts as added exactly when it did before.
   claim every one in @waiting {
     @season_awaits(one.name) == (old self).season_awaits(one.name)
   }

@@ -1,5 +1,21 @@
-// Why choosing announcements by rank keeps a book's promises about them.
+// Why a book keeps its promises about which announcements go first.
 part of book
+
+proof fn joins_the_added(before: Book, after: Book, place: Int, latest: Announcement) {
+  require after.season == before.season and after.game == before.game
+  require after.showings == before.showings and 0 <= place <= before.waiting.size
+  require after.waiting == before.waiting[..place] + [latest] + before.waiting[place..]
+  require not before.season_awaits(latest.name)
+  require every one in before.waiting[place..] { before.season_awaits(one.name) }
+  claim after.added() == before.added() + [latest] and after.scheduled() == before.scheduled()
+
+  (ahead, behind) = (before.waiting[..place], before.waiting[place..])
+  prove behind.filter(one => not before.season_awaits(one.name)).is_empty()
+  prove before.added() == ahead.filter(one => not before.season_awaits(one.name))
+  filter_join(ahead, behind, one => before.season_awaits(one.name))
+  prove after.added() == after.waiting.filter(one => not before.season_awaits(one.name))
+  prove after.scheduled() == after.waiting.filter(one => before.season_awaits(one.name))
+}
 
 // Announcements that lead the list and share the lowest rank are chosen in order.
 proof fn lowest_go_in_order(

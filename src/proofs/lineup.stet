@@ -515,7 +515,8 @@ spec fn has_rival_before_early(
   }
 }
 
-// The first early spot goes in only when the last due one is a rival of all that's due and fits.
+// The first early spot goes in only when the last due one is a rival of each due spot that still
+// fits, and no early spot ever goes ahead of that rival.
 proof fn adding_keeps_early_behind(
   season: Season,
   standings: [Standing],
