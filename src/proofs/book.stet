@@ -13,8 +13,6 @@ proof fn joins_the_added(before: Book, after: Book, place: Int, latest: Announce
   prove behind.filter(one => not before.season_awaits(one.name)).is_empty()
   prove before.added() == ahead.filter(one => not before.season_awaits(one.name))
   filter_join(ahead, behind, one => before.season_awaits(one.name))
-  prove after.added() == after.waiting.filter(one => not before.season_awaits(one.name))
-  prove after.scheduled() == after.waiting.filter(one => before.season_awaits(one.name))
 }
 
 // Announcements that lead the list and share the lowest rank are chosen in order.

@@ -84,8 +84,7 @@ proof fn has_a_place(season: Season, standings: [Standing], spots: [Spot], contr
   require are_numbered(spots) and all_outrank(standings, spots, contract)
   claim any place in 0..=spots.size { may_go(season, standings, spots, place, contract) }
 
-  // If it can't go last, it has a spot of its own, or it would yield. It can follow its latest, or
-  // it would be held back.
+  // If it can't go last, it has a spot of its own, or it would yield.
   if may_go(season, standings, spots, spots.size, contract) { return }
   own = spots.find_last_where(spot => spot.contract == contract) else return
   prove turns_of(spots[own + 1..], contract) == 0
@@ -100,6 +99,7 @@ proof fn has_a_place(season: Season, standings: [Standing], spots: [Spot], contr
     )
   }
 
+  // It can follow its latest, or it would be held back.
   prove may_go(season, standings, spots, own + 1, contract)
 }
 
