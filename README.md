@@ -30,7 +30,8 @@ The first stoppage prints this, and the restart at 47 seconds leaves fizz's spot
     40s    15s     fizz           Fizz Cola
 
 It exits with 1 if the book refuses a command, 2 for a bad argument or file, and 3 if the command
-was done but its output was lost.
+was done but its output was lost. If a saved book's season has a mistake, it's named in the words
+that `new` uses.
 
 ## A season
 
@@ -117,8 +118,8 @@ its rival. The counts of chances and of what's due are proved too.
 
 In more detail, a due spot is more *urgent* than an early one, and otherwise they rank as above. A
 contract *yields* if a rival has a spot in the break that's more urgent than its own first one would
-be. Its early spots are *held back* if it has a spot whose next would be early, a due spot plays after
-that one, and a rival's that's more urgent than the next plays there or later.
+be. Its early spots are *held back* if a due spot keeps one of them from following the contract's
+previous spot, and that due spot or a later spot is a rival's, and more urgent than the early one.
 
 - Unless it yields, or the spot is early and held back, a contract is denied another spot only if the
   more urgent spots alone leave no time for its shortest version. If it's due, that's so even with
@@ -138,7 +139,7 @@ that one, and a rival's that's more urgent than the next plays there or later.
   One that's refused changes nothing.
 - Each game's number is one more than the last, and it starts with just its own announcements waiting.
 - An added announcement waits behind those added before it, and ahead of the season's, unless an
-  earlier version left the book in another order. The next break puts that right.
+  earlier version left the book in another order, which lasts only until the next break starts.
 - When play resumes, the record gains exactly the cues that had played to their end. It loses none.
 - An announcement stops waiting when it's completed, and otherwise waits until its game ends. Those
   that are still waiting then are listed as missed, and no others are.
@@ -149,8 +150,7 @@ that one, and a rival's that's more urgent than the next plays there or later.
 
 Every book that the library makes is proved to keep these rules, and JSON that breaks one is refused:
 
-- Its season is one that a new book could be made of. If not, the command names the mistake as `new`
-  would.
+- Its season is one that a new book could be made of.
 - In the cue list under way and in each break of the record, announcements lead, rivals are apart, and
   spots have lengths that were sold and aren't before their first game. In the latest game, they're
   also in kinds of break that they allow. Nobody has more showings than they bought.
@@ -168,6 +168,7 @@ such as deleting a break's last spot, isn't noticed.
 - Against a slow model, over generated seasons: which spots get the spare time when only some can be
   lengthened, and the rest of what a contract that yields or is held back ends up with. The order is
   greedy, so a different one might sometimes fit more.
-- Which reason a refusal gives, and that a saved book reads back the same.
+- Which reason a refusal gives, that a saved book reads back the same, and that one from an earlier
+  version opens.
 - That another project can add the library and call it.
-- The command, with its tables and its saving under crashes and concurrent runs.
+- The command, with its tables, its messages and its saving under crashes and concurrent runs.
