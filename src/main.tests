@@ -158,8 +158,12 @@ test "any mistake in a book's season is named in the words that new uses" (other
   saved = json.encode(Book(base)).replace(json.encode(base), season)
   scenarios.run(main, autostart: false, files: [("season", season), ("book", saved)], () => {
     made = run_command("other new season")
-    stderr = made.stderr.replace("the season can't be used", "the book can't be read")
-    expect run_command("book status") == CommandResult { ..made, stderr }
+    expected = match made.stderr.strip_prefix("sponsors: the season can't be used: ") {
+      some(mistake) => refusal(2, "the book can't be read: " + mistake.trim_suffix("\n"))
+      none => made
+    }
+
+    expect run_command("book status") == expected
   })
 }
 
