@@ -11,8 +11,9 @@ None.
 5. Nobody gets a length or a kind of break that their contract doesn't allow, or more showings than
    they bought.
 6. No time is left empty that a due spot could be slotted into, or that an early one could fill after
-   all the due ones. A contract is never cued for less than it's due so as to favor one with more
-   chances left, unless a rival keeps it out.
+   all the due ones and before the closing house spots, unless a limit keeps that spot out. A contract
+   is never cued for less than it's due so as to favor one with more chances left, unless a rival
+   keeps it out.
 7. No promise is forgotten: what a game fell short by is owed as makeups until it's shown.
 8. A due spot gets its full length back before anything plays early, unless a rival had blocked it.
 9. An announcement waits until it's completed, and is then not cued again. If its game ends first,
@@ -20,20 +21,33 @@ None.
 10. An added announcement is never left out for one of the season's, and never plays after one.
 11. Early spots play ahead of a due one only where they stand between two due spots that are rivals.
     Other spots, due or early, may stand between those two as well.
+12. No contract ever goes over one of its limits, and what a limit keeps out is still owed once it's
+    due.
+13. A house spot plays ahead of a sponsor's spot only where it stands directly between two due rivals.
+14. A house spot plays at most once in a break, and is never owed or missed.
 
 ## Other rules
 - Rivals are kept apart only within a break, so one may end with a sponsor and the next begin with
   its rival.
 - An announcement that's longer than a break waits for one that it fits, and sponsors get this one.
   If none comes, it's listed as missed, and isn't carried over.
-- The contract with the fewest chances gets all that it's due first, even if it repeats for a whole
-  break.
+- The contract with the fewest chances gets all that it's due and its limits allow first, even if it
+  repeats for a whole break.
 - Chances count only breaks, and what's owed just settles ties. Makeups have no special place, so
   they can wait for games behind contracts that are owed more.
 - A shorter version is a whole showing. The record has the length that played.
-- Spare time may run ahead of a promise, so a contract may finish long before its last game.
+- Spare time may run ahead of a promise, so a contract with no limits may finish long before its last
+  game.
+- A season is refused if a contract's `max_per_game` can't hold its showings in its own games, though
+  makeups could play later. No other limit gets a season refused.
+- What can't be shown goes by `max_per_game` alone, and not by the breaks that are left or by
+  `max_per_break`. It isn't taken off the makeups.
 - No choice is taken back, and no time is kept back, for a blocked rival. So a due spot can be left
   out though some other list would have held it.
+- A house spot is tried between due rivals before an early spot is, and may cost any due spot its
+  length. Those that close a break take only the time that the sponsors left.
+- A house spot's completed showings count alike, whether it separated rivals or closed a break. It may
+  have the name of a contract, a sponsor or an announcement.
 - An early spot with no place after the due ones stays out, even if that leaves time empty, or an
   earlier place would have let a blocked due spot in.
 - An early spot that might separate rivals may cost the blocked one its length, even if it turns out
@@ -49,5 +63,6 @@ None.
 - A book that an earlier version saved keeps its cue list under way. It may list added announcements
   behind the season's until its next break starts.
 - A break counts against the usual number of its kind, whatever its length.
-- Names must match exactly, and an unknown name or field is refused. Counts are below 2^31.
+- Names must match exactly, and an unknown name or field is refused. Counts are below 2^31, though a
+  limit may be any 64-bit number.
 - A book's season is fixed when it's made, and `new` never replaces a file.
