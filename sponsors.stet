@@ -32,3 +32,5 @@ pub type Seconds = season.Seconds
 pub type Elapsed = book.Elapsed
 pub type Count = season.Count
 pub type Game = season.Game
+pub type Limit = season.Limit
+pub type Lead = season.Lead

@@ -92,6 +92,14 @@ pub type Book {
     shown(@showings, at) + cued(@phase, at) <= contract.showings
   }
 
+  // Nor does anybody go over a limit in the latest game.
+  // allow(slow-guard): it costs about as much as the last claim, and only where there are limits.
+  claim every at, contract in @season.contracts {
+    if rules.has_limits(contract) {
+      may_complete(@season, @showings, @game, at, cued(@phase, at))
+    }
+  }
+
   // A name means one announcement, so completing one never lets another off.
   // allow(slow-guard): a game has only a few announcements.
   claim rules.have_distinct_names(@waiting)
@@ -180,6 +188,20 @@ spec fn shown(showings: [Showing], contract: Int) -> Int {
   showings.count(showing => showing.cue.item is :spot(at) and at == contract)
 }
 
+spec fn shown_in(showings: [Showing], contract: Int, game: Int) -> Int {
+  showings.count(
+    showing => showing.game == game and showing.cue.item is :spot(at) and at == contract
+  )
+}
+
+// Whether a contract would keep its limits if it completed this many more spots in a break of
+// `game`.
+spec fn may_complete(season: Season, showings: [Showing], game: Int, at: Int, spots: Int) -> Bool {
+  contract = season.contracts.get(at) else return false
+  ahead = shown(showings, at) + spots - rules.due_by(season, contract, game)
+  rules.keeps_limits(contract, spots, shown_in(showings, at, game) + spots, ahead)
+}
+
 spec fn cued(phase: Phase, contract: Int) -> Int {
   if phase is :in_break(cues) { rules.spots_of(cues, contract) } else { 0 }
 }
@@ -232,8 +254,9 @@ spec fn Book.standings(self, kind: Str) -> [Standing] {
   range_list(0, @season.contracts.size).map(at => {
     contract = @season.contracts[at]
     delivered = shown(@showings, at)
+    allowance = rules.allowance(@season, contract, @game, delivered, shown_in(@showings, at, @game))
     Standing {
-      limit: if rules.may_play(contract, @game, kind) { contract.showings - delivered } else { 0 },
+      limit: if rules.may_play(contract, @game, kind) { allowance } else { 0 },
       due: rules.due_by(@season, contract, @game) - delivered,
       chances: rules.chances(@season, contract, @game, @breaks),
     }
@@ -344,6 +367,7 @@ pub fn Book.start_break(edit self, kind: Str, expected: Seconds? = none) -> List
         } else {
           shown(@showings, at) + rules.spots_of(result, at)
               >= rules.due_by(@season, contract, @game)
+            or not may_complete(@season, @showings, @game, at, rules.spots_of(result, at) + 1)
             or not rules.has_room_for(@season, result, seconds, at)
         }
       }
@@ -535,7 +559,13 @@ fn Book.bids(self, kind: Str) -> List<Bid> {
   claim every at, contract in @season.contracts {
     result[at].limit
       == if rules.may_play(contract, @game, kind) {
-        contract.showings - shown(@showings, at)
+        rules.allowance(
+          @season,
+          contract,
+          @game,
+          shown(@showings, at),
+          shown_in(@showings, at, @game),
+        )
       } else {
         0
       }
@@ -550,17 +580,32 @@ fn Book.bids(self, kind: Str) -> List<Bid> {
 
   breaks_so_far = @breaks_so_far()
   delivered = @delivered()
+  in_game = @delivered_in(@game)
   var bids = List<Bid>()
   for at, contract in @season.contracts {
     is_allowed = contract.first_game <= @game and contract.may_play_in(kind)
+    allowance = promises.allowance(@season, contract, @game, delivered[at], in_game[at])
     bids.push(Bid {
-      limit: if is_allowed { contract.showings - delivered[at] } else { 0 },
+      limit: if is_allowed { allowance } else { 0 },
       due: promises.due_by(@season, contract, @game) - delivered[at],
       chances: promises.chances_left(@season, contract, @game, breaks_so_far),
     })
   }
 
   bids
+}
+
+// How many showings each of the season's contracts has completed in one game.
+fn Book.delivered_in(self, game: Game) -> List<Size> {
+  claim result.size == @season.contracts.size
+  claim every at, count in result { count == shown_in(@showings, at, game) }
+
+  var counts: List<Size> = List.filled(@season.contracts.size, 0)
+  for showing in @showings {
+    if showing.game == game and showing.cue.item is :spot(contract) { counts[contract] += 1 }
+  }
+
+  counts
 }
 
 // How many breaks of each kind this game has had.

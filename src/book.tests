@@ -282,6 +282,60 @@ test "an early spot still separates two due rivals" {
   expect book.play("halftime", expected: 100) == "cola 30, auto 30, pop 30, bank 10"
 }
 
+fn auto_with(showings: Count) -> Contract {
+  Contract { ..contract("cars", showings, 10), name: "auto" }
+}
+
+test "max_per_break leaves time empty, and what it keeps out is still owed" {
+  bank = Contract { ..contract("bank", 3, seconds: 15), max_per_break: 1 }
+  var book = first_game([bank, auto_with(2)], games: 1)
+  expect book.play("timeout", elapsed: 60) == "bank 15, auto 10, auto 10"
+  expect book.play("timeout", elapsed: 60) == "bank 15"
+  book.end_game()
+  expect book.makeups() == [Makeup { contract: 0, spots: 1 }]
+}
+
+test "max_per_game counts only completed showings, and starts afresh in each game" {
+  bank = Contract { ..contract("bank", 4, seconds: 20), max_per_game: 2 }
+  var book = first_game([bank], games: 2)
+  expect book.play("timeout", elapsed: 39) == "bank 20, bank 20"
+  expect book.play("timeout", elapsed: 60) == "bank 20"
+  expect book.play("halftime") == ""
+  book.next_game()
+  expect book.play("timeout") == "bank 20, bank 20"
+}
+
+test "max_per_game holds for makeups after the contract's last game" {
+  var book = first_game([Contract { ..contract("bank", 2), last_game: 2, max_per_game: 1 }])
+  book.next_game()
+  book.next_game()
+  expect book.play("halftime") == "bank 30"
+  expect book.makeups() == [Makeup { contract: 0, spots: 1 }]
+}
+
+test "max_ahead limits early showings, and 0 allows none" {
+  bank = Contract { ..contract("bank", 4, seconds: 10), max_ahead: 1 }
+  var book = first_game([bank, Contract { ..auto_with(4), max_ahead: 0 }], games: 4)
+  expect book.play("timeout", elapsed: 60) == "bank 10, auto 10, bank 10"
+  expect book.play("timeout") == ""
+  book.next_game()
+  expect book.play("timeout") == "auto 10, bank 10"
+}
+
+test "the largest limits keep nothing out" {
+  most = Int.max_value()
+  bank = Contract {
+    ..contract("bank", 3),
+    max_per_break: most,
+    max_per_game: most,
+    max_ahead: most,
+  }
+
+  var book = first_game([bank], games: (1 << 31) - 1)
+  expect book.play("halftime") == "bank 30, bank 30, bank 30"
+  expect json.decode_saved<Book>(json.encode(book)) == book
+}
+
 test "the example in README.md" {
   season = season_with([contract("bank", 6, seconds: 15), contract("cars", 3)])
   var book = Book(season)

@@ -137,6 +137,39 @@ test "a season with a mistake makes no book" with scenarios {
   })
 }
 
+// A season of three games, in which bank has a 10-second spot with these terms.
+fn bank_season(terms: Str) -> Text {
+  json.encode(season_with([])).replace(
+    `"contracts":[`,
+    `"contracts":[{"name":"bank","sponsor":"bank","seconds":10,` + terms + "}",
+  )
+}
+
+test "a max_per_game has to fit a contract's showings in its own games" with scenarios {
+  games = each(`"first_game":2`, `"last_game":2`)
+  with_book([], () => {
+    write_file("five", bank_season(`"showings":5,"max_per_game":2,` + games))
+    reason = "the max_per_game of bank is too low to fit its showings in its games"
+    expect run_command("other new five") == refusal(2, "the season can't be used: {reason}")
+    expect read_file("other") is none
+
+    write_file("four", bank_season(`"showings":4,"max_per_game":2,` + games))
+    expect run_command("other new four").exit_code == 0
+  })
+}
+
+test "a limit that's out of range makes no book" with scenarios {
+  (field, least) = each(("max_per_break", 1), ("max_per_game", 1), ("max_ahead", 0))
+  with_book([], () => {
+    write_file("bad", bank_season("\"showings\":0,\"{field}\":{least - 1}"))
+    expect run_command("other new bad").exit_code == 2
+    expect read_file("other") is none
+
+    write_file("good", bank_season("\"showings\":0,\"{field}\":{least}"))
+    expect run_command("other new good").exit_code == 0
+  })
+}
+
 test "a book with a mistyped rival is refused, and the command names the mistake" with scenarios {
   with_book([], () => {
     saved = read_file("book") else panic("the book was made")

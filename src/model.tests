@@ -41,6 +41,13 @@ fn random_season(edit rng: random.Rng) -> Season {
       contract.last_game = first_game + rng.below(games - first_game + 1)
     }
 
+    if rng.below(4) == 0 { contract.max_per_break = 1 + rng.below(3) }
+    if rng.below(4) == 0 { contract.max_ahead = rng.below(3) }
+    if rng.below(4) == 0 {
+      span = (contract.last_game else games) - first_game + 1
+      contract.max_per_game = max(contract.showings.ceil_div(span), 1) + rng.below(2)
+    }
+
     season.contracts.push(contract)
   }
 
@@ -81,6 +88,18 @@ fn Model.owed_by(self, at: Int, game: Int) -> Int {
   span = (contract.last_game else @season.games) - contract.first_game + 1
   dealt = List.filled_by(contract.showings, n => contract.first_game + n * span / contract.showings)
   dealt.count(due_in => due_in <= game) - @delivered(at)
+}
+
+fn Model.delivered_in(self, at: Int, game: Int) -> Int {
+  @shown.count(((played_in, _, cue)) => played_in == game and cue.item == :spot(at))
+}
+
+// Whether completing this many of a contract's spots in this break would take it over a limit.
+fn Model.is_over_a_limit(self, at: Int, spots: Int) -> Bool {
+  contract = @season.contracts[at]
+  (contract.max_per_break is some(most) and spots > most)
+    or (contract.max_per_game is some(most) and @delivered_in(at, @game) + spots > most)
+    or (contract.max_ahead is some(most) and spots - @owed_by(at, @game) > most)
 }
 
 // Lists every break that's expected, and crosses off those that have come.
@@ -138,6 +157,7 @@ fn Model.with_one_more(
     owed = @owed_by(at, @game) - turns
     if @game < contract.first_game or not allows(contract, kind) { continue }
     if @delivered(at) + turns == contract.showings or (owed <= 0 and not early) { continue }
+    if @is_over_a_limit(at, turns + 1) { continue }
 
     for place in cues.count(cue => cue.item is :announcement(_))..=cues.size {
       if owed <= 0 and due_places.any(due => due >= place) { continue }

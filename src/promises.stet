@@ -1,5 +1,5 @@
-// How a contract stands against its promise: how much is due, and how many chances it has left.
-// An announcement has chances too.
+// How a contract stands against its promise: how much is due, how much its limits allow, and how
+// many chances it has left. An announcement has chances too.
 import ./rules
 import ./season { Contract, Count, Game, Name, Season, Seconds, Stoppage }
 
@@ -33,6 +33,28 @@ pub proof fn due_never_falls(season: Season, contract: Contract, earlier: Count,
   require earlier <= later
 
   claim due_by(season, contract, earlier) <= due_by(season, contract, later)
+}
+
+// The most spots that a contract may have in a break of `game`, once it has completed this many in
+// all and in that game.
+pub fn allowance(
+  season: Season,
+  contract: Contract,
+  game: Game,
+  in_all: Size,
+  in_game: Size,
+) -> Int {
+  claim result == rules.allowance(season, contract, game, in_all, in_game)
+
+  var spots = contract.showings - in_all
+  if contract.max_ahead is some(most) {
+    not_due = contract.showings - due_by(season, contract, game)
+    if not_due > most { spots -= not_due - most }
+  }
+
+  if contract.max_per_game is some(most) { spots = min(spots, most - in_game) }
+  if contract.max_per_break is some(most) { spots = min(spots, most) }
+  spots
 }
 
 pub spec fn is_tally_of(tally: Map<Text, Int>, breaks: [Name]) -> Bool {

@@ -25,6 +25,9 @@ pub spec fn has_sound_terms(season: Season, contract: Contract) -> Bool {
   season.sponsors.has(contract.sponsor)
     and (every version in contract.shorter { version < contract.seconds })
     and contract.first_game <= (contract.last_game else season.games) <= season.games
+    and (if contract.max_per_game is some(most) {
+      most * ((contract.last_game else season.games) - contract.first_game + 1) >= contract.showings
+    })
     and if contract.only_in is some(kinds) {
       kinds.size >= 1 and every kind in kinds { is_stoppage(season, kind) }
     }
@@ -226,6 +229,37 @@ pub spec fn is_allowed(season: Season, cue: Cue, game: Int, kind: Str) -> Bool {
   if cue.item is :spot(at) {
     at < season.contracts.size and may_play(season.contracts[at], game, kind)
   }
+}
+
+pub spec fn has_limits(contract: Contract) -> Bool {
+  contract.max_per_break is not none
+    or contract.max_per_game is not none
+    or contract.max_ahead is not none
+}
+
+// Whether a contract may have this many spots in a break and in a game, and be this far ahead of
+// what's due.
+pub spec fn keeps_limits(contract: Contract, in_break: Int, in_game: Int, ahead: Int) -> Bool {
+  (if contract.max_per_break is some(most) { in_break <= most })
+    and (if contract.max_per_game is some(most) { in_game <= most })
+    and if contract.max_ahead is some(most) { ahead <= most }
+}
+
+// The most spots that a contract may have in a break of `game`, once it has completed this many in
+// all and in that game.
+pub spec fn allowance(
+  season: Season,
+  contract: Contract,
+  game: Int,
+  in_all: Int,
+  in_game: Int,
+) -> Int {
+  unshown = contract.showings - in_all
+  by_break = if contract.max_per_break is some(most) { most } else { unshown }
+  by_game = if contract.max_per_game is some(most) { most - in_game } else { unshown }
+  due = due_by(season, contract, game) - in_all
+  by_lead = if contract.max_ahead is some(most) { due + most } else { unshown }
+  min(min(unshown, by_break), min(by_game, by_lead))
 }
 
 // The promise's share for the contract's games up to this one, rounded up.

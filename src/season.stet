@@ -12,6 +12,12 @@ pub type Count = Int where 0 <= it < 1 << 31
 // Games are numbered from 1.
 pub type Game = Int where 1 <= it < 1 << 31
 
+// The most spots that a contract may have in a break or a game.
+pub type Limit = Int where it >= 1
+
+// How many showings a contract may be ahead of what's due.
+pub type Lead = Int where it >= 0
+
 // A kind of stoppage, with its usual length and how many of them a game usually has.
 pub data Stoppage { kind: Name, seconds: Seconds, per_game: Count }
 
@@ -25,6 +31,9 @@ pub data Contract {
   only_in: List<Name>? = none,  // kinds of stoppage, or none for any kind
   first_game: Game = 1,
   last_game: Game? = none,  // none for the season's last
+  max_per_break: Limit? = none,
+  max_per_game: Limit? = none,  // This holds for makeups after its last game too.
+  max_ahead: Lead? = none,
 }
 
 // Something that has to be shown once in each of its games, or in every game if `games` is none.
@@ -49,6 +58,7 @@ pub type Mistake =
   | not_shorter(contract: Text)
   | no_stoppage_allowed(contract: Text)
   | games_out_of_range(Text)
+  | limit_too_low(contract: Text)
 
 pub Mistake is Shown {
   fn text(self) -> LogLine {
@@ -60,6 +70,8 @@ pub Mistake is Shown {
       :not_shorter(name) => "a shorter version of {name} isn't shorter than its full spot"
       :no_stoppage_allowed(name) => "{name} has an empty only_in, so it could never play"
       :games_out_of_range(name) => "the games of {name} are out of order or outside the season"
+      :limit_too_low(name) =>
+        "the max_per_game of {name} is too low to fit its showings in its games"
     }
   }
 }
@@ -164,6 +176,11 @@ fn Season.check_contract(self, contract: Contract) {
 
   if not contract.first_game <= @last_game_of(contract) <= @games {
     fail Mistake.games_out_of_range(contract.name)
+  }
+
+  games = @last_game_of(contract) - contract.first_game + 1
+  if contract.max_per_game is some(most) and i128(most) * games < contract.showings {
+    fail Mistake.limit_too_low(contract.name)
   }
 
   kinds = contract.only_in else return
