@@ -21,6 +21,7 @@ pub type Playback = book.Playback
 pub type Showing = book.Showing
 pub type Missed = book.Missed
 pub type Makeup = book.Makeup
+pub type Shortfall = book.Shortfall
 
 // Why a season or a call is refused.
 pub type Mistake = season.Mistake

@@ -26,6 +26,9 @@ pub data Missed { game: Count, name: Name }
 // Showings that came due in games that are over, and still haven't played.
 pub data Makeup { contract: Size, spots: Int }
 
+// Showings that a contract's max_per_game leaves no room for in the rest of the season.
+pub data Shortfall { contract: Size, spots: Int }
+
 pub type Book {
   pub readonly season: Season,
   pub readonly game: Count = 0,  // the latest to have started, or 0 before the season
@@ -261,6 +264,16 @@ spec fn Book.standings(self, kind: Str) -> [Standing] {
       chances: rules.chances(@season, contract, @game, @breaks),
     }
   })
+}
+
+// What a contract has yet to complete, less all that its max_per_game still allows.
+spec fn Book.shortfall_of(self, at: Int) -> Int {
+  contract = @season.contracts.get(at) else return 0
+  most = contract.max_per_game else return 0
+  if @phase is :between_games and @game == @season.games { return 0 }
+
+  in_this_game = if @phase is :between_games { 0 } else { most - shown_in(@showings, at, @game) }
+  contract.showings - shown(@showings, at) - in_this_game - most * (@season.games - @game)
 }
 
 pub Book is Json { is_saved = true }
@@ -521,6 +534,35 @@ pub fn Book.makeups(self) -> List<Makeup> {
   }
 
   makeups
+}
+
+// What can't be shown this season, in the season's order. Once the season is over there's nothing
+// to warn of, and `makeups` has all that's still owed.
+pub fn Book.shortfalls(self) -> List<Shortfall> {
+  claim every shortfall in result { shortfall.spots == @shortfall_of(shortfall.contract) > 0 }
+  claim every at in 0..@season.contracts.size {
+    if @shortfall_of(at) > 0 {
+      any shortfall in result { shortfall.contract == at }
+    }
+  }
+
+  claim every at in 1..result.size { result[at - 1].contract < result[at].contract }
+
+  game = @makeup_game() else return []
+  games_left = @season.games - game + 1
+  delivered = @delivered()
+  in_game = @delivered_in(game)
+  var shortfalls = List<Shortfall>()
+  for at, contract in @season.contracts {
+    most = contract.max_per_game else continue
+    room = i128(most) * games_left - in_game[at]
+    spots = contract.showings - delivered[at] - room
+    if spots > 0 {
+      shortfalls.push(Shortfall { contract: at, spots: Int(spots) })
+    }
+  }
+
+  shortfalls
 }
 
 fn Book.check_in_play(self) {

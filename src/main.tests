@@ -170,6 +170,41 @@ test "a limit that's out of range makes no book" with scenarios {
   })
 }
 
+test "what can't be shown is printed last, until the season is over" with scenarios {
+  season = bank_season(`"showings":5,"max_per_game":2`)
+  scenarios.run(main, autostart: false, files: [("season", season)], () => {
+    for command in ["new season", "start"] {
+      _ = output(command)
+      expect output("makeups") == "No makeups are owed."
+    }
+
+    one = "SPOTS  CONTRACT  SPONSOR\n1      bank      bank"
+    warning = "\n\nCan't be shown this season:\n{one}"
+    owed = "Makeups owed at game 2:\nSPOTS  CONTRACT  SPONSOR\n2      bank      bank{warning}"
+    expect output("end") == "Games played: 1 of 3.\n{owed}"
+    expect output("makeups") == owed
+
+    play_two_of_bank(warning)
+    expect output("makeups") == "No makeups are owed.{warning}"
+    expect output("end").ends_with(warning)
+
+    play_two_of_bank(warning)
+    expect output("end") == "Games played: 3 of 3.\nStill owed, with no games left:\n{one}"
+  })
+}
+
+// Starts a game, whose first timeout shows bank twice. `makeups` has to end the same way
+// throughout.
+fn play_two_of_bank(ending: Str) {
+  _ = output("start")
+  expect output("makeups").ends_with(ending)
+  expect output("stoppage timeout")
+    .ends_with("SPONSOR\n0s     10s     bank  bank\n10s    10s     bank  bank")
+  expect output("makeups").ends_with(ending)
+  _ = output("resume 60")
+  expect output("makeups").ends_with(ending)
+}
+
 test "a book with a mistyped rival is refused, and the command names the mistake" with scenarios {
   with_book([], () => {
     saved = read_file("book") else panic("the book was made")

@@ -2,7 +2,7 @@
 // The model calls none of the library's functions.
 import json
 import random
-import ./book { Book, Makeup }
+import ./book { Book, Makeup, Shortfall }
 import ./cues { Cue }
 import ./season { Announcement, Contract, Name, Season, Seconds, Stoppage }
 
@@ -226,6 +226,21 @@ fn Model.makeups(self, games_finished: Int) -> List<Makeup> {
     .filter(makeup => makeup.spots > 0)
 }
 
+// Fills each game that's left up to the limit, and sees what remains.
+fn Model.shortfalls(self, games_finished: Int) -> List<Shortfall> {
+  var shortfalls = List<Shortfall>()
+  for at, contract in @season.contracts {
+    most = contract.max_per_game else continue
+    var spots = contract.showings - @delivered(at)
+    for game in games_finished + 1..=@season.games { spots -= most - @delivered_in(at, game) }
+    if spots > 0 and games_finished < @season.games {
+      shortfalls.push(Shortfall { contract: at, spots })
+    }
+  }
+
+  shortfalls
+}
+
 // The checks on a saved book must never refuse one that the library made.
 fn check_reads_back(book: Book) { expect json.decode_saved<Book>(json.encode(book)) == book }
 
@@ -249,6 +264,7 @@ fn play_break(edit book: Book, edit model: Model, edit rng: random.Rng) {
   model.breaks.push(stoppage.kind)
   cues = book.start_break(stoppage.kind, expected)
   expect cues == model.cue_list(stoppage.kind, seconds)
+  expect book.shortfalls() == model.shortfalls(model.game - 1)
   sometimes_announce(edit book, edit model, edit rng)
   check_reads_back(book)
 
@@ -278,6 +294,7 @@ test "a whole season matches the model" (seed: u64) {
       sometimes_announce(edit book, edit model, edit rng)
       play_break(edit book, edit model, edit rng)
       expect book.makeups() == model.makeups(game - 1)
+      expect book.shortfalls() == model.shortfalls(game - 1)
       expect book.waiting == model.waiting()
       check_reads_back(book)
     }
@@ -285,6 +302,7 @@ test "a whole season matches the model" (seed: u64) {
     book.end_game()
     for waiting in model.waiting() { model.missed.push((game, waiting.name)) }
     expect book.makeups() == model.makeups(game)
+    expect book.shortfalls() == model.shortfalls(game)
     check_reads_back(book)
   }
 

@@ -38,7 +38,10 @@ pub fn missed_in_last_game(book: Book) -> Text {
   format(["MISSED ANNOUNCEMENT"], missed.map(item => ["{item.name}"]))
 }
 
-pub fn makeups(book: Book) -> Text {
+// What's owed, and then anything that can't be shown.
+pub fn makeups(book: Book) -> Text { still_owed(book) + shortfalls(book) }
+
+fn still_owed(book: Book) -> Text {
   owed = book.makeups()
   if owed.is_empty() { return "No makeups are owed.\n" }
 
@@ -47,12 +50,23 @@ pub fn makeups(book: Book) -> Text {
     none => "Still owed, with no games left:\n"
   }
 
-  rows: List<List<Text>> = owed.map(makeup => {
-    contract = book.season.contracts[makeup.contract]
-    ["{makeup.spots}", "{contract.name}", "{contract.sponsor}"]
+  title + amounts(book.season, owed.map(makeup => (makeup.contract, makeup.spots)))
+}
+
+fn shortfalls(book: Book) -> Text {
+  short = book.shortfalls().map(shortfall => (shortfall.contract, shortfall.spots))
+  if short.is_empty() { return "" }
+  "\nCan't be shown this season:\n" + amounts(book.season, short)
+}
+
+// A table of contracts, given by their positions, each with a number of spots.
+fn amounts(season: Season, entries: [(Size, Int)]) -> Text {
+  rows: List<List<Text>> = entries.map(((at, spots)) => {
+    contract = season.contracts[at]
+    ["{spots}", "{contract.name}", "{contract.sponsor}"]
   })
 
-  title + format(["SPOTS", "CONTRACT", "SPONSOR"], rows)
+  format(["SPOTS", "CONTRACT", "SPONSOR"], rows)
 }
 
 fn cue_list(season: Season, cues: [Cue]) -> Text {
