@@ -11,6 +11,7 @@ pub type Season = season.Season
 pub type Stoppage = season.Stoppage
 pub type Contract = season.Contract
 pub type Announcement = season.Announcement
+pub type HouseSpot = season.HouseSpot
 
 // The book, and what it reports.
 pub type Book = book.Book

@@ -61,6 +61,9 @@ pub type Book {
     every at in 1..cues.size { not are_rivals(@season, cues[at - 1], cues[at]) }
   }
   claim if @phase is :in_break(cues) { rules.has_only_sold_versions(@season, cues) }
+  claim if @phase is :in_break(cues) {
+    every cue in cues { rules.has_its_house_length(@season, cue) }
+  }
   claim if @phase is :in_break(cues) and @breaks.last() is some(kind) {
     every cue in cues { rules.is_allowed(@season, cue, @game, kind) }
   }
@@ -78,6 +81,7 @@ pub type Book {
       and showing.is_before(@game, @breaks.size + if @phase is :in_break(_) { 0 } else { 1 })
   }
   claim every showing in @showings { showing.was_sold(@season) }
+  claim every showing in @showings { rules.has_its_house_length(@season, showing.cue) }
   claim every showing in @showings {
     if showing.game == @game and @breaks.get(showing.break_number - 1) is some(kind) {
       rules.is_allowed(@season, showing.cue, @game, kind)
@@ -151,7 +155,7 @@ spec fn Showing.was_sold(self, season: Season) -> Bool {
 
 spec fn Showing.may_follow(self, last: Showing) -> Bool {
   if last.game == @game and last.break_number == @break_number {
-    last.cue.item is :announcement(_) or @cue.item is :spot(_)
+    last.cue.item is :announcement(_) or @cue.item is not :announcement(_)
   } else {
     last.is_before(@game, @break_number)
   }
@@ -405,6 +409,12 @@ pub fn Book.start_break(edit self, kind: Str, expected: Seconds? = none) -> List
     urgency.is_fairly_shared(@season, @standings(kind), urgency.spots_in(result), left)
   }
 
+  // House spots fill the time that's left, once each.
+  claim if succeeds and @season.stoppage(kind) is some(usual) {
+    rules.repeats_no_house_spot(result)
+      and rules.has_all_house_spots_that_fit(@season, result, expected else usual.seconds)
+  }
+
   @check_in_play()
   stoppage = @season.stoppage(kind) else fail Refusal.unknown_stoppage
 
@@ -413,7 +423,7 @@ pub fn Book.start_break(edit self, kind: Str, expected: Seconds? = none) -> List
 
   @breaks.push(stoppage.kind)
   seconds = expected else stoppage.seconds
-  cues = lineup.fill(@season, seconds, @waiting, @ranks(), @bids(kind))
+  cues = lineup.fill(@season, seconds, @waiting, @ranks(), @bids(kind), @house_shown())
   @phase = :in_break(cues)
   proof lowest_go_in_order(cues, seconds, @waiting, @ranking(), (old self).added())
   proof pressing_go_first(self, cues, seconds)
@@ -645,6 +655,21 @@ fn Book.delivered_in(self, game: Game) -> List<Size> {
   var counts: List<Size> = List.filled(@season.contracts.size, 0)
   for showing in @showings {
     if showing.game == game and showing.cue.item is :spot(contract) { counts[contract] += 1 }
+  }
+
+  counts
+}
+
+// How many completed showings each of the season's house spots has had.
+fn Book.house_shown(self) -> List<Size> {
+  claim result.size == @season.house.size
+  claim every at, count in result {
+    count == @showings.count(showing => showing.cue.item is :house(spot) and spot == at)
+  }
+
+  var counts: List<Size> = List.filled(@season.house.size, 0)
+  for showing in @showings {
+    if showing.cue.item is :house(spot) { counts[spot] += 1 }
   }
 
   counts

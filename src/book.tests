@@ -1,4 +1,4 @@
-import ./samples { contract, describe, season_with, with_part_of }
+import ./samples { contract, describe, house_spots, season_with, with_part_of }
 
 fn first_game(
   contracts: List<Contract>,
@@ -334,6 +334,36 @@ test "the largest limits keep nothing out" {
   var book = first_game([bank], games: (1 << 31) - 1)
   expect book.play("halftime") == "bank 30, bank 30, bank 30"
   expect json.decode_saved<Book>(json.encode(book)) == book
+}
+
+fn with_house_spots(contracts: List<Contract>, games: Game = 1) -> Book {
+  var book = Book(Season { ..season_with(contracts), games, house: house_spots })
+  book.start_game()
+  book
+}
+
+test "house spots close a break, with the least shown first, and are never owed or missed" {
+  var book = with_house_spots([Contract { ..contract("bank"), shorter: [15] }])
+  expect book.play("timeout", elapsed: 50) == "bank 30, noise 20, logo 5"
+  expect book.showings.map(showing => showing.cue.item) == [:spot(0), :house(0)]
+  expect book.play("timeout", elapsed: 0) == "shop 15, logo 5, noise 20"
+  book.end_game()
+  expect book.makeups() == [] and book.missed == []
+}
+
+test "no early spot follows a house spot, even if that leaves time empty" {
+  cola = Contract { ..contract("cola", seconds: 15), last_game: 1 }
+  var book = with_house_spots([cola, contract("pop", 2, seconds: 10)], games: 2)
+  expect book.play("timeout", expected: 10, elapsed: 10) == "pop 10"
+  expect book.play("timeout", expected: 70) == "cola 15, noise 20, shop 15, logo 5"
+}
+
+test "a house spot doesn't stand in for an announcement that has its name" {
+  var book = with_house_spots([])
+  book.announce("logo", 30)
+  expect book.play("timeout", expected: 5) == "logo 5"
+  book.end_game()
+  expect book.missed == [Missed { game: 1, name: "logo" }]
 }
 
 test "the example in README.md" {

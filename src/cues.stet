@@ -3,8 +3,8 @@ import json { Json }
 import ./rules
 import ./season { Name, Season, Seconds }
 
-// A spot names its contract by its position in the season's list.
-pub type Item = announcement(Name) | spot(contract: Size)
+// A contract or a house spot is named by its position in the season's list of them.
+pub type Item = announcement(Name) | spot(contract: Size) | house(spot: Size)
 
 pub data Cue { item: Item, seconds: Seconds }
 

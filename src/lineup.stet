@@ -1,5 +1,6 @@
 // Decides what plays in one break, and in what order.
 import ./cues { Cue, Spot, length_of }
+import ./house
 import ./rules
 import ./season { Announcement, Count, Season, Seconds }
 import ./urgency {
@@ -113,16 +114,19 @@ spec fn Lineup.is_sound(self, season: Season, bids: [Bid]) -> Bool {
     }
 }
 
-// Returns a break's cue list: the waiting announcements that fit, and then the sponsors' spots.
-// Each announcement has one of `ranks`, and the lowest are chosen first.
+// Returns a break's cue list: the waiting announcements that fit, the sponsors' spots, and then
+// house spots. Each announcement has one of `ranks`, and the lowest are chosen first. `house_shown`
+// has each house spot's completed showings.
 pub fn fill(
   season: Season,
   seconds: Seconds,
   waiting: [Announcement],
   ranks: [i128],
   bids: [Bid],
+  house_shown: [Size],
 ) -> List<Cue> {
   require ranks.size == waiting.size and bids.size == season.contracts.size
+  require house_shown.size == season.house.size
   claim terminates
   claim length_of(result) <= seconds
   claim rules.announcements_lead(result)
@@ -132,6 +136,9 @@ pub fn fill(
   claim rules.announces_in_order(result, waiting)
   claim rules.keeps_rivals_apart(season, result)
   claim rules.has_only_sold_versions(season, result)
+  claim every cue in result { rules.has_its_house_length(season, cue) }
+  claim rules.repeats_no_house_spot(result)
+  claim rules.has_all_house_spots_that_fit(season, result, seconds)
   claim every contract, bid in bids { rules.spots_of(result, contract) <= bid.limit }
   claim every contract, bid in bids {
     if rules.spots_of(result, contract) < min(bid.due, bid.limit) {
@@ -145,7 +152,9 @@ pub fn fill(
   announcements = announcements_for(seconds, waiting, ranks)
   spots = spots_for(season, seconds - announcements.sum(cue => cue.seconds), bids)
   proof cues_read_back(season, announcements, spots)
-  announcements + spots.map(spot => Cue { item: :spot(spot.contract), seconds: spot.seconds })
+  cues =
+    announcements + spots.map(spot => Cue { item: :spot(spot.contract), seconds: spot.seconds })
+  cues + house.closing(season, cues, seconds - cues.sum(cue => cue.seconds), house_shown)
 }
 
 // Those that are chosen play in the order that they wait in.

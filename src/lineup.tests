@@ -6,7 +6,7 @@ fn owed(count: Count, chances: Int) -> Bid { Bid { limit: count, due: count, cha
 fn cue_list(seconds: Seconds, bids: [(Contract, Bid)], waiting: [Announcement] = []) -> Text {
   season = season_with(bids.map(((sold, _)) => sold))
   ranks = List.filled(waiting.size, i128(0))
-  describe(season, fill(season, seconds, waiting, ranks, bids.map(((_, bid)) => bid)))
+  describe(season, fill(season, seconds, waiting, ranks, bids.map(((_, bid)) => bid), []))
 }
 
 const cola = contract("cola")
@@ -89,7 +89,7 @@ test "the due rivals that early spots stand between needn't be the nearest due s
 
   // The first three are due, and every early one but e is a rival of soda.
   bids = List.filled(3, owed(1, 1)) + List.filled(5, early)
-  expect describe(season, fill(season, 8, [], [], bids))
+  expect describe(season, fill(season, 8, [], [], bids, []))
     == "cola 1, c 1, pop 1, d 1, a 1, b 1, e 1, soda 1"
 }
 
@@ -135,7 +135,7 @@ test "a due spot that a rival had blocked stays short if that lets another one i
   ]
   season = Season { ..season_with(contracts), rivals: [["cola", "pop", "cars"]] }
   bids = [owed(1, 1), owed(1, 2), owed(1, 3), Bid { limit: 3, due: 0, chances: 0 }]
-  expect describe(season, fill(season, 70, [], [], bids))
+  expect describe(season, fill(season, 70, [], [], bids, []))
     == "cola 30, bank 10, pop 10, bank 10, cars 10"
 }
 

@@ -3,7 +3,8 @@ import server/scenarios {
   CommandResult, check_all_or_nothing, check_concurrent, read_file, run_command, start_command,
   write_file,
 }
-import ./samples { contract, season_with, with_part_of }
+import ./samples { contract, house_spots, season_with, with_part_of }
+import ./season { Contract }
 
 const example: [u8] = embed "../examples/season.json"
 
@@ -203,6 +204,43 @@ fn play_two_of_bank(ending: Str) {
   expect output("makeups").ends_with(ending)
   _ = output("resume 60")
   expect output("makeups").ends_with(ending)
+}
+
+test "house spots are printed with (house) as their sponsor" with scenarios {
+  bank = Contract { ..contract("bank"), shorter: [15] }
+  season = json.encode(Season { ..season_with([bank]), games: 1, house: house_spots })
+  scenarios.run(main, autostart: false, files: [("season", season)], () => {
+    for command in ["new season", "start"] { _ = output(command) }
+    expect output("stoppage timeout") == """
+      Game 1, break 1.
+      START  LENGTH  CUE    SPONSOR
+      0s     30s     bank   bank
+      30s    20s     noise  (house)
+      50s    5s      logo   (house)
+      """
+    expect output("resume 50") == """
+      RESULT         LENGTH  CUE    SPONSOR
+      delivered      30s     bank   bank
+      delivered      20s     noise  (house)
+      not delivered  5s      logo   (house)
+      """
+    expect output("end") == "Games played: 1 of 1.\nNo makeups are owed."
+    expect output("record") == """
+      GAME  BREAK  LENGTH  CUE    SPONSOR
+      1     1      30s     bank   bank
+      1     1      20s     noise  (house)
+      """
+  })
+}
+
+test "two house spots with one name make no book" with scenarios {
+  with_book([], () => {
+    season = json.encode(Season { ..season_with([]), house: house_spots })
+    write_file("bad", season.replace("shop", "logo"))
+    expect run_command("other new bad")
+      == refusal(2, "the season can't be used: \"logo\" is listed twice")
+    expect read_file("other") is none
+  })
 }
 
 test "a book with a mistyped rival is refused, and the command names the mistake" with scenarios {

@@ -4,7 +4,7 @@ import json
 import random
 import ./book { Book, Makeup, Shortfall }
 import ./cues { Cue }
-import ./season { Announcement, Contract, Name, Season, Seconds, Stoppage }
+import ./season { Announcement, Contract, HouseSpot, Name, Season, Seconds, Stoppage }
 
 const kinds: List<Name> = ["timeout", "halftime", "injury"]
 const sponsors: List<Name> = ["a", "b", "c", "d"]
@@ -55,6 +55,10 @@ fn random_season(edit rng: random.Rng) -> Season {
     var announcement = Announcement { name: "notice {number}", seconds: 1 + rng.below(14) }
     if rng.below(2) == 0 { announcement.games = [1 + rng.below(games)] }
     season.announcements.push(announcement)
+  }
+
+  for number in 0..rng.below(5) {
+    season.house.push(HouseSpot { name: "house {number}", seconds: 1 + rng.below(6) })
   }
 
   season
@@ -203,7 +207,23 @@ fn Model.cue_list(self, kind: Text, seconds: Int) -> List<Cue> {
   @lengthen(edit cues, seconds, early: false)
   while @with_one_more(cues, kind, seconds, early: true) is some(longer) { cues = longer }
   @lengthen(edit cues, seconds, early: true)
+
+  by_showings =
+    @spare_house_spots(cues).sorted_by(spare => @shown.count(((_, _, cue)) => cue == spare))
+  for spare in by_showings {
+    if total(cues) + spare.seconds <= seconds { cues.push(spare) }
+  }
+
   cues
+}
+
+fn Model.spare_house_spots(self, cues: [Cue]) -> List<Cue> {
+  List
+    .filled_by(@season.house.size, at => Cue {
+      item: :house(at),
+      seconds: @season.house[at].seconds,
+    })
+    .filter(cue => not cues.has(cue))
 }
 
 fn Model.lengthen(self, edit cues: List<Cue>, seconds: Int, early: Bool) {

@@ -89,6 +89,7 @@ fn describe(season: Season, cue: Cue, first: Text) -> List<Text> {
   match cue.item {
     :announcement(name) => [first, "{cue.seconds}s", name, "(required)"]
     :spot(at) => [first, "{cue.seconds}s", season.contracts[at].name, season.contracts[at].sponsor]
+    :house(at) => [first, "{cue.seconds}s", season.house[at].name, "(house)"]
   }
 }
 

@@ -10,6 +10,7 @@ pub spec fn is_consistent(season: Season) -> Bool {
     and are_distinct(season.sponsors)
     and are_distinct(season.contracts.map(contract => contract.name))
     and have_distinct_names(season.announcements)
+    and are_distinct(season.house.map(spot => spot.name))
     and (every group in season.rivals {
       group.size >= 2 and are_distinct(group) and every name in group { season.sponsors.has(name) }
     })
@@ -192,6 +193,31 @@ pub spec fn has_only_sold_versions(season: Season, cues: [Cue]) -> Bool {
   }
 }
 
+pub spec fn has_its_house_length(season: Season, cue: Cue) -> Bool {
+  if cue.item is :house(at) {
+    at < season.house.size and cue.seconds == season.house[at].seconds
+  }
+}
+
+pub spec fn has_house_spot(cues: [Cue], spot: Int) -> Bool {
+  any cue in cues { cue.item is :house(at) and at == spot }
+}
+
+pub spec fn repeats_no_house_spot(cues: [Cue]) -> Bool {
+  every later, cue in cues {
+    if cue.item is :house(_) {
+      every earlier in 0..later { cues[earlier].item != cue.item }
+    }
+  }
+}
+
+// A house spot is left out only if it wouldn't fit at the end.
+pub spec fn has_all_house_spots_that_fit(season: Season, cues: [Cue], seconds: Int) -> Bool {
+  every at, spot in season.house {
+    has_house_spot(cues, at) or length_of(cues) + spot.seconds > seconds
+  }
+}
+
 pub spec fn spots_of(cues: [Cue], contract: Int) -> Int {
   cues.count(cue => cue.item is :spot(at) and at == contract)
 }
@@ -202,6 +228,7 @@ pub spec fn is_open(season: Season, cues: [Cue], place: Int, contract: Int) -> B
     and (place == 0
       or not (cues[place - 1].item is :spot(before) and rivals(season, before, contract)))
     and (place == cues.size
+      or cues[place].item is :house(_)
       or (cues[place].item is :spot(after) and not rivals(season, contract, after)))
 }
 

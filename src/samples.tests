@@ -1,6 +1,6 @@
 // Small seasons for the tests to start from.
 import ./cues { Cue }
-import ./season { Contract, Count, Name, Season, Seconds, Stoppage }
+import ./season { Contract, Count, HouseSpot, Name, Season, Seconds, Stoppage }
 
 // A contract that has its sponsor's name.
 pub fn contract(name: Name, showings: Count = 1, seconds: Seconds = 30) -> Contract {
@@ -21,6 +21,12 @@ pub fn season_with(contracts: List<Contract>) -> Season {
   }
 }
 
+pub const house_spots: List<HouseSpot> = [
+  HouseSpot { name: "noise", seconds: 20 },
+  HouseSpot { name: "shop", seconds: 15 },
+  HouseSpot { name: "logo", seconds: 5 },
+]
+
 // Replaces each part of a sound season in turn, so that a single mistake is often the only one.
 pub fn with_part_of(base: Season, other: Season) -> Season {
   terms = other.contracts.map(drawn => Contract { ..drawn, sponsor: "cola" })
@@ -32,6 +38,7 @@ pub fn with_part_of(base: Season, other: Season) -> Season {
     Season { ..base, contracts: other.contracts },
     Season { ..base, contracts: terms },
     Season { ..base, announcements: other.announcements },
+    Season { ..base, house: other.house },
   )
 }
 
@@ -41,6 +48,7 @@ pub fn describe(season: Season, cues: [Cue]) -> Text {
     .map(cue => match cue.item {
       :announcement(name) => "{name} {cue.seconds}"
       :spot(position) => "{season.contracts[position].name} {cue.seconds}"
+      :house(position) => "{season.house[position].name} {cue.seconds}"
     })
     .join(", ")
 }

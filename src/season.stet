@@ -39,6 +39,9 @@ pub data Contract {
 // Something that has to be shown once in each of its games, or in every game if `games` is none.
 pub data Announcement { name: Name, seconds: Seconds, games: List<Game>? = none }
 
+// One of the club's own spots. It has no sponsor and no rivals, and is never owed.
+pub data HouseSpot { name: Name, seconds: Seconds }
+
 pub data Season {
   games: Game,
   stoppages: List<Stoppage>,
@@ -46,6 +49,7 @@ pub data Season {
   rivals: List<List<Name>> = [],  // Each sponsor in a group is a rival of the others in it.
   contracts: List<Contract>,
   announcements: List<Announcement> = [],
+  house: List<HouseSpot> = [],
 }
 
 pub Season is Json
@@ -149,6 +153,7 @@ pub fn Season.check(self) fails Mistake {
   check_distinct(@sponsors)
   check_distinct(@contracts.map(contract => contract.name))
   check_distinct(@announcements.map(announcement => announcement.name))
+  check_distinct(@house.map(spot => spot.name))
 
   for group in @rivals {
     check_distinct(group)
