@@ -409,9 +409,10 @@ pub fn Book.start_break(edit self, kind: Str, expected: Seconds? = none) -> List
     urgency.is_fairly_shared(@season, @standings(kind), urgency.spots_in(result), left)
   }
 
-  // House spots fill the time that's left, once each.
+  // House spots separate due rivals and fill the time that's left, once each.
   claim if succeeds and @season.stoppage(kind) is some(usual) {
     rules.repeats_no_house_spot(result)
+      and urgency.has_house_spots_in_place(@season, @standings(kind), result)
       and rules.has_all_house_spots_that_fit(@season, result, expected else usual.seconds)
   }
 

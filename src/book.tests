@@ -351,6 +351,17 @@ test "house spots close a break, with the least shown first, and are never owed 
   expect book.makeups() == [] and book.missed == []
 }
 
+test "the shortest house spot separates due rivals, even at the cost of their length" {
+  (expected, cue_list) = each(
+    (35, "cola 15, logo 5, pop 15"),
+    (70, "cola 30, logo 5, pop 15, noise 20"),
+    (34, "cola 30"),
+  )
+  cola = Contract { ..contract("cola"), shorter: [15] }
+  var book = with_house_spots([cola, contract("pop", seconds: 15)])
+  expect book.play("timeout", expected) == cue_list
+}
+
 test "no early spot follows a house spot, even if that leaves time empty" {
   cola = Contract { ..contract("cola", seconds: 15), last_game: 1 }
   var book = with_house_spots([cola, contract("pop", 2, seconds: 10)], games: 2)

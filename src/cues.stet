@@ -11,7 +11,23 @@ pub data Cue { item: Item, seconds: Seconds }
 pub Cue is Json
 
 // A sponsor's cue. A contract's turns in a break are numbered from 0, in playing order.
-pub data Spot { contract: Size, turn: Size, seconds: Seconds }
+pub data Spot { contract: Size, turn: Size, seconds: Seconds, separator: Separator? = none }
+
+// A house spot that plays straight after a sponsor's, so that a rival can follow.
+pub data Separator { house_spot: Size, seconds: Seconds }
+
+// The cues that play these spots and their separators.
+pub fn cues_of(spots: [Spot]) -> List<Cue> {
+  var cues = List<Cue>()
+  for spot in spots {
+    cues.push(Cue { item: :spot(spot.contract), seconds: spot.seconds })
+    if spot.separator is some(separator) {
+      cues.push(Cue { item: :house(separator.house_spot), seconds: separator.seconds })
+    }
+  }
+
+  cues
+}
 
 pub spec fn length_of(cues: [Cue]) -> Int { cues.sum(cue => cue.seconds) }
 

@@ -27,6 +27,20 @@ pub fn closing(season: Season, cues: [Cue], free: Int, shown: [Size]) -> List<Cu
   chosen
 }
 
+// The position of the shortest house spot that isn't in a cue list. A tie goes to the first listed.
+pub fn shortest_not_in(season: Season, cues: [Cue]) -> Size? {
+  claim if result is some(at) {
+    at < season.house.size and not rules.has_house_spot(cues, at)
+  }
+
+  claim every other, spot in season.house {
+    rules.has_house_spot(cues, other)
+      or (result is some(at) and (season.house[at].seconds, at) <= (spot.seconds, other))
+  }
+
+  not_in(season, cues).min_by(at => season.house[at].seconds)
+}
+
 // Whether a cue is one of the season's house spots, and isn't in the list.
 pub spec fn is_spare(season: Season, cues: [Cue], cue: Cue) -> Bool {
   cue.item is :house(at)

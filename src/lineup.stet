@@ -1,5 +1,5 @@
 // Decides what plays in one break, and in what order.
-import ./cues { Cue, Spot, length_of }
+import ./cues { Cue, Separator, Spot, cues_of, length_of }
 import ./house
 import ./rules
 import ./season { Announcement, Count, Season, Seconds }
@@ -35,7 +35,8 @@ spec fn are_numbered(spots: [Spot]) -> Bool {
 
 spec fn are_apart(season: Season, spots: [Spot]) -> Bool {
   every at in 1..spots.size {
-    not rules.rivals(season, spots[at - 1].contract, spots[at].contract)
+    spots[at - 1].separator is not none
+      or not rules.rivals(season, spots[at - 1].contract, spots[at].contract)
   }
 }
 
@@ -85,9 +86,9 @@ spec fn Lineup.may_add(self, season: Season, bids: [Bid], contract: Size, place:
 
 spec fn Lineup.seconds(self) -> Int { @free + time_of(@spots) }
 
-spec fn Lineup.fits_more_due(self, season: Season, bids: [Bid]) -> Bool {
+spec fn Lineup.fits_more_due(self, season: Season, bids: [Bid], seconds: Int) -> Bool {
   @turns.size == bids.size == season.contracts.size and any contract, bid in bids {
-    @turns[contract] < min(bid.due, bid.limit) and rules.fits(season.contracts[contract], @free)
+    @turns[contract] < min(bid.due, bid.limit) and rules.fits(season.contracts[contract], seconds)
   }
 }
 
@@ -95,7 +96,7 @@ spec fn Lineup.fits_more_due(self, season: Season, bids: [Bid]) -> Bool {
 spec fn Lineup.is_done_with_due(self, season: Season, bids: [Bid]) -> Bool {
   standings = standings_of(bids)
   urgency.are_due_longest(season, standings, @spots, @free)
-    and (not @fits_more_due(season, bids)
+    and (not @fits_more_due(season, bids, @free)
       or is_full(season, standings, @spots, @free, only_due: false))
 }
 
@@ -146,14 +147,15 @@ pub fn fill(
     }
   }
 
+  claim urgency.has_house_spots_in_place(season, standings_of(bids), result)
+
   spec left = seconds - rules.announcement_time(result)
   claim urgency.is_fairly_shared(season, standings_of(bids), urgency.spots_in(result), left)
 
   announcements = announcements_for(seconds, waiting, ranks)
   spots = spots_for(season, seconds - announcements.sum(cue => cue.seconds), bids)
   proof cues_read_back(season, announcements, spots)
-  cues =
-    announcements + spots.map(spot => Cue { item: :spot(spot.contract), seconds: spot.seconds })
+  cues = announcements + cues_of(spots)
   cues + house.closing(season, cues, seconds - cues.sum(cue => cue.seconds), house_shown)
 }
 
@@ -250,21 +252,38 @@ fn spots_for(season: Season, free: Int, bids: [Bid]) -> List<Spot> {
 
 // Adds the most urgent spot that's due and can play, until there's none, and then lengthens them.
 // Every contract is considered afresh each time, since the last spot may have made a place for one
-// that a rival had blocked.
+// that a rival had blocked. When all are blocked, a house spot may make one.
 fn Lineup.serve_due(edit self, season: Season, bids: [Bid]) {
   proved require @is_sound(season, bids) and @spots.is_empty()
   claim @is_sound(season, bids) and @seconds() == (old self).seconds()
   claim @is_settled(season, bids) and @are_all_due(bids)
 
-  while @most_urgent(season, bids, only_due: true) is some((contract, place)) {
+  loop {
     decreases @free
     invariant @is_sound(season, bids) and @seconds() == (old self).seconds() and @are_all_due(bids)
 
-    @add(season, bids, contract, place)
+    if @most_urgent(season, bids, only_due: true) is some((contract, place)) {
+      @add(season, bids, contract, place)
+    } else if not @add_separator(season, bids) {
+      break
+    }
   }
 
   @lengthen(season, bids, only_due: true)
   prove due_time(standings_of(bids), @spots) == time_of(@spots)
+}
+
+// Puts the shortest house spot that's left at the end, if a due spot would fit after it. Returns
+// whether it did.
+fn Lineup.add_separator(edit self, season: Season, bids: [Bid]) -> Bool {
+  house_spot = house.shortest_not_in(season, cues_of(@spots)) else return false
+  seconds = season.house[house_spot].seconds
+  if not @has_time_for_due(season, bids, @free - seconds) { return false }
+
+  // The last spot is a rival of every due spot that fits, so nothing will come between these two.
+  @spots[@spots.size - 1].separator = Separator { house_spot, seconds }
+  @free -= seconds
+  true
 }
 
 // A due spot that still fits is blocked by a rival, and an early one may make a place for it. A
@@ -274,7 +293,7 @@ fn Lineup.serve_blocked(edit self, season: Season, bids: [Bid]) {
   claim @is_sound(season, bids) and @seconds() == (old self).seconds() and @is_settled(season, bids)
   claim @is_done_with_due(season, bids) and @are_early_shortest(season, bids)
 
-  while @has_time_for_due(season, bids) {
+  while @has_time_for_due(season, bids, @free) {
     decreases @free
 
     (contract, place) = @most_urgent(season, bids, only_due: false) else break
@@ -284,13 +303,14 @@ fn Lineup.serve_blocked(edit self, season: Season, bids: [Bid]) {
   @lengthen(season, bids, only_due: true)
 }
 
-fn Lineup.has_time_for_due(self, season: Season, bids: [Bid]) -> Bool {
+// Whether another due spot would fit in `seconds`.
+fn Lineup.has_time_for_due(self, season: Season, bids: [Bid], seconds: Int) -> Bool {
   proved require @is_sound(season, bids)
-  claim result == @fits_more_due(season, bids)
+  claim result == @fits_more_due(season, bids, seconds)
 
   for contract, bid in bids {
     if @turns[contract] < min(bid.due, bid.limit)
-        and season.contracts[contract].shortest() <= @free {
+        and season.contracts[contract].shortest() <= seconds {
       return true
     }
   }
@@ -306,7 +326,7 @@ fn Lineup.add(edit self, season: Season, bids: [Bid], contract: Size, place: Siz
   // due spot in.
   proved require is_due(standings_of(bids), contract, turns_of(@spots, contract))
     or urgency.are_due_longest(season, standings_of(bids), @spots, @free)
-    or @fits_more_due(season, bids)
+    or @fits_more_due(season, bids, @free)
 
   claim @is_sound(season, bids) and @seconds() == (old self).seconds()
   claim if (old self).is_settled(season, bids) { @is_settled(season, bids) }
@@ -458,7 +478,9 @@ fn Lineup.place_for(self, season: Season, bids: [Bid], contract: Size) -> Size? 
   for place in reverse 0..spots.size + 1 {
     if is_early and spots.get(place) is some(next) and next.turn < bids[next.contract].due { break }
 
-    follows_rival = place > 0 and season.are_rivals(spots[place - 1].contract, contract)
+    follows_rival = place > 0
+      and spots[place - 1].separator is none
+      and season.are_rivals(spots[place - 1].contract, contract)
     precedes_rival = place < spots.size and season.are_rivals(contract, spots[place].contract)
     if not follows_rival and not precedes_rival { return place }
   }

@@ -1,5 +1,5 @@
 import ./samples { contract, describe, season_with }
-import ./season { Contract, Name }
+import ./season { Contract, HouseSpot, Name }
 
 fn owed(count: Count, chances: Int) -> Bid { Bid { limit: count, due: count, chances } }
 
@@ -142,4 +142,37 @@ test "a due spot that a rival had blocked stays short if that lets another one i
 test "spare time lengthens the earlier spot first" {
   bids = [(Contract { ..cars, shorter: [10] }, owed(1, 9)), (flexible, owed(1, 1))]
   expect cue_list(45, bids) == "bank 30, cars 10"
+}
+
+// Here cars is a rival of cola and pop too.
+fn with_house_spots(seconds: Seconds, bids: [(Contract, Bid)]) -> Text {
+  season = Season {
+    ..season_with(bids.map(((sold, _)) => sold)),
+    rivals: [["cola", "pop", "cars"]],
+    house: [
+      HouseSpot { name: "shop", seconds: 15 },
+      HouseSpot { name: "logo", seconds: 5 },
+      HouseSpot { name: "wave", seconds: 5 },
+    ],
+  }
+
+  describe(season, fill(season, seconds, [], [], bids.map(((_, bid)) => bid), [0, 9, 0]))
+}
+
+test "each house spot separates rivals once, and a tie goes to the first listed" {
+  rivals = [(cola, owed(1, 1)), (pop, owed(1, 2)), (cars, owed(1, 3))]
+  expect with_house_spots(100, rivals) == "cola 30, logo 5, pop 30, wave 5, cars 30"
+  expect with_house_spots(99, rivals) == "cola 30, logo 5, pop 30, shop 15, wave 5"
+}
+
+test "rivals are separated by a due spot before a house spot, and by that before an early one" {
+  rivals: List<(Contract, Bid)> = [(cola, owed(1, 1)), (pop, owed(1, 2))]
+  expect with_house_spots(95, rivals + [(bank, owed(1, 9))]) == "cola 30, bank 30, pop 30, wave 5"
+  expect with_house_spots(95, rivals + [(bank, early)]) == "cola 30, logo 5, pop 30, bank 30"
+}
+
+test "no house spot makes a place for a due spot that its limit keeps out" {
+  at_its_limit = Bid { limit: 0, due: 1, chances: 2 }
+  expect with_house_spots(70, [(cola, owed(1, 1)), (pop, at_its_limit), (bank, early)])
+    == "cola 30, bank 30, wave 5, logo 5"
 }

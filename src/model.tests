@@ -179,6 +179,15 @@ fn Model.with_one_more(
   (try options.min_by(((rank, _)) => copy rank)).1
 }
 
+// Adds a due spot, or if none has a place, the shortest house spot that one could still follow.
+fn Model.with_one_more_due(self, cues: [Cue], kind: Text, seconds: Int) -> List<Cue>? {
+  if @with_one_more(cues, kind, seconds, early: false) is some(longer) { return longer }
+
+  separated = cues + [try @spare_house_spots(cues).sorted_by(cue => cue.seconds).first()]
+  _ = try @with_one_more(separated, kind, seconds, early: false, ignoring_rivals: true)
+  separated
+}
+
 fn Model.announcements(self, seconds: Int) -> List<Cue> {
   by_chances = @scheduled.sorted_by(waiting => {
     @breaks_to_come().count(((game, usual)) => game == @game and waiting.seconds <= usual.seconds)
@@ -197,7 +206,7 @@ fn Model.announcements(self, seconds: Int) -> List<Cue> {
 
 fn Model.cue_list(self, kind: Text, seconds: Int) -> List<Cue> {
   var cues = @announcements(seconds)
-  while @with_one_more(cues, kind, seconds, early: false) is some(longer) { cues = longer }
+  while @with_one_more_due(cues, kind, seconds) is some(longer) { cues = longer }
   @lengthen(edit cues, seconds, early: false)
 
   while @with_one_more(cues, kind, seconds, early: false, ignoring_rivals: true) is not none {

@@ -1,13 +1,15 @@
 // The terms in which claims say who a break favors. As in rules.stet, none of this runs, and it
 // calls nothing that fills a break. A list of standings has one for each of the season's contracts.
-import ./cues { Cue, Spot }
+import ./cues { Cue, Separator, Spot }
 import ./rules
 import ./season { Contract, Season }
 
 // How a contract stands as a break begins. The fields mean what a lineup.Bid's do.
 pub spec data Standing { limit: Int, due: Int, chances: Int }
 
-// All the rules about how the sponsors share `seconds`, the time that the announcements leave.
+// All the rules about how the sponsors share `seconds`, the time that the announcements leave. A
+// house spot between rivals may take time from lengths and early spots, and one that closes takes
+// none.
 pub spec fn is_fairly_shared(
   season: Season,
   standings: [Standing],
@@ -36,7 +38,7 @@ pub spec fn favors_the_fewest_chances(
     as_pressed = spots.filter(spot => has_at_most(standings, spot.contract, standing.chances))
     if turns_of(spots, contract) < min(standing.due, standing.limit)
         and not has_rival(season, as_pressed, contract) {
-      time_of(as_pressed) + shortest(season, contract) > seconds
+      as_pressed.sum(spot => spot.seconds) + shortest(season, contract) > seconds
     }
   }
 }
@@ -45,22 +47,65 @@ pub spec fn has_at_most(standings: [Standing], contract: Int, chances: Int) -> B
   standings.get(contract) is some(standing) and standing.chances <= chances
 }
 
-// The sponsors' part of a cue list.
+// A house spot plays ahead of a sponsor's only where it stands directly between two due rivals.
+pub spec fn has_house_spots_in_place(season: Season, standings: [Standing], cues: [Cue]) -> Bool {
+  every later in 0..cues.size {
+    every at in 0..later {
+      if cues[at].item is :house(_) and cues[later].item is :spot(_) {
+        is_between_due_rivals(season, standings, cues, at)
+      }
+    }
+  }
+}
+
+pub spec fn is_between_due_rivals(
+  season: Season,
+  standings: [Standing],
+  cues: [Cue],
+  at: Int,
+) -> Bool {
+  1 <= at < cues.size - 1
+    and cues[at - 1].item is :spot(one)
+    and cues[at + 1].item is :spot(other)
+    and rules.rivals(season, one, other)
+    and is_due(standings, one, rules.spots_of(cues[..at - 1], one))
+    and is_due(standings, other, rules.spots_of(cues[..at + 1], other))
+}
+
+// The sponsors' part of a cue list, which leaves out the house spots that close it.
 pub spec fn spots_in(cues: [Cue]) -> [Spot] {
+  require cues.size <= 1 << 56
+
+  spots_before(cues, none)
+}
+
+// The same, where the last spot has this separator.
+pub spec fn spots_before(cues: [Cue], separator: Separator?) -> [Spot] {
   require cues.size <= 1 << 56
 
   last = cues.last() else return []
   before = cues[..cues.size - 1]
-  :spot(contract) = last.item else return spots_in(before)
-  spots_in(before)
-    + [Spot { contract, turn: rules.spots_of(before, contract), seconds: last.seconds }]
+  :spot(contract) = last.item else return spots_before(before, separator)
+  spots_before(before, separator_ending(before))
+    + [Spot { contract, turn: rules.spots_of(before, contract), seconds: last.seconds, separator }]
+}
+
+pub spec fn separator_ending(cues: [Cue]) -> Separator? {
+  last = cues.last() else return none
+  :house(house_spot) = last.item else return none
+  Separator { house_spot, seconds: last.seconds }
 }
 
 pub spec fn turns_of(spots: [Spot], contract: Int) -> Int {
   spots.count(spot => spot.contract == contract)
 }
 
-pub spec fn time_of(spots: [Spot]) -> Int { spots.sum(spot => spot.seconds) }
+// A spot's time, with its separator's.
+pub spec fn span(spot: Spot) -> Int {
+  spot.seconds + if spot.separator is some(separator) { separator.seconds } else { 0 }
+}
+
+pub spec fn time_of(spots: [Spot]) -> Int { spots.sum(spot => span(spot)) }
 
 pub spec fn is_due(standings: [Standing], contract: Int, turn: Int) -> Bool {
   0 <= contract < standings.size and turn < standings[contract].due
@@ -68,7 +113,9 @@ pub spec fn is_due(standings: [Standing], contract: Int, turn: Int) -> Bool {
 
 pub spec fn is_clear(season: Season, spots: [Spot], place: Int, contract: Int) -> Bool {
   0 <= place <= spots.size
-    and (place == 0 or not rules.rivals(season, spots[place - 1].contract, contract))
+    and (place == 0
+      or spots[place - 1].separator is not none
+      or not rules.rivals(season, spots[place - 1].contract, contract))
     and (place == spots.size or not rules.rivals(season, contract, spots[place].contract))
 }
 
@@ -209,7 +256,8 @@ pub spec fn shortest(season: Season, contract: Int) -> Int {
 }
 
 // The time that goes to spots that are more urgent than a given turn. Those have to make room for
-// it by playing their shortest versions, except that what's due isn't shortened for what's early.
+// it by playing their shortest versions, except that what's due isn't shortened for what's early,
+// and keeps its separator.
 pub spec fn time_ahead(
   season: Season,
   standings: [Standing],
@@ -221,7 +269,7 @@ pub spec fn time_ahead(
     if not outranks(standings, spot, contract, turn) { return 0 }
     keeps_length =
       is_due(standings, spot.contract, spot.turn) and not is_due(standings, contract, turn)
-    if keeps_length { spot.seconds } else { shortest(season, spot.contract) }
+    if keeps_length { span(spot) } else { shortest(season, spot.contract) }
   })
 }
 
@@ -299,7 +347,7 @@ pub spec fn is_longest(season: Season, spot: Spot, spare: Int) -> Bool {
 }
 
 pub spec fn due_time(standings: [Standing], spots: [Spot]) -> Int {
-  spots.sum(spot => if is_due(standings, spot.contract, spot.turn) { spot.seconds } else { 0 })
+  spots.sum(spot => if is_due(standings, spot.contract, spot.turn) { span(spot) } else { 0 })
 }
 
 // A due spot couldn't be longer even if nothing played early. That leaves out one that yields to a
@@ -321,7 +369,7 @@ pub spec fn lengthens_due_before_playing_early(
 // The time that the spots would take with the early ones in their shortest versions.
 pub spec fn least_time(season: Season, standings: [Standing], spots: [Spot]) -> Int {
   spots.sum(spot => {
-    if is_due(standings, spot.contract, spot.turn) { return spot.seconds }
+    if is_due(standings, spot.contract, spot.turn) { return span(spot) }
     shortest(season, spot.contract)
   })
 }

@@ -237,7 +237,7 @@ proof fn cues_read_back(season: Season, announcements: [Cue], spots: [Spot]) {
   require announcements.size + spots.size <= 1 << 56 and are_numbered(spots)
   require every cue in announcements { cue.item is :announcement(_) }
 
-  spec cues = announcements + cues_of(spots)
+  spec cues = announcements + as_cues(spots)
   claim urgency.spots_in(cues) == spots
   claim rules.announcement_time(cues) == rules.announcement_time(announcements)
   claim length_of(cues) == length_of(announcements) + time_of(spots)
@@ -261,7 +261,7 @@ proof fn cues_read_back(season: Season, announcements: [Cue], spots: [Spot]) {
 proof fn spots_read_back(announcements: [Cue], spots: [Spot]) {
   require announcements.size + spots.size <= 1 << 56 and are_numbered(spots)
   require every cue in announcements { cue.item is :announcement(_) }
-  claim urgency.spots_in(announcements + cues_of(spots)) == spots
+  claim urgency.spots_in(announcements + as_cues(spots)) == spots
   decreases announcements.size + spots.size
 
   if spots.size > 0 {
@@ -271,13 +271,13 @@ proof fn spots_read_back(announcements: [Cue], spots: [Spot]) {
   }
 }
 
-spec fn cues_of(spots: [Spot]) -> [Cue] {
+spec fn as_cues(spots: [Spot]) -> [Cue] {
   spots.map(spot => Cue { item: :spot(spot.contract), seconds: spot.seconds })
 }
 
 proof fn turns_read_back(announcements: [Cue], spots: [Spot], contract: Int) {
   require every cue in announcements { cue.item is :announcement(_) }
-  claim rules.spots_of(announcements + cues_of(spots), contract) == turns_of(spots, contract)
+  claim rules.spots_of(announcements + as_cues(spots), contract) == turns_of(spots, contract)
 }
 
 spec fn all_outrank(standings: [Standing], spots: [Spot], contract: Int) -> Bool {
