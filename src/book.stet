@@ -3,7 +3,7 @@
 //
 // A call that's refused fails with a Refusal, and changes nothing.
 import json { Json }
-import ./cues { Cue, are_rivals, count_completed, length_of }
+import ./cues { Cue, Item, are_rivals, count_completed, length_of }
 import ./lineup { Bid }
 import ./promises
 import ./rules
@@ -68,6 +68,16 @@ pub type Book {
     every cue in cues { rules.is_allowed(@season, cue, @game, kind) }
   }
 
+  // allow(slow-guard): a break has only a few house spots.
+  claim if @phase is :in_break(cues) { rules.repeats_no_house_spot(cues) }
+  claim if @phase is :in_break(cues) {
+    every at in 1..cues.size {
+      if cues[at - 1].item is :house(_) and cues[at].item is :spot(_) {
+        at >= 2 and are_rivals(@season, cues[at - 2], cues[at])
+      }
+    }
+  }
+
   // allow(slow-guard): a game has only a few announcements.
   claim if @phase is :in_break(cues) {
     rules.announces_only(cues, @waiting) and rules.announces_in_order(cues, @waiting)
@@ -89,6 +99,15 @@ pub type Book {
   }
   claim every at in 1..@showings.size { @showings[at].may_follow(@showings[at - 1]) }
   claim kept_rivals_apart(@season, @showings)
+  claim kept_limits(@season, @showings)
+
+  // allow(slow-guard): rivals are looked up only where a house spot stood between two.
+  claim every at in 1..@showings.size {
+    if @showings[at].is_spot_after_house(@showings[at - 1]) {
+      at >= 2 and played_after_rival(@season, @showings[at], @showings[at - 2])
+    }
+  }
+
   claim every item in @missed {
     1 <= item.game <= @game and (item.game < @game or @phase is :between_games)
   }
@@ -102,7 +121,7 @@ pub type Book {
   // Nor does anybody go over a limit in the latest game.
   // allow(slow-guard): it costs about as much as the last claim, and only where there are limits.
   claim every at, contract in @season.contracts {
-    if rules.has_limits(contract) {
+    if contract.has_limits() {
       may_complete(@season, @showings, @game, at, cued(@phase, at))
     }
   }
@@ -161,6 +180,64 @@ spec fn Showing.may_follow(self, last: Showing) -> Bool {
   }
 }
 
+spec fn Showing.is_spot_after_house(self, last: Showing) -> Bool {
+  last.game == @game
+    and last.break_number == @break_number
+    and last.cue.item is :house(_)
+    and @cue.item is :spot(_)
+}
+
+// Whether it kept its limits, coming after `earlier`. A house spot's limit is one in a break.
+spec fn Showing.is_within_limits(self, season: Season, earlier: [Showing]) -> Bool {
+  in_break = shown_in_break(earlier, @cue.item, @game, @break_number) + 1
+  match @cue.item {
+    :announcement(_) => true
+    :house(_) => in_break == 1
+    :spot(at) => if season.contracts.get(at) is some(contract) {
+      ahead = shown(earlier, at) + 1 - rules.due_by(season, contract, @game)
+      rules.keeps_limits(contract, in_break, shown_in(earlier, at, @game) + 1, ahead)
+    }
+  }
+}
+
+// This is run on the whole record at each reading, so it counts in one pass, and only what's
+// limited.
+fn kept_limits(season: Season, showings: [Showing]) -> Bool {
+  claim never panics
+  claim result == every at, showing in showings { showing.is_within_limits(season, showings[..at]) }
+
+  var in_all = Map<Size, Int>(), in_game = Map<(Size, Count), Int>()
+  var in_break = Map<(Item, Count, Size), Int>()
+  for done, showing in showings {
+    invariant are_tallies_of(season, showings[..done], in_all, in_game, in_break)
+    invariant every at in 0..done { showings[at].is_within_limits(season, showings[..at]) }
+
+    (item, game) = (showing.cue.item, showing.game)
+    if item is :house(_) and count_one(edit in_break, (item, game, showing.break_number)) > 1 {
+      return false
+    }
+
+    :spot(at) = item else continue
+    contract = season.contracts.get(at) else continue  // Another claim refuses this.
+    if not contract.has_limits() { continue }
+
+    of_break = count_one(edit in_break, (item, game, showing.break_number))
+    of_game = count_one(edit in_game, (at, game))
+    ahead = count_one(edit in_all, at) - promises.due_by(season, contract, game)
+    if contract.max_per_break is some(most) and of_break > most { return false }
+    if contract.max_per_game is some(most) and of_game > most { return false }
+    if contract.max_ahead is some(most) and ahead > most { return false }
+  }
+
+  true
+}
+
+// Returns the key's new count.
+fn count_one<K: Key + Copy + Owned>(edit tally: Map<K, Int>, key: K) -> Int {
+  tally.increment(key)
+  tally[key]
+}
+
 // This is run on the whole record at each reading, so it looks each sponsor up only once.
 fn kept_rivals_apart(season: Season, showings: [Showing]) -> Bool {
   claim never panics
@@ -198,6 +275,14 @@ spec fn shown(showings: [Showing], contract: Int) -> Int {
 spec fn shown_in(showings: [Showing], contract: Int, game: Int) -> Int {
   showings.count(
     showing => showing.game == game and showing.cue.item is :spot(at) and at == contract
+  )
+}
+
+spec fn shown_in_break(showings: [Showing], item: Item, game: Int, break_number: Int) -> Int {
+  showings.count(
+    showing => showing.game == game
+      and showing.break_number == break_number
+      and showing.cue.item == item
   )
 }
 

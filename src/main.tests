@@ -11,8 +11,11 @@ const example: [u8] = embed "../examples/season.json"
 fn example_text() -> Str { example.utf8() else panic("the example is UTF-8") }
 
 // Starts with a new book of the example season, and runs these commands on it.
-fn with_book(commands: [Str], scene: fn()) {
-  scenarios.run(main, autostart: false, files: [("season", example_text())], () => {
+fn with_book(commands: [Str], scene: fn()) { with_book_of(example_text(), commands, scene) }
+
+// The same, for another season of three games.
+fn with_book_of(season: Str, commands: [Str], scene: fn()) {
+  scenarios.run(main, autostart: false, files: [("season", season)], () => {
     expect output("new season") == "Games played: 0 of 3."
     for command in commands { _ = output(command) }
     scene()
@@ -296,8 +299,8 @@ test "a book that contradicts itself is refused, and left as it is" with scenari
 
 // Makes one edit to the book that these commands leave. Then it has to be refused, and left as it
 // is.
-fn check_edit_is_refused(commands: [Str], replacement: (Str, Str)) {
-  with_book(commands, () => {
+fn check_edit_is_refused(commands: [Str], replacement: (Str, Str), season: Str? = none) {
+  with_book_of(season else example_text(), commands, () => {
     (from, to) = replacement
     saved = read_file("book") else panic("the book was made")
     damaged = saved.replace(from, to)
@@ -373,6 +376,28 @@ test "a book that has lost a required announcement is refused" with scenarios {
     ("start,stoppage timeout,resume 60", `"announcement":"exits"`, `"announcement":"keys"`),
   )
   check_edit_is_refused(commands.split(',').list(), (from, to))
+}
+
+test "a book that goes over a limit or misplaces a house spot is refused" with scenarios {
+  cola = Contract { ..contract("cola", 3, 10), max_per_break: 2, max_per_game: 2, max_ahead: 1 }
+  pop = Contract { ..contract("pop", seconds: 10), last_game: 1 }
+  season = json.encode(Season { ..season_with([cola, pop]), house: house_spots })
+
+  // The cues are pop 10 (spot 1), logo 5 (house 2), cola 10 (spot 0) twice and noise 20 (house 0).
+  // They're under way, or in the record of this game, or of the one before.
+  later = each("", ",resume 60", ",resume 60,end,start")
+  replacement = each(
+    (`"max_per_break":2`, `"max_per_break":1`),
+    (`"max_per_game":2`, `"max_per_game":1`),
+    (`"max_ahead":1`, `"max_ahead":0`),
+    (`"house":0`, `"house":3`),                             // not one of the season's
+    (`"house":0`, `"house":1`),                             // another's length
+    (`"house":0},"seconds":20`, `"house":2},"seconds":5`),  // twice
+    (`[["cola","pop"]]`, `[]`),                             // between sponsors that aren't rivals
+    (`"spot":1},"seconds":10`, `"house":1},"seconds":15`),  // ahead of all the sponsors
+  )
+  commands = "start,stoppage timeout{later}"
+  check_edit_is_refused(commands.split(',').list(), replacement, season)
 }
 
 test "a cue list that was lost can be printed again" with scenarios {

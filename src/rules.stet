@@ -258,12 +258,6 @@ pub spec fn is_allowed(season: Season, cue: Cue, game: Int, kind: Str) -> Bool {
   }
 }
 
-pub spec fn has_limits(contract: Contract) -> Bool {
-  contract.max_per_break is not none
-    or contract.max_per_game is not none
-    or contract.max_ahead is not none
-}
-
 // Whether a contract may have this many spots in a break and in a game, and be this far ahead of
 // what's due.
 pub spec fn keeps_limits(contract: Contract, in_break: Int, in_game: Int, ahead: Int) -> Bool {

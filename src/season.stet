@@ -85,6 +85,10 @@ pub fn Contract.may_play_in(self, kind: Str) -> Bool {
   kinds.any(allowed => allowed == kind)
 }
 
+pub fn Contract.has_limits(self) -> Bool {
+  @max_per_break is not none or @max_per_game is not none or @max_ahead is not none
+}
+
 // The length of its shortest version.
 pub fn Contract.shortest(self) -> Seconds {
   claim rules.is_version(self, result)

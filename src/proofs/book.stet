@@ -1,4 +1,4 @@
-// Why a book keeps its promises about which announcements go first.
+// Why a book keeps its promises about which announcements go first, and about limits.
 part of book
 
 proof fn joins_the_added(before: Book, after: Book, place: Int, latest: Announcement) {
@@ -57,4 +57,31 @@ proof fn pressing_go_first(book: Book, cues: [Cue], seconds: Int) {
         <= rules.time_given(cues, book.pressing())
     }
   }
+}
+
+spec fn are_tallies_of(
+  season: Season,
+  showings: [Showing],
+  in_all: Map<Size, Int>,
+  in_game: Map<(Size, Count), Int>,
+  in_break: Map<(Item, Count, Size), Int>,
+) -> Bool {
+  (every at: Size {
+    if is_limited(season, :spot(at)) { (in_all.get(at) else 0) == shown(showings, at) }
+  })
+    and (every key: (Size, Count) {
+      if is_limited(season, :spot(key.0)) {
+        (in_game.get(key) else 0) == shown_in(showings, key.0, key.1)
+      }
+    })
+    and every key: (Item, Count, Size) {
+      if is_limited(season, key.0) {
+        (in_break.get(key) else 0) == shown_in_break(showings, key.0, key.1, key.2)
+      }
+    }
+}
+
+spec fn is_limited(season: Season, item: Item) -> Bool {
+  item is :house(_)
+    or (item is :spot(at) and season.contracts.get(at) is some(contract) and contract.has_limits())
 }
