@@ -187,12 +187,24 @@ spec fn Showing.is_spot_after_house(self, last: Showing) -> Bool {
     and @cue.item is :spot(_)
 }
 
+spec fn is_in_order(showings: [Showing]) -> Bool {
+  every later, showing in showings {
+    every earlier in 0..later {
+      not showing.is_before(showings[earlier].game, showings[earlier].break_number)
+    }
+  }
+}
+
+spec fn are_within_limits(season: Season, showings: [Showing]) -> Bool {
+  every at, showing in showings { showing.is_within_limits(season, showings[..at]) }
+}
+
 // Whether it kept its limits, coming after `earlier`. A house spot's limit is one in a break.
 spec fn Showing.is_within_limits(self, season: Season, earlier: [Showing]) -> Bool {
   in_break = shown_in_break(earlier, @cue.item, @game, @break_number) + 1
   match @cue.item {
     :announcement(_) => true
-    :house(_) => in_break == 1
+    :house(at) => if at < season.house.size { in_break == 1 }
     :spot(at) => if season.contracts.get(at) is some(contract) {
       ahead = shown(earlier, at) + 1 - rules.due_by(season, contract, @game)
       rules.keeps_limits(contract, in_break, shown_in(earlier, at, @game) + 1, ahead)
@@ -200,42 +212,57 @@ spec fn Showing.is_within_limits(self, season: Season, earlier: [Showing]) -> Bo
   }
 }
 
-// This is run on the whole record at each reading, so it counts in one pass, and only what's
-// limited.
+// This is run on the whole record at each reading, so it counts everything in one pass.
 fn kept_limits(season: Season, showings: [Showing]) -> Bool {
   claim never panics
-  claim result == every at, showing in showings { showing.is_within_limits(season, showings[..at]) }
+  claim if is_in_order(showings) { result == are_within_limits(season, showings) }
 
-  var in_all = Map<Size, Int>(), in_game = Map<(Size, Count), Int>()
-  var in_break = Map<(Item, Count, Size), Int>()
+  var contracts = List.filled(season.contracts.size, Tally {})
+  var house = List.filled(season.house.size, Tally {})
   for done, showing in showings {
-    invariant are_tallies_of(season, showings[..done], in_all, in_game, in_break)
-    invariant every at in 0..done { showings[at].is_within_limits(season, showings[..at]) }
-
-    (item, game) = (showing.cue.item, showing.game)
-    if item is :house(_) and count_one(edit in_break, (item, game, showing.break_number)) > 1 {
-      return false
+    // Each tally counts the showings so far, and all of those kept their limits.
+    invariant every at, tally in contracts { tally.is_up_to(showings, done, :spot(at)) }
+    invariant every at, tally in house { tally.is_up_to(showings, done, :house(at)) }
+    invariant if is_in_order(showings) {
+      every at in 0..done { showings[at].is_within_limits(season, showings[..at]) }
     }
 
-    :spot(at) = item else continue
-    contract = season.contracts.get(at) else continue  // Another claim refuses this.
-    if not contract.has_limits() { continue }
-
-    of_break = count_one(edit in_break, (item, game, showing.break_number))
-    of_game = count_one(edit in_game, (at, game))
-    ahead = count_one(edit in_all, at) - promises.due_by(season, contract, game)
-    if contract.max_per_break is some(most) and of_break > most { return false }
-    if contract.max_per_game is some(most) and of_game > most { return false }
-    if contract.max_ahead is some(most) and ahead > most { return false }
+    // Other claims refuse a position that's out of range.
+    if showing.cue.item is :house(at) and at < house.size {
+      house[at] = house[at].after(showing)
+      if house[at].in_break > 1 { return false }
+    } else if showing.cue.item is :spot(at) and season.contracts.get(at) is some(contract) {
+      tally = contracts[at].after(showing)
+      ahead = tally.in_all - promises.due_by(season, contract, showing.game)
+      if contract.max_per_break is some(most) and tally.in_break > most { return false }
+      if contract.max_per_game is some(most) and tally.in_game > most { return false }
+      if contract.max_ahead is some(most) and ahead > most { return false }
+      contracts[at] = tally
+    }
   }
 
   true
 }
 
-// Returns the key's new count.
-fn count_one<K: Key + Copy + Owned>(edit tally: Map<K, Int>, key: K) -> Int {
-  tally.increment(key)
-  tally[key]
+// How often something has been shown in all, and in the game and the break of its latest showing.
+data Tally {
+  game: Count = 0,
+  break_number: Size = 0,
+  in_all: Size = 0,
+  in_game: Size = 0,
+  in_break: Size = 0,
+}
+
+fn Tally.after(self, showing: Showing) -> Tally {
+  is_same_game = showing.game == @game
+  is_same_break = is_same_game and showing.break_number == @break_number
+  Tally {
+    game: showing.game,
+    break_number: showing.break_number,
+    in_all: @in_all + 1,
+    in_game: if is_same_game { @in_game + 1 } else { 1 },
+    in_break: if is_same_break { @in_break + 1 } else { 1 },
+  }
 }
 
 // This is run on the whole record at each reading, so it looks each sponsor up only once.
@@ -494,6 +521,13 @@ pub fn Book.start_break(edit self, kind: Str, expected: Seconds? = none) -> List
     urgency.is_fairly_shared(@season, @standings(kind), urgency.spots_in(result), left)
   }
 
+  // Completing the whole cue list would take nobody over a limit.
+  claim if succeeds {
+    every at in 0..@season.contracts.size {
+      may_complete(@season, @showings, @game, at, rules.spots_of(result, at))
+    }
+  }
+
   // House spots separate due rivals and fill the time that's left, once each.
   claim if succeeds and @season.stoppage(kind) is some(usual) {
     rules.repeats_no_house_spot(result)
@@ -556,6 +590,7 @@ pub fn Book.resume(edit self, elapsed: Elapsed) -> Playback fails Refusal {
     announcement => not played.any(cue => cue.item == :announcement(announcement.name))
   )
   playback = Playback { completed: played, unfinished: cues[completed..] }
+  proof resuming_keeps_limits(old self, cues, completed, @showings)
   @phase = :in_play
   playback
 }

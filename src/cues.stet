@@ -18,8 +18,12 @@ pub data Separator { house_spot: Size, seconds: Seconds }
 
 // The cues that play these spots and their separators.
 pub fn cues_of(spots: [Spot]) -> List<Cue> {
+  claim result == as_cues(spots)
+
   var cues = List<Cue>()
-  for spot in spots {
+  for at, spot in spots {
+    invariant cues == as_cues(spots[..at])
+
     cues.push(Cue { item: :spot(spot.contract), seconds: spot.seconds })
     if spot.separator is some(separator) {
       cues.push(Cue { item: :house(separator.house_spot), seconds: separator.seconds })
@@ -27,6 +31,16 @@ pub fn cues_of(spots: [Spot]) -> List<Cue> {
   }
 
   cues
+}
+
+pub spec fn as_cues(spots: [Spot]) -> [Cue] {
+  claim every cue in result { cue.item is not :announcement(_) }
+
+  last = spots.last() else return []
+  cues =
+    as_cues(spots[..spots.size - 1]) + [Cue { item: :spot(last.contract), seconds: last.seconds }]
+  separator = last.separator else return cues
+  cues + [Cue { item: :house(separator.house_spot), seconds: separator.seconds }]
 }
 
 pub spec fn length_of(cues: [Cue]) -> Int { cues.sum(cue => cue.seconds) }

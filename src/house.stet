@@ -15,8 +15,17 @@ pub fn closing(season: Season, cues: [Cue], free: Int, shown: [Size]) -> List<Cu
       or length_of(result) + spot.seconds > free
   }
 
+  order = not_in(season, cues).sorted_by(at => (shown[at], at))
+
   var chosen = List<Cue>(), left = free
-  for at in not_in(season, cues).sorted_by(at => shown[at]) {
+  for step, at in order {
+    invariant 0 <= left == free - length_of(chosen) and rules.repeats_no_house_spot(chosen)
+    invariant every cue in chosen { is_spare(season, cues, cue) }
+    invariant every later in step..order.size { not rules.has_house_spot(chosen, order[later]) }
+    invariant every done in order[..step] {
+      rules.has_house_spot(chosen, done) or season.house[done].seconds > left
+    }
+
     seconds = season.house[at].seconds
     if seconds <= left {
       chosen.push(Cue { item: :house(at), seconds })
@@ -38,7 +47,7 @@ pub fn shortest_not_in(season: Season, cues: [Cue]) -> Size? {
       or (result is some(at) and (season.house[at].seconds, at) <= (spot.seconds, other))
   }
 
-  not_in(season, cues).min_by(at => season.house[at].seconds)
+  not_in(season, cues).min_by(at => (season.house[at].seconds, at))
 }
 
 // Whether a cue is one of the season's house spots, and isn't in the list.
@@ -55,15 +64,24 @@ fn not_in(season: Season, cues: [Cue]) -> List<Size> {
   }
 
   claim every at in 0..season.house.size { rules.has_house_spot(cues, at) or result.has(at) }
-  claim every at in result { result.count_of(at) == 1 }
+  claim every later in 0..result.size {
+    every earlier in 0..later { result[earlier] < result[later] }
+  }
 
   var is_cued = List.filled(season.house.size, false)
-  for cue in cues {
+  for done, cue in cues {
+    invariant every at in 0..season.house.size {
+      is_cued[at] == rules.has_house_spot(cues[..done], at)
+    }
+
     if cue.item is :house(at) { is_cued[at] = true }
   }
 
   var spare = List<Size>()
   for at in 0..season.house.size {
+    invariant every other in spare { other < at and not is_cued[other] }
+    invariant every other in 0..at { is_cued[other] or spare.has(other) }
+
     if not is_cued[at] { spare.push(at) }
   }
 

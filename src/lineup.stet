@@ -1,5 +1,5 @@
 // Decides what plays in one break, and in what order.
-import ./cues { Cue, Separator, Spot, cues_of, length_of }
+import ./cues { Cue, Separator, Spot, as_cues, cues_of, length_of }
 import ./house
 import ./rules
 import ./season { Announcement, Count, Season, Seconds }
@@ -9,7 +9,7 @@ import ./urgency {
   turns_of, yields_to_rival,
 }
 
-part proofs/lineup
+part proofs/cue_list, proofs/lineup, proofs/separators
 
 // What one contract asks of a break. A list of bids has one for each of the season's contracts.
 pub data Bid {
@@ -61,6 +61,7 @@ spec fn is_next(
   spot: Spot,
 ) -> Bool {
   spot.contract < standings.size
+    and spot.separator is none
     and spot.turn == turns_of(spots, spot.contract) < standings[spot.contract].limit
     and spot.seconds == urgency.shortest(season, spot.contract) <= free
     and every other in 0..standings.size {
@@ -107,6 +108,8 @@ spec fn Lineup.is_sound(self, season: Season, bids: [Bid]) -> Bool {
     and are_apart(season, @spots)
     and are_numbered(@spots)
     and are_sold(season, @spots)
+    and are_house_spots(season, @spots)
+    and separates_rivals(season, standings_of(bids), @spots, @free)
     and is_ordered(season, standings_of(bids), @spots)
     and keeps_early_behind(season, standings_of(bids), @spots, @free)
     and is_fair(season, standings_of(bids), @spots, @seconds())
@@ -153,10 +156,20 @@ pub fn fill(
   claim urgency.is_fairly_shared(season, standings_of(bids), urgency.spots_in(result), left)
 
   announcements = announcements_for(seconds, waiting, ranks)
-  spots = spots_for(season, seconds - announcements.sum(cue => cue.seconds), bids)
-  proof cues_read_back(season, announcements, spots)
-  cues = announcements + cues_of(spots)
-  cues + house.closing(season, cues, seconds - cues.sum(cue => cue.seconds), house_shown)
+  free = seconds - announcements.sum(cue => cue.seconds)
+  spots = spots_for(season, free, bids)
+  cues = cues_of(spots)
+  closing = house.closing(season, cues, free - cues.sum(cue => cue.seconds), house_shown)
+  proof cue_list_keeps_rules(
+    season,
+    standings_of(bids),
+    announcements,
+    spots,
+    closing,
+    free - time_of(spots),
+  )
+  proof cues_read_back(season, announcements, spots, closing)
+  announcements + cues + closing
 }
 
 // Those that are chosen play in the order that they wait in.
@@ -227,7 +240,9 @@ fn choose_announcements(seconds: Seconds, waiting: [Announcement], ranks: [i128]
 fn spots_for(season: Season, free: Int, bids: [Bid]) -> List<Spot> {
   proved require free >= 0 and bids.size == season.contracts.size
   claim time_of(result) <= free and are_apart(season, result) and are_numbered(result)
-  claim are_sold(season, result)
+  claim are_sold(season, result) and are_house_spots(season, result)
+  claim separates_rivals(season, standings_of(bids), result, free - time_of(result))
+  claim is_past_separating(season, standings_of(bids), result, free - time_of(result))
   claim urgency.is_fairly_shared(season, standings_of(bids), result, free)
   claim every contract, bid in bids { turns_of(result, contract) <= bid.limit }
 
@@ -240,6 +255,7 @@ fn spots_for(season: Season, free: Int, bids: [Bid]) -> List<Spot> {
     decreases lineup.free
     invariant lineup.is_sound(season, bids) and lineup.seconds() == free
     invariant lineup.is_done_with_due(season, bids) and lineup.are_early_shortest(season, bids)
+    invariant lineup.is_past_separating(season, bids)
 
     lineup.add(season, bids, contract, place)
   }
@@ -256,7 +272,7 @@ fn spots_for(season: Season, free: Int, bids: [Bid]) -> List<Spot> {
 fn Lineup.serve_due(edit self, season: Season, bids: [Bid]) {
   proved require @is_sound(season, bids) and @spots.is_empty()
   claim @is_sound(season, bids) and @seconds() == (old self).seconds()
-  claim @is_settled(season, bids) and @are_all_due(bids)
+  claim @is_settled(season, bids) and @are_all_due(bids) and @is_past_separating(season, bids)
 
   loop {
     decreases @free
@@ -276,12 +292,29 @@ fn Lineup.serve_due(edit self, season: Season, bids: [Bid]) {
 // Puts the shortest house spot that's left at the end, if a due spot would fit after it. Returns
 // whether it did.
 fn Lineup.add_separator(edit self, season: Season, bids: [Bid]) -> Bool {
+  proved require @is_sound(season, bids) and @are_all_due(bids)
+  proved require is_full(season, standings_of(bids), @spots, @free, only_due: true)
+  claim @is_sound(season, bids) and @seconds() == (old self).seconds() and @are_all_due(bids)
+  claim if result {
+    @free < old @free
+  } else {
+    self == old self and @is_past_separating(season, bids)
+  }
+
+  proof separators_read_back(season, @spots)
   house_spot = house.shortest_not_in(season, cues_of(@spots)) else return false
   seconds = season.house[house_spot].seconds
   if not @has_time_for_due(season, bids, @free - seconds) { return false }
 
+  separator = Separator { house_spot, seconds }
+  spec standings = standings_of(bids)
+  proof full_ends_with_a_rival(season, standings, @spots, @free)
+  proof full_is_served(season, standings, @spots, @seconds(), true)
+  proof separating_is_fair(season, standings, @spots, @seconds(), separator)
+  proof separating_keeps_separators(season, standings, @spots, @free, separator)
+
   // The last spot is a rival of every due spot that fits, so nothing will come between these two.
-  @spots[@spots.size - 1].separator = Separator { house_spot, seconds }
+  @spots[@spots.size - 1].separator = separator
   @free -= seconds
   true
 }
@@ -292,6 +325,7 @@ fn Lineup.serve_blocked(edit self, season: Season, bids: [Bid]) {
   proved require @is_sound(season, bids) and @is_settled(season, bids) and @are_all_due(bids)
   claim @is_sound(season, bids) and @seconds() == (old self).seconds() and @is_settled(season, bids)
   claim @is_done_with_due(season, bids) and @are_early_shortest(season, bids)
+  claim if (old self).is_past_separating(season, bids) { @is_past_separating(season, bids) }
 
   while @has_time_for_due(season, bids, @free) {
     decreases @free
@@ -330,13 +364,15 @@ fn Lineup.add(edit self, season: Season, bids: [Bid], contract: Size, place: Siz
 
   claim @is_sound(season, bids) and @seconds() == (old self).seconds()
   claim if (old self).is_settled(season, bids) { @is_settled(season, bids) }
+  claim if (old self).is_past_separating(season, bids) { @is_past_separating(season, bids) }
   spec spot = (old self).next_spot(season, contract)
   claim @spots == inserted(old @spots, place, spot) and @free == old @free - spot.seconds
 
   proof adding_stays_settled(season, standings_of(bids), @spots, @seconds(), place, spot)
   proof adding_keeps_order(season, standings_of(bids), @spots, @seconds(), place, spot)
-  proof adding_keeps_numbers(season, @spots, place, spot)
+  proof adding_keeps_numbers(season, standings_of(bids), @spots, @free, place, spot)
   proof adding_keeps_early_behind(season, standings_of(bids), @spots, @free, place, spot)
+  proof adding_keeps_separators(season, standings_of(bids), @spots, @free, place, spot)
   proof adding_is_fair(season, standings_of(bids), @spots, @seconds(), place, spot)
 
   seconds = season.contracts[contract].shortest()
@@ -353,6 +389,7 @@ fn Lineup.lengthen(edit self, season: Season, bids: [Bid], only_due: Bool) {
   spec standings = standings_of(bids)
   spec total = (old self).seconds()
   claim @turns == old @turns
+  claim if (old self).is_past_separating(season, bids) { @is_past_separating(season, bids) }
   claim if is_full(season, standings, old @spots, old @free, only_due: false) {
     is_full(season, standings, @spots, @free, only_due: false)
   }
@@ -366,7 +403,10 @@ fn Lineup.lengthen(edit self, season: Season, bids: [Bid], only_due: Bool) {
   }
 
   proof full_is_served(season, standings, @spots, total, only_due)
+  proof full_ends_with_a_rival(season, standings, @spots, @free)
   for at in 0..@spots.size {
+    invariant last_separator(@spots) is none
+    invariant if (old self).is_past_separating(season, bids) { @is_past_separating(season, bids) }
     invariant @is_sound(season, bids) and @seconds() == total
     invariant is_served(season, standings, @spots, total, only_due)
     invariant @keeps_lengths_of(old self, season, bids, only_due) and @free <= old @free
@@ -385,6 +425,7 @@ fn Lineup.lengthen(edit self, season: Season, bids: [Bid], only_due: Bool) {
     proof lengthening_is_fair(season, standings, @spots, total, only_due, at, seconds)
     proof lengthening_keeps_lengths(season, standings, @spots, total, at, seconds)
     proof lengthening_keeps_order(season, standings, @spots, @free, at, seconds)
+    proof lengthening_keeps_separators(season, standings, @spots, @free, at, seconds)
     @spots[at] = Spot { ..spot, seconds }
     @free = room - seconds
   }

@@ -59,29 +59,71 @@ proof fn pressing_go_first(book: Book, cues: [Cue], seconds: Int) {
   }
 }
 
-spec fn are_tallies_of(
-  season: Season,
-  showings: [Showing],
-  in_all: Map<Size, Int>,
-  in_game: Map<(Size, Count), Int>,
-  in_break: Map<(Item, Count, Size), Int>,
-) -> Bool {
-  (every at: Size {
-    if is_limited(season, :spot(at)) { (in_all.get(at) else 0) == shown(showings, at) }
-  })
-    and (every key: (Size, Count) {
-      if is_limited(season, :spot(key.0)) {
-        (in_game.get(key) else 0) == shown_in(showings, key.0, key.1)
-      }
-    })
-    and every key: (Item, Count, Size) {
-      if is_limited(season, key.0) {
-        (in_break.get(key) else 0) == shown_in_break(showings, key.0, key.1, key.2)
-      }
+// Whether it counts the item in the first `done` showings. Out of order, it only stays in range.
+spec fn Tally.is_up_to(self, showings: [Showing], done: Int, item: Item) -> Bool {
+  require 0 <= done <= showings.size
+
+  earlier = showings[..done]
+  @in_break <= @in_game <= @in_all <= done
+    and if is_in_order(showings) {
+      @in_break == shown_in_break(earlier, item, @game, @break_number)
+        and (if item is :spot(at) {
+          @in_all == shown(earlier, at) and @in_game == shown_in(earlier, at, @game)
+        })
+        and (every at in 0..done {
+          if showings[at].cue.item == item { showings[at].is_before(@game, @break_number + 1) }
+        })
+        and every at in done..showings.size { not showings[at].is_before(@game, @break_number) }
     }
 }
 
-spec fn is_limited(season: Season, item: Item) -> Bool {
-  item is :house(_)
-    or (item is :spot(at) and season.contracts.get(at) is some(contract) and contract.has_limits())
+proof fn record_is_in_order(showings: [Showing]) {
+  require every at in 1..showings.size { showings[at].may_follow(showings[at - 1]) }
+  claim is_in_order(showings)
+  decreases showings.size
+
+  if showings.size > 0 { record_is_in_order(showings[..showings.size - 1]) }
+}
+
+// The whole cue list could be completed within the limits, so any first part of it can.
+proof fn resuming_keeps_limits(book: Book, cues: [Cue], completed: Int, after: [Showing]) {
+  require book.phase is :in_break(under_way) and under_way == cues
+  require 0 <= completed <= cues.size and after == book.recording(cues[..completed])
+  claim is_in_order(after) and are_within_limits(book.season, after)
+
+  record_is_in_order(book.showings)
+  prove are_within_limits(book.season, book.showings)
+  prove every at, showing in after { showing.is_within_limits(book.season, after[..at]) } by {
+    if at < book.showings.size {
+      prove after[..at] == book.showings[..at]
+    } else {
+      prove after[..at] == book.recording(cues[..at - book.showings.size])
+      cue_keeps_limits(book, cues, at - book.showings.size)
+    }
+  }
+}
+
+spec fn Book.recording(self, cues: [Cue]) -> [Showing] {
+  @showings + cues.map(cue => Showing { game: @game, break_number: @breaks.size, cue })
+}
+
+proof fn cue_keeps_limits(book: Book, cues: [Cue], at: Int) {
+  require book.phase is :in_break(under_way) and under_way == cues
+  require 0 <= at < cues.size
+
+  spec showing = Showing { game: book.game, break_number: book.breaks.size, cue: cues[at] }
+  spec earlier = book.recording(cues[..at])
+  claim showing.is_within_limits(book.season, earlier)
+
+  item = cues[at].item
+  prove shown_in_break(book.showings, item, book.game, book.breaks.size) == 0
+  prove shown_in_break(earlier, item, book.game, book.breaks.size)
+    == cues[..at].count(cue => cue.item == item)
+  :spot(contract) = item else return
+  ahead = rules.spots_of(cues[..at], contract)
+  prove ahead < rules.spots_of(cues, contract)
+  prove ahead == cues[..at].count(cue => cue.item == item)
+  prove shown(earlier, contract) == shown(book.showings, contract) + ahead
+  prove shown_in(earlier, contract, book.game)
+    == shown_in(book.showings, contract, book.game) + ahead
 }

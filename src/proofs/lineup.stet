@@ -53,12 +53,28 @@ spec fn inserted(spots: [Spot], place: Int, spot: Spot) -> [Spot] {
   spots[..place] + [spot] + spots[place..]
 }
 
-// The place after a contract's own spot is always clear, so its next one goes later than that.
-proof fn adding_keeps_numbers(season: Season, spots: [Spot], place: Int, spot: Spot) {
+// The place after a contract's own spot is clear, so its next one goes later than that. If that
+// spot has a separator, it's due and the next is early, which goes later too.
+proof fn adding_keeps_numbers(
+  season: Season,
+  standings: [Standing],
+  spots: [Spot],
+  free: Int,
+  place: Int,
+  spot: Spot,
+) {
   require are_apart(season, spots) and are_numbered(spots)
   require is_last_clear(season, spots, place, spot.contract)
-  require spot.turn == turns_of(spots, spot.contract)
+  require is_next(season, standings, spots, free, spot)
+  require may_go(season, standings, spots, place, spot.contract)
+  require separates_rivals(season, standings, spots, free)
   claim are_numbered(inserted(spots, place, spot))
+
+  prove every at in place..spots.size {
+    if spots[at].contract == spot.contract {
+      spots[at].separator is none and is_clear(season, spots, at + 1, spot.contract)
+    }
+  }
 
   prove turns_of(spots[place..], spot.contract) == 0
 
@@ -79,7 +95,15 @@ proof fn others_keep_their_turns(spots: [Spot], place: Int, spot: Spot, other: I
 }
 
 // Until a contract has been passed over, only a rival that it gives way to can leave it no place.
-proof fn has_a_place(season: Season, standings: [Standing], spots: [Spot], contract: Int) {
+proof fn has_a_place(
+  season: Season,
+  standings: [Standing],
+  spots: [Spot],
+  free: Int,
+  contract: Int,
+) {
+  require separates_rivals(season, standings, spots, free)
+    and urgency.shortest(season, contract) <= free
   require are_apart(season, spots) and is_in_line(season, standings, spots, contract)
   require are_numbered(spots) and all_outrank(standings, spots, contract)
   claim any place in 0..=spots.size { may_go(season, standings, spots, place, contract) }
@@ -143,6 +167,7 @@ proof fn adding_is_fair(
 ) {
   require are_apart(season, spots) and are_sold(season, spots) and 0 <= place <= spots.size
   require are_numbered(spots) and is_fair(season, standings, spots, seconds)
+  require separates_rivals(season, standings, spots, seconds - time_of(spots))
   require is_next(season, standings, spots, seconds - time_of(spots), spot)
   claim is_fair(season, standings, inserted(spots, place, spot), seconds)
 
@@ -162,7 +187,7 @@ proof fn adding_is_fair(
     } else {
       if not is_crowded_out(season, standings, spots, seconds, contract) {
         // It could have been chosen, so the new spot is the more urgent.
-        has_a_place(season, standings, spots, contract)
+        has_a_place(season, standings, spots, seconds - time_of(spots), contract)
       }
     }
   }
@@ -178,15 +203,17 @@ proof fn full_is_served(
 ) {
   require are_apart(season, spots) and are_numbered(spots)
   require is_fair(season, standings, spots, seconds)
+  require separates_rivals(season, standings, spots, seconds - time_of(spots))
   require is_full(season, standings, spots, seconds - time_of(spots), only_due)
   claim is_served(season, standings, spots, seconds, only_due)
 
   prove every contract in 0..season.contracts.size {
-    if is_in_line(season, standings, spots, contract) and all_outrank(standings, spots, contract) {
+    if is_in_line(season, standings, spots, contract)
+        and not is_crowded_out(season, standings, spots, seconds, contract) {
       any place in 0..=spots.size { may_go(season, standings, spots, place, contract) }
     }
   } by {
-    has_a_place(season, standings, spots, contract)
+    has_a_place(season, standings, spots, seconds - time_of(spots), contract)
   }
 }
 
@@ -227,57 +254,9 @@ proof fn urgency_favors_the_fewest_chances(
       spots.filter(spot => urgency.has_at_most(standings, spot.contract, standing.chances))
     turn = turns_of(spots, contract)
     if turn < standing.due {
-      time_ahead(season, standings, spots, contract, turn) <= time_of(as_pressed)
+      time_ahead(season, standings, spots, contract, turn) <= as_pressed.sum(spot => spot.seconds)
     }
   }
-}
-
-// What's known of the spots is known of the cue list that's made from them.
-proof fn cues_read_back(season: Season, announcements: [Cue], spots: [Spot]) {
-  require announcements.size + spots.size <= 1 << 56 and are_numbered(spots)
-  require every cue in announcements { cue.item is :announcement(_) }
-
-  spec cues = announcements + as_cues(spots)
-  claim urgency.spots_in(cues) == spots
-  claim rules.announcement_time(cues) == rules.announcement_time(announcements)
-  claim length_of(cues) == length_of(announcements) + time_of(spots)
-  claim every contract in 0..season.contracts.size {
-    rules.spots_of(cues, contract) == turns_of(spots, contract)
-  } by {
-    turns_read_back(announcements, spots, contract)
-  }
-
-  claim every contract in 0..season.contracts.size {
-    every place in 0..=cues.size {
-      if rules.is_open(season, cues, place, contract) {
-        is_clear(season, spots, place - announcements.size, contract)
-      }
-    }
-  }
-
-  spots_read_back(announcements, spots)
-}
-
-proof fn spots_read_back(announcements: [Cue], spots: [Spot]) {
-  require announcements.size + spots.size <= 1 << 56 and are_numbered(spots)
-  require every cue in announcements { cue.item is :announcement(_) }
-  claim urgency.spots_in(announcements + as_cues(spots)) == spots
-  decreases announcements.size + spots.size
-
-  if spots.size > 0 {
-    spots_read_back(announcements, spots[..spots.size - 1])
-  } else if announcements.size > 0 {
-    spots_read_back(announcements[..announcements.size - 1], spots)
-  }
-}
-
-spec fn as_cues(spots: [Spot]) -> [Cue] {
-  spots.map(spot => Cue { item: :spot(spot.contract), seconds: spot.seconds })
-}
-
-proof fn turns_read_back(announcements: [Cue], spots: [Spot], contract: Int) {
-  require every cue in announcements { cue.item is :announcement(_) }
-  claim rules.spots_of(announcements + as_cues(spots), contract) == turns_of(spots, contract)
 }
 
 spec fn all_outrank(standings: [Standing], spots: [Spot], contract: Int) -> Bool {

@@ -1,0 +1,269 @@
+// Why what's known of the spots is known of the cue list that's made from them.
+part of lineup
+
+spec fn are_announcements(cues: [Cue]) -> Bool {
+  every cue in cues { cue.item is :announcement(_) }
+}
+
+spec fn are_house(cues: [Cue]) -> Bool {
+  every cue in cues { cue.item is :house(_) }
+}
+
+proof fn cue_list_keeps_rules(
+  season: Season,
+  standings: [Standing],
+  announcements: [Cue],
+  spots: [Spot],
+  closing: [Cue],
+  free: Int,
+) {
+  require are_announcements(announcements) and standings.size == season.contracts.size
+  require every cue in closing { house.is_spare(season, as_cues(spots), cue) }
+  require rules.repeats_no_house_spot(closing)
+  require are_apart(season, spots) and are_sold(season, spots) and are_numbered(spots)
+  require separates_rivals(season, standings, spots, free) and are_house_spots(season, spots)
+  require is_past_separating(season, standings, spots, free)
+  require is_full(season, standings, spots, free, only_due: true)
+
+  spec cues = announcements + as_cues(spots) + closing
+  claim last_separator(spots) is none
+  claim rules.keeps_rivals_apart(season, cues) and rules.has_only_sold_versions(season, cues)
+  claim every cue in cues { rules.has_its_house_length(season, cue) }
+  claim rules.repeats_no_house_spot(cues)
+  claim urgency.has_house_spots_in_place(season, standings, cues)
+  claim every contract in 0..standings.size {
+    if has_time_for_more(season, standings, spots, free - length_of(closing), contract) {
+      every place in 0..=cues.size { not rules.is_open(season, cues, place, contract) }
+    }
+  } by {
+    due_has_no_room(season, standings, announcements, spots, closing, free, contract)
+  }
+
+  full_ends_with_a_rival(season, standings, spots, free)
+  separators_read_back(season, spots)
+  rivals_read_back(season, spots)
+  house_spots_are_in_place(season, standings, announcements, spots, closing)
+}
+
+proof fn cues_read_back(season: Season, announcements: [Cue], spots: [Spot], closing: [Cue]) {
+  require announcements.size + as_cues(spots).size + closing.size <= 1 << 56
+  require are_announcements(announcements) and are_house(closing)
+  require are_numbered(spots) and last_separator(spots) is none
+
+  spec cues = announcements + as_cues(spots) + closing
+  claim urgency.spots_in(cues) == spots
+  claim rules.announcement_time(cues) == rules.announcement_time(announcements)
+  claim length_of(cues) == length_of(announcements) + time_of(spots) + length_of(closing)
+  claim every contract in 0..season.contracts.size {
+    rules.spots_of(cues, contract) == turns_of(spots, contract)
+  } by {
+    turns_read_back(announcements, spots, contract)
+  }
+
+  time_reads_back(spots)
+  spots_read_back(announcements, spots)
+  closing_has_no_spots(announcements + as_cues(spots), closing)
+}
+
+proof fn time_reads_back(spots: [Spot]) {
+  claim length_of(as_cues(spots)) == time_of(spots)
+  decreases spots.size
+
+  if spots.size > 0 { time_reads_back(spots[..spots.size - 1]) }
+}
+
+proof fn turns_read_back(announcements: [Cue], spots: [Spot], contract: Int) {
+  require are_announcements(announcements)
+  claim rules.spots_of(announcements + as_cues(spots), contract) == turns_of(spots, contract)
+  decreases spots.size
+
+  if spots.size > 0 {
+    turns_read_back(announcements, spots[..spots.size - 1], contract)
+  }
+}
+
+proof fn spots_read_back(announcements: [Cue], spots: [Spot]) {
+  require announcements.size + as_cues(spots).size <= 1 << 56
+  require are_announcements(announcements) and are_numbered(spots)
+  claim urgency.spots_before(announcements + as_cues(spots), last_separator(spots)) == spots
+  decreases announcements.size + spots.size
+
+  if spots.last() is some(last) {
+    before = spots[..spots.size - 1]
+    spots_read_back(announcements, before)
+    turns_read_back(announcements, before, last.contract)
+    ahead = announcements + as_cues(before)
+    prove urgency.separator_ending(ahead) == last_separator(before)
+    with_last = ahead + [Cue { item: :spot(last.contract), seconds: last.seconds }]
+    prove urgency.spots_before(with_last, last.separator) == spots
+    prove (announcements + as_cues(spots))[..with_last.size] == with_last
+  } else if announcements.size > 0 {
+    spots_read_back(announcements[..announcements.size - 1], spots)
+  }
+}
+
+proof fn closing_has_no_spots(cues: [Cue], closing: [Cue]) {
+  require cues.size + closing.size <= 1 << 56 and are_house(closing)
+  claim urgency.spots_in(cues + closing) == urgency.spots_in(cues)
+  decreases closing.size
+
+  if closing.size > 0 { closing_has_no_spots(cues, closing[..closing.size - 1]) }
+}
+
+proof fn separators_read_back(season: Season, spots: [Spot]) {
+  require are_house_spots(season, spots)
+
+  spec cues = as_cues(spots)
+  claim every at in 0..season.house.size {
+    rules.has_house_spot(cues, at) == is_separator(spots, at)
+  }
+
+  claim every cue in cues { rules.has_its_house_length(season, cue) }
+  claim rules.repeats_no_house_spot(cues)
+
+  decreases spots.size
+
+  if spots.size > 0 { separators_read_back(season, spots[..spots.size - 1]) }
+}
+
+proof fn rivals_read_back(season: Season, spots: [Spot]) {
+  require are_apart(season, spots) and are_sold(season, spots)
+  claim rules.keeps_rivals_apart(season, as_cues(spots))
+  claim rules.has_only_sold_versions(season, as_cues(spots))
+  decreases spots.size
+
+  if spots.size > 0 { rivals_read_back(season, spots[..spots.size - 1]) }
+}
+
+proof fn neighbors_read_back(
+  season: Season,
+  standings: [Standing],
+  announcements: [Cue],
+  spots: [Spot],
+) {
+  require are_announcements(announcements)
+  require are_numbered(spots) and has_due_rivals_around(season, standings, spots)
+
+  spec cues = announcements + as_cues(spots)
+  claim every at in 0..cues.size - 1 {
+    if cues[at].item is :house(_) { urgency.is_between_due_rivals(season, standings, cues, at) }
+  }
+
+  decreases spots.size
+
+  last = spots.last() else return
+  before = spots[..spots.size - 1]
+  ahead = announcements + as_cues(before)
+  neighbors_read_back(season, standings, announcements, before)
+  stays_between(season, standings, ahead, cues)
+  if last_separator(before) is not none {
+    first = spots[..spots.size - 2]
+    turns_read_back(announcements, before, last.contract)
+    turns_read_back(announcements, first, spots[spots.size - 2].contract)
+    prove before[..before.size - 1] == first
+    prove cues[..ahead.size] == ahead
+    prove cues[..ahead.size - 2] == announcements + as_cues(first)
+    prove urgency.is_between_due_rivals(season, standings, cues, ahead.size - 1)
+  }
+}
+
+proof fn stays_between(season: Season, standings: [Standing], cues: [Cue], longer: [Cue]) {
+  require cues.is_prefix_of(longer)
+  claim every at in 0..cues.size {
+    if urgency.is_between_due_rivals(season, standings, cues, at) {
+      urgency.is_between_due_rivals(season, standings, longer, at)
+    }
+  } by {
+    prove longer[..at - 1] == cues[..at - 1] and longer[..at + 1] == cues[..at + 1]
+  }
+}
+
+proof fn house_spots_are_in_place(
+  season: Season,
+  standings: [Standing],
+  announcements: [Cue],
+  spots: [Spot],
+  closing: [Cue],
+) {
+  require are_announcements(announcements) and are_house(closing)
+  require are_numbered(spots) and has_due_rivals_around(season, standings, spots)
+  claim urgency.has_house_spots_in_place(
+    season,
+    standings,
+    announcements + as_cues(spots) + closing,
+  )
+
+  neighbors_read_back(season, standings, announcements, spots)
+  stays_between(
+    season,
+    standings,
+    announcements + as_cues(spots),
+    announcements + as_cues(spots) + closing,
+  )
+}
+
+// A cue list has one more place for each separator, but that follows a rival.
+proof fn places_read_back(season: Season, spots: [Spot], contract: Int) {
+  require separators_follow_rivals(season, spots, contract)
+  require every place in 0..spots.size { not is_clear(season, spots, place, contract) }
+  claim every place in 0..as_cues(spots).size {
+    not rules.is_open(season, as_cues(spots), place, contract)
+  }
+
+  decreases spots.size
+
+  if spots.size == 0 { return }
+  before = spots[..spots.size - 1]
+  prove every place in 0..before.size {
+    is_clear(season, before, place, contract) == is_clear(season, spots, place, contract)
+  }
+
+  places_read_back(season, before, contract)
+  prove not is_clear(season, spots, spots.size - 1, contract)
+  prove every place in 0..as_cues(before).size {
+    rules.is_open(season, as_cues(before), place, contract)
+      == rules.is_open(season, as_cues(spots), place, contract)
+  }
+}
+
+// A due spot that could follow a closing house spot would have gone in after it as a separator.
+proof fn due_has_no_room(
+  season: Season,
+  standings: [Standing],
+  announcements: [Cue],
+  spots: [Spot],
+  closing: [Cue],
+  free: Int,
+  contract: Int,
+) {
+  require are_announcements(announcements) and standings.size == season.contracts.size
+  require every cue in closing { house.is_spare(season, as_cues(spots), cue) }
+  require separates_rivals(season, standings, spots, free) and are_house_spots(season, spots)
+  require is_past_separating(season, standings, spots, free)
+  require is_full(season, standings, spots, free, only_due: true)
+
+  spec cues = announcements + as_cues(spots) + closing
+  claim if has_time_for_more(season, standings, spots, free - length_of(closing), contract) {
+    every place in 0..=cues.size { not rules.is_open(season, cues, place, contract) }
+  }
+
+  if not has_time_for_more(season, standings, spots, free - length_of(closing), contract) { return }
+  separators_read_back(season, spots)
+  if closing.first() is some(first) and first.item is :house(spare) {
+    prove not rules.has_house_spot(as_cues(spots), spare)
+    prove length_of(closing) >= first.seconds
+    prove has_time_for_more(season, standings, spots, free - season.house[spare].seconds, contract)
+  }
+
+  prove closing.is_empty()
+  prove every place in 0..=spots.size {
+    not may_go(season, standings, spots, place, contract)
+      and not is_clear(season, spots, place, contract)
+  }
+
+  places_read_back(season, spots, contract)
+  prove not is_clear(season, spots, spots.size, contract)
+  prove every place in 0..=cues.size {
+    not rules.is_open(season, as_cues(spots), place - announcements.size, contract)
+  }
+}

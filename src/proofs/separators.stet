@@ -1,0 +1,231 @@
+// Why a house spot that goes between due rivals stays directly between two.
+part of lineup
+
+spec fn is_separator(spots: [Spot], house_spot: Int) -> Bool {
+  any spot in spots {
+    spot.separator is some(separator) and separator.house_spot == house_spot
+  }
+}
+
+spec fn last_separator(spots: [Spot]) -> Separator? {
+  last = spots.last() else return none
+  last.separator
+}
+
+// Each separator is a different one of the season's house spots.
+spec fn are_house_spots(season: Season, spots: [Spot]) -> Bool {
+  opaque
+  every at, spot in spots {
+    if spot.separator is some(separator) {
+      separator.house_spot < season.house.size
+        and separator.seconds == season.house[separator.house_spot].seconds
+        and every earlier in 0..at { spots[earlier].separator != spot.separator }
+    }
+  }
+}
+
+// Each separator follows a due rival of the next spot, and of each due one that could still go in.
+spec fn separates_rivals(season: Season, standings: [Standing], spots: [Spot], free: Int) -> Bool {
+  opaque
+  has_due_rivals_around(season, standings, spots)
+    and (every contract in 0..standings.size {
+      if has_time_for_more(season, standings, spots, free, contract) {
+        separators_follow_rivals(season, spots, contract)
+      }
+    })
+    and (last_separator(spots) is none or any contract in 0..standings.size {
+      has_time_for_more(season, standings, spots, free, contract)
+    })
+}
+
+spec fn has_due_rivals_around(season: Season, standings: [Standing], spots: [Spot]) -> Bool {
+  every at, spot in spots {
+    if spot.separator is not none {
+      is_due(standings, spot.contract, spot.turn)
+        and if spots.get(at + 1) is some(next) {
+          is_due(standings, next.contract, next.turn)
+            and rules.rivals(season, spot.contract, next.contract)
+        }
+    }
+  }
+}
+
+spec fn separators_follow_rivals(season: Season, spots: [Spot], contract: Int) -> Bool {
+  every spot in spots {
+    spot.separator is none or rules.rivals(season, spot.contract, contract)
+  }
+}
+
+// No due spot would fit after any house spot that's left.
+spec fn is_past_separating(
+  season: Season,
+  standings: [Standing],
+  spots: [Spot],
+  free: Int,
+) -> Bool {
+  opaque
+  every at, spare in season.house {
+    is_separator(spots, at) or every contract in 0..standings.size {
+      not has_time_for_more(season, standings, spots, free - spare.seconds, contract)
+    }
+  }
+}
+
+spec fn Lineup.is_past_separating(self, season: Season, bids: [Bid]) -> Bool {
+  is_past_separating(season, standings_of(bids), @spots, @free)
+}
+
+proof fn adding_keeps_separators(
+  season: Season,
+  standings: [Standing],
+  spots: [Spot],
+  free: Int,
+  place: Int,
+  spot: Spot,
+) {
+  require standings.size == season.contracts.size and is_next(season, standings, spots, free, spot)
+  require may_go(season, standings, spots, place, spot.contract)
+  require is_last_clear(season, spots, place, spot.contract)
+  require separates_rivals(season, standings, spots, free) and are_house_spots(season, spots)
+
+  spec after = inserted(spots, place, spot)
+  claim separates_rivals(season, standings, after, free - spot.seconds)
+  claim are_house_spots(season, after)
+  claim if is_past_separating(season, standings, spots, free) {
+    is_past_separating(season, standings, after, free - spot.seconds)
+  }
+
+  prove every contract in 0..standings.size {
+    turns_of(after, contract) >= turns_of(spots, contract)
+  }
+
+  if last_separator(spots) is not none {
+    prove is_clear(season, spots, spots.size, spot.contract)
+    prove every contract in 0..standings.size {
+      if has_time_for_more(season, standings, spots, free, contract) {
+        may_go(season, standings, spots, spots.size, contract)
+          and can_add(season, standings, spots, free, contract)
+      }
+    }
+
+    prove place == spots.size and is_due(standings, spot.contract, spot.turn)
+  }
+
+  // Only a due spot can go in after a separator.
+  prove if place > 0 and spots[place - 1].separator is not none {
+    has_time_for_more(season, standings, spots, free, spot.contract)
+  }
+
+  prove has_due_rivals_around(season, standings, after)
+  prove last_separator(after) is none
+  prove every at in 0..season.house.size {
+    if is_separator(spots, at) { is_separator(after, at) }
+  }
+}
+
+proof fn lengthening_keeps_separators(
+  season: Season,
+  standings: [Standing],
+  spots: [Spot],
+  free: Int,
+  at: Int,
+  longer: Seconds,
+) {
+  require 0 <= at < spots.size and longer >= spots[at].seconds and last_separator(spots) is none
+  require separates_rivals(season, standings, spots, free) and are_house_spots(season, spots)
+
+  spec after = spots.with_item_at(at, Spot { ..spots[at], seconds: longer })
+  spec left = free + spots[at].seconds - longer
+  claim separates_rivals(season, standings, after, left) and are_house_spots(season, after)
+  claim if is_past_separating(season, standings, spots, free) {
+    is_past_separating(season, standings, after, left)
+  }
+
+  prove every contract in 0..standings.size {
+    turns_of(after, contract) == turns_of(spots, contract)
+  }
+
+  prove every spare in 0..season.house.size {
+    if is_separator(spots, spare) { is_separator(after, spare) }
+  }
+}
+
+// When no due spot can go in, any that fits is blocked by the last spot.
+proof fn full_ends_with_a_rival(season: Season, standings: [Standing], spots: [Spot], free: Int) {
+  require standings.size == season.contracts.size
+    and separates_rivals(season, standings, spots, free)
+  require is_full(season, standings, spots, free, only_due: true)
+  claim last_separator(spots) is none
+  claim every contract in 0..standings.size {
+    if has_time_for_more(season, standings, spots, free, contract) {
+      spots.size > 0 and rules.rivals(season, spots[spots.size - 1].contract, contract)
+    }
+  }
+
+  prove every contract in 0..standings.size {
+    if has_time_for_more(season, standings, spots, free, contract) {
+      not may_go(season, standings, spots, spots.size, contract)
+    }
+  }
+}
+
+spec fn separated(spots: [Spot], separator: Separator) -> [Spot] {
+  require spots.size > 0
+
+  spots.with_item_at(spots.size - 1, Spot { ..spots[spots.size - 1], separator })
+}
+
+proof fn separating_keeps_separators(
+  season: Season,
+  standings: [Standing],
+  spots: [Spot],
+  free: Int,
+  separator: Separator,
+) {
+  require standings.size == season.contracts.size and spots.size > 0
+  require separates_rivals(season, standings, spots, free) and are_house_spots(season, spots)
+  require is_full(season, standings, spots, free, only_due: true)
+  require every spot in spots { is_due(standings, spot.contract, spot.turn) }
+  require season.house.get(separator.house_spot) is some(spare)
+    and spare.seconds == separator.seconds
+  require not is_separator(spots, separator.house_spot)
+  require any contract in 0..standings.size {
+    has_time_for_more(season, standings, spots, free - separator.seconds, contract)
+  }
+
+  spec after = separated(spots, separator)
+  claim separates_rivals(season, standings, after, free - separator.seconds)
+  claim are_house_spots(season, after)
+
+  full_ends_with_a_rival(season, standings, spots, free)
+  prove every contract in 0..standings.size {
+    turns_of(after, contract) == turns_of(spots, contract)
+  }
+}
+
+// A separator goes in only once each due contract that doesn't yield has had all that it can get.
+proof fn separating_is_fair(
+  season: Season,
+  standings: [Standing],
+  spots: [Spot],
+  seconds: Int,
+  separator: Separator,
+) {
+  require spots.size > 0 and last_separator(spots) is none
+  require every spot in spots { is_due(standings, spot.contract, spot.turn) }
+  require is_fair(season, standings, spots, seconds) and is_ordered(season, standings, spots)
+  require is_served(season, standings, spots, seconds, only_due: true)
+
+  spec after = separated(spots, separator)
+  claim is_fair(season, standings, after, seconds)
+  claim is_ordered(season, standings, after)
+  claim keeps_early_behind(season, standings, after, seconds - time_of(after))
+
+  prove every contract in 0..season.contracts.size {
+    if is_held_back(season, standings, spots, contract) {
+      is_held_back(season, standings, after, contract)
+    }
+  }
+
+  prove keeps_rivals(season, standings, spots, after)
+}
