@@ -10,7 +10,7 @@ stet add "$library" crew/sponsors
 
 cat > src/main.stet <<'END'
 import json
-import crew/sponsors { Book, Contract, Cue, Makeup, Season, Stoppage }
+import crew/sponsors { Book, Contract, Cue, HouseSpot, Makeup, Season, Shortfall, Stoppage }
 
 fn main() {
   season = Season {
@@ -30,9 +30,20 @@ fn main() {
   book.end_game()
   owed: List<Makeup> = book.makeups()
   Console.print("{completed.size} shown, {owed[0].spots} owed")
+
+  paced = Contract { ..season.contracts[0], max_per_game: 1 }
+  logo = HouseSpot { name: "logo", seconds: 5 }
+  book = Book(Season { ..season, games: 2, contracts: [paced], house: [logo] })
+  book.start_game()
+  house_spots = book.start_break("timeout").count(cue => cue.item is :house(_))
+  _ = book.resume(0)
+  book.end_game()
+  refunds: List<Shortfall> = book.shortfalls()
+  Console.print("{house_spots} house spot, {refunds[0].spots} to refund")
 }
 END
 
 stet build src/main.stet --dev -o crew
 ./crew > printed
-printf '%s\n' "a break is under way, and play has to resume first" "1 shown, 1 owed" | diff - printed
+printf '%s\n' "a break is under way, and play has to resume first" "1 shown, 1 owed" \
+  "1 house spot, 1 to refund" | diff - printed
