@@ -18,7 +18,7 @@ season, and runs that share a book take turns.
     tmp/main tmp/book resume 55
     tmp/main tmp/book end
     tmp/main tmp/book record                    # completed showings and missed announcements
-    tmp/main tmp/book makeups                   # what's owed at the next game
+    tmp/main tmp/book makeups                   # what's owed at the next game, and what can't be shown
 
 The first stoppage prints this, and the restart at 47 seconds leaves fizz's spot owed.
 
@@ -43,15 +43,30 @@ that `new` uses.
 | `stoppages` | Each `kind`, with its usual `seconds` and how many to expect `per_game`, which may be 0. |
 | `sponsors` | Their names. |
 | `rivals` | Optional groups of sponsors. Those in a group are rivals of each other. |
-| `contracts` | A `name`, a `sponsor`, the `showings` promised in all and the spot's `seconds`. Optional: the lengths of `shorter` versions, the kinds of stoppage that it plays `only_in`, and its `first_game` and `last_game`. |
+| `contracts` | A `name`, a `sponsor`, the `showings` promised in all and the spot's `seconds`. Optional: the lengths of `shorter` versions, the kinds of stoppage that it plays `only_in`, its `first_game` and `last_game`, and the limits below. |
 | `announcements` | Optional. Each has a `name` and `seconds`, and is required once in every game, or in the `games` that it lists. |
+| `house` | Optional. The club's own spots, each with a different `name`, and `seconds`. They're never owed or missed, and are printed with `(house)` as the sponsor. |
+
+A contract may have any of these limits. They hold for due spots and makeups too, even if that leaves
+time empty, and a spot that's cut off uses up nothing.
+
+| Limit | What it holds |
+|-|-|
+| `max_per_break` | The most spots in one cue list, 1 or more. |
+| `max_per_game` | The most completed showings in one game, even after its last, 1 or more. Over the contract's own games, it has to allow all its `showings`. |
+| `max_ahead` | How far its completed showings may exceed what's due by the end of this game. With 0 it never plays early. |
+
+Once a contract has more left to show than its `max_per_game` allows in the rest of the season,
+`makeups` and `end` print the excess last, under "Can't be shown this season". When the season is
+over, it's just listed as still owed.
 
 ## The library
 
 Add it to your project with `stet add DIR crew/sponsors`, where DIR is this folder.
 [sponsors.stet](sponsors.stet) lists what you can import. Start from `Book`, whose methods are in
-[src/book.stet](src/book.stet). It does no input or output, and can be saved as JSON. A cue or a
-makeup names its contract by its position in the season's list.
+[src/book.stet](src/book.stet). It does no input or output, and can be saved as JSON. A cue, a
+makeup or a shortfall names its contract by its position in the season's list. A house spot's cue has
+the item `:house(position)`.
 
 ```stet
 import crew/sponsors { Book }
@@ -62,6 +77,7 @@ cues = book.start_break("timeout", expected: 45)
 playback = book.resume(40)  // has the completed cues and the unfinished ones
 book.end_game()
 owed = book.makeups()  // and book.showings is the record
+refunds = book.shortfalls()  // what can't be shown this season
 ```
 
 ## How a break is filled
@@ -77,11 +93,17 @@ announcement's chances are the breaks still expected in this game whose usual le
 2. Spots that are due go in one at a time, in their shortest versions. The contract with the fewest
    chances gets all that it's due first. Those with as many chances take turns, with the most owed
    first, then the first listed. A spot takes the last place that isn't beside a rival. If it has
-   none, it's tried again after the next spot.
+   none, it's tried again after the next spot. When no due spot has a place, the shortest house spot
+   that isn't in the list goes at the end, if one of them would still fit after it, and they go on.
+   Ties go to the first listed.
 3. Spare time lengthens the due spots, in playing order.
 4. While there's time for a due spot that a rival has blocked, step 2 goes on, now also with *early*
    showings, which aren't due until later games and may make a place for it. Then step 3 runs again.
 5. Early showings fill what's left, and are lengthened last.
+6. Each house spot that isn't in the list goes at the end if it fits, with the fewest completed
+   showings this season first, and ties in the season's order. No early spot follows them.
+
+A spot goes in only if completing it, and the rest of the list, would keep its contract's limits.
 
 Early showings always go by turns, with the fewest chances first in each round. One goes in only
 after every due spot that's already in the list. If it has no such place it stays out, even if that
@@ -108,22 +130,27 @@ The claims are on `Book` and its methods, in the terms of [src/rules.stet](src/r
 - Rival sponsors are never next to each other.
 - A spot has a length and a kind of break that its contract allows, and never plays before the
   contract's first game. Nobody gets more showings than they bought.
+- Completing the whole list would take no contract over one of its limits.
+- A house spot plays at most once and at its own length, and is left out only if it wouldn't fit at the
+  end. It plays ahead of a sponsor's spot only where it stands directly between two due rivals.
 - An early spot plays ahead of a due one only if a due rival of that one plays before them both.
-- With the other cues as they are, no further spot that's due and allowed could be inserted anywhere,
-  no early one could be inserted after the due ones, and no spot could be lengthened.
+- With the other cues as they are, no further spot that's due, allowed and within its limits could be
+  inserted anywhere. Even without the closing house spots, no such early one could be inserted after
+  the due ones, and no spot could be lengthened.
 
 **Who it favors.** In a break that a contract may play in, it's cued for less than it's due only if
-the time has gone to it and to others with as few chances or fewer, or one of those that's cued is
-its rival. The counts of chances and of what's due are proved too.
+it has reached a limit, or the time has gone to it and to others with as few chances or fewer, or one
+of those that's cued is its rival. The counts of chances and of what's due are proved too.
 
 In more detail, a due spot is more *urgent* than an early one, and otherwise they rank as above. A
 contract *yields* if a rival has a spot in the break that's more urgent than its own first one would
 be. Its early spots are *held back* if a due spot keeps one of them from following the contract's
 previous spot, and that due spot or a later spot is a rival's, and more urgent than the early one.
 
-- Unless it yields, or the spot is early and held back, a contract is denied another spot only if the
-  more urgent spots alone leave no time for its shortest version. If it's due, that's so even with
-  those in their shortest versions.
+- Unless it yields or has reached a limit, or the spot is early and held back, a contract is denied
+  another spot only if the more urgent spots, and the house spots between rivals, leave no time for
+  its shortest version. If it's due, that's so even with those in their shortest versions, and with no
+  house spots.
 - A spot plays before a more urgent one only if it has a rival in the break, or the other yields, or
   the other is early and held back.
 - Unless it yields, a due spot is shortened only if it couldn't be longer even with every early spot
@@ -143,8 +170,11 @@ previous spot, and that due spot or a later spot is a rival's, and more urgent t
 - When play resumes, the record gains exactly the cues that had played to their end. It loses none.
 - An announcement stops waiting when it's completed, and otherwise waits until its game ends. Those
   that are still waiting then are listed as missed, and no others are.
-- A contract's makeups are exactly what was due in finished games, less its completed showings. What's
-  due never falls, and reaches the whole promise at its last game.
+- No contract has gone over one of its limits at any point in the record.
+- What can't be shown is exactly what a contract has yet to complete, less all that its `max_per_game`
+  still allows. It's listed in the season's order, and not once the season is over.
+- A contract's makeups are exactly what was due in finished games, less its completed showings, whatever
+  its limits kept out. What's due never falls, and reaches the whole promise at its last game.
 
 ## What's checked when a book is read
 
@@ -154,20 +184,24 @@ Every book that the library makes is proved to keep these rules, and JSON that b
 - In the cue list under way and in each break of the record, announcements lead, rivals are apart, and
   spots have lengths that were sold and aren't before their first game. In the latest game, they're
   also in kinds of break that they allow. Nobody has more showings than they bought.
+- In those too, no contract goes over a limit. A house spot is one of the season's, at its own length,
+  at most once in a break, and ahead of a sponsor's spot only directly between two rivals.
 - The game is in the season, and its breaks are of known kinds. The record is in order, and has only
   breaks that are over. Only finished games have missed announcements.
 - Cued announcements are waiting, none waits twice or between games, and each that the season has
   required so far is waiting, shown or missed.
 
 A book doesn't keep a break's expected length, or the kinds of an earlier game's breaks, so those
-aren't checked. Nor is whom a saved cue list favors, and an edit that keeps all of these rules,
-such as deleting a break's last spot, isn't noticed.
+aren't checked. Nor is whom a saved cue list favors, or whether the rivals around a house spot were
+due. An edit that keeps all of these rules, such as deleting a break's last spot, isn't noticed.
 
 ## What's only tested
 
 - Against a slow model, over generated seasons: which spots get the spare time when only some can be
   lengthened, and the rest of what a contract that yields or is held back ends up with. The order is
   greedy, so a different one might sometimes fit more.
+- Against the same model: just when a house spot goes between rivals, which one it is, and which ones
+  close a break, in what order.
 - Which reason a refusal gives, that a saved book reads back the same, and that one from an earlier
   version opens.
 - That another project can add the library and call it.
