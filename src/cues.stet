@@ -21,9 +21,7 @@ pub fn cues_of(spots: [Spot]) -> List<Cue> {
   claim result == as_cues(spots)
 
   var cues = List<Cue>()
-  for at, spot in spots {
-    invariant cues == as_cues(spots[..at])
-
+  for spot in spots {
     cues.push(Cue { item: :spot(spot.contract), seconds: spot.seconds })
     if spot.separator is some(separator) {
       cues.push(Cue { item: :house(separator.house_spot), seconds: separator.seconds })

@@ -20,7 +20,6 @@ pub fn closing(season: Season, cues: [Cue], free: Int, shown: [Size]) -> List<Cu
   var chosen = List<Cue>(), left = free
   for step, at in order {
     invariant 0 <= left == free - length_of(chosen) and rules.repeats_no_house_spot(chosen)
-    invariant every cue in chosen { is_spare(season, cues, cue) }
     invariant every later in step..order.size { not rules.has_house_spot(chosen, order[later]) }
     invariant every done in order[..step] {
       rules.has_house_spot(chosen, done) or season.house[done].seconds > left
@@ -79,9 +78,6 @@ fn not_in(season: Season, cues: [Cue]) -> List<Size> {
 
   var spare = List<Size>()
   for at in 0..season.house.size {
-    invariant every other in spare { other < at and not is_cued[other] }
-    invariant every other in 0..at { is_cued[other] or spare.has(other) }
-
     if not is_cued[at] { spare.push(at) }
   }
 

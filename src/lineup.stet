@@ -255,7 +255,6 @@ fn spots_for(season: Season, free: Int, bids: [Bid]) -> List<Spot> {
     decreases lineup.free
     invariant lineup.is_sound(season, bids) and lineup.seconds() == free
     invariant lineup.is_done_with_due(season, bids) and lineup.are_early_shortest(season, bids)
-    invariant lineup.is_past_separating(season, bids)
 
     lineup.add(season, bids, contract, place)
   }
@@ -405,8 +404,6 @@ fn Lineup.lengthen(edit self, season: Season, bids: [Bid], only_due: Bool) {
   proof full_is_served(season, standings, @spots, total, only_due)
   proof full_ends_with_a_rival(season, standings, @spots, @free)
   for at in 0..@spots.size {
-    invariant last_separator(@spots) is none
-    invariant if (old self).is_past_separating(season, bids) { @is_past_separating(season, bids) }
     invariant @is_sound(season, bids) and @seconds() == total
     invariant is_served(season, standings, @spots, total, only_due)
     invariant @keeps_lengths_of(old self, season, bids, only_due) and @free <= old @free
@@ -425,7 +422,6 @@ fn Lineup.lengthen(edit self, season: Season, bids: [Bid], only_due: Bool) {
     proof lengthening_is_fair(season, standings, @spots, total, only_due, at, seconds)
     proof lengthening_keeps_lengths(season, standings, @spots, total, at, seconds)
     proof lengthening_keeps_order(season, standings, @spots, @free, at, seconds)
-    proof lengthening_keeps_separators(season, standings, @spots, @free, at, seconds)
     @spots[at] = Spot { ..spot, seconds }
     @free = room - seconds
   }

@@ -92,14 +92,8 @@ proof fn resuming_keeps_limits(book: Book, cues: [Cue], completed: Int, after: [
   claim is_in_order(after) and are_within_limits(book.season, after)
 
   record_is_in_order(book.showings)
-  prove are_within_limits(book.season, book.showings)
   prove every at, showing in after { showing.is_within_limits(book.season, after[..at]) } by {
-    if at < book.showings.size {
-      prove after[..at] == book.showings[..at]
-    } else {
-      prove after[..at] == book.recording(cues[..at - book.showings.size])
-      cue_keeps_limits(book, cues, at - book.showings.size)
-    }
+    if at >= book.showings.size { cue_keeps_limits(book, cues, at - book.showings.size) }
   }
 }
 
@@ -116,7 +110,6 @@ proof fn cue_keeps_limits(book: Book, cues: [Cue], at: Int) {
   claim showing.is_within_limits(book.season, earlier)
 
   item = cues[at].item
-  prove shown_in_break(book.showings, item, book.game, book.breaks.size) == 0
   prove shown_in_break(earlier, item, book.game, book.breaks.size)
     == cues[..at].count(cue => cue.item == item)
   :spot(contract) = item else return

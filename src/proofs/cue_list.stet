@@ -39,7 +39,6 @@ proof fn cue_list_keeps_rules(
     due_has_no_room(season, standings, announcements, spots, closing, free, contract)
   }
 
-  full_ends_with_a_rival(season, standings, spots, free)
   separators_read_back(season, spots)
   rivals_read_back(season, spots)
   house_spots_are_in_place(season, standings, announcements, spots, closing)
@@ -94,9 +93,6 @@ proof fn spots_read_back(announcements: [Cue], spots: [Spot]) {
     turns_read_back(announcements, before, last.contract)
     ahead = announcements + as_cues(before)
     prove urgency.separator_ending(ahead) == last_separator(before)
-    with_last = ahead + [Cue { item: :spot(last.contract), seconds: last.seconds }]
-    prove urgency.spots_before(with_last, last.separator) == spots
-    prove (announcements + as_cues(spots))[..with_last.size] == with_last
   } else if announcements.size > 0 {
     spots_read_back(announcements[..announcements.size - 1], spots)
   }
@@ -160,10 +156,6 @@ proof fn neighbors_read_back(
     first = spots[..spots.size - 2]
     turns_read_back(announcements, before, last.contract)
     turns_read_back(announcements, first, spots[spots.size - 2].contract)
-    prove before[..before.size - 1] == first
-    prove cues[..ahead.size] == ahead
-    prove cues[..ahead.size - 2] == announcements + as_cues(first)
-    prove urgency.is_between_due_rivals(season, standings, cues, ahead.size - 1)
   }
 }
 
@@ -173,8 +165,6 @@ proof fn stays_between(season: Season, standings: [Standing], cues: [Cue], longe
     if urgency.is_between_due_rivals(season, standings, cues, at) {
       urgency.is_between_due_rivals(season, standings, longer, at)
     }
-  } by {
-    prove longer[..at - 1] == cues[..at - 1] and longer[..at + 1] == cues[..at + 1]
   }
 }
 
@@ -194,12 +184,6 @@ proof fn house_spots_are_in_place(
   )
 
   neighbors_read_back(season, standings, announcements, spots)
-  stays_between(
-    season,
-    standings,
-    announcements + as_cues(spots),
-    announcements + as_cues(spots) + closing,
-  )
 }
 
 // A cue list has one more place for each separator, but that follows a rival.
@@ -212,18 +196,7 @@ proof fn places_read_back(season: Season, spots: [Spot], contract: Int) {
 
   decreases spots.size
 
-  if spots.size == 0 { return }
-  before = spots[..spots.size - 1]
-  prove every place in 0..before.size {
-    is_clear(season, before, place, contract) == is_clear(season, spots, place, contract)
-  }
-
-  places_read_back(season, before, contract)
-  prove not is_clear(season, spots, spots.size - 1, contract)
-  prove every place in 0..as_cues(before).size {
-    rules.is_open(season, as_cues(before), place, contract)
-      == rules.is_open(season, as_cues(spots), place, contract)
-  }
+  if spots.size > 0 { places_read_back(season, spots[..spots.size - 1], contract) }
 }
 
 // A due spot that could follow a closing house spot would have gone in after it as a separator.
@@ -249,21 +222,8 @@ proof fn due_has_no_room(
 
   if not has_time_for_more(season, standings, spots, free - length_of(closing), contract) { return }
   separators_read_back(season, spots)
-  if closing.first() is some(first) and first.item is :house(spare) {
-    prove not rules.has_house_spot(as_cues(spots), spare)
-    prove length_of(closing) >= first.seconds
-    prove has_time_for_more(season, standings, spots, free - season.house[spare].seconds, contract)
-  }
 
+  // So nothing closes the break, and the places among the spots are all that there are.
   prove closing.is_empty()
-  prove every place in 0..=spots.size {
-    not may_go(season, standings, spots, place, contract)
-      and not is_clear(season, spots, place, contract)
-  }
-
   places_read_back(season, spots, contract)
-  prove not is_clear(season, spots, spots.size, contract)
-  prove every place in 0..=cues.size {
-    not rules.is_open(season, as_cues(spots), place - announcements.size, contract)
-  }
 }

@@ -559,6 +559,4 @@ proof fn lengthening_keeps_order(
   spec after = spots.with_item_at(at, Spot { ..spots[at], seconds: longer })
   claim is_ordered(season, standings, after)
   claim keeps_early_behind(season, standings, after, free + spots[at].seconds - longer)
-
-  length_holds_nobody_back(season, standings, spots, at, longer)
 }

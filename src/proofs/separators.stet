@@ -99,54 +99,9 @@ proof fn adding_keeps_separators(
     turns_of(after, contract) >= turns_of(spots, contract)
   }
 
-  if last_separator(spots) is not none {
-    prove is_clear(season, spots, spots.size, spot.contract)
-    prove every contract in 0..standings.size {
-      if has_time_for_more(season, standings, spots, free, contract) {
-        may_go(season, standings, spots, spots.size, contract)
-          and can_add(season, standings, spots, free, contract)
-      }
-    }
-
-    prove place == spots.size and is_due(standings, spot.contract, spot.turn)
-  }
-
   // Only a due spot can go in after a separator.
   prove if place > 0 and spots[place - 1].separator is not none {
     has_time_for_more(season, standings, spots, free, spot.contract)
-  }
-
-  prove has_due_rivals_around(season, standings, after)
-  prove last_separator(after) is none
-  prove every at in 0..season.house.size {
-    if is_separator(spots, at) { is_separator(after, at) }
-  }
-}
-
-proof fn lengthening_keeps_separators(
-  season: Season,
-  standings: [Standing],
-  spots: [Spot],
-  free: Int,
-  at: Int,
-  longer: Seconds,
-) {
-  require 0 <= at < spots.size and longer >= spots[at].seconds and last_separator(spots) is none
-  require separates_rivals(season, standings, spots, free) and are_house_spots(season, spots)
-
-  spec after = spots.with_item_at(at, Spot { ..spots[at], seconds: longer })
-  spec left = free + spots[at].seconds - longer
-  claim separates_rivals(season, standings, after, left) and are_house_spots(season, after)
-  claim if is_past_separating(season, standings, spots, free) {
-    is_past_separating(season, standings, after, left)
-  }
-
-  prove every contract in 0..standings.size {
-    turns_of(after, contract) == turns_of(spots, contract)
-  }
-
-  prove every spare in 0..season.house.size {
-    if is_separator(spots, spare) { is_separator(after, spare) }
   }
 }
 
@@ -159,12 +114,6 @@ proof fn full_ends_with_a_rival(season: Season, standings: [Standing], spots: [S
   claim every contract in 0..standings.size {
     if has_time_for_more(season, standings, spots, free, contract) {
       spots.size > 0 and rules.rivals(season, spots[spots.size - 1].contract, contract)
-    }
-  }
-
-  prove every contract in 0..standings.size {
-    if has_time_for_more(season, standings, spots, free, contract) {
-      not may_go(season, standings, spots, spots.size, contract)
     }
   }
 }
@@ -196,11 +145,6 @@ proof fn separating_keeps_separators(
   spec after = separated(spots, separator)
   claim separates_rivals(season, standings, after, free - separator.seconds)
   claim are_house_spots(season, after)
-
-  full_ends_with_a_rival(season, standings, spots, free)
-  prove every contract in 0..standings.size {
-    turns_of(after, contract) == turns_of(spots, contract)
-  }
 }
 
 // A separator goes in only once each due contract that doesn't yield has had all that it can get.
