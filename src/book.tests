@@ -385,10 +385,12 @@ test "the example in README.md" {
   playback = book.resume(40)
   book.end_game()
   owed = book.makeups()
+  refunds = book.shortfalls()
 
   expect describe(season, cues) == "bank 15, cars 30"
   expect playback == Playback { completed: cues[..1], unfinished: cues[1..] }
   expect owed == [Makeup { contract: 0, spots: 1 }, Makeup { contract: 1, spots: 1 }]
+  expect refunds == []
 }
 
 test "a saved book with a misspelled rival is refused" {
