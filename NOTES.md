@@ -64,5 +64,5 @@ None.
   behind the season's until its next break starts.
 - A break counts against the usual number of its kind, whatever its length.
 - Names must match exactly, and an unknown name or field is refused. Counts are below 2^31, though a
-  limit may be any 64-bit number.
+  limit only has to be below 2^63.
 - A book's season is fixed when it's made, and `new` never replaces a file.
