@@ -1,7 +1,14 @@
 # Notes
 
 ## Open questions
-None.
+- **What should `drop` do when the list that's left would break rule 3, 11 or 13?** The ticket lets
+  any spot be dropped, but doesn't name those rules. So they're kept, and such a drop is refused. From
+  cola, a house spot and its rival pop, only pop can be dropped at first. The crew may thus have to
+  drop clips that do load to be rid of one that doesn't. Should those rules give way, or may a drop
+  also remove or reorder other cues?
+- **Does an early spot become due when its contract's due one is dropped?** It does today, since it's
+  then the showing that pays what's due. So from bank, auto, bank, auto, with one of each due, rule 11
+  keeps the first auto from being dropped until the second has been, or the second bank.
 
 ## Rules that must always hold
 1. A break's cues never add up to more than its expected whole seconds.
@@ -11,11 +18,12 @@ None.
 5. Nobody gets a length or a kind of break that their contract doesn't allow, or more showings than
    they bought.
 6. No time is left empty that a due spot could be slotted into, or that an early one could fill after
-   all the due ones and before the closing house spots, unless a limit keeps that spot out. A contract
-   is never cued for less than it's due so as to favor one with more chances left, unless a rival
-   keeps it out.
+   all the due ones and before the closing house spots, unless a limit keeps that spot out or a drop
+   freed the time. A contract is never cued for less than it's due so as to favor one with more chances
+   left, unless a rival keeps it out.
 7. No promise is forgotten: what a game fell short by is owed as makeups until it's shown.
 8. A due spot gets its full length back before anything plays early, unless a rival had blocked it.
+   Lengths are settled when the break starts, and a drop doesn't reopen them.
 9. An announcement waits until it's completed, and is then not cued again. If its game ends first,
    it's listed as missed.
 10. An added announcement is never left out for one of the season's, and never plays after one.
@@ -25,6 +33,8 @@ None.
     due.
 13. A house spot plays ahead of a sponsor's spot only where it stands directly between two due rivals.
 14. A house spot plays at most once in a break, and is never owed or missed.
+15. A dropped spot never counts as delivered, and is still owed once it's due.
+16. A drop never adds a cue or changes a cue's length.
 
 ## Other rules
 - Rivals are kept apart only within a break, so one may end with a sponsor and the next begin with
@@ -62,7 +72,10 @@ None.
   that reuses the name of a completed season announcement counts as added.
 - A book that an earlier version saved keeps its cue list under way. It may list added announcements
   behind the season's until its next break starts.
-- A break counts against the usual number of its kind, whatever its length.
+- If an earlier version's cue list already breaks rule 11, that rule refuses no drop from it.
+- A break counts against the usual number of its kind, whatever its length, and even if all its cues
+  are dropped.
+- The book keeps no note of a drop, so a clip that still won't load has to be dropped at each break.
 - Names must match exactly, and an unknown name or field is refused. Counts are below 2^31, though a
-  limit only has to be below 2^63.
+  limit or a number of seconds, such as `drop`'s START, only has to be below 2^63.
 - A book's season is fixed when it's made, and `new` never replaces a file.
