@@ -3,8 +3,9 @@
 //
 // A call that's refused fails with a Refusal, and changes nothing.
 import json { Json }
-import ./cues { Cue, Item, are_rivals, count_completed, length_of }
+import ./cues { Cue, Item, are_rivals, count_completed, find_start, length_of }
 import ./lineup { Bid }
+import ./order
 import ./promises
 import ./rules
 import ./season { Announcement, Contract, Count, Game, Mistake, Name, Season, Seconds }
@@ -402,6 +403,10 @@ pub table Refusal  | message: LogLine {
   break_under_way  | "a break is under way, and play has to resume first"
   unknown_stoppage | "that isn't one of the season's kinds of stoppage"
   already_waiting  | "an announcement with that name is already waiting"
+  no_such_cue      | "no cue starts at that second"
+  required_cue     | "that cue is a required announcement, which can't be dropped"
+  rivals_together  | "dropping that cue would put rivals back to back"
+  house_spot_ahead | "dropping that cue would leave a needless house spot ahead of a sponsor's"
 }
 
 pub Refusal is Shown {
@@ -548,6 +553,25 @@ pub fn Book.start_break(edit self, kind: Str, expected: Seconds? = none) -> List
   proof lowest_go_in_order(cues, seconds, @waiting, @ranking(), (old self).added())
   proof pressing_go_first(self, cues, seconds)
   cues
+}
+
+// Takes the cue that starts `start` seconds into the break out of its list, and returns the new
+// list. The cues after it move up. It's refused if they'd then be in an order that the rules
+// forbid.
+pub fn Book.drop_cue(edit self, start: Elapsed) -> List<Cue> fails Refusal {
+  :in_break(cues) = @phase else fail Refusal.no_break
+  at = find_start(cues, start) else fail Refusal.no_such_cue
+  if cues[at].item is :announcement(_) { fail Refusal.required_cue }
+  if 0 < at < cues.size - 1 and are_rivals(@season, cues[at - 1], cues[at + 1]) {
+    fail Refusal.rivals_together
+  }
+
+  rest = cues[..at] + cues[at + 1..]
+  bids = @bids(@breaks[@breaks.size - 1])
+  if not order.has_house_spots_in_place(@season, bids, rest) { fail Refusal.house_spot_ahead }
+
+  @phase = :in_break(rest)
+  rest
 }
 
 // Records that play restarted `elapsed` whole seconds into the break.

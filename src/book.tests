@@ -377,6 +377,111 @@ test "a house spot doesn't stand in for an announcement that has its name" {
   expect book.missed == [Missed { game: 1, name: "logo" }]
 }
 
+// Drops a cue, and returns the list that's left.
+fn Book.without(edit self, start: Elapsed) -> Text {
+  cues = @drop_cue(start)
+  expect @phase == :in_break(cues)
+  describe(@season, cues)
+}
+
+fn bank_auto_and_deli() -> Book {
+  var book = Book(samples.three_sponsors())
+  book.start_game()
+  book
+}
+
+test "a dropped spot is still owed, and the cues after it move up" {
+  var book = bank_auto_and_deli()
+  cues = book.start_break("timeout")
+  expect book.without(20) == "bank 20, deli 10"
+  expect book.resume(30) == Playback { completed: [cues[0], cues[2]], unfinished: [] }
+  book.end_game()
+  expect book.makeups() == [Makeup { contract: 1, spots: 1 }]
+}
+
+test "a break that has lost all its cues is still under way, and still counts" {
+  var book = bank_auto_and_deli()
+  _ = book.start_break("timeout")
+  expect book.without(0) == "auto 15, deli 10"
+  expect book.without(15) == "auto 15"
+  expect book.without(0) == ""
+  expect book.drop_cue(0) fails :no_such_cue
+  expect book.end_game() fails :break_under_way
+  _ = book.resume(60)
+  expect book.showings == []
+  expect book.play("timeout") == "bank 20, auto 15, deli 10"
+  expect book.breaks.size == 2
+}
+
+test "the time that a drop frees lengthens no spot, and lets no other in" {
+  bank = Contract { ..contract("bank"), shorter: [15] }
+  contracts: List<Contract> = [bank, contract("auto"), contract("deli")]
+  var book = Book(Season { ..samples.three_sponsors(), contracts })
+  book.start_game()
+  cues = book.start_break("timeout", expected: 45)
+  expect describe(book.season, cues) == "bank 15, auto 30"
+  expect book.without(15) == "bank 15"
+}
+
+test "a dropped spot uses up no limit" {
+  var book = first_game([Contract { ..contract("bank", 4, 20), max_per_game: 2 }], games: 2)
+  expect book.start_break("timeout").size == 2
+  expect book.without(0) == "bank 20"
+  _ = book.resume(60)
+  expect book.play("timeout", elapsed: 60) == "bank 20"
+  book.end_game()
+  expect book.makeups() == []
+}
+
+test "a dropped house spot doesn't count as shown" {
+  var book = with_house_spots([contract("bank")])
+  _ = book.start_break("timeout")
+  expect book.without(30) == "bank 30, logo 5"
+  expect book.resume(35).completed.size == 2
+  expect book.play("timeout") == "noise 20, shop 15, logo 5"
+}
+
+test "a drop needs a break, and the very second at which a spot starts" {
+  exits = Announcement { name: "exits", seconds: 10 }
+  var book = first_game([contract("bank", seconds: 20)], [exits], games: 1)
+  expect book.drop_cue(0) fails :no_break
+  _ = book.start_break("timeout")
+  expect book.drop_cue(0) fails :required_cue
+  expect book.drop_cue(each(9, 11, 15, 30, Int.max_value())) fails :no_such_cue
+  expect book.without(10) == "exits 10"
+}
+
+test "a spot between rivals can't be dropped until one of them is" {
+  contracts = ["cola", "bank", "pop"].map(name => contract(name, seconds: 10))
+  var book = first_game(contracts, games: 1)
+  _ = book.start_break("timeout")
+  expect book.drop_cue(10) fails :rivals_together
+  expect book.without(0) == "bank 10, pop 10"
+  expect book.without(0) == "pop 10"
+}
+
+test "a drop leaves a house spot ahead of a sponsor's only between rivals" {
+  var book = with_house_spots([contract("cola", 2, 10), contract("pop", seconds: 10)])
+  cues = book.start_break("timeout", expected: 55)
+  expect describe(book.season, cues) == "cola 10, cola 10, logo 5, pop 10, noise 20"
+  expect book.without(10) == "cola 10, logo 5, pop 10, noise 20"
+  expect book.drop_cue(0) fails :house_spot_ahead
+  expect book.drop_cue(10) fails :rivals_together
+  expect book.without(15) == "cola 10, logo 5, noise 20"
+  expect book.without(0) == "logo 5, noise 20"
+}
+
+test "a drop can't leave a house spot ahead of a rival that's early" {
+  diet = Contract { ..contract("pop", 2, 10), name: "diet" }
+  cola = Contract { ..contract("cola"), only_in: ["halftime"] }
+  pop = Contract { ..contract("pop"), only_in: ["halftime"] }
+  var book = with_house_spots([cola, pop, diet], games: 2)
+  expect book.play("timeout", expected: 10) == "diet 10"
+  cues = book.start_break("halftime", expected: 75)
+  expect describe(book.season, cues) == "cola 30, logo 5, pop 30, diet 10"
+  expect book.drop_cue(35) fails :house_spot_ahead
+}
+
 test "the example in README.md" {
   season = season_with([contract("bank", 6, seconds: 15), contract("cars", 3)])
   var book = Book(season)

@@ -67,6 +67,18 @@ pub fn count_completed(cues: [Cue], elapsed: Int) -> Size {
   cues.size
 }
 
+// The position of the cue that starts `start` seconds into the break.
+pub fn find_start(cues: [Cue], start: Int) -> Size? {
+  var left = start
+  for at, cue in cues {
+    if left == 0 { return at }
+    if left < cue.seconds { return none }
+    left -= cue.seconds
+  }
+
+  none
+}
+
 test "a cue is complete only once its last second has played" {
   cues = [Cue { item: :announcement("exits"), seconds: 20 }, Cue { item: :spot(0), seconds: 30 }]
   expect [0, 19, 20, 49, 50, 900].map(elapsed => count_completed(cues, elapsed))

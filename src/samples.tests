@@ -21,6 +21,16 @@ pub fn season_with(contracts: List<Contract>) -> Season {
   }
 }
 
+// One game, in which bank, auto and deli are each due one spot.
+pub fn three_sponsors() -> Season {
+  contracts: List<Contract> = [
+    contract("bank", 1, 20),
+    contract("auto", 1, 15),
+    contract("deli", 1, 10),
+  ]
+  Season { ..season_with(contracts), games: 1, sponsors: ["bank", "auto", "deli"], rivals: [] }
+}
+
 pub const house_spots: List<HouseSpot> = [
   HouseSpot { name: "noise", seconds: 20 },
   HouseSpot { name: "shop", seconds: 15 },
