@@ -407,6 +407,7 @@ pub table Refusal  | message: LogLine {
   required_cue     | "that cue is a required announcement, which can't be dropped"
   rivals_together  | "dropping that cue would put rivals back to back"
   house_spot_ahead | "dropping that cue would leave a needless house spot ahead of a sponsor's"
+  early_spot_ahead | "dropping that cue would leave an early spot ahead of a due one"
 }
 
 pub Refusal is Shown {
@@ -569,6 +570,13 @@ pub fn Book.drop_cue(edit self, start: Elapsed) -> List<Cue> fails Refusal {
   rest = cues[..at] + cues[at + 1..]
   bids = @bids(@breaks[@breaks.size - 1])
   if not order.has_house_spots_in_place(@season, bids, rest) { fail Refusal.house_spot_ahead }
+
+  // An earlier version's list may have early spots out of place already, which isn't the drop's
+  // doing.
+  if not order.has_early_spots_in_place(@season, bids, rest)
+      and order.has_early_spots_in_place(@season, bids, cues) {
+    fail Refusal.early_spot_ahead
+  }
 
   @phase = :in_break(rest)
   rest

@@ -482,6 +482,35 @@ test "a drop can't leave a house spot ahead of a rival that's early" {
   expect book.drop_cue(35) fails :house_spot_ahead
 }
 
+test "a drop leaves an early spot ahead of a due one only between due rivals" {
+  cola = Contract { ..contract("cola"), only_in: ["halftime"] }
+  pop = Contract { ..contract("pop"), only_in: ["halftime"] }
+  var book = first_game([contract("bank", 2), cola, pop], games: 2)
+  expect book.play("timeout", expected: 30) == "bank 30"
+  cues = book.start_break("halftime")
+  expect describe(book.season, cues) == "cola 30, bank 30, pop 30"
+  expect book.drop_cue(0) fails :early_spot_ahead
+  expect book.without(60) == "cola 30, bank 30"
+  expect book.without(0) == "bank 30"
+}
+
+test "dropping a due spot makes its contract's early one due" {
+  var book = first_game([contract("bank", 2), contract("cars", 2)], games: 2)
+  cues = book.start_break("halftime")
+  expect describe(book.season, cues) == "bank 30, cars 30, bank 30, cars 30"
+  expect book.drop_cue(30) fails :early_spot_ahead
+  expect book.without(0) == "cars 30, bank 30, cars 30"
+}
+
+test "cues can be dropped from an earlier version's list that has early spots first" {
+  var book = first_game([contract("bank", 3), contract("cars", 6)])
+  cues = book.start_break("halftime", expected: 150)
+  early_first = [0, 0, 0, 1, 1].map(at => Cue { item: :spot(at), seconds: 30 })
+  book =
+    json.decode_saved<Book>(json.encode(book).replace(json.encode(cues), json.encode(early_first)))
+  expect book.without(120) == "bank 30, bank 30, bank 30, cars 30"
+}
+
 test "the example in README.md" {
   season = season_with([contract("bank", 6, seconds: 15), contract("cars", 3)])
   var book = Book(season)
