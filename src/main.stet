@@ -15,6 +15,7 @@ type Command =
   | start                                    // start the next game
   | announce(name: Name, seconds: Seconds)   // require another announcement in this game
   | stoppage(kind: Text, seconds: Seconds?)  // print the cue list for a break that's starting
+  | drop(start: Elapsed)                     // take out the cue that starts at this second
   | resume(seconds: Elapsed)                 // say how long the break lasted
   | end                                      // end the game
   | status                                   // print the cue list again, or where the season stands
@@ -43,6 +44,10 @@ fn run(options: Options) -> Text {
     })
     :stoppage(kind, seconds) => change(path, book => {
       _ = book.start_break(kind, seconds)
+      reports.status(book)
+    })
+    :drop(start) => change(path, book => {
+      _ = book.drop_cue(start)
       reports.status(book)
     })
     :resume(seconds) => change(path, book => {

@@ -4,7 +4,7 @@ import server/scenarios {
   write_file,
 }
 import ./samples { contract, house_spots, season_with, with_part_of }
-import ./season { Contract }
+import ./season { Announcement, Contract }
 
 const example: [u8] = embed "../examples/season.json"
 
@@ -236,6 +236,73 @@ test "house spots are printed with (house) as their sponsor" with scenarios {
   })
 }
 
+// Starts the first game of a new book of this season.
+fn in_first_game(season: Season, scene: fn()) {
+  scenarios.run(main, autostart: false, files: [("season", json.encode(season))], () => {
+    for command in ["new season", "start"] { _ = output(command) }
+    scene()
+  })
+}
+
+test "drop prints the new list, and status and resume go by it" with scenarios {
+  in_first_game(samples.three_sponsors(), () => {
+    _ = output("stoppage timeout")
+    cue_list = """
+      Game 1, break 1.
+      START  LENGTH  CUE   SPONSOR
+      0s     20s     bank  bank
+      20s    10s     deli  deli
+      """
+    expect output("drop 20") == cue_list
+    expect output("status") == cue_list
+    expect output("resume 30") == """
+      RESULT     LENGTH  CUE   SPONSOR
+      delivered  20s     bank  bank
+      delivered  10s     deli  deli
+      """
+    expect output("end").ends_with("SPOTS  CONTRACT  SPONSOR\n1      auto      auto")
+  })
+}
+
+test "a drop that's refused says why, and leaves the book alone" with scenarios {
+  var season = Season { ..season_with([contract("bank", seconds: 20)]), games: 1 }
+  season.announcements.push(Announcement { name: "exits", seconds: 10 })
+  in_first_game(season, () => {
+    expect run_command("book drop 0") == refusal(1, "no break is under way")
+    _ = output("stoppage timeout")
+    before = read_file("book")
+    expect run_command("book drop 0")
+      == refusal(1, "that cue is a required announcement, which can't be dropped")
+    for start in [15, 30] {
+      expect run_command("book drop {start}") == refusal(1, "no cue starts at that second")
+    }
+
+    for bad in ["drop -1", "drop soon", "drop 10.5", "drop"] {
+      expect run_command("book {bad}").exit_code == 2
+    }
+
+    expect read_file("book") == before
+    expect output("drop 10").ends_with("SPONSOR\n0s     10s     exits  (required)")
+  })
+}
+
+test "a drop that would break a rule of order is refused, and a list empties from its end"
+    with scenarios {
+  rivals = season_with([contract("cola"), contract("pop")])
+  in_first_game(Season { ..rivals, house: house_spots }, () => {
+    _ = output("stoppage timeout 65")  // This cues cola 30, logo 5 and pop 30.
+    before = read_file("book")
+    expect run_command("book drop 30")
+      == refusal(1, "dropping that cue would put rivals back to back")
+    expect run_command("book drop 0")
+      == refusal(1, "dropping that cue would leave a needless house spot ahead of a sponsor's")
+    expect read_file("book") == before
+
+    for command in ["drop 35", "drop 30"] { _ = output(command) }
+    expect output("drop 0") == "Game 1, break 1.\nNothing to play."
+  })
+}
+
 test "two house spots with one name make no book" with scenarios {
   with_book([], () => {
     season = json.encode(Season { ..season_with([]), house: house_spots })
@@ -411,6 +478,7 @@ test "a cue list that was lost can be printed again" with scenarios {
 
 table Concurrent | arguments: Str {
   resume         | "book resume 47"
+  drop           | "book drop 10"
   stoppage       | "book stoppage halftime"
   announce       | "book announce keys 5"
   end            | "book end"
@@ -429,4 +497,8 @@ test "two commands at once act as if one ran after the other" (
 
 test "whatever fails, a break is recorded whole or not at all" with scenarios {
   with_book(["start", "stoppage timeout"], () => check_all_or_nothing("book resume 47"))
+}
+
+test "whatever fails, a cue is dropped or the book is as it was" with scenarios {
+  with_book(["start", "stoppage timeout"], () => check_all_or_nothing("book drop 10"))
 }
