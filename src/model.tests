@@ -2,7 +2,7 @@
 // The model calls none of the library's functions.
 import json
 import random
-import ./book { Book, Makeup, Shortfall }
+import ./book { Book, Makeup, Refusal, Shortfall }
 import ./cues { Cue }
 import ./season { Announcement, Contract, HouseSpot, Name, Season, Seconds, Stoppage }
 
@@ -246,6 +246,37 @@ fn Model.lengthen(self, edit cues: List<Cue>, seconds: Int, early: Bool) {
   }
 }
 
+fn Model.are_due_rivals(self, cues: [Cue], one: Int, other: Int) -> Bool {
+  @is_due(cues, one) and @is_due(cues, other) and @has_rivals_together([cues[one], cues[other]])
+}
+
+// Takes a cue out, and tries every rule of order on what's left.
+fn Model.without(self, cues: [Cue], start: Int) -> List<Cue> fails Refusal {
+  dropped =
+    places(0, cues.size).first_where(at => total(cues[..at]) == start) else fail Refusal.no_such_cue
+  var rest = copy cues
+  if rest.remove(dropped).item is :announcement(_) { fail Refusal.required_cue }
+  if @has_rivals_together(rest) { fail Refusal.rivals_together }
+
+  for at, cue in rest {
+    if cue.item is :house(_) and rest[at..].any(later => later.item is :spot(_)) {
+      if at == 0 or not @are_due_rivals(rest, at - 1, at + 1) { fail Refusal.house_spot_ahead }
+    }
+  }
+
+  for at, cue in rest {
+    if cue.item is not :spot(_) or @is_due(rest, at) { continue }
+
+    behind = places(at + 1, rest.size)
+    separates = places(0, at).any(one => behind.any(other => @are_due_rivals(rest, one, other)))
+    if not separates and behind.any(later => @is_due(rest, later)) { fail Refusal.early_spot_ahead }
+  }
+
+  rest
+}
+
+fn places(from: Int, to: Int) -> List<Int> { List.filled_by(to - from, at => from + at) }
+
 fn Model.makeups(self, games_finished: Int) -> List<Makeup> {
   List
     .filled_by(@season.contracts.size, at => Makeup {
@@ -286,16 +317,43 @@ fn sometimes_announce(edit book: Book, edit model: Model, edit rng: random.Rng) 
   }
 }
 
+fn try_to_drop(edit book: Book, start: Int) -> Refusal? {
+  _ = book.drop_cue(start) catch reason { return reason }
+  none
+}
+
+// Tries to drop at every second, and then keeps one of the drops that worked, if any did.
+fn drop_one(edit book: Book, model: Model, edit cues: List<Cue>, edit rng: random.Rng) {
+  var starts = List<Int>()
+  for start in 0..=total(cues) {
+    var tried = copy book
+    rest = model.without(cues, start) catch reason {
+      expect try_to_drop(edit tried, start) == reason
+      expect tried == book
+      continue
+    }
+
+    expect tried.drop_cue(start) == rest
+    starts.push(start)
+  }
+
+  cues = book.drop_cue(rng.choice(starts) else return)
+}
+
 fn play_break(edit book: Book, edit model: Model, edit rng: random.Rng) {
   stoppage = model.season.stoppages[rng.below(3)]
   expected: Seconds? = if rng.below(2) == 0 { 1 + rng.below(30) } else { none }
   seconds = expected else stoppage.seconds
   model.breaks.push(stoppage.kind)
-  cues = book.start_break(stoppage.kind, expected)
+  var cues = book.start_break(stoppage.kind, expected)
   expect cues == model.cue_list(stoppage.kind, seconds)
   expect book.shortfalls() == model.shortfalls(model.game - 1)
   sometimes_announce(edit book, edit model, edit rng)
   check_reads_back(book)
+  while rng.below(3) == 0 {
+    drop_one(edit book, model, edit cues, edit rng)
+    check_reads_back(book)
+  }
 
   elapsed = rng.below(seconds * 2)
   _ = book.resume(elapsed)
