@@ -560,6 +560,38 @@ pub fn Book.start_break(edit self, kind: Str, expected: Seconds? = none) -> List
 // list. The cues after it move up. It's refused if they'd then be in an order that the rules
 // forbid.
 pub fn Book.drop_cue(edit self, start: Elapsed) -> List<Cue> fails Refusal {
+  claim self == Book { ..old self, phase: @phase }
+  claim if fails { self == old self } else { @phase == :in_break(result) }
+
+  // Just that cue goes. So `resume` can't record it, and the others keep their order and lengths.
+  claim if succeeds {
+    old @phase is :in_break(cues) and any at in 0..cues.size {
+      length_of(cues[..at]) == start and result == cues[..at] + cues[at + 1..]
+    }
+  }
+
+  // A cue stays only if it's an announcement, or for a rule of order.
+  claim if old @phase is :in_break(cues) and @breaks.last() is some(kind) {
+    every at, cue in cues {
+      if length_of(cues[..at]) == start {
+        rest = cues[..at] + cues[at + 1..]
+        standings = (old self).standings(kind)
+        succeeds
+          == (cue.item is not :announcement(_)
+            and rules.keeps_rivals_apart(@season, rest)
+            and urgency.has_house_spots_in_place(@season, standings, rest)
+            and (urgency.has_early_spots_in_place(@season, standings, rest)
+              or not urgency.has_early_spots_in_place(@season, standings, cues)))
+      }
+    }
+  }
+
+  // It never makes a break run over, or costs an announcement any of its time.
+  claim if succeeds and old @phase is :in_break(cues) {
+    length_of(result) < length_of(cues)
+      and rules.announcement_time(result) == rules.announcement_time(cues)
+  }
+
   :in_break(cues) = @phase else fail Refusal.no_break
   at = find_start(cues, start) else fail Refusal.no_such_cue
   if cues[at].item is :announcement(_) { fail Refusal.required_cue }

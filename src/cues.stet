@@ -69,6 +69,11 @@ pub fn count_completed(cues: [Cue], elapsed: Int) -> Size {
 
 // The position of the cue that starts `start` seconds into the break.
 pub fn find_start(cues: [Cue], start: Int) -> Size? {
+  claim if result is some(at) { at < cues.size }
+  claim every at in 0..cues.size {
+    (result is some(found) and found == at) == (length_of(cues[..at]) == start)
+  }
+
   var left = start
   for at, cue in cues {
     if left == 0 { return at }
