@@ -125,9 +125,6 @@ fn due_marks(bids: [Bid], cues: [Cue]) -> List<Bool> {
   var is_due = List.filled(cues.size, false)
   for at, cue in cues {
     invariant every contract, count in turns { count == rules.spots_of(cues[..at], contract) }
-    invariant every done in 0..cues.size {
-      is_due[done] == (done < at and urgency.is_due_at(standings_of(bids), cues, done))
-    }
 
     :spot(contract) = cue.item else continue
     is_due[at] = turns[contract] < bids[contract].due

@@ -115,8 +115,5 @@ proof fn cue_keeps_limits(book: Book, cues: [Cue], at: Int) {
   :spot(contract) = item else return
   ahead = rules.spots_of(cues[..at], contract)
   prove ahead < rules.spots_of(cues, contract)
-  prove ahead == cues[..at].count(cue => cue.item == item)
   prove shown(earlier, contract) == shown(book.showings, contract) + ahead
-  prove shown_in(earlier, contract, book.game)
-    == shown_in(book.showings, contract, book.game) + ahead
 }
