@@ -59,6 +59,7 @@ fn last_due_rivals(season: Season, cues: [Cue], is_due: [Bool]) -> List<Int> {
   claim result.size == season.contracts.size
   claim every contract, last in result { is_last_rival(season, cues, is_due, contract, 0, last) }
 
+  groups = season.contracts.map(contract => season.groups_of(contract.sponsor))
   var last_rival = List.filled(season.contracts.size, -1)
   var is_seen = List.filled(season.contracts.size, false)
   for at, cue in reverse cues {
@@ -84,7 +85,9 @@ fn last_due_rivals(season: Season, cues: [Cue], is_due: [Bool]) -> List<Int> {
           }
       }
 
-      if last_rival[other] < 0 and season.are_rivals(other, contract) { last_rival[other] = at }
+      is_rival = groups[other].any(group => groups[contract].has(group))
+        and season.contracts[other].sponsor != season.contracts[contract].sponsor
+      if is_rival and last_rival[other] < 0 { last_rival[other] = at }
     }
   }
 
