@@ -340,6 +340,13 @@ fn drop_one(edit book: Book, model: Model, edit cues: List<Cue>, edit rng: rando
   cues = book.drop_cue(rng.choice(starts) else return)
 }
 
+// No rule of order stops the crew from taking a new list's spots off its end.
+fn check_empties_from_the_end(take book: Book, take cues: List<Cue>) {
+  while cues.last() is some(last) and last.item is not :announcement(_) {
+    cues = book.drop_cue(total(cues) - last.seconds)
+  }
+}
+
 fn play_break(edit book: Book, edit model: Model, edit rng: random.Rng) {
   stoppage = model.season.stoppages[rng.below(3)]
   expected: Seconds? = if rng.below(2) == 0 { 1 + rng.below(30) } else { none }
@@ -350,6 +357,7 @@ fn play_break(edit book: Book, edit model: Model, edit rng: random.Rng) {
   expect book.shortfalls() == model.shortfalls(model.game - 1)
   sometimes_announce(edit book, edit model, edit rng)
   check_reads_back(book)
+  check_empties_from_the_end(book, cues)
   while rng.below(3) == 0 {
     drop_one(edit book, model, edit cues, edit rng)
     check_reads_back(book)

@@ -40,10 +40,15 @@ fn main() {
   book.end_game()
   refunds: List<Shortfall> = book.shortfalls()
   Console.print("{house_spots} house spot, {refunds[0].spots} to refund")
+
+  book.start_game()
+  _ = book.start_break("timeout")
+  rest: List<Cue> = book.drop_cue(0)
+  Console.print("{rest.size} cue left")
 }
 END
 
 stet build src/main.stet --dev -o crew
 ./crew > printed
 printf '%s\n' "a break is under way, and play has to resume first" "1 shown, 1 owed" \
-  "1 house spot, 1 to refund" | diff - printed
+  "1 house spot, 1 to refund" "1 cue left" | diff - printed
