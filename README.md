@@ -14,6 +14,7 @@ season, and runs that share a book take turns.
     tmp/main tmp/book resume 47                 # play restarted after 47 whole seconds
     tmp/main tmp/book announce "lost child" 15  # required from the next break on
     tmp/main tmp/book stoppage injury 40        # expected to last 40 seconds
+    tmp/main tmp/book drop 15                   # the clip that starts at 15s won't load
     tmp/main tmp/book status                    # prints the cue list again
     tmp/main tmp/book resume 55
     tmp/main tmp/book end
@@ -66,7 +67,8 @@ Add it to your project with `stet add DIR crew/sponsors`, where DIR is this fold
 [sponsors.stet](sponsors.stet) lists what you can import. Start from `Book`, whose methods are in
 [src/book.stet](src/book.stet). It does no input or output, and can be saved as JSON. A cue, a
 makeup or a shortfall names its contract by its position in the season's list. A house spot's cue has
-the item `:house(position)`.
+the item `:house(position)`. During a break, `book.drop_cue(start)` drops a cue and returns the new
+list.
 
 ```stet
 import crew/sponsors { Book }
@@ -112,6 +114,22 @@ leaves time empty.
 Announcements are chosen a break at a time, so one can still be missed though the game had room for
 all of them. With two 60-second breaks, and announcements of 20, 20, 40 and 40 seconds in that
 order, both short ones take the first break, and the last is missed.
+
+## Dropping a cue
+
+`drop START` takes out the sponsor's spot or house spot that starts at that second, as the cue list
+now shows it, and prints the new list. The later cues move up, and the freed time stays empty at the
+end. A dropped cue isn't delivered, uses up no limit, and may be cued again at the next break.
+
+A required announcement can't be dropped. A drop is also refused, with exit code 1, if it would leave:
+
+- rivals back to back
+- a house spot ahead of a sponsor's, other than directly between two due rivals
+- an early spot ahead of a due one, other than between two due rivals. A contract's first spots in the
+  new list are its due ones.
+
+Then drop another cue first, such as the later rival. A list as it was first cued can always be taken
+down from its end, as far as the announcements.
 
 ## What's proved
 
@@ -159,6 +177,15 @@ previous spot, and that due spot or a later spot is a rival's, and more urgent t
   added is the most urgent that has time and a place, and takes the last such place. Filling always
   ends.
 
+**A drop:**
+
+- It takes out just the cue that starts at that second, and changes nothing else in the book. So it adds
+  no cue and changes no length, and that cue is never recorded or taken off what's owed.
+- It's refused exactly when no break is under way, no cue starts then, the cue is an announcement, or
+  the new list would be in one of the three orders above. The last of those refuses nothing if the
+  list was like that already, as an earlier version's may be.
+- What's said above about filling a break, lengths and who it favors is about the list before any drop.
+
 **The book:**
 
 - A season is accepted exactly when it's consistent. Each call succeeds exactly when it's in turn,
@@ -205,4 +232,5 @@ due. An edit that keeps all of these rules, such as deleting a break's last spot
 - Which reason a refusal gives, that a saved book reads back the same, and that one from an earlier
   version opens.
 - That another project can add the library and call it.
+- That a new cue list can always be taken down from its end.
 - The command, with its tables, its messages and its saving under crashes and concurrent runs.
