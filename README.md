@@ -189,8 +189,8 @@ previous spot, and that due spot or a later spot is a rival's, and more urgent t
 **The book:**
 
 - A season is accepted exactly when it's consistent. Each call succeeds exactly when it's in turn,
-  except for a game beyond the season, an unknown kind of stoppage, or a name that's already waiting.
-  One that's refused changes nothing.
+  except for a game beyond the season, an unknown kind of stoppage, a name that's already waiting, or a
+  drop as above. One that's refused changes nothing.
 - Each game's number is one more than the last, and it starts with just its own announcements waiting.
 - An added announcement waits behind those added before it, and ahead of the season's, unless an
   earlier version left the book in another order, which lasts only until the next break starts.
