@@ -128,8 +128,9 @@ A required announcement can't be dropped. A drop is also refused, with exit code
 - an early spot ahead of a due one, other than between two due rivals. A contract's first spots in the
   new list are its due ones.
 
-Then drop another cue first, such as the later rival. A list as it was first cued can always be taken
-down from its end, as far as the announcements.
+Then try dropping another cue first, such as the later rival. A list as it was first cued can always be
+taken down from its end, as far as the announcements. But drops from elsewhere can leave a list in which
+every drop is refused, as [REVIEWS.md](REVIEWS.md) shows.
 
 ## What's proved
 
@@ -145,7 +146,7 @@ The claims are on `Book` and its methods, in the terms of [src/rules.stet](src/r
   after one of the season's.
 - One of the season's is left out only if those that are chosen before it, as above, leave no time.
   So it never loses its last chance to another of the season's that has chances left.
-- Rival sponsors are never next to each other.
+- Rival sponsors are never next to each other, though one may end a break and the other begin the next.
 - A spot has a length and a kind of break that its contract allows, and never plays before the
   contract's first game. Nobody gets more showings than they bought.
 - Completing the whole list would take no contract over one of its limits.
@@ -156,35 +157,39 @@ The claims are on `Book` and its methods, in the terms of [src/rules.stet](src/r
   inserted anywhere. Even without the closing house spots, no such early one could be inserted after
   the due ones, and no spot could be lengthened.
 
-**Who it favors.** In a break that a contract may play in, it's cued for less than it's due only if
-it has reached a limit, or the time has gone to it and to others with as few chances or fewer, or one
-of those that's cued is its rival. The counts of chances and of what's due are proved too.
+**Who it favors,** among the contracts that may play in a break, in the time that announcements leave:
 
-In more detail, a due spot is more *urgent* than an early one, and otherwise they rank as above. A
-contract *yields* if a rival has a spot in the break that's more urgent than its own first one would
-be. Its early spots are *held back* if a due spot keeps one of them from following the contract's
-previous spot, and that due spot or a later spot is a rival's, and more urgent than the early one.
+- Chances and what's due are counted as described above.
+- A contract is cued for less than it's due only if it has reached a limit, or the time has gone to
+  contracts with no more chances than it has, itself included, or a rival with no more chances is cued.
+- No due spot could be longer if the early ones were in their shortest versions.
+- Each spot that's added is the most *urgent* that has time and a place, and takes the last such place.
+  Due spots are more urgent than early ones, and otherwise they rank as in "How a break is filled".
+- Filling always ends.
 
-- Unless it yields or has reached a limit, or the spot is early and held back, a contract is denied
-  another spot only if the more urgent spots, and the house spots between rivals, leave no time for
-  its shortest version. If it's due, that's so even with those in their shortest versions, and with no
-  house spots.
-- A spot plays before a more urgent one only if it has a rival in the break, or the other yields, or
-  the other is early and held back.
-- Unless it yields, a due spot is shortened only if it couldn't be longer even with every early spot
-  removed. No due spot at all could be longer if the early ones were in their shortest versions.
-- Of the turns of a contract that yields or is held back, only each step is proved: the spot that's
-  added is the most urgent that has time and a place, and takes the last such place. Filling always
-  ends.
+Unless a rival is in the way:
+
+- A contract that's within its limits is denied another spot only if more urgent ones leave no time for
+  its shortest version. A due spot is never denied to keep another spot long, or for a house spot. An
+  early one may be, to keep a due spot long or for a house spot between rivals.
+- A spot plays before those that are less urgent, except any that have a rival in the list.
+- A due spot is shortened only if it couldn't be longer even with every early spot removed.
+
+Those three don't protect a contract if the list has a rival's spot that's more urgent than its own
+first one would be. Nor do the first two always protect an early spot that has a rival in the list. So a
+contract that a rival blocks can miss its last chance while others play that could have waited.
 
 **A drop:**
 
 - It takes out just the cue that starts at that second, and changes nothing else in the book. So it adds
   no cue and changes no length, and that cue is never recorded or taken off what's owed.
+- The new list still fits the break, leads with its announcements, keeps rivals apart and keeps every
+  limit. The rules above on using all the time, on lengths and on who is favored hold only until a drop.
 - It's refused exactly when no break is under way, no cue starts then, the cue is an announcement, or
-  the new list would be in one of the three orders above. The last of those refuses nothing if the
-  list was like that already, as an earlier version's may be.
-- What's said above about filling a break, lengths and who it favors is about the list before any drop.
+  it would leave one of the three orders listed under "Dropping a cue". If an earlier version's list
+  already has an early spot out of place, early spots are no reason to refuse.
+- Nothing promises that a spot can be dropped. One that's refused stays in the list, and `resume` counts
+  it like any other, even if the crew skipped it.
 
 **The book:**
 
@@ -194,7 +199,8 @@ previous spot, and that due spot or a later spot is a rival's, and more urgent t
 - Each game's number is one more than the last, and it starts with just its own announcements waiting.
 - An added announcement waits behind those added before it, and ahead of the season's, unless an
   earlier version left the book in another order, which lasts only until the next break starts.
-- When play resumes, the record gains exactly the cues that had played to their end. It loses none.
+- When play resumes, the record gains exactly the cues in the list that end within the seconds given
+  to `resume`. It loses none.
 - An announcement stops waiting when it's completed, and otherwise waits until its game ends. Those
   that are still waiting then are listed as missed, and no others are.
 - No contract has gone over one of its limits at any point in the record.
@@ -220,12 +226,13 @@ Every book that the library makes is proved to keep these rules, and JSON that b
 
 A book doesn't keep a break's expected length, or the kinds of an earlier game's breaks, so those
 aren't checked. Nor is whom a saved cue list favors, or whether the rivals around a house spot were
-due. An edit that keeps all of these rules, such as deleting a break's last spot, isn't noticed.
+due. An edit that keeps all of these rules, such as deleting a break's last spot, isn't noticed. The
+record names contracts by position, so reordering them can give one's showings to another.
 
 ## What's only tested
 
 - Against a slow model, over generated seasons: which spots get the spare time when only some can be
-  lengthened, and the rest of what a contract that yields or is held back ends up with. The order is
+  lengthened, and just what a contract ends up with when a rival is in its way. The order is
   greedy, so a different one might sometimes fit more.
 - Against the same model: just when a house spot goes between rivals, which one it is, and which ones
   close a break, in what order.
