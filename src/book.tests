@@ -1,4 +1,4 @@
-import ./samples { contract, describe, house_spots, season_with, with_part_of }
+import ./samples { contract, describe, house_spots, season_of, season_with, with_part_of }
 
 fn first_game(
   contracts: List<Contract>,
@@ -509,6 +509,52 @@ test "cues can be dropped from an earlier version's list that has early spots fi
   book =
     json.decode_saved<Book>(json.encode(book).replace(json.encode(cues), json.encode(early_first)))
   expect book.without(120) == "bank 30, bank 30, bank 30, cars 30"
+}
+
+test "clips that won't load can still be dropped after other drops, and are then owed" {
+  contracts = ["trust", "soda", "cola", "bank"].map(name => contract(name, 2, 15))
+  var season = season_of(2, contracts + [contract("pop", 1, 15)])
+  season.rivals = [["cola", "pop", "soda"], ["bank", "trust"]]
+  var book = Book(season)
+  book.start_game()
+  expect book.play("timeout", expected: 30, elapsed: 30) == "trust 15, soda 15"
+  expect describe(season, book.start_break("halftime"))
+    == "cola 15, bank 15, pop 15, trust 15, soda 15, bank 15, cola 15"
+
+  _ = book.drop_cue(0)
+  expect book.without(0) == "pop 15, trust 15, soda 15, bank 15, cola 15"
+  expect book.drop_cue(45) fails :rivals_together
+  expect book.without(60) == "pop 15, trust 15, soda 15, bank 15"
+  expect book.without(45) == "pop 15, trust 15, soda 15"
+
+  _ = book.resume(120)
+  book.end_game()
+  expect book.makeups() == [Makeup { contract: 2, spots: 1 }, Makeup { contract: 3, spots: 1 }]
+}
+
+test "a drop may leave an early spot ahead of a due one" {
+  var book = Book(season_of(2, [contract("bank", 2, 15), contract("auto", 2, 15)]))
+  book.start_game()
+  cues = book.start_break("timeout")
+  expect describe(book.season, cues) == "bank 15, auto 15, bank 15, auto 15"
+  expect book.without(15) == "bank 15, bank 15, auto 15"
+}
+
+test "the last cue of an earlier version's list can be dropped" {
+  saved = `
+    {"season":{"games":2,"stoppages":[{"kind":"timeout","seconds":60,"per_game":2},
+    {"kind":"halftime","seconds":120,"per_game":1}],"sponsors":["cola","bank","pop"],
+    "rivals":[["cola","pop"]],"contracts":[
+    {"name":"cola","sponsor":"cola","showings":2,"seconds":15,"shorter":[],"first_game":1},
+    {"name":"bank","sponsor":"bank","showings":2,"seconds":10,"shorter":[],"first_game":1},
+    {"name":"pop","sponsor":"pop","showings":1,"seconds":15,"shorter":[],"first_game":1}],
+    "announcements":[]},"game":1,"phase":{"in_break":[
+    {"item":{"spot":0},"seconds":15},{"item":{"spot":0},"seconds":15},
+    {"item":{"spot":1},"seconds":10},{"item":{"spot":2},"seconds":15}]},
+    "breaks":["timeout"],"waiting":[],"showings":[],"missed":[]}
+    `
+  var book = json.decode_saved<Book>(saved)
+  expect book.without(40) == "cola 15, cola 15, bank 10"
 }
 
 test "the example in README.md" {

@@ -3,7 +3,7 @@ import server/scenarios {
   CommandResult, check_all_or_nothing, check_concurrent, read_file, run_command, start_command,
   write_file,
 }
-import ./samples { contract, house_spots, season_with, with_part_of }
+import ./samples { contract, house_spots, logo, season_of, season_with, with_part_of }
 import ./season { Announcement, Contract }
 
 const example: [u8] = embed "../examples/season.json"
@@ -300,6 +300,31 @@ test "a drop that would break a rule of order is refused, and a list empties fro
 
     for command in ["drop 35", "drop 30"] { _ = output(command) }
     expect output("drop 0") == "Game 1, break 1.\nNothing to play."
+  })
+}
+
+test "a drop may leave a house spot ahead of a sponsor's, and the book still opens" with scenarios {
+  rivals = season_of(1, [contract("cola", 1, 15), contract("pop", 1, 15)])
+  in_first_game(Season { ..rivals, house: [logo] }, () => {
+    _ = output("stoppage timeout")  // This cues cola, logo and pop.
+    expect run_command("book drop 15")
+      == refusal(1, "dropping that cue would put rivals back to back")
+    cue_list = """
+      Game 1, break 1.
+      START  LENGTH  CUE   SPONSOR
+      0s     5s      logo  (house)
+      5s     15s     pop   pop
+      """
+    expect output("drop 0") == cue_list
+    expect output("status") == cue_list
+
+    _ = output("resume 20")
+    expect output("end").ends_with("SPOTS  CONTRACT  SPONSOR\n1      cola      cola")
+    expect output("record") == """
+      GAME  BREAK  LENGTH  CUE   SPONSOR
+      1     1      5s      logo  (house)
+      1     1      15s     pop   pop
+      """
   })
 }
 

@@ -1,6 +1,6 @@
 // Small seasons for the tests to start from.
 import ./cues { Cue }
-import ./season { Contract, Count, HouseSpot, Name, Season, Seconds, Stoppage }
+import ./season { Contract, Count, Game, HouseSpot, Name, Season, Seconds, Stoppage }
 
 // A contract that has its sponsor's name.
 pub fn contract(name: Name, showings: Count = 1, seconds: Seconds = 30) -> Contract {
@@ -21,6 +21,13 @@ pub fn season_with(contracts: List<Contract>) -> Season {
   }
 }
 
+// The same, with this many games, and whichever other sponsors the contracts name.
+pub fn season_of(games: Game, contracts: List<Contract>) -> Season {
+  var season = Season { ..season_with(contracts), games }
+  for sold in contracts { season.sponsors.push_unique(sold.sponsor) }
+  season
+}
+
 // One game, in which bank, auto and deli are each due one spot.
 pub fn three_sponsors() -> Season {
   contracts: List<Contract> = [
@@ -31,10 +38,12 @@ pub fn three_sponsors() -> Season {
   Season { ..season_with(contracts), games: 1, sponsors: ["bank", "auto", "deli"], rivals: [] }
 }
 
+pub const logo = HouseSpot { name: "logo", seconds: 5 }
+
 pub const house_spots: List<HouseSpot> = [
   HouseSpot { name: "noise", seconds: 20 },
   HouseSpot { name: "shop", seconds: 15 },
-  HouseSpot { name: "logo", seconds: 5 },
+  logo,
 ]
 
 // Replaces each part of a sound season in turn, so that a single mistake is often the only one.
