@@ -586,6 +586,21 @@ pub fn Book.drop_cue(edit self, start: Elapsed) -> List<Cue> fails Refusal {
     }
   }
 
+  // Only rivals can keep a clip that won't load in the list, where `resume` would credit it.
+  claim if old @phase is :in_break(cues) {
+    every at, cue in cues {
+      if length_of(cues[..at]) == start {
+        rest = cues[..at] + cues[at + 1..]
+        succeeds == (cue.item is not :announcement(_) and rules.keeps_rivals_apart(@season, rest))
+      }
+    }
+  }
+
+  // The crew is never stuck with one, since any book's list can be taken down from its end.
+  claim if old @phase is :in_break(cues) and cues.last() is some(last) {
+    if last.item is not :announcement(_) and start == length_of(cues) - last.seconds { succeeds }
+  }
+
   // It never makes a break run over, or costs an announcement any of its time.
   claim if succeeds and old @phase is :in_break(cues) {
     length_of(result) < length_of(cues)

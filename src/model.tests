@@ -246,36 +246,15 @@ fn Model.lengthen(self, edit cues: List<Cue>, seconds: Int, early: Bool) {
   }
 }
 
-fn Model.are_due_rivals(self, cues: [Cue], one: Int, other: Int) -> Bool {
-  @is_due(cues, one) and @is_due(cues, other) and @has_rivals_together([cues[one], cues[other]])
-}
-
-// Takes a cue out, and tries every rule of order on what's left.
+// Takes a cue out, and looks for rivals together in all that's left.
 fn Model.without(self, cues: [Cue], start: Int) -> List<Cue> fails Refusal {
-  dropped =
-    places(0, cues.size).first_where(at => total(cues[..at]) == start) else fail Refusal.no_such_cue
+  places = List.filled_by(cues.size, at => at)
+  dropped = places.first_where(at => total(cues[..at]) == start) else fail Refusal.no_such_cue
   var rest = copy cues
   if rest.remove(dropped).item is :announcement(_) { fail Refusal.required_cue }
   if @has_rivals_together(rest) { fail Refusal.rivals_together }
-
-  for at, cue in rest {
-    if cue.item is :house(_) and rest[at..].any(later => later.item is :spot(_)) {
-      if at == 0 or not @are_due_rivals(rest, at - 1, at + 1) { fail Refusal.house_spot_ahead }
-    }
-  }
-
-  for at, cue in rest {
-    if cue.item is not :spot(_) or @is_due(rest, at) { continue }
-
-    behind = places(at + 1, rest.size)
-    separates = places(0, at).any(one => behind.any(other => @are_due_rivals(rest, one, other)))
-    if not separates and behind.any(later => @is_due(rest, later)) { fail Refusal.early_spot_ahead }
-  }
-
   rest
 }
-
-fn places(from: Int, to: Int) -> List<Int> { List.filled_by(to - from, at => from + at) }
 
 fn Model.makeups(self, games_finished: Int) -> List<Makeup> {
   List
@@ -340,7 +319,7 @@ fn drop_one(edit book: Book, model: Model, edit cues: List<Cue>, edit rng: rando
   cues = book.drop_cue(rng.choice(starts) else return)
 }
 
-// No rule of order stops the crew from taking a new list's spots off its end.
+// Nothing stops the crew from taking a list's spots off its end.
 fn check_empties_from_the_end(take book: Book, take cues: List<Cue>) {
   while cues.last() is some(last) and last.item is not :announcement(_) {
     cues = book.drop_cue(total(cues) - last.seconds)
@@ -361,6 +340,7 @@ fn play_break(edit book: Book, edit model: Model, edit rng: random.Rng) {
   while rng.below(3) == 0 {
     drop_one(edit book, model, edit cues, edit rng)
     check_reads_back(book)
+    check_empties_from_the_end(book, cues)
   }
 
   elapsed = rng.below(seconds * 2)
