@@ -1,15 +1,5 @@
 # Notes
 
-## Open questions
-- **What should `drop` do when the list that's left would break rule 3, 11 or 13?** The ticket lets
-  any spot be dropped, but doesn't name those rules. So they're kept, and such a drop is refused. From
-  cola, a house spot and its rival pop, only pop can be dropped at first. The crew may thus have to
-  drop clips that do load to be rid of one that doesn't. Should those rules give way, or may a drop
-  also remove or reorder other cues?
-- **Does an early spot become due when its contract's due one is dropped?** It does today, since it's
-  then the showing that pays what's due. So from bank, auto, bank, auto, with one of each due, rule 11
-  keeps the first auto from being dropped until the second has been, or the second bank.
-
 ## Rules that must always hold
 1. A break's cues never add up to more than its expected whole seconds.
 2. Required announcements come first, and no spot takes time that one of them could have used.
@@ -27,14 +17,16 @@
 9. An announcement waits until it's completed, and is then not cued again. If its game ends first,
    it's listed as missed.
 10. An added announcement is never left out for one of the season's, and never plays after one.
-11. Early spots play ahead of a due one only where they stand between two due spots that are rivals.
-    Other spots, due or early, may stand between those two as well.
+11. In a list as it's first cued, early spots are ahead of a due one only where they stand between two
+    due spots that are rivals. Other spots, due or early, may stand between those two as well.
 12. No contract ever goes over one of its limits, and what a limit keeps out is still owed once it's
     due.
-13. A house spot plays ahead of a sponsor's spot only where it stands directly between two due rivals.
+13. In a list as it's first cued, a house spot is ahead of a sponsor's spot only where it stands
+    directly between two due rivals.
 14. A house spot plays at most once in a break, and is never owed or missed.
 15. A dropped spot never counts as delivered, and is still owed once it's due.
 16. A drop never adds a cue or changes a cue's length.
+17. A sponsor's spot or a house spot can always be dropped, unless that would put rivals back to back.
 
 ## Other rules
 - Rivals are kept apart only within a break, so one may end with a sponsor and the next begin with
@@ -72,7 +64,6 @@
   that reuses the name of a completed season announcement counts as added.
 - A book that an earlier version saved keeps its cue list under way. It may list added announcements
   behind the season's until its next break starts.
-- If an earlier version's cue list already breaks rule 11, that rule refuses no drop from it.
 - A break counts against the usual number of its kind, whatever its length, and even if all its cues
   are dropped.
 - The book keeps no note of a drop, so a clip that still won't load has to be dropped at each break.

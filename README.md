@@ -121,16 +121,11 @@ order, both short ones take the first break, and the last is missed.
 now shows it, and prints the new list. The later cues move up, and the freed time stays empty at the
 end. A dropped cue isn't delivered, uses up no limit, and may be cued again at the next break.
 
-A required announcement can't be dropped. A drop is also refused, with exit code 1, if it would leave:
+A required announcement can't be dropped. Any other cue can, unless that would put rivals back to back,
+which exits with 1. Then drop one of the rivals first. The last spot in a list can always be dropped, so
+any list can be taken down from its end, as far as the announcements.
 
-- rivals back to back
-- a house spot ahead of a sponsor's, other than directly between two due rivals
-- an early spot ahead of a due one, other than between two due rivals. A contract's first spots in the
-  new list are its due ones.
-
-Then try dropping another cue first, such as the later rival. A list as it was first cued can always be
-taken down from its end, as far as the announcements. But drops from elsewhere can leave a list in which
-every drop is refused, as [REVIEWS.md](REVIEWS.md) shows.
+A drop delays nobody, so it may leave an early spot or a house spot ahead of a due one.
 
 ## What's proved
 
@@ -184,12 +179,13 @@ contract that a rival blocks can miss its last chance while others play that cou
 - It takes out just the cue that starts at that second, and changes nothing else in the book. So it adds
   no cue and changes no length, and that cue is never recorded or taken off what's owed.
 - The new list still fits the break, leads with its announcements, keeps rivals apart and keeps every
-  limit. The rules above on using all the time, on lengths and on who is favored hold only until a drop.
+  limit. The rules above on using all the time, on lengths, on who is favored and on where early spots
+  and house spots stand hold only until a drop.
 - It's refused exactly when no break is under way, no cue starts then, the cue is an announcement, or
-  it would leave one of the three orders listed under "Dropping a cue". If an earlier version's list
-  already has an early spot out of place, early spots are no reason to refuse.
-- Nothing promises that a spot can be dropped. One that's refused stays in the list, and `resume` counts
-  it like any other, even if the crew skipped it.
+  it would put rivals back to back. So the last cue in any book's list can be dropped, unless it's an
+  announcement.
+- A cue whose drop is refused stays in the list, and `resume` counts it like any other, even if the crew
+  skipped it.
 
 **The book:**
 
@@ -218,15 +214,15 @@ Every book that the library makes is proved to keep these rules, and JSON that b
   spots have lengths that were sold and aren't before their first game. In the latest game, they're
   also in kinds of break that they allow. Nobody has more showings than they bought.
 - In those too, no contract goes over a limit. A house spot is one of the season's, at its own length,
-  at most once in a break, and ahead of a sponsor's spot only directly between two rivals.
+  at most once in a break.
 - The game is in the season, and its breaks are of known kinds. The record is in order, and has only
   breaks that are over. Only finished games have missed announcements.
 - Cued announcements are waiting, none waits twice or between games, and each that the season has
   required so far is waiting, shown or missed.
 
 A book doesn't keep a break's expected length, or the kinds of an earlier game's breaks, so those
-aren't checked. Nor is whom a saved cue list favors, or whether the rivals around a house spot were
-due. An edit that keeps all of these rules, such as deleting a break's last spot, isn't noticed. The
+aren't checked. Nor is whom a saved cue list favors, or where its early spots and house spots
+stand. An edit that keeps all of these rules, such as deleting a break's last spot, isn't noticed. The
 record names contracts by position, so reordering them can give one's showings to another.
 
 ## What's only tested
@@ -239,5 +235,4 @@ record names contracts by position, so reordering them can give one's showings t
 - Which reason a refusal gives, that a saved book reads back the same, and that one from an earlier
   version opens.
 - That another project can add the library and call it.
-- That a new cue list can always be taken down from its end.
 - The command, with its tables, its messages and its saving under crashes and concurrent runs.

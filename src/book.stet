@@ -5,7 +5,6 @@
 import json { Json }
 import ./cues { Cue, Item, are_rivals, count_completed, find_start, length_of }
 import ./lineup { Bid }
-import ./order
 import ./promises
 import ./rules
 import ./season { Announcement, Contract, Count, Game, Mistake, Name, Season, Seconds }
@@ -71,13 +70,6 @@ pub type Book {
 
   // allow(slow-guard): a break has only a few house spots.
   claim if @phase is :in_break(cues) { rules.repeats_no_house_spot(cues) }
-  claim if @phase is :in_break(cues) {
-    every at in 1..cues.size {
-      if cues[at - 1].item is :house(_) and cues[at].item is :spot(_) {
-        at >= 2 and are_rivals(@season, cues[at - 2], cues[at])
-      }
-    }
-  }
 
   // allow(slow-guard): a game has only a few announcements.
   claim if @phase is :in_break(cues) {
@@ -101,13 +93,6 @@ pub type Book {
   claim every at in 1..@showings.size { @showings[at].may_follow(@showings[at - 1]) }
   claim kept_rivals_apart(@season, @showings)
   claim kept_limits(@season, @showings)
-
-  // allow(slow-guard): rivals are looked up only where a house spot stood between two.
-  claim every at in 1..@showings.size {
-    if @showings[at].is_spot_after_house(@showings[at - 1]) {
-      at >= 2 and played_after_rival(@season, @showings[at], @showings[at - 2])
-    }
-  }
 
   claim every item in @missed {
     1 <= item.game <= @game and (item.game < @game or @phase is :between_games)
@@ -179,13 +164,6 @@ spec fn Showing.may_follow(self, last: Showing) -> Bool {
   } else {
     last.is_before(@game, @break_number)
   }
-}
-
-spec fn Showing.is_spot_after_house(self, last: Showing) -> Bool {
-  last.game == @game
-    and last.break_number == @break_number
-    and last.cue.item is :house(_)
-    and @cue.item is :spot(_)
 }
 
 spec fn is_in_order(showings: [Showing]) -> Bool {
@@ -406,8 +384,6 @@ pub table Refusal  | message: LogLine {
   no_such_cue      | "no cue starts at that second"
   required_cue     | "that cue is a required announcement, which can't be dropped"
   rivals_together  | "dropping that cue would put rivals back to back"
-  house_spot_ahead | "dropping that cue would leave a needless house spot ahead of a sponsor's"
-  early_spot_ahead | "dropping that cue would leave an early spot ahead of a due one"
 }
 
 pub Refusal is Shown {
@@ -557,8 +533,8 @@ pub fn Book.start_break(edit self, kind: Str, expected: Seconds? = none) -> List
 }
 
 // Takes the cue that starts `start` seconds into the break out of its list, and returns the new
-// list. The cues after it move up. It's refused if they'd then be in an order that the rules
-// forbid.
+// list. The cues after it move up. It's refused for an announcement, or if it would put rivals
+// back to back. It delays nobody, so it may leave an early spot or a house spot ahead of a due one.
 pub fn Book.drop_cue(edit self, start: Elapsed) -> List<Cue> fails Refusal {
   claim self == Book { ..old self, phase: @phase }
   claim if fails { self == old self } else { @phase == :in_break(result) }
@@ -567,22 +543,6 @@ pub fn Book.drop_cue(edit self, start: Elapsed) -> List<Cue> fails Refusal {
   claim if succeeds {
     old @phase is :in_break(cues) and any at in 0..cues.size {
       length_of(cues[..at]) == start and result == cues[..at] + cues[at + 1..]
-    }
-  }
-
-  // A cue stays only if it's an announcement, or for a rule of order.
-  claim if old @phase is :in_break(cues) and @breaks.last() is some(kind) {
-    every at, cue in cues {
-      if length_of(cues[..at]) == start {
-        rest = cues[..at] + cues[at + 1..]
-        standings = (old self).standings(kind)
-        succeeds
-          == (cue.item is not :announcement(_)
-            and rules.keeps_rivals_apart(@season, rest)
-            and urgency.has_house_spots_in_place(@season, standings, rest)
-            and (urgency.has_early_spots_in_place(@season, standings, rest)
-              or not urgency.has_early_spots_in_place(@season, standings, cues)))
-      }
     }
   }
 
@@ -615,16 +575,6 @@ pub fn Book.drop_cue(edit self, start: Elapsed) -> List<Cue> fails Refusal {
   }
 
   rest = cues[..at] + cues[at + 1..]
-  bids = @bids(@breaks[@breaks.size - 1])
-  if not order.has_house_spots_in_place(@season, bids, rest) { fail Refusal.house_spot_ahead }
-
-  // An earlier version's list may have early spots out of place already, which isn't the drop's
-  // doing.
-  if not order.has_early_spots_in_place(@season, bids, rest)
-      and order.has_early_spots_in_place(@season, bids, cues) {
-    fail Refusal.early_spot_ahead
-  }
-
   @phase = :in_break(rest)
   rest
 }

@@ -460,18 +460,22 @@ test "a spot between rivals can't be dropped until one of them is" {
   expect book.without(0) == "pop 10"
 }
 
-test "a drop leaves a house spot ahead of a sponsor's only between rivals" {
+test "a house spot between rivals can't be dropped until one of them is" {
   var book = with_house_spots([contract("cola", 2, 10), contract("pop", seconds: 10)])
   cues = book.start_break("timeout", expected: 55)
   expect describe(book.season, cues) == "cola 10, cola 10, logo 5, pop 10, noise 20"
   expect book.without(10) == "cola 10, logo 5, pop 10, noise 20"
-  expect book.drop_cue(0) fails :house_spot_ahead
   expect book.drop_cue(10) fails :rivals_together
+
+  var cola_first = copy book
+  expect cola_first.without(0) == "logo 5, pop 10, noise 20"
+  expect cola_first.without(0) == "pop 10, noise 20"
+
   expect book.without(15) == "cola 10, logo 5, noise 20"
   expect book.without(0) == "logo 5, noise 20"
 }
 
-test "a drop can't leave a house spot ahead of a rival that's early" {
+test "a drop may leave a house spot ahead of a rival that's early" {
   diet = Contract { ..contract("pop", 2, 10), name: "diet" }
   cola = Contract { ..contract("cola"), only_in: ["halftime"] }
   pop = Contract { ..contract("pop"), only_in: ["halftime"] }
@@ -479,27 +483,22 @@ test "a drop can't leave a house spot ahead of a rival that's early" {
   expect book.play("timeout", expected: 10) == "diet 10"
   cues = book.start_break("halftime", expected: 75)
   expect describe(book.season, cues) == "cola 30, logo 5, pop 30, diet 10"
-  expect book.drop_cue(35) fails :house_spot_ahead
+  expect book.without(35) == "cola 30, logo 5, diet 10"
 }
 
-test "a drop leaves an early spot ahead of a due one only between due rivals" {
+test "either of the due rivals around an early spot can be dropped" {
   cola = Contract { ..contract("cola"), only_in: ["halftime"] }
   pop = Contract { ..contract("pop"), only_in: ["halftime"] }
   var book = first_game([contract("bank", 2), cola, pop], games: 2)
   expect book.play("timeout", expected: 30) == "bank 30"
   cues = book.start_break("halftime")
   expect describe(book.season, cues) == "cola 30, bank 30, pop 30"
-  expect book.drop_cue(0) fails :early_spot_ahead
+
+  var cola_first = copy book
+  expect cola_first.without(0) == "bank 30, pop 30"
+
   expect book.without(60) == "cola 30, bank 30"
   expect book.without(0) == "bank 30"
-}
-
-test "dropping a due spot makes its contract's early one due" {
-  var book = first_game([contract("bank", 2), contract("cars", 2)], games: 2)
-  cues = book.start_break("halftime")
-  expect describe(book.season, cues) == "bank 30, cars 30, bank 30, cars 30"
-  expect book.drop_cue(30) fails :early_spot_ahead
-  expect book.without(0) == "cars 30, bank 30, cars 30"
 }
 
 test "cues can be dropped from an earlier version's list that has early spots first" {
@@ -537,7 +536,8 @@ test "a drop may leave an early spot ahead of a due one" {
   book.start_game()
   cues = book.start_break("timeout")
   expect describe(book.season, cues) == "bank 15, auto 15, bank 15, auto 15"
-  expect book.without(15) == "bank 15, bank 15, auto 15"
+  (start, rest) = each((15, "bank 15, bank 15, auto 15"), (0, "auto 15, bank 15, auto 15"))
+  expect book.without(start) == rest
 }
 
 test "the last cue of an earlier version's list can be dropped" {

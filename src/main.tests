@@ -286,16 +286,13 @@ test "a drop that's refused says why, and leaves the book alone" with scenarios 
   })
 }
 
-test "a drop that would break a rule of order is refused, and a list empties from its end"
-    with scenarios {
+test "a drop from between rivals is refused, and a list empties from its end" with scenarios {
   rivals = season_with([contract("cola"), contract("pop")])
   in_first_game(Season { ..rivals, house: house_spots }, () => {
     _ = output("stoppage timeout 65")  // This cues cola 30, logo 5 and pop 30.
     before = read_file("book")
     expect run_command("book drop 30")
       == refusal(1, "dropping that cue would put rivals back to back")
-    expect run_command("book drop 0")
-      == refusal(1, "dropping that cue would leave a needless house spot ahead of a sponsor's")
     expect read_file("book") == before
 
     for command in ["drop 35", "drop 30"] { _ = output(command) }
@@ -470,7 +467,7 @@ test "a book that has lost a required announcement is refused" with scenarios {
   check_edit_is_refused(commands.split(',').list(), (from, to))
 }
 
-test "a book that goes over a limit or misplaces a house spot is refused" with scenarios {
+test "a book that goes over a limit or has a wrong house spot is refused" with scenarios {
   cola = Contract { ..contract("cola", 3, 10), max_per_break: 2, max_per_game: 2, max_ahead: 1 }
   pop = Contract { ..contract("pop", seconds: 10), last_game: 1 }
   season = json.encode(Season { ..season_with([cola, pop]), house: house_spots })
@@ -485,8 +482,6 @@ test "a book that goes over a limit or misplaces a house spot is refused" with s
     (`"house":0`, `"house":3`),                             // not one of the season's
     (`"house":0`, `"house":1`),                             // another's length
     (`"house":0},"seconds":20`, `"house":2},"seconds":5`),  // twice
-    (`[["cola","pop"]]`, `[]`),                             // between sponsors that aren't rivals
-    (`"spot":1},"seconds":10`, `"house":1},"seconds":15`),  // ahead of all the sponsors
   )
   commands = "start,stoppage timeout{later}"
   check_edit_is_refused(commands.split(',').list(), replacement, season)

@@ -72,50 +72,6 @@ pub spec fn is_between_due_rivals(
     and is_due(standings, other, rules.spots_of(cues[..at + 1], other))
 }
 
-// An early spot plays ahead of a due one only where it stands between two due rivals.
-pub spec fn has_early_spots_in_place(season: Season, standings: [Standing], cues: [Cue]) -> Bool {
-  every later in 0..cues.size {
-    every at in 0..later {
-      if cues[at].item is :spot(_)
-          and not is_due_at(standings, cues, at)
-          and is_due_at(standings, cues, later) {
-        has_due_rivals_around(season, standings, cues, at)
-      }
-    }
-  }
-}
-
-pub spec fn has_due_rivals_around(
-  season: Season,
-  standings: [Standing],
-  cues: [Cue],
-  at: Int,
-) -> Bool {
-  any one in 0..at {
-    any other in at + 1..cues.size { are_due_rivals(season, standings, cues, one, other) }
-  }
-}
-
-pub spec fn are_due_rivals(
-  season: Season,
-  standings: [Standing],
-  cues: [Cue],
-  one: Int,
-  other: Int,
-) -> Bool {
-  is_due_at(standings, cues, one)
-    and is_due_at(standings, cues, other)
-    and cues[one].item is :spot(first)
-    and cues[other].item is :spot(second)
-    and rules.rivals(season, first, second)
-}
-
-pub spec fn is_due_at(standings: [Standing], cues: [Cue], at: Int) -> Bool {
-  0 <= at < cues.size
-    and cues[at].item is :spot(contract)
-    and is_due(standings, contract, rules.spots_of(cues[..at], contract))
-}
-
 // The sponsors' part of a cue list, which leaves out the house spots that close it.
 pub spec fn spots_in(cues: [Cue]) -> [Spot] {
   require cues.size <= 1 << 56
