@@ -1,4 +1,4 @@
-import ./samples { contract, describe, house_spots, season_of, season_with, with_part_of }
+import ./samples { contract, describe, house_spots, logo, season_of, season_with, with_part_of }
 
 fn first_game(
   contracts: List<Contract>,
@@ -280,6 +280,34 @@ test "an early spot still separates two due rivals" {
   var book = first_game([auto, contract("bank", 2, seconds: 10), cola, pop], games: 2)
   expect book.play("timeout", expected: 40, elapsed: 40) == "auto 30, bank 10"
   expect book.play("halftime", expected: 100) == "cola 30, auto 30, pop 30, bank 10"
+}
+
+test "a nearly empty season plays no early spot short, though a due one may be" {
+  var book = first_game([Contract { ..contract("bank", 12), shorter: [15] }], games: 12)
+  var short_break_first = copy book
+  expect short_break_first.play("timeout", expected: 29) == "bank 15"
+
+  for _ in 0..2 { expect book.play("timeout") == "bank 30, bank 30" }
+  expect book.play("halftime") == "bank 30, bank 30, bank 30, bank 30"
+  book.next_game()
+  expect book.play("timeout", expected: 29) == ""
+}
+
+test "an early spot whose full length doesn't fit is passed over for the next" {
+  bank = Contract { ..contract("bank", 2), shorter: [10] }
+  var book = Book(Season { ..season_of(2, [bank, contract("auto", 4, 10)]), house: [logo] })
+  book.start_game()
+  expect book.play("timeout", expected: 65) == "auto 10, bank 30, auto 10, auto 10, logo 5"
+}
+
+test "the limit in README.md: an early spot isn't shortened even to separate due rivals" {
+  (expected, cue_list) = each((70, "cola 20, auto 30, pop 20"), (50, "cola 20, auto 30"))
+  auto = Contract { ..contract("auto", 2), shorter: [10] }
+  cola = Contract { ..contract("cola", 1, 20), only_in: ["halftime"], last_game: 1 }
+  var book = Book(season_of(2, [auto, cola, Contract { ..cola, name: "pop", sponsor: "pop" }]))
+  book.start_game()
+  expect book.play("timeout", expected: 30, elapsed: 30) == "auto 30"
+  expect book.play("halftime", expected) == cue_list
 }
 
 fn auto_with(showings: Count) -> Contract {
