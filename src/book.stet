@@ -503,6 +503,9 @@ pub fn Book.start_break(edit self, kind: Str, expected: Seconds? = none) -> List
     urgency.is_fairly_shared(@season, @standings(kind), urgency.spots_in(result), left)
   }
 
+  // A showing that could wait for a later game is never used up on a shorter version.
+  claim if succeeds { urgency.shortens_only_due(@season, @standings(kind), result) }
+
   // Completing the whole cue list would take nobody over a limit.
   claim if succeeds {
     every at in 0..@season.contracts.size {

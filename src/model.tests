@@ -163,11 +163,12 @@ fn Model.with_one_more(
     if @delivered(at) + turns == contract.showings or (owed <= 0 and not early) { continue }
     if @is_over_a_limit(at, turns + 1) { continue }
 
+    length = if owed > 0 { versions(contract)[0] } else { contract.seconds }
     for place in cues.count(cue => cue.item is :announcement(_))..=cues.size {
       if owed <= 0 and due_places.any(due => due >= place) { continue }
 
       var longer = copy cues
-      longer.insert(place, Cue { item: :spot(at), seconds: versions(contract)[0] })
+      longer.insert(place, Cue { item: :spot(at), seconds: length })
       if total(longer) <= seconds and (ignoring_rivals or not @has_rivals_together(longer)) {
         chances = @chances(contract)
         need: List<Int> = if owed > 0 { [0, chances, turns] } else { [1, turns, chances] }
@@ -207,15 +208,14 @@ fn Model.announcements(self, seconds: Int) -> List<Cue> {
 fn Model.cue_list(self, kind: Text, seconds: Int) -> List<Cue> {
   var cues = @announcements(seconds)
   while @with_one_more_due(cues, kind, seconds) is some(longer) { cues = longer }
-  @lengthen(edit cues, seconds, early: false)
+  @lengthen(edit cues, seconds)
 
   while @with_one_more(cues, kind, seconds, early: false, ignoring_rivals: true) is not none {
     cues = @with_one_more(cues, kind, seconds, early: true) else break
   }
 
-  @lengthen(edit cues, seconds, early: false)
+  @lengthen(edit cues, seconds)
   while @with_one_more(cues, kind, seconds, early: true) is some(longer) { cues = longer }
-  @lengthen(edit cues, seconds, early: true)
 
   by_showings =
     @spare_house_spots(cues).sorted_by(spare => @shown.count(((_, _, cue)) => cue == spare))
@@ -235,10 +235,10 @@ fn Model.spare_house_spots(self, cues: [Cue]) -> List<Cue> {
     .filter(cue => not cues.has(cue))
 }
 
-fn Model.lengthen(self, edit cues: List<Cue>, seconds: Int, early: Bool) {
+fn Model.lengthen(self, edit cues: List<Cue>, seconds: Int) {
   for at in 0..cues.size {
     :spot(contract) = cues[at].item else continue
-    if not @is_due(cues, at) and not early { continue }
+    if not @is_due(cues, at) { continue }
 
     for version in versions(@season.contracts[contract]) {
       if total(cues) - cues[at].seconds + version <= seconds { cues[at].seconds = version }

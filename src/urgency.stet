@@ -47,6 +47,16 @@ pub spec fn has_at_most(standings: [Standing], contract: Int, chances: Int) -> B
   standings.get(contract) is some(standing) and standing.chances <= chances
 }
 
+// Only a showing that's due may be a shorter version. A contract's first spots are its due ones.
+pub spec fn shortens_only_due(season: Season, standings: [Standing], cues: [Cue]) -> Bool {
+  every at, cue in cues {
+    if cue.item is :spot(contract) and season.contracts.get(contract) is some(sold) {
+      cue.seconds == sold.seconds
+        or is_due(standings, contract, rules.spots_of(cues[..at], contract))
+    }
+  }
+}
+
 // A house spot plays ahead of a sponsor's only where it stands directly between two due rivals.
 pub spec fn has_house_spots_in_place(season: Season, standings: [Standing], cues: [Cue]) -> Bool {
   every later in 0..cues.size {
