@@ -7,10 +7,10 @@
 4. Only what played to its end counts as delivered. A spot that's cut off is still owed.
 5. Nobody gets a length or a kind of break that their contract doesn't allow, or more showings than
    they bought.
-6. No time is left empty that a due spot could be slotted into, or that an early one could fill after
-   all the due ones and before the closing house spots, unless a limit keeps that spot out or a drop
-   freed the time. A contract is never cued for less than it's due so as to favor one with more chances
-   left, unless a rival keeps it out.
+6. No time is left empty that a due spot could be slotted into, or that an early one could fill at its
+   full length after all the due ones and before the closing house spots, unless a limit keeps that spot
+   out or a drop freed the time. A contract is never cued for less than it's due so as to favor one with
+   more chances left, unless a rival keeps it out.
 7. No promise is forgotten: what a game fell short by is owed as makeups until it's shown.
 8. A due spot gets its full length back before anything plays early, unless a rival had blocked it.
    Lengths are settled when the break starts, and a drop doesn't reopen them.
@@ -27,6 +27,7 @@
 15. A dropped spot never counts as delivered, and is still owed once it's due.
 16. A drop never adds a cue or changes a cue's length.
 17. A sponsor's spot or a house spot can always be dropped, unless that would put rivals back to back.
+18. An early spot is never cued at less than its full length.
 
 ## Other rules
 - Rivals are kept apart only within a break, so one may end with a sponsor and the next begin with
@@ -37,6 +38,7 @@
   repeats for a whole break.
 - Chances count only breaks, and what's owed just settles ties. Makeups have no special place, so
   they can wait for games behind contracts that are owed more.
+- Chances count the breaks that a contract's shortest version fits, even in ranking its early spots.
 - A shorter version is a whole showing. The record has the length that played.
 - Spare time may run ahead of a promise, so a contract with no limits may finish long before its last
   game.

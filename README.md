@@ -101,15 +101,19 @@ announcement's chances are the breaks still expected in this game whose usual le
 3. Spare time lengthens the due spots, in playing order.
 4. While there's time for a due spot that a rival has blocked, step 2 goes on, now also with *early*
    showings, which aren't due until later games and may make a place for it. Then step 3 runs again.
-5. Early showings fill what's left, and are lengthened last.
+5. Early showings fill what's left.
 6. Each house spot that isn't in the list goes at the end if it fits, with the fewest completed
    showings this season first, and ties in the season's order. No early spot follows them.
 
 A spot goes in only if completing it, and the rest of the list, would keep its contract's limits.
 
-Early showings always go by turns, with the fewest chances first in each round. One goes in only
-after every due spot that's already in the list. If it has no such place it stays out, even if that
-leaves time empty.
+Early showings always go by turns, with the fewest chances first in each round. One goes in only at its
+full length, and after every due spot that's already in the list. If it has no such time or place, it's
+passed over for the next, even if that leaves time empty.
+
+That holds even where a shorter version would separate rivals, so a blocked due spot can stay out, or play
+short. With due rivals cola and pop of 20 seconds each, and an early auto of 30 or 10, a 50-second break
+cues cola and auto, and leaves pop out, though cola, a short auto and pop would fit.
 
 Announcements are chosen a break at a time, so one can still be missed though the game had room for
 all of them. With two 60-second breaks, and announcements of 20, 20, 40 and 40 seconds in that
@@ -144,20 +148,20 @@ The claims are on `Book` and its methods, in the terms of [src/rules.stet](src/r
 - Rival sponsors are never next to each other, though one may end a break and the other begin the next.
 - A spot has a length and a kind of break that its contract allows, and never plays before the
   contract's first game. Nobody gets more showings than they bought.
+- An early spot always has its full length.
 - Completing the whole list would take no contract over one of its limits.
 - A house spot plays at most once and at its own length, and is left out only if it wouldn't fit at the
   end. It plays ahead of a sponsor's spot only where it stands directly between two due rivals.
 - An early spot plays ahead of a due one only if a due rival of that one plays before them both.
 - With the other cues as they are, no further spot that's due, allowed and within its limits could be
-  inserted anywhere. Even without the closing house spots, no such early one could be inserted after
-  the due ones, and no spot could be lengthened.
+  inserted anywhere. Even without the closing house spots, no such early one could be inserted at its
+  full length after the due ones, and no spot could be lengthened.
 
 **Who it favors,** among the contracts that may play in a break, in the time that announcements leave:
 
 - Chances and what's due are counted as described above.
 - A contract is cued for less than it's due only if it has reached a limit, or the time has gone to
   contracts with no more chances than it has, itself included, or a rival with no more chances is cued.
-- No due spot could be longer if the early ones were in their shortest versions.
 - Each spot that's added is the most *urgent* that has time and a place, and takes the last such place.
   Due spots are more urgent than early ones, and otherwise they rank as in "How a break is filled".
 - Filling always ends.
@@ -165,8 +169,9 @@ The claims are on `Book` and its methods, in the terms of [src/rules.stet](src/r
 Unless a rival is in the way:
 
 - A contract that's within its limits is denied another spot only if more urgent ones leave no time for
-  its shortest version. A due spot is never denied to keep another spot long, or for a house spot. An
-  early one may be, to keep a due spot long or for a house spot between rivals.
+  its shortest version, or if it's early, its full length. A due spot is never denied to keep another spot
+  long, or for a house spot. An early one may be, to keep a more urgent spot long or for a house spot
+  between rivals.
 - A spot plays before those that are less urgent, except any that have a rival in the list.
 - A due spot is shortened only if it couldn't be longer even with every early spot removed.
 

@@ -5,7 +5,7 @@ import ./rules
 import ./season { Announcement, Count, Season, Seconds }
 import ./urgency {
   Standing, can_add, due_time, gives_way, has_due_rival, has_rival, is_clear, is_crowded_out,
-  is_due, is_full, is_held_back, is_in_line, least_time, may_go, outranks, time_ahead, time_of,
+  is_due, is_full, is_held_back, is_in_line, least_length, may_go, outranks, time_ahead, time_of,
   turns_of, yields_to_rival,
 }
 
@@ -52,6 +52,13 @@ spec fn are_sold(season: Season, spots: [Spot]) -> Bool {
   }
 }
 
+spec fn are_early_whole(season: Season, standings: [Standing], spots: [Spot]) -> Bool {
+  every spot in spots {
+    is_due(standings, spot.contract, spot.turn)
+      or (season.contracts.get(spot.contract) is some(sold) and spot.seconds == sold.seconds)
+  }
+}
+
 // Whether a spot is the most urgent that could be added.
 spec fn is_next(
   season: Season,
@@ -63,7 +70,7 @@ spec fn is_next(
   spot.contract < standings.size
     and spot.separator is none
     and spot.turn == turns_of(spots, spot.contract) < standings[spot.contract].limit
-    and spot.seconds == urgency.shortest(season, spot.contract) <= free
+    and spot.seconds == least_length(season, standings, spot.contract, spot.turn) <= free
     and every other in 0..standings.size {
       if turns_of(spots, other) < standings[other].limit
           and can_add(season, standings, spots, free, other) {
@@ -72,15 +79,16 @@ spec fn is_next(
     }
 }
 
-spec fn Lineup.next_spot(self, season: Season, contract: Size) -> Spot {
+spec fn Lineup.next_spot(self, season: Season, bids: [Bid], contract: Size) -> Spot {
   require contract < @turns.size == season.contracts.size
 
-  Spot { contract, turn: @turns[contract], seconds: urgency.shortest(season, contract) }
+  turn = @turns[contract]
+  Spot { contract, turn, seconds: least_length(season, standings_of(bids), contract, turn) }
 }
 
 spec fn Lineup.may_add(self, season: Season, bids: [Bid], contract: Size, place: Size) -> Bool {
   contract < @turns.size == season.contracts.size
-    and is_next(season, standings_of(bids), @spots, @free, @next_spot(season, contract))
+    and is_next(season, standings_of(bids), @spots, @free, @next_spot(season, bids, contract))
     and is_last_clear(season, @spots, place, contract)
     and may_go(season, standings_of(bids), @spots, place, contract)
 }
@@ -108,6 +116,7 @@ spec fn Lineup.is_sound(self, season: Season, bids: [Bid]) -> Bool {
     and are_apart(season, @spots)
     and are_numbered(@spots)
     and are_sold(season, @spots)
+    and are_early_whole(season, standings_of(bids), @spots)
     and are_house_spots(season, @spots)
     and separates_rivals(season, standings_of(bids), @spots, @free)
     and is_ordered(season, standings_of(bids), @spots)
@@ -131,6 +140,7 @@ pub fn fill(
 ) -> List<Cue> {
   require ranks.size == waiting.size and bids.size == season.contracts.size
   require house_shown.size == season.house.size
+  proved require rules.is_consistent(season)
   claim terminates
   claim length_of(result) <= seconds
   claim rules.announcements_lead(result)
@@ -151,6 +161,7 @@ pub fn fill(
   }
 
   claim urgency.has_house_spots_in_place(season, standings_of(bids), result)
+  claim urgency.shortens_only_due(season, standings_of(bids), result)
 
   spec left = seconds - rules.announcement_time(result)
   claim urgency.is_fairly_shared(season, standings_of(bids), urgency.spots_in(result), left)
@@ -169,6 +180,7 @@ pub fn fill(
     free - time_of(spots),
   )
   proof cues_read_back(season, announcements, spots, closing)
+  proof lengths_read_back(season, standings_of(bids), announcements, spots)
   announcements + cues + closing
 }
 
@@ -238,9 +250,10 @@ fn choose_announcements(seconds: Seconds, waiting: [Announcement], ranks: [i128]
 }
 
 fn spots_for(season: Season, free: Int, bids: [Bid]) -> List<Spot> {
-  proved require free >= 0 and bids.size == season.contracts.size
+  proved require rules.is_consistent(season) and free >= 0 and bids.size == season.contracts.size
   claim time_of(result) <= free and are_apart(season, result) and are_numbered(result)
   claim are_sold(season, result) and are_house_spots(season, result)
+  claim are_early_whole(season, standings_of(bids), result)
   claim separates_rivals(season, standings_of(bids), result, free - time_of(result))
   claim is_past_separating(season, standings_of(bids), result, free - time_of(result))
   claim urgency.is_fairly_shared(season, standings_of(bids), result, free)
@@ -254,13 +267,12 @@ fn spots_for(season: Season, free: Int, bids: [Bid]) -> List<Spot> {
   while lineup.most_urgent(season, bids, only_due: false) is some((contract, place)) {
     decreases lineup.free
     invariant lineup.is_sound(season, bids) and lineup.seconds() == free
-    invariant lineup.is_done_with_due(season, bids) and lineup.are_early_shortest(season, bids)
+    invariant lineup.is_done_with_due(season, bids)
 
     lineup.add(season, bids, contract, place)
   }
 
-  prove least_time(season, standings_of(bids), lineup.spots) == time_of(lineup.spots)
-  lineup.lengthen(season, bids, only_due: false)
+  proof full_is_served(season, standings_of(bids), lineup.spots, free, false)
   proof urgency_favors_the_fewest_chances(season, standings_of(bids), lineup.spots, free)
   lineup.spots
 }
@@ -284,7 +296,7 @@ fn Lineup.serve_due(edit self, season: Season, bids: [Bid]) {
     }
   }
 
-  @lengthen(season, bids, only_due: true)
+  @lengthen(season, bids)
   prove due_time(standings_of(bids), @spots) == time_of(@spots)
 }
 
@@ -323,7 +335,7 @@ fn Lineup.add_separator(edit self, season: Season, bids: [Bid]) -> Bool {
 fn Lineup.serve_blocked(edit self, season: Season, bids: [Bid]) {
   proved require @is_sound(season, bids) and @is_settled(season, bids) and @are_all_due(bids)
   claim @is_sound(season, bids) and @seconds() == (old self).seconds() and @is_settled(season, bids)
-  claim @is_done_with_due(season, bids) and @are_early_shortest(season, bids)
+  claim @is_done_with_due(season, bids)
   claim if (old self).is_past_separating(season, bids) { @is_past_separating(season, bids) }
 
   while @has_time_for_due(season, bids, @free) {
@@ -333,7 +345,7 @@ fn Lineup.serve_blocked(edit self, season: Season, bids: [Bid]) {
     @add(season, bids, contract, place)
   }
 
-  @lengthen(season, bids, only_due: true)
+  @lengthen(season, bids)
 }
 
 // Whether another due spot would fit in `seconds`.
@@ -351,7 +363,16 @@ fn Lineup.has_time_for_due(self, season: Season, bids: [Bid], seconds: Int) -> B
   false
 }
 
-// Adds a spot in its shortest version.
+// The length at which a contract's next spot goes in: its shortest if it's due, and else in full.
+fn Lineup.next_length(self, season: Season, bids: [Bid], contract: Size) -> Seconds {
+  proved require contract < bids.size and @turns.size == bids.size == season.contracts.size
+  claim result == least_length(season, standings_of(bids), contract, @turns[contract])
+
+  sold = season.contracts[contract]
+  if @turns[contract] < bids[contract].due { sold.shortest() } else { sold.seconds }
+}
+
+// Adds a contract's next spot.
 fn Lineup.add(edit self, season: Season, bids: [Bid], contract: Size, place: Size) {
   proved require @is_sound(season, bids) and @may_add(season, bids, contract, place)
 
@@ -364,7 +385,7 @@ fn Lineup.add(edit self, season: Season, bids: [Bid], contract: Size, place: Siz
   claim @is_sound(season, bids) and @seconds() == (old self).seconds()
   claim if (old self).is_settled(season, bids) { @is_settled(season, bids) }
   claim if (old self).is_past_separating(season, bids) { @is_past_separating(season, bids) }
-  spec spot = (old self).next_spot(season, contract)
+  spec spot = (old self).next_spot(season, bids, contract)
   claim @spots == inserted(old @spots, place, spot) and @free == old @free - spot.seconds
 
   proof adding_stays_settled(season, standings_of(bids), @spots, @seconds(), place, spot)
@@ -374,16 +395,16 @@ fn Lineup.add(edit self, season: Season, bids: [Bid], contract: Size, place: Siz
   proof adding_keeps_separators(season, standings_of(bids), @spots, @free, place, spot)
   proof adding_is_fair(season, standings_of(bids), @spots, @seconds(), place, spot)
 
-  seconds = season.contracts[contract].shortest()
+  seconds = @next_length(season, bids, contract)
   @spots.insert(place, Spot { contract, turn: @turns[contract], seconds })
   @turns[contract] += 1
   @free -= seconds
 }
 
-// Spends the free time on longer versions, in playing order.
-fn Lineup.lengthen(edit self, season: Season, bids: [Bid], only_due: Bool) {
+// Spends the free time on longer versions of the due spots, in playing order.
+fn Lineup.lengthen(edit self, season: Season, bids: [Bid]) {
   proved require @is_sound(season, bids)
-    and is_full(season, standings_of(bids), @spots, @free, only_due)
+    and is_full(season, standings_of(bids), @spots, @free, only_due: true)
   claim @is_sound(season, bids) and @seconds() == (old self).seconds()
   spec standings = standings_of(bids)
   spec total = (old self).seconds()
@@ -393,33 +414,27 @@ fn Lineup.lengthen(edit self, season: Season, bids: [Bid], only_due: Bool) {
     is_full(season, standings, @spots, @free, only_due: false)
   }
 
-  claim is_served(season, standings, @spots, total, only_due)
-  claim @keeps_lengths_of(old self, season, bids, only_due) and @free <= old @free
-  claim every spot in @spots {
-    if not only_due or is_due(standings, spot.contract, spot.turn) {
-      urgency.is_longest(season, spot, @free)
-    }
-  }
+  claim is_served(season, standings, @spots, total, only_due: true)
+  claim @keeps_lengths_of(old self, season, bids) and @free <= old @free
+  claim urgency.are_due_longest(season, standings, @spots, @free)
 
-  proof full_is_served(season, standings, @spots, total, only_due)
+  proof full_is_served(season, standings, @spots, total, true)
   proof full_ends_with_a_rival(season, standings, @spots, @free)
   for at in 0..@spots.size {
     invariant @is_sound(season, bids) and @seconds() == total
-    invariant is_served(season, standings, @spots, total, only_due)
-    invariant @keeps_lengths_of(old self, season, bids, only_due) and @free <= old @free
+    invariant is_served(season, standings, @spots, total, only_due: true)
+    invariant @keeps_lengths_of(old self, season, bids) and @free <= old @free
     invariant every done in @spots[..at] {
-      if not only_due or is_due(standings, done.contract, done.turn) {
-        urgency.is_longest(season, done, @free)
-      }
+      if is_due(standings, done.contract, done.turn) { urgency.is_longest(season, done, @free) }
     }
 
     spot = @spots[at]
-    if only_due and spot.turn >= bids[spot.contract].due { continue }
+    if spot.turn >= bids[spot.contract].due { continue }
 
     room = @free + spot.seconds
     seconds = season.contracts[spot.contract].longest_within(room)
       else panic("the version that's cued fits")
-    proof lengthening_is_fair(season, standings, @spots, total, only_due, at, seconds)
+    proof lengthening_is_fair(season, standings, @spots, total, at, seconds)
     proof lengthening_keeps_lengths(season, standings, @spots, total, at, seconds)
     proof lengthening_keeps_order(season, standings, @spots, @free, at, seconds)
     @spots[at] = Spot { ..spot, seconds }
@@ -453,7 +468,7 @@ fn Lineup.most_urgent(self, season: Season, bids: [Bid], only_due: Bool) -> (Siz
       leader < contract
         and @turns[leader] < bids[leader].limit
         and (not only_due or @turns[leader] < bids[leader].due)
-        and urgency.shortest(season, leader) <= @free
+        and least_length(season, standings_of(bids), leader, @turns[leader]) <= @free
         and is_last_clear(season, @spots, place, leader)
         and may_go(season, standings_of(bids), @spots, place, leader)
     }
@@ -464,13 +479,13 @@ fn Lineup.most_urgent(self, season: Season, bids: [Bid], only_due: Bool) -> (Siz
           and can_add(season, standings_of(bids), @spots, @free, other) {
         best is some((leader, _))
           and (leader == other
-            or outranks(standings_of(bids), @next_spot(season, leader), other, @turns[other]))
+            or outranks(standings_of(bids), @next_spot(season, bids, leader), other, @turns[other]))
       }
     }
 
     turns = @turns[contract]
     if turns >= bid.limit or (only_due and turns >= bid.due) { continue }
-    if season.contracts[contract].shortest() > @free { continue }
+    if @next_length(season, bids, contract) > @free { continue }
     if best is some((leader, _)) and not is_more_urgent(bid, turns, bids[leader], @turns[leader]) {
       continue
     }

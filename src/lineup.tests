@@ -110,7 +110,7 @@ test "a spot is shortened to make room for another that's due, but not for one t
   expect cue_list(50, [(flexible, owed(1, 1)), (cars, owed(1, 9))]) == "bank 20, cars 30"
   ahead = Bid { limit: 1, due: 0, chances: 0 }
   expect cue_list(50, [(flexible, owed(1, 1)), (cars, ahead)]) == "bank 30"
-  expect cue_list(50, [(flexible, ahead), (cars, owed(1, 9))]) == "cars 30, bank 20"
+  expect cue_list(50, [(flexible, ahead), (cars, owed(1, 9))]) == "cars 30"
 }
 
 test "a due spot that a rival had blocked gets its full length before more plays early" {
@@ -121,8 +121,11 @@ test "a due spot that a rival had blocked gets its full length before more plays
   ahead = Bid { limit: 3, due: 0, chances: 0 }
   expect cue_list(70, rivals + [(contract("bank", seconds: 10), ahead)])
     == "cola 30, bank 10, pop 30"
+  expect cue_list(100, rivals + [(flexible, ahead)]) == "cola 30, bank 30, pop 30"
+
+  // The early spot that lets it in can still cost it its length.
   expect cue_list(70, rivals + [(flexible, Bid { ..ahead, limit: 1 })])
-    == "cola 30, bank 10, pop 30"
+    == "cola 30, bank 30, pop 10"
 }
 
 test "a due spot that a rival had blocked stays short if that lets another one in" {

@@ -21,7 +21,6 @@ pub spec fn is_fairly_shared(
     and plays_the_urgent_first(season, standings, spots)
     and plays_due_before_early(season, standings, spots)
     and lengthens_due_before_playing_early(season, standings, spots, seconds)
-    and lengthens_due_before_lengthening_early(season, standings, spots, seconds)
     and is_full(season, standings, spots, seconds - time_of(spots), only_due: false)
     and every spot in spots { is_longest(season, spot, seconds - time_of(spots)) }
 }
@@ -152,7 +151,7 @@ pub spec fn can_add(
   contract: Int,
 ) -> Bool {
   0 <= contract < season.contracts.size
-    and rules.fits(season.contracts[contract], free)
+    and least_length(season, standings, contract, turns_of(spots, contract)) <= free
     and any place in 0..=spots.size { may_go(season, standings, spots, place, contract) }
 }
 
@@ -265,9 +264,16 @@ pub spec fn shortest(season: Season, contract: Int) -> Int {
   min(sold.seconds, sold.shorter.min() else sold.seconds)
 }
 
-// The time that goes to spots that are more urgent than a given turn. Those have to make room for
-// it by playing their shortest versions, except that what's due isn't shortened for what's early,
-// and keeps its separator.
+// The least time that a given turn of a contract can play in. An early one needs its full length.
+pub spec fn least_length(season: Season, standings: [Standing], contract: Int, turn: Int) -> Int {
+  claim result >= shortest(season, contract)
+
+  sold = season.contracts.get(contract) else return 0
+  if is_due(standings, contract, turn) { shortest(season, contract) } else { sold.seconds }
+}
+
+// The time that goes to spots that are more urgent than a given turn. If it's due, they have to
+// make room for it by playing their shortest versions. For an early one, they give up nothing.
 pub spec fn time_ahead(
   season: Season,
   standings: [Standing],
@@ -277,9 +283,7 @@ pub spec fn time_ahead(
 ) -> Int {
   spots.sum(spot => {
     if not outranks(standings, spot, contract, turn) { return 0 }
-    keeps_length =
-      is_due(standings, spot.contract, spot.turn) and not is_due(standings, contract, turn)
-    if keeps_length { span(spot) } else { shortest(season, spot.contract) }
+    if is_due(standings, contract, turn) { shortest(season, spot.contract) } else { span(spot) }
   })
 }
 
@@ -291,8 +295,9 @@ pub spec fn is_crowded_out(
   seconds: Int,
   contract: Int,
 ) -> Bool {
-  ahead = time_ahead(season, standings, spots, contract, turns_of(spots, contract))
-  ahead + shortest(season, contract) > seconds
+  turn = turns_of(spots, contract)
+  ahead = time_ahead(season, standings, spots, contract, turn)
+  ahead + least_length(season, standings, contract, turn) > seconds
 }
 
 // No time goes to less urgent spots that could have given a contract its next turn.
@@ -374,24 +379,6 @@ pub spec fn lengthens_due_before_playing_early(
       is_longest(season, spot, seconds - due_time(standings, spots))
     }
   }
-}
-
-// The time that the spots would take with the early ones in their shortest versions.
-pub spec fn least_time(season: Season, standings: [Standing], spots: [Spot]) -> Int {
-  spots.sum(spot => {
-    if is_due(standings, spot.contract, spot.turn) { return span(spot) }
-    shortest(season, spot.contract)
-  })
-}
-
-// No due spot, even one that yields to a rival, could be longer if the early ones were shorter.
-pub spec fn lengthens_due_before_lengthening_early(
-  season: Season,
-  standings: [Standing],
-  spots: [Spot],
-  seconds: Int,
-) -> Bool {
-  are_due_longest(season, standings, spots, seconds - least_time(season, standings, spots))
 }
 
 pub spec fn are_due_longest(

@@ -81,6 +81,23 @@ proof fn turns_read_back(announcements: [Cue], spots: [Spot], contract: Int) {
   }
 }
 
+proof fn lengths_read_back(
+  season: Season,
+  standings: [Standing],
+  announcements: [Cue],
+  spots: [Spot],
+) {
+  require are_announcements(announcements)
+  require are_numbered(spots) and are_early_whole(season, standings, spots)
+  claim urgency.shortens_only_due(season, standings, announcements + as_cues(spots))
+  decreases spots.size
+
+  last = spots.last() else return
+  before = spots[..spots.size - 1]
+  lengths_read_back(season, standings, announcements, before)
+  turns_read_back(announcements, before, last.contract)
+}
+
 proof fn spots_read_back(announcements: [Cue], spots: [Spot]) {
   require announcements.size + as_cues(spots).size <= 1 << 56
   require are_announcements(announcements) and are_numbered(spots)

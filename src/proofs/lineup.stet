@@ -222,18 +222,17 @@ proof fn lengthening_is_fair(
   standings: [Standing],
   spots: [Spot],
   seconds: Int,
-  only_due: Bool,
   at: Int,
   longer: Seconds,
 ) {
   require 0 <= at < spots.size and longer >= spots[at].seconds
-  require not only_due or is_due(standings, spots[at].contract, spots[at].turn)
+  require is_due(standings, spots[at].contract, spots[at].turn)
   require is_fair(season, standings, spots, seconds)
-    and is_served(season, standings, spots, seconds, only_due)
+    and is_served(season, standings, spots, seconds, only_due: true)
 
   spec after = spots.with_item_at(at, Spot { ..spots[at], seconds: longer })
   claim is_fair(season, standings, after, seconds)
-    and is_served(season, standings, after, seconds, only_due)
+    and is_served(season, standings, after, seconds, only_due: true)
 
   length_holds_nobody_back(season, standings, spots, at, longer)
 }
@@ -371,10 +370,6 @@ proof fn lengthening_keeps_lengths(
   claim if urgency.lengthens_due_before_playing_early(season, standings, spots, seconds) {
     urgency.lengthens_due_before_playing_early(season, standings, after, seconds)
   }
-
-  claim if urgency.lengthens_due_before_lengthening_early(season, standings, spots, seconds) {
-    urgency.lengthens_due_before_lengthening_early(season, standings, after, seconds)
-  }
 }
 
 spec fn Lineup.is_settled(self, season: Season, bids: [Bid]) -> Bool {
@@ -385,35 +380,10 @@ spec fn Lineup.are_all_due(self, bids: [Bid]) -> Bool {
   every spot in @spots { is_due(standings_of(bids), spot.contract, spot.turn) }
 }
 
-spec fn Lineup.are_early_shortest(self, season: Season, bids: [Bid]) -> Bool {
-  every spot in @spots {
-    is_due(standings_of(bids), spot.contract, spot.turn)
-      or spot.seconds == urgency.shortest(season, spot.contract)
-  }
-}
-
 // What lengthening keeps true, if it was true before.
-spec fn Lineup.keeps_lengths_of(
-  self,
-  before: Lineup,
-  season: Season,
-  bids: [Bid],
-  only_due: Bool,
-) -> Bool {
-  standings = standings_of(bids)
+spec fn Lineup.keeps_lengths_of(self, before: Lineup, season: Season, bids: [Bid]) -> Bool {
   (if before.is_settled(season, bids) { @is_settled(season, bids) })
-    and (if before.are_all_due(bids) { @are_all_due(bids) })
-    and (if only_due and before.are_early_shortest(season, bids) {
-      @are_early_shortest(season, bids)
-    })
-    and if urgency.lengthens_due_before_lengthening_early(
-      season,
-      standings,
-      before.spots,
-      before.seconds(),
-    ) {
-      urgency.lengthens_due_before_lengthening_early(season, standings, @spots, @seconds())
-    }
+    and if before.are_all_due(bids) { @are_all_due(bids) }
 }
 
 spec fn is_ordered(season: Season, standings: [Standing], spots: [Spot]) -> Bool {
