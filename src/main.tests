@@ -325,6 +325,47 @@ test "a drop may leave a house spot ahead of a sponsor's, and the book still ope
   })
 }
 
+fn check_cannot_withdraw(name: Str) {
+  before = read_file("book")
+  expect run_command("book withdraw '{name}'")
+    == refusal(1, "no added announcement with that name is waiting")
+  expect read_file("book") == before
+}
+
+test "an added announcement can be corrected or called off, but the season's can't" with scenarios {
+  var season = season_of(1, [contract("bank", 1, 10)])
+  season.announcements.push(Announcement { name: "exits", seconds: 10 })
+  in_first_game(season, () => {
+    _ = output("announce 'lost child' 100")
+    expect output("withdraw 'lost child'") == "Game 1 is in play.\nWAITING  LENGTH\nexits    10s"
+    _ = output("announce 'lost child' 10")
+    expect output("stoppage timeout") == """
+      Game 1, break 1.
+      START  LENGTH  CUE         SPONSOR
+      0s     10s     lost child  (required)
+      10s    10s     exits       (required)
+      20s    10s     bank        bank
+      """
+    for name in ["exits", "bank", "Lost Child", " "] { check_cannot_withdraw(name) }
+    expect output("withdraw 'lost child'") == """
+      Game 1, break 1.
+      START  LENGTH  CUE    SPONSOR
+      0s     10s     exits  (required)
+      10s    10s     bank   bank
+      """
+    check_cannot_withdraw("lost child")
+
+    for command in ["resume 20", "announce exits 10", "withdraw exits"] { _ = output(command) }
+    expect output("end") == "Games played: 1 of 1.\nNo makeups are owed."
+    expect output("record") == """
+      GAME  BREAK  LENGTH  CUE    SPONSOR
+      1     1      10s     exits  (required)
+      1     1      10s     bank   bank
+      """
+    check_cannot_withdraw("exits")
+  })
+}
+
 test "two house spots with one name make no book" with scenarios {
   with_book([], () => {
     season = json.encode(Season { ..season_with([]), house: house_spots })
