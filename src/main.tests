@@ -366,6 +366,50 @@ test "an added announcement can be corrected or called off, but the season's can
   })
 }
 
+// The example season requires exits in game 1, and fan-night only in game 3.
+table Notice | title: Str {
+  exits      | "exits"
+  fan_night  | "fan-night"
+  keys       | "keys"
+}
+
+type Step = announce(Notice) | withdraw(Notice) | stoppage | cut_off | play_out
+
+test "each announcement ends up recorded or missed, unless it was added and withdrawn" (
+  steps: List<Step>,
+) with scenarios {
+  with_book(["start"], () => {
+    var required: List<Notice> = [:exits], added_and_waiting = List<Notice>()
+    for step in steps + [:cut_off] {
+      match step {
+        :announce(notice) => if run_command("book announce {notice.title} 5").exit_code == 0 {
+          required.push(notice)
+          added_and_waiting.push(notice)
+        }
+        :withdraw(notice) => if added_and_waiting.has(notice) {
+          expect output("withdraw {notice.title}") == output("status")
+          added_and_waiting.retain(other => other != notice)
+          _ = required.remove(required.find(notice) else panic("it was announced"))
+        } else {
+          check_cannot_withdraw(notice.title)
+        }
+        :stoppage => _ = run_command("book stoppage timeout")
+        :cut_off => _ = run_command("book resume 4")
+        :play_out => {
+          delivered = run_command("book resume 60").stdout
+          added_and_waiting.retain(notice => not delivered.contains(notice.title))
+        }
+      }
+    }
+
+    _ = output("end")
+    record = output("record")
+    for notice in Notice.all {
+      expect record.count(notice.title) == required.count(other => other == notice)
+    }
+  })
+}
+
 test "two house spots with one name make no book" with scenarios {
   with_book([], () => {
     season = json.encode(Season { ..season_with([]), house: house_spots })
