@@ -9,13 +9,13 @@
    they bought.
 6. No time is left empty that a due spot could be slotted into, or that an early one could fill at its
    full length after all the due ones and before the closing house spots, unless a limit keeps that spot
-   out or a drop freed the time. A contract is never cued for less than it's due so as to favor one with
-   more chances left, unless a rival keeps it out.
+   out, or a drop or a withdrawal freed the time. A contract is never cued for less than it's due so as to
+   favor one with more chances left, unless a rival keeps it out.
 7. No promise is forgotten: what a game fell short by is owed as makeups until it's shown.
 8. A due spot gets its full length back before anything plays early, unless a rival had blocked it.
-   Lengths are settled when the break starts, and a drop doesn't reopen them.
-9. An announcement waits until it's completed, and is then not cued again. If its game ends first,
-   it's listed as missed.
+   Lengths are settled when the break starts, and a drop or a withdrawal doesn't reopen them.
+9. An announcement waits until it's completed or withdrawn, and is then not cued again. If its game ends
+   first, it's listed as missed.
 10. An added announcement is never left out for one of the season's, and never plays after one.
 11. In a list as it's first cued, early spots are ahead of a due one only where they stand between two
     due spots that are rivals. Other spots, due or early, may stand between those two as well.
@@ -25,9 +25,10 @@
     directly between two due rivals.
 14. A house spot plays at most once in a break, and is never owed or missed.
 15. A dropped spot never counts as delivered, and is still owed once it's due.
-16. A drop never adds a cue or changes a cue's length.
+16. A drop or a withdrawal never adds a cue or changes a cue's length.
 17. A sponsor's spot or a house spot can always be dropped, unless that would put rivals back to back.
 18. An early spot is never cued at less than its full length.
+19. A withdrawn announcement is neither recorded nor missed, and one of the season's can't be withdrawn.
 
 ## Other rules
 - Rivals are kept apart only within a break, so one may end with a sponsor and the next begin with
@@ -64,6 +65,7 @@
 - Announcements added during a game wait ahead of the season's, in the order they were added. One
   that's cut off keeps its place. A name can't be added while one with that name is waiting, and one
   that reuses the name of a completed season announcement counts as added.
+- A name that's withdrawn and added again waits behind the other added ones, and for the next break.
 - A book that an earlier version saved keeps its cue list under way. It may list added announcements
   behind the season's until its next break starts.
 - A break counts against the usual number of its kind, whatever its length, and even if all its cues

@@ -12,7 +12,9 @@ season, and runs that share a book take turns.
     tmp/main tmp/book start                     # the next game
     tmp/main tmp/book stoppage timeout          # prints the cue list
     tmp/main tmp/book resume 47                 # play restarted after 47 whole seconds
-    tmp/main tmp/book announce "lost child" 15  # required from the next break on
+    tmp/main tmp/book announce "lost child" 51  # required from the next break on
+    tmp/main tmp/book withdraw "lost child"     # calls it off, here to correct it
+    tmp/main tmp/book announce "lost child" 15
     tmp/main tmp/book stoppage injury 40        # expected to last 40 seconds
     tmp/main tmp/book drop 15                   # the clip that starts at 15s won't load
     tmp/main tmp/book status                    # prints the cue list again
@@ -68,7 +70,7 @@ Add it to your project with `stet add DIR crew/sponsors`, where DIR is this fold
 [src/book.stet](src/book.stet). It does no input or output, and can be saved as JSON. A cue, a
 makeup or a shortfall names its contract by its position in the season's list. A house spot's cue has
 the item `:house(position)`. During a break, `book.drop_cue(start)` drops a cue and returns the new
-list.
+list. `book.withdraw(name)` calls off an added announcement, and `book.phase` then has any list under way.
 
 ```stet
 import crew/sponsors { Book }
@@ -131,6 +133,13 @@ any list can be taken down from its end, as far as the announcements.
 
 A drop delays nobody, so it may leave an early spot or a house spot ahead of a due one.
 
+## Withdrawing an announcement
+
+`withdraw NAME` takes away a waiting announcement that was added during this game, and prints what `status`
+does. If it's in the cue list under way, the later cues move up, and nothing is added or lengthened. It's
+neither recorded nor missed, and its name may be added again. Any other name exits with 1, so the season's
+own can't be withdrawn. One that reuses the name of a completed season announcement counts as added.
+
 ## What's proved
 
 The claims are on `Book` and its methods, in the terms of [src/rules.stet](src/rules.stet) and
@@ -192,18 +201,24 @@ contract that a rival blocks can miss its last chance while others play that cou
 - A cue whose drop is refused stays in the list, and `resume` counts it like any other, even if the crew
   skipped it.
 
+**A withdrawal:**
+
+- It succeeds exactly when an added announcement of that name is waiting. The season's all go on waiting.
+- It takes just that one out of those waiting and out of the cue list, and changes nothing else in the book.
+  So it's neither recorded nor missed. As after a drop, the freed time stays empty.
+
 **The book:**
 
 - A season is accepted exactly when it's consistent. Each call succeeds exactly when it's in turn,
   except for a game beyond the season, an unknown kind of stoppage, a name that's already waiting, or a
-  drop as above. One that's refused changes nothing.
+  drop or a withdrawal as above. One that's refused changes nothing.
 - Each game's number is one more than the last, and it starts with just its own announcements waiting.
 - An added announcement waits behind those added before it, and ahead of the season's, unless an
   earlier version left the book in another order, which lasts only until the next break starts.
 - When play resumes, the record gains exactly the cues in the list that end within the seconds given
   to `resume`. It loses none.
-- An announcement stops waiting when it's completed, and otherwise waits until its game ends. Those
-  that are still waiting then are listed as missed, and no others are.
+- An announcement stops waiting when it's completed or withdrawn, and otherwise waits until its game ends.
+  Those that are still waiting then are listed as missed, and no others are.
 - No contract has gone over one of its limits at any point in the record.
 - What can't be shown is exactly what a contract has yet to complete, less all that its `max_per_game`
   still allows. It's listed in the season's order, and not once the season is over.

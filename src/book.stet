@@ -381,6 +381,7 @@ pub table Refusal  | message: LogLine {
   break_under_way  | "a break is under way, and play has to resume first"
   unknown_stoppage | "that isn't one of the season's kinds of stoppage"
   already_waiting  | "an announcement with that name is already waiting"
+  not_added        | "no added announcement with that name is waiting"
   no_such_cue      | "no cue starts at that second"
   required_cue     | "that cue is a required announcement, which can't be dropped"
   rivals_together  | "dropping that cue would put rivals back to back"
@@ -451,6 +452,41 @@ pub fn Book.announce(edit self, take name: Name, seconds: Seconds) fails Refusal
   place = if last_added is some(at) { at + 1 } else { 0 }
   @waiting.insert(place, Announcement { name, seconds })
   proof joins_the_added(old self, self, place, latest)
+}
+
+// Takes away a waiting announcement that was added during this game. If it's in the cue list under
+// way, the cues after it move up.
+pub fn Book.withdraw(edit self, name: Str) fails Refusal {
+  claim succeeds == any one in (old self).added() { one.name == name }
+  claim self == Book { ..old self, waiting: @waiting, phase: @phase }
+  claim if fails { self == old self }
+
+  // Just that one goes, and the other cues keep their order and lengths.
+  claim if succeeds { @waiting == (old @waiting).filter(one => one.name != name) }
+  claim if succeeds and old @phase is :in_break(cues) and rules.announces(cues, name) {
+    @phase is :in_break(rest) and any at, cue in cues {
+      cue.item is :announcement(cued) and cued == name and rest == cues[..at] + cues[at + 1..]
+    }
+  } else {
+    @phase == old @phase
+  }
+
+  // Nothing of it is left for `resume` to record, or for `end_game` to list as missed.
+  claim if succeeds {
+    (if @phase is :in_break(cues) { not rules.announces(cues, name) })
+      and every one in @waiting { one.name != name }
+  }
+
+  // None of the season's is ever let off.
+  claim @scheduled() == (old self).scheduled()
+
+  place = @waiting.find_where(one => one.name == name) else fail Refusal.not_added
+  if not @is_added(@waiting[place]) { fail Refusal.not_added }
+
+  withdrawn = @waiting.remove(place)
+  :in_break(cues) = @phase else return
+  at = cues.find_where(cue => cue.item == :announcement(withdrawn.name)) else return
+  @phase = :in_break(cues[..at] + cues[at + 1..])
 }
 
 // Returns the cue list for a stoppage. Without `expected`, it's taken to last as long as its kind

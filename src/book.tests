@@ -154,10 +154,27 @@ test "a book that was saved with an added announcement behind the season's still
     "waiting":[{"name":"exits","seconds":20},{"name":"keys","seconds":15}],"showings":[],"missed":[]}
     `
   var book = json.decode_saved<Book>(saved)
+
+  var without_keys = copy book
+  expect without_keys.withdraw("exits") fails :not_added
+  without_keys.withdraw("keys")
+  expect describe(book.season, without_keys.resume(60).completed) == "exits 20"
+
   book.announce("lost child", 10)
   playback = book.resume(0)
   expect describe(book.season, playback.unfinished) == "exits 20, keys 15"
   expect book.play("timeout") == "keys 15, lost child 10, exits 20"
+}
+
+test "a withdrawal adds and lengthens nothing, and a name that's added again waits for a break" {
+  var book = first_game([Contract { ..contract("bank"), shorter: [15] }, contract("cars")])
+  book.announce("lost child", 45)
+  cues = book.start_break("timeout")
+  expect describe(book.season, cues) == "lost child 45, bank 15"
+  book.withdraw("lost child")
+  book.announce("lost child", 45)
+  expect book.resume(60) == Playback { completed: cues[1..], unfinished: [] }
+  expect book.play("timeout") == "lost child 45"
 }
 
 // A one-game season whose announcements are a 10-second "exits" and then this one.

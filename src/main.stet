@@ -14,6 +14,7 @@ type Command =
   | new(season: cli.File)                    // make a book from a season in JSON
   | start                                    // start the next game
   | announce(name: Name, seconds: Seconds)   // require another announcement in this game
+  | withdraw(name: Text)                     // call off an announcement that was added
   | stoppage(kind: Text, seconds: Seconds?)  // print the cue list for a break that's starting
   | drop(start: Elapsed)                     // take out the cue that starts at this second
   | resume(seconds: Elapsed)                 // say how long the break lasted
@@ -41,6 +42,10 @@ fn run(options: Options) -> Text {
     :announce(name, seconds) => change(path, book => {
       book.announce(name, seconds)
       "It's waiting for the next break that it fits.\n"
+    })
+    :withdraw(name) => change(path, book => {
+      book.withdraw(name)
+      reports.status(book)
     })
     :stoppage(kind, seconds) => change(path, book => {
       _ = book.start_break(kind, seconds)

@@ -586,6 +586,7 @@ table Concurrent | arguments: Str {
   drop           | "book drop 10"
   stoppage       | "book stoppage halftime"
   announce       | "book announce keys 5"
+  withdraw       | "book withdraw keys"
   end            | "book end"
   status         | "book status"
 }
@@ -600,10 +601,25 @@ test "two commands at once act as if one ran after the other" (
   )
 }
 
+test "a cued announcement is withdrawn before or after another command" (other: Concurrent)
+    with scenarios {
+  with_book(
+    ["start", "announce keys 5", "stoppage timeout"],
+    () => check_concurrent("book withdraw keys", other.arguments),
+  )
+}
+
 test "whatever fails, a break is recorded whole or not at all" with scenarios {
   with_book(["start", "stoppage timeout"], () => check_all_or_nothing("book resume 47"))
 }
 
 test "whatever fails, a cue is dropped or the book is as it was" with scenarios {
   with_book(["start", "stoppage timeout"], () => check_all_or_nothing("book drop 10"))
+}
+
+test "whatever fails, an announcement is withdrawn or the book is as it was" with scenarios {
+  with_book(
+    ["start", "announce keys 5", "stoppage timeout"],
+    () => check_all_or_nothing("book withdraw keys"),
+  )
 }

@@ -296,6 +296,20 @@ fn sometimes_announce(edit book: Book, edit model: Model, edit rng: random.Rng) 
   }
 }
 
+// Tries each name that can't be withdrawn, and returns one that was, if any.
+fn sometimes_withdraw(edit book: Book, edit model: Model, edit rng: random.Rng) -> Name? {
+  for number in 0..8 {
+    name = "notice {number}"
+    if model.added.all(added => added.name != name) { expect book.withdraw(name) fails :not_added }
+  }
+
+  if model.added.is_empty() or rng.below(4) != 0 { return none }
+
+  withdrawn = model.added.remove(rng.below(model.added.size))
+  book.withdraw(withdrawn.name)
+  withdrawn.name
+}
+
 fn try_to_drop(edit book: Book, start: Int) -> Refusal? {
   _ = book.drop_cue(start) catch reason { return reason }
   none
@@ -335,6 +349,12 @@ fn play_break(edit book: Book, edit model: Model, edit rng: random.Rng) {
   expect cues == model.cue_list(stoppage.kind, seconds)
   expect book.shortfalls() == model.shortfalls(model.game - 1)
   sometimes_announce(edit book, edit model, edit rng)
+  if sometimes_withdraw(edit book, edit model, edit rng) is some(name) {
+    cues.retain(cue => cue.item != :announcement(name))
+    sometimes_announce(edit book, edit model, edit rng)
+  }
+
+  expect book.phase == :in_break(cues)
   check_reads_back(book)
   check_empties_from_the_end(book, cues)
   while rng.below(3) == 0 {
@@ -367,6 +387,7 @@ test "a whole season matches the model" (seed: u64) {
 
     for _ in 0..rng.below(7) {
       sometimes_announce(edit book, edit model, edit rng)
+      _ = sometimes_withdraw(edit book, edit model, edit rng)
       play_break(edit book, edit model, edit rng)
       expect book.makeups() == model.makeups(game - 1)
       expect book.shortfalls() == model.shortfalls(game - 1)

@@ -42,7 +42,9 @@ fn main() {
   Console.print("{house_spots} house spot, {refunds[0].spots} to refund")
 
   book.start_game()
+  book.announce("lost child", 10)
   _ = book.start_break("timeout")
+  book.withdraw("lost child")
   rest: List<Cue> = book.drop_cue(0)
   Console.print("{rest.size} cue left")
 }
