@@ -71,6 +71,7 @@
 - A break counts against the usual number of its kind, whatever its length, and even if all its cues
   are dropped.
 - The book keeps no note of a drop, so a clip that still won't load has to be dropped at each break.
-- Names must match exactly, and an unknown name or field is refused. Counts are below 2^31, though a
-  limit or a number of seconds, such as `drop`'s START, only has to be below 2^63.
+- Names must match exactly, and an unknown name is refused. The command refuses an unknown field too.
+- Counts are below 2^31, though a limit or a number of seconds, such as `drop`'s START, only has to be
+  below 2^63.
 - A book's season is fixed when it's made, and `new` never replaces a file.

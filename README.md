@@ -73,8 +73,11 @@ the item `:house(position)`. During a break, `book.drop_cue(start)` drops a cue 
 list. `book.withdraw(name)` calls off an added announcement, and `book.phase` then has any list under way.
 
 ```stet
-import crew/sponsors { Book }
+import json
+import crew/sponsors { Book, Season }
 
+// `source` is the season's JSON.
+season = json.decode_strict<Season>(source)  // fails on an unknown field, as `new` does
 var book = Book(season)  // fails if the season contradicts itself
 book.start_game()
 cues = book.start_break("timeout", expected: 45)
@@ -83,6 +86,10 @@ book.end_game()
 owed = book.makeups()  // and book.showings is the record
 refunds = book.shortfalls()  // what can't be shown this season
 ```
+
+Read a saved book with `json.decode_saved<Book>`, which refuses unknown fields too. **`json.decode`,
+`json.try_decode` and a parsed value's `decode` skip them,** in a season or a book. With `"rival"` for
+`"rivals"`, they'd give you a season that has no rivals, and nothing would keep them apart.
 
 ## How a break is filled
 
@@ -254,5 +261,5 @@ record names contracts by position, so reordering them can give one's showings t
   close a break, in what order.
 - Which reason a refusal gives, that a saved book reads back the same, and that one from an earlier
   version opens.
-- That another project can add the library and call it.
+- That another project can add the library and call it, and that the example above refuses unknown fields.
 - The command, with its tables, its messages and its saving under crashes and concurrent runs.

@@ -603,7 +603,8 @@ test "the last cue of an earlier version's list can be dropped" {
 }
 
 test "the example in README.md" {
-  season = season_with([contract("bank", 6, seconds: 15), contract("cars", 3)])
+  source = json.encode(season_with([contract("bank", 6, seconds: 15), contract("cars", 3)]))
+  season = json.decode_strict<Season>(source)
   var book = Book(season)
   book.start_game()
   cues = book.start_break("timeout", expected: 45)
@@ -616,6 +617,19 @@ test "the example in README.md" {
   expect playback == Playback { completed: cues[..1], unfinished: cues[1..] }
   expect owed == [Makeup { contract: 0, spots: 1 }, Makeup { contract: 1, spots: 1 }]
   expect refunds == []
+}
+
+test "the readers that README.md names refuse or skip an unknown field, as it says" {
+  season = season_with([])
+  source = json.encode(season).replace("rivals", "rival")
+  expect json.decode_strict<Season>(source) fails json.Error { .. }
+  expect json.decode<Season>(source).rivals == []
+  expect json.try_decode<Season>(source) == Season { ..season, rivals: [] }
+  expect json.parse(source).root().decode<Season>().rivals == []
+
+  saved = json.encode(Book(season)).replace("rivals", "rival")
+  expect json.decode_saved<Book>(saved) fails json.Error { .. }
+  expect json.decode<Book>(saved).season.rivals == []
 }
 
 test "a saved book with a misspelled rival is refused" {
