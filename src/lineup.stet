@@ -422,7 +422,6 @@ fn Lineup.lengthen(edit self, season: Season, bids: [Bid]) {
   proof full_ends_with_a_rival(season, standings, @spots, @free)
   for at in 0..@spots.size {
     invariant @is_sound(season, bids) and @seconds() == total
-    invariant is_served(season, standings, @spots, total, only_due: true)
     invariant @keeps_lengths_of(old self, season, bids) and @free <= old @free
     invariant every done in @spots[..at] {
       if is_due(standings, done.contract, done.turn) { urgency.is_longest(season, done, @free) }

@@ -95,10 +95,6 @@ proof fn adding_keeps_separators(
     is_past_separating(season, standings, after, free - spot.seconds)
   }
 
-  prove every contract in 0..standings.size {
-    turns_of(after, contract) >= turns_of(spots, contract)
-  }
-
   // Only a due spot can go in after a separator.
   prove if place > 0 and spots[place - 1].separator is not none {
     has_time_for_more(season, standings, spots, free, spot.contract)
