@@ -63,8 +63,7 @@
 - Makeups may play at any later game, even after the contract's last. Showings that played early
   count toward later games. What's owed when the season ends stays listed.
 - Announcements added during a game wait ahead of the season's, in the order they were added. One
-  that's cut off keeps its place. A name can't be added while one with that name is waiting, and one
-  that reuses the name of a completed season announcement counts as added.
+  that's cut off keeps its place. A name can't be added while one with that name is waiting.
 - A name that's withdrawn and added again waits behind the other added ones, and for the next break.
 - A book that an earlier version saved keeps its cue list under way. It may list added announcements
   behind the season's until its next break starts.

@@ -135,8 +135,8 @@ now shows it, and prints the new list. The later cues move up, and the freed tim
 end. A dropped cue isn't delivered, uses up no limit, and may be cued again at the next break.
 
 A required announcement can't be dropped. Any other cue can, unless that would put rivals back to back,
-which exits with 1. Then drop one of the rivals first. The last spot in a list can always be dropped, so
-any list can be taken down from its end, as far as the announcements.
+which exits with 1. Then try dropping one of those rivals first. Any list can always be taken down from
+its end, as far as the announcements.
 
 A drop delays nobody, so it may leave an early spot or a house spot ahead of a due one.
 
@@ -212,7 +212,8 @@ contract that a rival blocks can miss its last chance while others play that cou
 
 - It succeeds exactly when an added announcement of that name is waiting. The season's all go on waiting.
 - It takes just that one out of those waiting and out of the cue list, and changes nothing else in the book.
-  So it's neither recorded nor missed. As after a drop, the freed time stays empty.
+  So it's neither recorded nor missed. The freed time stays empty, so the rules above on what's left out or
+  shortened hold only until then.
 
 **The book:**
 
