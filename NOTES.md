@@ -2,33 +2,30 @@
 
 ## Rules that must always hold
 1. A break's cues never add up to more than its expected whole seconds.
-2. Required announcements come first, and no spot takes time that one of them could have used.
-3. Rival sponsors never play back to back.
-4. Only what played to its end counts as delivered. A spot that's cut off is still owed.
-5. Nobody gets a length or a kind of break that their contract doesn't allow, or more showings than
-   they bought.
-6. No time is left empty that a due spot could be slotted into, or that an early one could fill at its
+2. Required announcements come first, and no spot takes time that one of them could have used. An added
+   announcement is never left out for one of the season's, and never plays after one.
+3. An announcement waits until it's completed or withdrawn, and is then not cued again. If its game ends
+   first, it's listed as missed. Only an added one can be withdrawn, and it's then neither recorded nor
+   missed.
+4. Rival sponsors never play back to back.
+5. Only what played to its end counts as delivered, so a spot that's cut off or dropped never does.
+6. No promise is forgotten. A due showing is owed until it's delivered, even if it was cut off, dropped
+   or kept out by a limit, and what a game fell short by is owed as makeups.
+7. Nobody gets a length or a kind of break that their contract doesn't allow, or more showings than they
+   bought or their limits allow.
+8. No time is left empty that a due spot could be slotted into, or that an early one could fill at its
    full length after all the due ones and before the closing house spots, unless a limit keeps that spot
-   out, or a drop or a withdrawal freed the time. A contract is never cued for less than it's due so as to
-   favor one with more chances left, unless a rival keeps it out.
-7. No promise is forgotten: what a game fell short by is owed as makeups until it's shown.
-8. A due spot gets its full length back before anything plays early, unless a rival had blocked it.
-   Lengths are settled when the break starts, and a drop or a withdrawal doesn't reopen them.
-9. An announcement waits until it's completed or withdrawn, and is then not cued again. If its game ends
-   first, it's listed as missed.
-10. An added announcement is never left out for one of the season's, and never plays after one.
-11. In a list as it's first cued, early spots are ahead of a due one only where they stand between two
-    due spots that are rivals. Other spots, due or early, may stand between those two as well.
-12. No contract ever goes over one of its limits, and what a limit keeps out is still owed once it's
-    due.
-13. In a list as it's first cued, a house spot is ahead of a sponsor's spot only where it stands
-    directly between two due rivals.
-14. A house spot plays at most once in a break, and is never owed or missed.
-15. A dropped spot never counts as delivered, and is still owed once it's due.
-16. A drop or a withdrawal never adds a cue or changes a cue's length.
-17. A sponsor's spot or a house spot can always be dropped, unless that would put rivals back to back.
-18. An early spot is never cued at less than its full length.
-19. A withdrawn announcement is neither recorded nor missed, and one of the season's can't be withdrawn.
+   out, or a drop or a withdrawal freed the time.
+9. A contract is never cued for less than it's due so as to favor one with more chances left, unless a
+   rival keeps it out.
+10. Only a due spot is ever cued short. It gets its full length back before anything plays early, unless
+    a rival had blocked it.
+11. In a list as it's first cued, an early spot is ahead of a due one, or a house spot ahead of a
+    sponsor's, only where it stands between two due rivals. A house spot has to be directly between them,
+    while an early spot may share the gap with other spots, due or early.
+12. A house spot plays at most once in a break, and is never owed or missed.
+13. A sponsor's spot or a house spot can always be dropped, unless that would put rivals back to back.
+14. A drop or a withdrawal never adds a cue or changes a cue's length.
 
 ## Other rules
 - Rivals are kept apart only within a break, so one may end with a sponsor and the next begin with
