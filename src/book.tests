@@ -1,14 +1,4 @@
-import ./samples { contract, describe, house_spots, logo, season_of, season_with, with_part_of }
-
-fn first_game(
-  contracts: List<Contract>,
-  announcements: List<Announcement> = [],
-  games: Game = 3,
-) -> Book {
-  var book = Book(Season { ..season_with(contracts), announcements, games })
-  book.start_game()
-  book
-}
+import ./samples { contract, describe, first_game, house_spots, logo, season_of, with_part_of }
 
 // Plays a break that lasts `elapsed` seconds, and returns its cue list.
 fn Book.play(edit self, kind: Str, expected: Seconds? = none, elapsed: Elapsed = 999) -> Text {
@@ -23,7 +13,7 @@ fn Book.next_game(edit self) {
 }
 
 test "a spot that's cut off isn't delivered, and is cued again" {
-  var book = first_game([contract("bank"), contract("cars")])
+  var book = first_game(season_of([contract("bank"), contract("cars")]))
   expect book.play("timeout", elapsed: 59) == "bank 30, cars 30"
   expect book.delivered() == [1, 0]
   expect book.play("timeout", elapsed: 30) == "cars 30"
@@ -35,14 +25,14 @@ test "a spot that's cut off isn't delivered, and is cued again" {
 }
 
 test "the contract that ends first goes first" {
-  var book = first_game([contract("bank", 9), Contract { ..contract("cars"), last_game: 1 }])
+  season = season_of([contract("bank", 9), Contract { ..contract("cars"), last_game: 1 }])
+  var book = first_game(season)
   expect book.play("timeout", expected: 30) == "cars 30"
 }
 
 test "a contract's last chance isn't shared with one that can play later" {
   at_halftime = Contract { ..contract("bank", 2), only_in: ["halftime"] }
-  var book = Book(Season { ..season_with([at_halftime, contract("cars")]), games: 1 })
-  book.start_game()
+  var book = first_game(season_of([at_halftime, contract("cars")], games: 1))
   expect book.play("halftime", expected: 60) == "bank 30, bank 30"
   expect book.play("timeout") == "cars 30"
   book.end_game()
@@ -52,18 +42,19 @@ test "a contract's last chance isn't shared with one that can play later" {
 test "chances are counted afresh at each break" {
   in_timeouts = Contract { ..contract("bank", 3), only_in: ["timeout"], last_game: 1 }
   in_any = Contract { ..contract("cars", 9), last_game: 1 }
-  var book = first_game([in_any, in_timeouts])
+  var book = first_game(season_of([in_any, in_timeouts]))
   expect book.play("halftime", expected: 30) == "cars 30"
 
   // With halftime gone, each has one timeout after this one, and cars is owed more.
   expect book.play("timeout", expected: 30) == "cars 30"
 
-  var before_halftime = first_game([in_any, in_timeouts])
+  var before_halftime = first_game(season_of([in_any, in_timeouts]))
   expect before_halftime.play("timeout", expected: 30) == "bank 30"
 }
 
 test "a contract plays only in its kinds of break, and not before its first game" {
-  var book = first_game([Contract { ..contract("bank"), only_in: ["halftime"], first_game: 2 }])
+  season = season_of([Contract { ..contract("bank"), only_in: ["halftime"], first_game: 2 }])
+  var book = first_game(season)
   expect book.play("halftime") == ""
   book.next_game()
   expect book.play("timeout") == ""
@@ -73,7 +64,7 @@ test "a contract plays only in its kinds of break, and not before its first game
 test "an announcement is cued until it's completed, in each of its games" {
   exits = Announcement { name: "exits", seconds: 20 }
   tribute = Announcement { name: "tribute", seconds: 40, games: [2] }
-  var book = first_game([], [exits, tribute])
+  var book = first_game(season_of([], announcements: [exits, tribute]))
   expect book.play("timeout", elapsed: 19) == "exits 20"
   expect book.play("timeout", elapsed: 20) == "exits 20"
   expect book.play("timeout") == ""
@@ -86,7 +77,7 @@ test "an announcement is cued until it's completed, in each of its games" {
 
 test "a completed announcement is never cued again or listed as missed, however long it is" {
   seconds = each(1, 60, 61, 3600)
-  var book = first_game([], [Announcement { name: "anthem", seconds }])
+  var book = first_game(season_of([], announcements: [Announcement { name: "anthem", seconds }]))
   expect book.play("halftime", expected: seconds, elapsed: seconds) == "anthem {seconds}"
   expect book.play("halftime", expected: seconds) == ""
   book.end_game()
@@ -94,7 +85,7 @@ test "a completed announcement is never cued again or listed as missed, however 
 }
 
 test "an announcement that has played can be required again" {
-  var book = first_game([], [Announcement { name: "exits", seconds: 20 }])
+  var book = first_game(season_of([], announcements: [Announcement { name: "exits", seconds: 20 }]))
   expect book.play("timeout") == "exits 20"
   book.announce("exits", 5)
   expect book.play("timeout", elapsed: 4) == "exits 5"
@@ -103,7 +94,7 @@ test "an announcement that has played can be required again" {
 }
 
 test "an announcement that comes up during a break leads the next one" {
-  var book = first_game([contract("bank", 9)])
+  var book = first_game(season_of([contract("bank", 9)]))
   _ = book.start_break("timeout")
   book.announce("lost child", 15)
   expect book.announce("lost child", 10) fails :already_waiting
@@ -113,7 +104,8 @@ test "an announcement that comes up during a break leads the next one" {
 
 test "added announcements go ahead of the season's, and one that's cut off keeps its place" {
   exits = Announcement { name: "exits", seconds: 20 }
-  var book = first_game([contract("bank", seconds: 10)], [exits], games: 1)
+  season = season_of([contract("bank", seconds: 10)], games: 1, announcements: [exits])
+  var book = first_game(season)
   book.announce("lost child", 15)
   expect book.play("timeout", expected: 30, elapsed: 14) == "lost child 15, bank 10"
   expect book.showings == []
@@ -122,14 +114,12 @@ test "added announcements go ahead of the season's, and one that's cut off keeps
 }
 
 test "an announcement with the name of a completed one, or of another game's, counts as added" {
-  var book = first_game(
-    [],
-    [
-      Announcement { name: "exits", seconds: 20 },
-      Announcement { name: "anthem", seconds: 20 },
-      Announcement { name: "raffle", seconds: 20, games: [2] },
-    ],
-  )
+  announcements = [
+    Announcement { name: "exits", seconds: 20 },
+    Announcement { name: "anthem", seconds: 20 },
+    Announcement { name: "raffle", seconds: 20, games: [2] },
+  ]
+  var book = first_game(season_of([], announcements: announcements))
   expect book.play("timeout", elapsed: 20) == "exits 20, anthem 20"
   name: Name = each("exits", "raffle")
   book.announce(name, 20)
@@ -138,7 +128,7 @@ test "an announcement with the name of a completed one, or of another game's, co
 }
 
 test "a break under way keeps its cue list, though an added announcement now waits ahead of it" {
-  var book = first_game([], [Announcement { name: "exits", seconds: 20 }])
+  var book = first_game(season_of([], announcements: [Announcement { name: "exits", seconds: 20 }]))
   cues = book.start_break("timeout")
   book.announce("lost child", 15)
   expect book.phase == :in_break(cues)
@@ -167,7 +157,8 @@ test "a book that was saved with an added announcement behind the season's still
 }
 
 test "a withdrawal adds and lengthens nothing, and a name that's added again waits for a break" {
-  var book = first_game([Contract { ..contract("bank"), shorter: [15] }, contract("cars")])
+  season = season_of([Contract { ..contract("bank"), shorter: [15] }, contract("cars")])
+  var book = first_game(season)
   book.announce("lost child", 45)
   cues = book.start_break("timeout")
   expect describe(book.season, cues) == "lost child 45, bank 15"
@@ -177,14 +168,13 @@ test "a withdrawal adds and lengthens nothing, and a name that's added again wai
   expect book.play("timeout") == "lost child 45"
 }
 
-// A one-game season whose announcements are a 10-second "exits" and then this one.
-fn exits_and(name: Name, seconds: Seconds) -> Book {
-  exits = Announcement { name: "exits", seconds: 10 }
-  first_game([], [exits, Announcement { name, seconds }], games: 1)
-}
+const brief_exits = Announcement { name: "exits", seconds: 10 }
+
+// Only a halftime is long enough for this.
+const long_tribute = Announcement { name: "tribute", seconds: 115 }
 
 test "a short announcement doesn't take the only break that a long one fits" {
-  var book = exits_and("tribute", 115)
+  var book = first_game(season_of([], games: 1, announcements: [brief_exits, long_tribute]))
   expect book.play("halftime", expected: 120, elapsed: 120) == "tribute 115"
   expect book.play("timeout", expected: 60, elapsed: 60) == "exits 10"
   book.end_game()
@@ -192,21 +182,22 @@ test "a short announcement doesn't take the only break that a long one fits" {
 }
 
 test "the season's order settles ties between its announcements, and they play in it" {
-  var with_tribute = exits_and("tribute", 115)
+  var with_tribute = first_game(season_of([], games: 1, announcements: [brief_exits, long_tribute]))
   expect with_tribute.play("halftime", expected: 125) == "exits 10, tribute 115"
-  var with_raffle = exits_and("raffle", 55)
+  raffle = Announcement { name: "raffle", seconds: 55 }
+  var with_raffle = first_game(season_of([], games: 1, announcements: [brief_exits, raffle]))
   expect with_raffle.play("timeout", expected: 60) == "exits 10"
 }
 
 test "an added announcement is chosen even before one that has no chances left" {
-  var book = exits_and("tribute", 115)
+  var book = first_game(season_of([], games: 1, announcements: [brief_exits, long_tribute]))
   book.announce("lost child", 15)
   book.announce("weather", 110)
   expect book.play("halftime") == "lost child 15, exits 10"
 }
 
 test "the limit in README.md: fewest chances can miss one that another choice would have shown" {
-  var season = season_with([])
+  var season = season_of([])
   season.stoppages.retain(stoppage => stoppage.kind == "timeout")
   season.announcements = [
     Announcement { name: "exits", seconds: 20 },
@@ -214,8 +205,7 @@ test "the limit in README.md: fewest chances can miss one that another choice wo
     Announcement { name: "raffle", seconds: 40 },
     Announcement { name: "anthem", seconds: 40 },
   ]
-  var book = Book(season)
-  book.start_game()
+  var book = first_game(season)
   expect book.play("timeout") == "exits 20, parking 20"
   expect book.play("timeout") == "raffle 40"
   book.end_game()
@@ -223,9 +213,10 @@ test "the limit in README.md: fewest chances can miss one that another choice wo
 }
 
 test "calls out of turn are refused" {
-  expect Book(season_with([contract("nobody")])) fails :unknown_sponsor("nobody")
+  unsound = Season { ..season_of([]), contracts: [contract("nobody")] }
+  expect Book(unsound) fails :unknown_sponsor("nobody")
 
-  var book = Book(Season { ..season_with([]), games: 1 })
+  var book = Book(season_of([], games: 1))
   expect book.start_break("timeout") fails :no_game
   expect book.announce("exits", 5) fails :no_game
   expect book.end_game() fails :no_game
@@ -242,7 +233,7 @@ test "calls out of turn are refused" {
 }
 
 test "what a game fell short by is owed at the next, until it's shown" {
-  var book = first_game([contract("bank", 6), contract("cars", 3)])
+  var book = first_game(season_of([contract("bank", 6), contract("cars", 3)]))
   expect book.play("timeout", elapsed: 0) == "bank 30, cars 30"
   expect book.makeups() == []
   book.end_game()
@@ -255,14 +246,14 @@ test "what a game fell short by is owed at the next, until it's shown" {
 }
 
 test "a makeup plays after its contract's last game" {
-  var book = first_game([Contract { ..contract("bank"), last_game: 1 }])
+  var book = first_game(season_of([Contract { ..contract("bank"), last_game: 1 }]))
   book.next_game()
   expect book.play("timeout") == "bank 30"
   expect book.makeups() == []
 }
 
 test "showings that played early cover a later game, and the season's end leaves the rest owed" {
-  var book = first_game([contract("bank", 3)])
+  var book = first_game(season_of([contract("bank", 3)]))
   expect book.play("timeout") == "bank 30, bank 30"
   book.next_game()
   book.next_game()
@@ -272,35 +263,35 @@ test "showings that played early cover a later game, and the season's end leaves
 }
 
 // In the first of two games, bank and cola have their last chances, and one of pop's two is due.
-fn with_pop_half_due() -> Book {
+fn pop_half_due() -> Season {
   bank = Contract { ..contract("bank", seconds: 15), last_game: 1 }
   cola = Contract { ..contract("cola", seconds: 15), last_game: 1 }
-  first_game([bank, cola, contract("pop", 2, seconds: 10)], games: 2)
+  season_of([bank, cola, contract("pop", 2, seconds: 10)], games: 2)
 }
 
 test "an early spot stays out if it can't follow the due ones, even if that leaves time empty" {
-  var book = with_pop_half_due()
+  var book = first_game(pop_half_due())
   expect book.play("timeout", expected: 10, elapsed: 10) == "pop 10"
   expect book.play("timeout", expected: 40, elapsed: 30) == "bank 15, cola 15"
   expect book.delivered() == [1, 1, 1]
 }
 
 test "a due spot takes an earlier place, but its contract's early one can't join it there" {
-  var book = with_pop_half_due()
+  var book = first_game(pop_half_due())
   expect book.play("timeout", expected: 50) == "pop 10, bank 15, cola 15"
 }
 
 test "an early spot still separates two due rivals" {
-  auto = Contract { ..contract("cars", 2), name: "auto" }
+  auto = contract("auto", 2)
   cola = Contract { ..contract("cola"), only_in: ["halftime"], last_game: 1 }
   pop = Contract { ..cola, name: "pop", sponsor: "pop" }
-  var book = first_game([auto, contract("bank", 2, seconds: 10), cola, pop], games: 2)
+  var book = first_game(season_of([auto, contract("bank", 2, seconds: 10), cola, pop], games: 2))
   expect book.play("timeout", expected: 40, elapsed: 40) == "auto 30, bank 10"
   expect book.play("halftime", expected: 100) == "cola 30, auto 30, pop 30, bank 10"
 }
 
 test "a nearly empty season plays no early spot short, though a due one may be" {
-  var book = first_game([Contract { ..contract("bank", 12), shorter: [15] }], games: 12)
+  var book = first_game(season_of([Contract { ..contract("bank", 12), shorter: [15] }], games: 12))
   var short_break_first = copy book
   expect short_break_first.play("timeout", expected: 29) == "bank 15"
 
@@ -312,8 +303,7 @@ test "a nearly empty season plays no early spot short, though a due one may be" 
 
 test "an early spot whose full length doesn't fit is passed over for the next" {
   bank = Contract { ..contract("bank", 2), shorter: [10] }
-  var book = Book(Season { ..season_of(2, [bank, contract("auto", 4, 10)]), house: [logo] })
-  book.start_game()
+  var book = first_game(season_of([bank, contract("auto", 4, 10)], games: 2, house: [logo]))
   expect book.play("timeout", expected: 65) == "auto 10, bank 30, auto 10, auto 10, logo 5"
 }
 
@@ -321,19 +311,15 @@ test "the limit in README.md: an early spot isn't shortened even to separate due
   (expected, cue_list) = each((70, "cola 20, auto 30, pop 20"), (50, "cola 20, auto 30"))
   auto = Contract { ..contract("auto", 2), shorter: [10] }
   cola = Contract { ..contract("cola", 1, 20), only_in: ["halftime"], last_game: 1 }
-  var book = Book(season_of(2, [auto, cola, Contract { ..cola, name: "pop", sponsor: "pop" }]))
-  book.start_game()
+  season = season_of([auto, cola, Contract { ..cola, name: "pop", sponsor: "pop" }], games: 2)
+  var book = first_game(season)
   expect book.play("timeout", expected: 30, elapsed: 30) == "auto 30"
   expect book.play("halftime", expected) == cue_list
 }
 
-fn auto_with(showings: Count) -> Contract {
-  Contract { ..contract("cars", showings, 10), name: "auto" }
-}
-
 test "max_per_break leaves time empty, and what it keeps out is still owed" {
   bank = Contract { ..contract("bank", 3, seconds: 15), max_per_break: 1 }
-  var book = first_game([bank, auto_with(2)], games: 1)
+  var book = first_game(season_of([bank, contract("auto", 2, 10)], games: 1))
   expect book.play("timeout", elapsed: 60) == "bank 15, auto 10, auto 10"
   expect book.play("timeout", elapsed: 60) == "bank 15"
   book.end_game()
@@ -342,7 +328,7 @@ test "max_per_break leaves time empty, and what it keeps out is still owed" {
 
 test "max_per_game counts only completed showings, and starts afresh in each game" {
   bank = Contract { ..contract("bank", 4, seconds: 20), max_per_game: 2 }
-  var book = first_game([bank], games: 2)
+  var book = first_game(season_of([bank], games: 2))
   expect book.play("timeout", elapsed: 39) == "bank 20, bank 20"
   expect book.play("timeout", elapsed: 60) == "bank 20"
   expect book.play("halftime") == ""
@@ -351,7 +337,8 @@ test "max_per_game counts only completed showings, and starts afresh in each gam
 }
 
 test "max_per_game holds for makeups after the contract's last game" {
-  var book = first_game([Contract { ..contract("bank", 2), last_game: 2, max_per_game: 1 }])
+  season = season_of([Contract { ..contract("bank", 2), last_game: 2, max_per_game: 1 }])
+  var book = first_game(season)
   book.next_game()
   book.next_game()
   expect book.play("halftime") == "bank 30"
@@ -360,7 +347,8 @@ test "max_per_game holds for makeups after the contract's last game" {
 
 test "max_ahead limits early showings, and 0 allows none" {
   bank = Contract { ..contract("bank", 4, seconds: 10), max_ahead: 1 }
-  var book = first_game([bank, Contract { ..auto_with(4), max_ahead: 0 }], games: 4)
+  season = season_of([bank, Contract { ..contract("auto", 4, 10), max_ahead: 0 }], games: 4)
+  var book = first_game(season)
   expect book.play("timeout", elapsed: 60) == "bank 10, auto 10, bank 10"
   expect book.play("timeout") == ""
   book.next_game()
@@ -376,19 +364,14 @@ test "the largest limits keep nothing out" {
     max_ahead: most,
   }
 
-  var book = first_game([bank], games: (1 << 31) - 1)
+  var book = first_game(season_of([bank], games: (1 << 31) - 1))
   expect book.play("halftime") == "bank 30, bank 30, bank 30"
   expect json.decode_saved<Book>(json.encode(book)) == book
 }
 
-fn with_house_spots(contracts: List<Contract>, games: Game = 1) -> Book {
-  var book = Book(Season { ..season_with(contracts), games, house: house_spots })
-  book.start_game()
-  book
-}
-
 test "house spots close a break, with the least shown first, and are never owed or missed" {
-  var book = with_house_spots([Contract { ..contract("bank"), shorter: [15] }])
+  season = season_of([Contract { ..contract("bank"), shorter: [15] }], games: 1, house: house_spots)
+  var book = first_game(season)
   expect book.play("timeout", elapsed: 50) == "bank 30, noise 20, logo 5"
   expect book.showings.map(showing => showing.cue.item) == [:spot(0), :house(0)]
   expect book.play("timeout", elapsed: 0) == "shop 15, logo 5, noise 20"
@@ -403,19 +386,21 @@ test "the shortest house spot separates due rivals, even at the cost of their le
     (34, "cola 30"),
   )
   cola = Contract { ..contract("cola"), shorter: [15] }
-  var book = with_house_spots([cola, contract("pop", seconds: 15)])
+  season = season_of([cola, contract("pop", seconds: 15)], games: 1, house: house_spots)
+  var book = first_game(season)
   expect book.play("timeout", expected) == cue_list
 }
 
 test "no early spot follows a house spot, even if that leaves time empty" {
   cola = Contract { ..contract("cola", seconds: 15), last_game: 1 }
-  var book = with_house_spots([cola, contract("pop", 2, seconds: 10)], games: 2)
+  season = season_of([cola, contract("pop", 2, seconds: 10)], games: 2, house: house_spots)
+  var book = first_game(season)
   expect book.play("timeout", expected: 10, elapsed: 10) == "pop 10"
   expect book.play("timeout", expected: 70) == "cola 15, noise 20, shop 15, logo 5"
 }
 
 test "a house spot doesn't stand in for an announcement that has its name" {
-  var book = with_house_spots([])
+  var book = first_game(season_of([], games: 1, house: house_spots))
   book.announce("logo", 30)
   expect book.play("timeout", expected: 5) == "logo 5"
   book.end_game()
@@ -429,14 +414,9 @@ fn Book.without(edit self, start: Elapsed) -> Text {
   describe(@season, cues)
 }
 
-fn bank_auto_and_deli() -> Book {
-  var book = Book(samples.three_sponsors())
-  book.start_game()
-  book
-}
-
 test "a dropped spot is still owed, and the cues after it move up" {
-  var book = bank_auto_and_deli()
+  contracts = [contract("bank", 1, 20), contract("auto", 1, 15), contract("deli", 1, 10)]
+  var book = first_game(season_of(contracts, games: 1, rivals: []))
   cues = book.start_break("timeout")
   expect book.without(20) == "bank 20, deli 10"
   expect book.resume(30) == Playback { completed: [cues[0], cues[2]], unfinished: [] }
@@ -445,7 +425,8 @@ test "a dropped spot is still owed, and the cues after it move up" {
 }
 
 test "a break that has lost all its cues is still under way, and still counts" {
-  var book = bank_auto_and_deli()
+  contracts = [contract("bank", 1, 20), contract("auto", 1, 15), contract("deli", 1, 10)]
+  var book = first_game(season_of(contracts, games: 1, rivals: []))
   _ = book.start_break("timeout")
   expect book.without(0) == "auto 15, deli 10"
   expect book.without(15) == "auto 15"
@@ -461,15 +442,15 @@ test "a break that has lost all its cues is still under way, and still counts" {
 test "the time that a drop frees lengthens no spot, and lets no other in" {
   bank = Contract { ..contract("bank"), shorter: [15] }
   contracts: List<Contract> = [bank, contract("auto"), contract("deli")]
-  var book = Book(Season { ..samples.three_sponsors(), contracts })
-  book.start_game()
+  var book = first_game(season_of(contracts, games: 1, rivals: []))
   cues = book.start_break("timeout", expected: 45)
   expect describe(book.season, cues) == "bank 15, auto 30"
   expect book.without(15) == "bank 15"
 }
 
 test "a dropped spot uses up no limit" {
-  var book = first_game([Contract { ..contract("bank", 4, 20), max_per_game: 2 }], games: 2)
+  season = season_of([Contract { ..contract("bank", 4, 20), max_per_game: 2 }], games: 2)
+  var book = first_game(season)
   expect book.start_break("timeout").size == 2
   expect book.without(0) == "bank 20"
   _ = book.resume(60)
@@ -479,7 +460,7 @@ test "a dropped spot uses up no limit" {
 }
 
 test "a dropped house spot doesn't count as shown" {
-  var book = with_house_spots([contract("bank")])
+  var book = first_game(season_of([contract("bank")], games: 1, house: house_spots))
   _ = book.start_break("timeout")
   expect book.without(30) == "bank 30, logo 5"
   expect book.resume(35).completed.size == 2
@@ -488,7 +469,8 @@ test "a dropped house spot doesn't count as shown" {
 
 test "a drop needs a break, and the very second at which a spot starts" {
   exits = Announcement { name: "exits", seconds: 10 }
-  var book = first_game([contract("bank", seconds: 20)], [exits], games: 1)
+  season = season_of([contract("bank", seconds: 20)], games: 1, announcements: [exits])
+  var book = first_game(season)
   expect book.drop_cue(0) fails :no_break
   _ = book.start_break("timeout")
   expect book.drop_cue(0) fails :required_cue
@@ -498,7 +480,7 @@ test "a drop needs a break, and the very second at which a spot starts" {
 
 test "a spot between rivals can't be dropped until one of them is" {
   contracts = ["cola", "bank", "pop"].map(name => contract(name, seconds: 10))
-  var book = first_game(contracts, games: 1)
+  var book = first_game(season_of(contracts, games: 1))
   _ = book.start_break("timeout")
   expect book.drop_cue(10) fails :rivals_together
   expect book.without(0) == "bank 10, pop 10"
@@ -506,7 +488,9 @@ test "a spot between rivals can't be dropped until one of them is" {
 }
 
 test "a house spot between rivals can't be dropped until one of them is" {
-  var book = with_house_spots([contract("cola", 2, 10), contract("pop", seconds: 10)])
+  season =
+    season_of([contract("cola", 2, 10), contract("pop", seconds: 10)], games: 1, house: house_spots)
+  var book = first_game(season)
   cues = book.start_break("timeout", expected: 55)
   expect describe(book.season, cues) == "cola 10, cola 10, logo 5, pop 10, noise 20"
   expect book.without(10) == "cola 10, logo 5, pop 10, noise 20"
@@ -524,7 +508,7 @@ test "a drop may leave a house spot ahead of a rival that's early" {
   diet = Contract { ..contract("pop", 2, 10), name: "diet" }
   cola = Contract { ..contract("cola"), only_in: ["halftime"] }
   pop = Contract { ..contract("pop"), only_in: ["halftime"] }
-  var book = with_house_spots([cola, pop, diet], games: 2)
+  var book = first_game(season_of([cola, pop, diet], games: 2, house: house_spots))
   expect book.play("timeout", expected: 10) == "diet 10"
   cues = book.start_break("halftime", expected: 75)
   expect describe(book.season, cues) == "cola 30, logo 5, pop 30, diet 10"
@@ -534,7 +518,7 @@ test "a drop may leave a house spot ahead of a rival that's early" {
 test "either of the due rivals around an early spot can be dropped" {
   cola = Contract { ..contract("cola"), only_in: ["halftime"] }
   pop = Contract { ..contract("pop"), only_in: ["halftime"] }
-  var book = first_game([contract("bank", 2), cola, pop], games: 2)
+  var book = first_game(season_of([contract("bank", 2), cola, pop], games: 2))
   expect book.play("timeout", expected: 30) == "bank 30"
   cues = book.start_break("halftime")
   expect describe(book.season, cues) == "cola 30, bank 30, pop 30"
@@ -547,7 +531,7 @@ test "either of the due rivals around an early spot can be dropped" {
 }
 
 test "cues can be dropped from an earlier version's list that has early spots first" {
-  var book = first_game([contract("bank", 3), contract("cars", 6)])
+  var book = first_game(season_of([contract("bank", 3), contract("cars", 6)]))
   cues = book.start_break("halftime", expected: 150)
   early_first = [0, 0, 0, 1, 1].map(at => Cue { item: :spot(at), seconds: 30 })
   book =
@@ -557,10 +541,11 @@ test "cues can be dropped from an earlier version's list that has early spots fi
 
 test "clips that won't load can still be dropped after other drops, and are then owed" {
   contracts = ["trust", "soda", "cola", "bank"].map(name => contract(name, 2, 15))
-  var season = season_of(2, contracts + [contract("pop", 1, 15)])
-  season.rivals = [["cola", "pop", "soda"], ["bank", "trust"]]
-  var book = Book(season)
-  book.start_game()
+  season = season_of(contracts + [contract("pop", 1, 15)], games: 2, rivals: [
+    ["cola", "pop", "soda"],
+    ["bank", "trust"],
+  ])
+  var book = first_game(season)
   expect book.play("timeout", expected: 30, elapsed: 30) == "trust 15, soda 15"
   expect describe(season, book.start_break("halftime"))
     == "cola 15, bank 15, pop 15, trust 15, soda 15, bank 15, cola 15"
@@ -577,8 +562,7 @@ test "clips that won't load can still be dropped after other drops, and are then
 }
 
 test "a drop may leave an early spot ahead of a due one" {
-  var book = Book(season_of(2, [contract("bank", 2, 15), contract("auto", 2, 15)]))
-  book.start_game()
+  var book = first_game(season_of([contract("bank", 2, 15), contract("auto", 2, 15)], games: 2))
   cues = book.start_break("timeout")
   expect describe(book.season, cues) == "bank 15, auto 15, bank 15, auto 15"
   (start, rest) = each((15, "bank 15, bank 15, auto 15"), (0, "auto 15, bank 15, auto 15"))
@@ -603,7 +587,7 @@ test "the last cue of an earlier version's list can be dropped" {
 }
 
 test "the example in README.md" {
-  source = json.encode(season_with([contract("bank", 6, seconds: 15), contract("cars", 3)]))
+  source = json.encode(season_of([contract("bank", 6, seconds: 15), contract("cars", 3)]))
   season = json.decode_strict<Season>(source)
   var book = Book(season)
   book.start_game()
@@ -620,7 +604,7 @@ test "the example in README.md" {
 }
 
 test "the readers that README.md names refuse or skip an unknown field, as it says" {
-  season = season_with([])
+  season = season_of([])
   source = json.encode(season).replace("rivals", "rival")
   expect json.decode_strict<Season>(source) fails json.Error { .. }
   expect json.decode<Season>(source).rivals == []
@@ -633,13 +617,13 @@ test "the readers that README.md names refuse or skip an unknown field, as it sa
 }
 
 test "a saved book with a misspelled rival is refused" {
-  saved = json.encode(first_game([contract("cola"), contract("pop")]))
+  saved = json.encode(first_game(season_of([contract("cola"), contract("pop")])))
   edited = saved.replace(`[["cola","pop"]]`, `[["cola","Pop"]]`)
   expect json.decode_saved<Book>(edited) fails json.Error { .. }
 }
 
 test "a saved book is read exactly when a new one could have its season" (other: Season) {
-  base = season_with([contract("cola")])
+  base = season_of([contract("cola")])
   season = with_part_of(base, other)
   saved = json.encode(Book(base)).replace(json.encode(base), json.encode(season))
   made = Book(season) catch _ {

@@ -1,18 +1,29 @@
-import ./samples { contract, describe, season_with }
+import ./samples { contract, describe, season_of }
 import ./season { Contract, HouseSpot, Name }
 
 fn owed(count: Count, chances: Int) -> Bid { Bid { limit: count, due: count, chances } }
 
-fn cue_list(seconds: Seconds, bids: [(Contract, Bid)], waiting: [Announcement] = []) -> Text {
-  season = season_with(bids.map(((sold, _)) => sold))
+// Fills a break from these contracts' bids. The waiting announcements all have one rank, and each
+// house spot comes with its completed showings.
+fn cue_list(
+  seconds: Seconds,
+  bids: [(Contract, Bid)],
+  rivals: List<List<Name>> = [["cola", "pop"]],
+  house_spots: [(HouseSpot, Size)] = [],
+  waiting: [Announcement] = [],
+) -> Text {
+  contracts = bids.map(((sold, _)) => sold)
+  season = season_of(contracts, rivals: rivals, house: house_spots.map(((spot, _)) => spot))
   ranks = List.filled(waiting.size, i128(0))
-  describe(season, fill(season, seconds, waiting, ranks, bids.map(((_, bid)) => bid), []))
+  shown = house_spots.map(((_, showings)) => showings)
+  describe(season, fill(season, seconds, waiting, ranks, bids.map(((_, bid)) => bid), shown))
 }
 
 const cola = contract("cola")
 const pop = contract("pop")
 const bank = contract("bank")
 const cars = contract("cars")
+const three_rivals: List<List<Name>> = [["cola", "pop", "cars"]]
 
 test "the fewest chances go first, then the most owed, then the first listed" {
   expect cue_list(89, [(cola, owed(5, 9)), (bank, owed(1, 2)), (cars, owed(1, 3))])
@@ -49,8 +60,8 @@ test "announcements come first, and one that doesn't fit waits" {
     Announcement { name: "anthem", seconds: 50 },
     Announcement { name: "parking", seconds: 10 },
   ]
-  expect cue_list(60, [(bank, owed(2, 0))], waiting) == "exits 20, parking 10, bank 30"
-  expect cue_list(80, [(bank, owed(2, 0))], waiting) == "exits 20, anthem 50, parking 10"
+  expect cue_list(60, [(bank, owed(2, 0))], waiting: waiting) == "exits 20, parking 10, bank 30"
+  expect cue_list(80, [(bank, owed(2, 0))], waiting: waiting) == "exits 20, anthem 50, parking 10"
 }
 
 test "rivals share a break only with someone between them" {
@@ -79,18 +90,13 @@ test "an early spot that had no place goes in once another makes one" {
 }
 
 test "the due rivals that early spots stand between needn't be the nearest due spots" {
-  sponsors: List<Name> = ["cola", "pop", "soda", "a", "b", "c", "d", "e"]
   groups = "cola pop,cola soda,pop a,pop b,soda a,soda b c,soda b d"
-  season = Season {
-    ..season_with(sponsors.map(name => contract(name, seconds: 1))),
-    sponsors,
-    rivals: groups.split(',').map(group => group.words().map(name => "{name}")),
-  }
+  rivals: List<List<Name>> = groups.split(',').map(group => group.words().map(name => "{name}"))
 
-  // The first three are due, and every early one but e is a rival of soda.
-  bids = List.filled(3, owed(1, 1)) + List.filled(5, early)
-  expect describe(season, fill(season, 8, [], [], bids, []))
-    == "cola 1, c 1, pop 1, d 1, a 1, b 1, e 1, soda 1"
+  // Every early one but e is a rival of soda.
+  bids = ["cola", "pop", "soda"].map(name => (contract(name, seconds: 1), owed(1, 1)))
+    + ["a", "b", "c", "d", "e"].map(name => (contract(name, seconds: 1), early))
+  expect cue_list(8, bids, rivals) == "cola 1, c 1, pop 1, d 1, a 1, b 1, e 1, soda 1"
 }
 
 test "rivalry is between sponsors, whatever their contracts are called" {
@@ -129,17 +135,13 @@ test "a due spot that a rival had blocked gets its full length before more plays
 }
 
 test "a due spot that a rival had blocked stays short if that lets another one in" {
-  pops = Contract { ..pop, shorter: [10] }
-  contracts: List<Contract> = [
-    cola,
-    pops,
-    contract("cars", seconds: 10),
-    contract("bank", seconds: 10),
+  bids: List<(Contract, Bid)> = [
+    (cola, owed(1, 1)),
+    (Contract { ..pop, shorter: [10] }, owed(1, 2)),
+    (contract("cars", seconds: 10), owed(1, 3)),
+    (contract("bank", seconds: 10), Bid { limit: 3, due: 0, chances: 0 }),
   ]
-  season = Season { ..season_with(contracts), rivals: [["cola", "pop", "cars"]] }
-  bids = [owed(1, 1), owed(1, 2), owed(1, 3), Bid { limit: 3, due: 0, chances: 0 }]
-  expect describe(season, fill(season, 70, [], [], bids, []))
-    == "cola 30, bank 10, pop 10, bank 10, cars 10"
+  expect cue_list(70, bids, three_rivals) == "cola 30, bank 10, pop 10, bank 10, cars 10"
 }
 
 test "spare time lengthens the earlier spot first" {
@@ -147,35 +149,34 @@ test "spare time lengthens the earlier spot first" {
   expect cue_list(45, bids) == "bank 30, cars 10"
 }
 
-// Here cars is a rival of cola and pop too.
-fn with_house_spots(seconds: Seconds, bids: [(Contract, Bid)]) -> Text {
-  season = Season {
-    ..season_with(bids.map(((sold, _)) => sold)),
-    rivals: [["cola", "pop", "cars"]],
-    house: [
-      HouseSpot { name: "shop", seconds: 15 },
-      HouseSpot { name: "logo", seconds: 5 },
-      HouseSpot { name: "wave", seconds: 5 },
-    ],
-  }
-
-  describe(season, fill(season, seconds, [], [], bids.map(((_, bid)) => bid), [0, 9, 0]))
-}
+const logo_shown_most: List<(HouseSpot, Size)> = [
+  (HouseSpot { name: "shop", seconds: 15 }, 0),
+  (HouseSpot { name: "logo", seconds: 5 }, 9),
+  (HouseSpot { name: "wave", seconds: 5 }, 0),
+]
 
 test "each house spot separates rivals once, and a tie goes to the first listed" {
   rivals = [(cola, owed(1, 1)), (pop, owed(1, 2)), (cars, owed(1, 3))]
-  expect with_house_spots(100, rivals) == "cola 30, logo 5, pop 30, wave 5, cars 30"
-  expect with_house_spots(99, rivals) == "cola 30, logo 5, pop 30, shop 15, wave 5"
+  expect cue_list(100, rivals, three_rivals, logo_shown_most)
+    == "cola 30, logo 5, pop 30, wave 5, cars 30"
+  expect cue_list(99, rivals, three_rivals, logo_shown_most)
+    == "cola 30, logo 5, pop 30, shop 15, wave 5"
 }
 
 test "rivals are separated by a due spot before a house spot, and by that before an early one" {
   rivals: List<(Contract, Bid)> = [(cola, owed(1, 1)), (pop, owed(1, 2))]
-  expect with_house_spots(95, rivals + [(bank, owed(1, 9))]) == "cola 30, bank 30, pop 30, wave 5"
-  expect with_house_spots(95, rivals + [(bank, early)]) == "cola 30, logo 5, pop 30, bank 30"
+  expect cue_list(95, rivals + [(bank, owed(1, 9))], three_rivals, logo_shown_most)
+    == "cola 30, bank 30, pop 30, wave 5"
+  expect cue_list(95, rivals + [(bank, early)], three_rivals, logo_shown_most)
+    == "cola 30, logo 5, pop 30, bank 30"
 }
 
 test "no house spot makes a place for a due spot that its limit keeps out" {
   at_its_limit = Bid { limit: 0, due: 1, chances: 2 }
-  expect with_house_spots(70, [(cola, owed(1, 1)), (pop, at_its_limit), (bank, early)])
-    == "cola 30, bank 30, wave 5, logo 5"
+  expect cue_list(
+    70,
+    [(cola, owed(1, 1)), (pop, at_its_limit), (bank, early)],
+    three_rivals,
+    logo_shown_most,
+  ) == "cola 30, bank 30, wave 5, logo 5"
 }

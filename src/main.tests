@@ -3,7 +3,7 @@ import server/scenarios {
   CommandResult, check_all_or_nothing, check_concurrent, read_file, run_command, start_command,
   write_file,
 }
-import ./samples { contract, house_spots, logo, season_of, season_with, with_part_of }
+import ./samples { contract, house_spots, logo, season_of, with_part_of }
 import ./season { Announcement, Contract }
 
 const example: [u8] = embed "../examples/season.json"
@@ -143,7 +143,7 @@ test "a season with a mistake makes no book" with scenarios {
 
 // A season of three games, in which bank has a 10-second spot with these terms.
 fn bank_season(terms: Str) -> Text {
-  json.encode(season_with([])).replace(
+  json.encode(Season { ..season_of([contract("bank")]), contracts: [] }).replace(
     `"contracts":[`,
     `"contracts":[{"name":"bank","sponsor":"bank","seconds":10,` + terms + "}",
   )
@@ -211,7 +211,7 @@ fn play_two_of_bank(ending: Str) {
 
 test "house spots are printed with (house) as their sponsor" with scenarios {
   bank = Contract { ..contract("bank"), shorter: [15] }
-  season = json.encode(Season { ..season_with([bank]), games: 1, house: house_spots })
+  season = json.encode(season_of([bank], games: 1, house: house_spots))
   scenarios.run(main, autostart: false, files: [("season", season)], () => {
     for command in ["new season", "start"] { _ = output(command) }
     expect output("stoppage timeout") == """
@@ -245,7 +245,8 @@ fn in_first_game(season: Season, scene: fn()) {
 }
 
 test "drop prints the new list, and status and resume go by it" with scenarios {
-  in_first_game(samples.three_sponsors(), () => {
+  contracts = [contract("bank", 1, 20), contract("auto", 1, 15), contract("deli", 1, 10)]
+  in_first_game(season_of(contracts, games: 1, rivals: []), () => {
     _ = output("stoppage timeout")
     cue_list = """
       Game 1, break 1.
@@ -265,8 +266,8 @@ test "drop prints the new list, and status and resume go by it" with scenarios {
 }
 
 test "a drop that's refused says why, and leaves the book alone" with scenarios {
-  var season = Season { ..season_with([contract("bank", seconds: 20)]), games: 1 }
-  season.announcements.push(Announcement { name: "exits", seconds: 10 })
+  exits = Announcement { name: "exits", seconds: 10 }
+  season = season_of([contract("bank", seconds: 20)], games: 1, announcements: [exits])
   in_first_game(season, () => {
     expect run_command("book drop 0") == refusal(1, "no break is under way")
     _ = output("stoppage timeout")
@@ -287,8 +288,8 @@ test "a drop that's refused says why, and leaves the book alone" with scenarios 
 }
 
 test "a drop from between rivals is refused, and a list empties from its end" with scenarios {
-  rivals = season_with([contract("cola"), contract("pop")])
-  in_first_game(Season { ..rivals, house: house_spots }, () => {
+  season = season_of([contract("cola"), contract("pop")], house: house_spots)
+  in_first_game(season, () => {
     _ = output("stoppage timeout 65")  // This cues cola 30, logo 5 and pop 30.
     before = read_file("book")
     expect run_command("book drop 30")
@@ -301,8 +302,8 @@ test "a drop from between rivals is refused, and a list empties from its end" wi
 }
 
 test "a drop may leave a house spot ahead of a sponsor's, and the book still opens" with scenarios {
-  rivals = season_of(1, [contract("cola", 1, 15), contract("pop", 1, 15)])
-  in_first_game(Season { ..rivals, house: [logo] }, () => {
+  season = season_of([contract("cola", 1, 15), contract("pop", 1, 15)], games: 1, house: [logo])
+  in_first_game(season, () => {
     _ = output("stoppage timeout")  // This cues cola, logo and pop.
     expect run_command("book drop 15")
       == refusal(1, "dropping that cue would put rivals back to back")
@@ -333,8 +334,8 @@ fn check_cannot_withdraw(name: Str) {
 }
 
 test "an added announcement can be corrected or called off, but the season's can't" with scenarios {
-  var season = season_of(1, [contract("bank", 1, 10)])
-  season.announcements.push(Announcement { name: "exits", seconds: 10 })
+  exits = Announcement { name: "exits", seconds: 10 }
+  season = season_of([contract("bank", 1, 10)], games: 1, announcements: [exits])
   in_first_game(season, () => {
     _ = output("announce 'lost child' 100")
     expect output("withdraw 'lost child'") == "Game 1 is in play.\nWAITING  LENGTH\nexits    10s"
@@ -412,7 +413,7 @@ test "each announcement ends up recorded or missed, unless it was added and with
 
 test "two house spots with one name make no book" with scenarios {
   with_book([], () => {
-    season = json.encode(Season { ..season_with([]), house: house_spots })
+    season = json.encode(season_of([], house: house_spots))
     write_file("bad", season.replace("shop", "logo"))
     expect run_command("other new bad")
       == refusal(2, "the season can't be used: \"logo\" is listed twice")
@@ -436,7 +437,7 @@ test "a book with a mistyped rival is refused, and the command names the mistake
 
 test "any mistake in a book's season is named in the words that new uses" (other: Season)
     with scenarios {
-  base = season_with([contract("cola")])
+  base = season_of([contract("cola")])
   season = json.encode(with_part_of(base, other))
   saved = json.encode(Book(base)).replace(json.encode(base), season)
   scenarios.run(main, autostart: false, files: [("season", season), ("book", saved)], () => {
@@ -555,7 +556,7 @@ test "a book that has lost a required announcement is refused" with scenarios {
 test "a book that goes over a limit or has a wrong house spot is refused" with scenarios {
   cola = Contract { ..contract("cola", 3, 10), max_per_break: 2, max_per_game: 2, max_ahead: 1 }
   pop = Contract { ..contract("pop", seconds: 10), last_game: 1 }
-  season = json.encode(Season { ..season_with([cola, pop]), house: house_spots })
+  season = json.encode(season_of([cola, pop], house: house_spots))
 
   // The cues are pop 10 (spot 1), logo 5 (house 2), cola 10 (spot 0) twice and noise 20 (house 0).
   // They're under way, or in the record of this game, or of the one before.

@@ -1,13 +1,13 @@
-import ./samples { contract, season_with }
+import ./samples { contract, season_of }
 import ./season { Stoppage }
 
 fn schedule(promised: Contract) -> List<Int> {
-  season = Season { ..season_with([]), games: 4 }
+  season = season_of([], games: 4)
   List.filled_by(5, game => Int(due_by(season, promised, game)))
 }
 
 fn chances(of: Contract, game: Game, timeouts_so_far: Int = 0) -> i128 {
-  chances_left(season_with([]), of, game, Map.of_pairs([("timeout", timeouts_so_far)]))
+  chances_left(season_of([]), of, game, Map.of_pairs([("timeout", timeouts_so_far)]))
 }
 
 test "a promise is spread evenly over its games" {
@@ -42,7 +42,7 @@ test "chances end with a contract's last game, and its makeups have the rest of 
 test "the largest counts don't overflow" {
   most = (1 << 31) - 1
   stoppages = List.filled_by(8, i => Stoppage { kind: "{i}", seconds: 60, per_game: most })
-  season = Season { ..season_with([]), games: most, stoppages }
+  season = Season { ..season_of([], games: most), stoppages }
   expect due_by(season, contract("cola", most), most - 1) == most - 1
   expect chances_left(season, contract("cola"), 1, Map()) == i128(most) * most * 8
 }

@@ -1,41 +1,42 @@
 // Small seasons for the tests to start from.
+import ./book { Book }
 import ./cues { Cue }
-import ./season { Contract, Count, Game, HouseSpot, Name, Season, Seconds, Stoppage }
+import ./season { Announcement, Contract, Count, Game, HouseSpot, Name, Season, Seconds, Stoppage }
 
 // A contract that has its sponsor's name.
 pub fn contract(name: Name, showings: Count = 1, seconds: Seconds = 30) -> Contract {
   Contract { name, sponsor: name, showings, seconds }
 }
 
-// Three games, each with two 60-second timeouts and a 120-second halftime.
-pub fn season_with(contracts: List<Contract>) -> Season {
+// Each game has two 60-second timeouts and a 120-second halftime. The sponsors are those that the
+// rivals and the contracts name.
+pub fn season_of(
+  contracts: List<Contract>,
+  games: Game = 3,
+  rivals: List<List<Name>> = [["cola", "pop"]],
+  announcements: List<Announcement> = [],
+  house: List<HouseSpot> = [],
+) -> Season {
+  named = rivals.flat_map(group => copy group) + contracts.map(sold => sold.sponsor)
   Season {
-    games: 3,
+    games,
     stoppages: [
       Stoppage { kind: "timeout", seconds: 60, per_game: 2 },
       Stoppage { kind: "halftime", seconds: 120, per_game: 1 },
     ],
-    sponsors: ["cola", "pop", "bank", "cars"],
-    rivals: [["cola", "pop"]],
+    sponsors: Set.of(named).keys(),
+    rivals,
     contracts,
+    announcements,
+    house,
   }
 }
 
-// The same, with this many games, and whichever other sponsors the contracts name.
-pub fn season_of(games: Game, contracts: List<Contract>) -> Season {
-  var season = Season { ..season_with(contracts), games }
-  for sold in contracts { season.sponsors.push_unique(sold.sponsor) }
-  season
-}
-
-// One game, in which bank, auto and deli are each due one spot.
-pub fn three_sponsors() -> Season {
-  contracts: List<Contract> = [
-    contract("bank", 1, 20),
-    contract("auto", 1, 15),
-    contract("deli", 1, 10),
-  ]
-  Season { ..season_with(contracts), games: 1, sponsors: ["bank", "auto", "deli"], rivals: [] }
+// A new book of the season, with its first game in play.
+pub fn first_game(season: Season) -> Book {
+  var book = Book(season)
+  book.start_game()
+  book
 }
 
 pub const logo = HouseSpot { name: "logo", seconds: 5 }

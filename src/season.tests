@@ -1,6 +1,7 @@
-import ./samples { contract, season_with }
+import ./samples { contract, season_of }
 
-fn check_one(only: Contract) { season_with([only]).check() }
+// Checks a season whose sponsors are cola and pop.
+fn check_one(only: Contract) { Season { ..season_of([]), contracts: [only] }.check() }
 
 test "a season is read from JSON, with defaults for what it leaves out" {
   text = `
@@ -10,13 +11,13 @@ test "a season is read from JSON, with defaults for what it leaves out" {
         {"kind": "timeout", "seconds": 60, "per_game": 2},
         {"kind": "halftime", "seconds": 120, "per_game": 1}
       ],
-      "sponsors": ["cola", "pop", "bank", "cars"],
+      "sponsors": ["cola", "pop"],
       "rivals": [["cola", "pop"]],
       "contracts": [{"name": "cola", "sponsor": "cola", "showings": 1, "seconds": 30}]
     }
     `
   season = json.decode_strict<Season>(text)
-  expect season == season_with([contract("cola")])
+  expect season == season_of([contract("cola")])
   season.check()
 }
 
@@ -35,17 +36,17 @@ test "a contract that can't be met as it's written is refused" {
 }
 
 test "a group of rivals that would keep nobody apart is refused" {
-  base = season_with([])
+  base = season_of([])
   expect Season { ..base, rivals: [["cola", "Pop"]] }.check() fails :unknown_sponsor("Pop")
   expect Season { ..base, rivals: [["cola"], ["pop"]] }.check() fails :lone_rival
   expect Season { ..base, rivals: [["cola", "cola"]] }.check() fails :repeated_name("cola")
 }
 
 test "a name can't mean two things" {
-  base = season_with([])
+  base = season_of([])
   exits = Announcement { name: "exits", seconds: 20 }
   stoppages = base.stoppages + base.stoppages
-  expect season_with([contract("pop"), contract("pop")]).check() fails :repeated_name("pop")
+  expect season_of([contract("pop"), contract("pop")]).check() fails :repeated_name("pop")
   expect Season { ..base, stoppages }.check() fails :repeated_name("timeout")
   expect Season { ..base, sponsors: ["pop", "pop"] }.check() fails :repeated_name("pop")
   expect Season { ..base, announcements: [exits, exits] }.check() fails :repeated_name("exits")
@@ -53,6 +54,6 @@ test "a name can't mean two things" {
 
 test "an announcement's games are in the season" {
   exits = Announcement { name: "exits", seconds: 20, games: [1, 4] }
-  season = Season { ..season_with([]), announcements: [exits] }
+  season = Season { ..season_of([]), announcements: [exits] }
   expect season.check() fails :games_out_of_range("exits")
 }
