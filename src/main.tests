@@ -8,15 +8,11 @@ import ./season { Announcement, Contract }
 
 const example: [u8] = embed "../examples/season.json"
 
-fn example_text() -> Str { example.utf8() else panic("the example is UTF-8") }
-
-// Starts with a new book of the example season, and runs these commands on it.
-fn with_book(commands: [Str], scene: fn()) { with_book_of(example_text(), commands, scene) }
-
-// The same, for another season of three games.
-fn with_book_of(season: Str, commands: [Str], scene: fn()) {
+// Starts with a new book of this season's JSON, and runs these commands on it.
+fn with_book(season: [u8], commands: [Str], scene: fn()) {
+  games = json.decode<Season>(season).games
   scenarios.run(main, autostart: false, files: [("season", season)], () => {
-    expect output("new season") == "Games played: 0 of 3."
+    expect output("new season") == "Games played: 0 of {games}."
     for command in commands { _ = output(command) }
     scene()
   })
@@ -34,7 +30,7 @@ fn refusal(exit_code: u8, message: Str) -> CommandResult {
 }
 
 test "a break is cued, can be printed again, and is cut short" with scenarios {
-  with_book([], () => {
+  with_book(example, [], () => {
     expect output("start") == "Game 1 is in play.\nWAITING  LENGTH\nexits    10s"
     cue_list = """
       Game 1, break 1.
@@ -58,7 +54,7 @@ test "a break is cued, can be printed again, and is cut short" with scenarios {
 }
 
 test "a stoppage can have its own length, and an announcement can be added" with scenarios {
-  with_book(["start", "announce keys 5"], () => {
+  with_book(example, ["start", "announce keys 5"], () => {
     expect output("stoppage injury 4") == "Game 1, break 1.\nNothing to play."
     expect output("resume 60") == "Nothing was cued."
     expect output("stoppage injury 9")
@@ -67,7 +63,7 @@ test "a stoppage can have its own length, and an announcement can be added" with
 }
 
 test "the record has what was completed, and the rest is owed at the next game" with scenarios {
-  with_book(["start"], () => {
+  with_book(example, ["start"], () => {
     expect output("record") == "Nothing has been shown."
     expect output("makeups") == "No makeups are owed."
     for command in ["stoppage timeout", "resume 47"] { _ = output(command) }
@@ -90,7 +86,7 @@ test "the record has what was completed, and the rest is owed at the next game" 
 }
 
 test "a season with no breaks misses its announcements and owes everything" with scenarios {
-  with_book(["start", "end", "start", "end", "start"], () => {
+  with_book(example, ["start", "end", "start", "end", "start"], () => {
     expect output("end") == """
       Games played: 3 of 3.
       MISSED ANNOUNCEMENT
@@ -116,7 +112,7 @@ test "a season with no breaks misses its announcements and owes everything" with
 }
 
 test "a command that's refused leaves the book alone" with scenarios {
-  with_book(["start"], () => {
+  with_book(example, ["start"], () => {
     before = read_file("book")
     expect run_command("book resume 5") == refusal(1, "no break is under way")
     expect run_command("book new season") == refusal(2, "\"book\": it already exists")
@@ -129,13 +125,13 @@ test "a command that's refused leaves the book alone" with scenarios {
 }
 
 test "a season with a mistake makes no book" with scenarios {
-  with_book([], () => {
-    write_file("bad", example_text().replace(`"Peak Pop"]]`, `"Peak"]]`))
+  with_book(example, [], () => {
+    write_file("bad", example.replace(`"Peak Pop"]]`, `"Peak"]]`))
     expect run_command("other new bad")
       == refusal(2, "the season can't be used: \"Peak\" isn't one of the season's sponsors")
 
     // Were this skipped, the rivals would play back to back.
-    write_file("bad", example_text().replace("rivals", "rival"))
+    write_file("bad", example.replace("rivals", "rival"))
     expect run_command("other new bad").exit_code == 2
     expect run_command("other start") == refusal(2, "\"other\": no such file or folder")
   })
@@ -151,7 +147,7 @@ fn bank_season(terms: Str) -> Text {
 
 test "a max_per_game has to fit a contract's showings in its own games" with scenarios {
   games = each(`"first_game":2`, `"last_game":2`)
-  with_book([], () => {
+  with_book(example, [], () => {
     write_file("five", bank_season(`"showings":5,"max_per_game":2,` + games))
     reason = "the max_per_game of bank is too low to fit its showings in its games"
     expect run_command("other new five") == refusal(2, "the season can't be used: {reason}")
@@ -164,7 +160,7 @@ test "a max_per_game has to fit a contract's showings in its own games" with sce
 
 test "a limit that's out of range makes no book" with scenarios {
   (field, least) = each(("max_per_break", 1), ("max_per_game", 1), ("max_ahead", 0))
-  with_book([], () => {
+  with_book(example, [], () => {
     write_file("bad", bank_season("\"showings\":0,\"{field}\":{least - 1}"))
     expect run_command("other new bad").exit_code == 2
     expect read_file("other") is none
@@ -176,11 +172,10 @@ test "a limit that's out of range makes no book" with scenarios {
 
 test "what can't be shown is printed last, until the season is over" with scenarios {
   season = bank_season(`"showings":5,"max_per_game":2`)
-  scenarios.run(main, autostart: false, files: [("season", season)], () => {
-    for command in ["new season", "start"] {
-      _ = output(command)
-      expect output("makeups") == "No makeups are owed."
-    }
+  with_book(season, [], () => {
+    expect output("makeups") == "No makeups are owed."
+    _ = output("start")
+    expect output("makeups") == "No makeups are owed."
 
     one = "SPOTS  CONTRACT  SPONSOR\n1      bank      bank"
     warning = "\n\nCan't be shown this season:\n{one}"
@@ -212,8 +207,7 @@ fn play_two_of_bank(ending: Str) {
 test "house spots are printed with (house) as their sponsor" with scenarios {
   bank = Contract { ..contract("bank"), shorter: [15] }
   season = json.encode(season_of([bank], games: 1, house: house_spots))
-  scenarios.run(main, autostart: false, files: [("season", season)], () => {
-    for command in ["new season", "start"] { _ = output(command) }
+  with_book(season, ["start"], () => {
     expect output("stoppage timeout") == """
       Game 1, break 1.
       START  LENGTH  CUE    SPONSOR
@@ -236,17 +230,9 @@ test "house spots are printed with (house) as their sponsor" with scenarios {
   })
 }
 
-// Starts the first game of a new book of this season.
-fn in_first_game(season: Season, scene: fn()) {
-  scenarios.run(main, autostart: false, files: [("season", json.encode(season))], () => {
-    for command in ["new season", "start"] { _ = output(command) }
-    scene()
-  })
-}
-
 test "drop prints the new list, and status and resume go by it" with scenarios {
   contracts = [contract("bank", 1, 20), contract("auto", 1, 15), contract("deli", 1, 10)]
-  in_first_game(season_of(contracts, games: 1, rivals: []), () => {
+  with_book(json.encode(season_of(contracts, games: 1, rivals: [])), ["start"], () => {
     _ = output("stoppage timeout")
     cue_list = """
       Game 1, break 1.
@@ -268,7 +254,7 @@ test "drop prints the new list, and status and resume go by it" with scenarios {
 test "a drop that's refused says why, and leaves the book alone" with scenarios {
   exits = Announcement { name: "exits", seconds: 10 }
   season = season_of([contract("bank", seconds: 20)], games: 1, announcements: [exits])
-  in_first_game(season, () => {
+  with_book(json.encode(season), ["start"], () => {
     expect run_command("book drop 0") == refusal(1, "no break is under way")
     _ = output("stoppage timeout")
     before = read_file("book")
@@ -289,7 +275,7 @@ test "a drop that's refused says why, and leaves the book alone" with scenarios 
 
 test "a drop from between rivals is refused, and a list empties from its end" with scenarios {
   season = season_of([contract("cola"), contract("pop")], house: house_spots)
-  in_first_game(season, () => {
+  with_book(json.encode(season), ["start"], () => {
     _ = output("stoppage timeout 65")  // This cues cola 30, logo 5 and pop 30.
     before = read_file("book")
     expect run_command("book drop 30")
@@ -303,7 +289,7 @@ test "a drop from between rivals is refused, and a list empties from its end" wi
 
 test "a drop may leave a house spot ahead of a sponsor's, and the book still opens" with scenarios {
   season = season_of([contract("cola", 1, 15), contract("pop", 1, 15)], games: 1, house: [logo])
-  in_first_game(season, () => {
+  with_book(json.encode(season), ["start"], () => {
     _ = output("stoppage timeout")  // This cues cola, logo and pop.
     expect run_command("book drop 15")
       == refusal(1, "dropping that cue would put rivals back to back")
@@ -336,7 +322,7 @@ fn check_cannot_withdraw(name: Str) {
 test "an added announcement can be corrected or called off, but the season's can't" with scenarios {
   exits = Announcement { name: "exits", seconds: 10 }
   season = season_of([contract("bank", 1, 10)], games: 1, announcements: [exits])
-  in_first_game(season, () => {
+  with_book(json.encode(season), ["start"], () => {
     _ = output("announce 'lost child' 100")
     expect output("withdraw 'lost child'") == "Game 1 is in play.\nWAITING  LENGTH\nexits    10s"
     _ = output("announce 'lost child' 10")
@@ -379,7 +365,7 @@ type Step = announce(Notice) | withdraw(Notice) | stoppage | cut_off | play_out
 test "each announcement ends up recorded or missed, unless it was added and withdrawn" (
   steps: List<Step>,
 ) with scenarios {
-  with_book(["start"], () => {
+  with_book(example, ["start"], () => {
     var required: List<Notice> = [:exits], added_and_waiting = List<Notice>()
     for step in steps + [:cut_off] {
       match step {
@@ -412,7 +398,7 @@ test "each announcement ends up recorded or missed, unless it was added and with
 }
 
 test "two house spots with one name make no book" with scenarios {
-  with_book([], () => {
+  with_book(example, [], () => {
     season = json.encode(season_of([], house: house_spots))
     write_file("bad", season.replace("shop", "logo"))
     expect run_command("other new bad")
@@ -422,7 +408,7 @@ test "two house spots with one name make no book" with scenarios {
 }
 
 test "a book with a mistyped rival is refused, and the command names the mistake" with scenarios {
-  with_book([], () => {
+  with_book(example, [], () => {
     saved = read_file("book") else panic("the book was made")
     damaged = saved.replace(`"Peak Pop"]]`, `"Peak Pup"]]`)
     write_file("book", damaged)
@@ -439,8 +425,9 @@ test "any mistake in a book's season is named in the words that new uses" (other
     with scenarios {
   base = season_of([contract("cola")])
   season = json.encode(with_part_of(base, other))
-  saved = json.encode(Book(base)).replace(json.encode(base), season)
-  scenarios.run(main, autostart: false, files: [("season", season), ("book", saved)], () => {
+  with_book(json.encode(base), [], () => {
+    write_file("season", season)
+    write_file("book", json.encode(Book(base)).replace(json.encode(base), season))
     made = run_command("other new season")
     expected = match made.stderr.strip_prefix("sponsors: the season can't be used: ") {
       some(mistake) => refusal(2, "the book can't be read: " + mistake.trim_suffix("\n"))
@@ -453,7 +440,7 @@ test "any mistake in a book's season is named in the words that new uses" (other
 
 test "a book that contradicts itself is refused, and left as it is" with scenarios {
   // One of harbor-opener's two spots (spot 2) is in the record, and the other is cued.
-  with_book(["start", "stoppage timeout", "resume 30", "stoppage halftime"], () => {
+  with_book(example, ["start", "stoppage timeout", "resume 30", "stoppage halftime"], () => {
     saved = read_file("book") else panic("the book was made")
     (from, to) = each(
       (`"missed":[]}`, ""),
@@ -474,8 +461,8 @@ test "a book that contradicts itself is refused, and left as it is" with scenari
 
 // Makes one edit to the book that these commands leave. Then it has to be refused, and left as it
 // is.
-fn check_edit_is_refused(commands: [Str], replacement: (Str, Str), season: Str? = none) {
-  with_book_of(season else example_text(), commands, () => {
+fn check_edit_is_refused(commands: [Str], replacement: (Str, Str), season: [u8] = example) {
+  with_book(season, commands, () => {
     (from, to) = replacement
     saved = read_file("book") else panic("the book was made")
     damaged = saved.replace(from, to)
@@ -574,7 +561,7 @@ test "a book that goes over a limit or has a wrong house spot is refused" with s
 }
 
 test "a cue list that was lost can be printed again" with scenarios {
-  with_book(["start"], () => {
+  with_book(example, ["start"], () => {
     process = start_command("book stoppage timeout")
     process.close_output()
     expect process.wait_for_exit(1m) == 3
@@ -597,6 +584,7 @@ test "two commands at once act as if one ran after the other" (
   second: Concurrent,
 ) with scenarios {
   with_book(
+    example,
     ["start", "stoppage timeout"],
     () => check_concurrent(first.arguments, second.arguments),
   )
@@ -605,21 +593,23 @@ test "two commands at once act as if one ran after the other" (
 test "a cued announcement is withdrawn before or after another command" (other: Concurrent)
     with scenarios {
   with_book(
+    example,
     ["start", "announce keys 5", "stoppage timeout"],
     () => check_concurrent("book withdraw keys", other.arguments),
   )
 }
 
 test "whatever fails, a break is recorded whole or not at all" with scenarios {
-  with_book(["start", "stoppage timeout"], () => check_all_or_nothing("book resume 47"))
+  with_book(example, ["start", "stoppage timeout"], () => check_all_or_nothing("book resume 47"))
 }
 
 test "whatever fails, a cue is dropped or the book is as it was" with scenarios {
-  with_book(["start", "stoppage timeout"], () => check_all_or_nothing("book drop 10"))
+  with_book(example, ["start", "stoppage timeout"], () => check_all_or_nothing("book drop 10"))
 }
 
 test "whatever fails, an announcement is withdrawn or the book is as it was" with scenarios {
   with_book(
+    example,
     ["start", "announce keys 5", "stoppage timeout"],
     () => check_all_or_nothing("book withdraw keys"),
   )
