@@ -1,4 +1,4 @@
-import ./samples { contract, describe, season_of }
+import ./tests/samples { contract, describe, season_of }
 import ./season { Contract, HouseSpot, Name }
 
 fn owed(count: Count, chances: Int) -> Bid { Bid { limit: count, due: count, chances } }

@@ -3,13 +3,13 @@ import server/scenarios {
   CommandResult, check_all_or_nothing, check_concurrent, read_file, run_command, start_command,
   write_file,
 }
-import ./samples { contract, house_spots, logo, season_of, with_part_of }
+import ./tests/samples { contract, house_spots, logo, season_of, with_part_of }
 import ./season { Announcement, Contract }
 
-const example: [u8] = embed "../examples/season.json"
+pub const example: [u8] = embed "../examples/season.json"
 
 // Starts with a new book of this season's JSON, and runs these commands on it.
-fn with_book(season: [u8], commands: [Str], scene: fn()) {
+pub fn with_book(season: [u8], commands: [Str], scene: fn()) {
   games = json.decode<Season>(season).games
   scenarios.run(main, autostart: false, files: [("season", season)], () => {
     expect output("new season") == "Games played: 0 of {games}."
@@ -19,13 +19,13 @@ fn with_book(season: [u8], commands: [Str], scene: fn()) {
 }
 
 // What a command prints, without the last newline. It has to succeed.
-fn output(command: Str) -> Text {
+pub fn output(command: Str) -> Text {
   result = run_command("book {command}")
   expect result.exit_code == 0 and result.stderr == ""
   result.stdout.strip_suffix("\n") else panic("output ends with a newline")
 }
 
-fn refusal(exit_code: u8, message: Str) -> CommandResult {
+pub fn refusal(exit_code: u8, message: Str) -> CommandResult {
   CommandResult { exit_code, stderr: "sponsors: {message}\n" }
 }
 
@@ -226,88 +226,6 @@ test "house spots are printed with (house) as their sponsor" with scenarios {
       GAME  BREAK  LENGTH  CUE    SPONSOR
       1     1      30s     bank   bank
       1     1      20s     noise  (house)
-      """
-  })
-}
-
-test "drop prints the new list, and status and resume go by it" with scenarios {
-  contracts = [contract("bank", 1, 20), contract("auto", 1, 15), contract("deli", 1, 10)]
-  with_book(json.encode(season_of(contracts, games: 1, rivals: [])), ["start"], () => {
-    _ = output("stoppage timeout")
-    cue_list = """
-      Game 1, break 1.
-      START  LENGTH  CUE   SPONSOR
-      0s     20s     bank  bank
-      20s    10s     deli  deli
-      """
-    expect output("drop 20") == cue_list
-    expect output("status") == cue_list
-    expect output("resume 30") == """
-      RESULT     LENGTH  CUE   SPONSOR
-      delivered  20s     bank  bank
-      delivered  10s     deli  deli
-      """
-    expect output("end").ends_with("SPOTS  CONTRACT  SPONSOR\n1      auto      auto")
-  })
-}
-
-test "a drop that's refused says why, and leaves the book alone" with scenarios {
-  exits = Announcement { name: "exits", seconds: 10 }
-  season = season_of([contract("bank", seconds: 20)], games: 1, announcements: [exits])
-  with_book(json.encode(season), ["start"], () => {
-    expect run_command("book drop 0") == refusal(1, "no break is under way")
-    _ = output("stoppage timeout")
-    before = read_file("book")
-    expect run_command("book drop 0")
-      == refusal(1, "that cue is a required announcement, which can't be dropped")
-    for start in [15, 30] {
-      expect run_command("book drop {start}") == refusal(1, "no cue starts at that second")
-    }
-
-    for bad in ["drop -1", "drop soon", "drop 10.5", "drop"] {
-      expect run_command("book {bad}").exit_code == 2
-    }
-
-    expect read_file("book") == before
-    expect output("drop 10").ends_with("SPONSOR\n0s     10s     exits  (required)")
-  })
-}
-
-test "a drop from between rivals is refused, and a list empties from its end" with scenarios {
-  season = season_of([contract("cola"), contract("pop")], house: house_spots)
-  with_book(json.encode(season), ["start"], () => {
-    _ = output("stoppage timeout 65")  // This cues cola 30, logo 5 and pop 30.
-    before = read_file("book")
-    expect run_command("book drop 30")
-      == refusal(1, "dropping that cue would put rivals back to back")
-    expect read_file("book") == before
-
-    for command in ["drop 35", "drop 30"] { _ = output(command) }
-    expect output("drop 0") == "Game 1, break 1.\nNothing to play."
-  })
-}
-
-test "a drop may leave a house spot ahead of a sponsor's, and the book still opens" with scenarios {
-  season = season_of([contract("cola", 1, 15), contract("pop", 1, 15)], games: 1, house: [logo])
-  with_book(json.encode(season), ["start"], () => {
-    _ = output("stoppage timeout")  // This cues cola, logo and pop.
-    expect run_command("book drop 15")
-      == refusal(1, "dropping that cue would put rivals back to back")
-    cue_list = """
-      Game 1, break 1.
-      START  LENGTH  CUE   SPONSOR
-      0s     5s      logo  (house)
-      5s     15s     pop   pop
-      """
-    expect output("drop 0") == cue_list
-    expect output("status") == cue_list
-
-    _ = output("resume 20")
-    expect output("end").ends_with("SPOTS  CONTRACT  SPONSOR\n1      cola      cola")
-    expect output("record") == """
-      GAME  BREAK  LENGTH  CUE   SPONSOR
-      1     1      5s      logo  (house)
-      1     1      15s     pop   pop
       """
   })
 }

@@ -1,4 +1,4 @@
-import ./samples { contract, season_of }
+import ./tests/samples { contract, season_of }
 import ./season { Stoppage }
 
 fn schedule(promised: Contract) -> List<Int> {

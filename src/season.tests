@@ -1,4 +1,4 @@
-import ./samples { contract, season_of }
+import ./tests/samples { contract, season_of }
 
 // Checks a season whose sponsors are cola and pop.
 fn check_one(only: Contract) { Season { ..season_of([]), contracts: [only] }.check() }

@@ -1,7 +1,9 @@
-// Small seasons for the tests to start from.
-import ./book { Book }
-import ./cues { Cue }
-import ./season { Announcement, Contract, Count, Game, HouseSpot, Name, Season, Seconds, Stoppage }
+// What the tests start from. Make a season with `season_of`, and then use `first_game` to test the
+// library, or `with_book` in main.tests to test the command. To fill one break from bids of your
+// own, use `cue_list` in lineup.tests.
+import ../book { Book, Elapsed }
+import ../cues { Cue }
+import ../season { Announcement, Contract, Count, Game, HouseSpot, Name, Season, Seconds, Stoppage }
 
 // A contract that has its sponsor's name.
 pub fn contract(name: Name, showings: Count = 1, seconds: Seconds = 30) -> Contract {
@@ -37,6 +39,18 @@ pub fn first_game(season: Season) -> Book {
   var book = Book(season)
   book.start_game()
   book
+}
+
+// Plays a break that lasts `elapsed` seconds, and returns its cue list.
+pub fn play(edit book: Book, kind: Str, expected: Seconds? = none, elapsed: Elapsed = 999) -> Text {
+  cues = book.start_break(kind, expected)
+  _ = book.resume(elapsed)
+  describe(book.season, cues)
+}
+
+pub fn next_game(edit book: Book) {
+  book.end_game()
+  book.start_game()
 }
 
 pub const logo = HouseSpot { name: "logo", seconds: 5 }

@@ -2,9 +2,9 @@
 // The model calls none of the library's functions.
 import json
 import random
-import ./book { Book, Makeup, Refusal, Shortfall }
-import ./cues { Cue }
-import ./season { Announcement, Contract, HouseSpot, Name, Season, Seconds, Stoppage }
+import ../book { Book, Makeup, Refusal, Shortfall }
+import ../cues { Cue }
+import ../season { Announcement, Contract, HouseSpot, Name, Season, Seconds, Stoppage }
 
 const kinds: List<Name> = ["timeout", "halftime", "injury"]
 const sponsors: List<Name> = ["a", "b", "c", "d"]
