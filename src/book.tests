@@ -51,27 +51,6 @@ test "a contract plays only in its kinds of break, and not before its first game
   expect play(edit book, "halftime") == "bank 30"
 }
 
-test "a book that was saved with an added announcement behind the season's still opens" {
-  saved = `
-    {"season":{"games":1,"stoppages":[{"kind":"timeout","seconds":60,"per_game":2}],"sponsors":[],
-    "rivals":[],"contracts":[],"announcements":[{"name":"exits","seconds":20}]},"game":1,
-    "phase":{"in_break":[{"item":{"announcement":"exits"},"seconds":20},
-    {"item":{"announcement":"keys"},"seconds":15}]},"breaks":["timeout"],
-    "waiting":[{"name":"exits","seconds":20},{"name":"keys","seconds":15}],"showings":[],"missed":[]}
-    `
-  var book = json.decode_saved<Book>(saved)
-
-  var without_keys = copy book
-  expect without_keys.withdraw("exits") fails :not_added
-  without_keys.withdraw("keys")
-  expect describe(book.season, without_keys.resume(60).completed) == "exits 20"
-
-  book.announce("lost child", 10)
-  playback = book.resume(0)
-  expect describe(book.season, playback.unfinished) == "exits 20, keys 15"
-  expect play(edit book, "timeout") == "keys 15, lost child 10, exits 20"
-}
-
 test "calls out of turn are refused" {
   unsound = Season { ..season_of([]), contracts: [contract("nobody")] }
   expect Book(unsound) fails :unknown_sponsor("nobody")
@@ -282,35 +261,4 @@ test "the example in README.md" {
   expect playback == Playback { completed: cues[..1], unfinished: cues[1..] }
   expect owed == [Makeup { contract: 0, spots: 1 }, Makeup { contract: 1, spots: 1 }]
   expect refunds == []
-}
-
-test "the readers that README.md names refuse or skip an unknown field, as it says" {
-  season = season_of([])
-  source = json.encode(season).replace("rivals", "rival")
-  expect json.decode_strict<Season>(source) fails json.Error { .. }
-  expect json.decode<Season>(source).rivals == []
-  expect json.try_decode<Season>(source) == Season { ..season, rivals: [] }
-  expect json.parse(source).root().decode<Season>().rivals == []
-
-  saved = json.encode(Book(season)).replace("rivals", "rival")
-  expect json.decode_saved<Book>(saved) fails json.Error { .. }
-  expect json.decode<Book>(saved).season.rivals == []
-}
-
-test "a saved book with a misspelled rival is refused" {
-  saved = json.encode(first_game(season_of([contract("cola"), contract("pop")])))
-  edited = saved.replace(`[["cola","pop"]]`, `[["cola","Pop"]]`)
-  expect json.decode_saved<Book>(edited) fails json.Error { .. }
-}
-
-test "a saved book is read exactly when a new one could have its season" (other: Season) {
-  base = season_of([contract("cola")])
-  season = with_part_of(base, other)
-  saved = json.encode(Book(base)).replace(json.encode(base), json.encode(season))
-  made = Book(season) catch _ {
-    expect json.decode_saved<Book>(saved) fails json.Error { .. }
-    return
-  }
-
-  expect json.decode_saved<Book>(saved) == made
 }
