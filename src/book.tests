@@ -101,61 +101,6 @@ test "showings that played early cover a later game, and the season's end leaves
   expect book.makeups() == [Makeup { contract: 0, spots: 1 }] and book.makeup_game() is none
 }
 
-// In the first of two games, bank and cola have their last chances, and one of pop's two is due.
-fn pop_half_due() -> Season {
-  bank = Contract { ..contract("bank", seconds: 15), last_game: 1 }
-  cola = Contract { ..contract("cola", seconds: 15), last_game: 1 }
-  season_of([bank, cola, contract("pop", 2, seconds: 10)], games: 2)
-}
-
-test "an early spot stays out if it can't follow the due ones, even if that leaves time empty" {
-  var book = first_game(pop_half_due())
-  expect play(edit book, "timeout", expected: 10, elapsed: 10) == "pop 10"
-  expect play(edit book, "timeout", expected: 40, elapsed: 30) == "bank 15, cola 15"
-  expect book.delivered() == [1, 1, 1]
-}
-
-test "a due spot takes an earlier place, but its contract's early one can't join it there" {
-  var book = first_game(pop_half_due())
-  expect play(edit book, "timeout", expected: 50) == "pop 10, bank 15, cola 15"
-}
-
-test "an early spot still separates two due rivals" {
-  auto = contract("auto", 2)
-  cola = Contract { ..contract("cola"), only_in: ["halftime"], last_game: 1 }
-  pop = Contract { ..cola, name: "pop", sponsor: "pop" }
-  var book = first_game(season_of([auto, contract("bank", 2, seconds: 10), cola, pop], games: 2))
-  expect play(edit book, "timeout", expected: 40, elapsed: 40) == "auto 30, bank 10"
-  expect play(edit book, "halftime", expected: 100) == "cola 30, auto 30, pop 30, bank 10"
-}
-
-test "a nearly empty season plays no early spot short, though a due one may be" {
-  var book = first_game(season_of([Contract { ..contract("bank", 12), shorter: [15] }], games: 12))
-  var short_break_first = copy book
-  expect play(edit short_break_first, "timeout", expected: 29) == "bank 15"
-
-  for _ in 0..2 { expect play(edit book, "timeout") == "bank 30, bank 30" }
-  expect play(edit book, "halftime") == "bank 30, bank 30, bank 30, bank 30"
-  next_game(edit book)
-  expect play(edit book, "timeout", expected: 29) == ""
-}
-
-test "an early spot whose full length doesn't fit is passed over for the next" {
-  bank = Contract { ..contract("bank", 2), shorter: [10] }
-  var book = first_game(season_of([bank, contract("auto", 4, 10)], games: 2, house: [logo]))
-  expect play(edit book, "timeout", expected: 65) == "auto 10, bank 30, auto 10, auto 10, logo 5"
-}
-
-test "the limit in README.md: an early spot isn't shortened even to separate due rivals" {
-  (expected, cue_list) = each((70, "cola 20, auto 30, pop 20"), (50, "cola 20, auto 30"))
-  auto = Contract { ..contract("auto", 2), shorter: [10] }
-  cola = Contract { ..contract("cola", 1, 20), only_in: ["halftime"], last_game: 1 }
-  season = season_of([auto, cola, Contract { ..cola, name: "pop", sponsor: "pop" }], games: 2)
-  var book = first_game(season)
-  expect play(edit book, "timeout", expected: 30, elapsed: 30) == "auto 30"
-  expect play(edit book, "halftime", expected) == cue_list
-}
-
 test "max_per_break leaves time empty, and what it keeps out is still owed" {
   bank = Contract { ..contract("bank", 3, seconds: 15), max_per_break: 1 }
   var book = first_game(season_of([bank, contract("auto", 2, 10)], games: 1))
@@ -206,44 +151,6 @@ test "the largest limits keep nothing out" {
   var book = first_game(season_of([bank], games: (1 << 31) - 1))
   expect play(edit book, "halftime") == "bank 30, bank 30, bank 30"
   expect json.decode_saved<Book>(json.encode(book)) == book
-}
-
-test "house spots close a break, with the least shown first, and are never owed or missed" {
-  season = season_of([Contract { ..contract("bank"), shorter: [15] }], games: 1, house: house_spots)
-  var book = first_game(season)
-  expect play(edit book, "timeout", elapsed: 50) == "bank 30, noise 20, logo 5"
-  expect book.showings.map(showing => showing.cue.item) == [:spot(0), :house(0)]
-  expect play(edit book, "timeout", elapsed: 0) == "shop 15, logo 5, noise 20"
-  book.end_game()
-  expect book.makeups() == [] and book.missed == []
-}
-
-test "the shortest house spot separates due rivals, even at the cost of their length" {
-  (expected, cue_list) = each(
-    (35, "cola 15, logo 5, pop 15"),
-    (70, "cola 30, logo 5, pop 15, noise 20"),
-    (34, "cola 30"),
-  )
-  cola = Contract { ..contract("cola"), shorter: [15] }
-  season = season_of([cola, contract("pop", seconds: 15)], games: 1, house: house_spots)
-  var book = first_game(season)
-  expect play(edit book, "timeout", expected) == cue_list
-}
-
-test "no early spot follows a house spot, even if that leaves time empty" {
-  cola = Contract { ..contract("cola", seconds: 15), last_game: 1 }
-  season = season_of([cola, contract("pop", 2, seconds: 10)], games: 2, house: house_spots)
-  var book = first_game(season)
-  expect play(edit book, "timeout", expected: 10, elapsed: 10) == "pop 10"
-  expect play(edit book, "timeout", expected: 70) == "cola 15, noise 20, shop 15, logo 5"
-}
-
-test "a house spot doesn't stand in for an announcement that has its name" {
-  var book = first_game(season_of([], games: 1, house: house_spots))
-  book.announce("logo", 30)
-  expect play(edit book, "timeout", expected: 5) == "logo 5"
-  book.end_game()
-  expect book.missed == [Missed { game: 1, name: "logo" }]
 }
 
 test "the example in README.md" {

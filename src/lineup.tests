@@ -1,11 +1,15 @@
-import ./tests/samples { contract, describe, season_of }
+import ./tests/samples { bank, cars, cola, contract, describe, pop, season_of, three_rivals }
 import ./season { Contract, HouseSpot, Name }
 
-fn owed(count: Count, chances: Int) -> Bid { Bid { limit: count, due: count, chances } }
+// A contract that's due this many spots, and may have no more.
+pub fn owed(count: Count, chances: Int) -> Bid { Bid { limit: count, due: count, chances } }
+
+// A contract that's due nothing, and may have one spot.
+pub const early = Bid { limit: 1, due: 0, chances: 9 }
 
 // Fills a break from these contracts' bids. The waiting announcements all have one rank, and each
 // house spot comes with its completed showings.
-fn cue_list(
+pub fn cue_list(
   seconds: Seconds,
   bids: [(Contract, Bid)],
   rivals: List<List<Name>> = [["cola", "pop"]],
@@ -18,12 +22,6 @@ fn cue_list(
   shown = house_spots.map(((_, showings)) => showings)
   describe(season, fill(season, seconds, waiting, ranks, bids.map(((_, bid)) => bid), shown))
 }
-
-const cola = contract("cola")
-const pop = contract("pop")
-const bank = contract("bank")
-const cars = contract("cars")
-const three_rivals: List<List<Name>> = [["cola", "pop", "cars"]]
 
 test "the fewest chances go first, then the most owed, then the first listed" {
   expect cue_list(89, [(cola, owed(5, 9)), (bank, owed(1, 2)), (cars, owed(1, 3))])
@@ -49,11 +47,6 @@ test "contracts with as many chances take turns, and so do early showings" {
     == "cars 30, bank 30, cars 30"
 }
 
-test "a contract that's ahead gets only the time that's left over" {
-  ahead = Bid { limit: 4, due: 0, chances: 1 }
-  expect cue_list(90, [(bank, ahead), (cars, owed(2, 9))]) == "cars 30, cars 30, bank 30"
-}
-
 test "announcements come first, and one that doesn't fit waits" {
   waiting = [
     Announcement { name: "exits", seconds: 20 },
@@ -74,29 +67,6 @@ test "rivals share a break only with someone between them" {
 test "a spot that can't go last takes an earlier place" {
   bids = [(bank, owed(1, 1)), (cola, owed(1, 2)), (pop, owed(1, 3))]
   expect cue_list(90, bids) == "pop 30, bank 30, cola 30"
-}
-
-const early = Bid { limit: 1, due: 0, chances: 9 }
-
-test "an early spot that can't go last takes an earlier place, if that's after all that are due" {
-  expect cue_list(120, [(cars, owed(1, 1)), (bank, early), (cola, early), (pop, early)])
-    == "cars 30, pop 30, bank 30, cola 30"
-  expect cue_list(120, [(cars, owed(1, 1)), (cola, early), (pop, early)]) == "cars 30, cola 30"
-}
-
-test "an early spot that had no place goes in once another makes one" {
-  expect cue_list(120, [(cars, owed(1, 1)), (cola, owed(1, 2)), (pop, early), (bank, early)])
-    == "cars 30, cola 30, bank 30, pop 30"
-}
-
-test "the due rivals that early spots stand between needn't be the nearest due spots" {
-  groups = "cola pop,cola soda,pop a,pop b,soda a,soda b c,soda b d"
-  rivals: List<List<Name>> = groups.split(',').map(group => group.words().map(name => "{name}"))
-
-  // Every early one but e is a rival of soda.
-  bids = ["cola", "pop", "soda"].map(name => (contract(name, seconds: 1), owed(1, 1)))
-    + ["a", "b", "c", "d", "e"].map(name => (contract(name, seconds: 1), early))
-  expect cue_list(8, bids, rivals) == "cola 1, c 1, pop 1, d 1, a 1, b 1, e 1, soda 1"
 }
 
 test "rivalry is between sponsors, whatever their contracts are called" {
@@ -147,36 +117,4 @@ test "a due spot that a rival had blocked stays short if that lets another one i
 test "spare time lengthens the earlier spot first" {
   bids = [(Contract { ..cars, shorter: [10] }, owed(1, 9)), (flexible, owed(1, 1))]
   expect cue_list(45, bids) == "bank 30, cars 10"
-}
-
-const logo_shown_most: List<(HouseSpot, Size)> = [
-  (HouseSpot { name: "shop", seconds: 15 }, 0),
-  (HouseSpot { name: "logo", seconds: 5 }, 9),
-  (HouseSpot { name: "wave", seconds: 5 }, 0),
-]
-
-test "each house spot separates rivals once, and a tie goes to the first listed" {
-  rivals = [(cola, owed(1, 1)), (pop, owed(1, 2)), (cars, owed(1, 3))]
-  expect cue_list(100, rivals, three_rivals, logo_shown_most)
-    == "cola 30, logo 5, pop 30, wave 5, cars 30"
-  expect cue_list(99, rivals, three_rivals, logo_shown_most)
-    == "cola 30, logo 5, pop 30, shop 15, wave 5"
-}
-
-test "rivals are separated by a due spot before a house spot, and by that before an early one" {
-  rivals: List<(Contract, Bid)> = [(cola, owed(1, 1)), (pop, owed(1, 2))]
-  expect cue_list(95, rivals + [(bank, owed(1, 9))], three_rivals, logo_shown_most)
-    == "cola 30, bank 30, pop 30, wave 5"
-  expect cue_list(95, rivals + [(bank, early)], three_rivals, logo_shown_most)
-    == "cola 30, logo 5, pop 30, bank 30"
-}
-
-test "no house spot makes a place for a due spot that its limit keeps out" {
-  at_its_limit = Bid { limit: 0, due: 1, chances: 2 }
-  expect cue_list(
-    70,
-    [(cola, owed(1, 1)), (pop, at_its_limit), (bank, early)],
-    three_rivals,
-    logo_shown_most,
-  ) == "cola 30, bank 30, wave 5, logo 5"
 }

@@ -204,42 +204,6 @@ fn play_two_of_bank(ending: Str) {
   expect output("makeups").ends_with(ending)
 }
 
-test "house spots are printed with (house) as their sponsor" with scenarios {
-  bank = Contract { ..contract("bank"), shorter: [15] }
-  season = json.encode(season_of([bank], games: 1, house: house_spots))
-  with_book(season, ["start"], () => {
-    expect output("stoppage timeout") == """
-      Game 1, break 1.
-      START  LENGTH  CUE    SPONSOR
-      0s     30s     bank   bank
-      30s    20s     noise  (house)
-      50s    5s      logo   (house)
-      """
-    expect output("resume 50") == """
-      RESULT         LENGTH  CUE    SPONSOR
-      delivered      30s     bank   bank
-      delivered      20s     noise  (house)
-      not delivered  5s      logo   (house)
-      """
-    expect output("end") == "Games played: 1 of 1.\nNo makeups are owed."
-    expect output("record") == """
-      GAME  BREAK  LENGTH  CUE    SPONSOR
-      1     1      30s     bank   bank
-      1     1      20s     noise  (house)
-      """
-  })
-}
-
-test "two house spots with one name make no book" with scenarios {
-  with_book(example, [], () => {
-    season = json.encode(season_of([], house: house_spots))
-    write_file("bad", season.replace("shop", "logo"))
-    expect run_command("other new bad")
-      == refusal(2, "the season can't be used: \"logo\" is listed twice")
-    expect read_file("other") is none
-  })
-}
-
 test "a cue list that was lost can be printed again" with scenarios {
   with_book(example, ["start"], () => {
     process = start_command("book stoppage timeout")

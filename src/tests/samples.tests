@@ -10,6 +10,12 @@ pub fn contract(name: Name, showings: Count = 1, seconds: Seconds = 30) -> Contr
   Contract { name, sponsor: name, showings, seconds }
 }
 
+pub const cola = contract("cola")
+pub const pop = contract("pop")
+pub const bank = contract("bank")
+pub const cars = contract("cars")
+pub const three_rivals: List<List<Name>> = [["cola", "pop", "cars"]]
+
 // Each game has two 60-second timeouts and a 120-second halftime. The sponsors are those that the
 // rivals and the contracts name.
 pub fn season_of(
