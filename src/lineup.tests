@@ -1,5 +1,6 @@
-import ./tests/samples { bank, cars, cola, contract, describe, pop, season_of, three_rivals }
+// Where rivals go in a break, and how long each spot plays. Other topics are in tests/.
 import ./season { Contract, HouseSpot, Name }
+import ./tests/samples { bank, cars, cola, contract, describe, pop, season_of, three_rivals }
 
 // A contract that's due this many spots, and may have no more.
 pub fn owed(count: Count, chances: Int) -> Bid { Bid { limit: count, due: count, chances } }
@@ -21,40 +22,6 @@ pub fn cue_list(
   ranks = List.filled(waiting.size, i128(0))
   shown = house_spots.map(((_, showings)) => showings)
   describe(season, fill(season, seconds, waiting, ranks, bids.map(((_, bid)) => bid), shown))
-}
-
-test "the fewest chances go first, then the most owed, then the first listed" {
-  expect cue_list(89, [(cola, owed(5, 9)), (bank, owed(1, 2)), (cars, owed(1, 3))])
-    == "bank 30, cars 30"
-  expect cue_list(30, [(bank, owed(1, 2)), (cars, owed(2, 2))]) == "cars 30"
-  expect cue_list(30, [(bank, owed(1, 2)), (cars, owed(1, 2))]) == "bank 30"
-}
-
-test "a spot that's too long doesn't hold up one that fits" {
-  expect cue_list(45, [(contract("bank", seconds: 60), owed(1, 0)), (cars, owed(1, 9))])
-    == "cars 30"
-  expect cue_list(29, [(cars, owed(1, 9))]) == ""
-}
-
-test "the fewest chances get all that's due first, and only up to their limit" {
-  expect cue_list(900, [(bank, owed(2, 1)), (cars, owed(1, 9))]) == "bank 30, bank 30, cars 30"
-}
-
-test "contracts with as many chances take turns, and so do early showings" {
-  expect cue_list(900, [(bank, owed(2, 9)), (cars, owed(1, 9))]) == "bank 30, cars 30, bank 30"
-  ahead = Bid { limit: 2, due: 0, chances: 9 }
-  expect cue_list(90, [(bank, ahead), (cars, Bid { ..ahead, chances: 1 })])
-    == "cars 30, bank 30, cars 30"
-}
-
-test "announcements come first, and one that doesn't fit waits" {
-  waiting = [
-    Announcement { name: "exits", seconds: 20 },
-    Announcement { name: "anthem", seconds: 50 },
-    Announcement { name: "parking", seconds: 10 },
-  ]
-  expect cue_list(60, [(bank, owed(2, 0))], waiting: waiting) == "exits 20, parking 10, bank 30"
-  expect cue_list(80, [(bank, owed(2, 0))], waiting: waiting) == "exits 20, anthem 50, parking 10"
 }
 
 test "rivals share a break only with someone between them" {

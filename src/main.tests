@@ -1,10 +1,9 @@
-// These tests run the real main on a simulated machine.
+// These tests run the real main on a simulated machine. They cover its output, its exit codes and
+// its saving. Those that are about one topic, such as drops, are in tests/.
 import server/scenarios {
   CommandResult, check_all_or_nothing, check_concurrent, read_file, run_command, start_command,
   write_file,
 }
-import ./tests/samples { contract, house_spots, logo, season_of, with_part_of }
-import ./season { Announcement, Contract }
 
 pub const example: [u8] = embed "../examples/season.json"
 
@@ -62,55 +61,6 @@ test "a stoppage can have its own length, and an announcement can be added" with
   })
 }
 
-test "the record has what was completed, and the rest is owed at the next game" with scenarios {
-  with_book(example, ["start"], () => {
-    expect output("record") == "Nothing has been shown."
-    expect output("makeups") == "No makeups are owed."
-    for command in ["stoppage timeout", "resume 47"] { _ = output(command) }
-    owed = """
-      Makeups owed at game 2:
-      SPOTS  CONTRACT  SPONSOR
-      3      fizz      Fizz Cola
-      2      peak      Peak Pop
-      1      ace-film  Ace Motors
-      """
-    expect output("end") == "Games played: 1 of 3.\n{owed}"
-    expect output("makeups") == owed
-    expect output("record") == """
-      GAME  BREAK  LENGTH  CUE            SPONSOR
-      1     1      10s     exits          (required)
-      1     1      15s     harbor-opener  Harbor Bank
-      1     1      15s     harbor-opener  Harbor Bank
-      """
-  })
-}
-
-test "a season with no breaks misses its announcements and owes everything" with scenarios {
-  with_book(example, ["start", "end", "start", "end", "start"], () => {
-    expect output("end") == """
-      Games played: 3 of 3.
-      MISSED ANNOUNCEMENT
-      exits
-      fan-night
-      Still owed, with no games left:
-      SPOTS  CONTRACT       SPONSOR
-      9      fizz           Fizz Cola
-      6      peak           Peak Pop
-      2      harbor-opener  Harbor Bank
-      3      ace-film       Ace Motors
-      """
-    expect output("record") == """
-      Nothing has been shown.
-
-      GAME  MISSED ANNOUNCEMENT
-      1     exits
-      2     exits
-      3     exits
-      3     fan-night
-      """
-  })
-}
-
 test "a command that's refused leaves the book alone" with scenarios {
   with_book(example, ["start"], () => {
     before = read_file("book")
@@ -135,73 +85,6 @@ test "a season with a mistake makes no book" with scenarios {
     expect run_command("other new bad").exit_code == 2
     expect run_command("other start") == refusal(2, "\"other\": no such file or folder")
   })
-}
-
-// A season of three games, in which bank has a 10-second spot with these terms.
-fn bank_season(terms: Str) -> Text {
-  json.encode(Season { ..season_of([contract("bank")]), contracts: [] }).replace(
-    `"contracts":[`,
-    `"contracts":[{"name":"bank","sponsor":"bank","seconds":10,` + terms + "}",
-  )
-}
-
-test "a max_per_game has to fit a contract's showings in its own games" with scenarios {
-  games = each(`"first_game":2`, `"last_game":2`)
-  with_book(example, [], () => {
-    write_file("five", bank_season(`"showings":5,"max_per_game":2,` + games))
-    reason = "the max_per_game of bank is too low to fit its showings in its games"
-    expect run_command("other new five") == refusal(2, "the season can't be used: {reason}")
-    expect read_file("other") is none
-
-    write_file("four", bank_season(`"showings":4,"max_per_game":2,` + games))
-    expect run_command("other new four").exit_code == 0
-  })
-}
-
-test "a limit that's out of range makes no book" with scenarios {
-  (field, least) = each(("max_per_break", 1), ("max_per_game", 1), ("max_ahead", 0))
-  with_book(example, [], () => {
-    write_file("bad", bank_season("\"showings\":0,\"{field}\":{least - 1}"))
-    expect run_command("other new bad").exit_code == 2
-    expect read_file("other") is none
-
-    write_file("good", bank_season("\"showings\":0,\"{field}\":{least}"))
-    expect run_command("other new good").exit_code == 0
-  })
-}
-
-test "what can't be shown is printed last, until the season is over" with scenarios {
-  season = bank_season(`"showings":5,"max_per_game":2`)
-  with_book(season, [], () => {
-    expect output("makeups") == "No makeups are owed."
-    _ = output("start")
-    expect output("makeups") == "No makeups are owed."
-
-    one = "SPOTS  CONTRACT  SPONSOR\n1      bank      bank"
-    warning = "\n\nCan't be shown this season:\n{one}"
-    owed = "Makeups owed at game 2:\nSPOTS  CONTRACT  SPONSOR\n2      bank      bank{warning}"
-    expect output("end") == "Games played: 1 of 3.\n{owed}"
-    expect output("makeups") == owed
-
-    play_two_of_bank(warning)
-    expect output("makeups") == "No makeups are owed.{warning}"
-    expect output("end").ends_with(warning)
-
-    play_two_of_bank(warning)
-    expect output("end") == "Games played: 3 of 3.\nStill owed, with no games left:\n{one}"
-  })
-}
-
-// Starts a game, whose first timeout shows bank twice. `makeups` has to end the same way
-// throughout.
-fn play_two_of_bank(ending: Str) {
-  _ = output("start")
-  expect output("makeups").ends_with(ending)
-  expect output("stoppage timeout")
-    .ends_with("SPONSOR\n0s     10s     bank  bank\n10s    10s     bank  bank")
-  expect output("makeups").ends_with(ending)
-  _ = output("resume 60")
-  expect output("makeups").ends_with(ending)
 }
 
 test "a cue list that was lost can be printed again" with scenarios {

@@ -1,5 +1,5 @@
-import ./tests/samples { contract, season_of }
 import ./season { Stoppage }
+import ./tests/samples { contract, season_of }
 
 fn schedule(promised: Contract) -> List<Int> {
   season = season_of([], games: 4)

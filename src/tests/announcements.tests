@@ -1,7 +1,18 @@
 // Which announcements are cued, in what order, and which are missed.
 import ../book { Missed }
+import ../lineup { cue_list, owed }
 import ../season { Announcement, Name }
-import ./samples { contract, first_game, next_game, play, season_of }
+import ./samples { bank, contract, first_game, next_game, play, season_of }
+
+test "announcements come first, and one that doesn't fit waits" {
+  waiting = [
+    Announcement { name: "exits", seconds: 20 },
+    Announcement { name: "anthem", seconds: 50 },
+    Announcement { name: "parking", seconds: 10 },
+  ]
+  expect cue_list(60, [(bank, owed(2, 0))], waiting: waiting) == "exits 20, parking 10, bank 30"
+  expect cue_list(80, [(bank, owed(2, 0))], waiting: waiting) == "exits 20, anthem 50, parking 10"
+}
 
 test "an announcement is cued until it's completed, in each of its games" {
   exits = Announcement { name: "exits", seconds: 20 }

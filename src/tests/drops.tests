@@ -88,9 +88,8 @@ test "a spot between rivals can't be dropped until one of them is" {
 }
 
 test "a house spot between rivals can't be dropped until one of them is" {
-  season =
-    season_of([contract("cola", 2, 10), contract("pop", seconds: 10)], games: 1, house: house_spots)
-  var book = first_game(season)
+  contracts = [contract("cola", 2, 10), contract("pop", seconds: 10)]
+  var book = first_game(season_of(contracts, games: 1, house: house_spots))
   cues = book.start_break("timeout", expected: 55)
   expect describe(book.season, cues) == "cola 10, cola 10, logo 5, pop 10, noise 20"
   expect drop(edit book, 10) == "cola 10, logo 5, pop 10, noise 20"
