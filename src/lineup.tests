@@ -1,6 +1,10 @@
 // Where rivals go in a break, and how long each spot plays. Other topics are in tests/.
+import json
+import ./book { Book }
 import ./season { Contract, HouseSpot, Name }
-import ./tests/samples { bank, cars, cola, contract, describe, pop, season_of, three_rivals }
+import ./tests/samples {
+  bank, cars, cola, contract, describe, first_game, play, pop, season_of, three_rivals,
+}
 
 // A contract that's due this many spots, and may have no more.
 pub fn owed(count: Count, chances: Int) -> Bid { Bid { limit: count, due: count, chances } }
@@ -40,6 +44,23 @@ test "rivalry is between sponsors, whatever their contracts are called" {
   diet = Contract { ..cola, name: "diet" }
   expect cue_list(90, [(diet, owed(1, 1)), (pop, owed(1, 2)), (cola, owed(1, 3))])
     == "diet 30, cola 30"
+}
+
+test "rivalry doesn't chain from one group to another" {
+  contracts = ["cola", "soda", "pop"].map(name => contract(name, 1, 15))
+  var book = first_game(season_of(contracts, games: 1, rivals: [["cola", "pop"], ["pop", "soda"]]))
+  expect play(edit book, "timeout") == "cola 15, soda 15"
+}
+
+test "one break may end with a sponsor and the next begin with its rival" {
+  var book = first_game(season_of([contract("cola", 1, 15), contract("pop", 1, 15)], games: 1))
+  expect play(edit book, "timeout", elapsed: 15) == "cola 15"
+  expect play(edit book, "timeout", elapsed: 15) == "pop 15"
+  book.end_game()
+
+  reopened = json.decode_saved<Book>(json.encode(book))
+  expect describe(book.season, reopened.showings.map(showing => showing.cue)) == "cola 15, pop 15"
+  expect reopened.makeups() == []
 }
 
 const flexible = Contract { ..bank, shorter: [10, 20] }

@@ -75,6 +75,13 @@ test "an early spot whose full length doesn't fit is passed over for the next" {
   expect play(edit book, "timeout", expected: 65) == "auto 10, bank 30, auto 10, auto 10, logo 5"
 }
 
+test "early spots rank by chances that count their shortest version" {
+  flexible = Contract { ..contract("bank", 2, 90), shorter: [10] }
+  var book = first_game(season_of([flexible, contract("auto", 2, 90)], games: 2))
+  expect play(edit book, "timeout", expected: 180, elapsed: 180) == "auto 90, bank 90"
+  expect play(edit book, "halftime") == "auto 90"
+}
+
 test "the limit in README.md: an early spot isn't shortened even to separate due rivals" {
   (expected, cue_list) = each((70, "cola 20, auto 30, pop 20"), (50, "cola 20, auto 30"))
   auto = Contract { ..contract("auto", 2), shorter: [10] }

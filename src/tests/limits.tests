@@ -124,3 +124,17 @@ fn play_two_of_bank(ending: Str) {
   _ = output("resume 60")
   expect output("makeups").ends_with(ending)
 }
+
+test "the limit in README.md: a lack of breaks gets no warning" with scenarios {
+  bank = Contract { ..contract("bank", 20, 10), max_per_break: 1 }
+  auto = Contract { ..contract("auto", 2, 90), only_in: ["timeout"] }
+  with_book(json.encode(season_of([bank, auto], games: 2)), ["start"], () => {
+    expect output("end") == """
+      Games played: 1 of 2.
+      Makeups owed at game 2:
+      SPOTS  CONTRACT  SPONSOR
+      10     bank      bank
+      1      auto      auto
+      """
+  })
+}

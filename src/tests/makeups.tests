@@ -4,7 +4,7 @@ import ../book { Makeup, Showing }
 import ../cues { Cue }
 import ../main { example, output, with_book }
 import ../season { Contract }
-import ./samples { contract, first_game, next_game, play, season_of }
+import ./samples { bank, contract, describe, first_game, next_game, play, season_of }
 
 test "a spot that's cut off isn't delivered, and is cued again" {
   var book = first_game(season_of([contract("bank"), contract("cars")]))
@@ -16,6 +16,26 @@ test "a spot that's cut off isn't delivered, and is cued again" {
     Showing { game: 1, break_number: 2, cue: Cue { item: :spot(1), seconds: 30 } },
   ]
   expect play(edit book, "timeout") == ""
+}
+
+test "a shorter version is a whole showing, and a break that runs long gets no more cues" {
+  season = season_of([Contract { ..bank, shorter: [15] }, contract("auto")], games: 1)
+  var book = first_game(season)
+  expect play(edit book, "timeout", expected: 20, elapsed: 200) == "bank 15"
+  book.end_game()
+  expect describe(season, book.showings.map(showing => showing.cue)) == "bank 15"
+  expect book.makeups() == [Makeup { contract: 1, spots: 1 }]
+}
+
+test "the limit in README.md: a game that's sold exactly full can end up owing" {
+  lengths = [("bank", 15), ("auto", 15), ("deli", 45), ("soda", 45), ("trust", 120)]
+  contracts = lengths.map(((name, seconds)) => contract(name, 1, seconds))
+  var book = first_game(season_of(contracts, games: 1))
+  expect play(edit book, "timeout", elapsed: 60) == "bank 15, auto 15"
+  expect play(edit book, "timeout", elapsed: 60) == "deli 45"
+  expect play(edit book, "halftime", elapsed: 120) == "soda 45"
+  book.end_game()
+  expect book.makeups() == [Makeup { contract: 4, spots: 1 }]
 }
 
 test "what a game fell short by is owed at the next, until it's shown" {
@@ -36,6 +56,15 @@ test "a makeup plays after its contract's last game" {
   next_game(edit book)
   expect play(edit book, "timeout") == "bank 30"
   expect book.makeups() == []
+}
+
+test "a makeup waits behind a contract that has as many chances and is owed more" {
+  auto = Contract { ..contract("auto", 2), first_game: 2 }
+  var book = first_game(season_of([Contract { ..bank, last_game: 1 }, auto], games: 2))
+  book.end_game()
+  expect book.makeups() == [Makeup { contract: 0, spots: 1 }]
+  book.start_game()
+  expect play(edit book, "timeout", expected: 30) == "auto 30"
 }
 
 test "showings that played early cover a later game, and the season's end leaves the rest owed" {

@@ -18,6 +18,16 @@ test "a withdrawal adds and lengthens nothing, and a name that's added again wai
   expect play(edit book, "timeout") == "lost child 45"
 }
 
+test "a name that's withdrawn and added again waits behind the other added ones" {
+  exits = Announcement { name: "exits", seconds: 10 }
+  var book = first_game(season_of([], games: 1, announcements: [exits]))
+  book.announce("keys", 5)
+  book.announce("lost child", 15)
+  book.withdraw("keys")
+  book.announce("keys", 5)
+  expect play(edit book, "timeout") == "lost child 15, keys 5, exits 10"
+}
+
 fn check_cannot_withdraw(name: Str) {
   before = read_file("book")
   expect run_command("book withdraw '{name}'")
