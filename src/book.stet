@@ -2,6 +2,9 @@
 // point. A game goes start_game, then start_break and resume for each stoppage, then end_game.
 //
 // A call that's refused fails with a Refusal, and changes nothing.
+//
+// This file has the methods. A book's fields, and the rules that they always keep, are in
+// book/state.stet.
 import json { Json }
 import ./cues { Cue, Item, are_rivals, count_completed, find_start, length_of }
 import ./lineup { Bid }
@@ -10,7 +13,7 @@ import ./rules
 import ./season { Announcement, Contract, Count, Game, Mistake, Name, Season, Seconds }
 import ./urgency { Standing }
 
-part proofs/book
+part book/state, book/checks, book/terms, proofs/book
 
 pub type Phase = between_games | in_play | in_break(cues: List<Cue>)
 
@@ -28,350 +31,6 @@ pub data Makeup { contract: Size, spots: Int }
 
 // Showings that a contract's max_per_game leaves no room for in the rest of the season.
 pub data Shortfall { contract: Size, spots: Int }
-
-pub type Book {
-  pub readonly season: Season,
-  pub readonly game: Count = 0,  // the latest to have started, or 0 before the season
-  pub readonly phase: Phase = :between_games,
-  pub readonly breaks: List<Name> = [],           // the kind of each of that game's breaks so far
-  pub readonly waiting: List<Announcement> = [],  // still to be shown in this game
-  pub readonly showings: List<Showing> = [],
-  pub readonly missed: List<Missed> = [],
-}
-  // These are also tested when a saved book is read.
-  // allow(slow-guard): a season's lists are short beside its record.
-  claim rules.is_consistent(@season)
-  claim @game <= @season.games and (@game >= 1 or @phase is :between_games)
-  claim every showing in @showings {
-    if showing.cue.item is :spot(at) { at < @season.contracts.size }
-  }
-  claim @game >= 1 or @breaks.is_empty()
-  claim @phase is not :between_games or @waiting.is_empty()
-
-  // allow(slow-guard): there are only a few kinds of stoppage.
-  claim every kind in @breaks {
-    any stoppage in @season.stoppages { stoppage.kind == kind }
-  }
-
-  // The break that's under way keeps the rules of a cue list.
-  claim @phase is not :in_break(_) or not @breaks.is_empty()
-  claim if @phase is :in_break(cues) { length_of(cues) <= Int.max_value() }
-  claim if @phase is :in_break(cues) { rules.announcements_lead(cues) }
-  claim if @phase is :in_break(cues) {
-    every at in 1..cues.size { not are_rivals(@season, cues[at - 1], cues[at]) }
-  }
-  claim if @phase is :in_break(cues) { rules.has_only_sold_versions(@season, cues) }
-  claim if @phase is :in_break(cues) {
-    every cue in cues { rules.has_its_house_length(@season, cue) }
-  }
-  claim if @phase is :in_break(cues) and @breaks.last() is some(kind) {
-    every cue in cues { rules.is_allowed(@season, cue, @game, kind) }
-  }
-
-  // allow(slow-guard): a break has only a few house spots.
-  claim if @phase is :in_break(cues) { rules.repeats_no_house_spot(cues) }
-
-  // allow(slow-guard): a game has only a few announcements.
-  claim if @phase is :in_break(cues) {
-    rules.announces_only(cues, @waiting) and rules.announces_in_order(cues, @waiting)
-  }
-
-  // The record has only breaks that are over, in order, and they kept those rules too. The kinds of
-  // an earlier game's breaks aren't kept.
-  claim every showing in @showings {
-    showing.game >= 1
-      and showing.break_number >= 1
-      and showing.is_before(@game, @breaks.size + if @phase is :in_break(_) { 0 } else { 1 })
-  }
-  claim every showing in @showings { showing.was_sold(@season) }
-  claim every showing in @showings { rules.has_its_house_length(@season, showing.cue) }
-  claim every showing in @showings {
-    if showing.game == @game and @breaks.get(showing.break_number - 1) is some(kind) {
-      rules.is_allowed(@season, showing.cue, @game, kind)
-    }
-  }
-  claim every at in 1..@showings.size { @showings[at].may_follow(@showings[at - 1]) }
-  claim kept_rivals_apart(@season, @showings)
-  claim kept_limits(@season, @showings)
-
-  claim every item in @missed {
-    1 <= item.game <= @game and (item.game < @game or @phase is :between_games)
-  }
-
-  // Nobody gets more showings than they bought, even if all of the current break plays.
-  // allow(slow-guard): the book is the crew's own, and a long season's takes milliseconds to test.
-  claim every at, contract in @season.contracts {
-    shown(@showings, at) + cued(@phase, at) <= contract.showings
-  }
-
-  // Nor does anybody go over a limit in the latest game.
-  // allow(slow-guard): it costs about as much as the last claim, and only where there are limits.
-  claim every at, contract in @season.contracts {
-    if contract.has_limits() {
-      may_complete(@season, @showings, @game, at, cued(@phase, at))
-    }
-  }
-
-  // A name means one announcement, so completing one never lets another off.
-  // allow(slow-guard): a game has only a few announcements.
-  claim rules.have_distinct_names(@waiting)
-
-  // No announcement that the season requires is forgotten, in this game or any before it.
-  // allow(slow-guard): a game has only a few announcements.
-  claim every announcement in @season.announcements {
-    every game in 1..@game + 1 {
-      if rules.is_required(announcement, game) {
-        (game == @game and any other in @waiting { other.name == announcement.name })
-          or (any item in @missed { item.game == game and item.name == announcement.name })
-          or any showing in @showings {
-            showing.game == game
-              and showing.cue.item is :announcement(name)
-              and name == announcement.name
-          }
-      }
-    }
-  }
-
-  // What was sold never changes, and nothing is taken off the record or the list of missed
-  // announcements.
-  claim every method {
-    @season == old @season
-      and (old @showings).is_prefix_of(@showings)
-      and (old @missed).is_prefix_of(@missed)
-  }
-
-  // Added announcements stay ahead of the season's. It isn't asked of a saved book, since an
-  // earlier version put them behind.
-  claim every method {
-    if (old self).has_added_first() { @has_added_first() }
-  }
-
-spec fn Showing.is_before(self, game: Int, break_number: Int) -> Bool {
-  @game < game or (@game == game and @break_number < break_number)
-}
-
-spec fn Showing.was_sold(self, season: Season) -> Bool {
-  if @cue.item is :spot(at) {
-    at < season.contracts.size
-      and season.contracts[at].first_game <= @game
-      and rules.is_version(season.contracts[at], @cue.seconds)
-  }
-}
-
-spec fn Showing.may_follow(self, last: Showing) -> Bool {
-  if last.game == @game and last.break_number == @break_number {
-    last.cue.item is :announcement(_) or @cue.item is not :announcement(_)
-  } else {
-    last.is_before(@game, @break_number)
-  }
-}
-
-spec fn is_in_order(showings: [Showing]) -> Bool {
-  every later, showing in showings {
-    every earlier in 0..later {
-      not showing.is_before(showings[earlier].game, showings[earlier].break_number)
-    }
-  }
-}
-
-spec fn are_within_limits(season: Season, showings: [Showing]) -> Bool {
-  every at, showing in showings { showing.is_within_limits(season, showings[..at]) }
-}
-
-// Whether it kept its limits, coming after `earlier`. A house spot's limit is one in a break.
-spec fn Showing.is_within_limits(self, season: Season, earlier: [Showing]) -> Bool {
-  in_break = shown_in_break(earlier, @cue.item, @game, @break_number) + 1
-  match @cue.item {
-    :announcement(_) => true
-    :house(at) => if at < season.house.size { in_break == 1 }
-    :spot(at) => if season.contracts.get(at) is some(contract) {
-      ahead = shown(earlier, at) + 1 - rules.due_by(season, contract, @game)
-      rules.keeps_limits(contract, in_break, shown_in(earlier, at, @game) + 1, ahead)
-    }
-  }
-}
-
-// This is run on the whole record at each reading, so it counts everything in one pass.
-fn kept_limits(season: Season, showings: [Showing]) -> Bool {
-  claim never panics
-  claim if is_in_order(showings) { result == are_within_limits(season, showings) }
-
-  var contracts = List.filled(season.contracts.size, Tally {})
-  var house = List.filled(season.house.size, Tally {})
-  for done, showing in showings {
-    // Each tally counts the showings so far, and all of those kept their limits.
-    invariant every at, tally in contracts { tally.is_up_to(showings, done, :spot(at)) }
-    invariant every at, tally in house { tally.is_up_to(showings, done, :house(at)) }
-    invariant if is_in_order(showings) {
-      every at in 0..done { showings[at].is_within_limits(season, showings[..at]) }
-    }
-
-    // Other claims refuse a position that's out of range.
-    if showing.cue.item is :house(at) and at < house.size {
-      house[at] = house[at].after(showing)
-      if house[at].in_break > 1 { return false }
-    } else if showing.cue.item is :spot(at) and season.contracts.get(at) is some(contract) {
-      tally = contracts[at].after(showing)
-      ahead = tally.in_all - promises.due_by(season, contract, showing.game)
-      if contract.max_per_break is some(most) and tally.in_break > most { return false }
-      if contract.max_per_game is some(most) and tally.in_game > most { return false }
-      if contract.max_ahead is some(most) and ahead > most { return false }
-      contracts[at] = tally
-    }
-  }
-
-  true
-}
-
-// How often something has been shown in all, and in the game and the break of its latest showing.
-data Tally {
-  game: Count = 0,
-  break_number: Size = 0,
-  in_all: Size = 0,
-  in_game: Size = 0,
-  in_break: Size = 0,
-}
-
-fn Tally.after(self, showing: Showing) -> Tally {
-  is_same_game = showing.game == @game
-  is_same_break = is_same_game and showing.break_number == @break_number
-  Tally {
-    game: showing.game,
-    break_number: showing.break_number,
-    in_all: @in_all + 1,
-    in_game: if is_same_game { @in_game + 1 } else { 1 },
-    in_break: if is_same_break { @in_break + 1 } else { 1 },
-  }
-}
-
-// This is run on the whole record at each reading, so it looks each sponsor up only once.
-fn kept_rivals_apart(season: Season, showings: [Showing]) -> Bool {
-  claim never panics
-  claim result == every at in 1..showings.size {
-    not played_after_rival(season, showings[at], showings[at - 1])
-  }
-
-  groups = season.contracts.map(contract => season.groups_of(contract.sponsor))
-  for at in 1..showings.size {
-    last = showings[at - 1]
-    next = showings[at]
-    if last.game != next.game or last.break_number != next.break_number { continue }
-    :spot(one) = last.cue.item else continue
-    :spot(other) = next.cue.item else continue
-    if max(one, other) >= season.contracts.size { continue }  // Another claim refuses this.
-    if season.contracts[one].sponsor == season.contracts[other].sponsor { continue }
-    if groups[one].any(group => groups[other].has(group)) { return false }
-  }
-
-  true
-}
-
-spec fn played_after_rival(season: Season, next: Showing, last: Showing) -> Bool {
-  last.game == next.game
-    and last.break_number == next.break_number
-    and last.cue.item is :spot(one)
-    and next.cue.item is :spot(other)
-    and rules.rivals(season, one, other)
-}
-
-spec fn shown(showings: [Showing], contract: Int) -> Int {
-  showings.count(showing => showing.cue.item is :spot(at) and at == contract)
-}
-
-spec fn shown_in(showings: [Showing], contract: Int, game: Int) -> Int {
-  showings.count(
-    showing => showing.game == game and showing.cue.item is :spot(at) and at == contract
-  )
-}
-
-spec fn shown_in_break(showings: [Showing], item: Item, game: Int, break_number: Int) -> Int {
-  showings.count(
-    showing => showing.game == game
-      and showing.break_number == break_number
-      and showing.cue.item == item
-  )
-}
-
-// Whether a contract would keep its limits if it completed this many more spots in a break of
-// `game`.
-spec fn may_complete(season: Season, showings: [Showing], game: Int, at: Int, spots: Int) -> Bool {
-  contract = season.contracts.get(at) else return false
-  ahead = shown(showings, at) + spots - rules.due_by(season, contract, game)
-  rules.keeps_limits(contract, spots, shown_in(showings, at, game) + spots, ahead)
-}
-
-spec fn cued(phase: Phase, contract: Int) -> Int {
-  if phase is :in_break(cues) { rules.spots_of(cues, contract) } else { 0 }
-}
-
-// Whether the season requires this announcement in this game, and it has yet to be completed. Such
-// a name is always waiting, so it can't be added, and any other that waits must have been.
-spec fn Book.season_awaits(self, name: Str) -> Bool {
-  (any listed in @season.announcements { listed.name == name and rules.is_required(listed, @game) })
-    and not any showing in @showings {
-      showing.game == @game and showing.cue.item is :announcement(played) and played == name
-    }
-}
-
-// The waiting announcements that were added during this game.
-spec fn Book.added(self) -> [Announcement] {
-  @waiting.filter(announcement => not @season_awaits(announcement.name))
-}
-
-// The waiting announcements that are the season's.
-spec fn Book.scheduled(self) -> [Announcement] {
-  @waiting.filter(announcement => @season_awaits(announcement.name))
-}
-
-spec fn Book.has_added_first(self) -> Bool {
-  every later in 0..@waiting.size {
-    every earlier in 0..later {
-      if @season_awaits(@waiting[earlier].name) { @season_awaits(@waiting[later].name) }
-    }
-  }
-}
-
-// The order in which waiting announcements are chosen for the last of `breaks`. The season's rank
-// by their chances, and added ones come before them all.
-spec fn Book.ranking(self) -> [Int] {
-  @waiting.map(announcement => {
-    if not @season_awaits(announcement.name) { return -1 }
-    rules.announcement_chances(@season, announcement.seconds, @breaks)
-  })
-}
-
-// Whether a waiting announcement was added, or no later break is expected to hold it.
-spec fn Book.is_pressing(self, one: Announcement) -> Bool {
-  not (@season_awaits(one.name) and rules.can_wait(@season, one.seconds, @breaks))
-}
-
-spec fn Book.pressing(self) -> [Announcement] { @waiting.filter(one => @is_pressing(one)) }
-
-// How each contract stands in a break of this kind, which is the last of `breaks`.
-spec fn Book.standings(self, kind: Str) -> [Standing] {
-  range_list(0, @season.contracts.size).map(at => {
-    contract = @season.contracts[at]
-    delivered = shown(@showings, at)
-    allowance = rules.allowance(@season, contract, @game, delivered, shown_in(@showings, at, @game))
-    Standing {
-      limit: if rules.may_play(contract, @game, kind) { allowance } else { 0 },
-      due: rules.due_by(@season, contract, @game) - delivered,
-      chances: rules.chances(@season, contract, @game, @breaks),
-    }
-  })
-}
-
-// What a contract has yet to complete, less all that its max_per_game still allows.
-spec fn Book.shortfall_of(self, at: Int) -> Int {
-  contract = @season.contracts.get(at) else return 0
-  most = contract.max_per_game else return 0
-  if @phase is :between_games and @game == @season.games { return 0 }
-
-  in_this_game = if @phase is :between_games { 0 } else { most - shown_in(@showings, at, @game) }
-  contract.showings - shown(@showings, at) - in_this_game - most * (@season.games - @game)
-}
-
-pub Book is Json { is_saved = true }
 
 pub table Refusal  | message: LogLine {
   no_game          | "no game is under way"
@@ -396,7 +55,9 @@ pub type Elapsed = Int where it >= 0
 // Fails if the season contradicts itself.
 pub fn Book.new(take season: Season) -> Book fails Mistake {
   claim succeeds == rules.is_consistent(old season)
-  claim if succeeds { result.season == old season and result.game == 0 }
+  claim if succeeds {
+    result.season == old season and result.game == 0 and result.has_added_first()
+  }
 
   season.check()
   Book { season }
