@@ -157,64 +157,50 @@ pub fn Book.start_break(edit self, kind: Str, expected: Seconds? = none) -> List
   claim succeeds == (old @phase is :in_play and @season.stoppage(kind) is not none)
   claim @showings == old @showings and @game == old @game and @missed == old @missed
   claim if fails { self == old self }
-  claim if succeeds { @waiting == (old self).added() + (old self).scheduled() }
-  claim if succeeds and @season.stoppage(kind) is some(usual) {
-    seconds = expected else usual.seconds
-    @phase == :in_break(result)
-      and @breaks == old @breaks + [usual.kind]
-      and length_of(result) <= seconds
-      and rules.announcements_lead(result)
-      and rules.announces_all_that_fit(result, seconds, @waiting)
-      and rules.announces_only(result, @waiting)
-      and rules.announces_in_order(result, @waiting)
-      and rules.keeps_rivals_apart(@season, result)
-      and rules.has_only_sold_versions(@season, result)
-      and every at, contract in @season.contracts {
-        if not rules.may_play(contract, @game, kind) {
-          rules.spots_of(result, at) == 0
-        } else {
-          shown(@showings, at) + rules.spots_of(result, at)
-              >= rules.due_by(@season, contract, @game)
-            or not may_complete(@season, @showings, @game, at, rules.spots_of(result, at) + 1)
-            or not rules.has_room_for(@season, result, seconds, at)
-        }
-      }
+  claim if succeeds {
+    @phase == :in_break(result) and @waiting == (old self).added() + (old self).scheduled()
   }
 
-  // Added announcements are chosen first, and then the season's, by fewest chances.
   claim if succeeds and @season.stoppage(kind) is some(usual) {
-    seconds = expected else usual.seconds
-    rules.puts_added_first(result, seconds, (old self).added())
-      and rules.chooses_by_rank(result, seconds, @waiting, @ranking())
+    @breaks == old @breaks + [usual.kind]
+  }
+
+  // The list fits the break, and keeps rivals apart.
+  spec length = rules.break_length(old @season, kind, expected)
+  claim if succeeds {
+    length_of(result) <= length and rules.keeps_rivals_apart(@season, result)
+  }
+
+  // It leads with the waiting announcements that fit, in the order that they wait in.
+  claim if succeeds { rules.leads_with_waiting(result, length, @waiting) }
+
+  // Added announcements are chosen first, and then the season's, by fewest chances.
+  claim if succeeds {
+    rules.puts_added_first(result, length, (old self).added())
+      and rules.chooses_by_rank(result, length, @waiting, @ranking())
   }
 
   // No announcement loses its last chance to one of the season's that could wait.
-  claim if succeeds and @season.stoppage(kind) is some(usual) {
-    left = (expected else usual.seconds) - rules.time_given(result, @pressing())
-    every one in @pressing() { rules.announces(result, one.name) or one.seconds > left }
+  claim if succeeds { @has_all_pressing_that_fit(result, length) }
+
+  // Each spot is one that its contract allows. A showing that could wait for a later game is never
+  // used up on a shorter version.
+  claim if succeeds {
+    @keeps_contracts(kind, result) and urgency.shortens_only_due(@season, @standings(kind), result)
   }
 
   // The sponsors' time goes to the most urgent spots, by the book's own record and schedule.
-  claim if succeeds and @season.stoppage(kind) is some(usual) {
-    left = (expected else usual.seconds) - rules.announcement_time(result)
-    urgency.is_fairly_shared(@season, @standings(kind), urgency.spots_in(result), left)
-  }
-
-  // A showing that could wait for a later game is never used up on a shorter version.
-  claim if succeeds { urgency.shortens_only_due(@season, @standings(kind), result) }
-
-  // Completing the whole cue list would take nobody over a limit.
   claim if succeeds {
-    every at in 0..@season.contracts.size {
-      may_complete(@season, @showings, @game, at, rules.spots_of(result, at))
-    }
+    left = length - rules.announcement_time(result)
+    urgency.is_fairly_shared(@season, @standings(kind), urgency.spots_in(result), left)
+      and @has_all_due_that_fit(kind, result, length)
   }
 
   // House spots separate due rivals and fill the time that's left, once each.
-  claim if succeeds and @season.stoppage(kind) is some(usual) {
+  claim if succeeds {
     rules.repeats_no_house_spot(result)
       and urgency.has_house_spots_in_place(@season, @standings(kind), result)
-      and rules.has_all_house_spots_that_fit(@season, result, expected else usual.seconds)
+      and rules.has_all_house_spots_that_fit(@season, result, length)
   }
 
   @check_in_play()

@@ -2,7 +2,7 @@
 // saved book, and call nothing that the code uses to fill a break, so that one slip can't change
 // both.
 import ./cues { Cue, length_of }
-import ./season { Announcement, Contract, Name, Season }
+import ./season { Announcement, Contract, Name, Season, Seconds }
 
 // Whether a season can be used. Every name that it uses means just one thing that it lists.
 pub spec fn is_consistent(season: Season) -> Bool {
@@ -38,6 +38,12 @@ pub spec fn is_stoppage(season: Season, kind: Str) -> Bool {
   any stoppage in season.stoppages { stoppage.kind == kind }
 }
 
+// The seconds that a break is expected to last, or 0 for an unknown kind, which never starts.
+pub spec fn break_length(season: Season, kind: Str, expected: Seconds?) -> Int {
+  usual = season.stoppages.first_where(stoppage => stoppage.kind == kind) else return 0
+  expected else usual.seconds
+}
+
 pub spec fn are_distinct(names: [Name]) -> Bool {
   every later in 0..names.size {
     every earlier in 0..later { names[earlier] != names[later] }
@@ -64,6 +70,14 @@ pub spec fn keeps_rivals_apart(season: Season, cues: [Cue]) -> Bool {
 pub spec fn is_required(announcement: Announcement, game: Int) -> Bool {
   games = announcement.games else return true
   any listed in games { listed == game }
+}
+
+// The list begins with the waiting announcements that fit, in order, and has no others.
+pub spec fn leads_with_waiting(cues: [Cue], seconds: Int, waiting: [Announcement]) -> Bool {
+  announcements_lead(cues)
+    and announces_all_that_fit(cues, seconds, waiting)
+    and announces_only(cues, waiting)
+    and announces_in_order(cues, waiting)
 }
 
 pub spec fn announcements_lead(cues: [Cue]) -> Bool {

@@ -76,6 +76,12 @@ spec fn Book.is_pressing(self, one: Announcement) -> Bool {
 
 spec fn Book.pressing(self) -> [Announcement] { @waiting.filter(one => @is_pressing(one)) }
 
+// A pressing announcement is left out only if the other pressing ones leave it no time.
+spec fn Book.has_all_pressing_that_fit(self, cues: [Cue], seconds: Int) -> Bool {
+  left = seconds - rules.time_given(cues, @pressing())
+  every one in @pressing() { rules.announces(cues, one.name) or one.seconds > left }
+}
+
 // How each contract stands in a break of this kind, which is the last of `breaks`.
 spec fn Book.standings(self, kind: Str) -> [Standing] {
   range_list(0, @season.contracts.size).map(at => {
@@ -88,6 +94,28 @@ spec fn Book.standings(self, kind: Str) -> [Standing] {
       chances: rules.chances(@season, contract, @game, @breaks),
     }
   })
+}
+
+// Whether each spot in a cue list has a length that was sold and may play in this game and kind of
+// break, and completing them all would take nobody over a limit.
+spec fn Book.keeps_contracts(self, kind: Str, cues: [Cue]) -> Bool {
+  rules.has_only_sold_versions(@season, cues) and every at, contract in @season.contracts {
+    spots = rules.spots_of(cues, at)
+    (spots == 0 or rules.may_play(contract, @game, kind))
+      and may_complete(@season, @showings, @game, at, spots)
+  }
+}
+
+// A due spot that may play is left out only for a limit, or for lack of room in the list.
+spec fn Book.has_all_due_that_fit(self, kind: Str, cues: [Cue], seconds: Int) -> Bool {
+  every at, contract in @season.contracts {
+    spots = rules.spots_of(cues, at)
+    if rules.may_play(contract, @game, kind) {
+      shown(@showings, at) + spots >= rules.due_by(@season, contract, @game)
+        or not may_complete(@season, @showings, @game, at, spots + 1)
+        or not rules.has_room_for(@season, cues, seconds, at)
+    }
+  }
 }
 
 // What a contract has yet to complete, less all that its max_per_game still allows.
