@@ -334,12 +334,7 @@ pub fn Book.delivered(self) -> List<Size> {
   claim result.size == @season.contracts.size
   claim every at, count in result { count == shown(@showings, at) }
 
-  var counts: List<Size> = List.filled(@season.contracts.size, 0)
-  for showing in @showings {
-    if showing.cue.item is :spot(contract) { counts[contract] += 1 }
-  }
-
-  counts
+  count_showings(@showings, @season.contracts.size, showing => showing.contract())
 }
 
 pub fn Book.games_finished(self) -> Count {
@@ -488,12 +483,9 @@ fn Book.delivered_in(self, game: Game) -> List<Size> {
   claim result.size == @season.contracts.size
   claim every at, count in result { count == shown_in(@showings, at, game) }
 
-  var counts: List<Size> = List.filled(@season.contracts.size, 0)
-  for showing in @showings {
-    if showing.game == game and showing.cue.item is :spot(contract) { counts[contract] += 1 }
-  }
-
-  counts
+  count_showings(@showings, @season.contracts.size, showing => {
+    if showing.game == game { showing.contract() } else { none }
+  })
 }
 
 // How many completed showings each of the season's house spots has had.
@@ -503,12 +495,35 @@ fn Book.house_shown(self) -> List<Size> {
     count == @showings.count(showing => showing.cue.item is :house(spot) and spot == at)
   }
 
-  var counts: List<Size> = List.filled(@season.house.size, 0)
-  for showing in @showings {
-    if showing.cue.item is :house(spot) { counts[spot] += 1 }
+  count_showings(@showings, @season.house.size, showing => showing.house_spot())
+}
+
+// Counts the showings of each of `size` contracts or house spots. `position_of` says which one a
+// showing counts for, if any.
+fn count_showings(
+  showings: [Showing],
+  size: Size,
+  position_of: pure fn(Showing) -> Size?,
+) -> List<Size> {
+  claim result.size == size
+  claim every at, count in result {
+    count == showings.count(showing => position_of(showing) is some(own) and own == at)
+  }
+
+  var counts: List<Size> = List.filled(size, 0)
+  for showing in showings {
+    if position_of(showing) is some(at) { counts[at] += 1 }
   }
 
   counts
+}
+
+fn Showing.contract(self) -> Size? {
+  if @cue.item is :spot(at) { at } else { none }
+}
+
+fn Showing.house_spot(self) -> Size? {
+  if @cue.item is :house(at) { at } else { none }
 }
 
 // How many breaks of each kind this game has had.
