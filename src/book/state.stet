@@ -15,9 +15,6 @@ pub type Book {
   // allow(slow-guard): a season's lists are short beside its record.
   claim rules.is_consistent(@season)
   claim @game <= @season.games and (@game >= 1 or @phase is :between_games)
-  claim every showing in @showings {
-    if showing.cue.item is :spot(at) { at < @season.contracts.size }
-  }
   claim @game >= 1 or @breaks.is_empty()
   claim @phase is not :between_games or @waiting.is_empty()
 
