@@ -528,10 +528,10 @@ fn Showing.house_spot(self) -> Size? {
 
 // How many breaks of each kind this game has had.
 fn Book.breaks_so_far(self) -> Map<Text, Int> {
-  claim promises.is_tally_of(result, @breaks)
+  claim promises.are_break_counts(result, @breaks)
 
-  var tally = Map<Text, Int>()
-  for begun in @breaks { tally.increment(begun) }
+  var counts = Map<Text, Int>()
+  for begun in @breaks { counts.increment(begun) }
 
-  tally
+  counts
 }

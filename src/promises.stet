@@ -57,9 +57,10 @@ pub fn allowance(
   spots
 }
 
-pub spec fn is_tally_of(tally: Map<Text, Int>, breaks: [Name]) -> Bool {
+// Whether `counts` says how many of these breaks are of each kind.
+pub spec fn are_break_counts(counts: Map<Text, Int>, breaks: [Name]) -> Bool {
   every kind: Text {
-    (tally.get(kind) else 0) == breaks.count(each => each == kind)
+    (counts.get(kind) else 0) == breaks.count(each => each == kind)
   }
 }
 
@@ -73,7 +74,7 @@ pub fn chances_left(
   breaks_so_far: Map<Text, Int>,
 ) -> i128 {
   claim every breaks: List<Name> {
-    if is_tally_of(breaks_so_far, breaks) {
+    if are_break_counts(breaks_so_far, breaks) {
       result == rules.chances(season, contract, game, breaks)
     }
   }
@@ -98,7 +99,7 @@ pub fn announcement_chances(
   breaks_so_far: Map<Text, Int>,
 ) -> i128 {
   claim every breaks: List<Name> {
-    if is_tally_of(breaks_so_far, breaks) {
+    if are_break_counts(breaks_so_far, breaks) {
       result == rules.announcement_chances(season, seconds, breaks)
     }
   }

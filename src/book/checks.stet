@@ -7,12 +7,12 @@ fn kept_limits(season: Season, showings: [Showing]) -> Bool {
   claim never panics
   claim if is_in_order(showings) { result == are_within_limits(season, showings) }
 
-  var contracts = List.filled(season.contracts.size, Tally {})
-  var house = List.filled(season.house.size, Tally {})
+  var contracts = List.filled(season.contracts.size, ShowingCounts {})
+  var house = List.filled(season.house.size, ShowingCounts {})
   for done, showing in showings {
-    // Each tally counts the showings so far, and all of those kept their limits.
-    invariant every at, tally in contracts { tally.is_up_to(showings, done, :spot(at)) }
-    invariant every at, tally in house { tally.is_up_to(showings, done, :house(at)) }
+    // The counts cover the showings so far, and all of those kept their limits.
+    invariant every at, counts in contracts { counts.is_up_to(showings, done, :spot(at)) }
+    invariant every at, counts in house { counts.is_up_to(showings, done, :house(at)) }
     invariant if is_in_order(showings) {
       every at in 0..done { showings[at].is_within_limits(season, showings[..at]) }
     }
@@ -22,12 +22,12 @@ fn kept_limits(season: Season, showings: [Showing]) -> Bool {
       house[at] = house[at].after(showing)
       if house[at].in_break > 1 { return false }
     } else if showing.cue.item is :spot(at) and season.contracts.get(at) is some(contract) {
-      tally = contracts[at].after(showing)
-      ahead = tally.in_all - promises.due_by(season, contract, showing.game)
-      if contract.max_per_break is some(most) and tally.in_break > most { return false }
-      if contract.max_per_game is some(most) and tally.in_game > most { return false }
+      counts = contracts[at].after(showing)
+      ahead = counts.in_all - promises.due_by(season, contract, showing.game)
+      if contract.max_per_break is some(most) and counts.in_break > most { return false }
+      if contract.max_per_game is some(most) and counts.in_game > most { return false }
       if contract.max_ahead is some(most) and ahead > most { return false }
-      contracts[at] = tally
+      contracts[at] = counts
     }
   }
 
@@ -35,7 +35,7 @@ fn kept_limits(season: Season, showings: [Showing]) -> Bool {
 }
 
 // How often something has been shown in all, and in the game and the break of its latest showing.
-data Tally {
+data ShowingCounts {
   game: Count = 0,
   break_number: Size = 0,
   in_all: Size = 0,
@@ -43,10 +43,10 @@ data Tally {
   in_break: Size = 0,
 }
 
-fn Tally.after(self, showing: Showing) -> Tally {
+fn ShowingCounts.after(self, showing: Showing) -> ShowingCounts {
   is_same_game = showing.game == @game
   is_same_break = is_same_game and showing.break_number == @break_number
-  Tally {
+  ShowingCounts {
     game: showing.game,
     break_number: showing.break_number,
     in_all: @in_all + 1,

@@ -60,7 +60,7 @@ proof fn pressing_go_first(book: Book, cues: [Cue], seconds: Int) {
 }
 
 // Whether it counts the item in the first `done` showings. Out of order, it only stays in range.
-spec fn Tally.is_up_to(self, showings: [Showing], done: Int, item: Item) -> Bool {
+spec fn ShowingCounts.is_up_to(self, showings: [Showing], done: Int, item: Item) -> Bool {
   require 0 <= done <= showings.size
 
   earlier = showings[..done]
