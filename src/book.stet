@@ -7,11 +7,11 @@
 // book/state.stet.
 import json { Json }
 import ./cues { Cue, Item, are_rivals, count_completed, find_start, length_of }
-import ./lineup { Bid }
-import ./promises
+import ./lineup
+import ./promises { Bid }
 import ./rules
 import ./season { Announcement, Contract, Count, Game, Mistake, Name, Season, Seconds }
-import ./urgency { Standing }
+import ./urgency
 
 part book/state, book/checks, book/terms, proofs/book
 
@@ -459,7 +459,7 @@ fn Book.bids(self, kind: Str) -> List<Bid> {
       and result[at].chances == rules.chances(@season, contract, @game, @breaks)
   }
 
-  claim lineup.standings_of(result) == @standings(kind)
+  claim result == @standings(kind)
 
   breaks_so_far = @breaks_so_far()
   delivered = @delivered()

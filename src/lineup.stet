@@ -1,32 +1,22 @@
 // Decides what plays in one break, and in what order.
 import ./cues { Cue, Separator, Spot, as_cues, cues_of, length_of }
 import ./house
+import ./promises { Bid }
 import ./rules
-import ./season { Announcement, Count, Season, Seconds }
+import ./season { Announcement, Season, Seconds }
 import ./urgency {
-  Standing, can_add, due_time, gives_way, has_due_rival, has_rival, is_clear, is_crowded_out,
-  is_due, is_full, is_held_back, is_in_line, least_length, may_go, outranks, time_ahead, time_of,
-  turns_of, yields_to_rival,
+  can_add, due_time, gives_way, has_due_rival, has_rival, is_clear, is_crowded_out, is_due, is_full,
+  is_held_back, is_in_line, least_length, may_go, outranks, time_ahead, time_of, turns_of,
+  yields_to_rival,
 }
 
 part proofs/cue_list, proofs/lineup, proofs/separators
-
-// What one contract asks of a break. A list of bids has one for each of the season's contracts.
-pub data Bid {
-  limit: Count,   // the most times that it may play in this break
-  due: Int,       // what it's owed by the end of this game, which is negative if it's ahead
-  chances: i128,  // the later breaks that it can expect to fit in
-}
 
 // The sponsors' part of a break, as it's being filled.
 type Lineup {
   spots: List<Spot>,
   turns: List<Size>,  // how many spots each contract has
   free: Int,          // seconds
-}
-
-pub spec fn standings_of(bids: [Bid]) -> [Standing] {
-  bids.map(bid => Standing { limit: bid.limit, due: bid.due, chances: bid.chances })
 }
 
 spec fn are_numbered(spots: [Spot]) -> Bool {
@@ -52,29 +42,22 @@ spec fn are_sold(season: Season, spots: [Spot]) -> Bool {
   }
 }
 
-spec fn are_early_whole(season: Season, standings: [Standing], spots: [Spot]) -> Bool {
+spec fn are_early_whole(season: Season, bids: [Bid], spots: [Spot]) -> Bool {
   every spot in spots {
-    is_due(standings, spot.contract, spot.turn)
+    is_due(bids, spot.contract, spot.turn)
       or (season.contracts.get(spot.contract) is some(sold) and spot.seconds == sold.seconds)
   }
 }
 
 // Whether a spot is the most urgent that could be added.
-spec fn is_next(
-  season: Season,
-  standings: [Standing],
-  spots: [Spot],
-  free: Int,
-  spot: Spot,
-) -> Bool {
-  spot.contract < standings.size
+spec fn is_next(season: Season, bids: [Bid], spots: [Spot], free: Int, spot: Spot) -> Bool {
+  spot.contract < bids.size
     and spot.separator is none
-    and spot.turn == turns_of(spots, spot.contract) < standings[spot.contract].limit
-    and spot.seconds == least_length(season, standings, spot.contract, spot.turn) <= free
-    and every other in 0..standings.size {
-      if turns_of(spots, other) < standings[other].limit
-          and can_add(season, standings, spots, free, other) {
-        other == spot.contract or outranks(standings, spot, other, turns_of(spots, other))
+    and spot.turn == turns_of(spots, spot.contract) < bids[spot.contract].limit
+    and spot.seconds == least_length(season, bids, spot.contract, spot.turn) <= free
+    and every other in 0..bids.size {
+      if turns_of(spots, other) < bids[other].limit and can_add(season, bids, spots, free, other) {
+        other == spot.contract or outranks(bids, spot, other, turns_of(spots, other))
       }
     }
 }
@@ -83,14 +66,14 @@ spec fn Lineup.next_spot(self, season: Season, bids: [Bid], contract: Size) -> S
   require contract < @turns.size == season.contracts.size
 
   turn = @turns[contract]
-  Spot { contract, turn, seconds: least_length(season, standings_of(bids), contract, turn) }
+  Spot { contract, turn, seconds: least_length(season, bids, contract, turn) }
 }
 
 spec fn Lineup.may_add(self, season: Season, bids: [Bid], contract: Size, place: Size) -> Bool {
   contract < @turns.size == season.contracts.size
-    and is_next(season, standings_of(bids), @spots, @free, @next_spot(season, bids, contract))
+    and is_next(season, bids, @spots, @free, @next_spot(season, bids, contract))
     and is_last_clear(season, @spots, place, contract)
-    and may_go(season, standings_of(bids), @spots, place, contract)
+    and may_go(season, bids, @spots, place, contract)
 }
 
 spec fn Lineup.seconds(self) -> Int { @free + time_of(@spots) }
@@ -103,10 +86,9 @@ spec fn Lineup.fits_more_due(self, season: Season, bids: [Bid], seconds: Int) ->
 
 // No due spot can be lengthened, and none can be added, whatever goes in first.
 spec fn Lineup.is_done_with_due(self, season: Season, bids: [Bid]) -> Bool {
-  standings = standings_of(bids)
-  urgency.are_due_longest(season, standings, @spots, @free)
+  urgency.are_due_longest(season, bids, @spots, @free)
     and (not @fits_more_due(season, bids, @free)
-      or is_full(season, standings, @spots, @free, only_due: false))
+      or is_full(season, bids, @spots, @free, only_due: false))
 }
 
 // What every step keeps true of a lineup.
@@ -116,12 +98,12 @@ spec fn Lineup.is_sound(self, season: Season, bids: [Bid]) -> Bool {
     and are_apart(season, @spots)
     and are_numbered(@spots)
     and are_sold(season, @spots)
-    and are_early_whole(season, standings_of(bids), @spots)
+    and are_early_whole(season, bids, @spots)
     and are_house_spots(season, @spots)
-    and separates_rivals(season, standings_of(bids), @spots, @free)
-    and is_ordered(season, standings_of(bids), @spots)
-    and keeps_early_behind(season, standings_of(bids), @spots, @free)
-    and is_fair(season, standings_of(bids), @spots, @seconds())
+    and separates_rivals(season, bids, @spots, @free)
+    and is_ordered(season, bids, @spots)
+    and keeps_early_behind(season, bids, @spots, @free)
+    and is_fair(season, bids, @spots, @seconds())
     and every contract in 0..bids.size {
       @turns[contract] == turns_of(@spots, contract) <= bids[contract].limit
     }
@@ -160,27 +142,20 @@ pub fn fill(
     }
   }
 
-  claim urgency.has_house_spots_in_place(season, standings_of(bids), result)
-  claim urgency.shortens_only_due(season, standings_of(bids), result)
+  claim urgency.has_house_spots_in_place(season, bids, result)
+  claim urgency.shortens_only_due(season, bids, result)
 
   spec left = seconds - rules.announcement_time(result)
-  claim urgency.is_fairly_shared(season, standings_of(bids), urgency.spots_in(result), left)
+  claim urgency.is_fairly_shared(season, bids, urgency.spots_in(result), left)
 
   announcements = announcements_for(seconds, waiting, ranks)
   free = seconds - announcements.sum(cue => cue.seconds)
   spots = spots_for(season, free, bids)
   cues = cues_of(spots)
   closing = house.closing(season, cues, free - cues.sum(cue => cue.seconds), house_shown)
-  proof cue_list_keeps_rules(
-    season,
-    standings_of(bids),
-    announcements,
-    spots,
-    closing,
-    free - time_of(spots),
-  )
+  proof cue_list_keeps_rules(season, bids, announcements, spots, closing, free - time_of(spots))
   proof cues_read_back(season, announcements, spots, closing)
-  proof lengths_read_back(season, standings_of(bids), announcements, spots)
+  proof lengths_read_back(season, bids, announcements, spots)
   announcements + cues + closing
 }
 
@@ -253,10 +228,10 @@ fn spots_for(season: Season, free: Int, bids: [Bid]) -> List<Spot> {
   proved require rules.is_consistent(season) and free >= 0 and bids.size == season.contracts.size
   claim time_of(result) <= free and are_apart(season, result) and are_numbered(result)
   claim are_sold(season, result) and are_house_spots(season, result)
-  claim are_early_whole(season, standings_of(bids), result)
-  claim separates_rivals(season, standings_of(bids), result, free - time_of(result))
-  claim is_past_separating(season, standings_of(bids), result, free - time_of(result))
-  claim urgency.is_fairly_shared(season, standings_of(bids), result, free)
+  claim are_early_whole(season, bids, result)
+  claim separates_rivals(season, bids, result, free - time_of(result))
+  claim is_past_separating(season, bids, result, free - time_of(result))
+  claim urgency.is_fairly_shared(season, bids, result, free)
   claim every contract, bid in bids { turns_of(result, contract) <= bid.limit }
 
   var lineup = Lineup { spots: [], turns: List.filled(bids.size, 0), free }
@@ -272,8 +247,8 @@ fn spots_for(season: Season, free: Int, bids: [Bid]) -> List<Spot> {
     lineup.add(season, bids, contract, place)
   }
 
-  proof full_is_served(season, standings_of(bids), lineup.spots, free, false)
-  proof urgency_favors_the_fewest_chances(season, standings_of(bids), lineup.spots, free)
+  proof full_is_served(season, bids, lineup.spots, free, false)
+  proof urgency_favors_the_fewest_chances(season, bids, lineup.spots, free)
   lineup.spots
 }
 
@@ -297,14 +272,14 @@ fn Lineup.serve_due(edit self, season: Season, bids: [Bid]) {
   }
 
   @lengthen(season, bids)
-  prove due_time(standings_of(bids), @spots) == time_of(@spots)
+  prove due_time(bids, @spots) == time_of(@spots)
 }
 
 // Puts the shortest house spot that's left at the end, if a due spot would fit after it. Returns
 // whether it did.
 fn Lineup.add_separator(edit self, season: Season, bids: [Bid]) -> Bool {
   proved require @is_sound(season, bids) and @are_all_due(bids)
-  proved require is_full(season, standings_of(bids), @spots, @free, only_due: true)
+  proved require is_full(season, bids, @spots, @free, only_due: true)
   claim @is_sound(season, bids) and @seconds() == (old self).seconds() and @are_all_due(bids)
   claim if result {
     @free < old @free
@@ -318,11 +293,10 @@ fn Lineup.add_separator(edit self, season: Season, bids: [Bid]) -> Bool {
   if not @has_time_for_due(season, bids, @free - seconds) { return false }
 
   separator = Separator { house_spot, seconds }
-  spec standings = standings_of(bids)
-  proof full_ends_with_a_rival(season, standings, @spots, @free)
-  proof full_is_served(season, standings, @spots, @seconds(), true)
-  proof separating_is_fair(season, standings, @spots, @seconds(), separator)
-  proof separating_keeps_separators(season, standings, @spots, @free, separator)
+  proof full_ends_with_a_rival(season, bids, @spots, @free)
+  proof full_is_served(season, bids, @spots, @seconds(), true)
+  proof separating_is_fair(season, bids, @spots, @seconds(), separator)
+  proof separating_keeps_separators(season, bids, @spots, @free, separator)
 
   // The last spot is a rival of every due spot that fits, so nothing will come between these two.
   @spots[@spots.size - 1].separator = separator
@@ -366,7 +340,7 @@ fn Lineup.has_time_for_due(self, season: Season, bids: [Bid], seconds: Int) -> B
 // The length at which a contract's next spot goes in: its shortest if it's due, and else in full.
 fn Lineup.next_length(self, season: Season, bids: [Bid], contract: Size) -> Seconds {
   proved require contract < bids.size and @turns.size == bids.size == season.contracts.size
-  claim result == least_length(season, standings_of(bids), contract, @turns[contract])
+  claim result == least_length(season, bids, contract, @turns[contract])
 
   sold = season.contracts[contract]
   if @turns[contract] < bids[contract].due { sold.shortest() } else { sold.seconds }
@@ -378,8 +352,8 @@ fn Lineup.add(edit self, season: Season, bids: [Bid], contract: Size, place: Siz
 
   // Nothing plays early while the free time could make a due spot longer, unless it may let another
   // due spot in.
-  proved require is_due(standings_of(bids), contract, turns_of(@spots, contract))
-    or urgency.are_due_longest(season, standings_of(bids), @spots, @free)
+  proved require is_due(bids, contract, turns_of(@spots, contract))
+    or urgency.are_due_longest(season, bids, @spots, @free)
     or @fits_more_due(season, bids, @free)
 
   claim @is_sound(season, bids) and @seconds() == (old self).seconds()
@@ -388,12 +362,12 @@ fn Lineup.add(edit self, season: Season, bids: [Bid], contract: Size, place: Siz
   spec spot = (old self).next_spot(season, bids, contract)
   claim @spots == inserted(old @spots, place, spot) and @free == old @free - spot.seconds
 
-  proof adding_stays_settled(season, standings_of(bids), @spots, @seconds(), place, spot)
-  proof adding_keeps_order(season, standings_of(bids), @spots, @seconds(), place, spot)
-  proof adding_keeps_numbers(season, standings_of(bids), @spots, @free, place, spot)
-  proof adding_keeps_early_behind(season, standings_of(bids), @spots, @free, place, spot)
-  proof adding_keeps_separators(season, standings_of(bids), @spots, @free, place, spot)
-  proof adding_is_fair(season, standings_of(bids), @spots, @seconds(), place, spot)
+  proof adding_stays_settled(season, bids, @spots, @seconds(), place, spot)
+  proof adding_keeps_order(season, bids, @spots, @seconds(), place, spot)
+  proof adding_keeps_numbers(season, bids, @spots, @free, place, spot)
+  proof adding_keeps_early_behind(season, bids, @spots, @free, place, spot)
+  proof adding_keeps_separators(season, bids, @spots, @free, place, spot)
+  proof adding_is_fair(season, bids, @spots, @seconds(), place, spot)
 
   seconds = @next_length(season, bids, contract)
   @spots.insert(place, Spot { contract, turn: @turns[contract], seconds })
@@ -403,28 +377,26 @@ fn Lineup.add(edit self, season: Season, bids: [Bid], contract: Size, place: Siz
 
 // Spends the free time on longer versions of the due spots, in playing order.
 fn Lineup.lengthen(edit self, season: Season, bids: [Bid]) {
-  proved require @is_sound(season, bids)
-    and is_full(season, standings_of(bids), @spots, @free, only_due: true)
+  proved require @is_sound(season, bids) and is_full(season, bids, @spots, @free, only_due: true)
   claim @is_sound(season, bids) and @seconds() == (old self).seconds()
-  spec standings = standings_of(bids)
   spec total = (old self).seconds()
   claim @turns == old @turns
   claim if (old self).is_past_separating(season, bids) { @is_past_separating(season, bids) }
-  claim if is_full(season, standings, old @spots, old @free, only_due: false) {
-    is_full(season, standings, @spots, @free, only_due: false)
+  claim if is_full(season, bids, old @spots, old @free, only_due: false) {
+    is_full(season, bids, @spots, @free, only_due: false)
   }
 
-  claim is_served(season, standings, @spots, total, only_due: true)
+  claim is_served(season, bids, @spots, total, only_due: true)
   claim @keeps_lengths_of(old self, season, bids) and @free <= old @free
-  claim urgency.are_due_longest(season, standings, @spots, @free)
+  claim urgency.are_due_longest(season, bids, @spots, @free)
 
-  proof full_is_served(season, standings, @spots, total, true)
-  proof full_ends_with_a_rival(season, standings, @spots, @free)
+  proof full_is_served(season, bids, @spots, total, true)
+  proof full_ends_with_a_rival(season, bids, @spots, @free)
   for at in 0..@spots.size {
     invariant @is_sound(season, bids) and @seconds() == total
     invariant @keeps_lengths_of(old self, season, bids) and @free <= old @free
     invariant every done in @spots[..at] {
-      if is_due(standings, done.contract, done.turn) { urgency.is_longest(season, done, @free) }
+      if is_due(bids, done.contract, done.turn) { urgency.is_longest(season, done, @free) }
     }
 
     spot = @spots[at]
@@ -433,9 +405,9 @@ fn Lineup.lengthen(edit self, season: Season, bids: [Bid]) {
     room = @free + spot.seconds
     seconds = season.contracts[spot.contract].longest_within(room)
       else panic("the version that's cued fits")
-    proof lengthening_is_fair(season, standings, @spots, total, at, seconds)
-    proof lengthening_keeps_lengths(season, standings, @spots, total, at, seconds)
-    proof lengthening_keeps_order(season, standings, @spots, @free, at, seconds)
+    proof lengthening_is_fair(season, bids, @spots, total, at, seconds)
+    proof lengthening_keeps_lengths(season, bids, @spots, total, at, seconds)
+    proof lengthening_keeps_order(season, bids, @spots, @free, at, seconds)
     @spots[at] = Spot { ..spot, seconds }
     @free = room - seconds
   }
@@ -445,13 +417,12 @@ fn Lineup.lengthen(edit self, season: Season, bids: [Bid]) {
 // listed first.
 fn Lineup.most_urgent(self, season: Season, bids: [Bid], only_due: Bool) -> (Size, Size)? {
   proved require @is_sound(season, bids)
-  claim if result is none { is_full(season, standings_of(bids), @spots, @free, only_due) }
+  claim if result is none { is_full(season, bids, @spots, @free, only_due) }
 
   // No contract that's due and could play is passed over for one that's ahead, has more chances
   // left, or has as many and has had more turns.
   claim every other, bid in bids {
-    if @turns[other] < min(bid.due, bid.limit)
-        and can_add(season, standings_of(bids), @spots, @free, other) {
+    if @turns[other] < min(bid.due, bid.limit) and can_add(season, bids, @spots, @free, other) {
       result is some((chosen, _))
         and @turns[chosen] < bids[chosen].due
         and (bids[chosen].chances < bid.chances
@@ -467,18 +438,18 @@ fn Lineup.most_urgent(self, season: Season, bids: [Bid], only_due: Bool) -> (Siz
       leader < contract
         and @turns[leader] < bids[leader].limit
         and (not only_due or @turns[leader] < bids[leader].due)
-        and least_length(season, standings_of(bids), leader, @turns[leader]) <= @free
+        and least_length(season, bids, leader, @turns[leader]) <= @free
         and is_last_clear(season, @spots, place, leader)
-        and may_go(season, standings_of(bids), @spots, place, leader)
+        and may_go(season, bids, @spots, place, leader)
     }
 
     invariant every other in 0..contract {
       if @turns[other] < bids[other].limit
           and (not only_due or @turns[other] < bids[other].due)
-          and can_add(season, standings_of(bids), @spots, @free, other) {
+          and can_add(season, bids, @spots, @free, other) {
         best is some((leader, _))
           and (leader == other
-            or outranks(standings_of(bids), @next_spot(season, bids, leader), other, @turns[other]))
+            or outranks(bids, @next_spot(season, bids, leader), other, @turns[other]))
       }
     }
 
@@ -514,14 +485,12 @@ fn is_more_urgent(bid: Bid, turns: Size, other: Bid, other_turns: Size) -> Bool 
 // can, and an early spot never goes ahead of one that's due.
 fn Lineup.place_for(self, season: Season, bids: [Bid], contract: Size) -> Size? {
   proved require @is_sound(season, bids) and contract < bids.size
-  spec standings = standings_of(bids)
   claim if result is some(place) {
-    may_go(season, standings, @spots, place, contract)
-      and is_last_clear(season, @spots, place, contract)
+    may_go(season, bids, @spots, place, contract) and is_last_clear(season, @spots, place, contract)
   }
 
   claim if result is none {
-    every place in 0..=@spots.size { not may_go(season, standings, @spots, place, contract) }
+    every place in 0..=@spots.size { not may_go(season, bids, @spots, place, contract) }
   }
 
   spots = @spots

@@ -1,7 +1,7 @@
 // Where rivals go in a break, and how long each spot plays. Other topics are in tests/.
 import json
 import ./book { Book }
-import ./season { Contract, HouseSpot, Name }
+import ./season { Contract, Count, HouseSpot, Name }
 import ./tests/samples {
   bank, cars, cola, contract, describe, first_game, play, pop, season_of, three_rivals,
 }

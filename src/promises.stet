@@ -3,6 +3,13 @@
 import ./rules
 import ./season { Contract, Count, Game, Name, Season, Seconds, Stoppage }
 
+// What one contract asks of a break. A list of bids has one for each of the season's contracts.
+pub data Bid {
+  limit: Count,   // the most times that it may play in this break
+  due: Int,       // what it's owed by the end of this game, which is negative if it's ahead
+  chances: i128,  // the later breaks that it can expect to fit in
+}
+
 // How many of a contract's showings are due by the end of `game`, which is 0 before the season.
 // They're spread evenly over its games and rounded up, which leaves time to make up a late one.
 pub fn due_by(season: Season, contract: Contract, game: Count) -> Count {

@@ -2,7 +2,7 @@
 // saved book, and call nothing that the code uses to fill a break, so that one slip can't change
 // both.
 import ./cues { Cue, length_of }
-import ./season { Announcement, Contract, Name, Season, Seconds }
+import ./season { Announcement, Contract, Name, Season, Seconds, Stoppage }
 
 // Whether a season can be used. Every name that it uses means just one thing that it lists.
 pub spec fn is_consistent(season: Season) -> Bool {
@@ -309,12 +309,22 @@ pub spec fn due_by(season: Season, contract: Contract, game: Int) -> Int {
 // The usual breaks that are still to come and that the contract could play in, when `game` has had
 // breaks of these kinds.
 pub spec fn chances(season: Season, contract: Contract, game: Int, breaks: [Name]) -> Int {
+  // Each kind of stoppage gives at most the product of two counts, so the sum fits in a Bid.
+  claim if 0 <= game <= season.games { 0 <= result <= i128.max_value() }
+
   deadline = if contract.last_game is some(last) and last >= game { last } else { season.games }
-  season.stoppages.sum(stoppage => {
-    if not (allows(contract, stoppage.kind) and fits(contract, stoppage.seconds)) { return 0 }
-    gone = min(breaks.count(kind => kind == stoppage.kind), stoppage.per_game)
-    stoppage.per_game * (deadline - game + 1) - gone
-  })
+  games = deadline - game + 1
+  proof if 0 <= game <= season.games {
+    sum_bounds(season.stoppages, usual => chances_in(contract, usual, games, breaks), 0, 1 << 62)
+  }
+
+  season.stoppages.sum(usual => chances_in(contract, usual, games, breaks))
+}
+
+// The contract's chances in one kind of stoppage, over this many games.
+spec fn chances_in(contract: Contract, usual: Stoppage, games: Int, breaks: [Name]) -> Int {
+  if not (allows(contract, usual.kind) and fits(contract, usual.seconds)) { return 0 }
+  usual.per_game * games - min(breaks.count(kind => kind == usual.kind), usual.per_game)
 }
 
 // The usual breaks that are still to come in a game that has had these, and that are long enough.

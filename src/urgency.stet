@@ -1,27 +1,20 @@
 // The terms in which claims say who a break favors. As in rules.stet, none of this runs, and it
-// calls nothing that fills a break. A list of standings has one for each of the season's contracts.
+// calls nothing that fills a break. A list of bids has one for each of the season's contracts.
 import ./cues { Cue, Separator, Spot }
+import ./promises { Bid }
 import ./rules
 import ./season { Contract, Season }
-
-// How a contract stands as a break begins. The fields mean what a lineup.Bid's do.
-pub spec data Standing { limit: Int, due: Int, chances: Int }
 
 // All the rules about how the sponsors share `seconds`, the time that the announcements leave. A
 // house spot between rivals may take time from lengths and early spots, and one that closes takes
 // none.
-pub spec fn is_fairly_shared(
-  season: Season,
-  standings: [Standing],
-  spots: [Spot],
-  seconds: Int,
-) -> Bool {
-  favors_the_fewest_chances(season, standings, spots, seconds)
-    and favors_the_urgent(season, standings, spots, seconds)
-    and plays_the_urgent_first(season, standings, spots)
-    and plays_due_before_early(season, standings, spots)
-    and lengthens_due_before_playing_early(season, standings, spots, seconds)
-    and is_full(season, standings, spots, seconds - time_of(spots), only_due: false)
+pub spec fn is_fairly_shared(season: Season, bids: [Bid], spots: [Spot], seconds: Int) -> Bool {
+  favors_the_fewest_chances(season, bids, spots, seconds)
+    and favors_the_urgent(season, bids, spots, seconds)
+    and plays_the_urgent_first(season, bids, spots)
+    and plays_due_before_early(season, bids, spots)
+    and lengthens_due_before_playing_early(season, bids, spots, seconds)
+    and is_full(season, bids, spots, seconds - time_of(spots), only_due: false)
     and every spot in spots { is_longest(season, spot, seconds - time_of(spots)) }
 }
 
@@ -29,56 +22,50 @@ pub spec fn is_fairly_shared(
 // the spec's own rule, so it's stated without `outranks`.
 pub spec fn favors_the_fewest_chances(
   season: Season,
-  standings: [Standing],
+  bids: [Bid],
   spots: [Spot],
   seconds: Int,
 ) -> Bool {
-  every contract, standing in standings {
-    as_pressed = spots.filter(spot => has_at_most(standings, spot.contract, standing.chances))
-    if turns_of(spots, contract) < min(standing.due, standing.limit)
+  every contract, bid in bids {
+    as_pressed = spots.filter(spot => has_at_most(bids, spot.contract, bid.chances))
+    if turns_of(spots, contract) < min(bid.due, bid.limit)
         and not has_rival(season, as_pressed, contract) {
       as_pressed.sum(spot => spot.seconds) + shortest(season, contract) > seconds
     }
   }
 }
 
-pub spec fn has_at_most(standings: [Standing], contract: Int, chances: Int) -> Bool {
-  standings.get(contract) is some(standing) and standing.chances <= chances
+pub spec fn has_at_most(bids: [Bid], contract: Int, chances: Int) -> Bool {
+  bids.get(contract) is some(bid) and bid.chances <= chances
 }
 
 // Only a showing that's due may be a shorter version. A contract's first spots are its due ones.
-pub spec fn shortens_only_due(season: Season, standings: [Standing], cues: [Cue]) -> Bool {
+pub spec fn shortens_only_due(season: Season, bids: [Bid], cues: [Cue]) -> Bool {
   every at, cue in cues {
     if cue.item is :spot(contract) and season.contracts.get(contract) is some(sold) {
-      cue.seconds == sold.seconds
-        or is_due(standings, contract, rules.spots_of(cues[..at], contract))
+      cue.seconds == sold.seconds or is_due(bids, contract, rules.spots_of(cues[..at], contract))
     }
   }
 }
 
 // A house spot plays ahead of a sponsor's only where it stands directly between two due rivals.
-pub spec fn has_house_spots_in_place(season: Season, standings: [Standing], cues: [Cue]) -> Bool {
+pub spec fn has_house_spots_in_place(season: Season, bids: [Bid], cues: [Cue]) -> Bool {
   every later in 0..cues.size {
     every at in 0..later {
       if cues[at].item is :house(_) and cues[later].item is :spot(_) {
-        is_between_due_rivals(season, standings, cues, at)
+        is_between_due_rivals(season, bids, cues, at)
       }
     }
   }
 }
 
-pub spec fn is_between_due_rivals(
-  season: Season,
-  standings: [Standing],
-  cues: [Cue],
-  at: Int,
-) -> Bool {
+pub spec fn is_between_due_rivals(season: Season, bids: [Bid], cues: [Cue], at: Int) -> Bool {
   1 <= at < cues.size - 1
     and cues[at - 1].item is :spot(one)
     and cues[at + 1].item is :spot(other)
     and rules.rivals(season, one, other)
-    and is_due(standings, one, rules.spots_of(cues[..at - 1], one))
-    and is_due(standings, other, rules.spots_of(cues[..at + 1], other))
+    and is_due(bids, one, rules.spots_of(cues[..at - 1], one))
+    and is_due(bids, other, rules.spots_of(cues[..at + 1], other))
 }
 
 // The sponsors' part of a cue list, which leaves out the house spots that close it.
@@ -116,8 +103,8 @@ pub spec fn span(spot: Spot) -> Int {
 
 pub spec fn time_of(spots: [Spot]) -> Int { spots.sum(spot => span(spot)) }
 
-pub spec fn is_due(standings: [Standing], contract: Int, turn: Int) -> Bool {
-  0 <= contract < standings.size and turn < standings[contract].due
+pub spec fn is_due(bids: [Bid], contract: Int, turn: Int) -> Bool {
+  0 <= contract < bids.size and turn < bids[contract].due
 }
 
 pub spec fn is_clear(season: Season, spots: [Spot], place: Int, contract: Int) -> Bool {
@@ -130,51 +117,32 @@ pub spec fn is_clear(season: Season, spots: [Spot], place: Int, contract: Int) -
 
 // Whether the contract's next spot could go in before spots[place]. An early one has to follow all
 // that are due.
-pub spec fn may_go(
-  season: Season,
-  standings: [Standing],
-  spots: [Spot],
-  place: Int,
-  contract: Int,
-) -> Bool {
+pub spec fn may_go(season: Season, bids: [Bid], spots: [Spot], place: Int, contract: Int) -> Bool {
   is_clear(season, spots, place, contract)
-    and (is_due(standings, contract, turns_of(spots, contract)) or every at in place..spots.size {
-      not is_due(standings, spots[at].contract, spots[at].turn)
-    })
+    and (is_due(bids, contract, turns_of(spots, contract))
+      or every at in place..spots.size { not is_due(bids, spots[at].contract, spots[at].turn) })
 }
 
-pub spec fn can_add(
-  season: Season,
-  standings: [Standing],
-  spots: [Spot],
-  free: Int,
-  contract: Int,
-) -> Bool {
+pub spec fn can_add(season: Season, bids: [Bid], spots: [Spot], free: Int, contract: Int) -> Bool {
   0 <= contract < season.contracts.size
-    and least_length(season, standings, contract, turns_of(spots, contract)) <= free
-    and any place in 0..=spots.size { may_go(season, standings, spots, place, contract) }
+    and least_length(season, bids, contract, turns_of(spots, contract)) <= free
+    and any place in 0..=spots.size { may_go(season, bids, spots, place, contract) }
 }
 
-pub spec fn is_full(
-  season: Season,
-  standings: [Standing],
-  spots: [Spot],
-  free: Int,
-  only_due: Bool,
-) -> Bool {
-  every contract in 0..standings.size {
+pub spec fn is_full(season: Season, bids: [Bid], spots: [Spot], free: Int, only_due: Bool) -> Bool {
+  every contract in 0..bids.size {
     turn = turns_of(spots, contract)
-    if turn < standings[contract].limit and (not only_due or is_due(standings, contract, turn)) {
-      not can_add(season, standings, spots, free, contract)
+    if turn < bids[contract].limit and (not only_due or is_due(bids, contract, turn)) {
+      not can_add(season, bids, spots, free, contract)
     }
   }
 }
 
 // Whether a spot is more urgent than a given turn of a contract.
-pub spec fn outranks(standings: [Standing], spot: Spot, contract: Int, turn: Int) -> Bool {
-  if not (spot.contract < standings.size and 0 <= contract < standings.size) { return false }
+pub spec fn outranks(bids: [Bid], spot: Spot, contract: Int, turn: Int) -> Bool {
+  if not (spot.contract < bids.size and 0 <= contract < bids.size) { return false }
 
-  (own, other) = (standings[spot.contract], standings[contract])
+  (own, other) = (bids[spot.contract], bids[contract])
   if (spot.turn < own.due) != (turn < other.due) { return spot.turn < own.due }
   if turn < other.due and own.chances != other.chances { return own.chances < other.chances }
   if spot.turn != turn { return spot.turn < turn }
@@ -185,30 +153,20 @@ pub spec fn outranks(standings: [Standing], spot: Spot, contract: Int, turn: Int
 
 // Whether the break has a rival's spot that's more urgent than the contract's first. Nothing else
 // can cost a contract a turn that's due, if there's time for it.
-pub spec fn yields_to_rival(
-  season: Season,
-  standings: [Standing],
-  spots: [Spot],
-  contract: Int,
-) -> Bool {
+pub spec fn yields_to_rival(season: Season, bids: [Bid], spots: [Spot], contract: Int) -> Bool {
   any spot in spots {
-    rules.rivals(season, spot.contract, contract) and outranks(standings, spot, contract, 0)
+    rules.rivals(season, spot.contract, contract) and outranks(bids, spot, contract, 0)
   }
 }
 
 // Whether one of the contract's early turns may have had no place. A due spot stops it from
 // following the turn before, and a more urgent rival plays there or later.
-pub spec fn is_held_back(
-  season: Season,
-  standings: [Standing],
-  spots: [Spot],
-  contract: Int,
-) -> Bool {
+pub spec fn is_held_back(season: Season, bids: [Bid], spots: [Spot], contract: Int) -> Bool {
   opaque
   any rival in 0..spots.size {
     any due in 0..=rival {
       any own in 0..due {
-        holds_back(season, standings, spots[own], spots[due], spots[rival], contract)
+        holds_back(season, bids, spots[own], spots[due], spots[rival], contract)
       }
     }
   }
@@ -216,41 +174,36 @@ pub spec fn is_held_back(
 
 pub spec fn holds_back(
   season: Season,
-  standings: [Standing],
+  bids: [Bid],
   own: Spot,
   due: Spot,
   rival: Spot,
   contract: Int,
 ) -> Bool {
   own.contract == contract
-    and not is_due(standings, contract, own.turn + 1)
-    and is_due(standings, due.contract, due.turn)
+    and not is_due(bids, contract, own.turn + 1)
+    and is_due(bids, due.contract, due.turn)
     and rules.rivals(season, rival.contract, contract)
-    and outranks(standings, rival, contract, own.turn + 1)
+    and outranks(bids, rival, contract, own.turn + 1)
 }
 
 // Whether a rival may have cost a contract this turn, or delayed it.
 pub spec fn gives_way(
   season: Season,
-  standings: [Standing],
+  bids: [Bid],
   spots: [Spot],
   contract: Int,
   turn: Int,
 ) -> Bool {
-  yields_to_rival(season, standings, spots, contract)
-    or (not is_due(standings, contract, turn) and is_held_back(season, standings, spots, contract))
+  yields_to_rival(season, bids, spots, contract)
+    or (not is_due(bids, contract, turn) and is_held_back(season, bids, spots, contract))
 }
 
 // Whether the contract may have another spot, and only time can keep it out.
-pub spec fn is_in_line(
-  season: Season,
-  standings: [Standing],
-  spots: [Spot],
-  contract: Int,
-) -> Bool {
-  0 <= contract < standings.size == season.contracts.size
-    and turns_of(spots, contract) < standings[contract].limit
-    and not gives_way(season, standings, spots, contract, turns_of(spots, contract))
+pub spec fn is_in_line(season: Season, bids: [Bid], spots: [Spot], contract: Int) -> Bool {
+  0 <= contract < bids.size == season.contracts.size
+    and turns_of(spots, contract) < bids[contract].limit
+    and not gives_way(season, bids, spots, contract, turns_of(spots, contract))
 }
 
 pub spec fn shortest(season: Season, contract: Int) -> Int {
@@ -265,51 +218,46 @@ pub spec fn shortest(season: Season, contract: Int) -> Int {
 }
 
 // The least time that a given turn of a contract can play in. An early one needs its full length.
-pub spec fn least_length(season: Season, standings: [Standing], contract: Int, turn: Int) -> Int {
+pub spec fn least_length(season: Season, bids: [Bid], contract: Int, turn: Int) -> Int {
   claim result >= shortest(season, contract)
 
   sold = season.contracts.get(contract) else return 0
-  if is_due(standings, contract, turn) { shortest(season, contract) } else { sold.seconds }
+  if is_due(bids, contract, turn) { shortest(season, contract) } else { sold.seconds }
 }
 
 // The time that goes to spots that are more urgent than a given turn. If it's due, they have to
 // make room for it by playing their shortest versions. For an early one, they give up nothing.
 pub spec fn time_ahead(
   season: Season,
-  standings: [Standing],
+  bids: [Bid],
   spots: [Spot],
   contract: Int,
   turn: Int,
 ) -> Int {
   spots.sum(spot => {
-    if not outranks(standings, spot, contract, turn) { return 0 }
-    if is_due(standings, contract, turn) { shortest(season, spot.contract) } else { span(spot) }
+    if not outranks(bids, spot, contract, turn) { return 0 }
+    if is_due(bids, contract, turn) { shortest(season, spot.contract) } else { span(spot) }
   })
 }
 
 // Whether the more urgent spots alone leave no time for the contract's next turn.
 pub spec fn is_crowded_out(
   season: Season,
-  standings: [Standing],
+  bids: [Bid],
   spots: [Spot],
   seconds: Int,
   contract: Int,
 ) -> Bool {
   turn = turns_of(spots, contract)
-  ahead = time_ahead(season, standings, spots, contract, turn)
-  ahead + least_length(season, standings, contract, turn) > seconds
+  ahead = time_ahead(season, bids, spots, contract, turn)
+  ahead + least_length(season, bids, contract, turn) > seconds
 }
 
 // No time goes to less urgent spots that could have given a contract its next turn.
-pub spec fn favors_the_urgent(
-  season: Season,
-  standings: [Standing],
-  spots: [Spot],
-  seconds: Int,
-) -> Bool {
+pub spec fn favors_the_urgent(season: Season, bids: [Bid], spots: [Spot], seconds: Int) -> Bool {
   every contract in 0..season.contracts.size {
-    if is_in_line(season, standings, spots, contract) {
-      is_crowded_out(season, standings, spots, seconds, contract)
+    if is_in_line(season, bids, spots, contract) {
+      is_crowded_out(season, bids, spots, seconds, contract)
     }
   }
 }
@@ -319,38 +267,32 @@ pub spec fn has_rival(season: Season, spots: [Spot], contract: Int) -> Bool {
 }
 
 // The restart of play cuts from the end, so only a rival may put a spot before a more urgent one.
-pub spec fn plays_the_urgent_first(season: Season, standings: [Standing], spots: [Spot]) -> Bool {
+pub spec fn plays_the_urgent_first(season: Season, bids: [Bid], spots: [Spot]) -> Bool {
   every later in 0..spots.size {
     every earlier in 0..later {
-      outranks(standings, spots[earlier], spots[later].contract, spots[later].turn)
+      outranks(bids, spots[earlier], spots[later].contract, spots[later].turn)
         or has_rival(season, spots, spots[earlier].contract)
-        or gives_way(season, standings, spots, spots[later].contract, spots[later].turn)
+        or gives_way(season, bids, spots, spots[later].contract, spots[later].turn)
     }
   }
 }
 
 // An early spot plays ahead of a due one only where it stands between that one and a rival that's
 // due too. This holds even for a contract that yields.
-pub spec fn plays_due_before_early(season: Season, standings: [Standing], spots: [Spot]) -> Bool {
+pub spec fn plays_due_before_early(season: Season, bids: [Bid], spots: [Spot]) -> Bool {
   every later, due in spots {
     every earlier in 0..later {
       early = spots[earlier]
-      if is_due(standings, due.contract, due.turn)
-          and not is_due(standings, early.contract, early.turn) {
-        has_due_rival(season, standings, spots[..earlier], due.contract)
+      if is_due(bids, due.contract, due.turn) and not is_due(bids, early.contract, early.turn) {
+        has_due_rival(season, bids, spots[..earlier], due.contract)
       }
     }
   }
 }
 
-pub spec fn has_due_rival(
-  season: Season,
-  standings: [Standing],
-  spots: [Spot],
-  contract: Int,
-) -> Bool {
+pub spec fn has_due_rival(season: Season, bids: [Bid], spots: [Spot], contract: Int) -> Bool {
   any spot in spots {
-    is_due(standings, spot.contract, spot.turn) and rules.rivals(season, spot.contract, contract)
+    is_due(bids, spot.contract, spot.turn) and rules.rivals(season, spot.contract, contract)
   }
 }
 
@@ -361,33 +303,28 @@ pub spec fn is_longest(season: Season, spot: Spot, spare: Int) -> Bool {
     and every version in sold.shorter { not (spot.seconds < version <= spot.seconds + spare) }
 }
 
-pub spec fn due_time(standings: [Standing], spots: [Spot]) -> Int {
-  spots.sum(spot => if is_due(standings, spot.contract, spot.turn) { span(spot) } else { 0 })
+pub spec fn due_time(bids: [Bid], spots: [Spot]) -> Int {
+  spots.sum(spot => if is_due(bids, spot.contract, spot.turn) { span(spot) } else { 0 })
 }
 
 // A due spot couldn't be longer even if nothing played early. That leaves out one that yields to a
 // rival, since it may owe its place to an early spot.
 pub spec fn lengthens_due_before_playing_early(
   season: Season,
-  standings: [Standing],
+  bids: [Bid],
   spots: [Spot],
   seconds: Int,
 ) -> Bool {
   every spot in spots {
-    if is_due(standings, spot.contract, spot.turn)
-        and not yields_to_rival(season, standings, spots, spot.contract) {
-      is_longest(season, spot, seconds - due_time(standings, spots))
+    if is_due(bids, spot.contract, spot.turn)
+        and not yields_to_rival(season, bids, spots, spot.contract) {
+      is_longest(season, spot, seconds - due_time(bids, spots))
     }
   }
 }
 
-pub spec fn are_due_longest(
-  season: Season,
-  standings: [Standing],
-  spots: [Spot],
-  spare: Int,
-) -> Bool {
+pub spec fn are_due_longest(season: Season, bids: [Bid], spots: [Spot], spare: Int) -> Bool {
   every spot in spots {
-    if is_due(standings, spot.contract, spot.turn) { is_longest(season, spot, spare) }
+    if is_due(bids, spot.contract, spot.turn) { is_longest(season, spot, spare) }
   }
 }

@@ -82,13 +82,16 @@ spec fn Book.has_all_pressing_that_fit(self, cues: [Cue], seconds: Int) -> Bool 
   every one in @pressing() { rules.announces(cues, one.name) or one.seconds > left }
 }
 
-// How each contract stands in a break of this kind, which is the last of `breaks`.
-spec fn Book.standings(self, kind: Str) -> [Standing] {
+// What each contract should bid for a break of this kind, which is the last of `breaks`.
+spec fn Book.standings(self, kind: Str) -> [Bid] {
+  // With a claim, it's proved once here that each number fits its field, and not at each use.
+  claim result.size == @season.contracts.size
+
   range_list(0, @season.contracts.size).map(at => {
     contract = @season.contracts[at]
     delivered = shown(@showings, at)
     allowance = rules.allowance(@season, contract, @game, delivered, shown_in(@showings, at, @game))
-    Standing {
+    Bid {
       limit: if rules.may_play(contract, @game, kind) { allowance } else { 0 },
       due: rules.due_by(@season, contract, @game) - delivered,
       chances: rules.chances(@season, contract, @game, @breaks),

@@ -11,37 +11,37 @@ spec fn are_house(cues: [Cue]) -> Bool {
 
 proof fn cue_list_keeps_rules(
   season: Season,
-  standings: [Standing],
+  bids: [Bid],
   announcements: [Cue],
   spots: [Spot],
   closing: [Cue],
   free: Int,
 ) {
-  require are_announcements(announcements) and standings.size == season.contracts.size
+  require are_announcements(announcements) and bids.size == season.contracts.size
   require every cue in closing { house.is_spare(season, as_cues(spots), cue) }
   require rules.repeats_no_house_spot(closing)
   require are_apart(season, spots) and are_sold(season, spots) and are_numbered(spots)
-  require separates_rivals(season, standings, spots, free) and are_house_spots(season, spots)
-  require is_past_separating(season, standings, spots, free)
-  require is_full(season, standings, spots, free, only_due: true)
+  require separates_rivals(season, bids, spots, free) and are_house_spots(season, spots)
+  require is_past_separating(season, bids, spots, free)
+  require is_full(season, bids, spots, free, only_due: true)
 
   spec cues = announcements + as_cues(spots) + closing
   claim last_separator(spots) is none
   claim rules.keeps_rivals_apart(season, cues) and rules.has_only_sold_versions(season, cues)
   claim every cue in cues { rules.has_its_house_length(season, cue) }
   claim rules.repeats_no_house_spot(cues)
-  claim urgency.has_house_spots_in_place(season, standings, cues)
-  claim every contract in 0..standings.size {
-    if has_time_for_more(season, standings, spots, free - length_of(closing), contract) {
+  claim urgency.has_house_spots_in_place(season, bids, cues)
+  claim every contract in 0..bids.size {
+    if has_time_for_more(season, bids, spots, free - length_of(closing), contract) {
       every place in 0..=cues.size { not rules.is_open(season, cues, place, contract) }
     }
   } by {
-    due_has_no_room(season, standings, announcements, spots, closing, free, contract)
+    due_has_no_room(season, bids, announcements, spots, closing, free, contract)
   }
 
   separators_read_back(season, spots)
   rivals_read_back(season, spots)
-  house_spots_are_in_place(season, standings, announcements, spots, closing)
+  house_spots_are_in_place(season, bids, announcements, spots, closing)
 }
 
 proof fn cues_read_back(season: Season, announcements: [Cue], spots: [Spot], closing: [Cue]) {
@@ -81,20 +81,15 @@ proof fn turns_read_back(announcements: [Cue], spots: [Spot], contract: Int) {
   }
 }
 
-proof fn lengths_read_back(
-  season: Season,
-  standings: [Standing],
-  announcements: [Cue],
-  spots: [Spot],
-) {
+proof fn lengths_read_back(season: Season, bids: [Bid], announcements: [Cue], spots: [Spot]) {
   require are_announcements(announcements)
-  require are_numbered(spots) and are_early_whole(season, standings, spots)
-  claim urgency.shortens_only_due(season, standings, announcements + as_cues(spots))
+  require are_numbered(spots) and are_early_whole(season, bids, spots)
+  claim urgency.shortens_only_due(season, bids, announcements + as_cues(spots))
   decreases spots.size
 
   last = spots.last() else return
   before = spots[..spots.size - 1]
-  lengths_read_back(season, standings, announcements, before)
+  lengths_read_back(season, bids, announcements, before)
   turns_read_back(announcements, before, last.contract)
 }
 
@@ -148,18 +143,13 @@ proof fn rivals_read_back(season: Season, spots: [Spot]) {
   if spots.size > 0 { rivals_read_back(season, spots[..spots.size - 1]) }
 }
 
-proof fn neighbors_read_back(
-  season: Season,
-  standings: [Standing],
-  announcements: [Cue],
-  spots: [Spot],
-) {
+proof fn neighbors_read_back(season: Season, bids: [Bid], announcements: [Cue], spots: [Spot]) {
   require are_announcements(announcements)
-  require are_numbered(spots) and has_due_rivals_around(season, standings, spots)
+  require are_numbered(spots) and has_due_rivals_around(season, bids, spots)
 
   spec cues = announcements + as_cues(spots)
   claim every at in 0..cues.size - 1 {
-    if cues[at].item is :house(_) { urgency.is_between_due_rivals(season, standings, cues, at) }
+    if cues[at].item is :house(_) { urgency.is_between_due_rivals(season, bids, cues, at) }
   }
 
   decreases spots.size
@@ -167,8 +157,8 @@ proof fn neighbors_read_back(
   last = spots.last() else return
   before = spots[..spots.size - 1]
   ahead = announcements + as_cues(before)
-  neighbors_read_back(season, standings, announcements, before)
-  stays_between(season, standings, ahead, cues)
+  neighbors_read_back(season, bids, announcements, before)
+  stays_between(season, bids, ahead, cues)
   if last_separator(before) is not none {
     first = spots[..spots.size - 2]
     turns_read_back(announcements, before, last.contract)
@@ -176,31 +166,27 @@ proof fn neighbors_read_back(
   }
 }
 
-proof fn stays_between(season: Season, standings: [Standing], cues: [Cue], longer: [Cue]) {
+proof fn stays_between(season: Season, bids: [Bid], cues: [Cue], longer: [Cue]) {
   require cues.is_prefix_of(longer)
   claim every at in 0..cues.size {
-    if urgency.is_between_due_rivals(season, standings, cues, at) {
-      urgency.is_between_due_rivals(season, standings, longer, at)
+    if urgency.is_between_due_rivals(season, bids, cues, at) {
+      urgency.is_between_due_rivals(season, bids, longer, at)
     }
   }
 }
 
 proof fn house_spots_are_in_place(
   season: Season,
-  standings: [Standing],
+  bids: [Bid],
   announcements: [Cue],
   spots: [Spot],
   closing: [Cue],
 ) {
   require are_announcements(announcements) and are_house(closing)
-  require are_numbered(spots) and has_due_rivals_around(season, standings, spots)
-  claim urgency.has_house_spots_in_place(
-    season,
-    standings,
-    announcements + as_cues(spots) + closing,
-  )
+  require are_numbered(spots) and has_due_rivals_around(season, bids, spots)
+  claim urgency.has_house_spots_in_place(season, bids, announcements + as_cues(spots) + closing)
 
-  neighbors_read_back(season, standings, announcements, spots)
+  neighbors_read_back(season, bids, announcements, spots)
 }
 
 // A cue list has one more place for each separator, but that follows a rival.
@@ -219,25 +205,25 @@ proof fn places_read_back(season: Season, spots: [Spot], contract: Int) {
 // A due spot that could follow a closing house spot would have gone in after it as a separator.
 proof fn due_has_no_room(
   season: Season,
-  standings: [Standing],
+  bids: [Bid],
   announcements: [Cue],
   spots: [Spot],
   closing: [Cue],
   free: Int,
   contract: Int,
 ) {
-  require are_announcements(announcements) and standings.size == season.contracts.size
+  require are_announcements(announcements) and bids.size == season.contracts.size
   require every cue in closing { house.is_spare(season, as_cues(spots), cue) }
-  require separates_rivals(season, standings, spots, free) and are_house_spots(season, spots)
-  require is_past_separating(season, standings, spots, free)
-  require is_full(season, standings, spots, free, only_due: true)
+  require separates_rivals(season, bids, spots, free) and are_house_spots(season, spots)
+  require is_past_separating(season, bids, spots, free)
+  require is_full(season, bids, spots, free, only_due: true)
 
   spec cues = announcements + as_cues(spots) + closing
-  claim if has_time_for_more(season, standings, spots, free - length_of(closing), contract) {
+  claim if has_time_for_more(season, bids, spots, free - length_of(closing), contract) {
     every place in 0..=cues.size { not rules.is_open(season, cues, place, contract) }
   }
 
-  if not has_time_for_more(season, standings, spots, free - length_of(closing), contract) { return }
+  if not has_time_for_more(season, bids, spots, free - length_of(closing), contract) { return }
   separators_read_back(season, spots)
 
   // So nothing closes the break, and the places among the spots are all that there are.

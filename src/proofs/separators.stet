@@ -25,25 +25,24 @@ spec fn are_house_spots(season: Season, spots: [Spot]) -> Bool {
 }
 
 // Each separator follows a due rival of the next spot, and of each due one that could still go in.
-spec fn separates_rivals(season: Season, standings: [Standing], spots: [Spot], free: Int) -> Bool {
+spec fn separates_rivals(season: Season, bids: [Bid], spots: [Spot], free: Int) -> Bool {
   opaque
-  has_due_rivals_around(season, standings, spots)
-    and (every contract in 0..standings.size {
-      if has_time_for_more(season, standings, spots, free, contract) {
+  has_due_rivals_around(season, bids, spots)
+    and (every contract in 0..bids.size {
+      if has_time_for_more(season, bids, spots, free, contract) {
         separators_follow_rivals(season, spots, contract)
       }
     })
-    and (last_separator(spots) is none or any contract in 0..standings.size {
-      has_time_for_more(season, standings, spots, free, contract)
-    })
+    and (last_separator(spots) is none
+      or any contract in 0..bids.size { has_time_for_more(season, bids, spots, free, contract) })
 }
 
-spec fn has_due_rivals_around(season: Season, standings: [Standing], spots: [Spot]) -> Bool {
+spec fn has_due_rivals_around(season: Season, bids: [Bid], spots: [Spot]) -> Bool {
   every at, spot in spots {
     if spot.separator is not none {
-      is_due(standings, spot.contract, spot.turn)
+      is_due(bids, spot.contract, spot.turn)
         and if spots.get(at + 1) is some(next) {
-          is_due(standings, next.contract, next.turn)
+          is_due(bids, next.contract, next.turn)
             and rules.rivals(season, spot.contract, next.contract)
         }
     }
@@ -57,58 +56,52 @@ spec fn separators_follow_rivals(season: Season, spots: [Spot], contract: Int) -
 }
 
 // No due spot would fit after any house spot that's left.
-spec fn is_past_separating(
-  season: Season,
-  standings: [Standing],
-  spots: [Spot],
-  free: Int,
-) -> Bool {
+spec fn is_past_separating(season: Season, bids: [Bid], spots: [Spot], free: Int) -> Bool {
   opaque
   every at, spare in season.house {
-    is_separator(spots, at) or every contract in 0..standings.size {
-      not has_time_for_more(season, standings, spots, free - spare.seconds, contract)
+    is_separator(spots, at) or every contract in 0..bids.size {
+      not has_time_for_more(season, bids, spots, free - spare.seconds, contract)
     }
   }
 }
 
 spec fn Lineup.is_past_separating(self, season: Season, bids: [Bid]) -> Bool {
-  is_past_separating(season, standings_of(bids), @spots, @free)
+  is_past_separating(season, bids, @spots, @free)
 }
 
 proof fn adding_keeps_separators(
   season: Season,
-  standings: [Standing],
+  bids: [Bid],
   spots: [Spot],
   free: Int,
   place: Int,
   spot: Spot,
 ) {
-  require standings.size == season.contracts.size and is_next(season, standings, spots, free, spot)
-  require may_go(season, standings, spots, place, spot.contract)
+  require bids.size == season.contracts.size and is_next(season, bids, spots, free, spot)
+  require may_go(season, bids, spots, place, spot.contract)
   require is_last_clear(season, spots, place, spot.contract)
-  require separates_rivals(season, standings, spots, free) and are_house_spots(season, spots)
+  require separates_rivals(season, bids, spots, free) and are_house_spots(season, spots)
 
   spec after = inserted(spots, place, spot)
-  claim separates_rivals(season, standings, after, free - spot.seconds)
+  claim separates_rivals(season, bids, after, free - spot.seconds)
   claim are_house_spots(season, after)
-  claim if is_past_separating(season, standings, spots, free) {
-    is_past_separating(season, standings, after, free - spot.seconds)
+  claim if is_past_separating(season, bids, spots, free) {
+    is_past_separating(season, bids, after, free - spot.seconds)
   }
 
   // Only a due spot can go in after a separator.
   prove if place > 0 and spots[place - 1].separator is not none {
-    has_time_for_more(season, standings, spots, free, spot.contract)
+    has_time_for_more(season, bids, spots, free, spot.contract)
   }
 }
 
 // When no due spot can go in, any that fits is blocked by the last spot.
-proof fn full_ends_with_a_rival(season: Season, standings: [Standing], spots: [Spot], free: Int) {
-  require standings.size == season.contracts.size
-    and separates_rivals(season, standings, spots, free)
-  require is_full(season, standings, spots, free, only_due: true)
+proof fn full_ends_with_a_rival(season: Season, bids: [Bid], spots: [Spot], free: Int) {
+  require bids.size == season.contracts.size and separates_rivals(season, bids, spots, free)
+  require is_full(season, bids, spots, free, only_due: true)
   claim last_separator(spots) is none
-  claim every contract in 0..standings.size {
-    if has_time_for_more(season, standings, spots, free, contract) {
+  claim every contract in 0..bids.size {
+    if has_time_for_more(season, bids, spots, free, contract) {
       spots.size > 0 and rules.rivals(season, spots[spots.size - 1].contract, contract)
     }
   }
@@ -122,50 +115,48 @@ spec fn separated(spots: [Spot], separator: Separator) -> [Spot] {
 
 proof fn separating_keeps_separators(
   season: Season,
-  standings: [Standing],
+  bids: [Bid],
   spots: [Spot],
   free: Int,
   separator: Separator,
 ) {
-  require standings.size == season.contracts.size and spots.size > 0
-  require separates_rivals(season, standings, spots, free) and are_house_spots(season, spots)
-  require is_full(season, standings, spots, free, only_due: true)
-  require every spot in spots { is_due(standings, spot.contract, spot.turn) }
+  require bids.size == season.contracts.size and spots.size > 0
+  require separates_rivals(season, bids, spots, free) and are_house_spots(season, spots)
+  require is_full(season, bids, spots, free, only_due: true)
+  require every spot in spots { is_due(bids, spot.contract, spot.turn) }
   require season.house.get(separator.house_spot) is some(spare)
     and spare.seconds == separator.seconds
   require not is_separator(spots, separator.house_spot)
-  require any contract in 0..standings.size {
-    has_time_for_more(season, standings, spots, free - separator.seconds, contract)
+  require any contract in 0..bids.size {
+    has_time_for_more(season, bids, spots, free - separator.seconds, contract)
   }
 
   spec after = separated(spots, separator)
-  claim separates_rivals(season, standings, after, free - separator.seconds)
+  claim separates_rivals(season, bids, after, free - separator.seconds)
   claim are_house_spots(season, after)
 }
 
 // A separator goes in only once each due contract that doesn't yield has had all that it can get.
 proof fn separating_is_fair(
   season: Season,
-  standings: [Standing],
+  bids: [Bid],
   spots: [Spot],
   seconds: Int,
   separator: Separator,
 ) {
   require spots.size > 0 and last_separator(spots) is none
-  require every spot in spots { is_due(standings, spot.contract, spot.turn) }
-  require is_fair(season, standings, spots, seconds) and is_ordered(season, standings, spots)
-  require is_served(season, standings, spots, seconds, only_due: true)
+  require every spot in spots { is_due(bids, spot.contract, spot.turn) }
+  require is_fair(season, bids, spots, seconds) and is_ordered(season, bids, spots)
+  require is_served(season, bids, spots, seconds, only_due: true)
 
   spec after = separated(spots, separator)
-  claim is_fair(season, standings, after, seconds)
-  claim is_ordered(season, standings, after)
-  claim keeps_early_behind(season, standings, after, seconds - time_of(after))
+  claim is_fair(season, bids, after, seconds)
+  claim is_ordered(season, bids, after)
+  claim keeps_early_behind(season, bids, after, seconds - time_of(after))
 
   prove every contract in 0..season.contracts.size {
-    if is_held_back(season, standings, spots, contract) {
-      is_held_back(season, standings, after, contract)
-    }
+    if is_held_back(season, bids, spots, contract) { is_held_back(season, bids, after, contract) }
   }
 
-  prove keeps_rivals(season, standings, spots, after)
+  prove keeps_rivals(season, bids, spots, after)
 }

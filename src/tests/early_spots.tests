@@ -1,5 +1,6 @@
 // Showings that play before they're due.
-import ../lineup { Bid, cue_list, early, owed }
+import ../lineup { cue_list, early, owed }
+import ../promises { Bid }
 import ../season { Contract, Name, Season }
 import ./samples { bank, cars, cola, contract, first_game, logo, next_game, play, pop, season_of }
 

@@ -2,8 +2,9 @@
 import json
 import server/scenarios { read_file, run_command, write_file }
 import ../book { Missed }
-import ../lineup { Bid, cue_list, early, owed }
+import ../lineup { cue_list, early, owed }
 import ../main { example, output, refusal, with_book }
+import ../promises { Bid }
 import ../season { Contract, HouseSpot }
 import ./samples {
   bank, cars, cola, contract, first_game, house_spots, play, pop, season_of, three_rivals,

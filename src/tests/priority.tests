@@ -1,5 +1,6 @@
 // Which contracts may play in a break, and which of them go first.
-import ../lineup { Bid, cue_list, owed }
+import ../lineup { cue_list, owed }
+import ../promises { Bid }
 import ../season { Contract }
 import ./samples { bank, cars, cola, contract, first_game, next_game, play, season_of }
 
