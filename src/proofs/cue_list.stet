@@ -12,12 +12,12 @@ spec fn are_house(cues: [Cue]) -> Bool {
 proof fn cue_list_keeps_rules(
   season: Season,
   bids: [Bid],
-  announcements: [Cue],
+  opening: [Cue],
   spots: [Spot],
   closing: [Cue],
   free: Int,
 ) {
-  require are_announcements(announcements) and bids.size == season.contracts.size
+  require are_announcements(opening) and bids.size == season.contracts.size
   require every cue in closing { house.is_spare(season, as_cues(spots), cue) }
   require rules.repeats_no_house_spot(closing)
   require are_apart(season, spots) and are_sold(season, spots) and are_numbered(spots)
@@ -25,7 +25,7 @@ proof fn cue_list_keeps_rules(
   require is_past_separating(season, bids, spots, free)
   require is_full(season, bids, spots, free, only_due: true)
 
-  spec cues = announcements + as_cues(spots) + closing
+  spec cues = opening + as_cues(spots) + closing
   claim last_separator(spots) is none
   claim rules.keeps_rivals_apart(season, cues) and rules.has_only_sold_versions(season, cues)
   claim every cue in cues { rules.has_its_house_length(season, cue) }
@@ -36,32 +36,32 @@ proof fn cue_list_keeps_rules(
       every place in 0..=cues.size { not rules.is_open(season, cues, place, contract) }
     }
   } by {
-    due_has_no_room(season, bids, announcements, spots, closing, free, contract)
+    due_has_no_room(season, bids, opening, spots, closing, free, contract)
   }
 
   separators_read_back(season, spots)
   rivals_read_back(season, spots)
-  house_spots_are_in_place(season, bids, announcements, spots, closing)
+  house_spots_are_in_place(season, bids, opening, spots, closing)
 }
 
-proof fn cues_read_back(season: Season, announcements: [Cue], spots: [Spot], closing: [Cue]) {
-  require announcements.size + as_cues(spots).size + closing.size <= 1 << 56
-  require are_announcements(announcements) and are_house(closing)
+proof fn cues_read_back(season: Season, opening: [Cue], spots: [Spot], closing: [Cue]) {
+  require opening.size + as_cues(spots).size + closing.size <= 1 << 56
+  require are_announcements(opening) and are_house(closing)
   require are_numbered(spots) and last_separator(spots) is none
 
-  spec cues = announcements + as_cues(spots) + closing
+  spec cues = opening + as_cues(spots) + closing
   claim urgency.spots_in(cues) == spots
-  claim rules.announcement_time(cues) == rules.announcement_time(announcements)
-  claim length_of(cues) == length_of(announcements) + time_of(spots) + length_of(closing)
+  claim rules.announcement_time(cues) == rules.announcement_time(opening)
+  claim length_of(cues) == length_of(opening) + time_of(spots) + length_of(closing)
   claim every contract in 0..season.contracts.size {
     rules.spots_of(cues, contract) == turns_of(spots, contract)
   } by {
-    turns_read_back(announcements, spots, contract)
+    turns_read_back(opening, spots, contract)
   }
 
   time_reads_back(spots)
-  spots_read_back(announcements, spots)
-  closing_has_no_spots(announcements + as_cues(spots), closing)
+  spots_read_back(opening, spots)
+  closing_has_no_spots(opening + as_cues(spots), closing)
 }
 
 proof fn time_reads_back(spots: [Spot]) {
@@ -71,42 +71,40 @@ proof fn time_reads_back(spots: [Spot]) {
   if spots.size > 0 { time_reads_back(spots[..spots.size - 1]) }
 }
 
-proof fn turns_read_back(announcements: [Cue], spots: [Spot], contract: Int) {
-  require are_announcements(announcements)
-  claim rules.spots_of(announcements + as_cues(spots), contract) == turns_of(spots, contract)
+proof fn turns_read_back(opening: [Cue], spots: [Spot], contract: Int) {
+  require are_announcements(opening)
+  claim rules.spots_of(opening + as_cues(spots), contract) == turns_of(spots, contract)
   decreases spots.size
 
-  if spots.size > 0 {
-    turns_read_back(announcements, spots[..spots.size - 1], contract)
-  }
+  if spots.size > 0 { turns_read_back(opening, spots[..spots.size - 1], contract) }
 }
 
-proof fn lengths_read_back(season: Season, bids: [Bid], announcements: [Cue], spots: [Spot]) {
-  require are_announcements(announcements)
+proof fn lengths_read_back(season: Season, bids: [Bid], opening: [Cue], spots: [Spot]) {
+  require are_announcements(opening)
   require are_numbered(spots) and are_early_whole(season, bids, spots)
-  claim urgency.shortens_only_due(season, bids, announcements + as_cues(spots))
+  claim urgency.shortens_only_due(season, bids, opening + as_cues(spots))
   decreases spots.size
 
   last = spots.last() else return
   before = spots[..spots.size - 1]
-  lengths_read_back(season, bids, announcements, before)
-  turns_read_back(announcements, before, last.contract)
+  lengths_read_back(season, bids, opening, before)
+  turns_read_back(opening, before, last.contract)
 }
 
-proof fn spots_read_back(announcements: [Cue], spots: [Spot]) {
-  require announcements.size + as_cues(spots).size <= 1 << 56
-  require are_announcements(announcements) and are_numbered(spots)
-  claim urgency.spots_before(announcements + as_cues(spots), last_separator(spots)) == spots
-  decreases announcements.size + spots.size
+proof fn spots_read_back(opening: [Cue], spots: [Spot]) {
+  require opening.size + as_cues(spots).size <= 1 << 56
+  require are_announcements(opening) and are_numbered(spots)
+  claim urgency.spots_before(opening + as_cues(spots), last_separator(spots)) == spots
+  decreases opening.size + spots.size
 
   if spots.last() is some(last) {
     before = spots[..spots.size - 1]
-    spots_read_back(announcements, before)
-    turns_read_back(announcements, before, last.contract)
-    ahead = announcements + as_cues(before)
+    spots_read_back(opening, before)
+    turns_read_back(opening, before, last.contract)
+    ahead = opening + as_cues(before)
     prove urgency.separator_ending(ahead) == last_separator(before)
-  } else if announcements.size > 0 {
-    spots_read_back(announcements[..announcements.size - 1], spots)
+  } else if opening.size > 0 {
+    spots_read_back(opening[..opening.size - 1], spots)
   }
 }
 
@@ -143,11 +141,11 @@ proof fn rivals_read_back(season: Season, spots: [Spot]) {
   if spots.size > 0 { rivals_read_back(season, spots[..spots.size - 1]) }
 }
 
-proof fn neighbors_read_back(season: Season, bids: [Bid], announcements: [Cue], spots: [Spot]) {
-  require are_announcements(announcements)
+proof fn neighbors_read_back(season: Season, bids: [Bid], opening: [Cue], spots: [Spot]) {
+  require are_announcements(opening)
   require are_numbered(spots) and has_due_rivals_around(season, bids, spots)
 
-  spec cues = announcements + as_cues(spots)
+  spec cues = opening + as_cues(spots)
   claim every at in 0..cues.size - 1 {
     if cues[at].item is :house(_) { urgency.is_between_due_rivals(season, bids, cues, at) }
   }
@@ -156,13 +154,13 @@ proof fn neighbors_read_back(season: Season, bids: [Bid], announcements: [Cue], 
 
   last = spots.last() else return
   before = spots[..spots.size - 1]
-  ahead = announcements + as_cues(before)
-  neighbors_read_back(season, bids, announcements, before)
+  ahead = opening + as_cues(before)
+  neighbors_read_back(season, bids, opening, before)
   stays_between(season, bids, ahead, cues)
   if last_separator(before) is not none {
     first = spots[..spots.size - 2]
-    turns_read_back(announcements, before, last.contract)
-    turns_read_back(announcements, first, spots[spots.size - 2].contract)
+    turns_read_back(opening, before, last.contract)
+    turns_read_back(opening, first, spots[spots.size - 2].contract)
   }
 }
 
@@ -178,15 +176,15 @@ proof fn stays_between(season: Season, bids: [Bid], cues: [Cue], longer: [Cue]) 
 proof fn house_spots_are_in_place(
   season: Season,
   bids: [Bid],
-  announcements: [Cue],
+  opening: [Cue],
   spots: [Spot],
   closing: [Cue],
 ) {
-  require are_announcements(announcements) and are_house(closing)
+  require are_announcements(opening) and are_house(closing)
   require are_numbered(spots) and has_due_rivals_around(season, bids, spots)
-  claim urgency.has_house_spots_in_place(season, bids, announcements + as_cues(spots) + closing)
+  claim urgency.has_house_spots_in_place(season, bids, opening + as_cues(spots) + closing)
 
-  neighbors_read_back(season, bids, announcements, spots)
+  neighbors_read_back(season, bids, opening, spots)
 }
 
 // A cue list has one more place for each separator, but that follows a rival.
@@ -206,19 +204,19 @@ proof fn places_read_back(season: Season, spots: [Spot], contract: Int) {
 proof fn due_has_no_room(
   season: Season,
   bids: [Bid],
-  announcements: [Cue],
+  opening: [Cue],
   spots: [Spot],
   closing: [Cue],
   free: Int,
   contract: Int,
 ) {
-  require are_announcements(announcements) and bids.size == season.contracts.size
+  require are_announcements(opening) and bids.size == season.contracts.size
   require every cue in closing { house.is_spare(season, as_cues(spots), cue) }
   require separates_rivals(season, bids, spots, free) and are_house_spots(season, spots)
   require is_past_separating(season, bids, spots, free)
   require is_full(season, bids, spots, free, only_due: true)
 
-  spec cues = announcements + as_cues(spots) + closing
+  spec cues = opening + as_cues(spots) + closing
   claim if has_time_for_more(season, bids, spots, free - length_of(closing), contract) {
     every place in 0..=cues.size { not rules.is_open(season, cues, place, contract) }
   }
