@@ -1,4 +1,5 @@
-// Decides what plays in one break, and in what order.
+// Decides what plays in one break, and in what order. The steps are numbered as in README.md, under
+// "How a break is filled".
 import ./announcements
 import ./cues { Cue, Separator, Spot, as_cues, cues_of, length_of }
 import ./house
@@ -11,103 +12,13 @@ import ./urgency {
   yields_to_rival,
 }
 
-part proofs/cue_list, proofs/lineup, proofs/separators
+part lineup/terms, proofs/cue_list, proofs/lineup, proofs/separators
 
 // The sponsors' part of a break, as it's being filled.
 type Lineup {
   spots: List<Spot>,
   turns: List<Size>,  // how many spots each contract has
   free: Int,          // seconds
-}
-
-spec fn are_numbered(spots: [Spot]) -> Bool {
-  every at in 0..spots.size { spots[at].turn == turns_of(spots[..at], spots[at].contract) }
-}
-
-spec fn are_apart(season: Season, spots: [Spot]) -> Bool {
-  every at in 1..spots.size {
-    spots[at - 1].separator is not none
-      or not rules.rivals(season, spots[at - 1].contract, spots[at].contract)
-  }
-}
-
-spec fn is_last_clear(season: Season, spots: [Spot], place: Int, contract: Int) -> Bool {
-  is_clear(season, spots, place, contract)
-    and every later in place + 1..=spots.size { not is_clear(season, spots, later, contract) }
-}
-
-spec fn are_sold(season: Season, spots: [Spot]) -> Bool {
-  every spot in spots {
-    spot.contract < season.contracts.size
-      and rules.is_version(season.contracts[spot.contract], spot.seconds)
-  }
-}
-
-spec fn are_early_whole(season: Season, bids: [Bid], spots: [Spot]) -> Bool {
-  every spot in spots {
-    is_due(bids, spot.contract, spot.turn)
-      or (season.contracts.get(spot.contract) is some(sold) and spot.seconds == sold.seconds)
-  }
-}
-
-// Whether a spot is the most urgent that could be added.
-spec fn is_next(season: Season, bids: [Bid], spots: [Spot], free: Int, spot: Spot) -> Bool {
-  spot.contract < bids.size
-    and spot.separator is none
-    and spot.turn == turns_of(spots, spot.contract) < bids[spot.contract].limit
-    and spot.seconds == least_length(season, bids, spot.contract, spot.turn) <= free
-    and every other in 0..bids.size {
-      if turns_of(spots, other) < bids[other].limit and can_add(season, bids, spots, free, other) {
-        other == spot.contract or outranks(bids, spot, other, turns_of(spots, other))
-      }
-    }
-}
-
-spec fn Lineup.next_spot(self, season: Season, bids: [Bid], contract: Size) -> Spot {
-  require contract < @turns.size == season.contracts.size
-
-  turn = @turns[contract]
-  Spot { contract, turn, seconds: least_length(season, bids, contract, turn) }
-}
-
-spec fn Lineup.may_add(self, season: Season, bids: [Bid], contract: Size, place: Size) -> Bool {
-  contract < @turns.size == season.contracts.size
-    and is_next(season, bids, @spots, @free, @next_spot(season, bids, contract))
-    and is_last_clear(season, @spots, place, contract)
-    and may_go(season, bids, @spots, place, contract)
-}
-
-spec fn Lineup.seconds(self) -> Int { @free + time_of(@spots) }
-
-spec fn Lineup.fits_more_due(self, season: Season, bids: [Bid], seconds: Int) -> Bool {
-  @turns.size == bids.size == season.contracts.size and any contract, bid in bids {
-    @turns[contract] < min(bid.due, bid.limit) and rules.fits(season.contracts[contract], seconds)
-  }
-}
-
-// No due spot can be lengthened, and none can be added, whatever goes in first.
-spec fn Lineup.is_done_with_due(self, season: Season, bids: [Bid]) -> Bool {
-  urgency.are_due_longest(season, bids, @spots, @free)
-    and (not @fits_more_due(season, bids, @free)
-      or is_full(season, bids, @spots, @free, only_due: false))
-}
-
-// What every step keeps true of a lineup.
-spec fn Lineup.is_sound(self, season: Season, bids: [Bid]) -> Bool {
-  @free >= 0
-    and @turns.size == bids.size == season.contracts.size
-    and are_apart(season, @spots)
-    and are_numbered(@spots)
-    and are_sold(season, @spots)
-    and are_early_whole(season, bids, @spots)
-    and are_house_spots(season, @spots)
-    and separates_rivals(season, bids, @spots, @free)
-    and is_ordered(season, bids, @spots)
-    and keeps_early_behind(season, bids, @spots, @free)
-    and is_fair(season, bids, @spots, @seconds())
-    and every contract in 0..bids.size {
-      @turns[contract] == turns_of(@spots, contract) <= bids[contract].limit
-    }
 }
 
 // Returns a break's cue list: the waiting announcements that fit, the sponsors' spots, and then
@@ -149,17 +60,22 @@ pub fn fill(
   spec left = seconds - rules.announcement_time(result)
   claim urgency.is_fairly_shared(season, bids, urgency.spots_in(result), left)
 
-  opening = announcements.opening(seconds, waiting, ranks)
+  opening = announcements.opening(seconds, waiting, ranks)  // step 1
   free = seconds - opening.sum(cue => cue.seconds)
-  spots = spots_for(season, free, bids)
+
+  spots = spots_for(season, free, bids)  // steps 2 to 5
   cues = cues_of(spots)
-  closing = house.closing(season, cues, free - cues.sum(cue => cue.seconds), house_shown)
+  spare = free - cues.sum(cue => cue.seconds)
+
+  closing = house.closing(season, cues, spare, house_shown)  // step 6
+
   proof cue_list_keeps_rules(season, bids, opening, spots, closing, free - time_of(spots))
   proof cues_read_back(season, opening, spots, closing)
   proof lengths_read_back(season, bids, opening, spots)
   opening + cues + closing
 }
 
+// Shares `free` seconds among the sponsors.
 fn spots_for(season: Season, free: Int, bids: [Bid]) -> List<Spot> {
   proved require rules.is_consistent(season) and free >= 0 and bids.size == season.contracts.size
   claim time_of(result) <= free and are_apart(season, result) and are_numbered(result)
@@ -171,30 +87,25 @@ fn spots_for(season: Season, free: Int, bids: [Bid]) -> List<Spot> {
   claim every contract, bid in bids { turns_of(result, contract) <= bid.limit }
 
   var lineup = Lineup { spots: [], turns: List.filled(bids.size, 0), free }
-
-  // What's due gets its full length back before anything plays early.
-  lineup.serve_due(season, bids)
-  lineup.serve_blocked(season, bids)
-  while lineup.most_urgent(season, bids, only_due: false) is some((contract, place)) {
-    decreases lineup.free
-    invariant lineup.is_sound(season, bids) and lineup.seconds() == free
-    invariant lineup.is_done_with_due(season, bids)
-
-    lineup.add(season, bids, contract, place)
-  }
+  lineup.add_due_spots(season, bids)       // step 2
+  lineup.lengthen_due_spots(season, bids)  // step 3
+  lineup.add_blocked_spots(season, bids)   // step 4
+  lineup.lengthen_due_spots(season, bids)  // step 3 again
+  lineup.add_early_spots(season, bids)     // step 5
 
   proof full_is_served(season, bids, lineup.spots, free, false)
   proof urgency_favors_the_fewest_chances(season, bids, lineup.spots, free)
   lineup.spots
 }
 
-// Adds the most urgent spot that's due and can play, until there's none, and then lengthens them.
-// Every contract is considered afresh each time, since the last spot may have made a place for one
-// that a rival had blocked. When all are blocked, a house spot may make one.
-fn Lineup.serve_due(edit self, season: Season, bids: [Bid]) {
+// Step 2 adds the most urgent spot that's due and can play, until there's none. Every contract is
+// considered afresh each time, since the last spot may have made a place for one that a rival had
+// blocked. When all are blocked, a house spot may make one.
+fn Lineup.add_due_spots(edit self, season: Season, bids: [Bid]) {
   proved require @is_sound(season, bids) and @spots.is_empty()
   claim @is_sound(season, bids) and @seconds() == (old self).seconds()
-  claim @is_settled(season, bids) and @are_all_due(bids) and @is_past_separating(season, bids)
+  claim @are_all_due(bids) and @is_past_separating(season, bids)
+  claim is_full(season, bids, @spots, @free, only_due: true)
 
   loop {
     decreases @free
@@ -206,9 +117,78 @@ fn Lineup.serve_due(edit self, season: Season, bids: [Bid]) {
       break
     }
   }
+}
 
-  @lengthen(season, bids)
-  prove due_time(bids, @spots) == time_of(@spots)
+// Step 3 spends the free time on longer versions of the due spots, in playing order.
+fn Lineup.lengthen_due_spots(edit self, season: Season, bids: [Bid]) {
+  proved require @is_sound(season, bids) and is_full(season, bids, @spots, @free, only_due: true)
+  claim @is_sound(season, bids) and @seconds() == (old self).seconds()
+  spec total = (old self).seconds()
+  claim @turns == old @turns
+  claim if (old self).is_past_separating(season, bids) { @is_past_separating(season, bids) }
+  claim if is_full(season, bids, old @spots, old @free, only_due: false) {
+    is_full(season, bids, @spots, @free, only_due: false)
+  }
+
+  claim is_served(season, bids, @spots, total, only_due: true)
+  claim @keeps_lengths_of(old self, season, bids) and @free <= old @free
+  claim urgency.are_due_longest(season, bids, @spots, @free)
+  claim if (old self).are_all_due(bids) { @is_settled(season, bids) }
+
+  proof full_is_served(season, bids, @spots, total, true)
+  proof full_ends_with_a_rival(season, bids, @spots, @free)
+  for at in 0..@spots.size {
+    invariant @is_sound(season, bids) and @seconds() == total
+    invariant @keeps_lengths_of(old self, season, bids) and @free <= old @free
+    invariant every done in @spots[..at] {
+      if is_due(bids, done.contract, done.turn) { urgency.is_longest(season, done, @free) }
+    }
+
+    spot = @spots[at]
+    if spot.turn >= bids[spot.contract].due { continue }
+
+    room = @free + spot.seconds
+    seconds = season.contracts[spot.contract].longest_within(room)
+      else panic("the version that's cued fits")
+    proof lengthening_is_fair(season, bids, @spots, total, at, seconds)
+    proof lengthening_keeps_lengths(season, bids, @spots, total, at, seconds)
+    proof lengthening_keeps_order(season, bids, @spots, @free, at, seconds)
+    @spots[at] = Spot { ..spot, seconds }
+    @free = room - seconds
+  }
+
+  prove if @are_all_due(bids) { due_time(bids, @spots) == time_of(@spots) }
+}
+
+// Step 4 adds early spots, and any due ones that they make a place for, while there's time for a
+// due spot that a rival has blocked. A showing matters more than its length, so those go in short.
+fn Lineup.add_blocked_spots(edit self, season: Season, bids: [Bid]) {
+  proved require @is_sound(season, bids) and @is_settled(season, bids) and @are_all_due(bids)
+  claim @is_sound(season, bids) and @seconds() == (old self).seconds() and @is_settled(season, bids)
+  claim @can_add_no_more_due(season, bids) and is_full(season, bids, @spots, @free, only_due: true)
+  claim if (old self).is_past_separating(season, bids) { @is_past_separating(season, bids) }
+
+  while @has_time_for_due(season, bids, @free) {
+    decreases @free
+
+    (contract, place) = @most_urgent(season, bids, only_due: false) else break
+    @add(season, bids, contract, place)
+  }
+}
+
+// Step 5 fills what's left with early spots.
+fn Lineup.add_early_spots(edit self, season: Season, bids: [Bid]) {
+  proved require @is_sound(season, bids) and @is_done_with_due(season, bids)
+  claim @is_sound(season, bids) and @seconds() == (old self).seconds()
+  claim @is_done_with_due(season, bids) and is_full(season, bids, @spots, @free, only_due: false)
+
+  while @most_urgent(season, bids, only_due: false) is some((contract, place)) {
+    decreases @free
+    invariant @is_sound(season, bids) and @seconds() == (old self).seconds()
+    invariant @is_done_with_due(season, bids)
+
+    @add(season, bids, contract, place)
+  }
 }
 
 // Puts the shortest house spot that's left at the end, if a due spot would fit after it. Returns
@@ -238,24 +218,6 @@ fn Lineup.add_separator(edit self, season: Season, bids: [Bid]) -> Bool {
   @spots[@spots.size - 1].separator = separator
   @free -= seconds
   true
-}
-
-// A due spot that still fits is blocked by a rival, and an early one may make a place for it. A
-// showing matters more than its length, so they're lengthened only when no more can go in.
-fn Lineup.serve_blocked(edit self, season: Season, bids: [Bid]) {
-  proved require @is_sound(season, bids) and @is_settled(season, bids) and @are_all_due(bids)
-  claim @is_sound(season, bids) and @seconds() == (old self).seconds() and @is_settled(season, bids)
-  claim @is_done_with_due(season, bids)
-  claim if (old self).is_past_separating(season, bids) { @is_past_separating(season, bids) }
-
-  while @has_time_for_due(season, bids, @free) {
-    decreases @free
-
-    (contract, place) = @most_urgent(season, bids, only_due: false) else break
-    @add(season, bids, contract, place)
-  }
-
-  @lengthen(season, bids)
 }
 
 // Whether another due spot would fit in `seconds`.
@@ -309,44 +271,6 @@ fn Lineup.add(edit self, season: Season, bids: [Bid], contract: Size, place: Siz
   @spots.insert(place, Spot { contract, turn: @turns[contract], seconds })
   @turns[contract] += 1
   @free -= seconds
-}
-
-// Spends the free time on longer versions of the due spots, in playing order.
-fn Lineup.lengthen(edit self, season: Season, bids: [Bid]) {
-  proved require @is_sound(season, bids) and is_full(season, bids, @spots, @free, only_due: true)
-  claim @is_sound(season, bids) and @seconds() == (old self).seconds()
-  spec total = (old self).seconds()
-  claim @turns == old @turns
-  claim if (old self).is_past_separating(season, bids) { @is_past_separating(season, bids) }
-  claim if is_full(season, bids, old @spots, old @free, only_due: false) {
-    is_full(season, bids, @spots, @free, only_due: false)
-  }
-
-  claim is_served(season, bids, @spots, total, only_due: true)
-  claim @keeps_lengths_of(old self, season, bids) and @free <= old @free
-  claim urgency.are_due_longest(season, bids, @spots, @free)
-
-  proof full_is_served(season, bids, @spots, total, true)
-  proof full_ends_with_a_rival(season, bids, @spots, @free)
-  for at in 0..@spots.size {
-    invariant @is_sound(season, bids) and @seconds() == total
-    invariant @keeps_lengths_of(old self, season, bids) and @free <= old @free
-    invariant every done in @spots[..at] {
-      if is_due(bids, done.contract, done.turn) { urgency.is_longest(season, done, @free) }
-    }
-
-    spot = @spots[at]
-    if spot.turn >= bids[spot.contract].due { continue }
-
-    room = @free + spot.seconds
-    seconds = season.contracts[spot.contract].longest_within(room)
-      else panic("the version that's cued fits")
-    proof lengthening_is_fair(season, bids, @spots, total, at, seconds)
-    proof lengthening_keeps_lengths(season, bids, @spots, total, at, seconds)
-    proof lengthening_keeps_order(season, bids, @spots, @free, at, seconds)
-    @spots[at] = Spot { ..spot, seconds }
-    @free = room - seconds
-  }
 }
 
 // Returns the contract that should get the next spot, and its place. A tie goes to the one that's
