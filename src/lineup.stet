@@ -278,18 +278,6 @@ fn Lineup.add(edit self, season: Season, bids: [Bid], contract: Size, place: Siz
 fn Lineup.most_urgent(self, season: Season, bids: [Bid], only_due: Bool) -> (Size, Size)? {
   proved require @is_sound(season, bids)
   claim if result is none { is_full(season, bids, @spots, @free, only_due) }
-
-  // No contract that's due and could play is passed over for one that's ahead, has more chances
-  // left, or has as many and has had more turns.
-  claim every other, bid in bids {
-    if @turns[other] < min(bid.due, bid.limit) and can_add(season, bids, @spots, @free, other) {
-      result is some((chosen, _))
-        and @turns[chosen] < bids[chosen].due
-        and (bids[chosen].chances < bid.chances
-          or (bids[chosen].chances == bid.chances and @turns[chosen] <= @turns[other]))
-    }
-  }
-
   claim if result is some((contract, place)) { @may_add(season, bids, contract, place) }
 
   var best: (Size, Size)? = none
