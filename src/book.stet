@@ -440,7 +440,7 @@ fn Book.ranks(self) -> List<i128> {
 fn Book.bids(self, kind: Str) -> List<Bid> {
   claim result.size == @season.contracts.size
   claim every at, contract in @season.contracts {
-    result[at].limit
+    result[at].allowance
       == if rules.may_play(contract, @game, kind) {
         rules.allowance(
           @season,
@@ -469,7 +469,7 @@ fn Book.bids(self, kind: Str) -> List<Bid> {
     is_allowed = contract.first_game <= @game and contract.may_play_in(kind)
     allowance = promises.allowance(@season, contract, @game, delivered[at], in_game[at])
     bids.push(Bid {
-      limit: if is_allowed { allowance } else { 0 },
+      allowance: if is_allowed { allowance } else { 0 },
       due: promises.due_by(@season, contract, @game) - delivered[at],
       chances: promises.chances_left(@season, contract, @game, breaks_so_far),
     })

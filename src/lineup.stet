@@ -47,9 +47,9 @@ pub fn fill(
   claim every cue in result { rules.has_its_house_length(season, cue) }
   claim rules.repeats_no_house_spot(result)
   claim rules.has_all_house_spots_that_fit(season, result, seconds)
-  claim every contract, bid in bids { rules.spots_of(result, contract) <= bid.limit }
+  claim every contract, bid in bids { rules.spots_of(result, contract) <= bid.allowance }
   claim every contract, bid in bids {
-    if rules.spots_of(result, contract) < min(bid.due, bid.limit) {
+    if rules.spots_of(result, contract) < min(bid.due, bid.allowance) {
       not rules.has_room_for(season, result, seconds, contract)
     }
   }
@@ -84,7 +84,7 @@ fn spots_for(season: Season, free: Int, bids: [Bid]) -> List<Spot> {
   claim separates_rivals(season, bids, result, free - time_of(result))
   claim is_past_separating(season, bids, result, free - time_of(result))
   claim urgency.is_fairly_shared(season, bids, result, free)
-  claim every contract, bid in bids { turns_of(result, contract) <= bid.limit }
+  claim every contract, bid in bids { turns_of(result, contract) <= bid.allowance }
 
   var lineup = Lineup { spots: [], turns: List.filled(bids.size, 0), free }
   lineup.add_due_spots(season, bids)       // step 2
@@ -226,7 +226,7 @@ fn Lineup.has_time_for_due(self, season: Season, bids: [Bid], seconds: Int) -> B
   claim result == @fits_more_due(season, bids, seconds)
 
   for contract, bid in bids {
-    if @turns[contract] < min(bid.due, bid.limit)
+    if @turns[contract] < min(bid.due, bid.allowance)
         and season.contracts[contract].shortest() <= seconds {
       return true
     }
@@ -284,7 +284,7 @@ fn Lineup.most_urgent(self, season: Season, bids: [Bid], only_due: Bool) -> (Siz
   for contract, bid in bids {
     invariant if best is some((leader, place)) {
       leader < contract
-        and @turns[leader] < bids[leader].limit
+        and @turns[leader] < bids[leader].allowance
         and (not only_due or @turns[leader] < bids[leader].due)
         and least_length(season, bids, leader, @turns[leader]) <= @free
         and is_last_clear(season, @spots, place, leader)
@@ -292,7 +292,7 @@ fn Lineup.most_urgent(self, season: Season, bids: [Bid], only_due: Bool) -> (Siz
     }
 
     invariant every other in 0..contract {
-      if @turns[other] < bids[other].limit
+      if @turns[other] < bids[other].allowance
           and (not only_due or @turns[other] < bids[other].due)
           and can_add(season, bids, @spots, @free, other) {
         best is some((leader, _))
@@ -302,7 +302,7 @@ fn Lineup.most_urgent(self, season: Season, bids: [Bid], only_due: Bool) -> (Siz
     }
 
     turns = @turns[contract]
-    if turns >= bid.limit or (only_due and turns >= bid.due) { continue }
+    if turns >= bid.allowance or (only_due and turns >= bid.due) { continue }
     if @next_length(season, bids, contract) > @free { continue }
     if best is some((leader, _)) and not is_more_urgent(bid, turns, bids[leader], @turns[leader]) {
       continue

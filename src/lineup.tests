@@ -7,10 +7,10 @@ import ./tests/samples {
 }
 
 // A contract that's due this many spots, and may have no more.
-pub fn owed(count: Count, chances: Int) -> Bid { Bid { limit: count, due: count, chances } }
+pub fn owed(count: Count, chances: Int) -> Bid { Bid { allowance: count, due: count, chances } }
 
 // A contract that's due nothing, and may have one spot.
-pub const early = Bid { limit: 1, due: 0, chances: 9 }
+pub const early = Bid { allowance: 1, due: 0, chances: 9 }
 
 // Fills a break from these contracts' bids. The waiting announcements all have one rank, and each
 // house spot comes with its completed showings.
@@ -72,7 +72,7 @@ test "a spot plays its longest version that fits" {
 
 test "a spot is shortened to make room for another that's due, but not for one that's early" {
   expect cue_list(50, [(flexible, owed(1, 1)), (cars, owed(1, 9))]) == "bank 20, cars 30"
-  ahead = Bid { limit: 1, due: 0, chances: 0 }
+  ahead = Bid { allowance: 1, due: 0, chances: 0 }
   expect cue_list(50, [(flexible, owed(1, 1)), (cars, ahead)]) == "bank 30"
   expect cue_list(50, [(flexible, ahead), (cars, owed(1, 9))]) == "cars 30"
 }
@@ -82,13 +82,13 @@ test "a due spot that a rival had blocked gets its full length before more plays
     (cola, owed(1, 1)),
     (Contract { ..pop, shorter: [10] }, owed(1, 2)),
   ]
-  ahead = Bid { limit: 3, due: 0, chances: 0 }
+  ahead = Bid { allowance: 3, due: 0, chances: 0 }
   expect cue_list(70, rivals + [(contract("bank", seconds: 10), ahead)])
     == "cola 30, bank 10, pop 30"
   expect cue_list(100, rivals + [(flexible, ahead)]) == "cola 30, bank 30, pop 30"
 
   // The early spot that lets it in can still cost it its length.
-  expect cue_list(70, rivals + [(flexible, Bid { ..ahead, limit: 1 })])
+  expect cue_list(70, rivals + [(flexible, Bid { ..ahead, allowance: 1 })])
     == "cola 30, bank 30, pop 10"
 }
 
@@ -97,7 +97,7 @@ test "a due spot that a rival had blocked stays short if that lets another one i
     (cola, owed(1, 1)),
     (Contract { ..pop, shorter: [10] }, owed(1, 2)),
     (contract("cars", seconds: 10), owed(1, 3)),
-    (contract("bank", seconds: 10), Bid { limit: 3, due: 0, chances: 0 }),
+    (contract("bank", seconds: 10), Bid { allowance: 3, due: 0, chances: 0 }),
   ]
   expect cue_list(70, bids, three_rivals) == "cola 30, bank 10, pop 10, bank 10, cars 10"
 }

@@ -5,9 +5,9 @@ import ./season { Contract, Count, Game, Name, Season, Seconds, Stoppage }
 
 // What one contract asks of a break. A list of bids has one for each of the season's contracts.
 pub data Bid {
-  limit: Count,   // the most times that it may play in this break
-  due: Int,       // what it's owed by the end of this game, which is negative if it's ahead
-  chances: i128,  // the later breaks that it can expect to fit in
+  allowance: Count,  // the most spots that it may have in this break, which is 0 if it can't play
+  due: Int,          // what it's owed by the end of this game, which is negative if it's ahead
+  chances: i128,     // the later breaks that it can expect to fit in
 }
 
 // How many of a contract's showings are due by the end of `game`, which is 0 before the season.

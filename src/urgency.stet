@@ -28,7 +28,7 @@ pub spec fn favors_the_fewest_chances(
 ) -> Bool {
   every contract, bid in bids {
     as_pressed = spots.filter(spot => has_at_most(bids, spot.contract, bid.chances))
-    if turns_of(spots, contract) < min(bid.due, bid.limit)
+    if turns_of(spots, contract) < min(bid.due, bid.allowance)
         and not has_rival(season, as_pressed, contract) {
       as_pressed.sum(spot => spot.seconds) + shortest(season, contract) > seconds
     }
@@ -132,7 +132,7 @@ pub spec fn can_add(season: Season, bids: [Bid], spots: [Spot], free: Int, contr
 pub spec fn is_full(season: Season, bids: [Bid], spots: [Spot], free: Int, only_due: Bool) -> Bool {
   every contract in 0..bids.size {
     turn = turns_of(spots, contract)
-    if turn < bids[contract].limit and (not only_due or is_due(bids, contract, turn)) {
+    if turn < bids[contract].allowance and (not only_due or is_due(bids, contract, turn)) {
       not can_add(season, bids, spots, free, contract)
     }
   }
@@ -202,7 +202,7 @@ pub spec fn gives_way(
 // Whether the contract may have another spot, and only time can keep it out.
 pub spec fn is_in_line(season: Season, bids: [Bid], spots: [Spot], contract: Int) -> Bool {
   0 <= contract < bids.size == season.contracts.size
-    and turns_of(spots, contract) < bids[contract].limit
+    and turns_of(spots, contract) < bids[contract].allowance
     and not gives_way(season, bids, spots, contract, turns_of(spots, contract))
 }
 

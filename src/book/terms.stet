@@ -92,7 +92,7 @@ spec fn Book.standings(self, kind: Str) -> [Bid] {
     delivered = shown(@showings, at)
     allowance = rules.allowance(@season, contract, @game, delivered, shown_in(@showings, at, @game))
     Bid {
-      limit: if rules.may_play(contract, @game, kind) { allowance } else { 0 },
+      allowance: if rules.may_play(contract, @game, kind) { allowance } else { 0 },
       due: rules.due_by(@season, contract, @game) - delivered,
       chances: rules.chances(@season, contract, @game, @breaks),
     }

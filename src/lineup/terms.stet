@@ -35,10 +35,11 @@ spec fn are_early_whole(season: Season, bids: [Bid], spots: [Spot]) -> Bool {
 spec fn is_next(season: Season, bids: [Bid], spots: [Spot], free: Int, spot: Spot) -> Bool {
   spot.contract < bids.size
     and spot.separator is none
-    and spot.turn == turns_of(spots, spot.contract) < bids[spot.contract].limit
+    and spot.turn == turns_of(spots, spot.contract) < bids[spot.contract].allowance
     and spot.seconds == least_length(season, bids, spot.contract, spot.turn) <= free
     and every other in 0..bids.size {
-      if turns_of(spots, other) < bids[other].limit and can_add(season, bids, spots, free, other) {
+      if turns_of(spots, other) < bids[other].allowance
+          and can_add(season, bids, spots, free, other) {
         other == spot.contract or outranks(bids, spot, other, turns_of(spots, other))
       }
     }
@@ -62,7 +63,8 @@ spec fn Lineup.seconds(self) -> Int { @free + time_of(@spots) }
 
 spec fn Lineup.fits_more_due(self, season: Season, bids: [Bid], seconds: Int) -> Bool {
   @turns.size == bids.size == season.contracts.size and any contract, bid in bids {
-    @turns[contract] < min(bid.due, bid.limit) and rules.fits(season.contracts[contract], seconds)
+    @turns[contract] < min(bid.due, bid.allowance)
+      and rules.fits(season.contracts[contract], seconds)
   }
 }
 
@@ -93,6 +95,6 @@ spec fn Lineup.is_sound(self, season: Season, bids: [Bid]) -> Bool {
     and keeps_early_behind(season, bids, @spots, @free)
     and is_fair(season, bids, @spots, @seconds())
     and every contract in 0..bids.size {
-      @turns[contract] == turns_of(@spots, contract) <= bids[contract].limit
+      @turns[contract] == turns_of(@spots, contract) <= bids[contract].allowance
     }
 }

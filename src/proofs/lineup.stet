@@ -353,7 +353,7 @@ spec fn has_time_for_more(
   contract: Int,
 ) -> Bool {
   bids.get(contract) is some(bid)
-    and turns_of(spots, contract) < min(bid.due, bid.limit)
+    and turns_of(spots, contract) < min(bid.due, bid.allowance)
     and urgency.shortest(season, contract) <= free
 }
 

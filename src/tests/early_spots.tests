@@ -5,7 +5,7 @@ import ../season { Contract, Name, Season }
 import ./samples { bank, cars, cola, contract, first_game, logo, next_game, play, pop, season_of }
 
 test "a contract that's ahead gets only the time that's left over" {
-  ahead = Bid { limit: 4, due: 0, chances: 1 }
+  ahead = Bid { allowance: 4, due: 0, chances: 1 }
   expect cue_list(90, [(bank, ahead), (cars, owed(2, 9))]) == "cars 30, cars 30, bank 30"
 }
 

@@ -63,7 +63,7 @@ test "rivals are separated by a due spot before a house spot, and by that before
 }
 
 test "no house spot makes a place for a due spot that its limit keeps out" {
-  at_its_limit = Bid { limit: 0, due: 1, chances: 2 }
+  at_its_limit = Bid { allowance: 0, due: 1, chances: 2 }
   bids = [(cola, owed(1, 1)), (pop, at_its_limit), (bank, early)]
   expect cue_list(70, bids, three_rivals, logo_shown_most) == "cola 30, bank 30, wave 5, logo 5"
 }

@@ -32,7 +32,7 @@ test "the fewest chances get all that's due first, and only up to their limit" {
 
 test "contracts with as many chances take turns, and so do early showings" {
   expect cue_list(900, [(bank, owed(2, 9)), (cars, owed(1, 9))]) == "bank 30, cars 30, bank 30"
-  ahead = Bid { limit: 2, due: 0, chances: 9 }
+  ahead = Bid { allowance: 2, due: 0, chances: 9 }
   expect cue_list(90, [(bank, ahead), (cars, Bid { ..ahead, chances: 1 })])
     == "cars 30, bank 30, cars 30"
 }
