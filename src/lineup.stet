@@ -7,9 +7,9 @@ import ./promises { Bid }
 import ./rules
 import ./season { Announcement, Season, Seconds }
 import ./urgency {
-  can_add, due_time, gives_way, has_due_rival, has_rival, is_clear, is_crowded_out, is_due, is_full,
-  is_held_back, is_in_line, least_length, may_go, outranks, time_ahead, time_of, turns_of,
-  yields_to_rival,
+  can_add, due_time, has_due_rival, has_rival, is_clear, is_crowded_out, is_due, is_full,
+  is_in_line, is_outranked_by_rival, least_length, may_go, outranks, rival_may_block_early,
+  rival_may_cost_turn, time_ahead, time_of, turns_of,
 }
 
 part lineup/terms, proofs/cue_list, proofs/lineup, proofs/separators
@@ -79,7 +79,7 @@ pub fn fill(
 fn spots_for(season: Season, free: Int, bids: [Bid]) -> List<Spot> {
   proved require rules.is_consistent(season) and free >= 0 and bids.size == season.contracts.size
   claim time_of(result) <= free and are_apart(season, result) and are_numbered(result)
-  claim are_sold(season, result) and are_house_spots(season, result)
+  claim are_sold(season, result) and has_valid_separators(season, result)
   claim are_early_whole(season, bids, result)
   claim separates_rivals(season, bids, result, free - time_of(result))
   claim is_past_separating(season, bids, result, free - time_of(result))
@@ -131,7 +131,7 @@ fn Lineup.lengthen_due_spots(edit self, season: Season, bids: [Bid]) {
   }
 
   claim is_served(season, bids, @spots, total, only_due: true)
-  claim @keeps_lengths_of(old self, season, bids) and @free <= old @free
+  claim @stays_settled_and_due(old self, season, bids) and @free <= old @free
   claim urgency.are_due_longest(season, bids, @spots, @free)
   claim if (old self).are_all_due(bids) { @is_settled(season, bids) }
 
@@ -139,7 +139,7 @@ fn Lineup.lengthen_due_spots(edit self, season: Season, bids: [Bid]) {
   proof full_ends_with_a_rival(season, bids, @spots, @free)
   for at in 0..@spots.size {
     invariant @is_sound(season, bids) and @seconds() == total
-    invariant @keeps_lengths_of(old self, season, bids) and @free <= old @free
+    invariant @stays_settled_and_due(old self, season, bids) and @free <= old @free
     invariant every done in @spots[..at] {
       if is_due(bids, done.contract, done.turn) { urgency.is_longest(season, done, @free) }
     }

@@ -153,7 +153,12 @@ pub spec fn outranks(bids: [Bid], spot: Spot, contract: Int, turn: Int) -> Bool 
 
 // Whether the break has a rival's spot that's more urgent than the contract's first. Nothing else
 // can cost a contract a turn that's due, if there's time for it.
-pub spec fn yields_to_rival(season: Season, bids: [Bid], spots: [Spot], contract: Int) -> Bool {
+pub spec fn is_outranked_by_rival(
+  season: Season,
+  bids: [Bid],
+  spots: [Spot],
+  contract: Int,
+) -> Bool {
   any spot in spots {
     rules.rivals(season, spot.contract, contract) and outranks(bids, spot, contract, 0)
   }
@@ -161,18 +166,24 @@ pub spec fn yields_to_rival(season: Season, bids: [Bid], spots: [Spot], contract
 
 // Whether one of the contract's early turns may have had no place. A due spot stops it from
 // following the turn before, and a more urgent rival plays there or later.
-pub spec fn is_held_back(season: Season, bids: [Bid], spots: [Spot], contract: Int) -> Bool {
+pub spec fn rival_may_block_early(
+  season: Season,
+  bids: [Bid],
+  spots: [Spot],
+  contract: Int,
+) -> Bool {
   opaque
   any rival in 0..spots.size {
     any due in 0..=rival {
       any own in 0..due {
-        holds_back(season, bids, spots[own], spots[due], spots[rival], contract)
+        blocks_early_turn(season, bids, spots[own], spots[due], spots[rival], contract)
       }
     }
   }
 }
 
-pub spec fn holds_back(
+// Whether `due` and `rival` would do that to the contract's turn after `own`.
+pub spec fn blocks_early_turn(
   season: Season,
   bids: [Bid],
   own: Spot,
@@ -187,23 +198,23 @@ pub spec fn holds_back(
     and outranks(bids, rival, contract, own.turn + 1)
 }
 
-// Whether a rival may have cost a contract this turn, or delayed it.
-pub spec fn gives_way(
+// Whether a rival may have cost a contract this turn, or delayed it, in either of those two ways.
+pub spec fn rival_may_cost_turn(
   season: Season,
   bids: [Bid],
   spots: [Spot],
   contract: Int,
   turn: Int,
 ) -> Bool {
-  yields_to_rival(season, bids, spots, contract)
-    or (not is_due(bids, contract, turn) and is_held_back(season, bids, spots, contract))
+  is_outranked_by_rival(season, bids, spots, contract)
+    or (not is_due(bids, contract, turn) and rival_may_block_early(season, bids, spots, contract))
 }
 
 // Whether the contract may have another spot, and only time can keep it out.
 pub spec fn is_in_line(season: Season, bids: [Bid], spots: [Spot], contract: Int) -> Bool {
   0 <= contract < bids.size == season.contracts.size
     and turns_of(spots, contract) < bids[contract].allowance
-    and not gives_way(season, bids, spots, contract, turns_of(spots, contract))
+    and not rival_may_cost_turn(season, bids, spots, contract, turns_of(spots, contract))
 }
 
 pub spec fn shortest(season: Season, contract: Int) -> Int {
@@ -272,13 +283,13 @@ pub spec fn plays_the_urgent_first(season: Season, bids: [Bid], spots: [Spot]) -
     every earlier in 0..later {
       outranks(bids, spots[earlier], spots[later].contract, spots[later].turn)
         or has_rival(season, spots, spots[earlier].contract)
-        or gives_way(season, bids, spots, spots[later].contract, spots[later].turn)
+        or rival_may_cost_turn(season, bids, spots, spots[later].contract, spots[later].turn)
     }
   }
 }
 
 // An early spot plays ahead of a due one only where it stands between that one and a rival that's
-// due too. This holds even for a contract that yields.
+// due too. This holds even for a contract that a rival outranks.
 pub spec fn plays_due_before_early(season: Season, bids: [Bid], spots: [Spot]) -> Bool {
   every later, due in spots {
     every earlier in 0..later {
@@ -307,8 +318,8 @@ pub spec fn due_time(bids: [Bid], spots: [Spot]) -> Int {
   spots.sum(spot => if is_due(bids, spot.contract, spot.turn) { span(spot) } else { 0 })
 }
 
-// A due spot couldn't be longer even if nothing played early. That leaves out one that yields to a
-// rival, since it may owe its place to an early spot.
+// A due spot couldn't be longer even if nothing played early. That leaves out one that a rival
+// outranks, since it may owe its place to an early spot.
 pub spec fn lengthens_due_before_playing_early(
   season: Season,
   bids: [Bid],
@@ -317,7 +328,7 @@ pub spec fn lengthens_due_before_playing_early(
 ) -> Bool {
   every spot in spots {
     if is_due(bids, spot.contract, spot.turn)
-        and not yields_to_rival(season, bids, spots, spot.contract) {
+        and not is_outranked_by_rival(season, bids, spots, spot.contract) {
       is_longest(season, spot, seconds - due_time(bids, spots))
     }
   }

@@ -89,7 +89,7 @@ spec fn Lineup.is_sound(self, season: Season, bids: [Bid]) -> Bool {
     and are_numbered(@spots)
     and are_sold(season, @spots)
     and are_early_whole(season, bids, @spots)
-    and are_house_spots(season, @spots)
+    and has_valid_separators(season, @spots)
     and separates_rivals(season, bids, @spots, @free)
     and is_ordered(season, bids, @spots)
     and keeps_early_behind(season, bids, @spots, @free)

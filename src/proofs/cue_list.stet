@@ -5,7 +5,7 @@ spec fn are_announcements(cues: [Cue]) -> Bool {
   every cue in cues { cue.item is :announcement(_) }
 }
 
-spec fn are_house(cues: [Cue]) -> Bool {
+spec fn are_house_cues(cues: [Cue]) -> Bool {
   every cue in cues { cue.item is :house(_) }
 }
 
@@ -21,7 +21,7 @@ proof fn cue_list_keeps_rules(
   require every cue in closing { house.is_spare(season, as_cues(spots), cue) }
   require rules.repeats_no_house_spot(closing)
   require are_apart(season, spots) and are_sold(season, spots) and are_numbered(spots)
-  require separates_rivals(season, bids, spots, free) and are_house_spots(season, spots)
+  require separates_rivals(season, bids, spots, free) and has_valid_separators(season, spots)
   require is_past_separating(season, bids, spots, free)
   require is_full(season, bids, spots, free, only_due: true)
 
@@ -46,7 +46,7 @@ proof fn cue_list_keeps_rules(
 
 proof fn cues_read_back(season: Season, opening: [Cue], spots: [Spot], closing: [Cue]) {
   require opening.size + as_cues(spots).size + closing.size <= 1 << 56
-  require are_announcements(opening) and are_house(closing)
+  require are_announcements(opening) and are_house_cues(closing)
   require are_numbered(spots) and last_separator(spots) is none
 
   spec cues = opening + as_cues(spots) + closing
@@ -109,7 +109,7 @@ proof fn spots_read_back(opening: [Cue], spots: [Spot]) {
 }
 
 proof fn closing_has_no_spots(cues: [Cue], closing: [Cue]) {
-  require cues.size + closing.size <= 1 << 56 and are_house(closing)
+  require cues.size + closing.size <= 1 << 56 and are_house_cues(closing)
   claim urgency.spots_in(cues + closing) == urgency.spots_in(cues)
   decreases closing.size
 
@@ -117,7 +117,7 @@ proof fn closing_has_no_spots(cues: [Cue], closing: [Cue]) {
 }
 
 proof fn separators_read_back(season: Season, spots: [Spot]) {
-  require are_house_spots(season, spots)
+  require has_valid_separators(season, spots)
 
   spec cues = as_cues(spots)
   claim every at in 0..season.house.size {
@@ -180,7 +180,7 @@ proof fn house_spots_are_in_place(
   spots: [Spot],
   closing: [Cue],
 ) {
-  require are_announcements(opening) and are_house(closing)
+  require are_announcements(opening) and are_house_cues(closing)
   require are_numbered(spots) and has_due_rivals_around(season, bids, spots)
   claim urgency.has_house_spots_in_place(season, bids, opening + as_cues(spots) + closing)
 
@@ -212,7 +212,7 @@ proof fn due_has_no_room(
 ) {
   require are_announcements(opening) and bids.size == season.contracts.size
   require every cue in closing { house.is_spare(season, as_cues(spots), cue) }
-  require separates_rivals(season, bids, spots, free) and are_house_spots(season, spots)
+  require separates_rivals(season, bids, spots, free) and has_valid_separators(season, spots)
   require is_past_separating(season, bids, spots, free)
   require is_full(season, bids, spots, free, only_due: true)
 

@@ -48,31 +48,40 @@ proof fn others_keep_their_turns(spots: [Spot], place: Int, spot: Spot, other: I
   claim turns_of(inserted(spots, place, spot), other) == turns_of(spots, other)
 }
 
-// Until a contract has been passed over, only a rival that it gives way to can leave it no place.
+// Until a contract has been passed over, only a more urgent rival can leave it no place.
 proof fn has_a_place(season: Season, bids: [Bid], spots: [Spot], free: Int, contract: Int) {
   require separates_rivals(season, bids, spots, free) and urgency.shortest(season, contract) <= free
   require are_apart(season, spots) and is_in_line(season, bids, spots, contract)
   require are_numbered(spots) and all_outrank(bids, spots, contract)
   claim any place in 0..=spots.size { may_go(season, bids, spots, place, contract) }
 
-  // If it can't go last, it has a spot of its own, or it would yield.
+  // If it can't go last, it has a spot of its own, or a rival would outrank it.
   if may_go(season, bids, spots, spots.size, contract) { return }
   own = spots.find_last_where(spot => spot.contract == contract) else return
   prove turns_of(spots[own + 1..], contract) == 0
+  last = spots[spots.size - 1]
   prove every due in own + 1..spots.size {
-    not urgency.holds_back(season, bids, spots[own], spots[due], spots[spots.size - 1], contract)
+    not urgency.blocks_early_turn(season, bids, spots[own], spots[due], last, contract)
   }
 
-  // It can follow its latest, or it would be held back.
+  // It can follow its latest, or a rival would block its early turn.
   prove may_go(season, bids, spots, own + 1, contract)
 }
 
-proof fn stays_held_back(season: Season, bids: [Bid], spots: [Spot], place: Int, spot: Spot) {
+proof fn adding_keeps_early_blocked(
+  season: Season,
+  bids: [Bid],
+  spots: [Spot],
+  place: Int,
+  spot: Spot,
+) {
   require 0 <= place <= spots.size
 
   spec after = inserted(spots, place, spot)
   claim every contract in 0..season.contracts.size {
-    if is_held_back(season, bids, spots, contract) { is_held_back(season, bids, after, contract) }
+    if rival_may_block_early(season, bids, spots, contract) {
+      rival_may_block_early(season, bids, after, contract)
+    }
   }
 }
 
@@ -97,7 +106,7 @@ proof fn adding_is_fair(
   require is_next(season, bids, spots, seconds - time_of(spots), spot)
   claim is_fair(season, bids, inserted(spots, place, spot), seconds)
 
-  stays_held_back(season, bids, spots, place, spot)
+  adding_keeps_early_blocked(season, bids, spots, place, spot)
   after = inserted(spots, place, spot)
   prove every contract in 0..season.contracts.size {
     if is_in_line(season, bids, after, contract) {
@@ -154,7 +163,7 @@ proof fn lengthening_is_fair(
   claim is_fair(season, bids, after, seconds)
     and is_served(season, bids, after, seconds, only_due: true)
 
-  length_holds_nobody_back(season, bids, spots, at, longer)
+  lengthening_keeps_early_blocked(season, bids, spots, at, longer)
 }
 
 // Only a contract with no more chances left can outrank a turn that's due.
@@ -215,7 +224,7 @@ spec fn is_served(
   }
 }
 
-// Each due contract that doesn't yield to a rival has had all the turns and length that it can get.
+// Each due contract that no rival outranks has had all the turns and length that it can get.
 spec fn is_settled(season: Season, bids: [Bid], spots: [Spot], seconds: Int) -> Bool {
   opaque
   is_served(season, bids, spots, seconds, only_due: true)
@@ -241,12 +250,12 @@ proof fn adding_stays_settled(
   if not is_settled(season, bids, spots, seconds) { return }
   time_ahead_is_taken(season, bids, spots, spot.contract, spot.turn)
   prove if is_due(bids, spot.contract, spot.turn) {
-    yields_to_rival(season, bids, spots, spot.contract)
+    is_outranked_by_rival(season, bids, spots, spot.contract)
   }
 
   prove every contract in 0..season.contracts.size {
-    if yields_to_rival(season, bids, spots, contract) {
-      yields_to_rival(season, bids, after, contract)
+    if is_outranked_by_rival(season, bids, spots, contract) {
+      is_outranked_by_rival(season, bids, after, contract)
     }
   }
 
@@ -290,8 +299,8 @@ spec fn Lineup.are_all_due(self, bids: [Bid]) -> Bool {
   every spot in @spots { is_due(bids, spot.contract, spot.turn) }
 }
 
-// What lengthening keeps true, if it was true before.
-spec fn Lineup.keeps_lengths_of(self, before: Lineup, season: Season, bids: [Bid]) -> Bool {
+// It's still settled if it was before, and likewise its spots are still all due.
+spec fn Lineup.stays_settled_and_due(self, before: Lineup, season: Season, bids: [Bid]) -> Bool {
   (if before.is_settled(season, bids) { @is_settled(season, bids) })
     and if before.are_all_due(bids) { @are_all_due(bids) }
 }
@@ -318,10 +327,10 @@ proof fn adding_keeps_order(
   spec after = inserted(spots, place, spot)
   claim is_ordered(season, bids, after)
 
-  stays_held_back(season, bids, spots, place, spot)
+  adding_keeps_early_blocked(season, bids, spots, place, spot)
   prove place == spots.size or has_rival(season, spots, spot.contract)
 
-  prove gives_way(season, bids, spots, spot.contract, spot.turn)
+  prove rival_may_cost_turn(season, bids, spots, spot.contract, spot.turn)
     or all_outrank(bids, spots, spot.contract)
   prove keeps_rivals(season, bids, spots, after)
 }
@@ -329,8 +338,8 @@ proof fn adding_keeps_order(
 spec fn keeps_rivals(season: Season, bids: [Bid], spots: [Spot], after: [Spot]) -> Bool {
   every contract in 0..season.contracts.size {
     (if has_rival(season, spots, contract) { has_rival(season, after, contract) })
-      and if yields_to_rival(season, bids, spots, contract) {
-        yields_to_rival(season, bids, after, contract)
+      and if is_outranked_by_rival(season, bids, spots, contract) {
+        is_outranked_by_rival(season, bids, after, contract)
       }
   }
 }
@@ -396,7 +405,7 @@ proof fn adding_keeps_early_behind(
   }
 }
 
-proof fn length_holds_nobody_back(
+proof fn lengthening_keeps_early_blocked(
   season: Season,
   bids: [Bid],
   spots: [Spot],
@@ -407,7 +416,9 @@ proof fn length_holds_nobody_back(
 
   spec after = spots.with_item_at(at, Spot { ..spots[at], seconds: longer })
   claim every contract in 0..season.contracts.size {
-    if is_held_back(season, bids, spots, contract) { is_held_back(season, bids, after, contract) }
+    if rival_may_block_early(season, bids, spots, contract) {
+      rival_may_block_early(season, bids, after, contract)
+    }
   }
 }
 

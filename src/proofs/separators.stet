@@ -13,7 +13,7 @@ spec fn last_separator(spots: [Spot]) -> Separator? {
 }
 
 // Each separator is a different one of the season's house spots.
-spec fn are_house_spots(season: Season, spots: [Spot]) -> Bool {
+spec fn has_valid_separators(season: Season, spots: [Spot]) -> Bool {
   opaque
   every at, spot in spots {
     if spot.separator is some(separator) {
@@ -80,11 +80,11 @@ proof fn adding_keeps_separators(
   require bids.size == season.contracts.size and is_next(season, bids, spots, free, spot)
   require may_go(season, bids, spots, place, spot.contract)
   require is_last_clear(season, spots, place, spot.contract)
-  require separates_rivals(season, bids, spots, free) and are_house_spots(season, spots)
+  require separates_rivals(season, bids, spots, free) and has_valid_separators(season, spots)
 
   spec after = inserted(spots, place, spot)
   claim separates_rivals(season, bids, after, free - spot.seconds)
-  claim are_house_spots(season, after)
+  claim has_valid_separators(season, after)
   claim if is_past_separating(season, bids, spots, free) {
     is_past_separating(season, bids, after, free - spot.seconds)
   }
@@ -121,7 +121,7 @@ proof fn separating_keeps_separators(
   separator: Separator,
 ) {
   require bids.size == season.contracts.size and spots.size > 0
-  require separates_rivals(season, bids, spots, free) and are_house_spots(season, spots)
+  require separates_rivals(season, bids, spots, free) and has_valid_separators(season, spots)
   require is_full(season, bids, spots, free, only_due: true)
   require every spot in spots { is_due(bids, spot.contract, spot.turn) }
   require season.house.get(separator.house_spot) is some(spare)
@@ -133,10 +133,10 @@ proof fn separating_keeps_separators(
 
   spec after = separated(spots, separator)
   claim separates_rivals(season, bids, after, free - separator.seconds)
-  claim are_house_spots(season, after)
+  claim has_valid_separators(season, after)
 }
 
-// A separator goes in only once each due contract that doesn't yield has had all that it can get.
+// A separator goes in only once each due contract that no rival outranks has all that it can get.
 proof fn separating_is_fair(
   season: Season,
   bids: [Bid],
@@ -155,7 +155,9 @@ proof fn separating_is_fair(
   claim keeps_early_behind(season, bids, after, seconds - time_of(after))
 
   prove every contract in 0..season.contracts.size {
-    if is_held_back(season, bids, spots, contract) { is_held_back(season, bids, after, contract) }
+    if rival_may_block_early(season, bids, spots, contract) {
+      rival_may_block_early(season, bids, after, contract)
+    }
   }
 
   prove keeps_rivals(season, bids, spots, after)
