@@ -5,6 +5,10 @@ import ./season { Announcement, Seconds }
 
 part proofs/announcements
 
+// The season's announcements rank by their chances, which are 0 or more. An added one has this
+// rank, so that it's chosen even before one that has no chances left.
+pub const added_rank = -1
+
 // Returns the announcements that open a break of `seconds`. Each that's waiting has one of `ranks`,
 // and the lowest are chosen first. Those that are chosen play in the order that they wait in.
 pub fn opening(seconds: Seconds, waiting: [Announcement], ranks: [i128]) -> List<Cue> {

@@ -6,6 +6,7 @@
 // This file has the methods. A book's fields, and the rules that they always keep, are in
 // book/state.stet.
 import json { Json }
+import ./announcements
 import ./cues { Cue, Item, are_rivals, count_completed, find_start, length_of }
 import ./lineup
 import ./promises { Bid }
@@ -424,14 +425,13 @@ fn Book.is_added(self, announcement: Announcement) -> Bool {
     or @showings.any(showing => showing.game == @game and showing.cue.item == :announcement(name))
 }
 
-// The order in which the waiting announcements are chosen for the break that's starting. Added ones
-// come even before those that have no chances left.
+// The order in which the waiting announcements are chosen for the break that's starting.
 fn Book.ranks(self) -> List<i128> {
   claim result == @ranking()
 
   breaks_so_far = @breaks_so_far()
   @waiting.map(announcement => {
-    if @is_added(announcement) { return -1 }
+    if @is_added(announcement) { return announcements.added_rank }
     promises.announcement_chances(@season, announcement.seconds, breaks_so_far)
   })
 }

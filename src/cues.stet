@@ -43,7 +43,8 @@ pub spec fn as_cues(spots: [Spot]) -> [Cue] {
 
 pub spec fn length_of(cues: [Cue]) -> Int { cues.sum(cue => cue.seconds) }
 
-// This is code, and not a spec function, so that it can be run on a saved book.
+// Whether two cues are spots of rival sponsors. It's run on a saved book's cues before their
+// positions have been tested, so it allows for a contract that's out of range.
 pub fn are_rivals(season: Season, one: Cue, other: Cue) -> Bool {
   claim result == (one.item is :spot(a) and other.item is :spot(b) and rules.rivals(season, a, b))
 

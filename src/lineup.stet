@@ -75,7 +75,8 @@ pub fn fill(
   opening + cues + closing
 }
 
-// Shares `free` seconds among the sponsors.
+// Shares `free` seconds among the sponsors. Due spots are lengthened before anything plays early,
+// except one that a rival had blocked, which gets only the time that step 4's early spots leave.
 fn spots_for(season: Season, free: Int, bids: [Bid]) -> List<Spot> {
   proved require rules.is_consistent(season) and free >= 0 and bids.size == season.contracts.size
   claim time_of(result) <= free and are_apart(season, result) and are_numbered(result)
@@ -160,8 +161,8 @@ fn Lineup.lengthen_due_spots(edit self, season: Season, bids: [Bid]) {
   prove if @are_all_due(bids) { due_time(bids, @spots) == time_of(@spots) }
 }
 
-// Step 4 adds early spots, and any due ones that they make a place for, while there's time for a
-// due spot that a rival has blocked. A showing matters more than its length, so those go in short.
+// A due spot that still fits is blocked by a rival, so step 4 adds early spots, which may make a
+// place for it. A showing matters more than its length, so none is lengthened until this is over.
 fn Lineup.add_blocked_spots(edit self, season: Season, bids: [Bid]) {
   proved require @is_sound(season, bids) and @is_settled(season, bids) and @are_all_due(bids)
   claim @is_sound(season, bids) and @seconds() == (old self).seconds() and @is_settled(season, bids)

@@ -175,6 +175,10 @@ pub spec fn time_ranked_before(
   })
 }
 
+// The rank that claims give an added announcement, which is below any number of chances. The code
+// has its own in announcements.stet.
+pub const added_rank = -1
+
 pub spec fn ranks_before(ranks: [Int], one: Int, other: Int) -> Bool {
   ranks.get(one) is some(own)
     and ranks.get(other) is some(others)

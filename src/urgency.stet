@@ -1,5 +1,5 @@
-// The terms in which claims say who a break favors. As in rules.stet, none of this runs, and it
-// calls nothing that fills a break. A list of bids has one for each of the season's contracts.
+// The terms in which claims say who a break favors. None of this runs, and like rules.stet, it
+// calls nothing that fills a break.
 import ./cues { Cue, Separator, Spot }
 import ./promises { Bid }
 import ./rules
@@ -68,16 +68,20 @@ pub spec fn is_between_due_rivals(season: Season, bids: [Bid], cues: [Cue], at: 
     and is_due(bids, other, rules.spots_of(cues[..at + 1], other))
 }
 
+// A proof's lists have no size limit, but a Spot's turn is counted from the cues before it, and has
+// to fit in a Size. No list that a program can hold is this long, so it leaves out no real break.
+pub const max_cues = Size.largest()
+
 // The sponsors' part of a cue list, which leaves out the house spots that close it.
 pub spec fn spots_in(cues: [Cue]) -> [Spot] {
-  require cues.size <= 1 << 56
+  require cues.size <= max_cues
 
   spots_before(cues, none)
 }
 
 // The same, where the last spot has this separator.
 pub spec fn spots_before(cues: [Cue], separator: Separator?) -> [Spot] {
-  require cues.size <= 1 << 56
+  require cues.size <= max_cues
 
   last = cues.last() else return []
   before = cues[..cues.size - 1]

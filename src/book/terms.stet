@@ -64,7 +64,7 @@ spec fn Book.has_added_first(self) -> Bool {
 // by their chances, and added ones come before them all.
 spec fn Book.ranking(self) -> [Int] {
   @waiting.map(announcement => {
-    if not @season_awaits(announcement.name) { return -1 }
+    if not @season_awaits(announcement.name) { return rules.added_rank }
     rules.announcement_chances(@season, announcement.seconds, @breaks)
   })
 }

@@ -25,7 +25,7 @@ proof fn lowest_go_in_order(
 ) {
   require rules.chooses_by_rank(cues, seconds, waiting, ranks) and lowest.is_prefix_of(waiting)
   require every at, rank in ranks {
-    if at < lowest.size { rank == -1 } else { rank >= 0 }
+    if at < lowest.size { rank == rules.added_rank } else { rank >= 0 }
   }
 
   claim rules.chooses_in_order(cues, seconds, lowest)

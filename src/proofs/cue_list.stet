@@ -45,7 +45,7 @@ proof fn cue_list_keeps_rules(
 }
 
 proof fn cues_read_back(season: Season, opening: [Cue], spots: [Spot], closing: [Cue]) {
-  require opening.size + as_cues(spots).size + closing.size <= 1 << 56
+  require opening.size + as_cues(spots).size + closing.size <= urgency.max_cues
   require are_announcements(opening) and are_house_cues(closing)
   require are_numbered(spots) and last_separator(spots) is none
 
@@ -92,7 +92,7 @@ proof fn lengths_read_back(season: Season, bids: [Bid], opening: [Cue], spots: [
 }
 
 proof fn spots_read_back(opening: [Cue], spots: [Spot]) {
-  require opening.size + as_cues(spots).size <= 1 << 56
+  require opening.size + as_cues(spots).size <= urgency.max_cues
   require are_announcements(opening) and are_numbered(spots)
   claim urgency.spots_before(opening + as_cues(spots), last_separator(spots)) == spots
   decreases opening.size + spots.size
@@ -109,7 +109,7 @@ proof fn spots_read_back(opening: [Cue], spots: [Spot]) {
 }
 
 proof fn closing_has_no_spots(cues: [Cue], closing: [Cue]) {
-  require cues.size + closing.size <= 1 << 56 and are_house_cues(closing)
+  require cues.size + closing.size <= urgency.max_cues and are_house_cues(closing)
   claim urgency.spots_in(cues + closing) == urgency.spots_in(cues)
   decreases closing.size
 
