@@ -1,42 +1,129 @@
 # Sponsors on the Big Screen
 
-A library that shares a game's stoppages among scoreboard sponsors. It gives a cue list for each
-break, keeps a record of completed showings, and says which makeup spots are owed at later games.
+This program is for the crew that runs a stadium's scoreboard. The club has promised its sponsors more
+spots than a fast game leaves time to show, so at each stoppage somebody has to decide whose spot plays.
 
-## The command
+The crew describes the season once, and then reports each stoppage as it happens. The program answers
+with a list of what to play, which fits the break, puts required announcements first and keeps rival
+sponsors apart. It records what played to its end, and says what each sponsor is still owed. It's a
+library, with a small command that drives it.
 
-`stet build` writes it to tmp/main. Each run makes one change to a *book*, the file that keeps the
-season, and runs that share a book take turns.
+## The words used here
 
-    tmp/main tmp/book new examples/season.json
-    tmp/main tmp/book start                     # the next game
-    tmp/main tmp/book stoppage timeout          # prints the cue list
-    tmp/main tmp/book resume 47                 # play restarted after 47 whole seconds
-    tmp/main tmp/book announce "lost child" 51  # required from the next break on
-    tmp/main tmp/book withdraw "lost child"     # calls it off, here to correct it
-    tmp/main tmp/book announce "lost child" 15
-    tmp/main tmp/book stoppage injury 40        # expected to last 40 seconds
-    tmp/main tmp/book drop 15                   # the clip that starts at 15s won't load
-    tmp/main tmp/book status                    # prints the cue list again
-    tmp/main tmp/book resume 55
-    tmp/main tmp/book end
-    tmp/main tmp/book record                    # completed showings and missed announcements
-    tmp/main tmp/book makeups                   # what's owed at the next game, and what can't be shown
+- A **book** holds one season and everything that has happened in it. The command keeps it in a file.
+- A **break** is one stoppage of play. Its **cue list** says what to play in it, in order.
+- A **contract** promises a sponsor a number of **showings** of one clip, which is its **spot**. A showing
+  is **delivered** only if it plays to its end.
+- A contract's showings are spread evenly over its games, rounding up. Those that should have played by
+  the end of this game, and haven't, are **due**. With 9 showings in 3 games, 3 are due in the first.
+- A showing that plays before it's due is **early**. It counts toward a later game.
+- A **makeup** is a showing that was due in a finished game and still hasn't played. It stays due at every
+  later game, even after the contract's last, and stays listed when the season ends.
+- A contract's **chances** are the breaks that it can still expect to play in, up to its last game, or
+  after that up to the season's end. A break counts if the contract allows its kind, and its usual length
+  holds the spot's shortest version.
+- **Rivals** are sponsors who mustn't play back to back. A spot is **blocked** if there's time for it, but
+  every place in the list is beside a rival.
+- An **announcement** has to be shown once in a game. It's either one of the season's or **added** during
+  the game. It waits until it has played, and is **missed** if the game ends first. Its chances are the
+  breaks still expected in this game whose usual length holds it.
+- A **house spot** is one of the club's own clips. It fills spare time or separates rivals.
 
-The first stoppage prints this, and the restart at 47 seconds leaves fizz's spot owed.
+## Running a game
 
-    Game 1, break 1.
-    START  LENGTH  CUE            SPONSOR
-    0s     10s     exits          (required)
-    10s    15s     harbor-opener  Harbor Bank
-    25s    15s     harbor-opener  Harbor Bank
-    40s    15s     fizz           Fizz Cola
+Run `stet build`, which writes the command to tmp/main. Then make a book from the example season, and
+start its first game.
 
-It exits with 1 if the book refuses a command, 2 for a bad argument or file, and 3 if the command
-was done but its output was lost. If a saved book's season has a mistake, it's named in the words
+```console
+$ tmp/main tmp/book new examples/season.json
+Games played: 0 of 3.
+$ tmp/main tmp/book start
+Game 1 is in play.
+WAITING  LENGTH
+exits    10s
+```
+
+When play stops, name the kind of stoppage to get its cue list. When play restarts, say how many whole
+seconds the break lasted. This timeout ends after 47 seconds, so fizz's spot is cut off and is still owed.
+
+```console
+$ tmp/main tmp/book stoppage timeout
+Game 1, break 1.
+START  LENGTH  CUE            SPONSOR
+0s     10s     exits          (required)
+10s    15s     harbor-opener  Harbor Bank
+25s    15s     harbor-opener  Harbor Bank
+40s    15s     fizz           Fizz Cola
+$ tmp/main tmp/book resume 47
+RESULT         LENGTH  CUE            SPONSOR
+delivered      10s     exits          (required)
+delivered      15s     harbor-opener  Harbor Bank
+delivered      15s     harbor-opener  Harbor Bank
+not delivered  15s     fizz           Fizz Cola
+```
+
+You can add an announcement at any time in a game. To correct one, withdraw it and add it again.
+
+```console
+$ tmp/main tmp/book announce "lost child" 51
+It's waiting for the next break that it fits.
+$ tmp/main tmp/book withdraw "lost child"
+Game 1 is in play.
+$ tmp/main tmp/book announce "lost child" 15
+It's waiting for the next break that it fits.
+```
+
+If a break won't have its usual length, give the seconds that you expect. If a clip won't load, drop it by
+the second at which it starts, so that it isn't counted as delivered.
+
+```console
+$ tmp/main tmp/book stoppage halftime 110
+Game 1, break 2.
+START  LENGTH  CUE         SPONSOR
+0s     15s     lost child  (required)
+15s    20s     peak        Peak Pop
+35s    60s     ace-film    Ace Motors
+95s    15s     fizz        Fizz Cola
+$ tmp/main tmp/book drop 15
+Game 1, break 2.
+START  LENGTH  CUE         SPONSOR
+0s     15s     lost child  (required)
+15s    60s     ace-film    Ace Motors
+75s    15s     fizz        Fizz Cola
+$ tmp/main tmp/book resume 110
+RESULT     LENGTH  CUE         SPONSOR
+delivered  15s     lost child  (required)
+delivered  60s     ace-film    Ace Motors
+delivered  15s     fizz        Fizz Cola
+```
+
+Ending the game prints the makeups, and `record` prints everything that has been delivered or missed.
+
+```console
+$ tmp/main tmp/book end
+Games played: 1 of 3.
+Makeups owed at game 2:
+SPOTS  CONTRACT  SPONSOR
+2      fizz      Fizz Cola
+2      peak      Peak Pop
+$ tmp/main tmp/book record
+GAME  BREAK  LENGTH  CUE            SPONSOR
+1     1      10s     exits          (required)
+1     1      15s     harbor-opener  Harbor Bank
+1     1      15s     harbor-opener  Harbor Bank
+1     2      15s     lost child     (required)
+1     2      60s     ace-film       Ace Motors
+1     2      15s     fizz           Fizz Cola
+```
+
+At any time, `status` prints the cue list under way or where the season stands, and `makeups` prints
+what's owed. Several people can use one book, since their commands take turns.
+
+The command exits with 1 if the book refuses what was asked, 2 for a bad argument or file, and 3 if the
+work was done but its output was lost. If a saved book's season has a mistake, it's named in the words
 that `new` uses.
 
-## A season
+## Describing a season
 
 [examples/season.json](examples/season.json) shows the form. Lengths are whole seconds.
 
@@ -93,10 +180,7 @@ Read a saved book with `json.decode_saved<Book>`, which refuses unknown fields t
 
 ## How a break is filled
 
-A contract's showings are spread evenly over its games, rounding up. It's *due* whatever should
-have played by the end of this game and hasn't, makeups included. Its *chances* are the breaks that
-it can still expect to fit in, up to its last game, or after that up to the season's end. An
-announcement's chances are the breaks still expected in this game whose usual length holds it.
+A cue list is made in six steps.
 
 1. Each announcement that was added during the game goes in if it fits, in the order they were added.
    Then each of the season's does if it fits, with the fewest chances first and ties in the season's
@@ -108,8 +192,8 @@ announcement's chances are the breaks still expected in this game whose usual le
    that isn't in the list goes at the end, if one of them would still fit after it, and they go on.
    Ties go to the first listed.
 3. Spare time lengthens the due spots, in playing order.
-4. While there's time for a due spot that a rival has blocked, step 2 goes on, now also with *early*
-   showings, which aren't due until later games and may make a place for it. Then step 3 runs again.
+4. While there's time for a due spot that a rival has blocked, step 2 goes on, now also with early
+   showings, which may make a place for it. Then step 3 runs again.
 5. Early showings fill what's left.
 6. Each house spot that isn't in the list goes at the end if it fits, with the fewest completed
    showings this season first, and ties in the season's order. No early spot follows them.
