@@ -21,7 +21,7 @@ library, with a small command that drives it.
   later game, even after the contract's last, and stays listed when the season ends.
 - A contract's **chances** are the breaks that it can still expect to play in, up to its last game, or
   after that up to the season's end. A break counts if the contract allows its kind, and its usual length
-  holds the spot's shortest version.
+  holds the spot's shortest version. Early spots are ranked by the same count.
 - **Rivals** are sponsors who mustn't play back to back. A spot is **blocked** if there's time for it, but
   every place in the list is beside a rival.
 - An **announcement** has to be shown once in a game. It's either one of the season's or **added** during
@@ -150,6 +150,89 @@ Once a contract has more left to show than its `max_per_game` allows in the rest
 `makeups` and `end` print the excess last, under "Can't be shown this season". When the season is
 over, it's just listed as still owed.
 
+## How a break is filled
+
+A cue list is made in six steps.
+
+1. Each announcement that was added during the game goes in if it fits, in the order they were added.
+   Then each of the season's does if it fits, with the fewest chances first and ties in the season's
+   order. Those play after the added ones, in the season's order.
+2. Spots that are due go in one at a time, in their shortest versions. The contract with the fewest
+   chances gets all that it's due first. Those with as many chances take turns, with the most owed
+   first, then the first listed. A spot takes the last place that isn't beside a rival. If it has
+   none, it's tried again after the next spot. When no due spot has a place, the shortest house spot
+   that isn't in the list goes at the end, if one of them would still fit after it, and they go on.
+   Ties go to the first listed.
+3. Spare time lengthens the due spots, in playing order.
+4. While there's time for a due spot that a rival has blocked, step 2 goes on, now also with early
+   showings, which may make a place for it. Then step 3 runs again.
+5. Early showings fill what's left.
+6. Each house spot that isn't in the list goes at the end if it fits, with the fewest completed
+   showings this season first, and ties in the season's order. No early spot follows them.
+
+A spot goes in only if completing it, and the rest of the list, would keep its contract's limits.
+
+Early showings always go by turns, with the fewest chances first in each round. One goes in only at its
+full length, and after every due spot that's already in the list. If it has no such time or place, it's
+passed over for the next, even if that leaves time empty.
+
+## Dropping a cue
+
+`drop START` takes out the sponsor's spot or house spot that starts at that second, as the cue list
+now shows it, and prints the new list. The later cues move up, and the freed time stays empty at the
+end. A dropped cue isn't delivered, uses up no limit, and may be cued again at the next break.
+
+A required announcement can't be dropped. Any other cue can, unless that would put rivals back to back,
+which exits with 1. Then try dropping one of those rivals first. Any list can always be taken down from
+its end, as far as the announcements.
+
+A drop delays nobody, so it may leave an early spot or a house spot ahead of a due one.
+
+## Withdrawing an announcement
+
+`withdraw NAME` takes away a waiting announcement that was added during this game, and prints what `status`
+does. If it's in the cue list under way, the later cues move up, and nothing is added or lengthened. It's
+neither recorded nor missed, and its name may be added again. Any other name exits with 1, so the season's
+own can't be withdrawn. One that reuses the name of a completed season announcement counts as added.
+
+## Limits that a crew will meet
+
+**Some mistakes are permanent.**
+
+- A mistyped `resume` can't be undone. Typing 200 for 20 credits a whole timeout for good.
+- A repeated `drop` takes out the cue that has moved up to that second, and it can't be put back.
+- A stray `end` can't be undone either, and it lists the game's waiting announcements as missed.
+- A book's season can't be changed. Don't edit it in the file, since the record names contracts by
+  position, and reordering them can give one's showings to another.
+
+**A bad clip needs attention at every break.**
+
+- The book keeps no note of a drop. A clip that still won't load has to be dropped at each break, and may
+  keep other sponsors out each time.
+- A cue whose drop is refused stays in the list, and `resume` counts it like any other, even if the crew
+  skipped it.
+
+**Each break is filled greedily, with no plan for the later ones.**
+
+- A shorter version counts as a whole showing, and a due spot may play short though a later break has room.
+- A game that's sold exactly full can end up owing. Spots of 15, 15, 45, 45 and 120 seconds would just fill
+  two 60-second timeouts and a 120-second halftime. But both short ones take the first timeout, and the
+  longest never plays.
+- An announcement can be missed in the same way. With two 60-second breaks, and announcements of 20, 20,
+  40 and 40 seconds in that order, both short ones take the first break, and the last is missed.
+- Chances take no account of a contract's limits. So a contract can lose a break to one that could have
+  waited, even if its `max_per_game` means that it can never catch up.
+- A contract that a rival blocks can miss its last chance while others play that could have waited.
+- An early spot is never shortened, even to separate rivals, so the blocked one can stay out or play short.
+  With due rivals cola and pop of 20 seconds each, and an early auto of 30 or 10, a 50-second break cues
+  cola and auto, and leaves pop out, though cola, a short auto and pop would fit.
+
+**A lack of breaks gets no warning.** "Can't be shown" goes by `max_per_game` alone. A contract that fits
+no break, or that needs more breaks than are left, is accepted, and is only ever listed as owed makeups.
+
+**Many sponsors who are all rivals are much faster as one group than as pairs.** Each test for rivalry goes
+through the groups in turn, and 100 sponsors make 4,950 pairs.
+
 ## The library
 
 Add it to your project with `stet add DIR crew/sponsors`, where DIR is this folder.
@@ -178,72 +261,19 @@ Read a saved book with `json.decode_saved<Book>`, which refuses unknown fields t
 `json.try_decode` and a parsed value's `decode` skip them,** in a season or a book. With `"rival"` for
 `"rivals"`, they'd give you a season that has no rivals, and nothing would keep them apart.
 
-## How a break is filled
-
-A cue list is made in six steps.
-
-1. Each announcement that was added during the game goes in if it fits, in the order they were added.
-   Then each of the season's does if it fits, with the fewest chances first and ties in the season's
-   order. Those play after the added ones, in the season's order.
-2. Spots that are due go in one at a time, in their shortest versions. The contract with the fewest
-   chances gets all that it's due first. Those with as many chances take turns, with the most owed
-   first, then the first listed. A spot takes the last place that isn't beside a rival. If it has
-   none, it's tried again after the next spot. When no due spot has a place, the shortest house spot
-   that isn't in the list goes at the end, if one of them would still fit after it, and they go on.
-   Ties go to the first listed.
-3. Spare time lengthens the due spots, in playing order.
-4. While there's time for a due spot that a rival has blocked, step 2 goes on, now also with early
-   showings, which may make a place for it. Then step 3 runs again.
-5. Early showings fill what's left.
-6. Each house spot that isn't in the list goes at the end if it fits, with the fewest completed
-   showings this season first, and ties in the season's order. No early spot follows them.
-
-A spot goes in only if completing it, and the rest of the list, would keep its contract's limits.
-
-Early showings always go by turns, with the fewest chances first in each round. One goes in only at its
-full length, and after every due spot that's already in the list. If it has no such time or place, it's
-passed over for the next, even if that leaves time empty.
-
-That holds even where a shorter version would separate rivals, so a blocked due spot can stay out, or play
-short. With due rivals cola and pop of 20 seconds each, and an early auto of 30 or 10, a 50-second break
-cues cola and auto, and leaves pop out, though cola, a short auto and pop would fit.
-
-Announcements are chosen a break at a time, so one can still be missed though the game had room for
-all of them. With two 60-second breaks, and announcements of 20, 20, 40 and 40 seconds in that
-order, both short ones take the first break, and the last is missed.
-
-## Dropping a cue
-
-`drop START` takes out the sponsor's spot or house spot that starts at that second, as the cue list
-now shows it, and prints the new list. The later cues move up, and the freed time stays empty at the
-end. A dropped cue isn't delivered, uses up no limit, and may be cued again at the next break.
-
-A required announcement can't be dropped. Any other cue can, unless that would put rivals back to back,
-which exits with 1. Then try dropping one of those rivals first. Any list can always be taken down from
-its end, as far as the announcements.
-
-A drop delays nobody, so it may leave an early spot or a house spot ahead of a due one.
-
-## Withdrawing an announcement
-
-`withdraw NAME` takes away a waiting announcement that was added during this game, and prints what `status`
-does. If it's in the cue list under way, the later cues move up, and nothing is added or lengthened. It's
-neither recorded nor missed, and its name may be added again. Any other name exits with 1, so the season's
-own can't be withdrawn. One that reuses the name of a completed season announcement counts as added.
-
 ## What's proved
 
-The claims are on `Book` and its methods, in the terms of [src/rules.stet](src/rules.stet) and
-[src/urgency.stet](src/urgency.stet). They're about calls that return, and don't rule out a panic.
+Stet's compiler proves the statements below for every season and every order of calls to the library.
+They're about calls that return, and don't rule out a panic.
 
-**Every cue list** that `start_break` returns:
+**Every cue list keeps these rules when its break starts.**
 
 - The cues never add up to more than the break's expected seconds.
 - Announcements come before all spots. Only waiting ones are cued, once each, in order and at their
   whole length. One is left out only if it wouldn't fit beside the other announcements.
 - An added announcement is left out only if those added before it leave no time, and it never plays
   after one of the season's.
-- One of the season's is left out only if those that are chosen before it, as above, leave no time.
+- One of the season's is left out only if those that are chosen before it in step 1 leave no time.
   So it never loses its last chance to another of the season's that has chances left.
 - Rival sponsors are never next to each other, though one may end a break and the other begin the next.
 - A spot has a length and a kind of break that its contract allows, and never plays before the
@@ -257,29 +287,36 @@ The claims are on `Book` and its methods, in the terms of [src/rules.stet](src/r
   inserted anywhere. Even without the closing house spots, no such early one could be inserted at its
   full length after the due ones, and no spot could be lengthened.
 
-**Who it favors,** among the contracts that may play in a break, in the time that announcements leave:
+**The sponsors' time goes to those who need it most.** This is about the time that announcements leave, and
+the contracts that are allowed in the break. What's due and the chances left are counted as defined above.
+A contract is cued for less than it's due only for one of these reasons:
 
-- Chances and what's due are counted as described above.
-- A contract is cued for less than it's due only if it has reached a limit, or the time has gone to
-  contracts with no more chances than it has, itself included, or a rival with no more chances is cued.
-- Each spot that's added is the most *urgent* that has time and a place, and takes the last such place.
-  Due spots are more urgent than early ones, and otherwise they rank as in "How a break is filled".
-- Filling always ends.
+- It has reached one of its limits.
+- The time went to its own spots, or to contracts that have no more chances than it has.
+- The list has a rival that has no more chances than it has.
 
-Unless a rival is in the way:
+**Spots go in from the most urgent down.** Each one that's added is the most urgent that has time and a
+place, and it takes the last such place. Filling always ends. Urgency is decided like this:
 
-- A contract that's within its limits is denied another spot only if more urgent ones leave no time for
-  its shortest version, or if it's early, its full length. A due spot is never denied to keep another spot
-  long, or for a house spot. An early one may be, to keep a more urgent spot long or for a house spot
-  between rivals.
-- A spot plays before those that are less urgent, except any that have a rival in the list.
-- A due spot is shortened only if it couldn't be longer even with every early spot removed.
+- A due spot is more urgent than an early one.
+- Between due spots, the contract with fewer chances wins, and then the one with fewer spots so far in this
+  break. Between early spots, those two tests swap places.
+- A tie goes to the contract that's owed more or is less far ahead, and then to the one that's listed first.
 
-Those three don't protect a contract if the list has a rival's spot that's more urgent than its own
-first one would be. Nor do the first two always protect an early spot that has a rival in the list. So a
-contract that a rival blocks can miss its last chance while others play that could have waited.
+**A contract with no rival in the list can count on more.**
 
-**A drop:**
+1. If its limits allow another due spot, it gets one, unless that wouldn't fit with just the more urgent
+   spots, all in their shortest versions. So it never loses a due spot to a house spot, or to keep another
+   spot long.
+2. If it has an early showing left that its limits allow, it gets it, unless its full length wouldn't fit
+   beside the more urgent spots as they're cued, and the house spots that separate rivals.
+3. Its spots play before all less urgent ones, except those that have a rival in the list.
+4. A due spot of its own is short only if it couldn't be longer even with every early spot removed.
+
+A contract that does have a rival in the list can still count on these for its due spots, so long as its
+first spot would be more urgent than each of its rivals' spots.
+
+**A drop takes out one cue.**
 
 - It takes out just the cue that starts at that second, and changes nothing else in the book. So it adds
   no cue and changes no length, and that cue is never recorded or taken off what's owed.
@@ -289,17 +326,15 @@ contract that a rival blocks can miss its last chance while others play that cou
 - It's refused exactly when no break is under way, no cue starts then, the cue is an announcement, or
   it would put rivals back to back. So the last cue in any book's list can be dropped, unless it's an
   announcement.
-- A cue whose drop is refused stays in the list, and `resume` counts it like any other, even if the crew
-  skipped it.
 
-**A withdrawal:**
+**A withdrawal takes out one added announcement.**
 
 - It succeeds exactly when an added announcement of that name is waiting. The season's all go on waiting.
 - It takes just that one out of those waiting and out of the cue list, and changes nothing else in the book.
   So it's neither recorded nor missed. The freed time stays empty, so the rules above on what's left out or
   shortened hold only until then.
 
-**The book:**
+**The book keeps a true account.**
 
 - A season is accepted exactly when it's consistent. Each call succeeds exactly when it's in turn,
   except for a game beyond the season, an unknown kind of stoppage, a name that's already waiting, or a
@@ -334,17 +369,35 @@ Every book that the library makes is proved to keep these rules, and JSON that b
 
 A book doesn't keep a break's expected length, or the kinds of an earlier game's breaks, so those
 aren't checked. Nor is whom a saved cue list favors, or where its early spots and house spots
-stand. An edit that keeps all of these rules, such as deleting a break's last spot, isn't noticed. The
-record names contracts by position, so reordering them can give one's showings to another.
+stand. An edit that keeps all of these rules, such as deleting a break's last spot, isn't noticed.
 
 ## What's only tested
 
-- Against a slow model, over generated seasons: which spots get the spare time when only some can be
-  lengthened, and just what a contract ends up with when a rival is in its way. The order is
-  greedy, so a different one might sometimes fit more.
-- Against the same model: just when a house spot goes between rivals, which one it is, and which ones
-  close a break, in what order.
-- Which reason a refusal gives, that a saved book reads back the same, and that one from an earlier
-  version opens.
-- That another project can add the library and call it, and that the example above refuses unknown fields.
-- The command, with its tables, its messages and its saving under crashes and concurrent runs.
+- Generated seasons are played beside a slow model of the six steps. That and some examples are the only
+  check on which spots get the spare time when only some can be lengthened, and just what a contract ends
+  up with when a rival is in its way.
+- The same goes for just when a house spot goes between rivals, which one it is, and which ones close a
+  break, in what order.
+- Tests check which reason a refusal gives, that a saved book reads back the same, and that one from an
+  earlier version opens.
+- Nothing is proved of the command itself. Tests check its tables, its messages, and its saving under
+  crashes and concurrent runs.
+- Scripts check that the game above prints what's shown, that another project can add the library and call
+  it, and that the library example refuses unknown fields.
+
+## Where things are
+
+| Path | What's there |
+|-|-|
+| [src/book.stet](src/book.stet) | `Book`'s methods and their claims. Start here. |
+| [src/book/](src/book) | A book's fields and rules, the checks on a saved one, and the terms of its claims. |
+| [src/season.stet](src/season.stet), [src/promises.stet](src/promises.stet), [src/cues.stet](src/cues.stet) | A season, what's due and the chances left, and a cue list's entries. |
+| [src/lineup.stet](src/lineup.stet) | The six steps. It leaves the first to [src/announcements.stet](src/announcements.stet), and the last to [src/house.stet](src/house.stet). |
+| [src/main.stet](src/main.stet), [src/reports.stet](src/reports.stet) | The command and its tables. |
+| [src/rules.stet](src/rules.stet), [src/urgency.stet](src/urgency.stet), [src/lineup/](src/lineup) | The terms of the claims about a season and a cue list. |
+| [src/proofs/](src/proofs) | Lemmas, which you need only when a proof fails. |
+| [src/tests/](src/tests) | Tests by topic, the slow model, and the shared helpers in samples.tests. A module's other tests are beside it. |
+| [test/](test) | Scripts that run the built program. |
+
+[NOTES.md](NOTES.md) has the rules that a change must keep. To check one, run `stet prove --thorough` and
+then `stet test --thorough --scripts`.
