@@ -28,46 +28,29 @@
 14. A drop or a withdrawal never adds a cue or changes a cue's length.
 
 ## Other rules
-- Rivals are kept apart only within a break, so one may end with a sponsor and the next begin with
-  its rival.
 - An announcement that's longer than a break waits for one that it fits, and sponsors get this one.
-  If none comes, it's listed as missed, and isn't carried over.
-- The contract with the fewest chances gets all that it's due and its limits allow first, even if it
-  repeats for a whole break.
-- Chances count only breaks, and what's owed just settles ties. Makeups have no special place, so
-  they can wait for games behind contracts that are owed more.
-- Chances count the breaks that a contract's shortest version fits, even in ranking its early spots.
-- A shorter version is a whole showing. The record has the length that played.
-- Spare time may run ahead of a promise, so a contract with no limits may finish long before its last
-  game.
-- A season is refused if a contract's `max_per_game` can't hold its showings in its own games, though
-  makeups could play later. No other limit gets a season refused.
-- What can't be shown goes by `max_per_game` alone, and not by the breaks that are left or by
-  `max_per_break`. It isn't taken off the makeups.
+  One that's missed isn't carried over to the next game.
+- An announcement that's cut off keeps its place. A name that's withdrawn and added again waits behind
+  the other added ones, and for the next break.
+- Makeups have no special place, so they can wait for games behind contracts that are owed more.
+- The record has the length that played, even for a shorter version.
+- A contract with no limits may finish long before its last game.
+- A season is refused for too low a `max_per_game` even if makeups could play the rest later.
+- What can't be shown isn't taken off the makeups.
 - No choice is taken back, and no time is kept back, for a blocked rival. So a due spot can be left
   out though some other list would have held it.
-- A house spot is tried between due rivals before an early spot is, and may cost any due spot its
-  length. Those that close a break take only the time that the sponsors left.
-- A house spot's completed showings count alike, whether it separated rivals or closed a break. It may
-  have the name of a contract, a sponsor or an announcement.
-- An early spot with no place after the due ones stays out, even if that leaves time empty, or an
-  earlier place would have let a blocked due spot in.
 - An early spot that might separate rivals may cost the blocked one its length, even if it turns out
   not to help.
-- A contract may repeat in a break, and a sponsor may follow itself. Rivalry doesn't chain from one
-  group to another.
+- A house spot between rivals may cost any due spot its length.
+- A house spot's completed showings count alike, whether it separated rivals or closed a break. It may
+  have the name of a contract, a sponsor or an announcement.
+- A contract may repeat for a whole break, and a sponsor may follow itself. Rivalry doesn't chain from
+  one group to another.
 - A cue that ends just as play restarts is delivered. A break that runs long gets no more cues.
-- Makeups may play at any later game, even after the contract's last. Showings that played early
-  count toward later games. What's owed when the season ends stays listed.
-- Announcements added during a game wait ahead of the season's, in the order they were added. One
-  that's cut off keeps its place. A name can't be added while one with that name is waiting.
-- A name that's withdrawn and added again waits behind the other added ones, and for the next break.
-- A book that an earlier version saved keeps its cue list under way. It may list added announcements
-  behind the season's until its next break starts.
 - A break counts against the usual number of its kind, whatever its length, and even if all its cues
   are dropped.
-- The book keeps no note of a drop, so a clip that still won't load has to be dropped at each break.
-- Names must match exactly, and an unknown name is refused. The command refuses an unknown field too.
+- A book that an earlier version saved keeps its cue list under way.
+- Names must match exactly, and an unknown name is refused.
 - Counts are below 2^31, though a limit or a number of seconds, such as `drop`'s START, only has to be
   below 2^63.
-- A book's season is fixed when it's made, and `new` never replaces a file.
+- `new` never replaces a file.
